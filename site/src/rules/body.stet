@@ -1,0 +1,158 @@
+// What a speck is made of, and how the air changes it.
+import ./air { Air }
+import ./ice { Ice, Mark, Nanometers, Texture }
+import ./rates
+
+// A drop with a larger radius than this would be torn apart as it fell.
+pub const largest_drop = 2_500_000
+
+// Smaller ice is too light to hit droplets, which slip around it.
+const smallest_collector = 120_000
+
+// Below this many milligrams a cubic meter, there are too few droplets to matter.
+pub const least_water = 150
+
+// Cloud water stays liquid below 0 °C, until it's cold enough for the dust in it to start the ice.
+// At -38 °C it needs no dust.
+pub type FreezingPoint = Int where -380 <= it <= -40
+
+pub type DropRadius = Int where 0 <= it <= largest_drop
+
+pub type Change = gathering | evaporating | freezing | icing(Texture) | drifting | melting
+
+pub type Form = droplet | raindrop | snow | graupel | hail
+
+// `water` is the radius of the drop that its liquid makes. On ice, that's a coat of meltwater.
+pub type Body {
+  pub readonly freezing_point: FreezingPoint,
+  pub readonly water: DropRadius,
+  pub readonly ice: Ice,
+}
+
+pub fn Body.new(water: DropRadius, freezing_point: FreezingPoint) -> Body {
+  Body { freezing_point, water, ice: Ice() }
+}
+
+pub fn Body.is_frozen(self) -> Bool { @ice.radius > 0 }
+
+pub fn Body.is_gone(self) -> Bool { @ice.radius == 0 and @water == 0 }
+
+// What this air does to it.
+pub fn Body.change_in(self, air: Air) -> Change {
+  if not @is_frozen() {
+    if air.temperature <= @freezing_point { return :freezing }
+    return if air.is_saturated() { :gathering } else { :evaporating }
+  }
+
+  if air.temperature > 0 { return :melting }
+  if air.is_saturated() { :icing(texture_in(air, @ice.radius)) } else { :drifting }
+}
+
+// Freezing gives off heat. Where droplets arrive faster than the cold can take that heat away, they
+// spread out and freeze slowly into clear ice. Otherwise they freeze as they hit, and trap air.
+fn texture_in(air: Air, radius: Nanometers) -> Texture {
+  if air.water < least_water or radius < smallest_collector { return :frost }
+  if air.water >= -air.temperature * 14 { :clear } else { :cloudy }
+}
+
+// Spends one tick in this air.
+pub fn Body.weather(edit self, air: Air, second: Int, height: Int) {
+  spec was = old self
+  spec is_drop = was.ice.radius == 0 and was.water > 0
+  spec is_ice = was.ice.radius > 0
+  spec is_moist = air.humidity == 100
+
+  // A drop freezes whole at its freezing point. Until then it grows in moist air and dries in dry.
+  claim if is_drop and air.temperature <= was.freezing_point {
+    @ice.radius == was.water and @water == 0 and @ice.layers.last()?.texture == :frozen_drop
+  }
+
+  claim if is_drop and air.temperature > was.freezing_point {
+    @ice == was.ice
+      and if is_moist { @water > was.water or @water == largest_drop } else { @water < was.water }
+  }
+
+  // Ice melts above 0 °C. Otherwise it grows in moist air, and stays as it is in dry.
+  claim if is_ice and air.temperature > 0 { @ice.radius < was.ice.radius and @water > 0 }
+  claim if is_ice and air.temperature <= 0 {
+    if is_moist { @ice.radius > was.ice.radius } else { self == was }
+  }
+
+  // New ice is frost where it catches no droplets, and clear where there's at least 0.14 g/m³ of
+  // water for each degree below zero. The record has where that happened.
+  claim if is_ice and air.temperature <= 0 and is_moist {
+    catches_droplets = air.water >= 150 and was.ice.radius >= 120_000
+    is_wet = air.water * 10 >= 140 * -air.temperature
+    texture: Texture = if not catches_droplets { :frost } else if is_wet { :clear } else { :cloudy }
+    @ice.layers.last()?.texture == texture
+      and @ice.stages.last()?.to == Mark { second, height, temperature: air.temperature }
+  }
+
+  // Whatever the rules above say, none of these may ever be seen.
+  claim if air.temperature > 0 { @ice.radius <= was.ice.radius }
+  claim if air.temperature <= 0 { @ice.radius >= was.ice.radius }
+  claim if air.temperature <= -400 and is_drop { @water == 0 }
+  claim if is_moist and not was.is_gone() { not @is_gone() }
+
+  if @is_gone() { return }
+  now = Mark { second, height, temperature: air.temperature }
+  radius = @radius()
+  match @change_in(air) {
+    :gathering => @water = min(largest_drop, @water + rates.drop_growth(radius, air))
+    :evaporating => @water = max(0, @water - rates.evaporation(radius, air))
+    :freezing => {
+      @ice.grow(:frozen_drop, @water, now)
+      @water = 0
+    }
+    :icing(texture) => {
+      @ice.grow(texture, rates.ice_growth(texture, radius, @fall_speed(), air), now)
+      @water = 0  // Any meltwater is thrown off.
+    }
+    :drifting => {}
+    :melting => @melt(rates.melting(radius, air))
+  }
+}
+
+// The meltwater clings to the ice, up to the size of the largest drop, and the rest is shed.
+fn Body.melt(edit self, depth: Nanometers) {
+  density = if @frost_share() > 0.5 { 0.1 } else { 0.7 }
+  before = cubed(@ice.radius)
+  @ice.melt(depth)
+  volume = cubed(@water) + density * (before - cubed(@ice.radius))
+  @water = volume.cbrt().to_int_clamped(1, largest_drop)
+}
+
+fn cubed(radius: Int) -> F64 { F64(radius) * F64(radius) * F64(radius) }
+
+// The radius of its ice and water together, in millimeters.
+pub fn Body.radius(self) -> F64 {
+  if @water == 0 or @ice.radius == 0 { return F64(max(@water, @ice.radius)) / 1e6 }
+  (cubed(@water) + cubed(@ice.radius)).cbrt() / 1e6
+}
+
+// How much of its radius is a crystal: the frost, and any tiny droplet that the frost began on.
+fn Body.frost_share(self) -> F64 {
+  frost = @ice.layers.sum(layer => {
+    is_seed = layer.texture == :frozen_drop and layer.thickness < smallest_collector
+    if layer.texture == :frost or is_seed { layer.thickness } else { 0 }
+  })
+
+  F64(frost) / F64(max(1, @ice.radius))
+}
+
+// How fast it falls through still air at ground level, in meters a second.
+pub fn Body.fall_speed(self) -> F64 {
+  as_drop = rates.drop_fall_speed(F64(@water) / 1e6)
+  if not @is_frozen() { return as_drop }
+  max(as_drop, rates.ice_fall_speed(F64(@ice.radius) / 1e6, @frost_share()))
+}
+
+// These follow the weather services: rain is half a millimeter across or more, and hail is 5 mm.
+pub fn Body.form(self) -> Form {
+  if not @is_frozen() {
+    return if @water < 250_000 { :droplet } else { :raindrop }
+  }
+
+  if @frost_share() > 0.6 { return :snow }
+  if @ice.radius < 2_500_000 { :graupel } else { :hail }
+}

@@ -1,0 +1,64 @@
+import ./air { Air }
+
+const warm_cloud = Air { temperature: 80, humidity: 100, water: 1500 }
+const dry_day = Air { temperature: 200, humidity: 50, water: 0 }
+const wet_core = Air { temperature: -120, humidity: 100, water: 3000 }
+const cold_flank = Air { temperature: -250, humidity: 100, water: 1000 }
+const anvil = Air { temperature: -500, humidity: 100, water: 0 }
+
+fn Body.spend(edit self, ticks: Int, air: Air) {
+  for _ in 0..ticks { @weather(air, 0, 0) }
+}
+
+fn Body.textures(self) -> List<Texture> { @ice.layers.map(layer => layer.texture) }
+
+test "a droplet grows into a raindrop in cloud, and dries up outside it" {
+  var body = Body(10_000, -100)
+  expect body.form() == :droplet
+  body.spend(600, warm_cloud)
+  expect body.form() == :raindrop
+  body.spend(5000, dry_day)
+  expect body.is_gone()
+}
+
+test "a drop stays liquid below zero, down to its own freezing point" {
+  var body = Body(500_000, -121)
+  body.spend(1, wet_core)
+  expect not body.is_frozen()
+  body.spend(1, Air { ..wet_core, temperature: -121 })
+  expect body.textures() == [:frozen_drop]
+}
+
+test "a droplet that freezes in the anvil becomes snow, and falls slowly" {
+  var body = Body(20_000, -380)
+  body.spend(600, anvil)
+  expect body.form() == :snow and body.textures() == [:frozen_drop, :frost]
+  expect 0.8 < body.fall_speed() < 1.5
+}
+
+test "a frozen raindrop becomes graupel and then hail, with a layer for each kind of air" {
+  var body = Body(1_000_000, -100)
+  body.spend(10, cold_flank)
+  expect body.form() == :graupel
+  body.spend(200, wet_core)
+  body.spend(50, cold_flank)
+  expect body.form() == :hail
+  expect body.textures() == [:frozen_drop, :cloudy, :clear, :cloudy]
+}
+
+test "ice that melts completely is a raindrop, which can freeze again" {
+  var body = Body(1_000_000, -100)
+  body.spend(10, cold_flank)
+  while body.is_frozen() { body.spend(1, warm_cloud) }
+  expect body.form() == :raindrop
+  body.spend(1, cold_flank)
+  expect body.ice.stages.map(stage => stage.has_melted_away()) == [true, true, false]
+}
+
+test "things fall at about their measured speeds" {
+  // Gunn and Kinzer timed drops of 1, 2 and 5 mm at 4.0, 6.5 and 9.1 m/s.
+  expect Body(500_000, -100).fall_speed().is_near(4.0, 0.6)
+  expect Body(1_000_000, -100).fall_speed().is_near(6.5, 0.6)
+  expect Body(2_500_000, -100).fall_speed().is_near(9.1, 0.6)
+  expect rates.ice_fall_speed(10.0, 0.0).is_near(20.0, 2.0)
+}
