@@ -19,8 +19,8 @@ pub fn ice_fall_speed(radius: F64, frost_share: F64) -> F64 {
 
 // A droplet grows by condensation at first, and later by sweeping up others as it falls.
 pub fn drop_growth(radius: F64, air: Air) -> Thickness {
-  condensed = 0.004 / (radius + 0.02)
-  per_tick(condensed + swept_up(drop_fall_speed(radius) + 0.25, air))
+  condensed = 0.0016 / (radius + 0.02)
+  per_tick(condensed + swept_up(drop_fall_speed(radius), air))
 }
 
 // A large drop dries faster than its size suggests, since it falls through a wind of its own.
@@ -30,7 +30,7 @@ pub fn evaporation(radius: F64, air: Air) -> Thickness {
 
 pub fn ice_growth(texture: Texture, radius: F64, fall_speed: F64, air: Air) -> Thickness {
   per_tick(match texture {
-    :frost => 1.1 / (1.0 + radius * radius)
+    :frost => 1.6 / (1.0 + radius * radius)
     // Trapped air makes cloudy ice bulkier than the water that it's made from.
     :cloudy => 0.4 + 1.5 * swept_up(fall_speed, air)
     :clear | :frozen_drop => 0.2 + 0.9 * swept_up(fall_speed, air)

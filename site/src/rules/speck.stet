@@ -1,0 +1,73 @@
+// One speck of water or ice, carried through the storm a tick at a time.
+import ./air { Air }
+import ./body { Body, FreezingPoint, largest_drop }
+import ./curves { blend, chance, scramble, wander }
+import ./point { Point }
+import ./rates { tick_seconds }
+import ./storm
+
+pub type Fate = hail | rain | evaporated | blown_away
+
+const gust_speed = 5.0
+const gust_seconds = 110.0
+
+// `seed` picks the gusts that it will meet. `fate` is none until its journey is over.
+pub data Speck { seed: Int, at: Point, body: Body, ticks: Int = 0, fate: Fate? = none }
+
+// A droplet that has just condensed, somewhere along the cloud's base.
+pub fn Speck.born(seed: Int) -> Speck {
+  at = Point { x: blend(8_400.0, 15_400.0, chance(seed, 1)), y: storm.cloud_base + 60.0 }
+  radius = blend(5_000.0, 60_000.0, chance(seed, 5).powi(2)).to_int_clamped(1, largest_drop)
+  Speck { seed, at, body: Body(radius, freezing_point_of(seed)) }
+}
+
+// Most droplets hold a speck of dust that starts the ice early, and a few are nearly pure.
+pub fn freezing_point_of(seed: Int) -> FreezingPoint {
+  blend(-60.0, -380.0, chance(seed, 2).powi(2)).to_int_clamped(-380, -40)
+}
+
+pub fn Speck.seconds(self) -> Int { @ticks * tick_seconds }
+
+pub fn Speck.height(self) -> Int { @at.y.round().to_int_clamped() }
+
+// In meters a second. Things fall faster up high, where the air is thin.
+pub fn Speck.velocity(self) -> Point {
+  time = F64(@seconds()) / gust_seconds
+  gust = Point { x: wander(scramble(@seed, 3), time), y: wander(scramble(@seed, 4), time) }
+  fall = @body.fall_speed() * (1.0 + @at.y / 16_000.0)
+  storm.wind(@at) + gust * gust_speed - Point { y: fall }
+}
+
+// The air where it is changes it, and then the wind moves it.
+pub fn Speck.tick(edit self) {
+  spec was = old self
+  claim if was.fate is none {
+    identical(@body, weathered(was.body, storm.air(was.at), was.seconds(), was.height()))
+  } else {
+    identical(self, was)
+  }
+
+  if @fate is not none { return }
+  @body.weather(storm.air(@at), @seconds(), @height())
+  moved = @at + @velocity() * F64(tick_seconds)
+  @at = Point { x: moved.x, y: max(0.0, moved.y) }
+  @ticks += 1
+  @fate = fate_of(@body, @at)
+}
+
+spec fn weathered(body: Body, air: Air, second: Int, height: Int) -> Body {
+  var after = body
+  after.weather(air, second, height)
+  after
+}
+
+fn fate_of(body: Body, at: Point) -> Fate? {
+  claim (result == :hail) == (at.y <= 0.0 and body.ice.radius > 0)
+
+  if body.is_gone() { return :evaporated }
+  if at.y <= 0.0 {
+    return if body.is_frozen() { :hail } else { :rain }
+  }
+
+  if at.x < 0.0 or at.x > storm.width { :blown_away } else { none }
+}

@@ -1,0 +1,32 @@
+// A journey that took longer than this would have a visitor waiting for good.
+const most_ticks = 10_000
+
+fn finished(seed: Int) -> Speck {
+  var speck = Speck.born(seed)
+  while speck.fate is none and speck.ticks < most_ticks { speck.tick() }
+  speck
+}
+
+test "every droplet starts in cloud, and its journey ends" (seed: u16) {
+  expect storm.air(Speck.born(seed).at).is_saturated()
+  expect finished(seed).fate is not none
+}
+
+test "the storm makes hail, rain and anvil snow, and its hail is of a believable size" {
+  specks = List.filled_by(200, seed => finished(seed))
+  for fate in [Fate.hail, :rain, :blown_away] {
+    expect specks.count(speck => speck.fate == fate) >= 30
+  }
+
+  largest = specks.map(speck => speck.body.ice.radius).max() else 0
+  expect 12_000_000 < largest < 30_000_000
+}
+
+test "every stage began and ended in freezing air, after the one before" (seed: u8) {
+  var latest = -1
+  for stage in finished(seed).body.ice.stages {
+    expect stage.from.temperature <= 0 and stage.to.temperature <= 0
+    expect latest < stage.from.second <= stage.to.second
+    latest = stage.to.second
+  }
+}
