@@ -12,7 +12,14 @@ const gust_speed = 5.0
 const gust_seconds = 110.0
 
 // `seed` picks the gusts that it will meet. `fate` is none until its journey is over.
-pub data Speck { seed: Int, at: Point, body: Body, ticks: Int = 0, fate: Fate? = none }
+pub data Speck {
+  seed: Int,
+  at: Point,
+  last_move: Point = Point {},
+  body: Body,
+  ticks: Int = 0,
+  fate: Fate? = none,
+}
 
 // A droplet that has just condensed, somewhere along the cloud's base.
 pub fn Speck.born(seed: Int) -> Speck {
@@ -29,6 +36,11 @@ pub fn freezing_point_of(seed: Int) -> FreezingPoint {
 pub fn Speck.seconds(self) -> Int { @ticks * tick_seconds }
 
 pub fn Speck.height(self) -> Int { @at.y.round().to_int_clamped() }
+
+// Where to draw it when this share of a tick has gone by, so that it glides and doesn't hop.
+pub fn Speck.position(self, share: F64) -> Point {
+  if @fate is none { @at - @last_move * (1.0 - share) } else { @at }
+}
 
 // In meters a second. Things fall faster up high, where the air is thin.
 pub fn Speck.velocity(self) -> Point {
@@ -49,8 +61,9 @@ pub fn Speck.tick(edit self) {
 
   if @fate is not none { return }
   @body.weather(storm.air(@at), @seconds(), @height())
-  moved = @at + @velocity() * F64(tick_seconds)
-  @at = Point { x: moved.x, y: max(0.0, moved.y) }
+  move = @velocity() * F64(tick_seconds)
+  @last_move = Point { x: move.x, y: max(move.y, -@at.y) }
+  @at += @last_move
   @ticks += 1
   @fate = fate_of(@body, @at)
 }

@@ -1,0 +1,62 @@
+// The speck that the visitor is traveling with, and the path that it has taken.
+import ./body { Form }
+import ./point { Point }
+import ./speck { Speck }
+
+pub data Waypoint { at: Point, second: Int, form: Form }
+
+// `start` is the speck as it was when the visitor met it, and `ticks` counts those since.
+pub type Journey {
+  pub readonly start: Speck,
+  pub readonly ticks: Int where it >= 0,
+  pub readonly speck: Speck,
+  pub readonly path: List<Waypoint>,
+}
+  // All that becomes of it follows from how it started and how many ticks have passed. So nothing
+  // that the visitor does can reach it, and nor can the length of a frame.
+  claim identical(@speck, after_ticks(@start, @ticks))
+
+spec fn after_ticks(start: Speck, ticks: Int) -> Speck {
+  if ticks <= 0 { start } else { after_a_tick(after_ticks(start, ticks - 1)) }
+}
+
+fn after_a_tick(take speck: Speck) -> Speck {
+  speck.tick()
+  speck
+}
+
+// Meets a speck that has no past to show.
+pub fn Journey.new(speck: Speck) -> Journey {
+  Journey { start: speck, ticks: 0, speck, path: [waypoint(speck)] }
+}
+
+// Meets a speck partway through its life, which is lived again to find its path.
+pub fn Journey.retraced(seed: Int, ticks: Int) -> Journey {
+  var journey = Journey(Speck.born(seed))
+  journey.travel(ticks)
+  journey
+}
+
+// The journey of a twin, which has had the same life so far but is at another point nearby.
+pub fn Journey.twin_at(self, at: Point) -> Journey {
+  twin = Speck { ..@speck, at, last_move: Point {} }
+  Journey { start: twin, ticks: 0, speck: twin, path: @path }
+}
+
+pub fn Journey.is_over(self) -> Bool { @speck.fate is not none }
+
+pub fn Journey.travel(edit self, ticks: Int) {
+  claim identical(@start, old @start)
+  claim @is_over() or @ticks == old @ticks + max(0, ticks)
+
+  for _ in 0..ticks {
+    if @is_over() { return }
+    @speck = after_a_tick(@speck)
+    @ticks += 1
+    @path.push(waypoint(@speck))
+  }
+}
+
+fn waypoint(speck: Speck) -> Waypoint {
+  Waypoint { at: speck.at, second: speck.seconds(), form: speck.body.form() }
+}

@@ -1,0 +1,32 @@
+// The specks that fill the wide view. They obey the same rules as the one that's being followed.
+import ./curves { scramble }
+import ./speck { Speck }
+
+// Few journeys take more ticks than this.
+const long_life = 2_000
+
+pub type Swarm { pub readonly specks: List<Speck>, next_seed: Int }
+
+// A swarm whose specks are of all ages, as if the storm had been going for an hour.
+pub fn Swarm.new(count: Size) -> Swarm {
+  var specks = List<Speck>(), seed = 0
+  while specks.size < count {
+    var speck = Speck.born(seed)
+    for _ in 0..scramble(seed, 6) % long_life { speck.tick() }
+    if speck.fate is none { specks.push(speck) }
+    seed += 1
+  }
+
+  Swarm { specks, next_seed: seed }
+}
+
+// When a speck's journey ends, a new droplet takes its place.
+pub fn Swarm.tick(edit self) {
+  for edit speck in @specks {
+    speck.tick()
+    if speck.fate is not none {
+      speck = Speck.born(@next_seed)
+      @next_seed += 1
+    }
+  }
+}
