@@ -61,9 +61,10 @@ pub fn Speck.tick(edit self) {
 
   if @fate is not none { return }
   @body.weather(storm.air(@at), @seconds(), @height())
-  move = @velocity() * F64(tick_seconds)
-  @last_move = Point { x: move.x, y: max(move.y, -@at.y) }
-  @at += @last_move
+  moved = @at + @velocity() * F64(tick_seconds)
+  next = Point { x: moved.x.clamp(0.0, storm.width), y: max(0.0, moved.y) }
+  @last_move = next - @at
+  @at = next
   @ticks += 1
   @fate = fate_of(@body, @at)
 }
@@ -82,5 +83,5 @@ fn fate_of(body: Body, at: Point) -> Fate? {
     return if body.is_frozen() { :hail } else { :rain }
   }
 
-  if at.x < 0.0 or at.x > storm.width { :blown_away } else { none }
+  if at.x <= 0.0 or at.x >= storm.width { :blown_away } else { none }
 }

@@ -1,5 +1,6 @@
 // All that happens in the storm as time passes. It knows nothing of how it's being looked at.
 import ./journey { Journey }
+import ./point { Point }
 import ./rates { tick_seconds }
 import ./swarm { Swarm }
 
@@ -38,3 +39,5 @@ pub fn World.pass(edit self, seconds: F64) {
 pub fn World.skip_to_end(edit self) {
   if edit @journey is some(journey) { journey.travel(ticks_to_any_end) }
 }
+
+pub fn World.followed_position(self) -> Point? { @journey?.speck.position(@tick_share) }

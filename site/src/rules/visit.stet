@@ -1,0 +1,119 @@
+// A visitor in the storm: the world, and the camera through which she sees it.
+import ./camera { Camera }
+import ./journey { Journey }
+import ./point { Point }
+import ./world { Pace, World }
+
+// What the zoom is easing toward. A close-up goes on adjusting as the followed speck changes size.
+pub type Goal = stay | span(F64) | close_up
+
+pub type Visit {
+  pub readonly world: World,
+  pub readonly camera: Camera,
+  pub readonly goal: Goal = :stay,
+  // Where the camera is flying to, if it isn't following a speck.
+  destination: Point? = none,
+}
+  // No way of looking changes anything in the storm. This covers any method that's added later.
+  claim every method except [pass, lock_onto, let_go, set_pace, set_paused, skip_to_end] {
+    identical(@world, old @world)
+  }
+
+pub fn Visit.new(world: World, size: Point) -> Visit { Visit { world, camera: Camera(size) } }
+
+// Moves the storm on, and then the camera after it. Without `glides`, the camera jumps to its goal.
+pub fn Visit.pass(edit self, seconds: F64, glides: Bool = true) {
+  // The storm moves on just as it would if there were no camera.
+  claim identical(@world, world_after(old @world, seconds))
+
+  pixel = @camera.to_screen(@focus())
+  @world = world_after(@world, seconds)
+  if @world.journey is none and @destination is none { return }
+  ease = if glides { 1.0 - (-5.0 * seconds).exp() } else { 1.0 }
+  step = (@goal_span() / @camera.span).ln()
+  most = if glides { 5.5 * seconds } else { step.abs() }
+  span = @camera.span * (step * ease).clamp(-most, most).exp()
+  @camera.pin(@focus(), pixel.toward(@camera.middle(), ease), span)
+}
+
+fn world_after(take world: World, seconds: F64) -> World {
+  world.pass(seconds)
+  world
+}
+
+// The point that the camera is keeping to, or heading for.
+pub fn Visit.focus(self) -> Point {
+  @world.followed_position() else @destination else @camera.center
+}
+
+fn Visit.goal_span(self) -> F64 {
+  match @goal {
+    :stay => @camera.span
+    :span(span) => span
+    :close_up => close_up_span(@world.journey?.speck.body.radius() else 0.0)
+  }
+}
+
+// A larger speck fills more of the screen, so that it's seen to grow as the camera backs away.
+fn close_up_span(radius: F64) -> F64 {
+  diameter = max(radius * 0.002, 0.00001)
+  diameter / (0.1 * (diameter / 0.00001).pow(0.16))
+}
+
+// A drag, a pinch or a turn of the wheel: what was at `from` is now at `to`, and `scale` times as
+// large. A camera that's locked onto a speck only zooms.
+pub fn Visit.gesture(edit self, from: Point, to: Point, scale: F64) {
+  if @world.journey is none {
+    @destination = none
+    @goal = :stay
+    @camera.pin(@camera.to_world(from), to, @camera.span / scale)
+  } else if scale != 1.0 {
+    @goal = :stay
+    @camera.pin(@focus(), @camera.to_screen(@focus()), @camera.span / scale)
+  }
+}
+
+pub fn Visit.set_depth(edit self, depth: F64) {
+  @gesture(@camera.middle(), @camera.middle(), @camera.span / @camera.span_at(depth))
+}
+
+// Glides to another zoom, without leaving this spot or this speck.
+pub fn Visit.zoom_to(edit self, goal: Goal) {
+  @destination = @focus()
+  @goal = goal
+}
+
+pub fn Visit.fly_to(edit self, place: Point, span: F64) {
+  // Crossing the storm while zoomed in would be a blur, so that's a cut.
+  if not @camera.shows(@camera.to_screen(place), 0.0) {
+    @camera.pin(place, @camera.middle(), @camera.span)
+  }
+
+  @destination = place
+  @goal = :span(span)
+}
+
+pub fn Visit.resize(edit self, size: Point) { @camera.resize(size) }
+
+pub fn Visit.lock_onto(edit self, journey: Journey) {
+  claim identical(@world.journey, some(journey))
+
+  @world.journey = journey
+  @fly_to(@focus(), @camera.span)
+  @goal = :close_up
+}
+
+pub fn Visit.let_go(edit self) {
+  @world.journey = none
+  @destination = none
+  @goal = :stay
+}
+
+pub fn Visit.set_pace(edit self, pace: Pace) { @world.pace = pace }
+
+pub fn Visit.set_paused(edit self, is_paused: Bool) { @world.is_paused = is_paused }
+
+pub fn Visit.skip_to_end(edit self) {
+  @world.skip_to_end()
+  @camera.pin(@focus(), @camera.middle(), @camera.span)
+}

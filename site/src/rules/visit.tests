@@ -1,0 +1,61 @@
+import ./speck { Speck }
+import ./swarm { Swarm }
+
+const screen = Point { x: 1000.0, y: 800.0 }
+
+fn riding(seed: Int) -> Visit {
+  var visit = Visit(World { swarm: Swarm(0) }, screen)
+  visit.lock_onto(Journey(Speck.born(seed)))
+  visit
+}
+
+fn Visit.watch(edit self, seconds: Int) {
+  for _ in 0..seconds * 16 { @pass(1.0 / 16.0) }
+}
+
+type Look = wheel(i8) | drag(i8, i8) | slide(u8) | close_up | resize(u8) | wait
+
+test "whatever the visitor does with the view, the journey is the same" (looks: List<Look>) {
+  var busy = riding(3), idle = riding(3)
+  for look in looks {
+    match look {
+      :wheel(turn) => busy.gesture(Point {}, Point {}, (F64(turn) / 10.0).exp())
+      :drag(x, y) => busy.gesture(Point {}, Point { x: F64(x), y: F64(y) }, 1.0)
+      :slide(depth) => busy.set_depth(F64(depth) / 255.0)
+      :close_up => busy.zoom_to(:close_up)
+      :resize(width) => busy.resize(Point { x: 300.0 + F64(width), y: 500.0 })
+      :wait => {}
+    }
+
+    busy.pass(0.5)
+    idle.pass(0.5)
+  }
+
+  expect busy.world == idle.world
+}
+
+test "the camera dives to a locked speck, and keeps it in the middle" {
+  var visit = riding(3)
+  visit.watch(6)
+  expect visit.camera.span < 0.01
+  expect (visit.camera.to_screen(visit.focus()) - visit.camera.middle()).length() < 1.0
+}
+
+test "the followed speck is on the screen from start to finish" (seed: u8, is_close: Bool) {
+  var visit = riding(seed)
+  if not is_close { visit.zoom_to(:stay) }
+  while visit.world.journey?.is_over() == false {
+    visit.pass(2.0)
+    expect visit.camera.shows(visit.camera.to_screen(visit.focus()), 1.0)
+  }
+}
+
+test "a gesture interrupts a flight" {
+  var visit = Visit(World { swarm: Swarm(0) }, screen)
+  visit.fly_to(Point { x: 10_000.0, y: 6_000.0 }, 0.01)
+  visit.watch(1)
+  visit.gesture(Point {}, Point { x: 5.0 }, 1.0)
+  before = copy visit.camera
+  visit.watch(1)
+  expect visit.camera == before
+}
