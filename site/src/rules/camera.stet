@@ -12,7 +12,7 @@ pub type Camera { pub readonly center: Point, pub readonly span: F64, pub readon
 // Shows the whole storm.
 pub fn Camera.new(size: Point) -> Camera {
   var camera = Camera { center: Point {}, span: 1.0, size }
-  camera.pin(Point { x: 12_400.0 }, camera.middle(), camera.widest_span())
+  camera.pin(Point { x: 13_000.0 }, camera.middle(), camera.widest_span())
   camera
 }
 
@@ -23,7 +23,7 @@ pub fn Camera.middle(self) -> Point { @size * 0.5 }
 pub fn Camera.pixels_per_meter(self) -> F64 { @short_side() / @span }
 
 pub fn Camera.widest_span(self) -> F64 {
-  max(17_500.0 / @size.y, 22_000.0 / @size.x) * @short_side()
+  max(17_500.0 / @size.y, 23_500.0 / @size.x) * @short_side()
 }
 
 // How far in it's zoomed, from 0 for the whole storm to 1 for a droplet, by even steps of ten.

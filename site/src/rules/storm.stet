@@ -41,10 +41,16 @@ pub fn wind(at: Point) -> Point {
 // About how many meters inside the cloud this is. It's negative outside.
 pub fn depth_in_cloud(at: Point) -> F64 {
   middle = updraft_x(at.y) - 700.0 + 1_400.0 * ramp(at.y, 1_500.0, 6_500.0)
-  half_width = 5_200.0 - 600.0 * hill(at.y, 7_500.0, 4_000.0)
-  dome = 13_700.0 - at.y - (at.x - 9_600.0).powi(2) / 7_000.0
+  half_width =
+    5_400.0 - 950.0 * hill(at.y, 7_800.0, 5_200.0) + 230.0 * (at.y / 480.0 + at.x / 3_000.0).sin()
+  dome = 13_600.0 - at.y - (at.x - 9_600.0).powi(2) / 7_000.0
   tower = min(half_width - (at.x - middle).abs(), dome)
-  min(at.y - cloud_base, max(max(tower, depth_in_anvil(at)), depth_in_flank(at)))
+  min(at.y - cloud_base, merged(merged(tower, depth_in_anvil(at)), depth_in_flank(at)))
+}
+
+// The larger of two depths, with the crease between their shapes filled in.
+fn merged(a: F64, b: F64) -> F64 {
+  max(a, b) + max(0.0, 1_400.0 - (a - b).abs()).powi(2) / 5_600.0
 }
 
 // The anvil is flat on top, where the stratosphere stops it, and thins toward both ends.

@@ -1,0 +1,31 @@
+// What the page knows, and the ways in which it can change.
+import browser
+import worker
+import extra/gestures { Motion }
+import ./paint/pen { to_image }
+import ./paint/portrait
+import ./paint/sky { Images }
+import ./rules/point { Point }
+import ./rules/swarm { Swarm }
+import ./rules/visit { Visit }
+import ./rules/world { World }
+
+pub var visit = Visit(World { swarm: Swarm(0) }, Point { x: 1000.0, y: 800.0 })
+
+// This is none for the moment that it takes to paint the cloud.
+pub var images: Images? = none
+
+task paint_cloud {
+  (cloud, mist) = await worker.run(() => (portrait.storm_cloud(), portrait.mist())) else return
+  @images = Images { cloud: to_image(cloud), mist: to_image(mist) }
+}
+
+pub fn pass(seconds: F64, size: Point) {
+  if size != @visit.camera.size { @visit.resize(size) }
+  @visit.pass(seconds, glides: not Window.matches_media("(prefers-reduced-motion: reduce)"))
+}
+
+pub fn move(motion: Motion) {
+  to = Point { x: motion.x, y: motion.y }
+  @visit.gesture(to - Point { x: motion.dx, y: motion.dy }, to, motion.scale)
+}
