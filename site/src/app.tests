@@ -21,3 +21,12 @@ test "the cloud is painted, and zooming goes inside it" {
   wait(1s)
   expect tab.color_at(storm, 330.0, 175.0).r < 110
 }
+
+test "the freezing level is drawn at 4 km, far from the storm" {
+  tab = open_storm()
+
+  // The ground is at 704 pixels, and a kilometer is 39.15 of them. The line is dashed.
+  columns = List.filled_by(12, i => 840 + i)
+  expect columns.any(x => tab.color_at(storm, F64(x), 547.0).g > 170)
+  expect columns.all(x => tab.color_at(storm, F64(x), 551.0).g < 170)
+}

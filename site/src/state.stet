@@ -10,6 +10,8 @@ import ./rules/swarm { Swarm }
 import ./rules/visit { Visit }
 import ./rules/world { World }
 
+const swarm_size = 700
+
 pub var visit = Visit(World { swarm: Swarm(0) }, Point { x: 1000.0, y: 800.0 })
 
 // This is none for the moment that it takes to paint the cloud.
@@ -18,6 +20,10 @@ pub var images: Images? = none
 task paint_cloud {
   (cloud, mist) = await worker.run(() => (portrait.storm_cloud(), portrait.mist())) else return
   @images = Images { cloud: to_image(cloud), mist: to_image(mist) }
+}
+
+task fill_with_specks {
+  @visit.populate(await worker.run(() => Swarm(swarm_size)) else return)
 }
 
 pub fn pass(seconds: F64, size: Point) {

@@ -51,3 +51,11 @@ pub fn to_image(picture: Picture) -> OffscreenCanvas {
   )
   image
 }
+
+pub fn label(pen: Pen, text: Str, at: Point, color: Str, align: CanvasTextAlign) {
+  pen.font = "500 12px system-ui, sans-serif"
+  pen.text_align = align
+  pen.text_baseline = :middle
+  pen.fill_style = color
+  pen.fill_text(text, at.x, at.y)
+}

@@ -2,6 +2,7 @@
 import ./camera { Camera }
 import ./journey { Journey }
 import ./point { Point }
+import ./swarm { Swarm }
 import ./world { Pace, World }
 
 // What the zoom is easing toward. A close-up goes on adjusting as the followed speck changes size.
@@ -15,7 +16,7 @@ pub type Visit {
   destination: Point? = none,
 }
   // No way of looking changes anything in the storm. This covers any method that's added later.
-  claim every method except [pass, lock_onto, let_go, set_pace, set_paused, skip_to_end] {
+  claim every method except [pass, populate, lock_onto, let_go, set_pace, set_paused, skip_to_end] {
     identical(@world, old @world)
   }
 
@@ -94,6 +95,8 @@ pub fn Visit.fly_to(edit self, place: Point, span: F64) {
 }
 
 pub fn Visit.resize(edit self, size: Point) { @camera.resize(size) }
+
+pub fn Visit.populate(edit self, swarm: Swarm) { @world.swarm = swarm }
 
 pub fn Visit.lock_onto(edit self, journey: Journey) {
   claim identical(@world.journey, some(journey))

@@ -1,5 +1,4 @@
 import ./speck { Speck }
-import ./swarm { Swarm }
 
 const screen = Point { x: 1000.0, y: 800.0 }
 
