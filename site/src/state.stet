@@ -5,14 +5,16 @@ import extra/gestures { Motion }
 import ./paint/pen { to_image }
 import ./paint/portrait
 import ./paint/sky { Images }
+import ./rules/census { Census }
 import ./rules/point { Point }
 import ./rules/swarm { Swarm }
 import ./rules/visit { Visit }
 import ./rules/world { World }
 
 const swarm_size = 700
+const census_size = 300
 
-pub var visit = Visit(World { swarm: Swarm(0) }, Point { x: 1000.0, y: 800.0 })
+pub var visit = Visit(World {}, Point { x: 1000.0, y: 800.0 })
 
 // This is none for the moment that it takes to paint the cloud.
 pub var images: Images? = none
@@ -23,7 +25,8 @@ task paint_cloud {
 }
 
 task fill_with_specks {
-  @visit.populate(await worker.run(() => Swarm(swarm_size)) else return)
+  (swarm, census) = await worker.run(() => (Swarm(swarm_size), Census(census_size))) else return
+  @visit.populate(swarm, census)
 }
 
 pub fn pass(seconds: F64, size: Point) {

@@ -1,5 +1,6 @@
 // A visitor in the storm: the world, and the camera through which she sees it.
 import ./camera { Camera }
+import ./census { Census }
 import ./journey { Journey }
 import ./point { Point }
 import ./swarm { Swarm }
@@ -96,7 +97,10 @@ pub fn Visit.fly_to(edit self, place: Point, span: F64) {
 
 pub fn Visit.resize(edit self, size: Point) { @camera.resize(size) }
 
-pub fn Visit.populate(edit self, swarm: Swarm) { @world.swarm = swarm }
+pub fn Visit.populate(edit self, take swarm: Swarm, take census: Census) {
+  @world.swarm = swarm
+  @world.census = census
+}
 
 pub fn Visit.lock_onto(edit self, journey: Journey) {
   claim identical(@world.journey, some(journey))

@@ -3,7 +3,7 @@ import ./speck { Speck }
 const screen = Point { x: 1000.0, y: 800.0 }
 
 fn riding(seed: Int) -> Visit {
-  var visit = Visit(World { swarm: Swarm(0) }, screen)
+  var visit = Visit(World {}, screen)
   visit.lock_onto(Journey(Speck.born(seed)))
   visit
 }
@@ -50,7 +50,7 @@ test "the followed speck is on the screen from start to finish" (seed: u8, is_cl
 }
 
 test "a gesture interrupts a flight" {
-  var visit = Visit(World { swarm: Swarm(0) }, screen)
+  var visit = Visit(World {}, screen)
   visit.fly_to(Point { x: 10_000.0, y: 6_000.0 }, 0.01)
   visit.watch(1)
   visit.gesture(Point {}, Point { x: 5.0 }, 1.0)

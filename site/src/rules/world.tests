@@ -1,8 +1,6 @@
 import ./speck { Speck }
 
-fn following(seed: Int) -> World {
-  World { swarm: Swarm(0), journey: Journey(Speck.born(seed)) }
-}
+fn following(seed: Int) -> World { World { journey: Journey(Speck.born(seed)) } }
 
 test "at the steady pace, a second is half a minute in the storm" {
   var world = following(3)

@@ -1,0 +1,57 @@
+// Where the storm's rain, snow, graupel and hail are found. It's learned by sending droplets
+// through the storm, so what a close-up shows is what the rules really bring to that spot.
+import ./body { Form }
+import ./curves { ramp }
+import ./point { Point }
+import ./speck { Speck }
+
+const post_spacing = 500.0
+const ticks_between_counts = 4
+
+// The speck that passed nearest to a counting post, and how many of its form were counted there.
+// Its radius is in millimeters.
+pub data Sighting { seed: Int, ticks: Int, radius: F64, distance: F64, count: Int = 0 }
+
+// The key is a post's column and row, and a form.
+pub type Census { sightings: Map<(Int, Int, Form), Sighting> }
+
+pub fn Census.new(droplets: Size) -> Census {
+  var census = Census { sightings: Map() }
+  for seed in 0..droplets {
+    var speck = Speck.born(seed)
+    while speck.fate is none {
+      if speck.ticks % ticks_between_counts == 0 { census.count(speck) }
+      speck.tick()
+    }
+  }
+
+  census
+}
+
+fn Census.count(edit self, speck: Speck) {
+  place = speck.at / post_spacing
+  post = Point { x: place.x.round(), y: place.y.round() }
+  distance = (place - post).length()
+  seen = Sighting { seed: speck.seed, ticks: speck.ticks, radius: speck.body.radius(), distance }
+  key = (post.x.to_int_clamped(), post.y.to_int_clamped(), speck.body.form())
+  edit kept = @sightings.get_or_insert(key, seen)
+  if distance < kept.distance { kept = Sighting { ..seen, count: kept.count } }
+  kept.count += 1
+}
+
+// Any point has four posts around it, and `corner` chooses one by whether its column and row are
+// odd. The answer's share, from 0 to 1, fades out before another post takes over that corner.
+pub fn Census.near(self, at: Point, form: Form, corner: Int) -> (Sighting, F64)? {
+  (column, across) = nearest_post(at.x, corner % 2)
+  (row, up) = nearest_post(at.y, corner / 2 % 2)
+  sighting = try @sightings.get((column, row, form))
+  plenty = min(1.0, (F64(sighting.count) / 60.0).sqrt())
+  (sighting, plenty * ramp(across, 1.0, 0.45) * ramp(up, 1.0, 0.45))
+}
+
+// Gives the nearest odd or even post along one axis, and how many spacings away it is.
+fn nearest_post(meters: F64, parity: Int) -> (Int, F64) {
+  place = meters / post_spacing
+  post = ((place - F64(parity)) / 2.0).round() * 2.0 + F64(parity)
+  (post.to_int_clamped(), (place - post).abs())
+}

@@ -1,0 +1,147 @@
+// The specks that a close-up reveals. There are far too many to simulate, so the air is divided
+// into cells of every size, each with one mote that depends only on its cell and the time. The
+// camera decides which cells are looked at, and nothing about what's in them.
+import ./body { Body, Form, largest_drop }
+import ./camera { Camera }
+import ./census { Census, Sighting }
+import ./curves { blend, chance, ramp, scramble }
+import ./journey { Journey }
+import ./point { Point }
+import ./speck { Speck, freezing_point_of }
+import ./storm
+import ./world { World }
+
+// A cell at level n is 2^n meters across. A kind is only put in cells that it fits with room over.
+pub table Kind | form: Form | lowest_level: Int | fall_speed: F64 | weight: Int {
+  droplet      | :droplet   | -14               | 0.0             | 6
+  crystal      | :snow      | -11               | 0.3             | 3
+  snow         | :snow      | -7                | 1.5             | 4
+  graupel      | :graupel   | -6                | 6.0             | 3
+  raindrop     | :raindrop  | -6                | 8.0             | 4
+  hail         | :hail      | -3                | 22.0            | 2
+}
+
+const highest_level = 9
+const life_seconds = 6.0
+
+// How many of the smallest cells that are shown fit across the screen.
+const cells_across = 22.0
+
+// The radius is in millimeters. A mote that has a twin takes its past from that speck.
+pub data Mote {
+  seed: Int,
+  kind: Kind,
+  at: Point,
+  radius: F64,
+  cell_size: F64,
+  opacity: F64,
+  twin: Sighting?,
+}
+
+// From the smallest cells to the largest, which is also from back to front.
+pub fn in_view(world: World, camera: Camera) -> List<Mote> {
+  var motes = List<Mote>()
+  if camera.span > 5_000.0 { return motes }
+  low = camera.to_world(Point { y: camera.size.y }) - world.carried
+  high = camera.to_world(Point { x: camera.size.x }) - world.carried
+  smallest = (camera.span / cells_across).log2().ceil().to_int_clamped(Kind.droplet.lowest_level)
+  for level in smallest..=highest_level {
+    size = (1.0).ldexp(level)
+    for row in cell_of(low.y, size) - 1..=cell_of(high.y, size) + 1 {
+      for column in cell_of(low.x, size) - 1..=cell_of(high.x, size) + 1 {
+        if mote_in(world, level, column, row) is some(mote) { motes.push(mote) }
+      }
+    }
+  }
+
+  motes
+}
+
+fn cell_of(meters: F64, size: F64) -> Int { (meters / size).floor().to_int_clamped() }
+
+// A mote fades in, drifts past its cell in slow motion, and fades out to make way for another.
+fn mote_in(world: World, level: Int, column: Int, row: Int) -> Mote? {
+  cell = scramble(scramble(level, column), row)
+  time = world.clock / life_seconds + chance(cell, 0)
+  age = time - time.floor()
+  seed = scramble(cell, time.floor().to_int_clamped() + 1)
+  kind = kind_for(seed, level)
+
+  cell_size = (1.0).ldexp(level)
+  in_cells = Point { x: F64(column) + chance(seed, 11), y: F64(row) + chance(seed, 12) }
+  home = world.carried + in_cells * cell_size
+  passing = storm.wind(home) - Point { y: kind.fall_speed } - world.own_velocity
+  stir = Point { x: chance(seed, 13) - 0.5, y: chance(seed, 14) - 0.5 } * 0.4
+  at = home + (passing * (1.6 / (passing.length() + 3.0)) + stir) * ((age - 0.5) * cell_size)
+
+  (share, twin) = abundance(world.census, kind, at, scramble(seed, 15))
+  threshold = chance(seed, 16) * 0.8
+  opacity = ramp(share, threshold, threshold + 0.2) * ramp((age - 0.5).abs(), 0.5, 0.35)
+  if opacity == 0.0 { return none }
+  radius = twin?.radius else cloud_speck_radius(kind, seed)
+  Mote { seed, kind, at, radius, cell_size, opacity, twin }
+}
+
+fn kind_for(seed: Int, level: Int) -> Kind {
+  var ticket = scramble(seed, 17) % Kind.all.sum(kind => kind.weight_at(level))
+  for kind in Kind.all {
+    ticket -= kind.weight_at(level)
+    if ticket < 0 { return kind }
+  }
+
+  panic("the ticket is less than the weights' total")
+}
+
+fn Kind.weight_at(self, level: Int) -> Int {
+  if level >= @lowest_level { @weight } else { 0 }
+}
+
+fn cloud_speck_radius(kind: Kind, seed: Int) -> F64 {
+  size = chance(seed, 18).powi(2)
+  if kind == :droplet { blend(0.004, 0.014, size) } else { blend(0.04, 0.11, size) }
+}
+
+// How common this kind is here, from 0 to 1. Droplets and crystals are the cloud itself, so they're
+// known from the air. The rest have come from somewhere else, and are known from the census.
+fn abundance(census: Census, kind: Kind, at: Point, corner: Int) -> (F64, Sighting?) {
+  if at.y <= 0.0 or at.x <= 0.0 or at.x >= storm.width { return (0.0, none) }
+  if kind is :droplet | :crystal {
+    air = storm.air(at)
+    if kind == :droplet { return (min(1.0, air.grams_of_water().sqrt()), none) }
+    return (if air.is_saturated() { ramp(air.celsius(), -6.0, -36.0) } else { 0.0 }, none)
+  }
+
+  (sighting, share) = census.near(at, kind.form, corner) else return (0.0, none)
+  (share, sighting)
+}
+
+// The kinds that are common enough here for a visitor to find one.
+pub fn kinds_at(census: Census, at: Point) -> List<Kind> {
+  Kind.all.filter(kind => [0, 1, 2, 3].any(corner => abundance(census, kind, at, corner).0 > 0.15))
+}
+
+// Makes a real speck of it, to follow from here on.
+pub fn Mote.journey(self) -> Journey {
+  if @twin is some(twin) { return Journey.retraced(twin.seed, twin.ticks).twin_at(@at) }
+  radius = (@radius * 1e6).to_int_clamped(1, largest_drop)
+  if @kind == :crystal { return Journey(grown_crystal(@seed, @at, radius)) }
+
+  // It's still liquid, so its freezing point can't have been reached yet.
+  colder = (storm.air(@at).temperature - 1).clamp(-380, -40)
+  body = Body(radius, min(freezing_point_of(@seed), colder))
+  Journey(Speck { seed: @seed, at: @at, body })
+}
+
+// Freezes a droplet on the spot, and lets it grow there until it's this large.
+fn grown_crystal(seed: Int, at: Point, radius: Int) -> Speck {
+  require storm.air(at).is_saturated() and storm.air(at).temperature <= -40
+
+  air = storm.air(at)
+  var speck = Speck { seed, at, body: Body(6_000, -40) }
+  while speck.body.ice.radius < radius {
+    speck.body.weather(air, speck.seconds(), speck.height())
+    speck.ticks += 1
+  }
+
+  speck
+}
