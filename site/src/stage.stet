@@ -14,7 +14,7 @@ fn animate(canvas: HTMLCanvasElement) {
     // A hidden tab gets no frames, and the storm waits for it.
     state.pass(min(now - last_frame, 250.0) / 1000.0, fit(pen))
     last_frame = now
-    paint_scene(pen, state.visit, state.images)
+    paint_scene(pen, state.visit, state.scenery)
   }
 }
 

@@ -4,7 +4,8 @@ import worker
 import extra/gestures { Motion }
 import ./paint/pen { to_image }
 import ./paint/portrait
-import ./paint/sky { Images }
+import ./paint/sky { Scenery }
+import ./paint/wind { trace_streaks }
 import ./rules/census { Census }
 import ./rules/point { Point }
 import ./rules/swarm { Swarm }
@@ -17,11 +18,11 @@ const census_size = 300
 pub var visit = Visit(World {}, Point { x: 1000.0, y: 800.0 })
 
 // This is none for the moment that it takes to paint the cloud.
-pub var images: Images? = none
+pub var scenery: Scenery? = none
 
 task paint_cloud {
   (cloud, mist) = await worker.run(() => (portrait.storm_cloud(), portrait.mist())) else return
-  @images = Images { cloud: to_image(cloud), mist: to_image(mist) }
+  @scenery = Scenery { cloud: to_image(cloud), mist: to_image(mist), streaks: trace_streaks() }
 }
 
 task fill_with_specks {

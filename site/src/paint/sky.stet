@@ -6,8 +6,10 @@ import ../rules/point { Point }
 import ../rules/storm
 import ./color { Color, rgb }
 import ./pen { Pen }
+import ./wind { Streak }
 
-pub data Images { cloud: OffscreenCanvas, mist: OffscreenCanvas }
+// The parts of the picture that are worked out once.
+pub data Scenery { cloud: OffscreenCanvas, mist: OffscreenCanvas, streaks: List<Streak> }
 
 // The evening sky's color at each of these heights.
 const sky_colors = [
@@ -21,21 +23,21 @@ const sky_colors = [
 // How far the view has gone from looking at the cloud, at 0, to being inside it, at 1.
 pub fn immersion(camera: Camera) -> F64 { ramp(camera.span.log10(), 3.95, 2.8) }
 
-pub fn paint_sky(pen: Pen, camera: Camera, images: Images?) {
+pub fn paint_sky(pen: Pen, camera: Camera, scenery: Scenery?) {
   top = camera.to_screen(Point { y: 20_000.0 }).y
   sky = pen.create_linear_gradient(0, camera.to_screen(Point {}).y, 0, top)
   for (height, color) in sky_colors { sky.add_color_stop(height / 20_000.0, color.css()) }
   pen.fill_style = sky
   pen.fill_rect(0, 0, camera.size.x, camera.size.y)
 
-  cloud = images?.cloud else return
+  cloud = scenery?.cloud else return
   corner = camera.to_screen(Point { y: storm.height })
   size = Point { x: storm.width, y: storm.height } * camera.pixels_per_meter()
   pen.draw_image(cloud, corner.x, corner.y, size.x, size.y)
 }
 
 // `origin` is the point to which the mist is fixed.
-pub fn paint_mist(pen: Pen, camera: Camera, images: Images?, origin: Point) {
+pub fn paint_mist(pen: Pen, camera: Camera, scenery: Scenery?, origin: Point) {
   strength = immersion(camera)
   if strength == 0.0 { return }
   color = haze_color(camera.center)
@@ -46,7 +48,7 @@ pub fn paint_mist(pen: Pen, camera: Camera, images: Images?, origin: Point) {
   pen.fill_rect(0, 0, camera.size.x, camera.size.y)
 
   // Two sizes of mist show at a time, and each fades out as it grows, so the zoom never runs dry.
-  mist = images?.mist else return
+  mist = scenery?.mist else return
   thickness = 0.07 + 0.2 * ramp(storm.depth_in_cloud(camera.center), -300.0, 300.0)
   level = camera.span.log2() / 2.0
   for tile_level in [level.floor(), level.floor() + 1.0] {

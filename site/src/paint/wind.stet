@@ -16,11 +16,9 @@ const streak_steps = 24
 const arrow_steps = 8
 
 // Where the wind would carry a feather. An arrow slides along each of these, over and over.
-data Streak { points: List<Point>, color: Color, opacity: F64 }
+pub data Streak { points: List<Point>, color: Color, opacity: F64 }
 
-const streaks = trace_streaks()
-
-fn trace_streaks() -> List<Streak> {
+pub fn trace_streaks() -> List<Streak> {
   starts = List.filled_by(24 * 15, cell => Point {
     x: (F64(cell % 24) + chance(cell, 1)) * 1_000.0 + 1_500.0,
     y: (F64(cell / 24) + chance(cell, 2)) * 900.0,
@@ -43,7 +41,7 @@ fn streak_from(start: Point) -> Streak {
   }
 }
 
-pub fn paint_wind(pen: Pen, camera: Camera, clock: F64) {
+pub fn paint_wind(pen: Pen, camera: Camera, streaks: [Streak], clock: F64) {
   strength = ramp(camera.span, 1_500.0, 5_000.0)
   if strength == 0.0 { return }
   pen.line_width = (camera.pixels_per_meter() * 34.0).clamp(0.9, 2.2)

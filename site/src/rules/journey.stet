@@ -38,8 +38,9 @@ pub fn Journey.retraced(seed: Int, ticks: Int) -> Journey {
 }
 
 // The journey of a twin, which has had the same life so far but is at another point nearby.
-pub fn Journey.twin_at(self, at: Point) -> Journey {
-  twin = Speck { ..@speck, at, last_move: Point {} }
+// With its own seed, it meets its own gusts from here on.
+pub fn Journey.twin_at(self, at: Point, seed: Int) -> Journey {
+  twin = Speck { ..@speck, seed, at, last_move: Point {} }
   Journey { start: twin, ticks: 0, speck: twin, path: @path }
 }
 

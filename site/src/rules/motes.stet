@@ -25,7 +25,7 @@ const highest_level = 9
 const life_seconds = 6.0
 
 // How many of the smallest cells that are shown fit across the screen.
-const cells_across = 22.0
+pub const cells_across = 26.0
 
 // The radius is in millimeters. A mote that has a twin takes its past from that speck.
 pub data Mote {
@@ -122,7 +122,10 @@ pub fn kinds_at(census: Census, at: Point) -> List<Kind> {
 
 // Makes a real speck of it, to follow from here on.
 pub fn Mote.journey(self) -> Journey {
-  if @twin is some(twin) { return Journey.retraced(twin.seed, twin.ticks).twin_at(@at) }
+  if @twin is some(twin) {
+    return Journey.retraced(twin.seed, twin.ticks).twin_at(@at, @seed)
+  }
+
   radius = (@radius * 1e6).to_int_clamped(1, largest_drop)
   if @kind == :crystal { return Journey(grown_crystal(@seed, @at, radius)) }
 

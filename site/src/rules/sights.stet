@@ -1,0 +1,116 @@
+// The specks that are on the screen. The painter and the pointer share this one list, so whatever
+// can be seen can be locked onto.
+import ./body { Form }
+import ./camera { Camera }
+import ./curves { ramp }
+import ./journey { Journey }
+import ./motes { Kind, Mote }
+import ./point { Point }
+import ./storm
+import ./world { World }
+
+// How many pixels a click may miss by.
+const reach = 18.0
+
+pub type Source = swarm(ticks: Int) | mote(Mote)
+
+// `radius` is in pixels, and `true_radius` in millimeters.
+pub data Sight {
+  seed: Int,
+  form: Form,
+  pixel: Point,
+  radius: F64,
+  true_radius: F64,
+  opacity: F64,
+  source: Source,
+}
+
+// A speck that's too small to see is drawn as a dot of about this radius.
+table dot_radius(form: Form) -> F64 {
+  :droplet  => 1.3
+  :raindrop => 1.8
+  :snow     => 1.3
+  :graupel  => 1.9
+  :hail     => 2.6
+}
+
+// From back to front. The followed speck isn't among them.
+pub fn sights(world: World, camera: Camera) -> List<Sight> {
+  followed = world.journey?.speck.seed
+  var all = motes.in_view(world, camera).map(mote => sight_of(mote, camera))
+  all.append(swarm_sights(world, camera))
+  all.retain(sight => {
+    sight.opacity > 0.02 and camera.shows(sight.pixel, sight.radius) and sight.seed != followed
+  })
+
+  all
+}
+
+fn swarm_sights(world: World, camera: Camera) -> List<Sight> {
+  strength = ramp(camera.span, 1_500.0, 4_000.0)
+  if strength == 0.0 { return [] }
+  scale = (camera.pixels_per_meter() * 26.0).sqrt().clamp(0.75, 1.7)
+  world.swarm.specks.map(speck => {
+    at = speck.position(world.tick_share)
+    form = speck.body.form()
+    Sight {
+      seed: speck.seed,
+      form,
+      pixel: camera.to_screen(at),
+      radius: dot_radius(form) * scale,
+      true_radius: speck.body.radius(),
+      // Snow that's leaving the slice fades out, so that it doesn't seem to meet a wall.
+      opacity: strength * ramp(min(at.x, storm.width - at.x), 0.0, 4_000.0),
+      source: :swarm(speck.ticks),
+    }
+  })
+}
+
+// A mote fades in as a dot, swells until its true size takes over, and fades as the camera passes.
+fn sight_of(mote: Mote, camera: Camera) -> Sight {
+  cell = mote.cell_size / camera.span * motes.cells_across
+  enlarged =
+    enlarged_radius(mote.kind) * camera.short_side() / 800.0 * (0.45 * cell).clamp(0.5, 3.6)
+  radius = max(enlarged, mote.radius / 1000.0 * camera.pixels_per_meter())
+  arriving = ramp(cell, 1.0, 2.4) * ramp(camera.span, 5_000.0, 2_500.0)
+  Sight {
+    seed: mote.seed,
+    form: mote.kind.form,
+    pixel: camera.to_screen(mote.at),
+    radius,
+    true_radius: mote.radius,
+    opacity: mote.opacity * arriving * ramp(radius / camera.short_side(), 0.7, 0.3),
+    source: :mote(mote),
+  }
+}
+
+// In pixels, before it has swelled.
+table enlarged_radius(kind: Kind) -> F64 {
+  :droplet  => 2.3
+  :crystal  => 3.0
+  :snow     => 7.0
+  :graupel  => 4.5
+  :raindrop => 5.0
+  :hail     => 7.0
+}
+
+// The speck that a click here means. A faint one counts as being further away.
+pub fn sight_at(all: [Sight], pixel: Point) -> Sight? {
+  all
+    .filter(sight => sight.gap_to(pixel) <= reach)
+    .min_by(sight => (sight.gap_to(pixel) + reach * (1.0 - sight.opacity)).to_int_clamped())
+}
+
+// The plainest speck near this pixel, however far off it is.
+pub fn nearest_sight(all: [Sight], pixel: Point) -> Sight? {
+  all.min_by(sight => ((sight.gap_to(pixel) + reach) / sight.opacity).to_int_clamped())
+}
+
+fn Sight.gap_to(self, pixel: Point) -> F64 { max(0.0, (@pixel - pixel).length() - @radius) }
+
+pub fn Sight.journey(self) -> Journey {
+  match @source {
+    :swarm(ticks) => Journey.retraced(@seed, ticks)
+    :mote(mote) => mote.journey()
+  }
+}
