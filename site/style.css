@@ -9,8 +9,17 @@
 
 main {
   --night: #0c1222;
-  --line: #26304b;
+  --glass: rgb(12 18 34 / 0.74);
+  --raised: #161f37;
+  --line: #283350;
   --quiet: #a3b0cc;
+  --amber: #ffb870;
+  --background: var(--night);
+  --secondary: #222d4b;
+  --muted: #222d4b;
+  --accent: #2e3b60;
+  --border: var(--line);
+  --muted-foreground: var(--quiet);
   display: grid;
   grid-template: 100% / minmax(0, 1fr) 22.5rem;
   height: 100dvh;
@@ -18,14 +27,169 @@ main {
   color: #eef2fb;
 }
 
-.stage { position: relative; overflow: hidden }
+.dot {
+  display: inline-block;
+  flex: none;
+  width: 0.5rem;
+  height: 0.5rem;
+  border-radius: 50%;
+}
+
+/* The picture, and what lies over it. */
+
+.stage { position: relative; overflow: hidden; user-select: none }
+.stage > * { position: absolute }
 
 #storm {
-  position: absolute;
   width: 100%;
   height: 100%;
   cursor: grab;
+  outline-offset: -2px;
   touch-action: none;
 }
 
-.panel { padding: 1.5rem; overflow-y: auto; border-left: 1px solid var(--line) }
+.loading { top: 40%; width: 100%; color: var(--quiet); text-align: center }
+
+.crosshair {
+  --hair: linear-gradient(rgb(255 255 255 / 0.7) 0 0) center;
+  inset: calc(50% - 7px);
+  background: var(--hair) / 100% 1px no-repeat, var(--hair) / 1px 100% no-repeat;
+  pointer-events: none;
+}
+
+.legend {
+  inset: 1rem 0.5rem auto;
+  display: flex;
+  flex-wrap: wrap;
+  justify-content: center;
+  gap: 0 1.1rem;
+  margin: 0;
+  padding: 0;
+  color: #c9d4ec;
+  font-size: 0.85rem;
+  text-shadow: 0 0 6px var(--night);
+  pointer-events: none;
+}
+
+.legend li, .found li { display: flex; align-items: center; gap: 0.4rem; margin: 0 }
+.rising { color: #ffa85c }
+.sinking { color: #48e2cc }
+
+.pin {
+  width: auto;
+  padding: 0.15rem 0.65rem;
+  border: 1px solid rgb(255 255 255 / 0.3);
+  border-radius: 1rem;
+  background: var(--glass);
+  font-size: 0.82rem;
+  white-space: nowrap;
+  cursor: zoom-in;
+  translate: -50% -50%;
+}
+
+.pin:hover, .inset:hover { border-color: var(--amber); color: var(--amber) }
+
+.inset {
+  top: 1rem;
+  right: 1rem;
+  display: block;
+  width: clamp(7.5rem, 24%, 16rem);
+  padding: 0;
+  overflow: hidden;
+  border: 1px solid rgb(255 255 255 / 0.22);
+  border-radius: 0.6rem;
+  background: var(--glass);
+  font-size: 0.82rem;
+  text-align: center;
+  cursor: zoom-out;
+}
+
+.inset canvas { display: block; width: 100%; height: auto; aspect-ratio: 26 / 15 }
+.inset span { display: block; padding: 0.2rem }
+
+.controls {
+  inset: auto 1rem 1rem;
+  display: flex;
+  align-items: center;
+  gap: 0.75rem;
+  max-width: 50rem;
+  margin-inline: auto;
+  padding: 0.5rem 0.9rem 0.5rem 0.5rem;
+  border: 1px solid var(--line);
+  border-radius: 0.9rem;
+  background: var(--glass);
+  font-size: 0.85rem;
+}
+
+.controls .segmented { flex: none }
+.zoom { display: flex; flex: 1; align-items: center; gap: 0.6rem; color: var(--quiet) }
+.zoom input { flex: 1; width: 0; min-width: 0 }
+.scale { flex: none; width: 90px }
+
+.scale span {
+  display: block;
+  margin-inline: auto;
+  border-bottom: 2px solid;
+  font-size: 0.78rem;
+  text-align: center;
+  white-space: nowrap;
+}
+
+/* The panel. */
+
+.panel {
+  display: flex;
+  flex-direction: column;
+  gap: 1.25rem;
+  padding: 1.5rem;
+  overflow-y: auto;
+  border-left: 1px solid var(--line);
+}
+
+.panel h1 { font-size: 1.8rem; font-weight: 500; letter-spacing: -0.01em }
+.panel section { display: grid; gap: 0.7rem }
+.lede { margin-top: -0.6rem; color: var(--quiet) }
+
+main h2 {
+  color: var(--quiet);
+  font: 600 0.75rem var(--font-sans);
+  letter-spacing: 0.08em;
+  text-transform: uppercase;
+}
+
+.readings { display: grid; grid-template-columns: 1fr 1fr; gap: 0.4rem; margin: 0 }
+.readings div { padding: 0.45rem 0.7rem; border-radius: 0.5rem; background: var(--raised) }
+.readings dt { color: var(--quiet); font-size: 0.78rem; font-weight: 400 }
+.readings dd { margin: 0; font-variant-numeric: tabular-nums; white-space: nowrap }
+
+.found {
+  display: flex;
+  flex-wrap: wrap;
+  align-content: start;
+  gap: 0.1rem 1rem;
+  min-height: 3.2rem;
+  margin: 0;
+  padding: 0;
+}
+
+@media (max-width: 50rem) and (orientation: portrait) {
+  main { grid-template: minmax(0, 58fr) minmax(0, 42fr) / 100% }
+  .panel { gap: 1rem; padding: 1rem; border-top: 1px solid var(--line); border-left: 0 }
+  .panel h1 { font-size: 1.45rem }
+}
+
+@media (max-width: 62rem) and (orientation: landscape) {
+  main { grid-template-columns: minmax(0, 1fr) 19rem }
+  .panel { padding: 1rem }
+  .panel h1 { font-size: 1.45rem }
+}
+
+@media (max-width: 62rem) {
+  .controls { inset: auto 0 0; gap: 0.4rem; padding: 0.3rem 0.5rem; border: 0; border-radius: 0 }
+  .controls .segmented button { padding-inline: 0.4rem }
+  .zoom span { display: none }
+  .scale { position: absolute; bottom: calc(100% + 0.5rem); right: 0.5rem }
+  .legend { top: 0.5rem; gap: 0 0.7rem; font-size: 0.75rem }
+  .pin { padding: 0 0.45rem; font-size: 0.72rem }
+  .inset { top: 0.5rem; right: 0.5rem }
+}

@@ -1,8 +1,12 @@
-import ./stage { Stage }
+import ./views/explore { Explore }
+import ./views/stage { Stage }
 
 view Page() {
   <main class="dark">
-    <div class="stage"><Stage/></div>
-    <aside class="panel"><h1>"Inside a Thundercloud"</h1></aside>
+    <Stage/>
+    <aside class="panel">
+      <h1>"Inside a Thundercloud"</h1>
+      <Explore/>
+    </aside>
   </main>
 }

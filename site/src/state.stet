@@ -7,10 +7,11 @@ import ./paint/portrait
 import ./paint/sky { Scenery }
 import ./paint/wind { trace_streaks }
 import ./rules/census { Census }
+import ./rules/places { Place }
 import ./rules/point { Point }
 import ./rules/swarm { Swarm }
 import ./rules/visit { Visit }
-import ./rules/world { World }
+import ./rules/world { Pace, World }
 
 const swarm_size = 700
 const census_size = 300
@@ -19,6 +20,12 @@ pub var visit = Visit(World {}, Point { x: 1000.0, y: 800.0 })
 
 // This is none for the moment that it takes to paint the cloud.
 pub var scenery: Scenery? = none
+
+// Where the mouse is over the picture, in pixels.
+pub var pointer: Point? = none
+
+// The place in the storm that the panel describes.
+pub live spot = @visit.camera.to_world(@pointer else @visit.camera.middle())
 
 task paint_cloud {
   (cloud, mist) = await worker.run(() => (portrait.storm_cloud(), portrait.mist())) else return
@@ -39,3 +46,15 @@ pub fn move(motion: Motion) {
   to = Point { x: motion.x, y: motion.y }
   @visit.gesture(to - Point { x: motion.dx, y: motion.dy }, to, motion.scale)
 }
+
+pub fn point_at(pixel: Point?) { @pointer = pixel }
+
+pub fn set_depth(depth: F64) { @visit.set_depth(depth) }
+
+pub fn dive(place: Place) { @visit.fly_to(place.at(), place.span) }
+
+pub fn show_whole_storm() { @visit.zoom_to(:whole_storm) }
+
+pub fn set_pace(pace: Pace) { @visit.set_pace(pace) }
+
+pub fn toggle_pause() { @visit.set_paused(not @visit.world.is_paused) }

@@ -36,14 +36,14 @@ fn paint_shine(pen: Pen) {
 }
 
 // It starts as a six-sided plate, and `arms` is how far its branches have grown, from 0 to 1.
-pub fn paint_snow(pen: Pen, seed: Int, arms: F64, turn: F64) {
+pub fn paint_snow(pen: Pen, seed: Int, arms: F64, turn: F64, pixels: F64) {
   pen.rotate(turn)
   plate = blend(1.0, 0.18 + 0.2 * chance(seed, 20), arms)
   pen.line_cap = :round
   pen.line_join = :round
   pen.stroke_style = "rgb(236 246 255 / 0.92)"
   pen.fill_style = "rgb(190 220 255 / 0.25)"
-  pen.line_width = 0.03
+  pen.line_width = max(0.025, 0.8 / pixels)
   for size in [plate, plate * 0.6] {
     trace(pen, List.filled_by(7, corner => polar(F64(corner) * pi / 3.0, size)))
     pen.fill()

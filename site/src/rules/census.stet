@@ -45,7 +45,7 @@ pub fn Census.near(self, at: Point, form: Form, corner: Int) -> (Sighting, F64)?
   (column, across) = nearest_post(at.x, corner % 2)
   (row, up) = nearest_post(at.y, corner / 2 % 2)
   sighting = try @sightings.get((column, row, form))
-  plenty = min(1.0, (F64(sighting.count) / 60.0).sqrt())
+  plenty = min(1.0, (F64(sighting.count) / 30.0).sqrt())
   (sighting, plenty * ramp(across, 1.0, 0.45) * ramp(up, 1.0, 0.45))
 }
 

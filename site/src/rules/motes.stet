@@ -13,12 +13,12 @@ import ./world { World }
 
 // A cell at level n is 2^n meters across. A kind is only put in cells that it fits with room over.
 pub table Kind | form: Form | lowest_level: Int | fall_speed: F64 | weight: Int {
-  droplet      | :droplet   | -14               | 0.0             | 6
+  droplet      | :droplet   | -14               | 0.0             | 5
   crystal      | :snow      | -11               | 0.3             | 3
-  snow         | :snow      | -7                | 1.5             | 4
-  graupel      | :graupel   | -6                | 6.0             | 3
-  raindrop     | :raindrop  | -6                | 8.0             | 4
-  hail         | :hail      | -3                | 22.0            | 2
+  snow         | :snow      | -8                | 1.5             | 6
+  graupel      | :graupel   | -7                | 6.0             | 3
+  raindrop     | :raindrop  | -7                | 8.0             | 5
+  hail         | :hail      | -4                | 22.0            | 3
 }
 
 const highest_level = 9

@@ -93,7 +93,7 @@ pub fn air(at: Point) -> Air {
 
 fn humidity_outside(at: Point, distance: F64) -> Int {
   far_away = blend(70.0, 35.0, ramp(at.y, 0.0, 7_000.0))
-  blend(99.0, far_away, ramp(distance, 0.0, 1_500.0)).to_int_clamped(0, 99)
+  blend(99.0, far_away, ramp(distance, 0.0, 1_500.0)).round().to_int_clamped(0, 99)
 }
 
 // Rising air sheds water as it cools, so there's most in the updraft, in richer and poorer pockets.

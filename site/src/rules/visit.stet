@@ -7,7 +7,7 @@ import ./swarm { Swarm }
 import ./world { Pace, World }
 
 // What the zoom is easing toward. A close-up goes on adjusting as the followed speck changes size.
-pub type Goal = stay | span(F64) | close_up
+pub type Goal = stay | span(F64) | close_up | whole_storm
 
 pub type Visit {
   pub readonly world: World,
@@ -28,6 +28,8 @@ pub fn Visit.pass(edit self, seconds: F64, glides: Bool = true) {
   // The storm moves on just as it would if there were no camera.
   claim identical(@world, world_after(old @world, seconds))
 
+  // On the way out, the camera recenters once it's far enough back for that to be gentle.
+  if @goal is :whole_storm and @camera.depth() < 0.04 { @destination = Camera(@camera.size).center }
   pixel = @camera.to_screen(@focus())
   @world = world_after(@world, seconds)
   if @world.journey is none and @destination is none { return }
@@ -52,6 +54,7 @@ fn Visit.goal_span(self) -> F64 {
   match @goal {
     :stay => @camera.span
     :span(span) => span
+    :whole_storm => @camera.widest_span()
     :close_up => close_up_span(@world.journey?.speck.body.radius() else 0.0)
   }
 }

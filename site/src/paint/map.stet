@@ -1,0 +1,44 @@
+// A small picture of the whole storm, on which to show a place or a path.
+import browser
+import ../rules/point { Point }
+import ../rules/storm
+import ./pen { Pen, fill_circle, stroke_circle, trace }
+import ./sky { Scenery }
+
+// `size` is the map's, in pixels. It should have the slice's own proportions.
+pub fn on_map(at: Point, size: Point) -> Point {
+  Point { x: at.x / storm.width * size.x, y: (0.96 - at.y / storm.height) * size.y }
+}
+
+pub fn paint_map(pen: Pen, size: Point, scenery: Scenery?) {
+  ground = on_map(Point {}, size).y
+  pen.fill_style = "#14213f"
+  pen.fill_rect(0, 0, size.x, size.y)
+  pen.global_alpha = 0.6
+  if scenery is some(ready) {
+    pen.draw_image(ready.cloud, 0, ground - size.y, size.x, size.y)
+  }
+
+  pen.global_alpha = 1
+  pen.fill_style = "#1d3631"
+  pen.fill_rect(0, ground, size.x, size.y)
+
+  trace(pen, List.filled_by(41, step => {
+    x = storm.width * F64(step) / 40.0
+    on_map(Point { x, y: storm.freezing_level(x) }, size)
+  }))
+
+  pen.stroke_style = "rgb(205 236 255 / 0.55)"
+  pen.line_width = 1
+  pen.set_line_dash([3.0, 3.0])
+  pen.stroke()
+  pen.set_line_dash(List<F64>())
+}
+
+pub fn paint_marker(pen: Pen, pixel: Point) {
+  pen.fill_style = "#ffb870"
+  fill_circle(pen, pixel, 3.0)
+  pen.stroke_style = "#ffb870"
+  pen.line_width = 1.2
+  stroke_circle(pen, pixel, 7.0)
+}

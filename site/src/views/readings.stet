@@ -1,0 +1,26 @@
+// What the air is like at a point.
+import ../rules/point { Point }
+import ../rules/storm
+import ../rules/words
+
+pub view Readings(at: Point) {
+  live air = storm.air(at)
+
+  <dl class="readings">
+    <div><dt>"Height"</dt><dd>{words.height(at.y)}</dd></div>
+    <div><dt>"Temperature"</dt><dd>{words.temperature(@air.temperature)}</dd></div>
+    <div><dt>"Air"</dt><dd>{words.climb(storm.wind(at))}</dd></div>
+    <div>
+      <dt>"Moisture"</dt>
+      <dd>
+        if not @air.is_saturated() {
+          "{@air.humidity}% humidity"
+        } else if @air.water < 50 {
+          "Vapor only"
+        } else {
+          "{@air.grams_of_water().to_fixed(1)} g/m³ water"
+        }
+      </dd>
+    </div>
+  </dl>
+}

@@ -1,0 +1,94 @@
+// The main canvas, with the gestures that move through it and the controls that lie over it.
+import browser
+import extra/gestures
+import ../paint/map { on_map, paint_map, paint_marker }
+import ../paint/pen { fit }
+import ../paint/scene { paint_scene }
+import ../rules/point { Point }
+import ../state
+import ./controls { Controls }
+import ./overlays { Legend, Pins }
+
+pub view Stage() {
+  live is_wide = state.visit.camera.span > 7_000.0
+
+  <div class="stage" on.wheel={turn_wheel(event)}>
+    <Picture/>
+    if state.scenery is none { <p class="loading" role="status">"Building the storm…"</p> }
+    if @is_wide {
+      <Legend/>
+      <Pins/>
+    } else {
+      <button class="inset plain" on.click={state.show_whole_storm()}>
+        <canvas aria-hidden="true" on.mount={await animate_map(element)}></canvas>
+        <span>"Whole storm"</span>
+      </button>
+    }
+    if state.pointer is none { <div class="crosshair"></div> }
+    <Controls/>
+  </div>
+}
+
+view Picture() {
+  var pointers = gestures.Pointers.new()
+
+  fn move_pointer(event: PointerEvent) {
+    if @pointers.move(event) is some(motion) { state.move(motion) }
+    state.point_at(if event.touch { none } else { Point { x: event.x, y: event.y } })
+  }
+
+  <canvas
+    id="storm"
+    role="application"
+    tabindex="0"
+    aria-label="A slice through a thunderstorm. The arrow keys move, and plus and minus zoom."
+    on.mount={await animate(element)}
+    on.pointerdown={if event.button == 0 { @pointers.press(event) }}
+    on.pointermove={move_pointer(event)}
+    on.pointerup={@pointers.lift(event)}
+    on.pointercancel={@pointers.cancel(event)}
+    on.pointerleave={state.point_at(none)}
+    on.keydown={press_key(event)}
+  ></canvas>
+}
+
+// There are eight powers of ten to get through, so the wheel zooms faster than it would on a map.
+fn turn_wheel(event: PointerEvent) {
+  event.prevent_default()
+  motion = gestures.wheel(event, always_zooms: true)
+  state.move(gestures.Motion { ..motion, scale: motion.scale * motion.scale })
+}
+
+fn press_key(event: KeyEvent) {
+  size = state.visit.camera.size
+  if event.key == " " {
+    state.toggle_pause()
+  } else {
+    state.move(gestures.key(event, size.x, size.y) else return)
+  }
+
+  event.prevent_default()
+}
+
+fn animate(canvas: HTMLCanvasElement) {
+  pen = canvas.get_context("2d") else return
+  var last_frame = await Window.next_frame()
+  loop {
+    now = await Window.next_frame()
+
+    // A hidden tab gets no frames, and the storm waits for it.
+    state.pass(min(now - last_frame, 250.0) / 1000.0, fit(pen))
+    last_frame = now
+    paint_scene(pen, state.visit, state.scenery)
+  }
+}
+
+fn animate_map(canvas: HTMLCanvasElement) {
+  pen = canvas.get_context("2d") else return
+  loop {
+    size = fit(pen)
+    paint_map(pen, size, state.scenery)
+    paint_marker(pen, on_map(state.visit.camera.center, size))
+    _ = await Window.next_frame()
+  }
+}
