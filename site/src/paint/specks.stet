@@ -2,6 +2,7 @@
 import browser
 import ../rules/body { Body, Form }
 import ../rules/curves { chance, ramp }
+import ../rules/ice { Texture }
 import ../rules/point { Point }
 import ../rules/sights { Sight }
 import ./pen { Pen, fill_circle }
@@ -45,7 +46,7 @@ pub fn paint_body(pen: Pen, body: Body, seed: Int, pixel: Point, radius: F64, cl
     if outer.texture == :frozen_drop {
       paint_stone(pen, seed, true, 0.0, look.turn())
     } else {
-      paint_form(pen, body.form(), Look { ..look, is_glazed: outer.texture == :clear })
+      paint_form(pen, ice_form(body, outer.texture), Look { ..look, is_glazed: outer.texture == :clear })
     }
 
     pen.restore()
@@ -56,6 +57,12 @@ pub fn paint_body(pen: Pen, body: Body, seed: Int, pixel: Point, radius: F64, cl
   }
 
   pen.restore()
+}
+
+// The last of the ice inside a raindrop is still drawn as ice.
+fn ice_form(body: Body, outer: Texture) -> Form {
+  if body.form() is not :droplet | :raindrop { return body.form() }
+  if outer == :frost { :snow } else { :graupel }
 }
 
 data Look { seed: Int, true_radius: F64, pixels: F64, clock: F64, is_glazed: Bool = false }

@@ -148,8 +148,9 @@ pub fn Body.fall_speed(self) -> F64 {
 }
 
 // These follow the weather services: rain is half a millimeter across or more, and hail is 5 mm.
+// Ice that's smaller than its own meltwater counts as a drop.
 pub fn Body.form(self) -> Form {
-  if not @is_frozen() {
+  if @water >= @ice.radius {
     return if @water < 250_000 { :droplet } else { :raindrop }
   }
 

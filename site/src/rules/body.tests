@@ -62,3 +62,12 @@ test "things fall at about their measured speeds" {
   expect Body(2_500_000, -100).fall_speed().is_near(9.1, 0.6)
   expect rates.ice_fall_speed(10.0, 0.0).is_near(20.0, 2.0)
 }
+
+test "melting graupel turns to rain, and never passes for snow on the way" {
+  var body = Body(1_000_000, -100)
+  body.spend(10, cold_flank)
+  while body.is_frozen() {
+    body.spend(1, warm_cloud)
+    expect body.form() is :graupel | :raindrop
+  }
+}

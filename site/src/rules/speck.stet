@@ -76,11 +76,11 @@ spec fn weathered(body: Body, air: Air, second: Int, height: Int) -> Body {
 }
 
 fn fate_of(body: Body, at: Point) -> Fate? {
-  claim (result == :hail) == (at.y <= 0.0 and body.ice.radius > 0)
+  claim (result == :hail) == (at.y <= 0.0 and body.ice.radius > body.water)
 
   if body.is_gone() { return :evaporated }
   if at.y <= 0.0 {
-    return if body.is_frozen() { :hail } else { :rain }
+    return if body.form() is :droplet | :raindrop { :rain } else { :hail }
   }
 
   if at.x <= 0.0 or at.x >= storm.width { :blown_away } else { none }
