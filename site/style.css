@@ -48,6 +48,8 @@ main {
   touch-action: none;
 }
 
+#storm.locked { cursor: default }
+
 .loading { top: 40%; width: 100%; color: var(--quiet); text-align: center }
 
 .crosshair {
@@ -172,10 +174,34 @@ main h2 {
   padding: 0;
 }
 
+.tours { display: grid; grid-template-columns: repeat(3, 1fr); gap: 0.4rem }
+.tours button { flex-direction: column; gap: 0.2rem; height: auto; padding-block: 0.7rem }
+.tours svg { width: 1.5rem; height: 1.5rem }
+.footnote { margin-top: auto; color: var(--quiet); font-size: 0.8rem }
+
+.panel:focus { outline: none }
+.panel.riding h1 { color: var(--quiet); font-size: 1.05rem }
+.speck header { display: flex; align-items: baseline; justify-content: space-between }
+.width { color: var(--amber); font-variant-numeric: tabular-nums }
+
+.speck h2 {
+  color: inherit;
+  font: 500 1.8rem var(--font-heading);
+  letter-spacing: -0.01em;
+  text-transform: none;
+}
+
+/* There's room for three lines, so that the buttons stay put as the news changes. */
+.news { min-height: 3lh }
+.actions { display: grid; grid-template-columns: 1fr 1fr; gap: 0.4rem }
+.actions button:first-child { grid-column: span 2 }
+
 @media (max-width: 50rem) and (orientation: portrait) {
   main { grid-template: minmax(0, 58fr) minmax(0, 42fr) / 100% }
   .panel { gap: 1rem; padding: 1rem; border-top: 1px solid var(--line); border-left: 0 }
   .panel h1 { font-size: 1.45rem }
+  .panel.riding h1 { position: absolute; clip-path: inset(50%) }
+  .news { min-height: 2lh }
 }
 
 @media (max-width: 62rem) and (orientation: landscape) {

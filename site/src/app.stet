@@ -1,12 +1,20 @@
+import widgets/toasts
+import ./state
 import ./views/explore { Explore }
+import ./views/ride { Ride }
 import ./views/stage { Stage }
 
 view Page() {
-  <main class="dark">
+  <main class="dark" on.keydown.escape={state.let_go()}>
     <Stage/>
-    <aside class="panel">
+    <aside id="panel" class="panel" tabindex="-1" class.riding={state.is_following}>
       <h1>"Inside a Thundercloud"</h1>
-      <Explore/>
+      if state.visit.world.journey is some(journey) {
+        <Ride speck={journey.speck}/>
+      } else {
+        <Explore/>
+      }
     </aside>
+    <toasts.ToastList/>
   </main>
 }

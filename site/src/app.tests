@@ -1,52 +1,43 @@
-import test_tabs { BrowserTab, css, open_tab, wait }
+import test_tabs { becomes_true, css, wait }
+import ./helpers { followed, open_storm, picture, readings, scale }
 
 with test_tabs
 
-const storm = css("#storm")
-
-fn open_storm() -> BrowserTab {
-  tab = open_tab("/")
-  tab.resize(1280, 800)
-  tab.set_frame_rate(4)
-  wait(1s)
-  tab
-}
-
-fn readings(tab: BrowserTab) -> List<Text> { tab.texts(css(".readings dd")) }
-
-fn scale(tab: BrowserTab) -> List<Text> { tab.texts(css(".scale")) }
-
 test "the cloud is painted, and zooming goes inside it" {
+  set_time_limit(2m)
   tab = open_storm()
-  sunlit_top = tab.color_at(storm, 330.0, 175.0)
+  sunlit_top = tab.color_at(picture, 330.0, 175.0)
   expect sunlit_top.r > 150
-  for _ in 0..10 { tab.scroll_by(storm, 0.0, -300.0) }
+  for _ in 0..10 { tab.scroll_by(picture, 0.0, -300.0) }
   wait(1s)
-  expect tab.color_at(storm, 330.0, 175.0).r < 110
+  expect tab.color_at(picture, 330.0, 175.0).r < 110
 }
 
 test "the freezing level is drawn at 4 km, far from the storm" {
+  set_time_limit(2m)
   tab = open_storm()
 
   // The ground is at 704 pixels, and a kilometer is 39.15 of them. The line is dashed.
   columns = List.filled_by(12, i => 840 + i)
-  expect columns.any(x => tab.color_at(storm, F64(x), 547.0).g > 170)
-  expect columns.all(x => tab.color_at(storm, F64(x), 551.0).g < 170)
+  expect columns.any(x => tab.color_at(picture, F64(x), 547.0).g > 170)
+  expect columns.all(x => tab.color_at(picture, F64(x), 551.0).g < 170)
 }
 
 test "the panel reads the air under the pointer" {
+  set_time_limit(2m)
   tab = open_storm()
 
   // This is 6 km up in clear air, where it's 28 − 6 × 7 degrees.
-  tab.point_at(storm, 880.0, 469.0)
+  tab.point_at(picture, 880.0, 469.0)
   expect readings(tab) == ["6.0 km", "−14 °C", "Level", "37% humidity"]
-  tab.point_at(storm, 880.0, 100.0)
+  tab.point_at(picture, 880.0, 100.0)
   expect tab.texts(css(".found li")) == ["Clear air"]
-  tab.point_at(storm, 880.0, 720.0)
+  tab.point_at(picture, 880.0, 720.0)
   expect tab.is_visible("That's solid ground.")
 }
 
 test "a pin dives to its place, and the inset leads back out" {
+  set_time_limit(2m)
   tab = open_storm()
   expect scale(tab) == ["2 km"]
   before = readings(tab)
@@ -63,18 +54,102 @@ test "a pin dives to its place, and the inset leads back out" {
 }
 
 test "the slider and the keys zoom, and a drag moves what's under the pointer" {
+  set_time_limit(2m)
   tab = open_storm()
   tab.type("Zoom", "200")
   expect scale(tab) == ["10 µm"]
-  tab.press_in(storm, "0")
+  tab.press_in(picture, "0")
   expect scale(tab) == ["2 km"] and tab.value("Zoom") == "0"
   tab.type("Zoom", "20")
-  tab.point_at(storm, 300.0, 300.0)
+  tab.point_at(picture, 300.0, 300.0)
   grabbed = readings(tab)
   tab.pointer_down()
-  tab.point_at(storm, 500.0, 600.0)
+  tab.point_at(picture, 500.0, 600.0)
   tab.pointer_up()
   expect readings(tab) == grabbed
-  tab.point_at(storm, 300.0, 300.0)
+  tab.point_at(picture, 300.0, 300.0)
   expect readings(tab) != grabbed
+}
+
+test "a droplet is followed up through the cloud, and lands as rain" {
+  set_time_limit(2m)
+  tab = open_storm()
+  tab.double_click("Follow a droplet that becomes rain")
+  wait(5s)
+  expect followed(tab)[0] == "Cloud droplet"
+  expect tab.has_text(css(".news"), "Growing")
+  tab.click("Fast")
+  expect becomes_true(20s, () => tab.has_text(css(".news"), "Melting"))
+  expect becomes_true(5s, () => tab.has_text(css(".news"), "It landed as rain. It was ice"))
+  expect followed(tab) == ["Raindrop", "3.3 mm wide"] and readings(tab)[0] == "0 m"
+  expect tab.is_disabled("Skip to the end")
+  tab.click("Find another")
+  wait(6s)
+  expect scale(tab) == ["2 km"] and tab.is_visible("Dive in: Anvil")
+}
+
+test "zooming and dragging during a journey don't change how it ends" {
+  set_time_limit(2m)
+  tab = open_storm()
+  tab.click("Follow a droplet that becomes hail")
+  if each(false, true) {
+    tab.click("Fast")
+    for depth in ["200", "0", "90", "170", "10"] {
+      tab.type("Zoom", depth)
+      tab.scroll_by(picture, 0.0, -200.0)
+      tab.drag(picture, css("h1"))
+      wait(1s)
+    }
+  }
+
+  tab.click("Skip to the end")
+  expect followed(tab) == ["Hailstone", "26 mm wide"]
+  expect tab.is_visible("Around it, 40:24 into its life")
+}
+
+test "a pause holds the journey still, but not the zoom" {
+  set_time_limit(2m)
+  tab = open_storm()
+  tab.click("Follow a droplet that becomes snow")
+  tab.click("Pause")
+  wait(5s)
+  expect tab.is_visible("Around it, 0:00 into its life") and scale(tab)[0].ends_with("µm")
+  tab.press_in(picture, "space")
+  wait(2s)
+  expect tab.is_visible("Around it, 0:20 into its life")
+}
+
+test "a click locks onto a speck, but a drag doesn't, and Escape lets go" {
+  set_time_limit(2m)
+  tab = open_storm()
+  tab.click("Dive in: Cloud base")
+  wait(6s)
+  tab.drag(picture, css("h1"))
+  expect followed(tab).is_empty()
+  tab.click("Pause")
+
+  // About a fifth of the picture is within reach of a droplet.
+  for step in 0..40 {
+    if followed(tab).is_empty() {
+      tab.point_at(picture, 100.0 + 70.0 * F64(step % 10), 250.0 + 90.0 * F64(step / 10))
+      tab.pointer_down()
+      tab.pointer_up()
+    }
+  }
+
+  expect followed(tab)[0] == "Cloud droplet" and readings(tab)[0] == "2.1 km"
+  tab.press("escape")
+  expect followed(tab).is_empty()
+}
+
+test "the nearest speck can be locked onto from the keyboard, and empty air says so" {
+  set_time_limit(2m)
+  tab = open_storm()
+  tab.press_in(picture, "enter")
+  tab.click("Let go")
+  tab.type("Zoom", "20")
+  for _ in 0..40 { tab.press_in(picture, "up") }
+  tab.type("Zoom", "100")
+  tab.click("Lock onto the nearest speck")
+  expect tab.is_visible("There's no speck in view. Zoom out, or move into the cloud.")
 }

@@ -2,14 +2,18 @@
 import browser
 import worker
 import extra/gestures { Motion }
+import widgets/toasts
 import ./paint/pen { to_image }
 import ./paint/portrait
 import ./paint/sky { Scenery }
 import ./paint/wind { trace_streaks }
 import ./rules/census { Census }
+import ./rules/journey { Journey }
 import ./rules/places { Place }
 import ./rules/point { Point }
+import ./rules/sights { nearest_sight, sight_at, sights }
 import ./rules/swarm { Swarm }
+import ./rules/tours { Tour }
 import ./rules/visit { Visit }
 import ./rules/world { Pace, World }
 
@@ -26,6 +30,10 @@ pub var pointer: Point? = none
 
 // The place in the storm that the panel describes.
 pub live spot = @visit.camera.to_world(@pointer else @visit.camera.middle())
+
+pub live is_following = @visit.world.journey is not none
+
+var tours_taken = Map<Tour, Size>()
 
 task paint_cloud {
   (cloud, mist) = await worker.run(() => (portrait.storm_cloud(), portrait.mist())) else return
@@ -53,8 +61,46 @@ pub fn set_depth(depth: F64) { @visit.set_depth(depth) }
 
 pub fn dive(place: Place) { @visit.fly_to(place.at(), place.span) }
 
+pub fn show_close_up() { @visit.zoom_to(:close_up) }
+
 pub fn show_whole_storm() { @visit.zoom_to(:whole_storm) }
 
 pub fn set_pace(pace: Pace) { @visit.set_pace(pace) }
 
 pub fn toggle_pause() { @visit.set_paused(not @visit.world.is_paused) }
+
+// A journey is only left by letting go, so that a stray tap can't lose it.
+pub fn lock_onto_speck_at(pixel: Point) {
+  if @is_following { return }
+  if sight_at(sights(@visit.world, @visit.camera), pixel) is some(sight) { follow(sight.journey()) }
+}
+
+pub fn lock_onto_nearest() {
+  if @is_following { return }
+  if nearest_sight(sights(@visit.world, @visit.camera), @visit.camera.middle()) is some(sight) {
+    follow(sight.journey())
+  } else {
+    toasts.show("There's no speck in view. Zoom out, or move into the cloud.")
+  }
+}
+
+pub fn take_tour(tour: Tour) {
+  turn = @tours_taken.get(tour) else 0
+  @tours_taken[tour] = turn + 1
+  follow(tour.journey(turn))
+  @visit.set_paused(false)
+}
+
+fn follow(journey: Journey) {
+  @visit.lock_onto(journey)
+  Window.scroll("panel", 0, 0)
+}
+
+pub fn skip_to_end() { @visit.skip_to_end() }
+
+// Once a journey is over there's nothing more to see there, so the view goes back to the storm.
+pub fn let_go() {
+  is_over = @visit.world.journey?.is_over() else return
+  @visit.let_go()
+  if is_over { show_whole_storm() }
+}

@@ -1,19 +1,31 @@
 // Paints one frame of the main view, from back to front.
-import ../rules/sights { sights }
+import ../rules/point { Point }
+import ../rules/sights { sight_at, sights }
 import ../rules/visit { Visit }
+import ./followed { paint_brackets, paint_followed, paint_trail }
 import ./ground { paint_ground }
 import ./pen { Pen }
 import ./sky { Scenery, immersion, paint_mist, paint_sky }
 import ./specks { paint_sight }
 import ./wind { paint_freezing_level, paint_heights, paint_wind }
 
-pub fn paint_scene(pen: Pen, visit: Visit, scenery: Scenery?) {
+pub fn paint_scene(pen: Pen, visit: Visit, scenery: Scenery?, pointer: Point?) {
   camera = visit.camera
+  world = visit.world
   if immersion(camera) < 1.0 { paint_sky(pen, camera, scenery) }
-  paint_mist(pen, camera, scenery, visit.world.carried)
-  if scenery is some(ready) { paint_wind(pen, camera, ready.streaks, visit.world.clock) }
+  paint_mist(pen, camera, scenery, world.carried)
+  if scenery is some(ready) { paint_wind(pen, camera, ready.streaks, world.clock) }
   paint_freezing_level(pen, camera)
-  for sight in sights(visit.world, camera) { paint_sight(pen, sight, visit.world.clock) }
+
+  specks = sights(world, camera)
+  for sight in specks { paint_sight(pen, sight, world.clock) }
   paint_ground(pen, camera)
   paint_heights(pen, camera)
+
+  if world.journey is some(journey) {
+    paint_trail(pen, camera, journey)
+    paint_followed(pen, camera, world)
+  } else if pointer is some(pixel) and sight_at(specks, pixel) is some(target) {
+    paint_brackets(pen, target.pixel, target.radius * 1.2 + 6.0)
+  }
 }

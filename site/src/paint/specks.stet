@@ -46,7 +46,10 @@ pub fn paint_body(pen: Pen, body: Body, seed: Int, pixel: Point, radius: F64, cl
     if outer.texture == :frozen_drop {
       paint_stone(pen, seed, true, 0.0, look.turn())
     } else {
-      paint_form(pen, ice_form(body, outer.texture), Look { ..look, is_glazed: outer.texture == :clear })
+      paint_form(pen, ice_form(body, outer.texture), Look {
+        ..look,
+        is_glazed: outer.texture == :clear,
+      })
     }
 
     pen.restore()

@@ -1,15 +1,15 @@
 // All that happens in the storm as time passes. It knows nothing of how it's being looked at.
 import ./census { Census }
+import ./curves { blend, ramp }
 import ./journey { Journey }
 import ./point { Point }
 import ./rates { tick_seconds }
 import ./swarm { Swarm }
 
-// How many seconds pass in the storm for each of the visitor's.
-pub table Pace | factor: Int {
-  slow         | 8
-  steady       | 30
-  fast         | 120
+pub table Pace | label: Str {
+  slow         | "Slow"
+  normal       | "Normal"
+  fast         | "Fast"
 }
 
 // This is several times the longest journey that the tests have found.
@@ -19,7 +19,7 @@ pub data World {
   swarm: Swarm = Swarm(0),
   census: Census = Census(0),
   journey: Journey? = none,
-  pace: Pace = :steady,
+  pace: Pace = :normal,
   is_paused: Bool = false,
   // The visitor's seconds so far, not counting pauses.
   clock: F64 = 0.0,
@@ -35,7 +35,7 @@ pub data World {
 pub fn World.pass(edit self, seconds: F64) {
   if @is_paused { return }
   before = @followed_position()
-  due = @tick_share + seconds * F64(@pace.factor) / F64(tick_seconds)
+  due = @tick_share + seconds * @speed() / F64(tick_seconds)
   ticks = due.floor().to_int_clamped(0)
   @clock += seconds
   @tick_share = due - due.floor()
@@ -43,6 +43,22 @@ pub fn World.pass(edit self, seconds: F64) {
   if edit @journey is some(journey) { journey.travel(ticks) }
   if before is some(from) and @followed_position() is some(to) { @carried += to - from }
   @own_velocity = @own_velocity.toward(@followed_velocity(), min(1.0, seconds))
+}
+
+// How many seconds pass in the storm for each of the visitor's. A droplet's first minutes are its
+// most eventful, so the normal pace lingers over them.
+fn World.speed(self) -> F64 {
+  match @pace {
+    :slow => 6.0
+    :normal => blend(10.0, 36.0, ramp(@followed_age() else 1_000.0, 240.0, 420.0))
+    :fast => 120.0
+  }
+}
+
+// In seconds. This is none unless a journey is under way.
+fn World.followed_age(self) -> F64? {
+  journey = try @journey
+  if journey.is_over() { none } else { F64(journey.speck.seconds()) }
 }
 
 pub fn World.skip_to_end(edit self) {

@@ -2,10 +2,13 @@ import ./speck { Speck }
 
 fn following(seed: Int) -> World { World { journey: Journey(Speck.born(seed)) } }
 
-test "at the steady pace, a second is half a minute in the storm" {
+test "at the normal pace, a second is ten in the storm at first, and later thirty-six" {
   var world = following(3)
   for _ in 0..64 { world.pass(1.0 / 16.0) }
-  expect world.journey?.speck.seconds() == 120
+  expect world.journey?.speck.seconds() == 40
+  world.pass(50.0)
+  for _ in 0..64 { world.pass(1.0 / 16.0) }
+  expect world.journey?.speck.seconds() == 540 + 144
 }
 
 test "nothing moves during a pause" {

@@ -21,7 +21,7 @@ pub view Controls() {
     <div class="segmented" role="group" aria-label="Speed of time">
       for pace in Pace.all {
         <button aria-pressed={pace == state.visit.world.pace} on.click={state.set_pace(pace)}>
-          "{pace.factor}×"
+          {pace.label}
         </button>
       }
     </div>

@@ -1,6 +1,8 @@
 // The panel while the visitor is looking around.
+import icons { Icon }
 import ../paint/specks { color_of }
 import ../rules/motes { Kind, kinds_at }
+import ../rules/tours { Tour }
 import ../state
 import ./readings { Readings }
 
@@ -13,13 +15,33 @@ table name_of(kind: Kind) -> Str {
   :hail     => "Hail"
 }
 
+table icon_of(tour: Tour) -> icons.Drawing {
+  :hail => icons.cloud_hail
+  :rain => icons.droplet
+  :snow => icons.snowflake
+}
+
 pub view Explore() {
   live found = kinds_at(state.visit.world.census, state.spot)
 
   <p class="lede">
     "This is a slice through a storm 13 km tall. Drag to move through it, and scroll or pinch to "
-    "zoom down to single droplets."
+    "zoom down to single droplets. Pick any speck to travel with it."
   </p>
+  <section aria-labelledby="tours">
+    <h2 id="tours">"Or follow a droplet that becomes"</h2>
+    <div class="tours">
+      for tour in Tour.all {
+        <button
+          class.primary={tour == :hail}
+          aria-label="Follow a droplet that becomes {tour.name}"
+          on.click={if event.click_count < 2 { state.take_tour(tour) }}
+        >
+          <Icon name={icon_of(tour)}/>{tour.label}
+        </button>
+      }
+    </div>
+  </section>
   <section aria-labelledby="spot">
     <h2 id="spot">
       if state.pointer is none { "At the crosshair" } else { "Under the pointer" }
@@ -35,5 +57,12 @@ pub view Explore() {
         if @found.is_empty() { <li>"Clear air"</li> }
       </ul>
     }
+    <button on.click={state.lock_onto_nearest()}>
+      <Icon name={icons.locate_fixed}/>"Lock onto the nearest speck"
+    </button>
   </section>
+  <p class="footnote">
+    "Graupel is a soft pellet of ice, and the seed of most hail. Specks too small to see are drawn "
+    "enlarged, and close up they pass in slow motion."
+  </p>
 }

@@ -9,7 +9,7 @@ pub view Readings(at: Point) {
   <dl class="readings">
     <div><dt>"Height"</dt><dd>{words.height(at.y)}</dd></div>
     <div><dt>"Temperature"</dt><dd>{words.temperature(@air.temperature)}</dd></div>
-    <div><dt>"Air"</dt><dd>{words.climb(storm.wind(at))}</dd></div>
+    <div><dt>"Airflow"</dt><dd>{words.climb(storm.wind(at))}</dd></div>
     <div>
       <dt>"Moisture"</dt>
       <dd>

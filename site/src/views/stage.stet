@@ -1,6 +1,7 @@
 // The main canvas, with the gestures that move through it and the controls that lie over it.
 import browser
 import extra/gestures
+import ../paint/followed { paint_path }
 import ../paint/map { on_map, paint_map, paint_marker }
 import ../paint/pen { fit }
 import ../paint/scene { paint_scene }
@@ -17,14 +18,14 @@ pub view Stage() {
     if state.scenery is none { <p class="loading" role="status">"Building the storm…"</p> }
     if @is_wide {
       <Legend/>
-      <Pins/>
+      if not state.is_following { <Pins/> }
     } else {
       <button class="inset plain" on.click={state.show_whole_storm()}>
         <canvas aria-hidden="true" on.mount={await animate_map(element)}></canvas>
         <span>"Whole storm"</span>
       </button>
     }
-    if state.pointer is none { <div class="crosshair"></div> }
+    if state.pointer is none and not state.is_following { <div class="crosshair"></div> }
     <Controls/>
   </div>
 }
@@ -39,13 +40,16 @@ view Picture() {
 
   <canvas
     id="storm"
+    class.locked={state.is_following}
     role="application"
     tabindex="0"
-    aria-label="A slice through a thunderstorm. The arrow keys move, and plus and minus zoom."
+    aria-label="A slice through a thunderstorm. Arrows move, plus and minus zoom, and Enter locks on."
     on.mount={await animate(element)}
     on.pointerdown={if event.button == 0 { @pointers.press(event) }}
     on.pointermove={move_pointer(event)}
-    on.pointerup={@pointers.lift(event)}
+    on.pointerup={
+      if @pointers.lift(event) { state.lock_onto_speck_at(Point { x: event.x, y: event.y }) }
+    }
     on.pointercancel={@pointers.cancel(event)}
     on.pointerleave={state.point_at(none)}
     on.keydown={press_key(event)}
@@ -61,10 +65,10 @@ fn turn_wheel(event: PointerEvent) {
 
 fn press_key(event: KeyEvent) {
   size = state.visit.camera.size
-  if event.key == " " {
-    state.toggle_pause()
-  } else {
-    state.move(gestures.key(event, size.x, size.y) else return)
+  match event.key {
+    " " => state.toggle_pause()
+    "Enter" => state.lock_onto_nearest()
+    else => state.move(gestures.key(event, size.x, size.y) else return)
   }
 
   event.prevent_default()
@@ -79,7 +83,7 @@ fn animate(canvas: HTMLCanvasElement) {
     // A hidden tab gets no frames, and the storm waits for it.
     state.pass(min(now - last_frame, 250.0) / 1000.0, fit(pen))
     last_frame = now
-    paint_scene(pen, state.visit, state.scenery)
+    paint_scene(pen, state.visit, state.scenery, state.pointer)
   }
 }
 
@@ -88,7 +92,15 @@ fn animate_map(canvas: HTMLCanvasElement) {
   loop {
     size = fit(pen)
     paint_map(pen, size, state.scenery)
-    paint_marker(pen, on_map(state.visit.camera.center, size))
+    pen.line_width = 1.4
+    if state.visit.world.journey is some(journey) {
+      paint_path(pen, journey.path, at => on_map(at, size))
+    }
+
+    paint_marker(
+      pen,
+      on_map(state.visit.world.followed_position() else state.visit.camera.center, size),
+    )
     _ = await Window.next_frame()
   }
 }

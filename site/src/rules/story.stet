@@ -1,0 +1,72 @@
+// What the page says about a speck and its ice.
+import ./body { Body }
+import ./ice { Texture }
+import ./speck { Speck }
+import ./storm
+import ./words
+
+pub fn name_of(body: Body) -> Str {
+  if body.is_gone() { return "Water vapor" }
+  if body.ice.layers.size == 1 and body.water == 0 { return "Frozen drop" }
+  match body.form() {
+    :droplet => "Cloud droplet"
+    :raindrop => "Raindrop"
+    :snow => if body.radius() < 0.25 { "Ice crystal" } else { "Snowflake" }
+    :graupel => "Graupel"
+    :hail => "Hailstone"
+  }
+}
+
+pub fn width_of(body: Body) -> Text { words.length(body.radius() * 0.002) }
+
+// What's happening to it now, or how its journey ended.
+pub fn news_of(speck: Speck) -> Text {
+  match speck.fate {
+    none => happening(speck)
+    some(:hail) => "It landed as hail. Its journey is written inside it."
+    some(:rain) if speck.body.ice.stages.is_empty() => "It landed as rain, without ever freezing."
+    some(:rain) => "It landed as rain. It was ice for a while, but melted on the way down."
+    some(:evaporated) => "It dried up in the open air, and is vapor again."
+    some(:blown_away) => "The wind carried it out of the storm, to come down far away."
+  }
+}
+
+fn happening(speck: Speck) -> Text {
+  air = storm.air(speck.at)
+  freezing_point = words.temperature(speck.body.freezing_point)
+  match speck.body.change_in(air) {
+    :gathering if air.temperature < 0 =>
+      "Supercooled. It's below zero but still liquid, and won't freeze until {freezing_point}."
+    :gathering => "Growing. Vapor condenses on it, and it swallows the droplets that it meets."
+    :evaporating => "Evaporating. The air outside the cloud is too dry for it."
+    :freezing => "Freezing solid."
+    :icing(:frost) =>
+      "Growing frost. It catches few droplets, so vapor builds on it crystal by crystal."
+    :icing(:cloudy) =>
+      "Growing cloudy ice. It's so cold that droplets freeze as they hit, trapping air."
+    :icing(_) =>
+      "Growing clear ice. Droplets hit faster than they can freeze, and spread into a glaze."
+    :drifting => "Drifting. The air is too cold to melt it and too dry to feed it."
+    :melting => "Melting. It's under the freezing level, and is losing its outer layers."
+  }
+}
+
+pub table title_of(texture: Texture) -> Str {
+  :frozen_drop => "Frozen drop"
+  :frost       => "Frost"
+  :cloudy      => "Cloudy ice"
+  :clear       => "Clear ice"
+}
+
+test "the story follows a droplet through the storm" {
+  var speck = Speck.born(142), names = List<Text>(), news = List<Text>()
+  while speck.fate is none {
+    if names.last() != name_of(speck.body) { names.push(name_of(speck.body)) }
+    opening = news_of(speck).cut('.').0
+    if not news.has(opening) { news.push(opening) }
+    speck.tick()
+  }
+
+  expect names == ["Cloud droplet", "Raindrop", "Frozen drop", "Graupel", "Raindrop"]
+  expect news[..3] == ["Growing", "Supercooled", "Freezing solid"] and news.has("Melting")
+}

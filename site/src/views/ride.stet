@@ -1,0 +1,38 @@
+// The panel while the visitor is traveling with a speck.
+import icons { Icon }
+import ../rules/speck { Speck }
+import ../rules/story
+import ../rules/words
+import ../state
+import ./readings { Readings }
+
+pub view Ride(speck: Speck) {
+  <section class="speck" aria-labelledby="speck-name">
+    <header>
+      <h2 id="speck-name">{story.name_of(speck.body)}</h2>
+      if not speck.body.is_gone() { <p class="width">"{story.width_of(speck.body)} wide"</p> }
+    </header>
+    <p class="news" role="status">{story.news_of(speck)}</p>
+    <div class="actions">
+      // This appears where the tours' buttons were, so it ignores the second half of a double
+      // click.
+      <button
+        disabled={speck.fate is not none}
+        on.click={if event.click_count < 2 { state.skip_to_end() }}
+      >
+        <Icon name={icons.skip_forward}/>"Skip to the end"
+      </button>
+      <button disabled={state.visit.goal is :close_up} on.click={state.show_close_up()}>
+        <Icon name={icons.zoom_in}/>"Close-up"
+      </button>
+      <button on.click={state.let_go()}>
+        <Icon name={icons.x}/>
+        if speck.fate is none { "Let go" } else { "Find another" }
+      </button>
+    </div>
+  </section>
+  <section aria-labelledby="around">
+    <h2 id="around">"Around it, {words.minutes(speck.seconds())} into its life"</h2>
+    <Readings at={speck.at}/>
+  </section>
+}
