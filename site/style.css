@@ -184,7 +184,7 @@ main h2 {
 .speck header { display: flex; align-items: baseline; justify-content: space-between }
 .width { color: var(--amber); font-variant-numeric: tabular-nums }
 
-.speck h2 {
+.speck h2, .cutaway h2 {
   color: inherit;
   font: 500 1.8rem var(--font-heading);
   letter-spacing: -0.01em;
@@ -195,6 +195,76 @@ main h2 {
 .news { min-height: 3lh }
 .actions { display: grid; grid-template-columns: 1fr 1fr; gap: 0.4rem }
 .actions button:first-child { grid-column: span 2 }
+
+/* The record of stages, in the panel and beside the cut stone. */
+
+.stages { margin: 0; padding: 0; list-style: none }
+.stages li { margin: 0 }
+
+.stage-row {
+  display: grid;
+  grid-template-columns: 1.6rem 1fr auto;
+  gap: 0 0.6rem;
+  align-items: center;
+  width: 100%;
+  padding-block: 0.2rem;
+  font-variant-numeric: tabular-nums;
+  line-height: 1.3;
+  text-align: start;
+}
+
+.stage-row small { grid-column: 2 / -1; color: var(--quiet); font-size: 0.76rem }
+.stage-row .amount { font-size: 0.85rem }
+.stage-row:has(.gone) span { color: var(--quiet) }
+
+.swatch {
+  display: grid;
+  grid-row: span 2;
+  place-content: center;
+  height: 1.6rem;
+  border-radius: 50%;
+  background: var(--ice);
+  color: var(--night);
+  font-size: 0.78rem;
+}
+
+.swatch-clear { color: #fff }
+.swatch.gone { border: 1px dashed var(--quiet); background: none; color: var(--quiet) }
+
+/* The cut stone. */
+
+.cutaway {
+  display: grid;
+  grid-template: auto minmax(0, 1fr) / minmax(0, 1fr) 22.5rem;
+  gap: 0.75rem 2rem;
+  width: min(66rem, 100vw - 2rem);
+  max-width: none;
+  height: min(48rem, 100dvh - 2rem);
+  max-height: none;
+  background: radial-gradient(circle at 30% 50%, #17233f, var(--night) 60%);
+  color: inherit;
+}
+
+.cutaway > * { margin: 0 }
+.cutaway header { display: flex; grid-column: 1 / -1; justify-content: space-between }
+.cutaway hgroup p { color: var(--quiet) }
+.cutaway figure { display: grid; align-content: center; justify-items: center; gap: 0.5rem }
+.cutaway figcaption { max-width: 32rem; min-height: 3lh; color: inherit; text-align: center }
+.cutaway figcaption small { display: block; color: var(--quiet) }
+#face { width: min(100%, 33rem, 100dvh - 16rem); height: auto; aspect-ratio: 1; cursor: crosshair }
+#route { flex: none; width: 100%; height: auto; aspect-ratio: 26 / 15; border-radius: 0.6rem }
+.record { display: flex; flex-direction: column; gap: 0.6rem }
+.record .stages { overflow-y: auto }
+.record .stage-row { padding-inline: 0.5rem; border-radius: 0.5rem; outline-offset: -2px }
+.record .stage-row[aria-pressed="true"] { background: rgb(255 184 112 / 0.17) }
+
+@media (max-width: 50rem), (max-height: 34rem) {
+  .cutaway { grid-template: none / minmax(0, 1fr); padding: 1rem; overflow-y: auto }
+  .cutaway hgroup h2 { font-size: 1.45rem }
+  .record .stages { overflow-y: visible }
+  #face { width: min(100%, 20rem, 60dvh) }
+  #route { max-width: 26rem; margin-inline: auto }
+}
 
 @media (max-width: 50rem) and (orientation: portrait) {
   main { grid-template: minmax(0, 58fr) minmax(0, 42fr) / 100% }

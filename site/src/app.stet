@@ -1,5 +1,6 @@
 import widgets/toasts
 import ./state
+import ./views/cutaway { Cutaway }
 import ./views/explore { Explore }
 import ./views/ride { Ride }
 import ./views/stage { Stage }
@@ -15,6 +16,9 @@ view Page() {
         <Explore/>
       }
     </aside>
+    if state.cut_stone is some(stone) {
+      <Cutaway journey={stone} on.close={state.put_stone_down()}/>
+    }
     <toasts.ToastList/>
   </main>
 }

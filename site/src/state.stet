@@ -33,6 +33,12 @@ pub live spot = @visit.camera.to_world(@pointer else @visit.camera.middle())
 
 pub live is_following = @visit.world.journey is not none
 
+// The landed hailstone that's lying cut open, if there is one.
+pub var cut_stone: Journey? = none
+
+// Pictures that aren't painted at every frame watch this, to be painted again at their new size.
+pub live window_size = @visit.camera.size
+
 var tours_taken = Map<Tour, Size>()
 
 task paint_cloud {
@@ -104,3 +110,10 @@ pub fn let_go() {
   @visit.let_go()
   if is_over { show_whole_storm() }
 }
+
+pub fn cut_open() {
+  journey = @visit.world.journey else return
+  if journey.speck.fate == :hail { @cut_stone = journey }
+}
+
+pub fn put_stone_down() { @cut_stone = none }

@@ -1,5 +1,6 @@
 // The speck that the visitor is traveling with, and the path that it has taken.
 import ./body { Form }
+import ./ice { Stage }
 import ./point { Point }
 import ./speck { Speck }
 
@@ -45,6 +46,11 @@ pub fn Journey.twin_at(self, at: Point, seed: Int) -> Journey {
 }
 
 pub fn Journey.is_over(self) -> Bool { @speck.fate is not none }
+
+// Where it was during this stage.
+pub fn Journey.path_of(self, stage: Stage) -> List<Point> {
+  @path.filter(step => stage.from.second <= step.second <= stage.to.second).map(step => step.at)
+}
 
 pub fn Journey.travel(edit self, ticks: Int) {
   claim identical(@start, old @start)

@@ -1,6 +1,6 @@
 // What the page says about a speck and its ice.
 import ./body { Body }
-import ./ice { Texture }
+import ./ice { Stage, Texture }
 import ./speck { Speck }
 import ./storm
 import ./words
@@ -56,6 +56,65 @@ pub table title_of(texture: Texture) -> Str {
   :frost       => "Frost"
   :cloudy      => "Cloudy ice"
   :clear       => "Clear ice"
+}
+
+pub fn amount_of(stage: Stage) -> Text {
+  if stage.has_melted_away() { return "melted away" }
+  left = words.length(F64(stage.grown - stage.melted) / 1e9)
+  if stage.melted == 0 { "{left} thick" } else { "{left} left" }
+}
+
+// When and where a stage took place.
+pub fn setting_of(stage: Stage) -> Text {
+  (from, to) = (stage.from, stage.to)
+  times = range(words.minutes(from.second), words.minutes(to.second))
+  heights = range(words.height(F64(from.height)), words.height(F64(to.height)))
+  "{times} · {heights} · {range(words.temperature(from.temperature), words.temperature(to.temperature))}"
+}
+
+// A unit that both ends share is said once.
+fn range(from: Str, to: Str) -> Text {
+  if from == to { return from }
+  (number, unit) = from.cut(' ')
+  if unit == to.cut(' ').1 { "{number} to {to}" } else { "{from} to {to}" }
+}
+
+pub fn reason_for(stage: Stage) -> Text {
+  cause = match stage.texture {
+    :frozen_drop =>
+      "A drop of water froze solid here, at {words.temperature(stage.from.temperature)}."
+    :frost => "It was catching almost no droplets, so it grew slowly from vapor."
+    :cloudy => "Droplets froze the moment that they hit, and trapped bubbles of air."
+    :clear => "Water came faster than it could freeze, so the air had time to escape."
+  }
+
+  if stage.melted == 0 { return cause }
+  lost = if stage.has_melted_away() {
+    "All {words.length(F64(stage.grown) / 1e9)}"
+  } else {
+    words.length(F64(stage.melted) / 1e9)
+  }
+
+  "{cause} {lost} of it melted later."
+}
+
+pub fn summary_of(speck: Speck) -> Text {
+  ice = speck.body.ice
+  layers = ice.layers.size.with_noun("layer", "layers")
+  made = "It's {width_of(speck.body)} wide, the size of {likeness(speck.body)}, with {layers}"
+  lost = ice.stages.size - ice.layers.size
+  if lost == 0 { "{made}." } else { "{made}. Another {lost} melted away." }
+}
+
+// Storm spotters report hail by comparisons like these.
+fn likeness(body: Body) -> Str {
+  match (body.radius() * 2.0).round().to_int_clamped(0, 1_000) {
+    0..=9 => "a pea"
+    10..=17 => "a marble"
+    18..=29 => "a cherry"
+    30..=39 => "a walnut"
+    else => "a golf ball"
+  }
 }
 
 test "the story follows a droplet through the storm" {

@@ -5,6 +5,7 @@ import ../rules/story
 import ../rules/words
 import ../state
 import ./readings { Readings }
+import ./stages { StageLog }
 
 pub view Ride(speck: Speck) {
   <section class="speck" aria-labelledby="speck-name">
@@ -14,14 +15,20 @@ pub view Ride(speck: Speck) {
     </header>
     <p class="news" role="status">{story.news_of(speck)}</p>
     <div class="actions">
-      // This appears where the tours' buttons were, so it ignores the second half of a double
-      // click.
-      <button
-        disabled={speck.fate is not none}
-        on.click={if event.click_count < 2 { state.skip_to_end() }}
-      >
-        <Icon name={icons.skip_forward}/>"Skip to the end"
-      </button>
+      if speck.fate == :hail {
+        <button class="primary" on.click={state.cut_open()}>
+          <Icon name={icons.slice}/>"Cut it open"
+        </button>
+      } else {
+        // This appears where the tours' buttons were, so it ignores the second half of a double
+        // click.
+        <button
+          disabled={speck.fate is not none}
+          on.click={if event.click_count < 2 { state.skip_to_end() }}
+        >
+          <Icon name={icons.skip_forward}/>"Skip to the end"
+        </button>
+      }
       <button disabled={state.visit.goal is :close_up} on.click={state.show_close_up()}>
         <Icon name={icons.zoom_in}/>"Close-up"
       </button>
@@ -35,4 +42,5 @@ pub view Ride(speck: Speck) {
     <h2 id="around">"Around it, {words.minutes(speck.seconds())} into its life"</h2>
     <Readings at={speck.at}/>
   </section>
+  <StageLog stages={speck.body.ice.stages}/>
 }

@@ -1,0 +1,90 @@
+import test_tabs { BrowserTab, TestColor, css, wait }
+import ../helpers { followed, open_storm }
+
+with test_tabs
+
+const face = css("#face")
+const route = css("#route")
+
+// The first hail tour's stone is 13.0 mm in radius, so its four thinnest layers are widened to
+// 0.41 mm each. The rest are 0.67, 2.24, 2.37 and 6.82 mm, which puts the rings' middles here.
+const ring_middles = [0.012, 0.044, 0.074, 0.103, 0.143, 0.249, 0.417, 0.75]
+
+fn cut_first_stone() -> BrowserTab {
+  tab = open_storm()
+  tab.click("Follow a droplet that becomes hail")
+  tab.click("Skip to the end")
+  tab.click("Cut it open")
+  wait(2s)
+  tab
+}
+
+fn ice_of(color: TestColor) -> Text {
+  if color.r < 100 and color.g < 150 { return "Clear ice" }
+  if color.r < 150 { return "Frozen drop" }
+  if color.g < 205 { "Frost" } else { "Cloudy ice" }
+}
+
+test "the rings are the stages that didn't melt, in order, and each names its stage" {
+  set_time_limit(2m)
+  tab = cut_first_stone()
+  stages = tab.texts(css(".record .what"))
+  expect stages == [
+    "Frozen drop", "Clear ice", "Cloudy ice", "Frost", "Cloudy ice", "Clear ice", "Cloudy ice",
+    "Clear ice", "Cloudy ice", "Clear ice",
+  ]
+  expect tab.texts(css(".record .amount"))[6..]
+    == ["2.4 mm thick", "6.8 mm left", "melted away", "melted away"]
+  expect tab.is_visible(
+    "It's 26 mm wide, the size of a cherry, with 8 layers. Another 2 melted away."
+  )
+
+  side = tab.bounding_box(face).width
+  columns = ring_middles.map(share => side * (0.5 + 0.45 * share))
+  expect columns.map(x => ice_of(tab.color_at(face, x, side / 2.0))) == stages[..8]
+  for at, x in columns {
+    tab.point_at(face, x, side / 2.0)
+    expect tab.texts(css("figcaption b"))[0].starts_with("{at + 1}. {stages[at]}.")
+    expect tab.texts(css(".record [aria-pressed=true] .swatch")) == ["{at + 1}"]
+  }
+}
+
+// The heights, in kilometers, of the rows of the route that have a stretch marked in amber.
+fn marked_heights(tab: BrowserTab) -> List<Int> {
+  box = tab.bounding_box(route)
+  [2, 4, 5, 7, 10].filter(kilometers => {
+    y = box.height * (0.96 - F64(kilometers) / 15.0)
+    List.filled_by(50, step => box.width * 0.24 + F64(step) * 2.0).any(x => {
+      color = tab.color_at(route, x, y)
+      color.r > 245 and 175 < color.g < 195
+    })
+  })
+}
+
+test "choosing a stage marks where it happened, even if it melted away" {
+  set_time_limit(2m)
+  tab = cut_first_stone()
+  tab.click(css(".record li:nth-child(10) button"))
+  wait(500ms)
+  expect tab.texts(css("figcaption small")) == ["37:18 to 38:28 · 5.6 to 3.7 km · −10 to −0.1 °C"]
+  expect tab.has_text(css("figcaption"), "All 438 µm of it melted later.")
+  expect marked_heights(tab) == [4, 5]
+}
+
+test "Escape closes the cut but keeps the stone, and the next stone is cut afresh" {
+  set_time_limit(2m)
+  tab = cut_first_stone()
+  tab.click(css(".record li:nth-child(10) button"))
+  tab.press("escape")
+  expect not tab.is_visible("Inside your hailstone")
+    and followed(tab) == ["Hailstone", "26 mm wide"]
+
+  tab.click("Find another")
+  tab.click("Follow a droplet that becomes hail")
+  expect not tab.is_visible("Cut it open")
+  tab.click("Skip to the end")
+  tab.resize(1900, 800)
+  tab.double_click("Cut it open")
+  expect tab.is_visible("It's 37 mm wide, the size of a walnut, with 9 layers.")
+  expect tab.count(css(".record li")) == 9 and tab.count(css(".record [aria-pressed=true]")) == 0
+}
