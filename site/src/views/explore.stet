@@ -35,7 +35,7 @@ pub view Explore() {
         <button
           class.primary={tour == :hail}
           aria-label="Follow a droplet that becomes {tour.name}"
-          on.click={if event.click_count < 2 { state.take_tour(tour) }}
+          on.click={state.take_tour(tour)}
         >
           <Icon name={icon_of(tour)}/>{tour.label}
         </button>

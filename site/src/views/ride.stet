@@ -20,12 +20,7 @@ pub view Ride(speck: Speck) {
           <Icon name={icons.slice}/>"Cut it open"
         </button>
       } else {
-        // This appears where the tours' buttons were, so it ignores the second half of a double
-        // click.
-        <button
-          disabled={speck.fate is not none}
-          on.click={if event.click_count < 2 { state.skip_to_end() }}
-        >
+        <button disabled={speck.fate is not none} on.click={state.skip_to_end()}>
           <Icon name={icons.skip_forward}/>"Skip to the end"
         </button>
       }
