@@ -40,17 +40,20 @@ main {
 .stage { position: relative; overflow: hidden; user-select: none }
 .stage > * { position: absolute }
 
-#storm {
-  width: 100%;
-  height: 100%;
-  cursor: grab;
-  outline-offset: -2px;
-  touch-action: none;
-}
-
-#storm.locked { cursor: default }
+.picture { inset: 0; cursor: grab; touch-action: none }
+.picture.locked { cursor: default }
+#storm { display: block; width: 100%; height: 100%; outline-offset: -2px }
 
 .loading { top: 40%; width: 100%; color: var(--quiet); text-align: center }
+
+.lock {
+  right: 1.2rem;
+  bottom: 4.7rem;
+  color: #c9d4ec;
+  font-size: 0.8rem;
+  text-shadow: 0 0 4px var(--night);
+  pointer-events: none;
+}
 
 .crosshair {
   --hair: linear-gradient(rgb(255 255 255 / 0.7) 0 0) center;
@@ -65,11 +68,13 @@ main {
   flex-wrap: wrap;
   justify-content: center;
   gap: 0 1.1rem;
-  margin: 0;
-  padding: 0;
+  width: fit-content;
+  margin: 0 auto;
+  padding: 0.2rem 0.9rem;
+  border-radius: 1rem;
+  background: var(--glass);
   color: #c9d4ec;
   font-size: 0.85rem;
-  text-shadow: 0 0 6px var(--night);
   pointer-events: none;
 }
 
@@ -78,6 +83,7 @@ main {
 .sinking { color: #48e2cc }
 
 .pin {
+  position: absolute;
   width: auto;
   padding: 0.15rem 0.65rem;
   border: 1px solid rgb(255 255 255 / 0.3);
@@ -246,7 +252,8 @@ main h2 {
 }
 
 .cutaway > * { margin: 0 }
-.cutaway header { display: flex; grid-column: 1 / -1; justify-content: space-between }
+.cutaway header { display: grid; grid-area: auto / 1 / auto / -1; grid-template-columns: 1fr auto }
+.cutaway header button { align-self: start }
 .cutaway hgroup p { color: var(--quiet) }
 .cutaway figure { display: grid; align-content: center; justify-items: center; gap: 0.5rem }
 .cutaway figcaption { max-width: 32rem; min-height: 3lh; color: inherit; text-align: center }
@@ -284,7 +291,10 @@ main h2 {
   .controls { inset: auto 0 0; gap: 0.4rem; padding: 0.3rem 0.5rem; border: 0; border-radius: 0 }
   .controls .segmented button { padding-inline: 0.4rem }
   .zoom span { display: none }
-  .scale { position: absolute; bottom: calc(100% + 0.5rem); right: 0.5rem }
+  .scale { position: absolute; right: 0.5rem; bottom: calc(100% + 0.2rem) }
+  .scale span { text-shadow: 0 0 4px #000, 0 0 2px #000 }
+  .stage .lock { inset: auto auto 3.3rem 0.6rem }
+  .legend .air { display: none }
   .legend { top: 0.5rem; gap: 0 0.7rem; font-size: 0.75rem }
   .pin { padding: 0 0.45rem; font-size: 0.72rem }
   .inset { top: 0.5rem; right: 0.5rem }

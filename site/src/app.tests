@@ -1,4 +1,4 @@
-import test_tabs { becomes_true, css, wait }
+import test_tabs { becomes_true, css, open_blank_tab, wait }
 import ./helpers { followed, open_storm, picture, readings, scale }
 
 with test_tabs
@@ -152,4 +152,72 @@ test "the nearest speck can be locked onto from the keyboard, and empty air says
   tab.type("Zoom", "100")
   tab.click("Lock onto the nearest speck")
   expect tab.is_visible("There's no speck in view. Zoom out, or move into the cloud.")
+}
+
+test "on a phone everything fits, a pinch zooms, and an interrupted touch picks nothing" {
+  set_time_limit(2m)
+  tab = open_blank_tab()
+  tab.add_touch_screen()
+  tab.resize(390, 780)
+  tab.visit("/")
+  tab.set_frame_rate(4)
+  wait(1s)
+  expect not tab.overflows_horizontally(css("html")) and scale(tab) == ["5 km"]
+
+  // The first finger lands on a pin, and the two end up four times as far apart.
+  area = css(".picture")
+  tab.finger_down(area, 160.0, 310.0)
+  tab.finger_down(area, 200.0, 310.0, finger: 2)
+  tab.finger_move(area, 320.0, 310.0, finger: 2)
+  tab.cancel_touch()
+  expect scale(tab) == ["1 km"] and followed(tab).is_empty()
+
+  tab.tap("Follow a droplet that becomes hail")
+  wait(1s)
+  tab.tap("Skip to the end")
+  wait(1s)
+  tab.tap("Cut it open")
+  expect not tab.overflows_horizontally(css("dialog"))
+  tab.tap("Close")
+  expect tab.is_visible("Cut it open")
+}
+
+test "a drag that begins on a pin doesn't dive, and Enter on one does" {
+  set_time_limit(2m)
+  tab = open_storm()
+  tab.drag("Dive in: Anvil", "Dive in: Hail nursery")
+  wait(2s)
+  expect scale(tab) == ["2 km"]
+  tab.press_in("Dive in: Anvil", "enter")
+  wait(6s)
+  expect scale(tab) == ["1 mm"]
+}
+
+test "with reduced motion, a dive is a cut" {
+  set_time_limit(2m)
+  tab = open_storm()
+  tab.set_reduced_motion(true)
+  tab.click("Dive in: Anvil")
+  wait(500ms)
+  expect scale(tab) == ["1 mm"]
+}
+
+test "the followed speck is drawn in the middle, at the size that the panel gives" {
+  set_time_limit(2m)
+  tab = open_storm()
+  tab.click("Follow a droplet that becomes hail")
+  tab.click("Skip to the end")
+  wait(6s)
+
+  // It's 26 mm wide, and it's blue or white where the grass and the sky are dark.
+  expect scale(tab) == ["5 mm"]
+  radius = tab.bounding_box(css(".scale span")).width * 13.0 / 5.0
+  y = 500.0 - radius * 0.85
+  expect [-0.85, 0.0, 0.85].all(share => tab.color_at(picture, 460.0 + share * radius, y).b > 140)
+  expect [-1.15, 1.15].all(share => tab.color_at(picture, 460.0 + share * radius, y).b < 140)
+}
+
+test "random clicks and keys break nothing" {
+  set_time_limit(3m)
+  open_storm().run_random_steps(50)
 }

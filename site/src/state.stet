@@ -41,15 +41,22 @@ pub live window_size = @visit.camera.size
 
 var tours_taken = Map<Tour, Size>()
 
+// These two take a moment, so they're done in workers, unless a worker can't be loaded.
 task paint_cloud {
-  (cloud, mist) = await worker.run(() => (portrait.storm_cloud(), portrait.mist())) else return
-  @scenery = Scenery { cloud: to_image(cloud), mist: to_image(mist), streaks: trace_streaks() }
+  cloud = await worker.run(() => portrait.storm_cloud()) else portrait.storm_cloud()
+  @scenery = Scenery {
+    cloud: to_image(cloud),
+    mist: to_image(portrait.mist()),
+    streaks: trace_streaks(),
+  }
 }
 
 task fill_with_specks {
-  (swarm, census) = await worker.run(() => (Swarm(swarm_size), Census(census_size))) else return
+  (swarm, census) = await worker.run(() => first_specks()) else first_specks()
   @visit.populate(swarm, census)
 }
+
+fn first_specks() -> (Swarm, Census) { (Swarm(swarm_size), Census(census_size)) }
 
 pub fn pass(seconds: F64, size: Point) {
   if size != @visit.camera.size { @visit.resize(size) }

@@ -42,19 +42,20 @@ pub fn paint_snow(pen: Pen, seed: Int, arms: F64, turn: F64, pixels: F64) {
   pen.line_cap = :round
   pen.line_join = :round
   pen.stroke_style = "rgb(236 246 255 / 0.92)"
-  pen.fill_style = "rgb(190 220 255 / 0.25)"
+  pen.fill_style = "rgb(190 220 255 / 0.33)"
   pen.line_width = max(0.025, 0.8 / pixels)
-  for size in [plate, plate * 0.6] {
+  for size in [plate, plate * 0.42] {
     trace(pen, List.filled_by(7, corner => polar(F64(corner) * pi / 3.0, size)))
     pen.fill()
     pen.stroke()
   }
 
+  pen.stroke_style = "rgb(236 246 255 / {blend(0.25, 0.92, arms).to_fixed(2)})"
   pen.begin_path()
   for arm in 0..6 { trace_arm(pen, seed, F64(arm) * pi / 3.0, plate) }
   pen.stroke()
   pen.stroke_style = "rgb(190 220 255 / 0.3)"
-  pen.line_width = 0.03 + 0.07 * arms
+  pen.line_width = 0.01 + 0.09 * arms
   pen.stroke()
 }
 
@@ -122,10 +123,11 @@ pub fn paint_stone(pen: Pen, seed: Int, is_glazed: Bool, lumpiness: F64, turn: F
 
 // Each knob is lit on its upper left and shaded on its lower right.
 fn paint_knobs(pen: Pen, seed: Int, turn: F64) {
-  for knob in 0..16 {
-    at = polar(F64(knob) * 2.39996 + turn, 0.68 * ((F64(knob) + 0.5) / 16.0).sqrt())
-    size = blend(0.12, 0.22, chance(seed, 40 + knob))
-    paint_glow(pen, at + Point { x: 0.05, y: 0.06 }, size, "60 84 140", 0.25)
-    paint_glow(pen, at - Point { x: 0.04, y: 0.05 }, size * 0.8, "255 255 255", 0.5)
+  for knob in 0..12 {
+    out = 0.72 * ((F64(knob) + 0.5) / 12.0).sqrt()
+    at = polar(F64(knob) * 2.39996 + chance(seed, 60 + knob) + turn, out)
+    size = (0.93 - out) * blend(0.45, 0.95, chance(seed, 40 + knob))
+    paint_glow(pen, at + Point { x: 0.05, y: 0.06 }, size, "60 84 140", 0.2)
+    paint_glow(pen, at - Point { x: 0.04, y: 0.05 }, size * 0.8, "255 255 255", 0.42)
   }
 }

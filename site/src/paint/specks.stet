@@ -88,7 +88,8 @@ fn paint_form(pen: Pen, form: Form, look: Look) {
       pen.scale(1.0 + squash, 1.0 - squash)
       paint_drop(pen)
     }
-    :snow => paint_snow(pen, look.seed, ramp(look.true_radius, 0.1, 0.5), look.turn(), look.pixels)
+    :snow =>
+      paint_snow(pen, look.seed, ramp(look.true_radius, 0.09, 0.28), look.turn(), look.pixels)
     :graupel => paint_graupel(pen, look.seed, look.turn(), look.pixels)
     :hail => paint_stone(pen, look.seed, look.is_glazed, 0.08, look.turn())
   }

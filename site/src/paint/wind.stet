@@ -99,7 +99,8 @@ pub fn paint_heights(pen: Pen, camera: Camera) {
   ink = frosty.css(0.7 * ramp(camera.span, 1_000.0, 3_000.0))
   for kilometers in 2..=14 by 2 {
     y = camera.to_screen(Point { y: F64(kilometers) * 1_000.0 }).y
-    if y < 0.0 or y > camera.size.y { continue }
+    is_crowded = camera.pixels_per_meter() < 0.025 and kilometers % 4 == 0
+    if is_crowded or y < 0.0 or y > camera.size.y { continue }
     pen.fill_style = ink
     pen.fill_rect(0, y, 8, 1)
     label(pen, "{kilometers} km", Point { x: 12.0, y: y - 8.0 }, ink, :left)

@@ -47,9 +47,7 @@ pub fn sights(world: World, camera: Camera) -> List<Sight> {
 }
 
 fn swarm_sights(world: World, camera: Camera) -> List<Sight> {
-  strength = ramp(camera.span, 1_500.0, 4_000.0)
-  if strength == 0.0 { return [] }
-  scale = (camera.pixels_per_meter() * 26.0).sqrt().clamp(0.75, 1.7)
+  scale = (camera.pixels_per_meter() * 26.0).sqrt().clamp(0.55, 2.6)
   world.swarm.specks.map(speck => {
     at = speck.position(world.tick_share)
     form = speck.body.form()
@@ -57,10 +55,13 @@ fn swarm_sights(world: World, camera: Camera) -> List<Sight> {
       seed: speck.seed,
       form,
       pixel: camera.to_screen(at),
-      radius: dot_radius(form) * scale,
+      radius: max(
+        dot_radius(form) * scale,
+        speck.body.radius() / 1000.0 * camera.pixels_per_meter(),
+      ),
       true_radius: speck.body.radius(),
       // Snow that's leaving the slice fades out, so that it doesn't seem to meet a wall.
-      opacity: strength * ramp(min(at.x, storm.width - at.x), 0.0, 4_000.0),
+      opacity: ramp(min(at.x, storm.width - at.x), 0.0, 4_000.0),
       source: :swarm(speck.ticks),
     }
   })

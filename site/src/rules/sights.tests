@@ -25,3 +25,13 @@ test "close enough, a droplet is drawn at its true size" {
   // 800 pixels show a fifth of a millimeter.
   expect all.all(sight => sight.radius.is_near(sight.true_radius * 4_000.0, 0.01))
 }
+
+test "a speck of the swarm is still there, and the same, after zooming right in on it" {
+  world = World { swarm: Swarm(8) }
+  for far in sights(world, Camera(screen)) {
+    var camera = Camera(screen)
+    camera.pin(far.journey().speck.position(0.0), camera.middle(), 0.05)
+    near = sights(world, camera).first_where(sight => sight.seed == far.seed)
+    expect near?.journey() == far.journey()
+  }
+}

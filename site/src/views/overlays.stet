@@ -17,12 +17,12 @@ pub view Legend() {
     for form in Form.all {
       <li><i class="dot" style.background-color={color_of(form)}></i>{plural(form)}</li>
     }
-    <li class="wide-only"><b class="rising">"↑"</b>"Rising air"</li>
-    <li class="wide-only"><b class="sinking">"↓"</b>"Sinking air"</li>
+    <li class="air"><b class="rising">"↑"</b>"Rising air"</li>
+    <li class="air"><b class="sinking">"↓"</b>"Sinking air"</li>
   </ul>
 }
 
-pub view Pins() {
+pub view Pins(on.press: Place) {
   for place in Place.all {
     pixel = state.visit.camera.to_screen(place.at())
     if state.visit.camera.shows(pixel, -20.0) {
@@ -31,6 +31,7 @@ pub view Pins() {
         aria-label="Dive in: {place.label}"
         style.left="{pixel.x.round()}px"
         style.top="{pixel.y.round()}px"
+        on.pointerdown={on.press(place)}
         on.click={state.dive(place)}
       >
         {place.label}

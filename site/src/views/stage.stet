@@ -5,6 +5,7 @@ import ../paint/followed { paint_path }
 import ../paint/map { on_map, paint_map, paint_marker }
 import ../paint/pen { fit }
 import ../paint/scene { paint_scene }
+import ../rules/places { Place }
 import ../rules/point { Point }
 import ../state
 import ./controls { Controls }
@@ -14,11 +15,10 @@ pub view Stage() {
   live is_wide = state.visit.camera.span > 7_000.0
 
   <div class="stage" on.wheel={turn_wheel(event)}>
-    <Picture/>
+    <Picture shows_pins={@is_wide and not state.is_following}/>
     if state.scenery is none { <p class="loading" role="status">"Building the storm…"</p> }
     if @is_wide {
       <Legend/>
-      if not state.is_following { <Pins/> }
     } else {
       <button class="inset plain" on.click={state.show_whole_storm()}>
         <canvas aria-hidden="true" on.mount={await animate_map(element)}></canvas>
@@ -26,34 +26,49 @@ pub view Stage() {
       </button>
     }
     if state.pointer is none and not state.is_following { <div class="crosshair"></div> }
+    if state.is_following { <p class="lock">"Locked on. Let go to move around."</p> }
     <Controls/>
   </div>
 }
 
-view Picture() {
+// The pins are inside the element that hears gestures, so that a drag or a pinch can begin on one.
+view Picture(shows_pins: Bool) {
   var pointers = gestures.Pointers.new()
+  var pressed_pin: Place? = none
 
   fn move_pointer(event: PointerEvent) {
     if @pointers.move(event) is some(motion) { state.move(motion) }
     state.point_at(if event.touch { none } else { Point { x: event.x, y: event.y } })
   }
 
-  <canvas
-    id="storm"
+  fn lift_pointer(event: PointerEvent) {
+    if not @pointers.lift(event) { return }
+    match @pressed_pin {
+      some(place) => state.dive(place)
+      none => state.lock_onto_speck_at(Point { x: event.x, y: event.y })
+    }
+  }
+
+  <div
+    class="picture"
     class.locked={state.is_following}
-    role="application"
-    tabindex="0"
-    aria-label="A slice through a thunderstorm. Arrows move, plus and minus zoom, and Enter locks on."
-    on.mount={await animate(element)}
     on.pointerdown={if event.button == 0 { @pointers.press(event) }}
     on.pointermove={move_pointer(event)}
-    on.pointerup={
-      if @pointers.lift(event) { state.lock_onto_speck_at(Point { x: event.x, y: event.y }) }
-    }
+    on.pointerup={lift_pointer(event)}
     on.pointercancel={@pointers.cancel(event)}
     on.pointerleave={state.point_at(none)}
-    on.keydown={press_key(event)}
-  ></canvas>
+  >
+    <canvas
+      id="storm"
+      role="application"
+      tabindex="0"
+      aria-label="A slice through a thunderstorm. Arrows move, plus and minus zoom, and Enter locks on."
+      on.mount={await animate(element)}
+      on.pointerdown={@pressed_pin = none}
+      on.keydown={press_key(event)}
+    ></canvas>
+    if shows_pins { <Pins on.press={@pressed_pin = value}/> }
+  </div>
 }
 
 // There are eight powers of ten to get through, so the wheel zooms faster than it would on a map.
