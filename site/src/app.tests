@@ -221,3 +221,18 @@ test "random clicks and keys break nothing" {
   set_time_limit(3m)
   open_storm().run_random_steps(50)
 }
+
+test "the panel logs the stages as they happen, with the latest first" {
+  set_time_limit(2m)
+  tab = open_storm()
+  tab.click("Follow a droplet that becomes hail")
+  expect tab.is_visible("It has never frozen.")
+
+  // At 1,560 m it's 17.1 °C, and the edge of the updraft adds 0.7.
+  expect readings(tab)[..2] == ["1.6 km", "18 °C"]
+  tab.click("Fast")
+  wait(3s)
+  expect tab.texts(css(".panel .what")) == ["Cloudy ice", "Clear ice", "Frozen drop"]
+  expect tab.texts(css(".panel .swatch")) == ["3", "2", "1"]
+  expect tab.has_text(css(".news"), "Growing cloudy ice.")
+}
