@@ -1,3 +1,5 @@
+import ./story
+
 // A journey that took longer than this would have a visitor waiting for good.
 const most_ticks = 10_000
 
@@ -29,4 +31,19 @@ test "every stage began and ended in freezing air, after the one before" (seed: 
     expect latest < stage.from.second <= stage.to.second
     latest = stage.to.second
   }
+}
+
+fn aged(seed: Int, minutes: Int, seconds: Int) -> Speck {
+  var speck = Speck.born(seed)
+  for _ in 0..(minutes * 60 + seconds) / tick_seconds { speck.tick() }
+  speck
+}
+
+test "a half-melted speck that's lifted back into the cold keeps its width, as ice" {
+  (seed, minutes, seconds, width) = each((606, 31, 12, "2.3 mm"), (1, 33, 50, "1.8 mm"))
+  var speck = aged(seed, minutes, seconds)
+  expect story.name_of(speck.body) == "Raindrop" and story.width_of(speck.body) == width
+  speck.tick()
+  expect story.width_of(speck.body) == width and speck.body.water == 0
+  expect story.name_of(speck.body) is not "Ice crystal" | "Snowflake"
 }
