@@ -91,6 +91,7 @@ pub fn Body.weather(edit self, air: Air, second: Int, height: Int) {
   // Whatever the rules above say, none of these may ever be seen.
   claim if air.temperature > 0 { @ice.radius <= was.ice.radius }
   claim if air.temperature <= 0 { @ice.radius >= was.ice.radius }
+  claim if air.temperature <= 0 and is_ice { bulk(self) >= bulk(was) and @water == 0 }
   claim if air.temperature <= -400 and is_drop { @water == 0 }
   claim if is_moist and not was.is_gone() { not @is_gone() }
 
@@ -112,6 +113,11 @@ pub fn Body.weather(edit self, air: Air, second: Int, height: Int) {
     :melting => @melt(rates.melting(radius, air))
   }
 }
+
+// The cube of the radius of its ice and water together.
+spec fn bulk(body: Body) -> Int { cube(body.ice.radius) + cube(body.water) }
+
+spec fn cube(radius: Int) -> Int { radius * radius * radius }
 
 // The meltwater clings to the ice, up to the size of the largest drop, and the rest is shed.
 fn Body.melt(edit self, depth: Nanometers) {

@@ -71,3 +71,24 @@ test "melting graupel turns to rain, and never passes for snow on the way" {
     expect body.form() is :graupel | :raindrop
   }
 }
+
+type Spell = warm(ticks: u8) | cold(ticks: u8, tenths_below_zero: u8, is_saturated: Bool)
+
+test "ice never gets narrower in freezing air, whatever its past" (
+  radius: DropRadius,
+  spells: List<Spell>,
+) {
+  var body = Body(radius, -40)
+  body.spend(20, cold_flank)
+  for spell in spells {
+    match spell {
+      :warm(ticks) => body.spend(ticks, warm_cloud)
+      :cold(ticks, below, is_saturated) => for _ in 0..ticks {
+        (had_ice, before) = (body.is_frozen(), body.radius())
+        humidity = if is_saturated { 100 } else { 60 }
+        body.spend(1, Air { temperature: -Int(below), humidity, water: 1000 })
+        if had_ice { expect body.radius() >= before and body.water == 0 }
+      }
+    }
+  }
+}
