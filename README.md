@@ -31,21 +31,26 @@ It's written in Stet, whose pages are experimental. It has been tried only in Ch
 | water | warmer than that, and saturated | grows, up to 5 mm wide |
 | water | warmer than that, and not saturated | shrinks |
 | ice | above 0 °C | melts |
-| ice | at or below 0 °C, and saturated | grows frost, cloudy ice or clear ice, by the cold, the liquid water and its own size |
-| ice | at or below 0 °C, and not saturated | stays as it is |
+| ice with meltwater on it | at or below 0 °C, saturated or not | freezes all of that water onto the ice at once, and keeps its width |
+| ice with no meltwater | at or below 0 °C, and saturated | grows frost, cloudy ice or clear ice, by the cold, the liquid water and its own size |
+| ice with no meltwater | at or below 0 °C, and not saturated | stays as it is |
+
+A drop whose ice has all melted is water again, and waits for its own freezing point.
 
 Proved: each row, which kind of ice grows, and that each tick uses the air at the speck's own
-position. Only tested: how fast these things happen, how specks move, and the storm's own winds,
-temperatures and moisture.
+position. A speck with ice in it never gets narrower at or below 0 °C, counting its ice and water
+together. Only tested: putting that width in the panel, how fast these things happen, how specks
+move, and the storm's own winds, temperatures and moisture.
 
 **A hailstone's layers match its recorded stages one for one and in order, apart from those that
 melted away.** A stage is a spell of growing one kind of ice, and the first is the drop freezing.
-Melting isn't a stage. It's noted against the stages whose ice it took.
+Melting isn't a stage. It's noted against the stages whose ice it took. Meltwater that freezes again
+is a stage of its own, "Refrozen meltwater", with one layer just outside the ice that survived.
 
 Proved: every layer is what's left of one stage, in the stages' order, and only a stage that has
-wholly melted has none. Melting takes only the outside, and removes no stage from the record. The
-list of rings to draw has one for each layer, with no gaps. Only tested: painting those rings, the
-list of stages beside them, and the path on the map.
+wholly melted has none. Melting takes only the outside, and removes no stage from the record. Each
+refreezing adds exactly one stage. The list of rings to draw has one for each layer, with no gaps.
+Only tested: painting those rings, the list of stages beside them, and the path on the map.
 
 **Zooming never changes its fate.**
 

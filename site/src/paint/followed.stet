@@ -60,7 +60,8 @@ pub fn paint_followed(pen: Pen, camera: Camera, world: World) {
 
 // Freezing takes a single tick, so a ring spreads out to mark the moment.
 fn paint_freezing_flash(pen: Pen, speck: Speck, pixel: Point, radius: F64) {
-  frozen = speck.body.ice.stages.last_where(stage => stage.texture == :frozen_drop) else return
+  frozen =
+    speck.body.ice.stages.last_where(stage => stage.texture is :frozen_drop | :refrozen) else return
   progress = F64(speck.seconds() - frozen.from.second) / 36.0
   if progress >= 1.0 { return }
   pen.stroke_style = "rgb(225 245 255 / {(1.0 - progress).to_fixed(2)})"

@@ -16,6 +16,7 @@ pub table color_of(texture: Texture) -> Literal {
   :frost       => "#c3b8f0"
   :cloudy      => "#e6edf7"
   :clear       => "#2c5288"
+  :refrozen    => "#4fc79f"
 }
 
 pub fn paint_face(pen: Pen, seed: Int, rings: [Ring], chosen: Size?) {

@@ -43,13 +43,11 @@ pub fn paint_body(pen: Pen, body: Body, seed: Int, pixel: Point, radius: F64, cl
     share = F64(body.ice.radius) / 1e6 / body.radius()
     pen.save()
     pen.scale(share, share)
-    if outer.texture == :frozen_drop {
+    form = ice_form(body, outer.texture)
+    if outer.texture == :frozen_drop or (outer.texture == :refrozen and form == :graupel) {
       paint_stone(pen, seed, true, 0.0, look.turn())
     } else {
-      paint_form(pen, ice_form(body, outer.texture), Look {
-        ..look,
-        is_glazed: outer.texture == :clear,
-      })
+      paint_form(pen, form, Look { ..look, is_glazed: outer.texture.is_glaze() })
     }
 
     pen.restore()

@@ -1,6 +1,6 @@
 // What a speck is made of, and how the air changes it.
 import ./air { Air }
-import ./ice { Ice, Mark, Nanometers, Texture }
+import ./ice { Ice, Mark, Nanometers, Stage, Texture, Thickness }
 import ./rates
 
 // A drop with a larger radius than this would be torn apart as it fell.
@@ -18,7 +18,14 @@ pub type FreezingPoint = Int where -380 <= it <= -40
 
 pub type DropRadius = Int where 0 <= it <= largest_drop
 
-pub type Change = gathering | evaporating | freezing | icing(Texture) | drifting | melting
+pub type Change =
+  | gathering
+  | evaporating
+  | freezing
+  | refreezing
+  | icing(Texture)
+  | drifting
+  | melting
 
 pub type Form = droplet | raindrop | snow | graupel | hail
 
@@ -28,6 +35,8 @@ pub type Body {
   pub readonly water: DropRadius,
   pub readonly ice: Ice,
 }
+  // Water on ice has come from melting, which ended the latest stage.
+  claim if @water > 0 and @ice.radius > 0 { @ice.stages[@ice.stages.size - 1].melted > 0 }
 
 pub fn Body.new(water: DropRadius, freezing_point: FreezingPoint) -> Body {
   Body { freezing_point, water, ice: Ice() }
@@ -45,6 +54,7 @@ pub fn Body.change_in(self, air: Air) -> Change {
   }
 
   if air.temperature > 0 { return :melting }
+  if @water > 0 { return :refreezing }
   if air.is_saturated() { :icing(texture_in(air, @ice.radius)) } else { :drifting }
 }
 
@@ -60,6 +70,8 @@ pub fn Body.weather(edit self, air: Air, second: Int, height: Int) {
   spec was = old self
   spec is_drop = was.ice.radius == 0 and was.water > 0
   spec is_ice = was.ice.radius > 0
+  spec is_wet_ice = is_ice and was.water > 0
+  spec is_dry_ice = is_ice and was.water == 0
   spec is_moist = air.humidity == 100
 
   // A drop freezes whole at its freezing point. Until then it grows in moist air and dries in dry.
@@ -72,15 +84,27 @@ pub fn Body.weather(edit self, air: Air, second: Int, height: Int) {
       and if is_moist { @water > was.water or @water == largest_drop } else { @water < was.water }
   }
 
-  // Ice melts above 0 °C. Otherwise it grows in moist air, and stays as it is in dry.
+  // Ice melts above 0 °C. Otherwise, once it's dry, it grows in moist air, and stays as it is in
+  // dry.
   claim if is_ice and air.temperature > 0 { @ice.radius < was.ice.radius and @water > 0 }
-  claim if is_ice and air.temperature <= 0 {
+  claim if is_dry_ice and air.temperature <= 0 {
     if is_moist { @ice.radius > was.ice.radius } else { self == was }
+  }
+
+  // Meltwater freezes onto its ice at once, in moist air or dry, as a stage of its own. The speck
+  // keeps its width, to the next whole nanometer.
+  claim if is_wet_ice and air.temperature <= 0 {
+    here = Mark { second, height, temperature: air.temperature }
+    grown = @ice.radius - was.ice.radius
+    @water == 0
+      and cube(@ice.radius - 1) < bulk(was) <= cube(@ice.radius)
+      and @ice.stages
+        == was.ice.stages + [Stage { texture: :refrozen, from: here, to: here, grown }]
   }
 
   // New ice is frost where it catches no droplets, and clear where there's at least 0.14 g/m³ of
   // water for each degree below zero. The record has where that happened.
-  claim if is_ice and air.temperature <= 0 and is_moist {
+  claim if is_dry_ice and air.temperature <= 0 and is_moist {
     catches_droplets = air.water >= 150 and was.ice.radius >= 120_000
     is_wet = air.water * 10 >= 140 * -air.temperature
     texture: Texture = if not catches_droplets { :frost } else if is_wet { :clear } else { :cloudy }
@@ -105,10 +129,12 @@ pub fn Body.weather(edit self, air: Air, second: Int, height: Int) {
       @ice.grow(:frozen_drop, @water, now)
       @water = 0
     }
-    :icing(texture) => {
-      @ice.grow(texture, rates.ice_growth(texture, radius, @fall_speed(), air), now)
-      @water = 0  // Any meltwater is thrown off.
+    :refreezing => {
+      @ice.grow(:refrozen, coat_thickness(@ice.radius, @water), now)
+      @water = 0
     }
+    :icing(texture) =>
+      @ice.grow(texture, rates.ice_growth(texture, radius, @fall_speed(), air), now)
     :drifting => {}
     :melting => @melt(rates.melting(radius, air))
   }
@@ -119,8 +145,28 @@ spec fn bulk(body: Body) -> Int { cube(body.ice.radius) + cube(body.water) }
 
 spec fn cube(radius: Int) -> Int { radius * radius * radius }
 
+// How thickly a drop of this radius coats a ball of ice, rounded up so that no water is lost.
+fn coat_thickness(core: Nanometers, drop: DropRadius) -> Thickness {
+  require drop > 0
+  claim cube(core + result - 1) < cube(core) + cube(drop) <= cube(core + result)
+
+  whole = volume_of(core) + volume_of(drop)
+  var too_thin = 0, enough: Int = drop
+  while enough - too_thin > 1 {
+    invariant 0 <= too_thin < enough
+    invariant cube(core + too_thin) < whole <= cube(core + enough)
+
+    middle = (too_thin + enough) / 2
+    if volume_of(core + middle) < whole { too_thin = middle } else { enough = middle }
+  }
+
+  enough
+}
+
+fn volume_of(radius: Int) -> i128 { i128(radius) * i128(radius) * i128(radius) }
+
 // The meltwater clings to the ice, up to the size of the largest drop, and the rest is shed.
-fn Body.melt(edit self, depth: Nanometers) {
+fn Body.melt(edit self, depth: Thickness) {
   density = if @frost_share() > 0.5 { 0.1 } else { 0.7 }
   before = cubed(@ice.radius)
   @ice.melt(depth)

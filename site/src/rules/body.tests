@@ -72,6 +72,50 @@ test "melting graupel turns to rain, and never passes for snow on the way" {
   }
 }
 
+// Ice of this radius, inside the meltwater of a drop of that one.
+fn half_melted(core: Thickness, water: DropRadius) -> Body {
+  var ice = Ice()
+  ice.grow(:frozen_drop, core + 1, Mark { second: 0, height: 0, temperature: -100 })
+  ice.melt(1)
+  Body { freezing_point: -100, water, ice }
+}
+
+test "meltwater freezes onto its ice at once, even in dry air, and can melt again" {
+  cold = Air { temperature: -50, humidity: 60, water: 0 }
+  var body = half_melted(1_000_000, 1_000_000)
+  body.spend(1, cold)
+
+  // The cube root of 2 is 1.25992105.
+  expect body.water == 0 and body.ice.layers.map(it => it.thickness) == [1_000_000, 259_922]
+  expect body.textures() == [:frozen_drop, :refrozen]
+  frozen = copy body
+  body.spend(10, cold)
+  expect body == frozen
+
+  body.spend(1, warm_cloud)
+  body.spend(1, cold)
+  expect body.textures() == [:frozen_drop, :refrozen, :refrozen]
+  while body.ice.radius > 1_000_000 { body.spend(1, warm_cloud) }
+  expect body.ice.stages.map(stage => stage.has_melted_away()) == [false, true, true]
+}
+
+test "just above zero, half-melted ice goes on melting" {
+  var body = half_melted(1_000_000, 1_000_000)
+  body.spend(1, Air { temperature: 1, humidity: 60, water: 0 })
+  expect body.ice.radius < 1_000_000 and body.water > 1_000_000 and body.ice.stages.size == 1
+}
+
+test "a drop whose ice has all melted waits for its own freezing point" {
+  var body = Body(500_000, -120)
+  body.spend(1, cold_flank)
+  while body.is_frozen() { body.spend(1, warm_cloud) }
+  before = body.radius()
+  body.spend(5, Air { ..warm_cloud, temperature: -50 })
+  expect not body.is_frozen() and body.radius() > before
+  body.spend(1, wet_core)
+  expect body.ice.stages.map(stage => stage.texture) == [:frozen_drop, :frozen_drop]
+}
+
 type Spell = warm(ticks: u8) | cold(ticks: u8, tenths_below_zero: u8, is_saturated: Bool)
 
 test "ice never gets narrower in freezing air, whatever its past" (

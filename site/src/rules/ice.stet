@@ -3,7 +3,10 @@
 pub type Nanometers = Int where it >= 0
 pub type Thickness = Int where it > 0
 
-pub type Texture = frozen_drop | frost | cloudy | clear
+pub type Texture = frozen_drop | frost | cloudy | clear | refrozen
+
+// Whether it makes a wet-looking skin on a hailstone.
+pub fn Texture.is_glaze(self) -> Bool { self is :clear | :refrozen }
 
 // When and where something happened to a speck. The temperature is in tenths of a degree Celsius.
 pub data Mark { second: Int, height: Int, temperature: Int }
@@ -86,9 +89,13 @@ pub fn Ice.melt(edit self, depth: Nanometers) {
       and @stages[at].melted >= old @stages[at].melted
   }
 
+  // Any thaw ends the latest stage.
+  claim if @radius < old @radius { @stages[@stages.size - 1].melted > 0 }
+
   var left: Int = depth
   while left > 0 and not @layers.is_empty() {
     invariant left >= 0 and @radius - left == old @radius - depth
+    invariant left == depth or @stages[@stages.size - 1].melted > 0
 
     left -= @melt_outer_layer(left)
   }

@@ -33,7 +33,7 @@ pub fn ice_growth(texture: Texture, radius: F64, fall_speed: F64, air: Air) -> T
     :frost => 1.6 / (1.0 + radius * radius)
     // Trapped air makes cloudy ice bulkier than the water that it's made from.
     :cloudy => 0.4 + 1.5 * swept_up(fall_speed, air)
-    :clear | :frozen_drop => 0.2 + 0.9 * swept_up(fall_speed, air)
+    :clear | :frozen_drop | :refrozen => 0.2 + 0.9 * swept_up(fall_speed, air)
   })
 }
 

@@ -47,3 +47,18 @@ test "a half-melted speck that's lifted back into the cold keeps its width, as i
   expect story.width_of(speck.body) == width and speck.body.water == 0
   expect story.name_of(speck.body) is not "Ice crystal" | "Snowflake"
 }
+
+test "refreezing is announced, and is a stage with its own time and place" {
+  (seed, minutes, seconds, amount, setting) = each(
+    (606, 31, 12, "1.1 mm thick", "31:12 · 4.6 km · 0 °C"),
+    (1, 33, 50, "784 µm thick", "33:50 · 4.6 km · −0.1 °C"),
+    (2147, 20, 12, "2.3 µm thick", "20:12 · 4.3 km · 0 °C"),
+  )
+  var speck = aged(seed, minutes, seconds)
+  expect story.news_of(speck).starts_with("Refreezing.")
+  speck.tick()
+  stage = speck.body.ice.stages.last() else panic("it has ice")
+  expect story.title_of(stage.texture) == "Refrozen meltwater"
+  expect story.amount_of(stage) == amount and story.setting_of(stage) == setting
+  expect speck.body.ice.layers.last()?.texture == :refrozen
+}

@@ -40,6 +40,7 @@ fn happening(speck: Speck) -> Text {
     :gathering => "Growing. Vapor condenses on it, and it swallows the droplets that it meets."
     :evaporating => "Evaporating. The air outside the cloud is too dry for it."
     :freezing => "Freezing solid."
+    :refreezing => "Refreezing. It's back in freezing air, so its meltwater turns to ice around it."
     :icing(:frost) =>
       "Growing frost. It catches few droplets, so vapor builds on it crystal by crystal."
     :icing(:cloudy) =>
@@ -56,6 +57,7 @@ pub table title_of(texture: Texture) -> Str {
   :frost       => "Frost"
   :cloudy      => "Cloudy ice"
   :clear       => "Clear ice"
+  :refrozen    => "Refrozen meltwater"
 }
 
 pub fn amount_of(stage: Stage) -> Text {
@@ -86,6 +88,7 @@ pub fn reason_for(stage: Stage) -> Text {
     :frost => "It was catching almost no droplets, so it grew slowly from vapor."
     :cloudy => "Droplets froze the moment that they hit, and trapped bubbles of air."
     :clear => "Water came faster than it could freeze, so the air had time to escape."
+    :refrozen => "It had begun to melt, and its meltwater froze onto it when it met the cold again."
   }
 
   if stage.melted == 0 { return cause }

@@ -87,7 +87,7 @@ view Face(journey: Journey, edit chosen: Size?) {
     ready.translate(size.x / 2.0, size.y / 2.0)
     ready.scale(size.x * stone_radius, size.x * stone_radius)
     paint_face(ready, journey.speck.seed, @all, @chosen)
-    paint_shell(ready, journey.speck.seed, @all.last()?.texture == :clear, @opened)
+    paint_shell(ready, journey.speck.seed, @all.last()?.texture.is_glaze() == true, @opened)
   }
 
   fn point(event: PointerEvent) {

@@ -21,6 +21,7 @@ fn cut_first_stone() -> BrowserTab {
 
 fn ice_of(color: TestColor) -> Text {
   if color.r < 100 and color.g < 150 { return "Clear ice" }
+  if color.r < 150 and color.b < color.g { return "Refrozen meltwater" }
   if color.r < 150 { return "Frozen drop" }
   if color.g < 205 { "Frost" } else { "Cloudy ice" }
 }
@@ -85,6 +86,26 @@ test "Escape closes the cut but keeps the stone, and the next stone is cut afres
   tab.click("Skip to the end")
   tab.resize(1900, 800)
   tab.double_click("Cut it open")
-  expect tab.is_visible("It's 37 mm wide, the size of a walnut, with 9 layers.")
-  expect tab.count(css(".record li")) == 9 and tab.count(css(".record [aria-pressed=true]")) == 0
+  expect tab.is_visible("It's 35 mm wide, the size of a walnut, with 10 layers.")
+  expect tab.count(css(".record li")) == 10 and tab.count(css(".record [aria-pressed=true]")) == 0
+}
+
+test "refrozen meltwater has a ring, a look and a sentence of its own" {
+  set_time_limit(2m)
+  tab = open_storm()
+  tab.click("Follow a droplet that becomes hail")
+  tab.click("Let go")
+  tab.click("Follow a droplet that becomes hail")
+  tab.click("Skip to the end")
+  tab.click("Cut it open")
+  wait(2s)
+
+  // It's the last of seven thin layers that are widened to 0.55 mm each, in a face of 20.0 mm.
+  side = tab.bounding_box(face).width
+  x = side * (0.5 + 0.45 * 0.18)
+  expect ice_of(tab.color_at(face, x, side / 2.0)) == "Refrozen meltwater"
+  tab.point_at(face, x, side / 2.0)
+  expect tab.texts(css(".record [aria-pressed=true]"))
+    == ["7 Refrozen meltwater 2.3 µm thick 20:12 · 4.3 km · 0 °C"]
+  expect tab.has_text(css("figcaption"), "its meltwater froze onto it")
 }
