@@ -1,3 +1,5 @@
+import ./places { Place }
+
 const warm_cloud = Point { x: 12_000.0, y: 2_200.0 }
 const hail_nursery = Point { x: 8_700.0, y: 7_200.0 }
 const anvil = Point { x: 15_000.0, y: 10_800.0 }
@@ -51,4 +53,21 @@ test "a mote that's locked onto has the form, the size and the place that it sho
       expect speck.body.change_in(storm.air(speck.at)) == :gathering
     }
   }
+}
+
+test "there's no rain at -39 °C, but there's supercooled rain at -22 °C" {
+  census = Census(300)
+  too_cold = Point { x: 8_000.0, y: 9_800.0 }
+  for clock in [0.0, 7.0, 41.3] {
+    world = World { census, clock }
+    for span in [100.0, 10.0, 1.0, 0.1, 0.01, 0.001] {
+      expect in_view(world, looking_at(too_cold, span)).all(mote => mote.kind != :raindrop)
+    }
+
+    nursery = in_view(world, looking_at(Place.nursery.at(), Place.nursery.span))
+    expect nursery.any(mote => mote.kind == :raindrop)
+  }
+
+  expect not kinds_at(census, too_cold).has(:raindrop)
+  expect kinds_at(census, Place.nursery.at()).has(:raindrop)
 }
