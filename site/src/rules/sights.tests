@@ -1,3 +1,5 @@
+import ./body { Body }
+import ./census { Census }
 import ./swarm { Swarm }
 
 const screen = Point { x: 900.0, y: 800.0 }
@@ -34,4 +36,63 @@ test "a speck of the swarm is still there, and the same, after zooming right in 
     near = sights(world, camera).first_where(sight => sight.seed == far.seed)
     expect near?.journey() == far.journey()
   }
+}
+
+// The tower, where there's rain, snow and hail on both sides of the freezing level.
+type Across = Int where 5_000 <= it <= 15_000
+type Up = Int where 0 <= it <= 11_000
+
+fn looking_at(place: Point, span: F64) -> Camera {
+  var camera = Camera(screen)
+  camera.pin(place, camera.middle(), span)
+  camera
+}
+
+// Whether any liquid in it could stay liquid at that place.
+fn could_be_liquid(body: Body, at: Point) -> Bool {
+  coldest = if body.ice.radius > 0 { 0 } else { body.freezing_point }
+  body.water == 0 or storm.air(at).temperature > coldest
+}
+
+test "nothing in a close-up is liquid in air that would freeze it" (x: Across, y: Up, clock: u8) {
+  set_time_limit(2m)
+  world = World { census: Census(150), clock: F64(clock) }
+  for sight in sights(world, looking_at(Point { x: F64(x), y: F64(y) }, 3_000.0)) {
+    speck = sight.journey().speck
+    expect could_be_liquid(speck.body, speck.at)
+  }
+}
+
+test "nor is a speck of the swarm, where it's drawn or where it's locked onto" {
+  var world = World { swarm: Swarm(40), tick_share: each(0.0, 0.6) }
+  camera = looking_at(Point { x: 10_000.0, y: 5_000.0 }, 4_000.0)
+  for _ in 0..600 {
+    world.swarm.tick()
+    shown = swarm_sights(world, camera)
+    for speck in world.swarm.specks {
+      if not shown.any(sight => sight.seed == speck.seed) { continue }
+      expect could_be_liquid(speck.body, speck.position(world.tick_share))
+      expect could_be_liquid(speck.body, speck.at)
+    }
+
+    expect shown.size >= 37 and swarm_sights(world, Camera(screen)).size == 40
+  }
+}
+
+test "the panel lists just the kinds that a close-up shows" (x: Across, y: Up) {
+  set_time_limit(2m)
+  var world = World { census: Census(60) }, seen = Set<Kind>()
+  camera = looking_at(Point { x: F64(x), y: F64(y) }, 1.0)
+  for turn in 0..16 {
+    world.clock = F64(turn) * 7.0
+    for sight in sights(world, camera) {
+      :mote(mote) = sight.source else continue
+      expect motes.kinds_at(world.census, mote.at).has(mote.kind)
+      seen.add(mote.kind)
+    }
+  }
+
+  // The edge of a kind's range may cross the picture, so this asks at opposite corners.
+  lists = [Point {}, screen].map(pixel => motes.kinds_at(world.census, camera.to_world(pixel)))
+  expect Kind.all.all(kind => seen.has(kind) or lists.any(list => not list.has(kind)))
 }
