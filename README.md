@@ -60,6 +60,15 @@ same way wherever the camera is. Only tested: that the page's controls call thos
 that a journey ends the same way at any speed and frame rate, that a speck is the same one at each
 zoom where it shows, and that journeys end.
 
+**What a close-up shows could exist in the air at that spot.** A close-up is a view of 5 km across or
+less. It has no drop in air at or below that drop's freezing point, and no meltwater at or below
+0 °C. The panel lists the kinds that the picture has there. A simulated speck is left out for the
+tick in which it's about to freeze, unless it's the one that you're following.
+
+Proved: a close-up's rain, snow, graupel and hail never take the past of a speck whose liquid would
+freeze in the air that they're looked up for. Only tested: that this is the air at their own spot,
+that any are found, the droplets, crystals and simulated specks, and the panel's list.
+
 The proofs are about calls that return, so they don't rule out a panic.
 
 ## What's simplified

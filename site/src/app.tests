@@ -236,3 +236,16 @@ test "the panel logs the stages as they happen, with the latest first" {
   expect tab.texts(css(".panel .swatch")) == ["3", "2", "1"]
   expect tab.has_text(css(".news"), "Growing cloudy ice.")
 }
+
+test "the panel lists rain only where it can be liquid" {
+  set_time_limit(2m)
+  tab = open_storm()
+
+  // This is 8.0 km from the west edge.
+  tab.point_at(picture, 264.0, 320.0)
+  expect readings(tab)[..2] == ["9.8 km", "−39 °C"]
+  expect tab.texts(css(".found li")) == ["Ice crystals", "Snow", "Graupel", "Hail"]
+  tab.click("Dive in: Hail nursery")
+  wait(6s)
+  expect readings(tab)[1] == "−22 °C" and tab.texts(css(".found li")).has("Rain")
+}

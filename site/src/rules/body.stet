@@ -58,6 +58,9 @@ pub fn Body.change_in(self, air: Air) -> Change {
   if air.is_saturated() { :icing(texture_in(air, @ice.radius)) } else { :drifting }
 }
 
+// Whether it has liquid that can't stay liquid in this air.
+pub fn Body.freezes_in(self, air: Air) -> Bool { @change_in(air) is :freezing | :refreezing }
+
 // Freezing gives off heat. Where droplets arrive faster than the cold can take that heat away, they
 // spread out and freeze slowly into clear ice. Otherwise they freeze as they hit, and trap air.
 fn texture_in(air: Air, radius: Nanometers) -> Texture {

@@ -26,6 +26,8 @@ pub fn Camera.widest_span(self) -> F64 {
   max(17_500.0 / @size.y, 23_500.0 / @size.x) * @short_side()
 }
 
+pub fn Camera.is_close_up(self) -> Bool { @span <= 5_000.0 }
+
 // How far in it's zoomed, from 0 for the whole storm to 1 for a droplet, by even steps of ten.
 pub fn Camera.depth(self) -> F64 {
   (@widest_span() / @span).ln() / (@widest_span() / closest_span).ln()

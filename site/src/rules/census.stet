@@ -1,6 +1,7 @@
 // Where the storm's rain, snow, graupel and hail are found. It's learned by sending droplets
 // through the storm, so what a close-up shows is what the rules really bring to that spot.
-import ./body { Form }
+import ./air { Air }
+import ./body { Body, Form }
 import ./curves { ramp }
 import ./point { Point }
 import ./speck { Speck }
@@ -9,8 +10,7 @@ const post_spacing = 500.0
 const ticks_between_counts = 4
 
 // The speck that passed nearest to a counting post, and how many of its form were counted there.
-// Its radius is in millimeters.
-pub data Sighting { seed: Int, ticks: Int, radius: F64, distance: F64, count: Int = 0 }
+pub data Sighting { seed: Int, ticks: Int, body: Frozen<Body>, distance: F64, count: Int = 0 }
 
 // The key is a post's column and row, and a form.
 pub type Census { sightings: Map<(Int, Int, Form), Sighting> }
@@ -32,7 +32,7 @@ fn Census.count(edit self, speck: Speck) {
   place = speck.at / post_spacing
   post = Point { x: place.x.round(), y: place.y.round() }
   distance = (place - post).length()
-  seen = Sighting { seed: speck.seed, ticks: speck.ticks, radius: speck.body.radius(), distance }
+  seen = Sighting { seed: speck.seed, ticks: speck.ticks, body: Frozen.of(speck.body), distance }
   key = (post.x.to_int_clamped(), post.y.to_int_clamped(), speck.body.form())
   edit kept = @sightings.get_or_insert(key, seen)
   if distance < kept.distance { kept = Sighting { ..seen, count: kept.count } }
@@ -41,10 +41,17 @@ fn Census.count(edit self, speck: Speck) {
 
 // Any point has four posts around it, and `corner` chooses one by whether its column and row are
 // odd. The answer's share, from 0 to 1, fades out before another post takes over that corner.
-pub fn Census.near(self, at: Point, form: Form, corner: Int) -> (Sighting, F64)? {
+// `air` is the air at that point, which can be several degrees from what the speck was in.
+pub fn Census.near(self, at: Point, air: Air, form: Form, corner: Int) -> (Sighting, F64)? {
+  // No drop is at or below its freezing point there, and no meltwater is at or below 0 °C.
+  claim if result is some((found, _)) and found.body.water > 0 {
+    air.temperature > if found.body.ice.radius > 0 { 0 } else { found.body.freezing_point }
+  }
+
   (column, across) = nearest_post(at.x, corner % 2)
   (row, up) = nearest_post(at.y, corner / 2 % 2)
   sighting = try @sightings.get((column, row, form))
+  if sighting.body.freezes_in(air) { return none }
   plenty = min(1.0, (F64(sighting.count) / 30.0).sqrt())
   (sighting, plenty * ramp(across, 1.0, 0.45) * ramp(up, 1.0, 0.45))
 }

@@ -24,6 +24,9 @@ pub table Kind | form: Form | lowest_level: Int | fall_speed: F64 | weight: Int 
 const highest_level = 9
 const life_seconds = 6.0
 
+// A kind that's no more common than this is left out of both the picture and the panel's list.
+const least_share = 0.15
+
 // How many of the smallest cells that are shown fit across the screen.
 pub const cells_across = 26.0
 
@@ -41,7 +44,7 @@ pub data Mote {
 // From the smallest cells to the largest, which is also from back to front.
 pub fn in_view(world: World, camera: Camera) -> List<Mote> {
   var motes = List<Mote>()
-  if camera.span > 5_000.0 { return motes }
+  if not camera.is_close_up() { return motes }
   low = camera.to_world(Point { y: camera.size.y }) - world.carried
   high = camera.to_world(Point { x: camera.size.x }) - world.carried
   smallest = (camera.span / cells_across).log2().ceil().to_int_clamped(Kind.droplet.lowest_level)
@@ -77,8 +80,8 @@ fn mote_in(world: World, level: Int, column: Int, row: Int) -> Mote? {
   (share, twin) = abundance(world.census, kind, at, scramble(seed, 15))
   threshold = chance(seed, 16) * 0.8
   opacity = ramp(share, threshold, threshold + 0.2) * ramp((age - 0.5).abs(), 0.5, 0.35)
-  if opacity == 0.0 { return none }
-  radius = twin?.radius else cloud_speck_radius(kind, seed)
+  if share <= least_share or opacity == 0.0 { return none }
+  radius = twin?.body.radius() else cloud_speck_radius(kind, seed)
   Mote { seed, kind, at, radius, cell_size, opacity, twin }
 }
 
@@ -105,19 +108,21 @@ fn cloud_speck_radius(kind: Kind, seed: Int) -> F64 {
 // known from the air. The rest have come from somewhere else, and are known from the census.
 fn abundance(census: Census, kind: Kind, at: Point, corner: Int) -> (F64, Sighting?) {
   if at.y <= 0.0 or at.x <= 0.0 or at.x >= storm.width { return (0.0, none) }
+  air = storm.air(at)
   if kind is :droplet | :crystal {
-    air = storm.air(at)
     if kind == :droplet { return (min(1.0, air.grams_of_water().sqrt()), none) }
     return (if air.is_saturated() { ramp(air.celsius(), -6.0, -36.0) } else { 0.0 }, none)
   }
 
-  (sighting, share) = census.near(at, kind.form, corner) else return (0.0, none)
+  (sighting, share) = census.near(at, air, kind.form, corner) else return (0.0, none)
   (share, sighting)
 }
 
 // The kinds that are common enough here for a visitor to find one.
 pub fn kinds_at(census: Census, at: Point) -> List<Kind> {
-  Kind.all.filter(kind => [0, 1, 2, 3].any(corner => abundance(census, kind, at, corner).0 > 0.15))
+  Kind.all.filter(
+    kind => [0, 1, 2, 3].any(corner => abundance(census, kind, at, corner).0 > least_share)
+  )
 }
 
 // Makes a real speck of it, to follow from here on.

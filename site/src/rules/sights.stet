@@ -48,8 +48,13 @@ pub fn sights(world: World, camera: Camera) -> List<Sight> {
 
 fn swarm_sights(world: World, camera: Camera) -> List<Sight> {
   scale = (camera.pixels_per_meter() * 26.0).sqrt().clamp(0.55, 2.6)
-  world.swarm.specks.map(speck => {
+  world.swarm.specks.filter_map(speck => {
     at = speck.position(world.tick_share)
+
+    // A speck is still liquid for the tick in which it reaches the air that freezes it.
+    is_freezing =
+      camera.is_close_up() and [at, speck.at].any(place => speck.body.freezes_in(storm.air(place)))
+    if is_freezing { return none }
     form = speck.body.form()
     Sight {
       seed: speck.seed,
