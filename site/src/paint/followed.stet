@@ -1,6 +1,7 @@
 // The speck that's being followed, and the trail behind it.
 import browser
 import math { pi }
+import ../rules/appearance { appearance_of }
 import ../rules/camera { Camera }
 import ../rules/curves { ramp }
 import ../rules/journey { Journey, Waypoint }
@@ -8,7 +9,7 @@ import ../rules/point { Point }
 import ../rules/speck { Speck }
 import ../rules/world { World }
 import ./pen { Pen, stroke_circle }
-import ./specks { color_of, paint_body }
+import ./specks { color_of, paint_speck }
 
 const smallest_radius = 6.0
 
@@ -51,7 +52,7 @@ pub fn paint_followed(pen: Pen, camera: Camera, world: World) {
   pixel.y = min(pixel.y, camera.to_screen(Point {}).y - radius * 0.85)
   clock = if speck.fate is :hail | :rain { 0.0 } else { world.clock }
   if not speck.body.is_gone() {
-    paint_body(pen, speck.body, speck.seed, pixel, radius, clock)
+    paint_speck(pen, appearance_of(speck.body), speck.seed, pixel, radius, clock)
   }
 
   paint_freezing_flash(pen, speck, pixel, radius)

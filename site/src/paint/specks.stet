@@ -1,6 +1,7 @@
 // Paints specks: as colored dots from far off, and in their own shapes once they're large enough.
 import browser
-import ../rules/body { Body, Form }
+import ../rules/appearance { Appearance }
+import ../rules/body { Form }
 import ../rules/curves { chance, ramp }
 import ../rules/ice { Texture }
 import ../rules/point { Point }
@@ -20,50 +21,48 @@ pub fn paint_sight(pen: Pen, sight: Sight, clock: F64) {
   detail = ramp(sight.radius, 3.4, 5.0)
   if detail < 1.0 {
     pen.global_alpha = sight.opacity * (1.0 - detail)
-    pen.fill_style = color_of(sight.form)
+    pen.fill_style = color_of(sight.appearance.form)
     fill_circle(pen, sight.pixel, sight.radius)
   }
 
   if detail > 0.0 {
     pen.global_alpha = sight.opacity * detail
-    begin_at(pen, sight.pixel, sight.radius)
-    look = Look { seed: sight.seed, true_radius: sight.true_radius, pixels: sight.radius, clock }
-    paint_form(pen, sight.form, look)
-    pen.restore()
+    paint_speck(pen, sight.appearance, sight.seed, sight.pixel, sight.radius, clock)
   }
 
   pen.global_alpha = 1
 }
 
-// Paints a speck whose ice is known, with any meltwater around it.
-pub fn paint_body(pen: Pen, body: Body, seed: Int, pixel: Point, radius: F64, clock: F64) {
-  look = Look { seed, true_radius: body.radius(), pixels: radius, clock }
+// Paints a speck in its own shape, with any meltwater around its ice.
+pub fn paint_speck(pen: Pen, speck: Appearance, seed: Int, pixel: Point, radius: F64, clock: F64) {
+  look = Look { seed, true_radius: speck.radius, pixels: radius, clock }
   begin_at(pen, pixel, radius)
-  if body.ice.layers.last() is some(outer) {
-    share = F64(body.ice.radius) / 1e6 / body.radius()
+  if speck.ice is some(ice) {
     pen.save()
-    pen.scale(share, share)
-    form = ice_form(body, outer.texture)
-    if outer.texture == :frozen_drop or (outer.texture == :refrozen and form == :graupel) {
+    pen.scale(ice.share, ice.share)
+    form = ice_form(speck.form, ice.surface)
+    if ice.surface == :frozen_drop or (ice.surface == :refrozen and form == :graupel) {
       paint_stone(pen, seed, true, 0.0, look.turn())
     } else {
-      paint_form(pen, form, Look { ..look, is_glazed: outer.texture.is_glaze() })
+      paint_form(pen, form, Look { ..look, is_glazed: ice.surface.is_glaze() })
     }
 
     pen.restore()
-    pen.global_alpha = ramp(share, 1.0, 0.85)
-    paint_drop(pen)
+    if ice.share < 1.0 {
+      pen.global_alpha *= ramp(ice.share, 1.0, 0.85)
+      paint_drop(pen)
+    }
   } else {
-    paint_form(pen, body.form(), look)
+    paint_form(pen, speck.form, look)
   }
 
   pen.restore()
 }
 
 // The last of the ice inside a raindrop is still drawn as ice.
-fn ice_form(body: Body, outer: Texture) -> Form {
-  if body.form() is not :droplet | :raindrop { return body.form() }
-  if outer == :frost { :snow } else { :graupel }
+fn ice_form(form: Form, surface: Texture) -> Form {
+  if form is not :droplet | :raindrop { return form }
+  if surface == :frost { :snow } else { :graupel }
 }
 
 data Look { seed: Int, true_radius: F64, pixels: F64, clock: F64, is_glazed: Bool = false }

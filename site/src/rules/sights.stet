@@ -1,5 +1,6 @@
 // The specks that are on the screen. The painter and the pointer share this one list, so whatever
 // can be seen can be locked onto.
+import ./appearance { Appearance }
 import ./body { Form }
 import ./camera { Camera }
 import ./curves { ramp }
@@ -14,13 +15,12 @@ const reach = 18.0
 
 pub type Source = swarm(ticks: Int) | mote(Mote)
 
-// `radius` is in pixels, and `true_radius` in millimeters.
+// `radius` is in pixels.
 pub data Sight {
   seed: Int,
-  form: Form,
+  appearance: Appearance,
   pixel: Point,
   radius: F64,
-  true_radius: F64,
   opacity: F64,
   source: Source,
 }
@@ -58,13 +58,12 @@ fn swarm_sights(world: World, camera: Camera) -> List<Sight> {
     form = speck.body.form()
     Sight {
       seed: speck.seed,
-      form,
+      appearance: Appearance { form, radius: speck.body.radius(), ice: none },
       pixel: camera.to_screen(at),
       radius: max(
         dot_radius(form) * scale,
         speck.body.radius() / 1000.0 * camera.pixels_per_meter(),
       ),
-      true_radius: speck.body.radius(),
       // Snow that's leaving the slice fades out, so that it doesn't seem to meet a wall.
       opacity: ramp(min(at.x, storm.width - at.x), 0.0, 4_000.0),
       source: :swarm(speck.ticks),
@@ -81,10 +80,9 @@ fn sight_of(mote: Mote, camera: Camera) -> Sight {
   arriving = ramp(cell, 1.0, 2.4) * ramp(camera.span, 5_000.0, 2_500.0)
   Sight {
     seed: mote.seed,
-    form: mote.kind.form,
+    appearance: Appearance { form: mote.kind.form, radius: mote.radius, ice: none },
     pixel: camera.to_screen(mote.at),
     radius,
-    true_radius: mote.radius,
     opacity: mote.opacity * arriving * ramp(radius / camera.short_side(), 0.7, 0.3),
     source: :mote(mote),
   }

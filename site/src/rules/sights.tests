@@ -1,3 +1,4 @@
+import ./appearance { appearance_of }
 import ./body { Body }
 import ./census { Census }
 import ./swarm { Swarm }
@@ -25,7 +26,7 @@ test "close enough, a droplet is drawn at its true size" {
   expect not all.is_empty()
 
   // 800 pixels show a fifth of a millimeter.
-  expect all.all(sight => sight.radius.is_near(sight.true_radius * 4_000.0, 0.01))
+  expect all.all(sight => sight.radius.is_near(sight.appearance.radius * 4_000.0, 0.01))
 }
 
 test "a speck of the swarm is still there, and the same, after zooming right in on it" {
@@ -54,16 +55,38 @@ fn could_be_liquid(body: Body, at: Point) -> Bool {
   body.water == 0 or storm.air(at).temperature > coldest
 }
 
-test "nothing in a close-up is liquid in air that would freeze it" (x: Across, y: Up, clock: u8) {
+test "a close-up's specks suit the air, and are what's locked onto" (x: Across, y: Up, clock: u8) {
   set_time_limit(2m)
   world = World { census: Census(150), clock: F64(clock) }
   for sight in sights(world, looking_at(Point { x: F64(x), y: F64(y) }, 3_000.0)) {
     speck = sight.journey().speck
     expect could_be_liquid(speck.body, speck.at)
+
+    // A crystal is grown in whole ticks, so it may come out a little larger.
+    found = appearance_of(speck.body)
+    expect sight.appearance.radius.is_near(found.radius, 0.004)
+    expect sight.appearance == Appearance { ..found, radius: sight.appearance.radius }
   }
 }
 
-test "nor is a speck of the swarm, where it's drawn or where it's locked onto" {
+test "no ice in a close-up is dry in warm air" (x: Across, y: Up, clock: u8) {
+  set_time_limit(2m)
+  world = World { census: Census(150), clock: F64(clock) }
+  for mote in motes.in_view(world, looking_at(Point { x: F64(x), y: F64(y) }, 3_000.0)) {
+    if storm.air(mote.at).temperature > 0 { expect mote.journey().speck.body.water > 0 }
+  }
+}
+
+test "a speck of the swarm looks as it does when it's locked onto" {
+  all = sights(World { swarm: Swarm(100) }, Camera(screen))
+  for sight in all {
+    expect sight.appearance == appearance_of(sight.journey().speck.body)
+  }
+
+  expect all.any(sight => sight.appearance.ice is some(ice) and ice.share < 0.9)
+}
+
+test "a close-up has no speck of the swarm that's liquid in air that would freeze it" {
   var world = World { swarm: Swarm(40), tick_share: each(0.0, 0.6) }
   camera = looking_at(Point { x: 10_000.0, y: 5_000.0 }, 4_000.0)
   for _ in 0..600 {
