@@ -60,14 +60,16 @@ same way wherever the camera is. Only tested: that the page's controls call thos
 that a journey ends the same way at any speed and frame rate, that a speck is the same one at each
 zoom where it shows, and that journeys end.
 
-**What a close-up shows could exist in the air at that spot.** A close-up is a view of 5 km across or
-less. It has no drop in air at or below that drop's freezing point, and no meltwater at or below
-0 °C. The panel lists the kinds that the picture has there. A simulated speck is left out for the
-tick in which it's about to freeze, unless it's the one that you're following.
+**What a close-up shows could exist in the air at that spot, and is what you get when you lock on.**
+A close-up is a view of 5 km across or less. It has no drop in air at or below that drop's freezing
+point, and no meltwater at or below 0 °C. Melting ice is drawn with the meltwater that it has, and
+the panel lists the kinds that the picture has there. A speck of the wide view is left out of a
+close-up for the tick in which it's about to freeze, unless it's the one that you're following.
 
-Proved: a close-up's rain, snow, graupel and hail never take the past of a speck whose liquid would
-freeze in the air that they're looked up for. Only tested: that this is the air at their own spot,
-that any are found, the droplets, crystals and simulated specks, and the panel's list.
+Proved: the past that's looked up for a close-up's rain, snow, graupel or hail never has liquid that
+the given air would freeze, nor ice that's dry above 0 °C. Only tested: that the air given is that
+of the spot, that any past is found, the droplets, crystals and specks of the wide view, the panel's
+list, and that a speck looks the same once it's locked onto.
 
 The proofs are about calls that return, so they don't rule out a panic.
 
@@ -78,7 +80,8 @@ The proofs are about calls that return, so they don't rule out a panic.
 - The 700 specks in the wide view are simulated all the time. Those that a close-up adds are a
   sample of that spot, which drifts by in slow motion and is simulated once you lock on. Their
   droplets and crystals come from the air there. Their rain, snow, graupel and hail each take the
-  past of a simulated speck that came within about 1 km.
+  past of a simulated speck that came within about 1 km, and that suits the air there. A kind that's
+  very rare at a spot is neither drawn nor listed.
 - Specks too small to see are drawn enlarged. In a cut stone, a layer thinner than 1/32 of the
   radius is widened. The sizes in the text are the true ones.
 - Normal speed is 36 times real time, and slows to 10 for a followed speck's first minutes. Slow is

@@ -12,8 +12,11 @@ const ticks_between_counts = 4
 // The speck that passed nearest to a counting post, and how many of its form were counted there.
 pub data Sighting { seed: Int, ticks: Int, body: Frozen<Body>, distance: F64, count: Int = 0 }
 
-// The key is a post's column and row, and a form.
-pub type Census { sightings: Map<(Int, Int, Form), Sighting> }
+// Melting ice is counted apart from the rest, so that a post by the freezing level has one of each.
+data Tally { column: Int, row: Int, form: Form, is_dry: Bool }
+
+pub type Census { sightings: Map<Tally, Sighting> }
+  claim every tally, sighting in @sightings { tally.is_dry == (sighting.body.water == 0) }
 
 pub fn Census.new(droplets: Size) -> Census {
   var census = Census { sightings: Map() }
@@ -33,8 +36,9 @@ fn Census.count(edit self, speck: Speck) {
   post = Point { x: place.x.round(), y: place.y.round() }
   distance = (place - post).length()
   seen = Sighting { seed: speck.seed, ticks: speck.ticks, body: Frozen.of(speck.body), distance }
-  key = (post.x.to_int_clamped(), post.y.to_int_clamped(), speck.body.form())
-  edit kept = @sightings.get_or_insert(key, seen)
+  (column, row) = (post.x.to_int_clamped(), post.y.to_int_clamped())
+  tally = Tally { column, row, form: speck.body.form(), is_dry: speck.body.water == 0 }
+  edit kept = @sightings.get_or_insert(tally, seen)
   if distance < kept.distance { kept = Sighting { ..seen, count: kept.count } }
   kept.count += 1
 }
@@ -48,9 +52,13 @@ pub fn Census.near(self, at: Point, air: Air, form: Form, corner: Int) -> (Sight
     air.temperature > if found.body.ice.radius > 0 { 0 } else { found.body.freezing_point }
   }
 
+  // Nor is any ice dry above 0 °C.
+  claim if result is some((found, _)) and air.temperature > 0 { found.body.water > 0 }
+
   (column, across) = nearest_post(at.x, corner % 2)
   (row, up) = nearest_post(at.y, corner / 2 % 2)
-  sighting = try @sightings.get((column, row, form))
+  is_dry = air.temperature <= 0 and form is :snow | :graupel | :hail
+  sighting = try @sightings.get(Tally { column, row, form, is_dry })
   if sighting.body.freezes_in(air) { return none }
   plenty = min(1.0, (F64(sighting.count) / 30.0).sqrt())
   (sighting, plenty * ramp(across, 1.0, 0.45) * ramp(up, 1.0, 0.45))

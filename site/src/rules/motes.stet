@@ -1,6 +1,7 @@
 // The specks that a close-up reveals. There are far too many to simulate, so the air is divided
 // into cells of every size, each with one mote that depends only on its cell and the time. The
 // camera decides which cells are looked at, and nothing about what's in them.
+import ./appearance { Appearance, VisibleIce, appearance_of }
 import ./body { Body, Form, largest_drop }
 import ./camera { Camera }
 import ./census { Census, Sighting }
@@ -123,6 +124,16 @@ pub fn kinds_at(census: Census, at: Point) -> List<Kind> {
   Kind.all.filter(
     kind => [0, 1, 2, 3].any(corner => abundance(census, kind, at, corner).0 > least_share)
   )
+}
+
+pub fn Mote.appearance(self) -> Appearance {
+  if @twin is some(twin) { return appearance_of(twin.body) }
+  frost = VisibleIce { surface: :frost, share: 1.0 }
+  Appearance {
+    form: @kind.form,
+    radius: @radius,
+    ice: if @kind == :crystal { frost } else { none },
+  }
 }
 
 // Makes a real speck of it, to follow from here on.

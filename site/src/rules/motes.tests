@@ -71,3 +71,12 @@ test "there's no rain at -39 °C, but there's supercooled rain at -22 °C" {
   expect not kinds_at(census, too_cold).has(:raindrop)
   expect kinds_at(census, Place.nursery.at()).has(:raindrop)
 }
+
+test "graupel and hail are found without a gap as they fall through the freezing level" {
+  census = Census(300)
+  level = storm.freezing_level(7_200.0)
+  for meters in 0..=1_000 by 10 {
+    found = kinds_at(census, Point { x: 7_200.0, y: level - 500.0 + F64(meters) })
+    expect found.has(:graupel) and found.has(:hail)
+  }
+}

@@ -1,6 +1,6 @@
 // The specks that are on the screen. The painter and the pointer share this one list, so whatever
 // can be seen can be locked onto.
-import ./appearance { Appearance }
+import ./appearance { Appearance, appearance_of }
 import ./body { Form }
 import ./camera { Camera }
 import ./curves { ramp }
@@ -55,14 +55,14 @@ fn swarm_sights(world: World, camera: Camera) -> List<Sight> {
     is_freezing =
       camera.is_close_up() and [at, speck.at].any(place => speck.body.freezes_in(storm.air(place)))
     if is_freezing { return none }
-    form = speck.body.form()
+    appearance = appearance_of(speck.body)
     Sight {
       seed: speck.seed,
-      appearance: Appearance { form, radius: speck.body.radius(), ice: none },
+      appearance,
       pixel: camera.to_screen(at),
       radius: max(
-        dot_radius(form) * scale,
-        speck.body.radius() / 1000.0 * camera.pixels_per_meter(),
+        dot_radius(appearance.form) * scale,
+        appearance.radius / 1000.0 * camera.pixels_per_meter(),
       ),
       // Snow that's leaving the slice fades out, so that it doesn't seem to meet a wall.
       opacity: ramp(min(at.x, storm.width - at.x), 0.0, 4_000.0),
@@ -80,7 +80,7 @@ fn sight_of(mote: Mote, camera: Camera) -> Sight {
   arriving = ramp(cell, 1.0, 2.4) * ramp(camera.span, 5_000.0, 2_500.0)
   Sight {
     seed: mote.seed,
-    appearance: Appearance { form: mote.kind.form, radius: mote.radius, ice: none },
+    appearance: mote.appearance(),
     pixel: camera.to_screen(mote.at),
     radius,
     opacity: mote.opacity * arriving * ramp(radius / camera.short_side(), 0.7, 0.3),

@@ -1,4 +1,3 @@
-import ./appearance { appearance_of }
 import ./body { Body }
 import ./census { Census }
 import ./swarm { Swarm }
