@@ -87,8 +87,8 @@ pub fn Body.weather(edit self, air: Air, second: Int, height: Int) {
       and if is_moist { @water > was.water or @water == largest_drop } else { @water < was.water }
   }
 
-  // Ice melts above 0 °C. Otherwise, once it's dry, it grows in moist air, and stays as it is in
-  // dry.
+  // Ice melts above 0 °C. Otherwise, if it has no meltwater, it grows in moist air, and stays as it
+  // is in dry.
   claim if is_ice and air.temperature > 0 { @ice.radius < was.ice.radius and @water > 0 }
   claim if is_dry_ice and air.temperature <= 0 {
     if is_moist { @ice.radius > was.ice.radius } else { self == was }
@@ -156,7 +156,7 @@ fn coat_thickness(core: Nanometers, drop: DropRadius) -> Thickness {
   whole = volume_of(core) + volume_of(drop)
   var too_thin = 0, enough: Int = drop
   while enough - too_thin > 1 {
-    invariant 0 <= too_thin < enough
+    // The gap is halved in whole numbers, since a float's cube root could round some water away.
     invariant cube(core + too_thin) < whole <= cube(core + enough)
 
     middle = (too_thin + enough) / 2

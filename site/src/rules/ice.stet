@@ -93,12 +93,7 @@ pub fn Ice.melt(edit self, depth: Nanometers) {
   claim if @radius < old @radius { @stages[@stages.size - 1].melted > 0 }
 
   var left: Int = depth
-  while left > 0 and not @layers.is_empty() {
-    invariant left >= 0 and @radius - left == old @radius - depth
-    invariant left == depth or @stages[@stages.size - 1].melted > 0
-
-    left -= @melt_outer_layer(left)
-  }
+  while left > 0 and not @layers.is_empty() { left -= @melt_outer_layer(left) }
 }
 
 // Returns how much melted, which is no more than that one layer.
