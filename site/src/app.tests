@@ -89,7 +89,7 @@ test "a droplet is followed up through the cloud, and lands as rain" {
   expect scale(tab) == ["2 km"] and tab.is_visible("Dive in: Anvil")
 }
 
-test "zooming and dragging during a journey don't change how it ends" {
+test "zooming, dragging, keys and resizing during a journey don't change how it ends" {
   set_time_limit(2m)
   tab = open_storm()
   tab.click("Follow a droplet that becomes hail")
@@ -99,6 +99,8 @@ test "zooming and dragging during a journey don't change how it ends" {
       tab.type("Zoom", depth)
       tab.scroll_by(picture, 0.0, -200.0)
       tab.drag(picture, css("h1"))
+      for key in ["+", "-", "left", "0", "enter"] { tab.press_in(picture, key) }
+      tab.resize(1100 + 50 * depth.size, 700)
       wait(1s)
     }
   }

@@ -14,7 +14,7 @@ import ./rules/point { Point }
 import ./rules/sights { nearest_sight, sight_at, sights }
 import ./rules/swarm { Swarm }
 import ./rules/tours { Tour }
-import ./rules/visit { Visit }
+import ./rules/visit { Visit, world_after }
 import ./rules/world { Pace, World }
 
 const swarm_size = 700
@@ -58,25 +58,55 @@ task fill_with_specks {
 
 fn first_specks() -> (Swarm, Census) { (Swarm(swarm_size), Census(census_size)) }
 
-pub fn pass(seconds: F64, size: Point) {
+pub fn pass(seconds: F64, glides: Bool) {
+  claim identical(@visit.world, world_after(old @visit.world, seconds))
+
+  @visit.pass(seconds, glides)
+}
+
+// This and the six after it are the ways of looking, and each leaves the storm alone.
+pub fn resize(size: Point) {
+  claim identical(@visit.world, old @visit.world)
+
   if size != @visit.camera.size { @visit.resize(size) }
-  @visit.pass(seconds, glides: not Window.matches_media("(prefers-reduced-motion: reduce)"))
 }
 
 pub fn move(motion: Motion) {
+  claim identical(@visit.world, old @visit.world)
+
   to = Point { x: motion.x, y: motion.y }
   @visit.gesture(to - Point { x: motion.dx, y: motion.dy }, to, motion.scale)
 }
 
-pub fn point_at(pixel: Point?) { @pointer = pixel }
+pub fn point_at(pixel: Point?) {
+  claim identical(@visit.world, old @visit.world)
 
-pub fn set_depth(depth: F64) { @visit.set_depth(depth) }
+  @pointer = pixel
+}
 
-pub fn dive(place: Place) { @visit.fly_to(place.at(), place.span) }
+pub fn set_depth(depth: F64) {
+  claim identical(@visit.world, old @visit.world)
 
-pub fn show_close_up() { @visit.zoom_to(:close_up) }
+  @visit.set_depth(depth)
+}
 
-pub fn show_whole_storm() { @visit.zoom_to(:whole_storm) }
+pub fn dive(place: Place) {
+  claim identical(@visit.world, old @visit.world)
+
+  @visit.fly_to(place.at(), place.span)
+}
+
+pub fn show_close_up() {
+  claim identical(@visit.world, old @visit.world)
+
+  @visit.zoom_to(:close_up)
+}
+
+pub fn show_whole_storm() {
+  claim identical(@visit.world, old @visit.world)
+
+  @visit.zoom_to(:whole_storm)
+}
 
 pub fn set_pace(pace: Pace) { @visit.set_pace(pace) }
 
@@ -84,11 +114,15 @@ pub fn toggle_pause() { @visit.set_paused(not @visit.world.is_paused) }
 
 // A journey is only left by letting go, so that a stray tap can't lose it.
 pub fn lock_onto_speck_at(pixel: Point) {
+  claim if old @visit.world.journey is not none { identical(@visit.world, old @visit.world) }
+
   if @is_following { return }
   if sight_at(sights(@visit.world, @visit.camera), pixel) is some(sight) { follow(sight.journey()) }
 }
 
 pub fn lock_onto_nearest() {
+  claim if old @visit.world.journey is not none { identical(@visit.world, old @visit.world) }
+
   if @is_following { return }
   if nearest_sight(sights(@visit.world, @visit.camera), @visit.camera.middle()) is some(sight) {
     follow(sight.journey())

@@ -17,6 +17,7 @@ pub type Visit {
   destination: Point? = none,
 }
   // No way of looking changes anything in the storm. This covers any method that's added later.
+  // If one has to be an exception, it needs a line among the claims of the view Stage too.
   claim every method except [pass, populate, lock_onto, let_go, set_pace, set_paused, skip_to_end] {
     identical(@world, old @world)
   }
@@ -40,7 +41,7 @@ pub fn Visit.pass(edit self, seconds: F64, glides: Bool = true) {
   @camera.pin(@focus(), pixel.toward(@camera.middle(), ease), span)
 }
 
-fn world_after(take world: World, seconds: F64) -> World {
+pub fn world_after(take world: World, seconds: F64) -> World {
   world.pass(seconds)
   world
 }

@@ -7,24 +7,10 @@ import ../state
 const zoom_steps = 200
 
 pub view Controls() {
-  live is_paused = state.visit.world.is_paused
   live step = (state.visit.camera.depth() * F64(zoom_steps)).round().to_int_clamped(0, zoom_steps)
 
   <div class="controls">
-    <button
-      class="icon"
-      aria-label={if @is_paused { "Play" } else { "Pause" }}
-      on.click={state.toggle_pause()}
-    >
-      <Icon name={if @is_paused { icons.play } else { icons.pause }}/>
-    </button>
-    <div class="segmented" role="group" aria-label="Speed of time">
-      for pace in Pace.all {
-        <button aria-pressed={pace == state.visit.world.pace} on.click={state.set_pace(pace)}>
-          {pace.label}
-        </button>
-      }
-    </div>
+    <TimeControls/>
     <div class="zoom">
       <span aria-hidden="true">"Storm"</span>
       <input
@@ -39,6 +25,25 @@ pub view Controls() {
       <span aria-hidden="true">"Droplet"</span>
     </div>
     <ScaleBar/>
+  </div>
+}
+
+view TimeControls() {
+  live is_paused = state.visit.world.is_paused
+
+  <button
+    class="icon"
+    aria-label={if @is_paused { "Play" } else { "Pause" }}
+    on.click={state.toggle_pause()}
+  >
+    <Icon name={if @is_paused { icons.play } else { icons.pause }}/>
+  </button>
+  <div class="segmented" role="group" aria-label="Speed of time">
+    for pace in Pace.all {
+      <button aria-pressed={pace == state.visit.world.pace} on.click={state.set_pace(pace)}>
+        {pace.label}
+      </button>
+    }
   </div>
 }
 

@@ -7,14 +7,31 @@ import ../paint/pen { fit }
 import ../paint/scene { paint_scene }
 import ../rules/places { Place }
 import ../rules/point { Point }
+import ../rules/visit { Visit }
 import ../state
 import ./controls { Controls }
 import ./overlays { Legend, Pins }
 
 pub view Stage() {
+  // These are all the methods that change the storm. No handler on the picture, its pins or its
+  // zoom slider can reach one, apart from those that are there to lock on or to control time.
+  claim never uses Visit.pass except [animate]
+  claim never uses Visit.populate
+  claim never uses Visit.let_go
+  claim never uses Visit.skip_to_end
+  claim never uses Visit.lock_onto except [state.lock_onto_speck_at, state.lock_onto_nearest]
+  claim never uses Visit.set_pace except [controls.TimeControls]
+  claim never uses Visit.set_paused except [controls.TimeControls, press_key]
+
   live is_wide = state.visit.camera.span > 7_000.0
 
-  <div class="stage" on.wheel={turn_wheel(event)}>
+  <div
+    class="stage"
+    on.wheel={
+      event.prevent_default()
+      turn_wheel(event)
+    }
+  >
     <Picture shows_pins={@is_wide and not state.is_following}/>
     if state.scenery is none { <p class="loading" role="status">"Building the storm…"</p> }
     if @is_wide {
@@ -37,6 +54,8 @@ view Picture(shows_pins: Bool) {
   var pressed_pin: Place? = none
 
   fn move_pointer(event: PointerEvent) {
+    claim identical(state.visit.world, old state.visit.world)
+
     if @pointers.move(event) is some(motion) { state.move(motion) }
     state.point_at(if event.touch { none } else { Point { x: event.x, y: event.y } })
   }
@@ -73,12 +92,15 @@ view Picture(shows_pins: Bool) {
 
 // There are eight powers of ten to get through, so the wheel zooms faster than it would on a map.
 fn turn_wheel(event: PointerEvent) {
-  event.prevent_default()
+  claim identical(state.visit.world, old state.visit.world)
+
   motion = gestures.wheel(event, always_zooms: true)
   state.move(gestures.Motion { ..motion, scale: motion.scale * motion.scale })
 }
 
 fn press_key(event: KeyEvent) {
+  claim before Visit.set_paused { event.key == " " }
+
   size = state.visit.camera.size
   match event.key {
     " " => state.toggle_pause()
@@ -94,9 +116,11 @@ fn animate(canvas: HTMLCanvasElement) {
   var last_frame = await Window.next_frame()
   loop {
     now = await Window.next_frame()
+    state.resize(fit(pen))
 
     // A hidden tab gets no frames, and the storm waits for it.
-    state.pass(min(now - last_frame, 250.0) / 1000.0, fit(pen))
+    seconds = min(now - last_frame, 250.0) / 1000.0
+    state.pass(seconds, not Window.matches_media("(prefers-reduced-motion: reduce)"))
     last_frame = now
     paint_scene(pen, state.visit, state.scenery, state.pointer)
   }
