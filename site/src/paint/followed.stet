@@ -50,7 +50,7 @@ pub fn paint_followed(pen: Pen, camera: Camera, world: World) {
 
   // It rests on the ground, and stops tumbling once it's there.
   pixel.y = min(pixel.y, camera.to_screen(Point {}).y - radius * 0.85)
-  clock = if speck.fate is :hail | :rain { 0.0 } else { world.clock }
+  clock = if speck.fate?.is_landing() == true { 0.0 } else { world.clock }
   if not speck.body.is_gone() {
     paint_speck(pen, appearance_of(speck.body), speck.seed, pixel, radius, clock)
   }

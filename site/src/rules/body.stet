@@ -186,14 +186,14 @@ pub fn Body.radius(self) -> F64 {
 }
 
 // How much of its radius is a crystal: the frost, and any tiny droplet that the frost began on.
-fn Body.frost_share(self) -> F64 {
-  frost = @ice.layers.sum(layer => {
+fn Body.frost_depth(self) -> Int {
+  @ice.layers.sum(layer => {
     is_seed = layer.texture == :frozen_drop and layer.thickness < smallest_collector
     if layer.texture == :frost or is_seed { layer.thickness } else { 0 }
   })
-
-  F64(frost) / F64(max(1, @ice.radius))
 }
+
+fn Body.frost_share(self) -> F64 { F64(@frost_depth()) / F64(max(1, @ice.radius)) }
 
 // How fast it falls through still air at ground level, in meters a second.
 pub fn Body.fall_speed(self) -> F64 {
@@ -203,12 +203,19 @@ pub fn Body.fall_speed(self) -> F64 {
 }
 
 // These follow the weather services: rain is half a millimeter across or more, and hail is 5 mm.
-// Ice that's smaller than its own meltwater counts as a drop.
+// Ice that's smaller than its own meltwater counts as a drop, and over three fifths frost is snow.
 pub fn Body.form(self) -> Form {
+  spec is_ice = @ice.radius > @water
+  spec is_solid = is_ice and 5 * @frost_depth() <= 3 * @ice.radius
+  claim (result == :hail) == (is_solid and 2 * @ice.radius >= 5_000_000)
+  claim (result == :graupel) == (is_solid and 2 * @ice.radius < 5_000_000)
+  claim (result == :snow) == (is_ice and not is_solid)
+  claim (result == :raindrop) == (not is_ice and 2 * @water >= 500_000)
+
   if @water >= @ice.radius {
     return if @water < 250_000 { :droplet } else { :raindrop }
   }
 
-  if @frost_share() > 0.6 { return :snow }
+  if 5 * @frost_depth() > 3 * @ice.radius { return :snow }
   if @ice.radius < 2_500_000 { :graupel } else { :hail }
 }

@@ -39,9 +39,8 @@ pub fn Journey.retraced(seed: Int, ticks: Int) -> Journey {
 }
 
 // The journey of a twin, which has had the same life so far but is at another point nearby.
-// With its own seed, it meets its own gusts from here on.
 pub fn Journey.twin_at(self, at: Point, seed: Int) -> Journey {
-  twin = Speck { ..@speck, seed, at, last_move: Point {} }
+  twin = @speck.twin_at(at, seed)
   Journey { start: twin, ticks: 0, speck: twin, path: @path }
 }
 

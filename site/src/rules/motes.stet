@@ -148,19 +148,14 @@ pub fn Mote.journey(self) -> Journey {
   // It's still liquid, so its freezing point can't have been reached yet.
   colder = (storm.air(@at).temperature - 1).clamp(-380, -40)
   body = Body(radius, min(freezing_point_of(@seed), colder))
-  Journey(Speck { seed: @seed, at: @at, body })
+  Journey(Speck(@seed, @at, body))
 }
 
 // Freezes a droplet on the spot, and lets it grow there until it's this large.
 fn grown_crystal(seed: Int, at: Point, radius: Int) -> Speck {
   require storm.air(at).is_saturated() and storm.air(at).temperature <= -40
 
-  air = storm.air(at)
-  var speck = Speck { seed, at, body: Body(6_000, -40) }
-  while speck.body.ice.radius < radius {
-    speck.body.weather(air, speck.seconds(), speck.height())
-    speck.ticks += 1
-  }
-
+  var speck = Speck(seed, at, Body(6_000, -40))
+  while speck.body.ice.radius < radius { speck.linger() }
   speck
 }

@@ -6,20 +6,27 @@ import ./point { Point }
 import ./rates { tick_seconds }
 import ./storm
 
-pub type Fate = hail | rain | evaporated | blown_away
+// The first four are what it landed as.
+pub type Fate = hail | graupel | snow | rain | evaporated | blown_away
+
+pub fn Fate.is_landing(self) -> Bool { self is not :evaporated | :blown_away }
 
 const gust_speed = 5.0
 const gust_seconds = 110.0
 
 // `seed` picks the gusts that it will meet. `fate` is none until its journey is over.
-pub data Speck {
-  seed: Int,
-  at: Point,
+pub type Speck {
+  pub readonly seed: Int,
+  pub readonly at: Point,
   last_move: Point = Point {},
-  body: Body,
-  ticks: Int = 0,
-  fate: Fate? = none,
+  pub readonly body: Body,
+  pub readonly ticks: Int = 0,
+  pub readonly fate: Fate? = none,
 }
+  // However it was met, whatever has landed as hail is on the ground, with ice 5 mm wide or more.
+  claim if @fate == :hail { @at.y <= 0.0 and 2 * @body.ice.radius >= 5_000_000 }
+
+pub fn Speck.new(seed: Int, at: Point, body: Body) -> Speck { Speck { seed, at, body } }
 
 // A droplet that has just condensed, somewhere along the cloud's base.
 pub fn Speck.born(seed: Int) -> Speck {
@@ -31,6 +38,18 @@ pub fn Speck.born(seed: Int) -> Speck {
 // Most droplets hold a speck of dust that starts the ice early, and a few are nearly pure.
 pub fn freezing_point_of(seed: Int) -> FreezingPoint {
   blend(-60.0, -380.0, chance(seed, 2).powi(2)).to_int_clamped(-380, -40)
+}
+
+// One that has had the same life so far, but is at another point and meets its own gusts.
+pub fn Speck.twin_at(self, at: Point, seed: Int) -> Speck {
+  Speck { seed, at, body: @body, ticks: @ticks }
+}
+
+// Spends a tick in the air where it is, without moving. This gives a past to one that has none.
+pub fn Speck.linger(edit self) {
+  if @fate is not none { return }
+  @body.weather(storm.air(@at), @seconds(), @height())
+  @ticks += 1
 }
 
 pub fn Speck.seconds(self) -> Int { @ticks * tick_seconds }
@@ -59,6 +78,8 @@ pub fn Speck.tick(edit self) {
     identical(self, was)
   }
 
+  claim if was.fate is none { @ticks == was.ticks + 1 and @fate == fate_of(@body, @at) }
+
   if @fate is not none { return }
   @body.weather(storm.air(@at), @seconds(), @height())
   moved = @at + @velocity() * F64(tick_seconds)
@@ -76,11 +97,25 @@ spec fn weathered(body: Body, air: Air, second: Int, height: Int) -> Body {
 }
 
 fn fate_of(body: Body, at: Point) -> Fate? {
-  claim (result == :hail) == (at.y <= 0.0 and body.ice.radius > body.water)
+  // Whatever reaches the ground lands as what it is.
+  spec has_landed = at.y <= 0.0 and not body.is_gone()
+  claim (result == :hail) == (has_landed and body.form() == :hail)
+  claim (result == :graupel) == (has_landed and body.form() == :graupel)
+  claim (result == :snow) == (has_landed and body.form() == :snow)
+  claim (result == :rain) == (has_landed and body.ice.radius <= body.water)
+
+  // A journey goes on just as long as there's something left, in the air over the slice.
+  claim (result is none)
+    == not (body.is_gone() or at.y <= 0.0 or at.x <= 0.0 or at.x >= storm.width)
 
   if body.is_gone() { return :evaporated }
   if at.y <= 0.0 {
-    return if body.form() is :droplet | :raindrop { :rain } else { :hail }
+    return match body.form() {
+      :droplet | :raindrop => :rain
+      :snow => :snow
+      :graupel => :graupel
+      :hail => :hail
+    }
   }
 
   if at.x <= 0.0 or at.x >= storm.width { :blown_away } else { none }

@@ -1,3 +1,4 @@
+import ./ice { Texture }
 import ./story
 
 // A journey that took longer than this would have a visitor waiting for good.
@@ -61,4 +62,34 @@ test "refreezing is announced, and is a stage with its own time and place" {
   expect story.title_of(stage.texture) == "Refrozen meltwater"
   expect story.amount_of(stage) == amount and story.setting_of(stage) == setting
   expect speck.body.ice.layers.last()?.texture == :refrozen
+}
+
+// Grows ice to this radius, and drops it from just above the ground, into a downward gust.
+fn dropped(texture: Texture, radius: Int) -> Speck {
+  cold = Air { temperature: -200, humidity: 100, water: if texture == :frost { 0 } else { 1000 } }
+  var body = Body(10_000, -100)
+  while body.ice.radius < radius { body.weather(cold, 0, 0) }
+  var speck = Speck(1, Point { x: 7_000.0, y: 0.001 }, body)
+  while speck.fate is none and speck.ticks < 5 { speck.tick() }
+  speck
+}
+
+test "ice lands as what it is, and only as hail if it's solid and 5 mm wide" {
+  (texture, radius, fate, news) = each(
+    (Texture.cloudy, 2_700_000, Fate.hail, "It landed as hail."),
+    (Texture.cloudy, 2_450_000, Fate.graupel, "It landed as graupel,"),
+    (Texture.frost, 1_000_000, Fate.snow, "It landed as snow."),
+    (Texture.frost, 2_700_000, Fate.snow, "It landed as snow."),
+    (Texture.cloudy, 100_000, Fate.rain, "It landed as rain."),
+  )
+  speck = dropped(texture, radius)
+  expect speck.fate == fate and story.news_of(speck).starts_with(news)
+}
+
+test "ice that's exactly 5 mm wide is hail" {
+  for (radius, fate) in [(2_500_000, Fate.hail), (2_499_999, Fate.graupel)] {
+    var body = Body(radius, -100)
+    body.weather(Air { temperature: -200, humidity: 100, water: 0 }, 0, 0)
+    expect fate_of(body, Point { x: 7_000.0 }) == fate
+  }
 }

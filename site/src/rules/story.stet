@@ -24,6 +24,8 @@ pub fn news_of(speck: Speck) -> Text {
   match speck.fate {
     none => happening(speck)
     some(:hail) => "It landed as hail. Its journey is written inside it."
+    some(:graupel) => "It landed as graupel, which is too small to count as hail."
+    some(:snow) => "It landed as snow."
     some(:rain) if speck.body.ice.stages.is_empty() => "It landed as rain, without ever freezing."
     some(:rain) => "It landed as rain. It was ice for a while, but melted on the way down."
     some(:evaporated) => "It dried up in the open air, and is vapor again."
