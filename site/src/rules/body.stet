@@ -94,6 +94,14 @@ pub fn Body.weather(edit self, air: Air, second: Int, height: Int) {
     if is_moist { @ice.radius > was.ice.radius } else { self == was }
   }
 
+  // The ice that melts leaves seven tenths of its volume as water, or a tenth if it's mostly frost.
+  // That's to the nanometer below, and all of it stays, up to the size of the largest drop.
+  claim if is_ice and air.temperature > 0 {
+    tenths = if 2 * was.frost_depth() > was.ice.radius { 1 } else { 7 }
+    liquid = cube(was.water) + (cube(was.ice.radius) - cube(@ice.radius)) * tenths / 10
+    cube(@water) <= max(1, liquid) and (liquid < cube(@water + 1) or @water == largest_drop)
+  }
+
   // Meltwater freezes onto its ice at once, in moist air or dry, as a stage of its own. The speck
   // keeps its width, to the next whole nanometer.
   claim if is_wet_ice and air.temperature <= 0 {
@@ -117,6 +125,7 @@ pub fn Body.weather(edit self, air: Air, second: Int, height: Int) {
 
   // Whatever the rules above say, none of these may ever be seen.
   claim if air.temperature > 0 { @ice.radius <= was.ice.radius }
+  claim if air.temperature > 0 and is_ice { bulk(self) <= bulk(was) and @water >= was.water }
   claim if air.temperature <= 0 { @ice.radius >= was.ice.radius }
   claim if air.temperature <= 0 and is_ice { bulk(self) >= bulk(was) and @water == 0 }
   claim if air.temperature <= -400 and is_drop { @water == 0 }
@@ -170,11 +179,22 @@ fn volume_of(radius: Int) -> i128 { i128(radius) * i128(radius) * i128(radius) }
 
 // The meltwater clings to the ice, up to the size of the largest drop, and the rest is shed.
 fn Body.melt(edit self, depth: Thickness) {
-  density = if @frost_share() > 0.5 { 0.1 } else { 0.7 }
-  before = cubed(@ice.radius)
+  tenths: i128 = if 2 * @frost_depth() > @ice.radius { 1 } else { 7 }
+  before = volume_of(@ice.radius)
   @ice.melt(depth)
-  volume = cubed(@water) + density * (before - cubed(@ice.radius))
-  @water = volume.cbrt().to_int_clamped(1, largest_drop)
+  @water = max(1, drop_of(volume_of(@water) + (before - volume_of(@ice.radius)) * tenths / 10))
+}
+
+// The largest drop that this much water can make.
+fn drop_of(volume: i128) -> DropRadius {
+  require volume >= 0
+  claim cube(result) <= volume and (volume < cube(result + 1) or result == largest_drop)
+
+  // A float's cube root is quick but may be a little off, so whole numbers have the last word.
+  var radius: Int = F64(volume).cbrt().to_int_clamped(0, largest_drop)
+  while volume_of(radius) > volume { radius -= 1 }
+  while radius < largest_drop and volume_of(radius + 1) <= volume { radius += 1 }
+  radius
 }
 
 fn cubed(radius: Int) -> F64 { F64(radius) * F64(radius) * F64(radius) }

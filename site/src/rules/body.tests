@@ -136,3 +136,35 @@ test "ice never gets narrower in freezing air, whatever its past" (
     }
   }
 }
+
+test "melting ice leaves seven tenths of its volume as water, and frost a tenth" {
+  (texture, water) = each((Texture.clear, 887_904), (Texture.frost, 464_158))
+  var ice = Ice()
+  ice.grow(texture, 1_000_000, Mark { second: 0, height: 0, temperature: -100 })
+  var body = Body { freezing_point: -100, water: 0, ice }
+  body.melt(1_000_000)
+
+  // The cube roots of 0.7 and 0.1 are 0.8879040 and 0.4641589.
+  expect body.water == water and not body.is_frozen()
+}
+
+test "a drop is exact on both sides of a whole cube, where a float can't tell" (size: DropRadius) {
+  expect drop_of(volume_of(size)) == size
+  if size > 0 { expect drop_of(volume_of(size) - 1) == size - 1 }
+  expect drop_of(volume_of(largest_drop + size)) == largest_drop
+}
+
+type Core = Int where 1 <= it <= 50_000_000
+type Warmth = Int where 1 <= it <= 600
+
+test "melting never makes a speck look wider" (core: Core, water: DropRadius, temperature: Warmth) {
+  var body = half_melted(core, water)
+  for _ in 0..50 {
+    if not body.is_frozen() { break }
+    before = body.radius()
+    body.spend(1, Air { ..dry_day, temperature })
+
+    // The width that's shown is a float, which may be off in its last digit.
+    expect body.radius() <= before * (1.0 + 1e-15)
+  }
+}
