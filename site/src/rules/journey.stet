@@ -2,6 +2,7 @@
 import ./body { Form }
 import ./ice { Stage }
 import ./point { Point }
+import ./rates { tick_seconds }
 import ./speck { Speck }
 
 pub data Waypoint { at: Point, second: Int, form: Form }
@@ -16,6 +17,16 @@ pub type Journey {
   // All that becomes of it follows from how it started and how many ticks have passed. So nothing
   // that the visitor does can reach it, and nor can the length of a frame.
   claim identical(@speck, after_ticks(@start, @ticks))
+  // The path has one waypoint for each tick of its life, and since it was met, each is just where
+  // and what those ticks had made it.
+  claim @start.ticks >= 0 and @speck.ticks == @start.ticks + @ticks
+  claim @path.size == @speck.ticks + 1
+  claim every tick, step in @path { step.second == tick * tick_seconds }
+  claim every tick in 0..=@ticks { shows(@path[@start.ticks + tick], after_ticks(@start, tick)) }
+
+spec fn shows(step: Waypoint, speck: Speck) -> Bool {
+  identical(step.at, speck.at) and step.form == speck.body.form()
+}
 
 spec fn after_ticks(start: Speck, ticks: Int) -> Speck {
   if ticks <= 0 { start } else { after_a_tick(after_ticks(start, ticks - 1)) }
@@ -28,6 +39,8 @@ fn after_a_tick(take speck: Speck) -> Speck {
 
 // Meets a speck that has no past to show.
 pub fn Journey.new(speck: Speck) -> Journey {
+  require speck.ticks == 0
+
   Journey { start: speck, ticks: 0, speck, path: [waypoint(speck)] }
 }
 
@@ -40,8 +53,20 @@ pub fn Journey.retraced(seed: Int, ticks: Int) -> Journey {
 
 // The journey of a twin, which has had the same life so far but is at another point nearby.
 pub fn Journey.twin_at(self, at: Point, seed: Int) -> Journey {
+  claim identical(result.path[..@speck.ticks], @path[..@speck.ticks])
+
   twin = @speck.twin_at(at, seed)
-  Journey { start: twin, ticks: 0, speck: twin, path: @path }
+  Journey { start: twin, ticks: 0, speck: twin, path: @path[..@speck.ticks] + [waypoint(twin)] }
+}
+
+// Has the speck spend another tick in the air where it is, before it's met.
+pub fn Journey.linger(edit self) {
+  require @ticks == 0 and not @is_over()
+  claim identical(@path[..old @path.size], old @path)
+
+  @speck.linger()
+  @start = @speck
+  @path.push(waypoint(@speck))
 }
 
 pub fn Journey.is_over(self) -> Bool { @speck.fate is not none }
@@ -54,6 +79,8 @@ pub fn Journey.path_of(self, stage: Stage) -> List<Point> {
 pub fn Journey.travel(edit self, ticks: Int) {
   claim identical(@start, old @start)
   claim @is_over() or @ticks == old @ticks + max(0, ticks)
+  claim old @ticks <= @ticks <= old @ticks + max(0, ticks)
+  claim identical(@path[..old @path.size], old @path)
 
   for _ in 0..ticks {
     if @is_over() { return }

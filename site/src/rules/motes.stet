@@ -143,7 +143,7 @@ pub fn Mote.journey(self) -> Journey {
   }
 
   radius = (@radius * 1e6).to_int_clamped(1, largest_drop)
-  if @kind == :crystal { return Journey(grown_crystal(@seed, @at, radius)) }
+  if @kind == :crystal { return grown_crystal(@seed, @at, radius) }
 
   // It's still liquid, so its freezing point can't have been reached yet.
   colder = (storm.air(@at).temperature - 1).clamp(-380, -40)
@@ -152,10 +152,10 @@ pub fn Mote.journey(self) -> Journey {
 }
 
 // Freezes a droplet on the spot, and lets it grow there until it's this large.
-fn grown_crystal(seed: Int, at: Point, radius: Int) -> Speck {
+fn grown_crystal(seed: Int, at: Point, radius: Int) -> Journey {
   require storm.air(at).is_saturated() and storm.air(at).temperature <= -40
 
-  var speck = Speck(seed, at, Body(6_000, -40))
-  while speck.body.ice.radius < radius { speck.linger() }
-  speck
+  var journey = Journey(Speck(seed, at, Body(6_000, -40)))
+  while journey.speck.body.ice.radius < radius { journey.linger() }
+  journey
 }

@@ -80,3 +80,16 @@ test "graupel and hail are found without a gap as they fall through the freezing
     expect found.has(:graupel) and found.has(:hail)
   }
 }
+
+test "every stage of a close-up's speck is on its path, at the height that's on record" {
+  place = each(warm_cloud, hail_nursery, anvil)
+  for mote in in_view(counted_storm(), looking_at(place, 3_000.0)) {
+    var journey = mote.journey()
+    expect journey.path.last()?.at == mote.at
+    journey.travel(3)
+    for stage in journey.speck.body.ice.stages {
+      heights = journey.path_of(stage).map(at => at.y.round().to_int_clamped())
+      expect heights.first() == stage.from.height and heights.last() == stage.to.height
+    }
+  }
+}
