@@ -123,6 +123,16 @@ pub fn Body.weather(edit self, air: Air, second: Int, height: Int) {
       and @ice.stages.last()?.to == Mark { second, height, temperature: air.temperature }
   }
 
+  // The record only goes forward. No stage is lost or rewritten, and any new mark is here and now.
+  claim carries_on(was.ice.stages, @ice.stages, Mark {
+    second,
+    height,
+    temperature: air.temperature,
+  })
+
+  // Its freezing point is its own for life.
+  claim @freezing_point == was.freezing_point
+
   // Whatever the rules above say, none of these may ever be seen.
   claim if air.temperature > 0 { @ice.radius <= was.ice.radius }
   claim if air.temperature > 0 and is_ice { bulk(self) <= bulk(was) and @water >= was.water }
@@ -150,6 +160,18 @@ pub fn Body.weather(edit self, air: Air, second: Int, height: Int) {
     :drifting => {}
     :melting => @melt(rates.melting(radius, air))
   }
+}
+
+spec fn carries_on(before: [Stage], after: [Stage], now: Mark) -> Bool {
+  is_kept = before.size <= after.size and every at, stage in before {
+    after[at].texture == stage.texture
+      and after[at].from == stage.from
+      and (after[at].to == stage.to or (at == after.size - 1 and after[at].to == now))
+  }
+
+  is_kept
+    and after.size <= before.size + 1
+    and every stage in after[before.size..] { stage.from == now and stage.to == now }
 }
 
 // The cube of the radius of its ice and water together.

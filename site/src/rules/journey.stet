@@ -1,9 +1,10 @@
 // The speck that the visitor is traveling with, and the path that it has taken.
 import ./body { Form }
-import ./ice { Stage }
+import ./ice { Mark }
 import ./point { Point }
 import ./rates { tick_seconds }
 import ./speck { Speck }
+import ./storm
 
 pub data Waypoint { at: Point, second: Int, form: Form }
 
@@ -23,6 +24,25 @@ pub type Journey {
   claim @path.size == @speck.ticks + 1
   claim every tick, step in @path { step.second == tick * tick_seconds }
   claim every tick in 0..=@ticks { shows(@path[@start.ticks + tick], after_ticks(@start, tick)) }
+  // Each stage began and ended on that path, at the time, height and temperature that it gives.
+  claim every stage in @speck.body.ice.stages {
+    is_on(@path, stage.from)
+      and is_on(@path, stage.to)
+      and stage.from.second <= stage.to.second < @speck.ticks * tick_seconds
+  }
+  // And each ended before the next began.
+  claim every at in 1..@speck.body.ice.stages.size {
+    @speck.body.ice.stages[at - 1].to.second < @speck.body.ice.stages[at].from.second
+  }
+
+spec fn is_on(path: [Waypoint], mark: Mark) -> Bool {
+  tick = mark.second / tick_seconds
+  0 <= tick < path.size and path[tick].second == mark.second and was_made_at(mark, path[tick].at)
+}
+
+spec fn was_made_at(mark: Mark, at: Point) -> Bool {
+  mark.height == at.y.round().to_int_clamped() and mark.temperature == storm.air(at).temperature
+}
 
 spec fn shows(step: Waypoint, speck: Speck) -> Bool {
   identical(step.at, speck.at) and step.form == speck.body.form()
@@ -39,7 +59,7 @@ fn after_a_tick(take speck: Speck) -> Speck {
 
 // Meets a speck that has no past to show.
 pub fn Journey.new(speck: Speck) -> Journey {
-  require speck.ticks == 0
+  require speck.ticks == 0 and speck.body.ice.stages.is_empty()
 
   Journey { start: speck, ticks: 0, speck, path: [waypoint(speck)] }
 }
@@ -71,9 +91,22 @@ pub fn Journey.linger(edit self) {
 
 pub fn Journey.is_over(self) -> Bool { @speck.fate is not none }
 
-// Where it was during this stage.
-pub fn Journey.path_of(self, stage: Stage) -> List<Point> {
-  @path.filter(step => stage.from.second <= step.second <= stage.to.second).map(step => step.at)
+// Where it was during the stage at this position in its record.
+pub fn Journey.path_of(self, position: Size) -> List<Point> {
+  require position < @speck.body.ice.stages.size
+  spec recorded = @speck.body.ice.stages[position]
+  claim (result.size - 1) * tick_seconds == recorded.to.second - recorded.from.second
+  claim every tick, at in result {
+    identical(at, @path[recorded.from.second / tick_seconds + tick].at)
+  }
+
+  // So the map never lacks a stage, or shows it at another height than the text gives.
+  claim result.size > 0
+    and was_made_at(recorded.from, result[0])
+    and was_made_at(recorded.to, result[result.size - 1])
+
+  stage = @speck.body.ice.stages[position]
+  @path[stage.from.second / tick_seconds..=stage.to.second / tick_seconds].map(step => step.at)
 }
 
 pub fn Journey.travel(edit self, ticks: Int) {

@@ -87,8 +87,8 @@ test "every stage of a close-up's speck is on its path, at the height that's on 
     var journey = mote.journey()
     expect journey.path.last()?.at == mote.at
     journey.travel(3)
-    for stage in journey.speck.body.ice.stages {
-      heights = journey.path_of(stage).map(at => at.y.round().to_int_clamped())
+    for position, stage in journey.speck.body.ice.stages {
+      heights = journey.path_of(position).map(at => at.y.round().to_int_clamped())
       expect heights.first() == stage.from.height and heights.last() == stage.to.height
     }
   }

@@ -130,8 +130,7 @@ fn paint_route(pen: Pen, journey: Journey, chosen: Size?) {
   paint_path(pen, journey.path, at => on_map(at, size))
   pen.global_alpha = 1
 
-  stage = journey.speck.body.ice.stages.get(chosen else return) else return
-  pixels = journey.path_of(stage).map(at => on_map(at, size))
+  pixels = journey.path_of(chosen else return).map(at => on_map(at, size))
   pen.stroke_style = "#ffb870"
   pen.line_width = 4
   trace(pen, pixels)
