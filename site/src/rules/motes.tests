@@ -93,3 +93,45 @@ test "every stage of a close-up's speck is on its path, at the height that's on 
     }
   }
 }
+
+// Follows the first mote of each kind in a close-up of this place, and returns those kinds.
+fn follow_each_kind(world: World, place: Point) -> List<Kind> {
+  motes = in_view(world, looking_at(place, 2_400.0))
+  Kind.all.filter(kind => {
+    mote = motes.first_where(it => it.kind == kind) else return false
+    var riding = World { journey: mote.journey() }
+    riding.skip_to_end()
+    journey = riding.journey else panic("it hasn't been let go")
+
+    // That's half of what "Skip to the end" allows for.
+    expect journey.is_over() and journey.ticks < 10_000
+    true
+  })
+}
+
+test "every kind of speck's journey ends, from close-ups all over the slice" {
+  set_time_limit(2m)
+
+  // The page's census is this large, and it decides which pasts a close-up can borrow.
+  world = World { census: Census(300) }
+  var followed = List<Kind>()
+  for x in 0..=26_000 by 1_000 {
+    for y in 0..=15_000 by 1_000 {
+      followed.append(follow_each_kind(world, Point { x: F64(x), y: F64(y) }))
+    }
+  }
+
+  for kind in Kind.all { expect followed.count(it => it == kind) >= 50 }
+}
+
+type Across = Int where 0 <= it <= 26_000
+type Up = Int where 0 <= it <= 15_000
+
+test "a journey from a close-up ends, wherever and whenever it begins" (
+  x: Across,
+  y: Up,
+  clock: u16,
+) {
+  set_time_limit(2m)
+  _ = follow_each_kind(counted_storm(clock: F64(clock)), Point { x: F64(x), y: F64(y) })
+}

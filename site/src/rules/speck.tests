@@ -10,7 +10,7 @@ fn finished(seed: Int) -> Speck {
   speck
 }
 
-test "every droplet starts in cloud, and its journey ends" (seed: u16) {
+test "every droplet starts in cloud, and its journey ends" (seed: u32) {
   expect storm.air(Speck.born(seed).at).is_saturated()
   expect finished(seed).fate is not none
 }
