@@ -57,6 +57,33 @@ fn after_a_tick(take speck: Speck) -> Speck {
   speck
 }
 
+// Whether these are the same journey, or both none, and the second has gone at least as far.
+pub spec fn is_further_on(earlier: Journey?, later: Journey?) -> Bool {
+  match (earlier, later) {
+    (some(was), some(now)) => identical(now.start, was.start) and now.ticks >= was.ticks
+    else => earlier is none and later is none
+  }
+}
+
+// A speck has only one end, however its ticks were shared out among frames, paces and skips.
+pub proof fn ends_the_same_way(one: Journey, other: Journey) {
+  require identical(one.start, other.start), one.is_over(), other.is_over()
+  claim identical(one.speck, other.speck)
+
+  if one.ticks <= other.ticks {
+    stays_ended(one.start, one.ticks, other.ticks)
+  } else {
+    stays_ended(one.start, other.ticks, one.ticks)
+  }
+}
+
+proof fn stays_ended(start: Speck, ticks: Int, later: Int) {
+  require 0 <= ticks <= later, after_ticks(start, ticks).fate is not none
+  claim identical(after_ticks(start, later), after_ticks(start, ticks))
+
+  if later > ticks { stays_ended(start, ticks, later - 1) }
+}
+
 // Meets a speck that has no past to show.
 pub fn Journey.new(speck: Speck) -> Journey {
   require speck.ticks == 0 and speck.body.ice.stages.is_empty()

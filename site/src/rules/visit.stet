@@ -1,7 +1,7 @@
 // A visitor in the storm: the world, and the camera through which she sees it.
 import ./camera { Camera }
 import ./census { Census }
-import ./journey { Journey }
+import ./journey { Journey, is_further_on }
 import ./point { Point }
 import ./swarm { Swarm }
 import ./world { Pace, World }
@@ -20,6 +20,10 @@ pub type Visit {
   // If one has to be an exception, it needs a line among the claims of the view Stage too.
   claim every method except [pass, populate, lock_onto, let_go, set_pace, set_paused, skip_to_end] {
     identical(@world, old @world)
+  }
+  // And short of locking on or letting go, all that can happen to a journey is more ticks.
+  claim every method except [lock_onto, let_go] {
+    is_further_on(old @world.journey, @world.journey)
   }
 
 pub fn Visit.new(world: World, size: Point) -> Visit { Visit { world, camera: Camera(size) } }

@@ -33,6 +33,8 @@ pub data World {
 
 // `seconds` is the visitor's time.
 pub fn World.pass(edit self, seconds: F64) {
+  claim if old @is_paused { identical(self, old self) }
+
   if @is_paused { return }
   before = @followed_position()
   due = @tick_share + seconds * @speed() / F64(tick_seconds)
