@@ -3,7 +3,7 @@ import ./body { Form }
 import ./ice { Mark }
 import ./point { Point }
 import ./rates { tick_seconds }
-import ./speck { Speck }
+import ./speck { Speck, after_a_tick, after_ticks, droplet_after, stays_ended }
 import ./storm
 
 pub data Waypoint { at: Point, second: Int, form: Form }
@@ -48,15 +48,6 @@ spec fn shows(step: Waypoint, speck: Speck) -> Bool {
   identical(step.at, speck.at) and step.form == speck.body.form()
 }
 
-spec fn after_ticks(start: Speck, ticks: Int) -> Speck {
-  if ticks <= 0 { start } else { after_a_tick(after_ticks(start, ticks - 1)) }
-}
-
-fn after_a_tick(take speck: Speck) -> Speck {
-  speck.tick()
-  speck
-}
-
 // Whether these are the same journey, or both none, and the second has gone at least as far.
 pub spec fn is_further_on(earlier: Journey?, later: Journey?) -> Bool {
   match (earlier, later) {
@@ -77,13 +68,6 @@ pub proof fn ends_the_same_way(one: Journey, other: Journey) {
   }
 }
 
-proof fn stays_ended(start: Speck, ticks: Int, later: Int) {
-  require 0 <= ticks <= later, after_ticks(start, ticks).fate is not none
-  claim identical(after_ticks(start, later), after_ticks(start, ticks))
-
-  if later > ticks { stays_ended(start, ticks, later - 1) }
-}
-
 // Meets a speck that has no past to show.
 pub fn Journey.new(speck: Speck) -> Journey {
   require speck.ticks == 0 and speck.body.ice.stages.is_empty()
@@ -93,8 +77,11 @@ pub fn Journey.new(speck: Speck) -> Journey {
 
 // Meets a speck partway through its life, which is lived again to find its path.
 pub fn Journey.retraced(seed: Int, ticks: Int) -> Journey {
+  claim identical(result.speck, droplet_after(seed, ticks))
+
   var journey = Journey(Speck.born(seed))
   journey.travel(ticks)
+  proof if journey.is_over() and ticks >= 0 { stays_ended(journey.start, journey.ticks, ticks) }
   journey
 }
 

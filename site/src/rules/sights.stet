@@ -7,6 +7,7 @@ import ./curves { ramp }
 import ./journey { Journey }
 import ./motes { Kind, Mote }
 import ./point { Point }
+import ./speck { droplet_after, suits_its_air }
 import ./storm
 import ./world { World }
 
@@ -16,14 +17,19 @@ const reach = 18.0
 pub type Source = swarm(ticks: Int) | mote(Mote)
 
 // `radius` is in pixels.
-pub data Sight {
-  seed: Int,
-  appearance: Appearance,
-  pixel: Point,
-  radius: F64,
-  opacity: F64,
+pub type Sight {
+  pub readonly seed: Int,
+  pub readonly appearance: Appearance,
+  pub readonly pixel: Point,
+  pub readonly radius: F64,
+  pub readonly opacity: F64,
   source: Source,
 }
+  // It's drawn as the speck that its source leads to, whatever the camera is doing.
+  claim identical(@appearance, match @source {
+    :swarm(ticks) => appearance_of(droplet_after(@seed, ticks).body)
+    :mote(mote) => mote.appearance()
+  })
 
 // A speck that's too small to see is drawn as a dot of about this radius.
 table dot_radius(form: Form) -> F64 {
@@ -47,6 +53,13 @@ pub fn sights(world: World, camera: Camera) -> List<Sight> {
 }
 
 fn swarm_sights(world: World, camera: Camera) -> List<Sight> {
+  // In a close-up, none has liquid that would freeze when it's locked onto.
+  claim if camera.is_close_up() {
+    every sight in result {
+      sight.source is :swarm(ticks) and suits_its_air(droplet_after(sight.seed, ticks))
+    }
+  }
+
   scale = (camera.pixels_per_meter() * 26.0).sqrt().clamp(0.55, 2.6)
   world.swarm.specks.filter_map(speck => {
     at = speck.position(world.tick_share)
@@ -113,6 +126,8 @@ pub fn nearest_sight(all: [Sight], pixel: Point) -> Sight? {
 fn Sight.gap_to(self, pixel: Point) -> F64 { max(0.0, (@pixel - pixel).length() - @radius) }
 
 pub fn Sight.journey(self) -> Journey {
+  claim if @source is :swarm(_) { identical(appearance_of(result.speck.body), @appearance) }
+
   match @source {
     :swarm(ticks) => Journey.retraced(@seed, ticks)
     :mote(mote) => mote.journey()

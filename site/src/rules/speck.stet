@@ -90,6 +90,36 @@ pub fn Speck.tick(edit self) {
   @fate = fate_of(@body, @at)
 }
 
+pub spec fn after_ticks(start: Speck, ticks: Int) -> Speck {
+  if ticks <= 0 { start } else { after_a_tick(after_ticks(start, ticks - 1)) }
+}
+
+pub fn after_a_tick(take speck: Speck) -> Speck {
+  speck.tick()
+  speck
+}
+
+pub proof fn stays_ended(start: Speck, ticks: Int, later: Int) {
+  require 0 <= ticks <= later, after_ticks(start, ticks).fate is not none
+  claim identical(after_ticks(start, later), after_ticks(start, ticks))
+
+  if later > ticks { stays_ended(start, ticks, later - 1) }
+}
+
+// What the droplet with this seed has become, this many ticks after it was born.
+pub spec fn droplet_after(seed: Int, ticks: Int) -> Speck { after_ticks(Speck.born(seed), ticks) }
+
+// Whether its seed and its age are enough to find it again.
+pub spec fn is_retraceable(speck: Speck) -> Bool {
+  speck.ticks >= 0 and identical(speck, droplet_after(speck.seed, speck.ticks))
+}
+
+// Whether any liquid that it has could stay liquid in the air where it is.
+pub spec fn suits_its_air(speck: Speck) -> Bool {
+  coldest = if speck.body.ice.radius > 0 { 0 } else { speck.body.freezing_point }
+  speck.body.water == 0 or storm.air(speck.at).temperature > coldest
+}
+
 spec fn weathered(body: Body, air: Air, second: Int, height: Int) -> Body {
   var after = body
   after.weather(air, second, height)

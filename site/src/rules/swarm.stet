@@ -1,18 +1,27 @@
 // The specks that fill the wide view. They obey the same rules as the one that's being followed.
 import ./curves { scramble }
-import ./speck { Speck }
+import ./speck { Speck, after_a_tick, is_retraceable }
 
 // Few journeys take more ticks than this.
 const long_life = 2_000
 
 pub type Swarm { pub readonly specks: List<Speck>, next_seed: Int }
+  // Each is still in the air, and living its life again gives the very same speck.
+  claim every speck in @specks { speck.fate is none and is_retraceable(speck) }
 
 // A swarm whose specks are of all ages, as if the storm had been going for an hour.
 pub fn Swarm.new(count: Size) -> Swarm {
   var specks = List<Speck>(), seed = 0
   while specks.size < count {
+    invariant every speck in specks { speck.fate is none and is_retraceable(speck) }
+
     var speck = Speck.born(seed)
-    for _ in 0..scramble(seed, 6) % long_life { speck.tick() }
+    for _ in 0..scramble(seed, 6) % long_life {
+      invariant is_retraceable(speck)
+
+      speck.tick()
+    }
+
     if speck.fate is none { specks.push(speck) }
     seed += 1
   }
@@ -22,6 +31,12 @@ pub fn Swarm.new(count: Size) -> Swarm {
 
 // When a speck's journey ends, a new droplet takes its place.
 pub fn Swarm.tick(edit self) {
+  claim @specks.size == old @specks.size
+  claim every at, was in old @specks {
+    next = after_a_tick(was)
+    if next.fate is none { identical(@specks[at], next) } else { @specks[at].ticks == 0 }
+  }
+
   for edit speck in @specks {
     speck.tick()
     if speck.fate is not none {
