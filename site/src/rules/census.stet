@@ -4,25 +4,36 @@ import ./air { Air }
 import ./body { Body, Form }
 import ./curves { ramp }
 import ./point { Point }
-import ./speck { Speck }
+import ./speck { Speck, droplet_after, is_retraceable }
 
 const post_spacing = 500.0
 const ticks_between_counts = 4
 
 // The speck that passed nearest to a counting post, and how many of its form were counted there.
-pub data Sighting { seed: Int, ticks: Int, body: Frozen<Body>, distance: F64, count: Int = 0 }
+pub type Sighting {
+  pub readonly seed: Int,
+  pub readonly ticks: Int,
+  pub readonly body: Frozen<Body>,
+  distance: F64,
+  count: Int = 0,
+}
+  claim identical(@body, Frozen.of(droplet_after(@seed, @ticks).body))
 
 // Melting ice is counted apart from the rest, so that a post by the freezing level has one of each.
 data Tally { column: Int, row: Int, form: Form, is_dry: Bool }
 
 pub type Census { sightings: Map<Tally, Sighting> }
-  claim every tally, sighting in @sightings { tally.is_dry == (sighting.body.water == 0) }
+  claim every tally, sighting in @sightings {
+    tally.form == sighting.body.form() and tally.is_dry == (sighting.body.water == 0)
+  }
 
 pub fn Census.new(droplets: Size) -> Census {
   var census = Census { sightings: Map() }
   for seed in 0..droplets {
     var speck = Speck.born(seed)
     while speck.fate is none {
+      invariant is_retraceable(speck)
+
       if speck.ticks % ticks_between_counts == 0 { census.count(speck) }
       speck.tick()
     }
@@ -32,6 +43,8 @@ pub fn Census.new(droplets: Size) -> Census {
 }
 
 fn Census.count(edit self, speck: Speck) {
+  proved require is_retraceable(speck)
+
   place = speck.at / post_spacing
   post = Point { x: place.x.round(), y: place.y.round() }
   distance = (place - post).length()
@@ -47,6 +60,8 @@ fn Census.count(edit self, speck: Speck) {
 // odd. The answer's share, from 0 to 1, fades out before another post takes over that corner.
 // `air` is the air at that point, which can be several degrees from what the speck was in.
 pub fn Census.near(self, at: Point, air: Air, form: Form, corner: Int) -> (Sighting, F64)? {
+  claim if result is some((found, _)) { found.body.form() == form }
+
   // No drop is at or below its freezing point there, and no meltwater is at or below 0 °C.
   claim if result is some((found, _)) and found.body.water > 0 {
     air.temperature > if found.body.ice.radius > 0 { 0 } else { found.body.freezing_point }

@@ -6,9 +6,10 @@ import ./body { Body, Form, largest_drop }
 import ./camera { Camera }
 import ./census { Census, Sighting }
 import ./curves { blend, chance, ramp, scramble }
+import ./ice { Thickness }
 import ./journey { Journey }
 import ./point { Point }
-import ./speck { Speck, freezing_point_of }
+import ./speck { Speck, freezing_point_of, suits_the_air }
 import ./storm
 import ./world { World }
 
@@ -32,14 +33,28 @@ const least_share = 0.15
 pub const cells_across = 26.0
 
 // The radius is in millimeters. A mote that has a twin takes its past from that speck.
-pub data Mote {
-  seed: Int,
-  kind: Kind,
-  at: Point,
-  radius: F64,
-  cell_size: F64,
-  opacity: F64,
-  twin: Sighting?,
+pub type Mote {
+  pub readonly seed: Int,
+  pub readonly kind: Kind,
+  pub readonly at: Point,
+  pub readonly radius: F64,
+  pub readonly cell_size: F64,
+  pub readonly opacity: F64,
+  pub readonly twin: Sighting?,
+}
+  claim could_be_at(@at, @kind, @twin)
+
+// Whether this kind of speck, with this past, could exist in the air at that very point.
+spec fn could_be_at(at: Point, kind: Kind, twin: Sighting?) -> Bool {
+  air = storm.air(at)
+  match (kind, twin) {
+    (:droplet, none) => air.temperature > -380
+    (:crystal, none) => air.temperature <= -40 and air.humidity == 100
+    (_, none) => false
+    (_, some(past)) => past.body.form() == kind.form
+      and suits_the_air(past.body, at)
+      and (past.body.water > 0 or air.temperature <= 0)
+  }
 }
 
 // From the smallest cells to the largest, which is also from back to front.
@@ -108,11 +123,18 @@ fn cloud_speck_radius(kind: Kind, seed: Int) -> F64 {
 // How common this kind is here, from 0 to 1. Droplets and crystals are the cloud itself, so they're
 // known from the air. The rest have come from somewhere else, and are known from the census.
 fn abundance(census: Census, kind: Kind, at: Point, corner: Int) -> (F64, Sighting?) {
+  claim result.0 == 0.0 or could_be_at(at, kind, result.1)
+
   if at.y <= 0.0 or at.x <= 0.0 or at.x >= storm.width { return (0.0, none) }
   air = storm.air(at)
-  if kind is :droplet | :crystal {
-    if kind == :droplet { return (min(1.0, air.grams_of_water().sqrt()), none) }
-    return (if air.is_saturated() { ramp(air.celsius(), -6.0, -36.0) } else { 0.0 }, none)
+  if kind == :droplet {
+    if air.temperature <= -380 { return (0.0, none) }
+    return (min(1.0, air.grams_of_water().sqrt()), none)
+  }
+
+  if kind == :crystal {
+    if air.temperature > -60 or not air.is_saturated() { return (0.0, none) }
+    return (ramp(air.celsius(), -6.0, -36.0), none)
   }
 
   (sighting, share) = census.near(at, air, kind.form, corner) else return (0.0, none)
@@ -138,6 +160,14 @@ pub fn Mote.appearance(self) -> Appearance {
 
 // Makes a real speck of it, to follow from here on.
 pub fn Mote.journey(self) -> Journey {
+  // It starts just where it was drawn, with no liquid that would freeze there, and no dry ice in
+  // the warm.
+  claim identical(result.speck.at, @at) and result.speck.fate is none
+  claim suits_the_air(result.speck.body, @at)
+  claim result.speck.body.water > 0 or storm.air(@at).temperature <= 0
+  claim if @twin is some(twin) { identical(Frozen.of(result.speck.body), twin.body) }
+  claim if @twin is none { result.speck.body.is_frozen() == (@kind == :crystal) }
+
   if @twin is some(twin) {
     return Journey.retraced(twin.seed, twin.ticks).twin_at(@at, @seed)
   }
@@ -152,10 +182,21 @@ pub fn Mote.journey(self) -> Journey {
 }
 
 // Freezes a droplet on the spot, and lets it grow there until it's this large.
-fn grown_crystal(seed: Int, at: Point, radius: Int) -> Journey {
+fn grown_crystal(seed: Int, at: Point, radius: Thickness) -> Journey {
   require storm.air(at).is_saturated() and storm.air(at).temperature <= -40
+  claim terminates
+  claim identical(result.speck.at, at) and result.speck.fate is none
+  claim result.speck.body.ice.radius >= radius and result.speck.body.water == 0
 
   var journey = Journey(Speck(seed, at, Body(6_000, -40)))
-  while journey.speck.body.ice.radius < radius { journey.linger() }
+  while journey.speck.body.ice.radius < radius {
+    decreases radius - journey.speck.body.ice.radius
+    invariant identical(journey.speck.at, at) and journey.speck.fate is none
+    invariant journey.speck.body.freezing_point == -40
+    invariant (journey.speck.body.water == 0) == journey.speck.body.is_frozen()
+
+    journey.linger()
+  }
+
   journey
 }

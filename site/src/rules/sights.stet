@@ -7,7 +7,7 @@ import ./curves { ramp }
 import ./journey { Journey }
 import ./motes { Kind, Mote }
 import ./point { Point }
-import ./speck { droplet_after, suits_its_air }
+import ./speck { droplet_after, suits_the_air }
 import ./storm
 import ./world { World }
 
@@ -56,7 +56,11 @@ fn swarm_sights(world: World, camera: Camera) -> List<Sight> {
   // In a close-up, none has liquid that would freeze when it's locked onto.
   claim if camera.is_close_up() {
     every sight in result {
-      sight.source is :swarm(ticks) and suits_its_air(droplet_after(sight.seed, ticks))
+      sight.source is :swarm(ticks)
+        and suits_the_air(
+          droplet_after(sight.seed, ticks).body,
+          droplet_after(sight.seed, ticks).at,
+        )
     }
   }
 
@@ -126,7 +130,9 @@ pub fn nearest_sight(all: [Sight], pixel: Point) -> Sight? {
 fn Sight.gap_to(self, pixel: Point) -> F64 { max(0.0, (@pixel - pixel).length() - @radius) }
 
 pub fn Sight.journey(self) -> Journey {
-  claim if @source is :swarm(_) { identical(appearance_of(result.speck.body), @appearance) }
+  // Only a close-up's droplets and crystals are left out, since their size is rounded.
+  spec is_cloud = @source is :mote(mote) and mote.twin is none
+  claim if not is_cloud { identical(appearance_of(result.speck.body), @appearance) }
 
   match @source {
     :swarm(ticks) => Journey.retraced(@seed, ticks)

@@ -114,10 +114,10 @@ pub spec fn is_retraceable(speck: Speck) -> Bool {
   speck.ticks >= 0 and identical(speck, droplet_after(speck.seed, speck.ticks))
 }
 
-// Whether any liquid that it has could stay liquid in the air where it is.
-pub spec fn suits_its_air(speck: Speck) -> Bool {
-  coldest = if speck.body.ice.radius > 0 { 0 } else { speck.body.freezing_point }
-  speck.body.water == 0 or storm.air(speck.at).temperature > coldest
+// Whether any liquid that it has could stay liquid at that point.
+pub spec fn suits_the_air(body: Body, at: Point) -> Bool {
+  coldest = if body.ice.radius > 0 { 0 } else { body.freezing_point }
+  body.water == 0 or storm.air(at).temperature > coldest
 }
 
 spec fn weathered(body: Body, air: Air, second: Int, height: Int) -> Body {
