@@ -37,6 +37,9 @@ pub type Body {
 }
   // Water on ice has come from melting, which ended the latest stage.
   claim if @water > 0 and @ice.radius > 0 { @ice.stages[@ice.stages.size - 1].melted > 0 }
+  // Both the record and the ice that's left begin with a drop that froze.
+  claim if @ice.stages.first() is some(first) { first.texture == :frozen_drop }
+  claim if @ice.layers.first() is some(core) { core.texture == :frozen_drop }
 
 pub fn Body.new(water: DropRadius, freezing_point: FreezingPoint) -> Body {
   Body { freezing_point, water, ice: Ice() }
@@ -162,16 +165,24 @@ pub fn Body.weather(edit self, air: Air, second: Int, height: Int) {
   }
 }
 
+// In the warm, stages can only melt. In the cold, the latest may grow or one more may begin.
 spec fn carries_on(before: [Stage], after: [Stage], now: Mark) -> Bool {
   is_kept = before.size <= after.size and every at, stage in before {
-    after[at].texture == stage.texture
-      and after[at].from == stage.from
-      and (after[at].to == stage.to or (at == after.size - 1 and after[at].to == now))
+    kept = after[at]
+    if now.temperature > 0 {
+      kept == Stage { ..stage, melted: kept.melted } and kept.melted >= stage.melted
+    } else if kept != stage {
+      at == after.size - 1
+        and kept == Stage { ..stage, to: now, grown: kept.grown }
+        and kept.grown > stage.grown
+    }
   }
 
   is_kept
-    and after.size <= before.size + 1
-    and every stage in after[before.size..] { stage.from == now and stage.to == now }
+    and after.size <= before.size + if now.temperature > 0 { 0 } else { 1 }
+    and every stage in after[before.size..] {
+      stage.from == now and stage.to == now and stage.melted == 0
+    }
 }
 
 // The cube of the radius of its ice and water together.

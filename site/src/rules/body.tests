@@ -140,7 +140,9 @@ test "ice never gets narrower in freezing air, whatever its past" (
 test "melting ice leaves seven tenths of its volume as water, and frost a tenth" {
   (texture, water) = each((Texture.clear, 887_904), (Texture.frost, 464_158))
   var ice = Ice()
-  ice.grow(texture, 1_000_000, Mark { second: 0, height: 0, temperature: -100 })
+  now = Mark { second: 0, height: 0, temperature: -100 }
+  ice.grow(:frozen_drop, 1, now)
+  ice.grow(texture, 999_999, now)
   var body = Body { freezing_point: -100, water: 0, ice }
   body.melt(1_000_000)
 
