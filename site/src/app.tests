@@ -1,6 +1,8 @@
 import math { tau }
 import test_tabs { BrowserTab, becomes_true, css, open_blank_tab, wait }
-import ./helpers { followed, open_storm, picture, readings, scale }
+import ./helpers {
+  first_stones_places, followed, is_hail_yellow, open_storm, picture, readings, scale,
+}
 
 with test_tabs
 
@@ -218,6 +220,26 @@ test "the followed speck is drawn in the middle, at the size that the panel give
   y = 500.0 - radius * 0.85
   expect [-0.85, 0.0, 0.85].all(share => tab.color_at(picture, 460.0 + share * radius, y).b > 140)
   expect [-1.15, 1.15].all(share => tab.color_at(picture, 460.0 + share * radius, y).b < 140)
+}
+
+test "the trail shows where it has been, and Close-up goes back to the same speck" {
+  set_time_limit(2m)
+  tab = open_storm()
+  tab.click("Follow a droplet that becomes hail")
+  tab.click("Skip to the end")
+  wait(6s)
+  tab.type("Zoom", "0")
+  wait(1s)
+
+  // The view is as far west as it goes, with 10,575 m in the middle. A kilometer is 39.15 pixels.
+  for at in first_stones_places() {
+    (x, y) = (460.0 + (at.x - 10_575.0) * 0.03915, 704.0 - at.y * 0.03915)
+    expect is_hail_yellow(tab.color_at(picture, x, y))
+  }
+
+  tab.click("Close-up")
+  wait(6s)
+  expect scale(tab) == ["5 mm"] and followed(tab) == ["Hailstone", "26 mm wide"]
 }
 
 test "random clicks and keys break nothing" {

@@ -1,5 +1,5 @@
 import test_tabs { BrowserTab, TestColor, css, wait }
-import ../helpers { followed, open_storm }
+import ../helpers { first_stones_places, followed, is_hail_yellow, open_storm }
 
 with test_tabs
 
@@ -47,6 +47,17 @@ test "the rings are the stages that didn't melt, in order, and each names its st
     tab.point_at(face, x, side / 2.0)
     expect tab.texts(css("figcaption b"))[0].starts_with("{at + 1}. {stages[at]}.")
     expect tab.texts(css(".record [aria-pressed=true] .swatch")) == ["{at + 1}"]
+  }
+}
+
+test "the map shows the path that the stone took" {
+  set_time_limit(2m)
+  tab = cut_first_stone()
+  box = tab.bounding_box(route)
+  for at in first_stones_places() {
+    (x, y) = (box.width * at.x / 26_000.0, box.height * (0.96 - at.y / 15_000.0))
+    expect is_hail_yellow(tab.color_at(route, x, y))
+    expect not is_hail_yellow(tab.color_at(route, x + box.width / 2.0, y))
   }
 }
 
