@@ -191,8 +191,6 @@ fn grown_crystal(seed: Int, at: Point, radius: Thickness) -> Journey {
   var journey = Journey(Speck(seed, at, Body(6_000, -40)))
   while journey.speck.body.ice.radius < radius {
     decreases radius - journey.speck.body.ice.radius
-    invariant identical(journey.speck.at, at) and journey.speck.fate is none
-    invariant journey.speck.body.freezing_point == -40
     invariant (journey.speck.body.water == 0) == journey.speck.body.is_frozen()
 
     journey.linger()

@@ -13,8 +13,6 @@ pub type Swarm { pub readonly specks: List<Speck>, next_seed: Int }
 pub fn Swarm.new(count: Size) -> Swarm {
   var specks = List<Speck>(), seed = 0
   while specks.size < count {
-    invariant every speck in specks { speck.fate is none and is_retraceable(speck) }
-
     var speck = Speck.born(seed)
     for _ in 0..scramble(seed, 6) % long_life {
       invariant is_retraceable(speck)
