@@ -42,6 +42,11 @@ table dot_radius(form: Form) -> F64 {
 
 // From back to front. The followed speck isn't among them.
 pub fn sights(world: World, camera: Camera) -> List<Sight> {
+  // In a close-up, no speck of the swarm has liquid that would freeze when it's locked onto.
+  claim if camera.span <= 5_000.0 {
+    every sight in result { could_stay_liquid(sight) }
+  }
+
   followed = world.journey?.speck.seed
   var all = motes.in_view(world, camera).map(mote => sight_of(mote, camera))
   all.append(swarm_sights(world, camera))
@@ -52,16 +57,18 @@ pub fn sights(world: World, camera: Camera) -> List<Sight> {
   all
 }
 
+spec fn could_stay_liquid(sight: Sight) -> Bool {
+  match sight.source {
+    :swarm(ticks) =>
+      suits_the_air(droplet_after(sight.seed, ticks).body, droplet_after(sight.seed, ticks).at)
+    // A mote's own claims cover it.
+    :mote(_) => true
+  }
+}
+
 fn swarm_sights(world: World, camera: Camera) -> List<Sight> {
-  // In a close-up, none has liquid that would freeze when it's locked onto.
   claim if camera.is_close_up() {
-    every sight in result {
-      sight.source is :swarm(ticks)
-        and suits_the_air(
-          droplet_after(sight.seed, ticks).body,
-          droplet_after(sight.seed, ticks).at,
-        )
-    }
+    every sight in result { could_stay_liquid(sight) }
   }
 
   scale = (camera.pixels_per_meter() * 26.0).sqrt().clamp(0.55, 2.6)
