@@ -35,12 +35,23 @@ It's written in Stet, whose pages are experimental. It has been tried only in Ch
 | ice with no meltwater | at or below 0 °C, and saturated | grows frost, cloudy ice or clear ice, by the cold, the liquid water and its own size |
 | ice with no meltwater | at or below 0 °C, and not saturated | stays as it is |
 
-A drop whose ice has all melted is water again, and waits for its own freezing point.
+A drop whose ice has all melted is water again, and waits for its own freezing point. Melting ice
+leaves seven tenths of its volume as water, or a tenth if it's mostly frost. The speck keeps up to a
+5 mm drop's worth of that, and sheds the rest.
 
-Proved: each row, which kind of ice grows, and that each tick uses the air at the speck's own
-position. A speck with ice in it never gets narrower at or below 0 °C, counting its ice and water
-together. Only tested: putting that width in the panel, how fast these things happen, how specks
-move, and the storm's own winds, temperatures and moisture.
+Proved: each row, which kind of ice grows, how much meltwater there is, and that each tick uses the
+air at the speck's own position. Counting its ice and water together, a speck with ice in it never
+gets narrower at or below 0 °C, and never gets wider above it. Only tested: putting that width in
+the panel, which layers count as frost, how fast these things happen, how specks move, and the
+storm's own winds, temperatures and moisture.
+
+**Only hail lands as hail.** That's ice 5 mm wide or more, which is larger than its meltwater and
+no more than three fifths frost. Smaller ice would land as graupel and frostier ice as snow, though
+in every journey that has been tried those melt first.
+
+Proved: whatever reaches the ground lands as what it is, and whatever has landed as hail has ice
+5 mm wide or more, wherever it was met. Only tested: the panel's words, and that it offers to cut
+open only hail.
 
 **A hailstone's layers match its recorded stages one for one and in order, apart from those that
 melted away.** A stage is a spell of growing one kind of ice, and the first is the drop freezing.
@@ -48,17 +59,42 @@ Melting isn't a stage. It's noted against the stages whose ice it took. Meltwate
 is a stage of its own, "Refrozen meltwater", with one layer just outside the ice that survived.
 
 Proved: every layer is what's left of one stage, in the stages' order, and only a stage that has
-wholly melted has none. Melting takes only the outside, and removes no stage from the record. Each
-refreezing adds exactly one stage. The list of rings to draw has one for each layer, with no gaps.
-Only tested: painting those rings, the list of stages beside them, and the path on the map.
+wholly melted has none. The first stage and the core are a frozen drop. Melting takes only the
+outside, and each refreezing adds exactly one stage. No tick removes a stage or rewrites one, except
+to note its melting or to carry on the latest. The list of rings to draw has one for each layer,
+with no gaps. Only tested: painting those rings, and the list of stages beside them.
+
+**The map shows where it really went.** Before it was met, a close-up's speck has the path of the
+one whose past it took. A crystal grew on the spot.
+
+Proved: the path has one point for each tick of the speck's life, and from when it was met, each is
+just where and what the speck was then. Every stage began and ended on that path, at the time,
+height and temperature on record, and before the next began. The stretch that's marked for a stage
+runs from the one point to the other. Only tested: painting the path on the cut stone's map and on
+the main picture. No test reads it back from the small map in the corner.
 
 **Zooming never changes its fate.**
 
-Proved: the followed speck is always just what its starting state and a count of ticks make it. No
-zoom, pan or resize of the camera changes anything in the storm, and time moves the storm on the
-same way wherever the camera is. Only tested: that the page's controls call those camera methods,
-that a journey ends the same way at any speed and frame rate, that a speck is the same one at each
-zoom where it shows, and that journeys end.
+Proved: the followed speck is always just what its starting state and a count of ticks make it, so
+it has only one end, at any speed or frame rate. Short of locking on or letting go, nothing can do
+more to a journey than add ticks. No zoom, pan or resize of the camera changes anything in the
+storm, and time moves the storm on the same way wherever the camera is.
+
+That's also proved of the page's own functions for the wheel, dragging, pinching, pointing, the
+slider, the pins, "Whole storm", "Close-up" and resizing. Nothing on the picture or its bar can
+reach code that changes the storm, apart from the passing of time, the pause and speed buttons,
+Space, and locking on, which does nothing while you're following a speck.
+
+Only tested: that the panel's buttons and Escape call the right functions, that a drag isn't taken
+for a click, that the camera goes where it's sent, and that a close-up's speck is the same one at
+each zoom where it shows.
+
+**Every journey ends.**
+
+Proved: it ends just when the speck lands, dries up or leaves the slice. That one of those ever
+happens is only tested, for droplets from the cloud's base and for each kind of speck in close-ups
+all over the slice. In one wider search, 368,069 journeys from close-ups all ended, and the longest
+took 7,603 ticks. "Skip to the end" allows for 20,000.
 
 **What a close-up shows could exist in the air at that spot, and is what you get when you lock on.**
 A close-up is a view of 5 km across or less. It has no drop in air at or below that drop's freezing
@@ -66,12 +102,17 @@ point, and no meltwater at or below 0 °C. Melting ice is drawn with the meltwat
 the panel lists the kinds that the picture has there. A speck of the wide view is left out of a
 close-up for the tick in which it's about to freeze, unless it's the one that you're following.
 
-Proved: the past that's looked up for a close-up's rain, snow, graupel or hail never has liquid that
-the given air would freeze, nor ice that's dry above 0 °C. Only tested: that the air given is that
-of the spot, that any past is found, the droplets, crystals and specks of the wide view, the panel's
-list, and that a speck looks the same once it's locked onto.
+Proved: when you lock onto a speck that a close-up adds, it starts just where it was, has no liquid
+that the air there would freeze, and isn't dry ice above 0 °C. Nor does a close-up show a speck of
+the wide view that would freeze as you lock on. The kind, size, surface and meltwater that a speck
+is drawn from are those of the speck that you get, except for a close-up's droplets and crystals,
+whose sizes are rounded. Only tested: the look of those two, that a close-up finds any specks at
+all, the air that a speck of the wide view glides through between ticks, the panel's list, which
+speck a click means, and the painting.
 
-The proofs are about calls that return, so they don't rule out a panic.
+The proofs are about calls that return, so they don't rule out a panic. A few `require` lines, such
+as that a chosen stage is in the record, may be checked as the page runs. The claims on the page's
+own functions rely on Stet's model of a page, which is experimental.
 
 ## What's simplified
 
@@ -90,10 +131,11 @@ The proofs are about calls that return, so they don't rule out a panic.
 
 ## The code
 
-- site/src/rules/ has the physics, the camera and all the claims, with no vars or views. Start with
+- site/src/rules/ has the physics, the camera and their claims, with no vars or views. Start with
   body.stet, ice.stet and visit.stet.
 - site/src/paint/ draws on canvases, site/src/views/ has the markup, and site/src/state.stet has the
-  page's state.
+  page's state. The claims on handlers are in state.stet and views/stage.stet.
+- proofs/ has the proofs that took a long search. `stet prove` writes it.
 
 It uses Stet's look, icons, dialog, toasts and extra/gestures. It leaves out extra/zoomable, which
 scales markup where this has to repaint over eight powers of ten, and extra/data_table, since the

@@ -12,7 +12,7 @@ pub table Pace | label: Str {
   fast         | "Fast"
 }
 
-// This is several times the longest journey that the tests have found.
+// The longest journey that has been found took about 7,600 ticks.
 const ticks_to_any_end = 20_000
 
 pub data World {
