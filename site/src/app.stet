@@ -1,4 +1,5 @@
 import widgets/toasts
+import ./rules/visit { Visit }
 import ./state
 import ./views/cutaway { Cutaway }
 import ./views/explore { Explore }
@@ -6,6 +7,9 @@ import ./views/ride { Ride }
 import ./views/stage { Stage }
 
 view Page() {
+  // No handler anywhere can get around a Visit's claims by starting a new one.
+  claim never uses Visit.new except [state.visit]
+
   <main class="dark" on.keydown.escape={state.let_go()}>
     <Stage/>
     <aside id="panel" class="panel" tabindex="-1" class.riding={state.is_following}>

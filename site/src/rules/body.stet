@@ -5,6 +5,7 @@ import ./rates
 
 // A drop with a larger radius than this would be torn apart as it fell.
 pub const largest_drop = 2_500_000
+claim 2 * largest_drop == 5_000_000
 
 // Smaller ice is too light to hit droplets, which slip around it.
 const smallest_collector = 120_000

@@ -137,6 +137,11 @@ pub fn nearest_sight(all: [Sight], pixel: Point) -> Sight? {
 fn Sight.gap_to(self, pixel: Point) -> F64 { max(0.0, (@pixel - pixel).length() - @radius) }
 
 pub fn Sight.journey(self) -> Journey {
+  claim match @source {
+    :swarm(ticks) => identical(result.speck, droplet_after(@seed, ticks))
+    :mote(mote) => identical(result, mote.journey())
+  }
+
   // Only a close-up's droplets and crystals are left out, since their size is rounded.
   spec is_cloud = @source is :mote(mote) and mote.twin is none
   claim if not is_cloud { identical(appearance_of(result.speck.body), @appearance) }

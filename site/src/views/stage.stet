@@ -15,7 +15,6 @@ import ./overlays { Legend, Pins }
 pub view Stage() {
   // These are all the methods that change the storm. No handler on the picture, its pins or its
   // zoom slider can reach one, apart from those that are there to lock on or to control time.
-  claim never uses Visit.new except [state.visit]
   claim never uses Visit.pass except [animate]
   claim never uses Visit.populate
   claim never uses Visit.let_go
