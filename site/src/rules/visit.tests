@@ -1,3 +1,4 @@
+import ./motes
 import ./speck { Speck }
 
 const screen = Point { x: 1000.0, y: 800.0 }
@@ -57,4 +58,16 @@ test "a gesture interrupts a flight" {
   before = copy visit.camera
   visit.watch(1)
   expect visit.camera == before
+}
+
+test "a crystal that gusts carry up from the cloud's top stays on the screen" {
+  var camera = Camera(screen)
+  camera.pin(Point { x: 11_500.0, y: 13_250.0 }, camera.middle(), 500.0)
+  crystal = motes.in_view(World {}, camera).first_where(mote => mote.seed == 1_458_784_454)
+  var visit = Visit(World {}, screen)
+  visit.lock_onto(crystal?.journey() else panic("it's in this close-up"))
+  while visit.world.journey?.is_over() == false {
+    visit.pass(2.0)
+    expect visit.camera.shows(visit.camera.to_screen(visit.focus()), -100.0)
+  }
 }
