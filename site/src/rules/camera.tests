@@ -30,3 +30,10 @@ test "the view can't be dragged off the storm or zoomed past its limits" (x: i32
   expect 0.0 <= camera.depth() <= 1.0
   expect 0.0 <= camera.center.x <= storm.width and 0.0 < camera.center.y < storm.height
 }
+
+test "every edge of the slice can be seen at any zoom, and plainly close up" (depth: Percent) {
+  at = Point { x: storm.width * each(0.0, 0.5, 1.0), y: storm.height * each(0.0, 0.5, 1.0) }
+  var camera = Camera(screen)
+  camera.pin(at, camera.middle(), camera.span_at(F64(depth) / 100.0))
+  expect camera.shows(camera.to_screen(at), if depth < 40 { 1.0 } else { -250.0 })
+}

@@ -134,9 +134,9 @@ fn fate_of(body: Body, at: Point) -> Fate? {
   claim (result == :snow) == (has_landed and body.form() == :snow)
   claim (result == :rain) == (has_landed and body.ice.radius <= body.water)
 
-  // A journey goes on just as long as there's something left, in the air over the slice.
-  claim (result is none)
-    == not (body.is_gone() or at.y <= 0.0 or at.x <= 0.0 or at.x >= storm.width)
+  // A journey goes on just as long as there's something left, inside all four edges of the slice.
+  spec has_left = at.x <= 0.0 or at.x >= storm.width or at.y <= 0.0 or at.y >= storm.height
+  claim (result is none) == not (body.is_gone() or has_left)
 
   if body.is_gone() { return :evaporated }
   if at.y <= 0.0 {
