@@ -5,9 +5,12 @@ import ../rules/storm
 import ./pen { Pen, fill_circle, stroke_circle, trace }
 import ./sky { Scenery }
 
-// `size` is the map's, in pixels. It should have the slice's own proportions.
+// The rest of the map's height is a strip of ground.
+const sky_share = 0.96
+
+// `size` is the map's, in pixels. It should have about the slice's own proportions.
 pub fn on_map(at: Point, size: Point) -> Point {
-  Point { x: at.x / storm.width * size.x, y: (0.96 - at.y / storm.height) * size.y }
+  Point { x: at.x / storm.width * size.x, y: (1.0 - at.y / storm.height) * sky_share * size.y }
 }
 
 pub fn paint_map(pen: Pen, size: Point, scenery: Scenery?) {
@@ -15,9 +18,7 @@ pub fn paint_map(pen: Pen, size: Point, scenery: Scenery?) {
   pen.fill_style = "#14213f"
   pen.fill_rect(0, 0, size.x, size.y)
   pen.global_alpha = 0.6
-  if scenery is some(ready) {
-    pen.draw_image(ready.cloud, 0, ground - size.y, size.x, size.y)
-  }
+  if scenery is some(ready) { pen.draw_image(ready.cloud, 0, 0, size.x, ground) }
 
   pen.global_alpha = 1
   pen.fill_style = "#1d3631"

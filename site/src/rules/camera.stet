@@ -61,9 +61,10 @@ pub fn Camera.pin(edit self, at: Point, pixel: Point, span: F64) {
   closeness = ramp(@depth(), 0.0, 0.4)
   side = min(half.x * blend(0.9, 0.0, closeness), storm.width / 2.0)
   lowest = half.y * blend(0.76, 0.25, closeness)
+  highest = storm.height - half.y * blend(1.0, 0.25, closeness)
   @center = Point {
     x: wanted.x.clamp(side, storm.width - side),
-    y: wanted.y.clamp(lowest, max(lowest, storm.height - half.y)),
+    y: wanted.y.clamp(lowest, max(lowest, highest)),
   }
 }
 

@@ -125,7 +125,7 @@ fn cloud_speck_radius(kind: Kind, seed: Int) -> F64 {
 fn abundance(census: Census, kind: Kind, at: Point, corner: Int) -> (F64, Sighting?) {
   claim result.0 == 0.0 or could_be_at(at, kind, result.1)
 
-  if at.y <= 0.0 or at.x <= 0.0 or at.x >= storm.width { return (0.0, none) }
+  if storm.is_outside(at) { return (0.0, none) }
   air = storm.air(at)
   if kind == :droplet {
     if air.temperature <= -380 { return (0.0, none) }

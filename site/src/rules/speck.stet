@@ -83,7 +83,7 @@ pub fn Speck.tick(edit self) {
   if @fate is not none { return }
   @body.weather(storm.air(@at), @seconds(), @height())
   moved = @at + @velocity() * F64(tick_seconds)
-  next = Point { x: moved.x.clamp(0.0, storm.width), y: max(0.0, moved.y) }
+  next = Point { x: moved.x.clamp(0.0, storm.width), y: moved.y.clamp(0.0, storm.height) }
   @last_move = next - @at
   @at = next
   @ticks += 1
@@ -148,5 +148,5 @@ fn fate_of(body: Body, at: Point) -> Fate? {
     }
   }
 
-  if at.x <= 0.0 or at.x >= storm.width { :blown_away } else { none }
+  if storm.is_outside(at) { :blown_away } else { none }
 }

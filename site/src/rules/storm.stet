@@ -15,6 +15,11 @@ const tropopause = 12_500.0
 const updraft_reach = 2_900.0
 const downdraft_reach = 2_100.0
 
+// Whether this is at or past the slice's ground, its top or one of its sides.
+pub fn is_outside(at: Point) -> Bool {
+  at.x <= 0.0 or at.x >= width or at.y <= 0.0 or at.y >= height
+}
+
 // The middle of the updraft at this height. It leans west, and then bends back under the anvil.
 pub fn updraft_x(y: F64) -> F64 {
   11_600.0 - 2_600.0 * ramp(y, -1_000.0, 9_000.0) + 900.0 * ramp(y, 8_000.0, 14_000.0)

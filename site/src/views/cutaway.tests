@@ -55,7 +55,7 @@ test "the map shows the path that the stone took" {
   tab = cut_first_stone()
   box = tab.bounding_box(route)
   for at in first_stones_places() {
-    (x, y) = (box.width * at.x / 26_000.0, box.height * (0.96 - at.y / 15_000.0))
+    (x, y) = (box.width * at.x / 26_000.0, box.height * 0.96 * (1.0 - at.y / 15_000.0))
     expect is_hail_yellow(tab.color_at(route, x, y))
     expect not is_hail_yellow(tab.color_at(route, x + box.width / 2.0, y))
   }
@@ -65,7 +65,7 @@ test "the map shows the path that the stone took" {
 fn marked_heights(tab: BrowserTab) -> List<Int> {
   box = tab.bounding_box(route)
   [2, 4, 5, 7, 10].filter(kilometers => {
-    y = box.height * (0.96 - F64(kilometers) / 15.0)
+    y = box.height * 0.96 * (1.0 - F64(kilometers) / 15.0)
     List.filled_by(50, step => box.width * 0.24 + F64(step) * 2.0).any(x => {
       color = tab.color_at(route, x, y)
       color.r > 245 and 175 < color.g < 195
