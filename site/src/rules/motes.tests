@@ -1,4 +1,5 @@
 import ./places { Place }
+import ./story
 
 const warm_cloud = Point { x: 12_000.0, y: 2_200.0 }
 const hail_nursery = Point { x: 8_700.0, y: 7_200.0 }
@@ -70,6 +71,15 @@ test "there's no rain at -39 °C, but there's supercooled rain at -22 °C" {
 
   expect not kinds_at(census, too_cold).has(:raindrop)
   expect kinds_at(census, Place.nursery.at()).has(:raindrop)
+}
+
+test "a crystal in the anvil, at -47 °C, has no record of being a drop there" {
+  motes = in_view(World {}, looking_at(Place.anvil.at(), Place.anvil.span))
+  crystal = motes.first_where(mote => mote.kind == :crystal) else panic("the anvil is made of them")
+  body = crystal.journey().speck.body
+  expect body.ice.stages.map(stage => story.reason_for(stage))
+    == ["It was catching almost no droplets, so it grew slowly from vapor."]
+  expect story.name_of(body) == "Ice crystal"
 }
 
 test "graupel and hail are found without a gap as they fall through the freezing level" {
