@@ -26,7 +26,12 @@ pub type Speck {
   // However it was met, whatever has landed as hail is on the ground, with ice 5 mm wide or more.
   claim if @fate == :hail { @at.y <= 0.0 and 2 * @body.ice.radius >= 5_000_000 }
 
-pub fn Speck.new(seed: Int, at: Point, body: Body) -> Speck { Speck { seed, at, body } }
+pub fn Speck.new(seed: Int, at: Point, body: Body) -> Speck {
+  // No speck is made up with liquid that couldn't be there, even just to give it a past.
+  proved require suits_the_air(body, at)
+
+  Speck { seed, at, body }
+}
 
 // A droplet that has just condensed, somewhere along the cloud's base.
 pub fn Speck.born(seed: Int) -> Speck {
