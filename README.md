@@ -54,15 +54,17 @@ Proved: whatever reaches the ground lands as what it is, and whatever has landed
 open only hail.
 
 **A hailstone's layers match its recorded stages one for one and in order, apart from those that
-melted away.** A stage is a spell of growing one kind of ice, and the first is the drop freezing.
-Melting isn't a stage. It's noted against the stages whose ice it took. Meltwater that freezes again
-is a stage of its own, "Refrozen meltwater", with one layer just outside the ice that survived.
+melted away.** A stage is a spell of growing one kind of ice. The first is the drop freezing,
+except in a close-up's crystal, which begins as frost. Melting isn't a stage. It's noted against the
+stages whose ice it took. Meltwater that freezes again is a stage of its own, "Refrozen meltwater",
+with one layer just outside the ice that survived.
 
 Proved: every layer is what's left of one stage, in the stages' order, and only a stage that has
-wholly melted has none. The first stage and the core are a frozen drop. Melting takes only the
-outside, and each refreezing adds exactly one stage. No tick removes a stage or rewrites one, except
-to note its melting or to carry on the latest. The list of rings to draw has one for each layer,
-with no gaps. Only tested: painting those rings, and the list of stages beside them.
+wholly melted has none. The first stage is a frozen drop or frost, and any later core is a frozen
+drop. Melting takes only the outside, and each refreezing adds exactly one stage. No tick removes a
+stage or rewrites one, except to note its melting or to carry on the latest. The list of rings to
+draw has one for each layer, with no gaps. Only tested: painting those rings, and the list of stages
+beside them.
 
 **The map shows where it really went.** Before it was met, a close-up's speck has the path of the
 one whose past it took. A crystal grew on the spot.

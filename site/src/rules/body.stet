@@ -38,12 +38,19 @@ pub type Body {
 }
   // Water on ice has come from melting, which ended the latest stage.
   claim if @water > 0 and @ice.radius > 0 { @ice.stages[@ice.stages.size - 1].melted > 0 }
-  // Both the record and the ice that's left begin with a drop that froze.
-  claim if @ice.stages.first() is some(first) { first.texture == :frozen_drop }
-  claim if @ice.layers.first() is some(core) { core.texture == :frozen_drop }
+  // The record begins with a drop that froze, or a crystal's frost. Any later core is a frozen drop.
+  claim if @ice.stages.first() is some(first) { first.texture is :frozen_drop | :frost }
+  claim if @ice.layers.first() is some(core) { core.stage == 0 or core.texture == :frozen_drop }
 
 pub fn Body.new(water: DropRadius, freezing_point: FreezingPoint) -> Body {
   Body { freezing_point, water, ice: Ice() }
+}
+
+// The first frost that vapor leaves on a grain of dust. It has never been a drop.
+pub fn Body.crystal(now: Mark) -> Body {
+  var ice = Ice()
+  ice.grow(:frost, 6_000, now)
+  Body { freezing_point: -40, water: 0, ice }
 }
 
 pub fn Body.is_frozen(self) -> Bool { @ice.radius > 0 }

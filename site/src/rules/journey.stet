@@ -75,6 +75,13 @@ pub fn Journey.new(speck: Speck) -> Journey {
   Journey { start: speck, ticks: 0, speck, path: [waypoint(speck)] }
 }
 
+// Meets a crystal that has just formed at this point.
+pub fn Journey.of_crystal(seed: Int, at: Point) -> Journey {
+  speck = Speck.crystal(seed, at)
+  here = waypoint(speck)
+  Journey { start: speck, ticks: 0, speck, path: [Waypoint { ..here, second: 0 }, here] }
+}
+
 // Meets a speck partway through its life, which is lived again to find its path.
 pub fn Journey.retraced(seed: Int, ticks: Int) -> Journey {
   claim identical(result.speck, droplet_after(seed, ticks))

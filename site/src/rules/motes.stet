@@ -181,17 +181,17 @@ pub fn Mote.journey(self) -> Journey {
   Journey(Speck(@seed, @at, body))
 }
 
-// Freezes a droplet on the spot, and lets it grow there until it's this large.
+// Starts a crystal on the spot, and lets it grow there until it's this large.
 fn grown_crystal(seed: Int, at: Point, radius: Thickness) -> Journey {
   require storm.air(at).is_saturated() and storm.air(at).temperature <= -40
   claim terminates
   claim identical(result.speck.at, at) and result.speck.fate is none
   claim result.speck.body.ice.radius >= radius and result.speck.body.water == 0
 
-  var journey = Journey(Speck(seed, at, Body(6_000, -40)))
+  var journey = Journey.of_crystal(seed, at)
   while journey.speck.body.ice.radius < radius {
     decreases radius - journey.speck.body.ice.radius
-    invariant (journey.speck.body.water == 0) == journey.speck.body.is_frozen()
+    invariant journey.speck.body.water == 0 and journey.speck.body.is_frozen()
 
     journey.linger()
   }

@@ -2,6 +2,7 @@
 import ./air { Air }
 import ./body { Body, FreezingPoint, largest_drop }
 import ./curves { blend, chance, scramble, wander }
+import ./ice { Mark }
 import ./point { Point }
 import ./rates { tick_seconds }
 import ./storm
@@ -40,6 +41,12 @@ pub fn Speck.born(seed: Int) -> Speck {
   Speck { seed, at, body: Body(radius, freezing_point_of(seed)) }
 }
 
+// A crystal that has spent its first tick forming from vapor at this point.
+pub fn Speck.crystal(seed: Int, at: Point) -> Speck {
+  now = Mark { second: 0, height: height_of(at), temperature: storm.air(at).temperature }
+  Speck { seed, at, body: Body.crystal(now), ticks: 1 }
+}
+
 // Most droplets hold a speck of dust that starts the ice early, and a few are nearly pure.
 pub fn freezing_point_of(seed: Int) -> FreezingPoint {
   blend(-60.0, -380.0, chance(seed, 2).powi(2)).to_int_clamped(-380, -40)
@@ -59,7 +66,9 @@ pub fn Speck.linger(edit self) {
 
 pub fn Speck.seconds(self) -> Int { @ticks * tick_seconds }
 
-pub fn Speck.height(self) -> Int { @at.y.round().to_int_clamped() }
+pub fn Speck.height(self) -> Int { height_of(@at) }
+
+fn height_of(at: Point) -> Int { at.y.round().to_int_clamped() }
 
 // Where to draw it when this share of a tick has gone by, so that it glides and doesn't hop.
 pub fn Speck.position(self, share: F64) -> Point {

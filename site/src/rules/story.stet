@@ -7,7 +7,7 @@ import ./words
 
 pub fn name_of(body: Body) -> Str {
   if body.is_gone() { return "Water vapor" }
-  if body.ice.layers.size == 1 and body.water == 0 { return "Frozen drop" }
+  if body.ice.layers.last()?.texture == :frozen_drop and body.water == 0 { return "Frozen drop" }
   match body.form() {
     :droplet => "Cloud droplet"
     :raindrop => "Raindrop"
