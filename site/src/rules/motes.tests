@@ -82,6 +82,19 @@ test "a crystal in the anvil, at -47 °C, has no record of being a drop there" {
   expect story.name_of(body) == "Ice crystal"
 }
 
+test "most of the hail nursery's droplets are still liquid just after they're locked onto" {
+  motes = in_view(World {}, looking_at(Place.nursery.at(), Place.nursery.span))
+  droplets = motes.filter(mote => mote.kind == :droplet)
+  frozen = droplets.count(mote => {
+    var journey = mote.journey()
+    journey.travel(2)
+    journey.speck.body.is_frozen()
+  })
+
+  // A tick lifts them into air that's half a degree colder, of the 16 that are left to -38 °C.
+  expect droplets.size > 50 and frozen < droplets.size / 10
+}
+
 test "graupel and hail are found without a gap as they fall through the freezing level" {
   census = Census(300)
   level = storm.freezing_level(7_200.0)
