@@ -158,3 +158,17 @@ test "a journey from a close-up ends, wherever and whenever it begins" (
   set_time_limit(2m)
   _ = follow_each_kind(counted_storm(clock: F64(clock)), Point { x: F64(x), y: F64(y) })
 }
+
+// In the updraft, the air at these heights is from 15 °C down to -33 °C.
+type InCloud = Int where 2_000 <= it <= 9_100
+
+test "a close-up's droplets freeze where the storm's own that got this far would" (y: InCloud) {
+  place = Point { x: storm.updraft_x(F64(y)), y: F64(y) }
+  survivors = List
+    .filled_by(2_000, seed => Speck.born(seed).body.freezing_point)
+    .filter(point => point < storm.air(place).temperature)
+  median = survivors.sorted()[survivors.size / 2]
+  droplets = in_view(World {}, looking_at(place, 0.001)).filter(mote => mote.kind == :droplet)
+  sooner = droplets.count(mote => mote.journey().speck.body.freezing_point > median)
+  expect (F64(sooner) / F64(droplets.size)).is_near(0.5, 0.2)
+}
