@@ -177,7 +177,7 @@ pub fn Mote.journey(self) -> Journey {
 
   // It's still liquid, so its freezing point can't have been reached yet.
   colder = (storm.air(@at).temperature - 1).clamp(-380, -40)
-  body = Body(radius, min(freezing_point_of(@seed), colder))
+  body = Body(radius, freezing_point_of(@seed, warmest: colder))
   Journey(Speck(@seed, @at, body))
 }
 

@@ -48,8 +48,11 @@ pub fn Speck.crystal(seed: Int, at: Point) -> Speck {
 }
 
 // Most droplets hold a speck of dust that starts the ice early, and a few are nearly pure.
-pub fn freezing_point_of(seed: Int) -> FreezingPoint {
-  blend(-60.0, -380.0, chance(seed, 2).powi(2)).to_int_clamped(-380, -40)
+// This draws from those that freeze at `warmest` or below.
+pub fn freezing_point_of(seed: Int, warmest: FreezingPoint = -40) -> FreezingPoint {
+  frozen_share = (F64(max(0, -60 - warmest)) / 320.0).sqrt()
+  purity = blend(frozen_share, 1.0, chance(seed, 2))
+  blend(-60.0, -380.0, purity.powi(2)).to_int_clamped(-380, warmest)
 }
 
 // One that has had the same life so far, but is at another point and meets its own gusts.
