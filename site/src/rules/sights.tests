@@ -1,5 +1,6 @@
 import ./body { Body }
 import ./census { Census }
+import ./places { Place }
 import ./swarm { Swarm }
 
 const screen = Point { x: 900.0, y: 800.0 }
@@ -117,4 +118,13 @@ test "the panel lists just the kinds that a close-up shows" (x: Across, y: Up) {
   // The edge of a kind's range may cross the picture, so this asks at opposite corners.
   lists = [Point {}, screen].map(pixel => motes.kinds_at(world.census, camera.to_world(pixel)))
   expect Kind.all.all(kind => seen.has(kind) or lists.any(list => not list.has(kind)))
+}
+
+test "a click on graupel picks it, and not the droplet that's hidden behind it" {
+  world = World { census: Census(300), clock: 14.0 }
+  all = sights(world, looking_at(Place.updraft.at(), Place.updraft.span))
+  pixel = Point { x: 690.0, y: 380.0 }
+  under = all.filter(sight => sight.gap_to(pixel) == 0.0)
+  expect under.map(sight => sight.appearance.form) == [:droplet, :graupel]
+  expect sight_at(all, pixel)?.appearance.form == :graupel
 }
