@@ -128,3 +128,21 @@ test "a click on graupel picks it, and not the droplet that's hidden behind it" 
   expect under.map(sight => sight.appearance.form) == [:droplet, :graupel]
   expect sight_at(all, pixel)?.appearance.form == :graupel
 }
+
+test "a plain speck is picked at its middle, unless solid ice covers that" (
+  place: Place,
+  clock: u8,
+) {
+  set_time_limit(2m)
+  all = sights(World { census: Census(60), clock: F64(clock) }, looking_at(place.at(), place.span))
+  for at, sight in all {
+    covers = all[at + 1..].filter(other => {
+      other.appearance.form is :graupel | :hail and other.gap_to(sight.pixel) == 0.0
+    })
+
+    for picked in [sight_at(all, sight.pixel), nearest_sight(all, sight.pixel)] {
+      if covers.any(other => other.opacity > 0.9) { expect picked?.seed != sight.seed }
+      if covers.is_empty() and sight.opacity == 1.0 { expect picked?.seed == sight.seed }
+    }
+  }
+}
