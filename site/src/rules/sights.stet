@@ -124,14 +124,29 @@ table enlarged_radius(kind: Kind) -> F64 {
 
 // The speck that a click here means. A faint one counts as being further away.
 pub fn sight_at(all: [Sight], pixel: Point) -> Sight? {
-  all
+  unhidden(all, pixel)
     .filter(sight => sight.gap_to(pixel) <= reach)
-    .min_by(sight => (sight.gap_to(pixel) + reach * (1.0 - sight.opacity)).to_int_clamped())
+    .min_by(sight => sight.rank(pixel, sight.gap_to(pixel) + reach * (1.0 - sight.opacity)))
 }
 
 // The plainest speck near this pixel, however far off it is.
 pub fn nearest_sight(all: [Sight], pixel: Point) -> Sight? {
-  all.min_by(sight => ((sight.gap_to(pixel) + reach) / sight.opacity).to_int_clamped())
+  unhidden(all, pixel)
+    .min_by(sight => sight.rank(pixel, (sight.gap_to(pixel) + reach) / sight.opacity))
+}
+
+// Leaves out all that's behind graupel or hail at this pixel. Drops and flakes can be seen through.
+fn unhidden(all: [Sight], pixel: Point) -> [Sight] {
+  cover = all.find_last_where(sight => {
+    sight.appearance.form is :graupel | :hail and sight.opacity > 0.5 and sight.gap_to(pixel) == 0.0
+  })
+
+  all[(cover else 0)..]
+}
+
+// Of specks that are equally far off, as overlapping ones are, the nearest middle comes first.
+fn Sight.rank(self, pixel: Point, distance: F64) -> (Int, F64) {
+  (distance.to_int_clamped(), (@pixel - pixel).length())
 }
 
 fn Sight.gap_to(self, pixel: Point) -> F64 { max(0.0, (@pixel - pixel).length() - @radius) }
