@@ -41,7 +41,12 @@ fn aged(seed: Int, minutes: Int, seconds: Int) -> Speck {
 }
 
 test "a half-melted speck that's lifted back into the cold keeps its width, as ice" {
-  (seed, minutes, seconds, width) = each((606, 31, 12, "2.3 mm"), (1, 33, 50, "1.8 mm"))
+  (seed, minutes, seconds, width) = each(
+    (606, 31, 12, "2.3 mm"),
+    (1, 33, 50, "1.8 mm"),
+    // The ice that's left in this one is nearly all frost.
+    (3719, 36, 36, "990 µm"),
+  )
   var speck = aged(seed, minutes, seconds)
   expect story.name_of(speck.body) == "Raindrop" and story.width_of(speck.body) == width
   speck.tick()
