@@ -151,6 +151,7 @@ pub fn Body.weather(edit self, air: Air, second: Int, height: Int) {
   claim if air.temperature <= 0 and is_ice { bulk(self) >= bulk(was) and @water == 0 }
   claim if air.temperature <= -400 and is_drop { @water == 0 }
   claim if is_moist and not was.is_gone() { not @is_gone() }
+  claim if is_wet_ice and air.temperature <= 0 and @form() == :snow { was.form() == :snow }
 
   if @is_gone() { return }
   now = Mark { second, height, temperature: air.temperature }
