@@ -46,12 +46,13 @@ the panel, which layers count as frost, how fast these things happen, how specks
 storm's own winds, temperatures and moisture.
 
 **Only hail lands as hail.** That's ice 5 mm wide or more, which is larger than its meltwater and
-no more than three fifths frost. Smaller ice would land as graupel and frostier ice as snow, though
-in every journey that has been tried those melt first.
+isn't snow. Snow is over three fifths frost by depth, with at least four times as much frost as
+refrozen meltwater. Smaller ice would land as graupel and frostier ice as snow, though in every
+journey that has been tried those melt first.
 
 Proved: whatever reaches the ground lands as what it is, and whatever has landed as hail has ice
-5 mm wide or more, wherever it was met. Only tested: the panel's words, and that it offers to cut
-open only hail.
+5 mm wide or more, wherever it was met. Refreezing turns nothing into snow. Only tested: the panel's
+words, and that it offers to cut open only hail.
 
 **A hailstone's layers match its recorded stages one for one and in order, apart from those that
 melted away.** A stage is a spell of growing one kind of ice. The first is the drop freezing,

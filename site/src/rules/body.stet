@@ -38,7 +38,8 @@ pub type Body {
 }
   // Water on ice has come from melting, which ended the latest stage.
   claim if @water > 0 and @ice.radius > 0 { @ice.stages[@ice.stages.size - 1].melted > 0 }
-  // The record begins with a drop that froze, or a crystal's frost. Any later core is a frozen drop.
+  // The record begins with a drop that froze, or a crystal's frost. Any later core is a frozen
+  // drop.
   claim if @ice.stages.first() is some(first) { first.texture is :frozen_drop | :frost }
   claim if @ice.layers.first() is some(core) { core.stage == 0 or core.texture == :frozen_drop }
 
@@ -163,10 +164,7 @@ pub fn Body.weather(edit self, air: Air, second: Int, height: Int) {
       @ice.grow(:frozen_drop, @water, now)
       @water = 0
     }
-    :refreezing => {
-      @ice.grow(:refrozen, coat_thickness(@ice.radius, @water), now)
-      @water = 0
-    }
+    :refreezing => @refreeze(now)
     :icing(texture) =>
       @ice.grow(texture, rates.ice_growth(texture, radius, @fall_speed(), air), now)
     :drifting => {}
@@ -199,10 +197,20 @@ spec fn bulk(body: Body) -> Int { cube(body.ice.radius) + cube(body.water) }
 
 spec fn cube(radius: Int) -> Int { radius * radius * radius }
 
+fn Body.refreeze(edit self, now: Mark) {
+  proved require @water > 0 and @is_frozen()
+  claim @frost_depth() == old @frost_depth()
+  claim @refrozen_depth() == old @refrozen_depth() + @ice.radius - old @ice.radius
+
+  @ice.grow(:refrozen, coat_thickness(@ice.radius, @water), now)
+  @water = 0
+}
+
 // How thickly a drop of this radius coats a ball of ice, rounded up so that no water is lost.
 fn coat_thickness(core: Nanometers, drop: DropRadius) -> Thickness {
   require drop > 0
   claim cube(core + result - 1) < cube(core) + cube(drop) <= cube(core + result)
+  claim if drop >= core { 4 * result > core }
 
   whole = volume_of(core) + volume_of(drop)
   var too_thin = 0, enough: Int = drop
@@ -249,10 +257,18 @@ pub fn Body.radius(self) -> F64 {
 
 // How much of its radius is a crystal: the frost, and any tiny droplet that the frost began on.
 fn Body.frost_depth(self) -> Int {
+  claim 0 <= result <= @ice.radius
+
   @ice.layers.sum(layer => {
     is_seed = layer.texture == :frozen_drop and layer.thickness < smallest_collector
     if layer.texture == :frost or is_seed { layer.thickness } else { 0 }
   })
+}
+
+fn Body.refrozen_depth(self) -> Int {
+  claim result >= 0
+
+  @ice.layers.sum(layer => if layer.texture == :refrozen { layer.thickness } else { 0 })
 }
 
 fn Body.frost_share(self) -> F64 { F64(@frost_depth()) / F64(max(1, @ice.radius)) }
@@ -266,9 +282,11 @@ pub fn Body.fall_speed(self) -> F64 {
 
 // These follow the weather services: rain is half a millimeter across or more, and hail is 5 mm.
 // Ice that's smaller than its own meltwater counts as a drop, and over three fifths frost is snow.
+// But a drop that has refrozen around its frost is solid. Its coat is over a quarter as deep.
 pub fn Body.form(self) -> Form {
   spec is_ice = @ice.radius > @water
-  spec is_solid = is_ice and 5 * @frost_depth() <= 3 * @ice.radius
+  spec is_solid =
+    is_ice and (5 * @frost_depth() <= 3 * @ice.radius or @frost_depth() < 4 * @refrozen_depth())
   claim (result == :hail) == (is_solid and 2 * @ice.radius >= 5_000_000)
   claim (result == :graupel) == (is_solid and 2 * @ice.radius < 5_000_000)
   claim (result == :snow) == (is_ice and not is_solid)
@@ -278,6 +296,7 @@ pub fn Body.form(self) -> Form {
     return if @water < 250_000 { :droplet } else { :raindrop }
   }
 
-  if 5 * @frost_depth() > 3 * @ice.radius { return :snow }
+  frost = @frost_depth()
+  if 5 * frost > 3 * @ice.radius and frost >= 4 * @refrozen_depth() { return :snow }
   if @ice.radius < 2_500_000 { :graupel } else { :hail }
 }
