@@ -98,3 +98,9 @@ test "ice that's exactly 5 mm wide is hail" {
     expect fate_of(body, Point { x: 7_000.0 }) == fate
   }
 }
+
+test "rain that lands with ice still in it isn't said to have melted" {
+  speck = finished(11)
+  expect speck.fate == :rain and speck.body.ice.radius > 1_400_000
+  expect story.news_of(speck) == "It landed as rain, with the last of its ice still inside it."
+}
