@@ -104,3 +104,26 @@ test "rain that lands with ice still in it isn't said to have melted" {
   expect speck.fate == :rain and speck.body.ice.radius > 1_400_000
   expect story.news_of(speck) == "It landed as rain, with the last of its ice still inside it."
 }
+
+test "the news of a journey under way is what the next tick does" (seed: u8) {
+  var speck = Speck.born(seed)
+  while speck.fate is none {
+    (news, width, ice) = (story.news_of(speck), speck.body.radius(), speck.body.ice.radius)
+    speck.tick()
+    match news.cut(' ').0 {
+      "Growing" | "Growing." => expect speck.body.radius() > width
+      "Evaporating." | "Melting." => expect speck.body.radius() < width
+      "Freezing" | "Refreezing." => expect speck.body.ice.radius > ice and speck.body.water == 0
+      "Supercooled." => expect not speck.body.is_frozen()
+      else => expect speck.body.radius() == width
+    }
+  }
+}
+
+test "the news of a landing as rain matches the record" (seed: u8) {
+  speck = finished(seed)
+  if speck.fate != :rain { return }
+  (news, stages) = (story.news_of(speck), speck.body.ice.stages)
+  expect news.contains("without ever freezing") == stages.is_empty()
+  expect news.contains("melted") == (stages.size > 0 and stages.all(it => it.has_melted_away()))
+}
