@@ -102,7 +102,7 @@ test "ice that's exactly 5 mm wide is hail" {
 test "rain that lands with ice still in it isn't said to have melted" {
   speck = finished(11)
   expect speck.fate == :rain and speck.body.ice.radius > 1_400_000
-  expect story.news_of(speck) == "It landed as rain, with the last of its ice still inside it."
+  expect story.news_of(speck) == "It landed as rain. The last of its ice is still inside it."
 }
 
 test "the news of a journey under way is what the next tick does" (seed: u8) {

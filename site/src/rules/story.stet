@@ -1,5 +1,5 @@
 // What the page says about a speck and its ice.
-import ./body { Body }
+import ./body { Body, largest_drop }
 import ./ice { Stage, Texture }
 import ./speck { Speck }
 import ./storm
@@ -27,6 +27,8 @@ pub fn news_of(speck: Speck) -> Text {
     some(:graupel) => "It landed as graupel, which is too small to count as hail."
     some(:snow) => "It landed as snow."
     some(:rain) if speck.body.ice.stages.is_empty() => "It landed as rain, without ever freezing."
+    some(:rain) if speck.body.is_frozen() =>
+      "It landed as rain. The last of its ice is still inside it."
     some(:rain) => "It landed as rain. It was ice for a while, but melted on the way down."
     some(:evaporated) => "It dried up in the open air, and is vapor again."
     some(:blown_away) => "The wind carried it out of the storm, to come down far away."
@@ -39,6 +41,8 @@ fn happening(speck: Speck) -> Text {
   match speck.body.change_in(air) {
     :gathering if air.temperature < 0 =>
       "Supercooled. It's below zero but still liquid, and won't freeze until {freezing_point}."
+    :gathering if speck.body.water == largest_drop =>
+      "Full size. A drop can't hold any more, so it sheds all that it gathers."
     :gathering => "Growing. Vapor condenses on it, and it swallows the droplets that it meets."
     :evaporating => "Evaporating. The air outside the cloud is too dry for it."
     :freezing => "Freezing solid."
