@@ -275,6 +275,16 @@ test "the panel lists rain only where it can be liquid" {
   expect readings(tab)[1] == "−22 °C" and tab.texts(css(".found li")).has("Rain")
 }
 
+test "the panel doesn't say that there's only vapor where it lists droplets" {
+  set_time_limit(2m)
+  tab = open_storm()
+
+  // This is the cloud's west edge, 2.5 km up, where there's 0.04 g/m³.
+  tab.point_at(picture, 139.0, 606.0)
+  expect tab.texts(css(".found li")).has("Droplets")
+  expect readings(tab)[3] == "Trace of water"
+}
+
 // This many pixels from the middle of the picture.
 fn blue_at(tab: BrowserTab, angle: F64, pixels: F64) -> Int {
   tab.color_at(picture, 460.0 + angle.cos() * pixels, 400.0 + angle.sin() * pixels).b
