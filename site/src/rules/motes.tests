@@ -1,5 +1,6 @@
 import ./places { Place }
 import ./story
+import ./words
 
 const warm_cloud = Point { x: 12_000.0, y: 2_200.0 }
 const hail_nursery = Point { x: 8_700.0, y: 7_200.0 }
@@ -171,4 +172,13 @@ test "a close-up's droplets freeze where the storm's own that got this far would
   droplets = in_view(World {}, looking_at(place, 0.001)).filter(mote => mote.kind == :droplet)
   sooner = droplets.count(mote => mote.journey().speck.body.freezing_point > median)
   expect (F64(sooner) / F64(droplets.size)).is_near(0.5, 0.2)
+}
+
+test "the panel reads some water wherever it lists droplets" (x: Across) {
+  for y in 0..=15_000 by 50 {
+    at = Point { x: F64(x), y: F64(y) }
+    if kinds_at(Census(0), at).has(:droplet) {
+      expect words.moisture(storm.air(at)).ends_with("water")
+    }
+  }
 }

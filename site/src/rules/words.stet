@@ -1,4 +1,5 @@
 // Numbers as the page says them.
+import ./air { Air }
 import ./point { Point }
 
 // Two figures, or three for hundreds, in a unit that suits the length.
@@ -30,6 +31,11 @@ pub fn temperature(tenths: Int) -> Text {
   sign = if tenths < 0 { "−" } else { "" }
   size = tenths.abs()
   if 0 < size < 10 { "{sign}0.{size} °C" } else { "{sign}{(size + 5) / 10} °C" }
+}
+
+pub fn moisture(air: Air) -> Text {
+  if not air.is_saturated() { return "{air.humidity}% humidity" }
+  if air.water < 50 { "Vapor only" } else { "{air.grams_of_water().to_fixed(1)} g/m³ water" }
 }
 
 pub fn minutes(seconds: Int) -> Text { "{seconds / 60}:{(seconds % 60).zero_pad(2)}" }

@@ -10,17 +10,6 @@ pub view Readings(at: Point) {
     <div><dt>"Height"</dt><dd>{words.height(at.y)}</dd></div>
     <div><dt>"Temperature"</dt><dd>{words.temperature(@air.temperature)}</dd></div>
     <div><dt>"Airflow"</dt><dd>{words.climb(storm.wind(at))}</dd></div>
-    <div>
-      <dt>"Moisture"</dt>
-      <dd>
-        if not @air.is_saturated() {
-          "{@air.humidity}% humidity"
-        } else if @air.water < 50 {
-          "Vapor only"
-        } else {
-          "{@air.grams_of_water().to_fixed(1)} g/m³ water"
-        }
-      </dd>
-    </div>
+    <div><dt>"Moisture"</dt><dd>{words.moisture(@air)}</dd></div>
   </dl>
 }
