@@ -35,7 +35,8 @@ pub fn temperature(tenths: Int) -> Text {
 
 pub fn moisture(air: Air) -> Text {
   if not air.is_saturated() { return "{air.humidity}% humidity" }
-  if air.water < 50 { "Vapor only" } else { "{air.grams_of_water().to_fixed(1)} g/m³ water" }
+  if air.water == 0 { return "Vapor only" }
+  if air.water < 50 { "Trace of water" } else { "{air.grams_of_water().to_fixed(1)} g/m³ water" }
 }
 
 pub fn minutes(seconds: Int) -> Text { "{seconds / 60}:{(seconds % 60).zero_pad(2)}" }
