@@ -101,6 +101,16 @@ test "Escape closes the cut but keeps the stone, and the next stone is cut afres
   expect tab.count(css(".record li")) == 10 and tab.count(css(".record [aria-pressed=true]")) == 0
 }
 
+test "Escape that's held a little too long still keeps the stone" {
+  set_time_limit(2m)
+  tab = cut_first_stone()
+  tab.key_down("escape")
+  wait(500ms)
+  tab.key_repeat("escape")
+  tab.key_up("escape")
+  expect followed(tab) == ["Hailstone", "26 mm wide"]
+}
+
 test "refrozen meltwater has a ring, a look and a sentence of its own" {
   set_time_limit(2m)
   tab = open_storm()
