@@ -159,6 +159,36 @@ test "the nearest speck can be locked onto from the keyboard, and empty air says
   expect tab.is_visible("There's no speck in view. Zoom out, or move into the cloud.")
 }
 
+test "a key's repeats move the view, and do nothing else" {
+  set_time_limit(2m)
+  tab = open_storm()
+  tab.click("Follow a droplet that becomes hail")
+  tab.click("Pause")
+
+  // Each key is held while a button undoes what its press did.
+  for (key, undo) in [
+    ("space", "Pause"),
+    ("escape", "Lock onto the nearest speck"),
+    ("enter", "Let go"),
+  ] {
+    tab.focus(picture)
+    tab.key_down(key)
+    wait(1s)
+    tab.click(undo)
+    tab.focus(picture)
+    before = (tab.is_visible("Play"), followed(tab))
+    tab.key_repeat(key)
+    tab.key_up(key)
+    expect (tab.is_visible("Play"), followed(tab)) == before
+  }
+
+  tab.press("0")
+  tab.key_down("+")
+  zoom = tab.value("Zoom")
+  tab.key_repeat("+")
+  expect tab.value("Zoom") != zoom
+}
+
 test "on a phone everything fits, a pinch zooms, and an interrupted touch picks nothing" {
   set_time_limit(2m)
   tab = open_blank_tab()
