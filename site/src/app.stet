@@ -10,7 +10,7 @@ view Page() {
   // No handler anywhere can get around a Visit's claims by starting a new one.
   claim never uses Visit.new except [state.visit]
 
-  <main class="dark" on.keydown.escape={state.let_go()}>
+  <main class="dark" on.keydown.escape={if not event.repeat { state.let_go() }}>
     <Stage/>
     <aside id="panel" class="panel" tabindex="-1" class.riding={state.is_following}>
       <h1>"Inside a Thundercloud"</h1>

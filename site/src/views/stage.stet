@@ -103,8 +103,8 @@ fn press_key(event: KeyEvent) {
 
   size = state.visit.camera.size
   match event.key {
-    " " => state.toggle_pause()
-    "Enter" => state.lock_onto_nearest()
+    " " => if not event.repeat { state.toggle_pause() }
+    "Enter" => if not event.repeat { state.lock_onto_nearest() }
     else => state.move(gestures.key(event, size.x, size.y) else return)
   }
 
