@@ -272,6 +272,20 @@ test "the trail shows where it has been, and Close-up goes back to the same spec
   expect scale(tab) == ["5 mm"] and followed(tab) == ["Hailstone", "26 mm wide"]
 }
 
+test "the trail stops at the speck" {
+  set_time_limit(2m)
+  tab = open_storm()
+  tab.click("Follow a droplet that becomes hail")
+  wait(24s)
+  tab.click("Pause")
+  tab.type("Zoom", "27")
+  wait(1s)
+
+  // It's in the middle, and rising a little to the west. The trail is redder than the mist.
+  expect tab.color_at(picture, 469.0, 421.0).r > 90
+  expect tab.color_at(picture, 450.0, 378.0).r < 90
+}
+
 test "random clicks and keys break nothing" {
   set_time_limit(3m)
   open_storm().run_random_steps(50)
