@@ -4,7 +4,7 @@ import math { pi }
 import ../rules/appearance { appearance_of }
 import ../rules/camera { Camera }
 import ../rules/curves { ramp }
-import ../rules/journey { Journey, Waypoint }
+import ../rules/journey { Waypoint }
 import ../rules/point { Point }
 import ../rules/speck { Speck }
 import ../rules/world { World }
@@ -34,12 +34,12 @@ pub fn paint_path(pen: Pen, path: [Waypoint], to_pixel: fn(Point) -> Point) {
   pen.stroke()
 }
 
-pub fn paint_trail(pen: Pen, camera: Camera, journey: Journey) {
+pub fn paint_trail(pen: Pen, camera: Camera, world: World) {
   strength = ramp(camera.span, 600.0, 2_500.0)
   if strength == 0.0 { return }
   pen.global_alpha = strength
   pen.line_width = 2.2
-  paint_path(pen, journey.path, at => camera.to_screen(at))
+  paint_path(pen, world.trail(), at => camera.to_screen(at))
   pen.global_alpha = 1
 }
 

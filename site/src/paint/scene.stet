@@ -22,8 +22,8 @@ pub fn paint_scene(pen: Pen, visit: Visit, scenery: Scenery?, pointer: Point?) {
   paint_ground(pen, camera)
   paint_heights(pen, camera)
 
-  if world.journey is some(journey) {
-    paint_trail(pen, camera, journey)
+  if world.journey is not none {
+    paint_trail(pen, camera, world)
     paint_followed(pen, camera, world)
   } else if pointer is some(pixel) and sight_at(specks, pixel) is some(target) {
     paint_brackets(pen, target.pixel, target.radius * 1.2 + 6.0)

@@ -1,7 +1,7 @@
 // All that happens in the storm as time passes. It knows nothing of how it's being looked at.
 import ./census { Census }
 import ./curves { blend, ramp }
-import ./journey { Journey }
+import ./journey { Journey, Waypoint }
 import ./point { Point }
 import ./rates { tick_seconds }
 import ./swarm { Swarm }
@@ -68,6 +68,16 @@ pub fn World.skip_to_end(edit self) {
 }
 
 pub fn World.followed_position(self) -> Point? { @journey?.speck.position(@tick_share) }
+
+// The followed speck's path, as far as where it's drawn.
+pub fn World.trail(self) -> List<Waypoint> {
+  claim identical(result.last()?.at, @followed_position())
+  claim if @journey is some(journey) {
+    identical(result[..result.size - 1], journey.path[..journey.speck.ticks])
+  }
+
+  @journey?.path else []
+}
 
 fn World.followed_velocity(self) -> Point {
   journey = @journey else return Point {}

@@ -132,10 +132,7 @@ fn animate_map(canvas: HTMLCanvasElement) {
     size = fit(pen)
     paint_map(pen, size, state.scenery)
     pen.line_width = 1.4
-    if state.visit.world.journey is some(journey) {
-      paint_path(pen, journey.path, at => on_map(at, size))
-    }
-
+    paint_path(pen, state.visit.world.trail(), at => on_map(at, size))
     paint_marker(
       pen,
       on_map(state.visit.world.followed_position() else state.visit.camera.center, size),
