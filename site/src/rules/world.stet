@@ -76,7 +76,10 @@ pub fn World.trail(self) -> List<Waypoint> {
     identical(result[..result.size - 1], journey.path[..journey.speck.ticks])
   }
 
-  @journey?.path else []
+  journey = @journey else return []
+  var path = copy journey.path
+  path[path.size - 1].at = journey.speck.position(@tick_share)
+  path
 }
 
 fn World.followed_velocity(self) -> Point {
