@@ -286,6 +286,24 @@ test "the trail stops at the speck" {
   expect tab.color_at(picture, 450.0, 378.0).r < 90
 }
 
+test "the small map shows the path that the speck took" {
+  set_time_limit(2m)
+  tab = open_storm()
+
+  // Its line is so thin that only a sharp screen has a pixel wholly inside it.
+  tab.resize(1280, 800, pixel_ratio: 2.0)
+  tab.click("Follow a droplet that becomes hail")
+  tab.click("Skip to the end")
+  wait(2s)
+  map = css(".inset canvas")
+  box = tab.bounding_box(map)
+  for at in first_stones_places() {
+    (x, y) = (box.width * at.x / 26_000.0, box.height * 0.96 * (1.0 - at.y / 15_000.0))
+    expect is_hail_yellow(tab.color_at(map, x, y))
+    expect not is_hail_yellow(tab.color_at(map, x + box.width / 2.0, y))
+  }
+}
+
 test "random clicks and keys break nothing" {
   set_time_limit(3m)
   open_storm().run_random_steps(50)
