@@ -11,7 +11,7 @@ import ./rules/census { Census }
 import ./rules/journey { Journey }
 import ./rules/places { Place }
 import ./rules/point { Point }
-import ./rules/sights { nearest_sight, sight_at, sights }
+import ./rules/sights { kinds_found, nearest_sight, sight_at, sights }
 import ./rules/swarm { Swarm }
 import ./rules/tours { Tour }
 import ./rules/visit { Visit, world_after }
@@ -28,8 +28,10 @@ pub var scenery: Scenery? = none
 // Where the mouse is over the picture, in pixels.
 pub var pointer: Point? = none
 
-// The place in the storm that the panel describes.
-pub live spot = @visit.camera.to_world(@pointer else @visit.camera.middle())
+// The place in the storm that the panel describes, and what's found there.
+live spot_pixel = @pointer else @visit.camera.middle()
+pub live spot = @visit.camera.to_world(@spot_pixel)
+pub live found = kinds_found(@visit.world, @visit.camera, @spot_pixel)
 
 pub live is_following = @visit.world.journey is not none
 

@@ -122,6 +122,11 @@ table enlarged_radius(kind: Kind) -> F64 {
   :hail     => 7.0
 }
 
+// What the panel lists for this pixel.
+pub fn kinds_found(world: World, camera: Camera, pixel: Point) -> List<Kind> {
+  motes.kinds_at(world.census, camera.to_world(pixel))
+}
+
 // The speck that a click here means. A faint one counts as being further away.
 pub fn sight_at(all: [Sight], pixel: Point) -> Sight? {
   unhidden(all, pixel)

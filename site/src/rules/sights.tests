@@ -146,3 +146,11 @@ test "a plain speck is picked at its middle, unless solid ice covers that" (
     }
   }
 }
+
+test "the panel lists a stray droplet of the swarm that's under the crosshair" {
+  world = World { swarm: Swarm(200), census: Census(300) }
+  stray = world.swarm.specks.first_where(speck => speck.seed == 210) else panic("it's in the air")
+  camera = looking_at(stray.position(0.0), 1.0)
+  expect sight_at(sights(world, camera), camera.middle())?.appearance.form == :droplet
+  expect kinds_found(world, camera, camera.middle()).has(:droplet)
+}

@@ -1,7 +1,7 @@
 // The panel while the visitor is looking around.
 import icons { Icon }
 import ../paint/specks { color_of }
-import ../rules/motes { Kind, kinds_at }
+import ../rules/motes { Kind }
 import ../rules/tours { Tour }
 import ../state
 import ./readings { Readings }
@@ -22,8 +22,6 @@ table icon_of(tour: Tour) -> icons.Drawing {
 }
 
 pub view Explore() {
-  live found = kinds_at(state.visit.world.census, state.spot)
-
   <p class="lede">
     "This is a slice through a storm 13 km tall. Drag to move through it, and scroll or pinch to "
     "zoom down to single droplets. Pick any speck to travel with it."
@@ -51,10 +49,10 @@ pub view Explore() {
     } else {
       <Readings at={state.spot}/>
       <ul class="found" aria-label="Found here">
-        for kind in @found {
+        for kind in state.found {
           <li><i class="dot" style.background-color={color_of(kind.form)}></i>{name_of(kind)}</li>
         }
-        if @found.is_empty() { <li>"Clear air"</li> }
+        if state.found.is_empty() { <li>"Clear air"</li> }
       </ul>
     }
     <button on.click={state.lock_onto_nearest()}>
