@@ -154,3 +154,21 @@ test "the panel lists a stray droplet of the swarm that's under the crosshair" {
   expect sight_at(sights(world, camera), camera.middle())?.appearance.form == :droplet
   expect kinds_found(world, camera, camera.middle()).has(:droplet)
 }
+
+test "the panel lists a speck of the swarm just when a close-up shows it" (ticks: u8) {
+  set_time_limit(2m)
+
+  // With no census, rain, graupel and hail can only be listed for the swarm's sake.
+  var world = World { swarm: Swarm(40), tick_share: 0.5 }
+  for _ in 0..ticks { world.swarm.tick() }
+  for speck in world.swarm.specks {
+    at = speck.position(0.5)
+    camera = looking_at(at, 1.0)
+    is_shown = swarm_sights(world, camera).any(sight => sight.seed == speck.seed)
+    listed = kinds_found(world, camera, camera.to_screen(at))
+    common = motes.kinds_at(world.census, at)
+    if is_shown { expect listed.any(kind => kind.form == speck.body.form()) }
+    expect listed.all(kind => common.has(kind) or (is_shown and kind.form == speck.body.form()))
+    expect common.all(kind => listed.has(kind))
+  }
+}
