@@ -7,7 +7,7 @@ import ./curves { ramp }
 import ./journey { Journey }
 import ./motes { Kind, Mote }
 import ./point { Point }
-import ./speck { droplet_after, suits_the_air }
+import ./speck { Speck, droplet_after, suits_the_air }
 import ./storm
 import ./world { World }
 
@@ -73,12 +73,8 @@ fn swarm_sights(world: World, camera: Camera) -> List<Sight> {
 
   scale = (camera.pixels_per_meter() * 26.0).sqrt().clamp(0.55, 2.6)
   world.swarm.specks.filter_map(speck => {
+    if camera.is_close_up() and is_freezing(speck, world.tick_share) { return none }
     at = speck.position(world.tick_share)
-
-    // A speck is still liquid for the tick in which it reaches the air that freezes it.
-    is_freezing =
-      camera.is_close_up() and [at, speck.at].any(place => speck.body.freezes_in(storm.air(place)))
-    if is_freezing { return none }
     appearance = appearance_of(speck.body)
     Sight {
       seed: speck.seed,
@@ -93,6 +89,11 @@ fn swarm_sights(world: World, camera: Camera) -> List<Sight> {
       source: :swarm(speck.ticks),
     }
   })
+}
+
+// A speck is still liquid for the tick in which it reaches the air that freezes it.
+fn is_freezing(speck: Speck, tick_share: F64) -> Bool {
+  [speck.position(tick_share), speck.at].any(place => speck.body.freezes_in(storm.air(place)))
 }
 
 // A mote fades in as a dot, swells until its true size takes over, and fades as the camera passes.
@@ -122,9 +123,28 @@ table enlarged_radius(kind: Kind) -> F64 {
   :hail     => 7.0
 }
 
-// What the panel lists for this pixel.
+// What the panel lists for this pixel: the kinds that are common there, and in a close-up, any
+// speck of the swarm that has strayed within reach.
 pub fn kinds_found(world: World, camera: Camera, pixel: Point) -> List<Kind> {
-  motes.kinds_at(world.census, camera.to_world(pixel))
+  var kinds = motes.kinds_at(world.census, camera.to_world(pixel))
+  if not camera.is_close_up() { return kinds }
+  for speck in world.swarm.specks {
+    distance = (camera.to_screen(speck.position(world.tick_share)) - pixel).length()
+    gap = distance - speck.body.radius() / 1000.0 * camera.pixels_per_meter()
+    if gap > reach or is_freezing(speck, world.tick_share) { continue }
+    form = speck.body.form()
+    if not kinds.any(kind => kind.form == form) { kinds.push(kind_of(form)) }
+  }
+
+  kinds
+}
+
+table kind_of(form: Form) -> Kind {
+  :droplet  => :droplet
+  :raindrop => :raindrop
+  :snow     => :snow
+  :graupel  => :graupel
+  :hail     => :hail
 }
 
 // The speck that a click here means. A faint one counts as being further away.
