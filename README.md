@@ -96,8 +96,8 @@ each zoom where it shows.
 
 Proved: it ends just when the speck lands, dries up or leaves the slice by a side or the top. That
 one of those ever happens is only tested, for droplets from the cloud's base and for each kind of
-speck in close-ups all over the slice. In one wider search, 368,069 journeys from close-ups all
-ended, and the longest took 7,603 ticks. "Skip to the end" allows for 20,000.
+speck in close-ups all over the slice. In one wider search, 430,859 journeys from close-ups all
+ended, and the longest took 10,239 ticks. "Skip to the end" allows for 30,000.
 
 **What a close-up shows could exist in the air at that spot, and is what you get when you lock on.**
 A close-up is a view of 5 km across or less. It has no drop in air at or below that drop's freezing

@@ -128,7 +128,7 @@ fn follow_each_kind(world: World, place: Point) -> List<Kind> {
     journey = riding.journey else panic("it hasn't been let go")
 
     // That's half of what "Skip to the end" allows for.
-    expect journey.is_over() and journey.ticks < 10_000
+    expect journey.is_over() and journey.ticks < 15_000
     true
   })
 }
@@ -146,6 +146,13 @@ test "every kind of speck's journey ends, from close-ups all over the slice" {
   }
 
   for kind in Kind.all { expect followed.count(it => it == kind) >= 50 }
+}
+
+test "one skip ends the longest journey that has been found" {
+  motes = in_view(World { clock: 77.0 }, looking_at(Point { x: 12_900.0, y: 7_500.0 }, 240.0))
+  var riding = World { journey: motes.first_where(mote => mote.seed == 1_620_148_207)?.journey() }
+  riding.skip_to_end()
+  expect riding.journey?.speck.fate == :hail and riding.journey?.ticks == 10_239
 }
 
 type Across = Int where 0 <= it <= 26_000

@@ -12,8 +12,8 @@ pub table Pace | label: Str {
   fast         | "Fast"
 }
 
-// The longest journey that has been found took about 7,600 ticks.
-const ticks_to_any_end = 20_000
+// The longest journey that has been found took about 10,200 ticks.
+const ticks_to_any_end = 30_000
 
 pub data World {
   swarm: Swarm = Swarm(0),
