@@ -10,6 +10,25 @@ It's written in Stet, whose pages are experimental. It has been tried only in Ch
     stet prove          # proves the claims
     stet test           # runs the tests, some of them in Chromium
 
+## Open questions
+
+The spec doesn't settle these. The counts are from droplets 0 to 9,999.
+
+1. **Should a spell in dry air end a stage?** Today it doesn't, if the same ice grows afterward. So
+   a stage's times, and the stretch that the map marks as where it grew, can include an hour in
+   which nothing grew. Such a gap is in the record of 2,337 of the 2,632 hailstones. Ending the
+   stage would give most stones more rings.
+2. **Should a stone that lands with under 5 mm of ice be cut open?** Today it counts as rain,
+   because of the meltwater around it, and is called a raindrop up to 6.3 mm wide. That's 376 of
+   4,096 landings as rain. A hailstone's width counts its meltwater too, so the smallest are a
+   quarter wider than their layers add up to. The water could be shed on landing.
+3. **Should graupel be called a snowflake when its outside melts off?** Today a name goes by the
+   layers that are left, and that happens on 504 journeys. It could keep its name until it's rain.
+4. **Should ice shrink in dry air?** Today it stays as it is, so only melting takes a layer away.
+5. **Should the page say which part of a past is borrowed?** Today a close-up's rain, snow, graupel
+   or hail shows another speck's stages as its own, and its path jumps up to 1 km where it was met.
+   That part could be dashed.
+
 ## Using it
 
 - **Look around.** Drag to move, and scroll, pinch or use the slider to zoom. A label on the cloud
@@ -19,7 +38,7 @@ It's written in Stet, whose pages are experimental. It has been tried only in Ch
   or skip to the end, but you have to let go to pan or to pick another.
 - **Cut it open.** Point at a ring or a stage to see why that ice grew, and where.
 - **Keys.** With the picture focused, the arrows move, `+`, `-` and `0` zoom, Space pauses, and
-  Enter locks onto the nearest speck. Escape lets go.
+  Enter locks onto the speck nearest the middle, counting faint ones as further off. Escape lets go.
 
 ## The rules that it keeps
 
@@ -42,8 +61,8 @@ leaves seven tenths of its volume as water, or a tenth if it's mostly frost. The
 Proved: each row, which kind of ice grows, how much meltwater there is, and that each tick uses the
 air at the speck's own position. Counting its ice and water together, a speck with ice in it never
 gets narrower at or below 0 °C, and never gets wider above it. Only tested: putting that width in
-the panel, which layers count as frost, how fast these things happen, how specks move, and the
-storm's own winds, temperatures and moisture.
+the panel, the panel's news, which layers count as frost, how fast these things happen, how specks
+move, and the storm's own winds, temperatures and moisture.
 
 **Only hail lands as hail.** That's ice 5 mm wide or more, which is larger than its meltwater and
 isn't snow. Snow is over three fifths frost by depth, with at least four times as much frost as
@@ -73,8 +92,8 @@ one whose past it took. A crystal grew on the spot.
 Proved: the path has one point for each tick of the speck's life, and from when it was met, each is
 just where and what the speck was then. Every stage began and ended on that path, at the time,
 height and temperature on record, and before the next began. The stretch that's marked for a stage
-runs from the one point to the other. Only tested: painting the path on the cut stone's map and on
-the main picture. No test reads it back from the small map in the corner.
+runs from the one point to the other. The trail is that path, ending where the speck is drawn. Only
+tested: painting it on the main picture and both maps, and that they can show the whole slice.
 
 **Zooming never changes its fate.**
 
@@ -89,8 +108,8 @@ reach code that changes the storm, apart from the passing of time, the pause and
 Space, and locking on, which does nothing while you're following a speck.
 
 Only tested: that the panel's buttons and Escape call the right functions, that a drag isn't taken
-for a click, that the camera goes where it's sent, and that a close-up's speck is the same one at
-each zoom where it shows.
+for a click, that the camera goes where it's sent, that time passes at the chosen speed or at all,
+and that a close-up's speck is the same one at each zoom where it shows.
 
 **Every journey ends.**
 
@@ -110,8 +129,9 @@ that the air there would freeze, and isn't dry ice above 0 °C. Nor does a close
 the wide view that would freeze as you lock on. The kind, size, surface and meltwater that a speck
 is drawn from are those of the speck that you get, except for a close-up's droplets and crystals,
 whose sizes are rounded. Only tested: the look of those two, that a close-up finds any specks at
-all, the air that a speck of the wide view glides through between ticks, the panel's list, which
-speck a click means, and the painting.
+all, that its droplets' freezing points are spread like the storm's own, the air that a speck of the
+wide view glides through between ticks, the panel's list, which speck a click means, and the
+painting.
 
 The proofs are about calls that return, so they don't rule out a panic. A few `require` lines, such
 as that a chosen stage is in the record, may be checked as the page runs. The claims on the page's
@@ -125,7 +145,7 @@ own functions rely on Stet's model of a page, which is experimental.
   sample of that spot, which drifts by in slow motion and is simulated once you lock on. Their
   droplets and crystals come from the air there. Their rain, snow, graupel and hail each take the
   past of a simulated speck that came within about 1 km, and that suits the air there. A kind that's
-  very rare at a spot is neither drawn nor listed.
+  very rare at a spot is neither drawn nor listed, unless one of the 700 is passing.
 - Specks too small to see are drawn enlarged. In a cut stone, a layer thinner than 1/32 of the
   radius is widened. The sizes in the text are the true ones.
 - Normal speed is 36 times real time, and slows to 10 for a followed speck's first minutes. Slow is
