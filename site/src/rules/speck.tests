@@ -127,3 +127,26 @@ test "the news of a landing as rain matches the record" (seed: u8) {
   expect news.contains("without ever freezing") == stages.is_empty()
   expect news.contains("melted") == (stages.size > 0 and stages.all(it => it.has_melted_away()))
 }
+
+// Mixes where these droplets are at every tick, to the meter, with how much ice and water they
+// have.
+fn fingerprint(droplets: Int) -> Int {
+  var mixed = 0
+  for seed in 0..droplets {
+    var speck = Speck.born(seed)
+    while speck.fate is none {
+      speck.tick()
+      east = speck.at.x.round().to_int_clamped()
+      for part in [east, speck.height(), speck.body.ice.radius, speck.body.water] {
+        mixed = scramble(mixed, part)
+      }
+    }
+  }
+
+  mixed
+}
+
+// The tours are chosen by number, so only a change to the physics should change this.
+test "the droplets keep to their known paths, with the same ice and water" {
+  expect fingerprint(200) == 315_704_890
+}
