@@ -170,3 +170,17 @@ test "melting never makes a speck look wider" (core: Core, water: DropRadius, te
     expect body.radius() <= before * (1.0 + 1e-15)
   }
 }
+
+test "one tick of dry air ends a stage, and makes none of its own" {
+  var body = Body(1_000_000, -100)
+  for second in [0, 2, 4] { body.weather(cold_flank, second, 0) }
+  expect body.form() == :graupel and body.textures() == [:frozen_drop, :cloudy]
+
+  before = copy body
+  body.weather(Air { temperature: -200, humidity: 99, water: 0 }, 6, 0)
+  expect body.radius() == before.radius() and body.ice.stages == before.ice.stages
+
+  for second in [8, 10] { body.weather(cold_flank, second, 0) }
+  expect body.textures() == [:frozen_drop, :cloudy, :cloudy]
+  expect body.ice.stages.map(it => (it.from.second, it.to.second)) == [(0, 0), (2, 4), (8, 10)]
+}

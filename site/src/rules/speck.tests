@@ -1,5 +1,6 @@
-import ./ice { Texture }
+import ./ice { Stage, Texture }
 import ./story
+import ./words
 
 // A journey that took longer than this would have a visitor waiting for good.
 const most_ticks = 10_000
@@ -149,4 +150,27 @@ fn fingerprint(droplets: Int) -> Int {
 // The tours are chosen by number, so only a change to the physics should change this.
 test "the droplets keep to their known paths, with the same ice and water" {
   expect fingerprint(200) == 315_704_890
+}
+
+fn outline_of(stage: Stage) -> Text {
+  "{story.title_of(stage.texture)}, {story.setting_of(stage).cut_text(" · ").0}"
+}
+
+test "an hour's drifting in dry air is no part of a stage" {
+  speck = finished(1852)
+  expect story.summary_of(speck)
+    == "It's 14 mm wide, the size of a marble, with 5 layers. Another 9 melted away."
+  expect speck.body.ice.stages[3..5].map(outline_of)
+    == ["Frost, 5:50 to 12:20", "Frost, 76:44 to 76:48"]
+}
+
+test "frost that grows again after dry air says that it had paused" {
+  speck = finished(2147)
+  stages = speck.body.ice.stages
+  expect words.minutes(speck.seconds()) == "43:46"
+  expect stages[3..5].map(outline_of) == ["Frost, 6:02 to 11:46", "Frost, 13:16 to 13:34"]
+  expect stages[3..5].map(story.amount_of) == ["345 µm thick", "17 µm thick"]
+  expect story.reason_for(stages[3])
+    == "It was catching almost no droplets, so it grew slowly from vapor."
+  expect story.reason_for(stages[4]).contains("paused in dry air")
 }
