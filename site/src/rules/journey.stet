@@ -34,6 +34,20 @@ pub type Journey {
   claim every at in 1..@speck.body.ice.stages.size {
     @speck.body.ice.stages[at - 1].to.second < @speck.body.ice.stages[at].from.second
   }
+  // Freezing takes a moment. Any other stage was in air that makes ice grow, from start to end.
+  claim every stage in @speck.body.ice.stages {
+    if stage.texture is :frozen_drop | :refrozen {
+      stage.from == stage.to
+    } else {
+      every tick, step in @path {
+        if stage.from.second <= tick * tick_seconds <= stage.to.second { grows_ice(step.at) }
+      }
+    }
+  }
+
+spec fn grows_ice(at: Point) -> Bool {
+  storm.air(at).temperature <= 0 and storm.air(at).humidity == 100
+}
 
 spec fn is_on(path: [Waypoint], mark: Mark) -> Bool {
   tick = mark.second / tick_seconds
@@ -77,6 +91,8 @@ pub fn Journey.new(speck: Speck) -> Journey {
 
 // Meets a crystal that has just formed at this point.
 pub fn Journey.of_crystal(seed: Int, at: Point) -> Journey {
+  proved require grows_ice(at)
+
   speck = Speck.crystal(seed, at)
   here = waypoint(speck)
   Journey { start: speck, ticks: 0, speck, path: [Waypoint { ..here, second: 0 }, here] }
