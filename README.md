@@ -14,18 +14,13 @@ It's written in Stet, whose pages are experimental. It has been tried only in Ch
 
 The spec doesn't settle these. The counts are from droplets 0 to 9,999.
 
-1. **Should a spell in dry air end a stage?** Today it doesn't, if the same ice grows afterward. So
-   a stage's times, and the stretch that the map marks as where it grew, can include an hour in
-   which nothing grew. Such a gap is in the record of 2,337 of the 2,632 hailstones. Ending the
-   stage would give most stones more rings.
-2. **Should a stone that lands with under 5 mm of ice be cut open?** Today it counts as rain,
+1. **Should a stone that lands with under 5 mm of ice be cut open?** Today it counts as rain,
    because of the meltwater around it, and is called a raindrop up to 6.3 mm wide. That's 376 of
    4,096 landings as rain. A hailstone's width counts its meltwater too, so the smallest are a
    quarter wider than their layers add up to. The water could be shed on landing.
-3. **Should graupel be called a snowflake when its outside melts off?** Today a name goes by the
+2. **Should graupel be called a snowflake when its outside melts off?** Today a name goes by the
    layers that are left, and that happens on 504 journeys. It could keep its name until it's rain.
-4. **Should ice shrink in dry air?** Today it stays as it is, so only melting takes a layer away.
-5. **Should the page say which part of a past is borrowed?** Today a close-up's rain, snow, graupel
+3. **Should the page say which part of a past is borrowed?** Today a close-up's rain, snow, graupel
    or hail shows another speck's stages as its own, and its path jumps up to 1 km where it was met.
    That part could be dashed.
 
@@ -54,9 +49,10 @@ The spec doesn't settle these. The counts are from droplets 0 to 9,999.
 | ice with no meltwater | at or below 0 °C, and saturated | grows frost, cloudy ice or clear ice, by the cold, the liquid water and its own size |
 | ice with no meltwater | at or below 0 °C, and not saturated | stays as it is |
 
-A drop whose ice has all melted is water again, and waits for its own freezing point. Melting ice
-leaves seven tenths of its volume as water, or a tenth if it's mostly frost. The speck keeps up to a
-5 mm drop's worth of that, and sheds the rest.
+Ice doesn't shrink in dry air, so only melting takes any away. A drop whose ice has all melted is
+water again, and waits for its own freezing point. Melting ice leaves seven tenths of its volume as
+water, or a tenth if it's mostly frost. The speck keeps up to a 5 mm drop's worth of that, and sheds
+the rest.
 
 Proved: each row, which kind of ice grows, how much meltwater there is, and that each tick uses the
 air at the speck's own position. Counting its ice and water together, a speck with ice in it never
@@ -74,26 +70,32 @@ Proved: whatever reaches the ground lands as what it is, and whatever has landed
 words, and that it offers to cut open only hail.
 
 **A hailstone's layers match its recorded stages one for one and in order, apart from those that
-melted away.** A stage is a spell of growing one kind of ice. The first is the drop freezing,
-except in a close-up's crystal, which begins as frost. Melting isn't a stage. It's noted against the
-stages whose ice it took. Meltwater that freezes again is a stage of its own, "Refrozen meltwater",
-with one layer just outside the ice that survived.
+melted away.** A stage is an unbroken spell of growing one kind of ice. The first is the drop
+freezing, except in a close-up's crystal, which begins as frost. Melting isn't a stage. It's noted
+against the stages whose ice it took. Meltwater that freezes again is a stage of its own, "Refrozen
+meltwater", with one layer just outside the ice that survived.
+
+A spell in dry air ends a stage, however short it is, and makes no stage or layer itself. Ice that
+grows afterward is a new stage. If it's the same kind, and only dry air came between, its sentence
+in the cut stone says that growth had paused.
 
 Proved: every layer is what's left of one stage, in the stages' order, and only a stage that has
 wholly melted has none. The first stage is a frozen drop or frost, and any later core is a frozen
 drop. Melting takes only the outside, and each refreezing adds exactly one stage. No tick removes a
-stage or rewrites one, except to note its melting or to carry on the latest. The list of rings to
-draw has one for each layer, with no gaps. Only tested: painting those rings, and the list of stages
-beside them.
+stage or rewrites one, except to note its melting or to carry on the latest, which has to have grown
+in the tick before. The list of rings to draw has one for each layer, with no gaps. Only tested:
+painting those rings, the list of stages beside them, and the sentence about a pause.
 
-**The map shows where it really went.** Before it was met, a close-up's speck has the path of the
+**The map shows where it really went.** A stage's ice was growing at every moment of that stage, and
+at every point that the map marks for it. Before it was met, a close-up's speck has the path of the
 one whose past it took. A crystal grew on the spot.
 
 Proved: the path has one point for each tick of the speck's life, and from when it was met, each is
 just where and what the speck was then. Every stage began and ended on that path, at the time,
-height and temperature on record, and before the next began. The stretch that's marked for a stage
-runs from the one point to the other. The trail is that path, ending where the speck is drawn. Only
-tested: painting it on the main picture and both maps, and that they can show the whole slice.
+height and temperature on record, and before the next began. Freezing takes one tick, and any other
+stage was in saturated air at or below 0 °C at each of its points. The stretch that's marked for a
+stage is just those points. The trail is that path, ending where the speck is drawn. Only tested:
+painting it on the main picture and both maps, and that they can show the whole slice.
 
 **Zooming never changes its fate.**
 

@@ -142,6 +142,17 @@ pub fn Body.weather(edit self, air: Air, second: Int, height: Int) {
     temperature: air.temperature,
   })
 
+  // Only cold, moist air carries a stage on, and never one of freezing, which takes a moment.
+  claim every at, stage in @ice.stages {
+    if at >= was.ice.stages.size or stage.to != was.ice.stages[at].to {
+      if stage.texture is :frozen_drop | :refrozen {
+        at >= was.ice.stages.size
+      } else {
+        air.temperature <= 0 and is_moist
+      }
+    }
+  }
+
   // Its freezing point is its own for life.
   claim @freezing_point == was.freezing_point
 
@@ -172,7 +183,8 @@ pub fn Body.weather(edit self, air: Air, second: Int, height: Int) {
   }
 }
 
-// In the warm, stages can only melt. In the cold, the latest may grow or one more may begin.
+// In the warm, stages can only melt. In the cold, one more may begin, or the latest may grow if it
+// has missed no tick.
 spec fn carries_on(before: [Stage], after: [Stage], now: Mark) -> Bool {
   is_kept = before.size <= after.size and every at, stage in before {
     kept = after[at]
@@ -182,6 +194,7 @@ spec fn carries_on(before: [Stage], after: [Stage], now: Mark) -> Bool {
       at == after.size - 1
         and kept == Stage { ..stage, to: now, grown: kept.grown }
         and kept.grown > stage.grown
+        and now.second <= stage.to.second + rates.tick_seconds
     }
   }
 

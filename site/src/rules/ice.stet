@@ -1,4 +1,5 @@
 // The ice of one speck: the layers that it has now, and the record of the stages that made them.
+import ./rates { tick_seconds }
 
 pub type Nanometers = Int where it >= 0
 pub type Thickness = Int where it > 0
@@ -11,8 +12,16 @@ pub fn Texture.is_glaze(self) -> Bool { self is :clear | :refrozen }
 // When and where something happened to a speck. The temperature is in tenths of a degree Celsius.
 pub data Mark { second: Int, height: Int, temperature: Int }
 
-// A spell of growing one kind of ice. It stays on record even after all of that ice has melted.
-pub data Stage { texture: Texture, from: Mark, to: Mark, grown: Thickness, melted: Nanometers = 0 }
+// An unbroken spell of growing one kind of ice. It stays on record even after that ice has melted.
+pub data Stage {
+  texture: Texture,
+  from: Mark,
+  to: Mark,
+  grown: Thickness,
+  melted: Nanometers = 0,
+  // Whether the stage before grew the same ice, and only a pause came between them.
+  is_resumed: Bool = false,
+}
 
 // `stage` is the position in the record of the stage that laid this layer down.
 pub data Layer { stage: Size, texture: Texture, thickness: Thickness }
@@ -48,29 +57,32 @@ pub fn Ice.new() -> Ice {
   Ice {}
 }
 
-// Adds ice to the outside. That carries on the latest stage, unless the kind of ice has changed or
-// the speck has been melting.
+// Adds ice to the outside. That carries on the latest stage, unless the kind of ice has changed,
+// the speck has been melting, or a tick has gone by in which nothing grew.
 pub fn Ice.grow(edit self, texture: Texture, thickness: Thickness, now: Mark) {
   spec last = old @stages.size - 1
   spec previous = old @stages[last]
+  spec is_same_ice = last >= 0 and previous.texture == texture and previous.melted == 0
   claim @radius == old @radius + thickness
   claim @layers.last()?.texture == texture
-  claim if last >= 0 and previous.texture == texture and previous.melted == 0 {
+  claim if is_same_ice and now.second <= previous.to.second + tick_seconds {
     longer = Stage { ..previous, to: now, grown: previous.grown + thickness }
     @stages == old @stages[..last] + [longer]
   } else {
-    @stages == old @stages + [Stage { texture, from: now, to: now, grown: thickness }]
+    next = Stage { texture, from: now, to: now, grown: thickness, is_resumed: is_same_ice }
+    @stages == old @stages + [next]
   }
 
   @radius += thickness
   latest = @stages.size - 1
-  if latest >= 0 and @stages[latest].texture == texture and @stages[latest].melted == 0 {
+  is_alike = latest >= 0 and @stages[latest].texture == texture and @stages[latest].melted == 0
+  if is_alike and now.second <= @stages[latest].to.second + tick_seconds {
     @stages[latest].to = now
     @stages[latest].grown += thickness
     @layers[@layers.size - 1].thickness += thickness
   } else {
     @layers.push(Layer { stage: @stages.size, texture, thickness })
-    @stages.push(Stage { texture, from: now, to: now, grown: thickness })
+    @stages.push(Stage { texture, from: now, to: now, grown: thickness, is_resumed: is_alike })
   }
 }
 

@@ -154,7 +154,22 @@ pub fn Journey.travel(edit self, ticks: Int) {
 
   for _ in 0..ticks {
     if @is_over() { return }
+    spec was = @speck
     @speck = after_a_tick(@speck)
+
+    // A stage that's new or longer gained only this tick, at the end of the path so far.
+    prove identical(@path[was.ticks].at, was.at)
+    prove every at, stage in @speck.body.ice.stages {
+      if was.body.ice.stages.get(at) is some(earlier) {
+        is_longer = stage.to.second == was.seconds() <= earlier.to.second + tick_seconds
+        stage.from == earlier.from
+          and stage.texture == earlier.texture
+          and (stage.to == earlier.to or is_longer)
+      } else {
+        stage.from.second == was.seconds() and stage.to == stage.from
+      }
+    }
+
     @ticks += 1
     @path.push(waypoint(@speck))
   }

@@ -193,7 +193,9 @@ fn grown_crystal(seed: Int, at: Point, radius: Thickness) -> Journey {
     decreases radius - journey.speck.body.ice.radius
     invariant journey.speck.body.water == 0 and journey.speck.body.is_frozen()
 
+    spec smaller = journey.speck.body.ice.radius
     journey.linger()
+    prove journey.speck.body.ice.radius > smaller
   }
 
   journey

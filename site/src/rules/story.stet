@@ -97,14 +97,15 @@ pub fn reason_for(stage: Stage) -> Text {
     :refrozen => "It had begun to melt, and its meltwater froze onto it when it met the cold again."
   }
 
-  if stage.melted == 0 { return cause }
+  pause = if stage.is_resumed { "Growth had paused in dry air, and began again here. " } else { "" }
+  if stage.melted == 0 { return "{pause}{cause}" }
   lost = if stage.has_melted_away() {
     "All {words.length(F64(stage.grown) / 1e9)}"
   } else {
     words.length(F64(stage.melted) / 1e9)
   }
 
-  "{cause} {lost} of it melted later."
+  "{pause}{cause} {lost} of it melted later."
 }
 
 pub fn summary_of(speck: Speck) -> Text {

@@ -97,8 +97,8 @@ test "Escape closes the cut but keeps the stone, and the next stone is cut afres
   tab.click("Skip to the end")
   tab.resize(1900, 800)
   tab.double_click("Cut it open")
-  expect tab.is_visible("It's 35 mm wide, the size of a walnut, with 10 layers.")
-  expect tab.count(css(".record li")) == 10 and tab.count(css(".record [aria-pressed=true]")) == 0
+  expect tab.is_visible("It's 35 mm wide, the size of a walnut, with 11 layers.")
+  expect tab.count(css(".record li")) == 11 and tab.count(css(".record [aria-pressed=true]")) == 0
 }
 
 test "Escape that's held a little too long still keeps the stone" {
@@ -111,8 +111,7 @@ test "Escape that's held a little too long still keeps the stone" {
   expect followed(tab) == ["Hailstone", "26 mm wide"]
 }
 
-test "refrozen meltwater has a ring, a look and a sentence of its own" {
-  set_time_limit(2m)
+fn cut_second_stone() -> BrowserTab {
   tab = open_storm()
   tab.click("Follow a droplet that becomes hail")
   tab.click("Let go")
@@ -120,13 +119,50 @@ test "refrozen meltwater has a ring, a look and a sentence of its own" {
   tab.click("Skip to the end")
   tab.click("Cut it open")
   wait(2s)
+  tab
+}
 
-  // It's the last of seven thin layers that are widened to 0.55 mm each, in a face of 20.0 mm.
+test "refrozen meltwater has a ring, a look and a sentence of its own" {
+  set_time_limit(2m)
+  tab = cut_second_stone()
+
+  // It's the last of eight thin layers that are widened to 0.55 mm each, in a face of 20.5 mm.
   side = tab.bounding_box(face).width
-  x = side * (0.5 + 0.45 * 0.18)
+  x = side * (0.5 + 0.45 * 0.2)
   expect ice_of(tab.color_at(face, x, side / 2.0)) == "Refrozen meltwater"
   tab.point_at(face, x, side / 2.0)
   expect tab.texts(css(".record [aria-pressed=true]"))
-    == ["7 Refrozen meltwater 2.3 µm thick 20:12 · 4.3 km · 0 °C"]
+    == ["8 Refrozen meltwater 2.3 µm thick 20:12 · 4.3 km · 0 °C"]
   expect tab.has_text(css("figcaption"), "its meltwater froze onto it")
+}
+
+// Whether the map has the chosen stage's amber where the second stone was at this second.
+fn is_marked_at(tab: BrowserTab, second: Int) -> Bool {
+  box = tab.bounding_box(route)
+  at = Journey.retraced(2147, second / 2).speck.at
+  color =
+    tab.color_at(route, box.width * at.x / 26_000.0, box.height * 0.96 * (1.0 - at.y / 15_000.0))
+  color.r > 245 and 175 < color.g < 195
+}
+
+test "frost on either side of a dry spell is two rings, and the map marks neither in between" {
+  set_time_limit(2m)
+  tab = cut_second_stone()
+  side = tab.bounding_box(face).width
+  cause = "It was catching almost no droplets, so it grew slowly from vapor."
+
+  // They're the fourth and fifth of the thin rings. The moments are 11:00, 12:16 and 13:20.
+  for (share, caption, marks) in [
+    (0.094, "4. Frost. {cause} 6:02 to 11:46", [true, false, false]),
+    (
+      0.121,
+      "5. Frost. Growth had paused in dry air, and began again here. {cause} 13:16 to 13:34",
+      [false, false, true],
+    ),
+  ] {
+    tab.point_at(face, side * (0.5 + 0.45 * share), side / 2.0)
+    wait(500ms)
+    expect tab.texts(css("figcaption"))[0].cut_text(" · ").0 == caption
+    expect [660, 736, 800].map(second => is_marked_at(tab, second)) == marks
+  }
 }
