@@ -166,3 +166,15 @@ test "frost on either side of a dry spell is two rings, and the map marks neithe
     expect [660, 736, 800].map(second => is_marked_at(tab, second)) == marks
   }
 }
+
+test "a dark seam tells two rings of frost apart" {
+  set_time_limit(2m)
+  tab = cut_second_stone()
+  side = tab.bounding_box(face).width
+
+  // From the middle of the one ring to the middle of the other is 6 pixels.
+  across =
+    List.filled_by(7, x => tab.color_at(face, side * (0.5 + 0.45 * 0.094) + F64(x), side / 2.0))
+  expect ice_of(across[0]) == "Frost" and ice_of(across[6]) == "Frost"
+  expect across.any(color => color.g < 120)
+}
