@@ -77,7 +77,8 @@ meltwater", with one layer just outside the ice that survived.
 
 A spell in dry air ends a stage, however short it is, and makes no stage or layer itself. Ice that
 grows afterward is a new stage. If it's the same kind, and only dry air came between, its sentence
-in the cut stone says that growth had paused.
+in the cut stone says that growth had paused. A line parts two like rings, and each can be pointed
+at.
 
 Proved: every layer is what's left of one stage, in the stages' order, and only a stage that has
 wholly melted has none. The first stage is a frozen drop or frost, and any later core is a frozen

@@ -22,15 +22,17 @@ pub table color_of(texture: Texture) -> Literal {
 pub fn paint_face(pen: Pen, seed: Int, rings: [Ring], chosen: Size?) {
   whole = F64(rings.last()?.outer else return)
   pen.line_join = :round
-  for _, ring in reverse rings {
+  for at, ring in reverse rings {
     (inner, outer) = (F64(ring.inner) / whole, F64(ring.outer) / whole)
     trace(pen, outline(seed, outer, lumpiness))
     pen.fill_style = color_of(ring.texture)
     pen.fill()
 
-    // The edge tells two layers of the same ice apart.
-    pen.stroke_style = "rgb(150 185 230 / 0.9)"
-    pen.line_width = 0.005
+    // The edge tells two layers of the same ice apart. Only clear ice is dark enough to show a
+    // pale one.
+    needs_seam = rings.get(at + 1)?.texture == ring.texture and ring.texture != :clear
+    pen.stroke_style = if needs_seam { "#2c3566" } else { "rgb(150 185 230 / 0.9)" }
+    pen.line_width = if needs_seam { 0.008 } else { 0.005 }
     pen.stroke()
     pen.save()
     pen.clip()
