@@ -174,3 +174,13 @@ test "frost that grows again after dry air says that it had paused" {
     == "It was catching almost no droplets, so it grew slowly from vapor."
   expect story.reason_for(stages[4]).contains("paused in dry air")
 }
+
+test "a hailstone on the ground is measured without its meltwater" {
+  (seed, landing, summary) = each(
+    (2534, "66:52", "It's 5.0 mm wide, the size of a pea,"),
+    (205, "51:36", "It's 9.0 mm wide, the size of a pea,"),
+  )
+  speck = finished(seed)
+  expect speck.fate == :hail and words.minutes(speck.seconds()) == landing
+  expect story.summary_of(speck).starts_with(summary)
+}

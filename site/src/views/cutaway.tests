@@ -178,3 +178,20 @@ test "a dark seam tells two rings of frost apart" {
   expect ice_of(across[0]) == "Frost" and ice_of(across[6]) == "Frost"
   expect across.any(color => color.g < 120)
 }
+
+test "the panel and the cut stone both give the width of a landed stone's ice" {
+  set_time_limit(2m)
+  tab = open_storm()
+  for _ in 0..3 {
+    tab.click("Follow a droplet that becomes hail")
+    tab.click("Let go")
+  }
+
+  tab.click("Follow a droplet that becomes hail")
+  tab.click("Skip to the end")
+  expect followed(tab) == ["Hailstone", "23 mm wide"]
+  tab.click("Cut it open")
+  expect tab.is_visible(
+    "It's 23 mm wide, the size of a cherry, with 8 layers. Another 1 melted away."
+  )
+}
