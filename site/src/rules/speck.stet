@@ -71,6 +71,15 @@ pub fn Speck.seconds(self) -> Int { @ticks * tick_seconds }
 
 pub fn Speck.height(self) -> Int { height_of(@at) }
 
+// The radius from which its width is given, in millimeters.
+pub fn Speck.measured_radius(self) -> F64 {
+  // A hailstone on the ground is just as wide as its layers add up to. All else counts its water.
+  spec layers = @body.ice.layers.sum(layer => layer.thickness)
+  claim identical(result, if @fate == :hail { F64(layers) / 1e6 } else { @body.radius() })
+
+  @body.radius()
+}
+
 fn height_of(at: Point) -> Int { at.y.round().to_int_clamped() }
 
 // Where to draw it when this share of a tick has gone by, so that it glides and doesn't hop.

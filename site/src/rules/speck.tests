@@ -49,9 +49,9 @@ test "a half-melted speck that's lifted back into the cold keeps its width, as i
     (3719, 36, 36, "990 µm"),
   )
   var speck = aged(seed, minutes, seconds)
-  expect story.name_of(speck.body) == "Raindrop" and story.width_of(speck.body) == width
+  expect story.name_of(speck.body) == "Raindrop" and story.width_of(speck) == width
   speck.tick()
-  expect story.width_of(speck.body) == width and speck.body.water == 0
+  expect story.width_of(speck) == width and speck.body.water == 0
   expect story.name_of(speck.body) is not "Ice crystal" | "Snowflake"
 }
 
@@ -183,4 +183,27 @@ test "a hailstone on the ground is measured without its meltwater" {
   speck = finished(seed)
   expect speck.fate == :hail and words.minutes(speck.seconds()) == landing
   expect story.summary_of(speck).starts_with(summary)
+}
+
+test "a width counts the water, until the speck has landed as hail" (seed: u16) {
+  var speck = Speck.born(seed)
+  while speck.fate is none {
+    expect story.width_of(speck) == words.length(speck.body.radius() * 0.002)
+    speck.tick()
+  }
+
+  ice = F64(speck.body.ice.layers.sum(layer => layer.thickness)) / 1e6
+  width = words.length(0.002 * if speck.fate == :hail { ice } else { speck.body.radius() })
+  expect story.width_of(speck) == width
+  if speck.fate == :hail {
+    expect story.summary_of(speck).starts_with("It's {width} wide,")
+  }
+}
+
+test "ice under 5 mm that lands in a larger drop is rain, and as wide as that drop" {
+  speck = finished(1044)
+  expect speck.fate == :rain
+    and speck.body.is_frozen()
+    and words.minutes(speck.seconds()) == "41:24"
+  expect story.name_of(speck.body) == "Raindrop" and story.width_of(speck) == "6.3 mm"
 }

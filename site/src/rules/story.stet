@@ -17,7 +17,7 @@ pub fn name_of(body: Body) -> Str {
   }
 }
 
-pub fn width_of(body: Body) -> Text { words.length(body.radius() * 0.002) }
+pub fn width_of(speck: Speck) -> Text { words.length(speck.measured_radius() * 0.002) }
 
 // What's happening to it now, or how its journey ended.
 pub fn news_of(speck: Speck) -> Text {
@@ -111,14 +111,14 @@ pub fn reason_for(stage: Stage) -> Text {
 pub fn summary_of(speck: Speck) -> Text {
   ice = speck.body.ice
   layers = ice.layers.size.with_noun("layer", "layers")
-  made = "It's {width_of(speck.body)} wide, the size of {likeness(speck.body)}, with {layers}"
+  made = "It's {width_of(speck)} wide, the size of {likeness(speck)}, with {layers}"
   lost = ice.stages.size - ice.layers.size
   if lost == 0 { "{made}." } else { "{made}. Another {lost} melted away." }
 }
 
 // Storm spotters report hail by comparisons like these.
-fn likeness(body: Body) -> Str {
-  match (body.radius() * 2.0).round().to_int_clamped(0, 1_000) {
+fn likeness(speck: Speck) -> Str {
+  match (speck.measured_radius() * 2.0).round().to_int_clamped(0, 1_000) {
     0..=9 => "a pea"
     10..=17 => "a marble"
     18..=29 => "a cherry"

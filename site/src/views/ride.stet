@@ -11,7 +11,7 @@ pub view Ride(speck: Speck) {
   <section class="speck" aria-labelledby="speck-name">
     <header>
       <h2 id="speck-name">{story.name_of(speck.body)}</h2>
-      if not speck.body.is_gone() { <p class="width">"{story.width_of(speck.body)} wide"</p> }
+      if not speck.body.is_gone() { <p class="width">"{story.width_of(speck)} wide"</p> }
     </header>
     <p class="news" role="status">{story.news_of(speck)}</p>
     <div class="actions">
