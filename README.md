@@ -14,13 +14,9 @@ It's written in Stet, whose pages are experimental. It has been tried only in Ch
 
 The spec doesn't settle these. The counts are from droplets 0 to 9,999.
 
-1. **Should a stone that lands with under 5 mm of ice be cut open?** Today it counts as rain,
-   because of the meltwater around it, and is called a raindrop up to 6.3 mm wide. That's 376 of
-   4,096 landings as rain. A hailstone's width counts its meltwater too, so the smallest are a
-   quarter wider than their layers add up to. The water could be shed on landing.
-2. **Should graupel be called a snowflake when its outside melts off?** Today a name goes by the
+1. **Should graupel be called a snowflake when its outside melts off?** Today a name goes by the
    layers that are left, and that happens on 504 journeys. It could keep its name until it's rain.
-3. **Should the page say which part of a past is borrowed?** Today a close-up's rain, snow, graupel
+2. **Should the page say which part of a past is borrowed?** Today a close-up's rain, snow, graupel
    or hail shows another speck's stages as its own, and its path jumps up to 1 km where it was met.
    That part could be dashed.
 
@@ -63,11 +59,17 @@ move, and the storm's own winds, temperatures and moisture.
 **Only hail lands as hail.** That's ice 5 mm wide or more, which is larger than its meltwater and
 isn't snow. Snow is over three fifths frost by depth, with at least four times as much frost as
 refrozen meltwater. Smaller ice would land as graupel and frostier ice as snow, though in every
-journey that has been tried those melt first.
+journey that has been tried those melt first. Ice under 5 mm that lands inside a larger drop of its
+meltwater is rain. Only hail can be cut open, even if graupel or snow should ever land.
+
+Once a speck has landed as hail, its width and the thing that it's compared to go by its ice alone.
+In flight, and for anything else that lands, the width counts the water too. The picture always
+shows both.
 
 Proved: whatever reaches the ground lands as what it is, and whatever has landed as hail has ice
-5 mm wide or more, wherever it was met. Refreezing turns nothing into snow. Only tested: the panel's
-words, and that it offers to cut open only hail.
+5 mm wide or more, wherever it was met. A landed hailstone is measured as just what its layers add
+up to. Refreezing turns nothing into snow. Only tested: putting that size into words, the panel's
+other words, and that it offers to cut open only hail.
 
 **A hailstone's layers match its recorded stages one for one and in order, apart from those that
 melted away.** A stage is an unbroken spell of growing one kind of ice. The first is the drop
@@ -153,7 +155,6 @@ own functions rely on Stet's model of a page, which is experimental.
   radius is widened. The sizes in the text are the true ones.
 - Normal speed is 36 times real time, and slows to 10 for a followed speck's first minutes. Slow is
   6, and Fast is 120.
-- Ice that lands inside a larger drop of its own meltwater counts as rain.
 
 ## The code
 

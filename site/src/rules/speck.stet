@@ -77,7 +77,7 @@ pub fn Speck.measured_radius(self) -> F64 {
   spec layers = @body.ice.layers.sum(layer => layer.thickness)
   claim identical(result, if @fate == :hail { F64(layers) / 1e6 } else { @body.radius() })
 
-  @body.radius()
+  if @fate == :hail { F64(@body.ice.radius) / 1e6 } else { @body.radius() }
 }
 
 fn height_of(at: Point) -> Int { at.y.round().to_int_clamped() }
