@@ -207,3 +207,28 @@ test "ice under 5 mm that lands in a larger drop is rain, and as wide as that dr
     and words.minutes(speck.seconds()) == "41:24"
   expect story.name_of(speck.body) == "Raindrop" and story.width_of(speck) == "6.3 mm"
 }
+
+// Each name that this droplet takes, and when.
+fn names_of(seed: Int) -> List<Text> {
+  var speck = Speck.born(seed), names = List<Text>()
+  while speck.fate is none {
+    before = copy speck.body
+    speck.tick()
+    name = story.name_of(speck.body)
+    if name != story.name_of(before) { names.push("{words.minutes(speck.seconds())} {name}") }
+  }
+
+  names
+}
+
+test "graupel with frost inside it stays graupel as it melts" {
+  expect names_of(62)[3..] == ["27:16 Graupel", "31:10 Raindrop"]
+  speck = finished(62)
+  expect speck.fate == :rain and words.minutes(speck.seconds()) == "33:36"
+  expect story.width_of(speck) == "1.4 mm"
+}
+
+test "graupel still turns into snow as it grows frost" {
+  expect names_of(55)[2..6]
+    == ["4:50 Graupel", "10:54 Snowflake", "32:20 Graupel", "34:50 Raindrop"]
+}
