@@ -3,7 +3,6 @@ import browser
 import ../rules/appearance { Appearance }
 import ../rules/body { Form }
 import ../rules/curves { chance, ramp }
-import ../rules/ice { Texture }
 import ../rules/point { Point }
 import ../rules/sights { Sight }
 import ./pen { Pen, fill_circle }
@@ -40,11 +39,10 @@ pub fn paint_speck(pen: Pen, speck: Appearance, seed: Int, pixel: Point, radius:
   if speck.ice is some(ice) {
     pen.save()
     pen.scale(ice.share, ice.share)
-    form = ice_form(speck.form, ice.surface)
-    if ice.surface == :frozen_drop or (ice.surface == :refrozen and form == :graupel) {
+    if ice.surface == :frozen_drop or (ice.surface == :refrozen and ice.form == :graupel) {
       paint_stone(pen, seed, true, 0.0, look.turn())
     } else {
-      paint_form(pen, form, Look { ..look, is_glazed: ice.surface.is_glaze() })
+      paint_form(pen, ice.form, Look { ..look, is_glazed: ice.surface.is_glaze() })
     }
 
     pen.restore()
@@ -57,12 +55,6 @@ pub fn paint_speck(pen: Pen, speck: Appearance, seed: Int, pixel: Point, radius:
   }
 
   pen.restore()
-}
-
-// The last of the ice inside a raindrop is still drawn as ice.
-fn ice_form(form: Form, surface: Texture) -> Form {
-  if form is not :droplet | :raindrop { return form }
-  if surface == :frost { :snow } else { :graupel }
 }
 
 data Look { seed: Int, true_radius: F64, pixels: F64, clock: F64, is_glazed: Bool = false }

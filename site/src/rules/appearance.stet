@@ -2,8 +2,9 @@
 import ./body { Body, Form }
 import ./ice { Texture }
 
-// `share` is how much of the speck's radius is ice. The rest is meltwater.
-pub data VisibleIce { surface: Texture, share: F64 }
+// `form` is the shape of the ice, and `share` is how much of the speck's radius it is. The rest is
+// meltwater.
+pub data VisibleIce { form: Form, surface: Texture, share: F64 }
 
 // The radius is in millimeters.
 pub data Appearance { form: Form, radius: F64, ice: VisibleIce? }
@@ -11,8 +12,15 @@ pub data Appearance { form: Form, radius: F64, ice: VisibleIce? }
 pub fn appearance_of(body: Body) -> Appearance {
   radius = body.radius()
   ice = body.ice.layers.last().map(outer => {
-    VisibleIce { surface: outer.texture, share: F64(body.ice.radius) / 1e6 / radius }
+    share = F64(body.ice.radius) / 1e6 / radius
+    VisibleIce { form: ice_form(body.form(), outer.texture), surface: outer.texture, share }
   })
 
   Appearance { form: body.form(), radius, ice }
+}
+
+// The last of the ice inside a raindrop is still drawn as ice.
+fn ice_form(form: Form, surface: Texture) -> Form {
+  if form is not :droplet | :raindrop { return form }
+  if surface == :frost { :snow } else { :graupel }
 }

@@ -163,7 +163,7 @@ pub fn Body.weather(edit self, air: Air, second: Int, height: Int) {
   claim if air.temperature <= 0 and is_ice { bulk(self) >= bulk(was) and @water == 0 }
   claim if air.temperature <= -400 and is_drop { @water == 0 }
   claim if is_moist and not was.is_gone() { not @is_gone() }
-  claim if is_wet_ice and air.temperature <= 0 and @form() == :snow { was.form() == :snow }
+  claim if @form() == :snow and was.form() != :snow { froze_or_grew_frost(was, self) }
 
   if @is_gone() { return }
   now = Mark { second, height, temperature: air.temperature }
@@ -203,6 +203,11 @@ spec fn carries_on(before: [Stage], after: [Stage], now: Mark) -> Bool {
     and every stage in after[before.size..] {
       stage.from == now and stage.to == now and stage.melted == 0
     }
+}
+
+spec fn froze_or_grew_frost(before: Body, after: Body) -> Bool {
+  after.ice.radius > before.ice.radius
+    and (before.ice.radius == 0 or after.ice.layers.last()?.texture == :frost)
 }
 
 // The cube of the radius of its ice and water together.

@@ -150,7 +150,7 @@ pub fn kinds_at(census: Census, at: Point) -> List<Kind> {
 
 pub fn Mote.appearance(self) -> Appearance {
   if @twin is some(twin) { return appearance_of(twin.body) }
-  frost = VisibleIce { surface: :frost, share: 1.0 }
+  frost = VisibleIce { form: :snow, surface: :frost, share: 1.0 }
   Appearance {
     form: @kind.form,
     radius: @radius,
