@@ -14,9 +14,7 @@ It's written in Stet, whose pages are experimental. It has been tried only in Ch
 
 The spec doesn't settle these. The counts are from droplets 0 to 9,999.
 
-1. **Should graupel be called a snowflake when its outside melts off?** Today a name goes by the
-   layers that are left, and that happens on 504 journeys. It could keep its name until it's rain.
-2. **Should the page say which part of a past is borrowed?** Today a close-up's rain, snow, graupel
+1. **Should the page say which part of a past is borrowed?** Today a close-up's rain, snow, graupel
    or hail shows another speck's stages as its own, and its path jumps up to 1 km where it was met.
    That part could be dashed.
 
@@ -56,11 +54,20 @@ gets narrower at or below 0 °C, and never gets wider above it. Only tested: put
 the panel, the panel's news, which layers count as frost, how fast these things happen, how specks
 move, and the storm's own winds, temperatures and moisture.
 
+**Nothing melts into snow.** Snow is over three fifths frost by depth, with at least four times as
+much frost as refrozen meltwater. A speck turns into snow only in a tick in which it freezes from a
+drop or grows frost, and then just if it meets that measure. It stops being snow when it no longer
+does. Other ice is graupel, or hail from 5 mm wide, however much frost it bares as it melts. Once
+its meltwater is as large as its ice, any of them counts as a drop, and the ice inside is drawn as a
+flake only if it has been one all along.
+
+Proved: when a speck turns into snow and stops being snow, which of graupel, hail and a drop it is
+otherwise, and that the shape chosen for its ice agrees. Only tested: its name, and the painting.
+
 **Only hail lands as hail.** That's ice 5 mm wide or more, which is larger than its meltwater and
-isn't snow. Snow is over three fifths frost by depth, with at least four times as much frost as
-refrozen meltwater. Smaller ice would land as graupel and frostier ice as snow, though in every
-journey that has been tried those melt first. Ice under 5 mm that lands inside a larger drop of its
-meltwater is rain. Only hail can be cut open, even if graupel or snow should ever land.
+isn't snow. Graupel and snow would land as what they are, though in every journey that has been
+tried those melt first. Ice under 5 mm that lands inside a larger drop of its meltwater is rain.
+Only hail can be cut open, even if graupel or snow should ever land.
 
 Once a speck has landed as hail, its width and the thing that it's compared to go by its ice alone.
 In flight, and for anything else that lands, the width counts the water too. The picture always
@@ -68,8 +75,8 @@ shows both.
 
 Proved: whatever reaches the ground lands as what it is, and whatever has landed as hail has ice
 5 mm wide or more, wherever it was met. A landed hailstone is measured as just what its layers add
-up to. Refreezing turns nothing into snow. Only tested: putting that size into words, the panel's
-other words, and that it offers to cut open only hail.
+up to. Only tested: putting that size into words, the panel's other words, and that it offers to cut
+open only hail.
 
 **A hailstone's layers match its recorded stages one for one and in order, apart from those that
 melted away.** A stage is an unbroken spell of growing one kind of ice. The first is the drop

@@ -362,10 +362,12 @@ fn is_in_a_drop(tab: BrowserTab, radius: F64) -> Bool {
 
 test "a flake is as wet before it's picked as after" {
   set_time_limit(2m)
-  (place, is_wet) = each(("Sinking air", true), ("Anvil", false))
+
+  // These are moments at which a flake is nearest the middle.
+  (place, time, is_wet) = each(("Sinking air", 5s, true), ("Anvil", 6s, false))
   tab = open_storm()
   tab.click("Dive in: {place}")
-  wait(6s)
+  wait(time)
   tab.click("Pause")
   tab.click("Lock onto the nearest speck")
   wait(4s)

@@ -35,6 +35,8 @@ pub type Body {
   pub readonly freezing_point: FreezingPoint,
   pub readonly water: DropRadius,
   pub readonly ice: Ice,
+  // Whether its ice is snow. The layers can't tell, since melting graupel may bare old frost.
+  pub readonly is_flake: Bool = false,
 }
   // Water on ice has come from melting, which ended the latest stage.
   claim if @water > 0 and @ice.radius > 0 { @ice.stages[@ice.stages.size - 1].melted > 0 }
@@ -49,9 +51,11 @@ pub fn Body.new(water: DropRadius, freezing_point: FreezingPoint) -> Body {
 
 // The first frost that vapor leaves on a grain of dust. It has never been a drop.
 pub fn Body.crystal(now: Mark) -> Body {
+  claim result.form() == :snow
+
   var ice = Ice()
   ice.grow(:frost, 6_000, now)
-  Body { freezing_point: -40, water: 0, ice }
+  Body { freezing_point: -40, water: 0, ice, is_flake: true }
 }
 
 pub fn Body.is_frozen(self) -> Bool { @ice.radius > 0 }
@@ -153,6 +157,12 @@ pub fn Body.weather(edit self, air: Air, second: Int, height: Int) {
     }
   }
 
+  // It becomes snow by freezing or growing frost, and stays snow for as long as it measures up.
+  claim if @ice.radius != was.ice.radius {
+    may_be_snow = was.form() == :snow or froze_or_grew_frost(was, self)
+    (@form() == :snow) == (may_be_snow and measures_as_snow(self))
+  }
+
   // Its freezing point is its own for life.
   claim @freezing_point == was.freezing_point
 
@@ -164,11 +174,19 @@ pub fn Body.weather(edit self, air: Air, second: Int, height: Int) {
   claim if air.temperature <= -400 and is_drop { @water == 0 }
   claim if is_moist and not was.is_gone() { not @is_gone() }
   claim if @form() == :snow and was.form() != :snow { froze_or_grew_frost(was, self) }
+  claim if @is_flake and not was.is_flake { froze_or_grew_frost(was, self) }
 
   if @is_gone() { return }
   now = Mark { second, height, temperature: air.temperature }
   radius = @radius()
-  match @change_in(air) {
+  change = @change_in(air)
+  may_be_flake = match change {
+    :freezing | :icing(:frost) => true
+    :refreezing => @form() == :snow
+    else => @is_flake
+  }
+
+  match change {
     :gathering => @water = min(largest_drop, @water + rates.drop_growth(radius, air))
     :evaporating => @water = max(0, @water - rates.evaporation(radius, air))
     :freezing => {
@@ -178,9 +196,11 @@ pub fn Body.weather(edit self, air: Air, second: Int, height: Int) {
     :refreezing => @refreeze(now)
     :icing(texture) =>
       @ice.grow(texture, rates.ice_growth(texture, radius, @fall_speed(), air), now)
-    :drifting => {}
+    :drifting => return
     :melting => @melt(rates.melting(radius, air))
   }
+
+  @is_flake = may_be_flake and @is_frosty()
 }
 
 // In the warm, stages can only melt. In the cold, one more may begin, or the latest may grow if it
@@ -203,6 +223,12 @@ spec fn carries_on(before: [Stage], after: [Stage], now: Mark) -> Bool {
     and every stage in after[before.size..] {
       stage.from == now and stage.to == now and stage.melted == 0
     }
+}
+
+spec fn measures_as_snow(body: Body) -> Bool {
+  body.ice.radius > body.water
+    and 5 * body.frost_depth() > 3 * body.ice.radius
+    and body.frost_depth() >= 4 * body.refrozen_depth()
 }
 
 spec fn froze_or_grew_frost(before: Body, after: Body) -> Bool {
@@ -247,6 +273,8 @@ fn volume_of(radius: Int) -> i128 { i128(radius) * i128(radius) * i128(radius) }
 
 // The meltwater clings to the ice, up to the size of the largest drop, and the rest is shed.
 fn Body.melt(edit self, depth: Thickness) {
+  claim if old @ice.radius > 0 { bulk(self) <= bulk(old self) and @water >= old @water }
+
   tenths: i128 = if 2 * @frost_depth() > @ice.radius { 1 } else { 7 }
   before = volume_of(@ice.radius)
   @ice.melt(depth)
@@ -289,6 +317,17 @@ fn Body.refrozen_depth(self) -> Int {
   @ice.layers.sum(layer => if layer.texture == :refrozen { layer.thickness } else { 0 })
 }
 
+// Whether its ice could pass for snow, which is over three fifths frost. But a drop that has
+// refrozen around its frost is solid. Its coat is over a quarter as deep.
+fn Body.is_frosty(self) -> Bool {
+  claim if @ice.radius > @water { result == measures_as_snow(self) }
+
+  // What's left of a flake inside a drop still looks like one while its frost shows.
+  if @water >= @ice.radius { return @ice.layers.last()?.texture == :frost }
+  frost = @frost_depth()
+  5 * frost > 3 * @ice.radius and frost >= 4 * @refrozen_depth()
+}
+
 fn Body.frost_share(self) -> F64 { F64(@frost_depth()) / F64(max(1, @ice.radius)) }
 
 // How fast it falls through still air at ground level, in meters a second.
@@ -299,12 +338,10 @@ pub fn Body.fall_speed(self) -> F64 {
 }
 
 // These follow the weather services: rain is half a millimeter across or more, and hail is 5 mm.
-// Ice that's smaller than its own meltwater counts as a drop, and over three fifths frost is snow.
-// But a drop that has refrozen around its frost is solid. Its coat is over a quarter as deep.
+// Ice that's smaller than its own meltwater counts as a drop.
 pub fn Body.form(self) -> Form {
   spec is_ice = @ice.radius > @water
-  spec is_solid =
-    is_ice and (5 * @frost_depth() <= 3 * @ice.radius or @frost_depth() < 4 * @refrozen_depth())
+  spec is_solid = is_ice and not @is_flake
   claim (result == :hail) == (is_solid and 2 * @ice.radius >= 5_000_000)
   claim (result == :graupel) == (is_solid and 2 * @ice.radius < 5_000_000)
   claim (result == :snow) == (is_ice and not is_solid)
@@ -314,7 +351,6 @@ pub fn Body.form(self) -> Form {
     return if @water < 250_000 { :droplet } else { :raindrop }
   }
 
-  frost = @frost_depth()
-  if 5 * frost > 3 * @ice.radius and frost >= 4 * @refrozen_depth() { return :snow }
+  if @is_flake { return :snow }
   if @ice.radius < 2_500_000 { :graupel } else { :hail }
 }

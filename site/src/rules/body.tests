@@ -184,3 +184,22 @@ test "one tick of dry air ends a stage, and makes none of its own" {
   expect body.textures() == [:frozen_drop, :cloudy, :cloudy]
   expect body.ice.stages.map(it => (it.from.second, it.to.second)) == [(0, 0), (2, 4), (8, 10)]
 }
+
+test "hail that has melted down to its frost isn't snow until it grows more" {
+  var body = Body(20_000, -380)
+  while body.ice.radius < 4_000_000 { body.spend(1, anvil) }
+  while body.form() == :snow { body.spend(1, wet_core) }
+  while body.textures().last() != :frost {
+    body.spend(1, warm_cloud)
+    expect body.form() == :hail
+  }
+
+  // It refreezes, drifts and grows cloudy ice, and is mostly frost all the while.
+  for air in [anvil, Air { ..anvil, humidity: 60 }, cold_flank] {
+    body.spend(1, air)
+    expect body.form() == :hail and body.is_frosty()
+  }
+
+  body.spend(1, anvil)
+  expect body.form() == :snow
+}
