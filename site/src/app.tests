@@ -1,8 +1,10 @@
 import math { tau }
 import test_tabs { BrowserTab, becomes_true, css, open_blank_tab, wait }
 import ./helpers {
-  first_stones_places, followed, is_hail_yellow, open_storm, picture, readings, scale,
+  borrowed_note, first_stones_places, followed, is_hail_yellow, line_through, map_pixels,
+  meet_nursery_stone, nursery_stones_places, open_storm, picture, readings, scale,
 }
+import ./rules/point { Point }
 
 with test_tabs
 
@@ -381,4 +383,29 @@ test "a flake is as wet before it's picked as after" {
   wait(1s)
   expect blue_at(tab, 0.0, 0.0) > blue_at(tab, 0.0, radius * 1.12) + 30
   expect is_in_a_drop(tab, radius) == is_wet
+}
+
+test "a borrowed past is dashed on the picture and the small map, and the panel says so" {
+  set_time_limit(2m)
+  tab = open_storm()
+  tab.resize(1280, 800, pixel_ratio: 2.0)
+  meet_nursery_stone(tab)
+  expect tab.is_visible(borrowed_note)
+  tab.click("Skip to the end")
+  wait(2s)
+  expect tab.is_visible(borrowed_note)
+
+  (before, after) = nursery_stones_places()
+  map = css(".inset canvas")
+  expect line_through(tab, map, map_pixels(tab, map, before)) == :dashed
+  expect line_through(tab, map, map_pixels(tab, map, after)) == :solid
+
+  // The view is as far west as it goes, with 10,575 m in the middle. A kilometer is 39.15 pixels.
+  tab.type("Zoom", "0")
+  wait(1s)
+  for (places, line) in [(before, helpers.Line.dashed), (after, helpers.Line.solid)] {
+    pixels =
+      places.map(at => Point { x: 460.0 + (at.x - 10_575.0) * 0.03915, y: 704.0 - at.y * 0.03915 })
+    expect line_through(tab, picture, pixels) == line
+  }
 }

@@ -1,7 +1,12 @@
 // What the page tests share.
 import test_tabs { BrowserTab, TestColor, css, open_tab, wait }
+import ./rules/camera { Camera }
+import ./rules/census { Census }
+import ./rules/motes
+import ./rules/places { Place }
 import ./rules/point { Point }
 import ./rules/speck { Speck }
+import ./rules/world { World }
 
 pub const picture = css("#storm")
 
@@ -38,3 +43,52 @@ pub fn first_stones_places() -> List<Point> {
 
 // A path is yellow where its speck was hail. It's thin, so some of what's behind shows through.
 pub fn is_hail_yellow(color: TestColor) -> Bool { color.r > 150 and color.r > color.b + 30 }
+
+// Locks onto a hailstone that the close-up adds, and leaves the storm paused.
+pub fn meet_nursery_stone(tab: BrowserTab) {
+  tab.click("Dive in: Hail nursery")
+  wait(6s)
+  tab.click("Pause")
+  tab.point_at(picture, 619.0, 328.0)
+  tab.pointer_down()
+  tab.pointer_up()
+  expect followed(tab)[0] == "Hailstone" and tab.is_visible("Around it, 66:56 into its life")
+}
+
+pub const borrowed_note =
+  "Its past up to 66:56 is borrowed from a speck like it that passed nearby, and is drawn dashed."
+
+// Some of the places where that stone was hail, before it was met and afterward.
+pub fn nursery_stones_places() -> (List<Point>, List<Point>) {
+  var camera = Camera(Point { x: 920.0, y: 800.0 })
+  camera.pin(Place.nursery.at(), camera.middle(), Place.nursery.span)
+  all = motes.in_view(World { census: Census(300), clock: 7.0 }, camera)
+  var journey = all.first_where(it => it.seed == 2_133_079_982)?.journey() else panic("it's there")
+  journey.travel(1_000)
+  steps = journey.path.filter(
+    step => step.form == :hail and step.second % 14 == 0 and step.at.y > 1_000.0
+  )
+  (
+    steps.filter(step => step.second < 4_016).map(step => step.at),
+    steps.filter(step => step.second >= 4_016).map(step => step.at),
+  )
+}
+
+pub type Line = missing | dashed | solid
+
+// How a hailstone's path is drawn through these pixels.
+pub fn line_through(tab: BrowserTab, canvas: Str, pixels: [Point]) -> Line {
+  expect pixels.size >= 20
+  painted = pixels.count(at => is_hail_yellow(tab.color_at(canvas, at.x, at.y)))
+  if painted == pixels.size { return :solid }
+  if pixels.size / 3 < painted < pixels.size * 9 / 10 { :dashed } else { :missing }
+}
+
+// Where these places are on one of the two maps.
+pub fn map_pixels(tab: BrowserTab, map: Str, places: [Point]) -> List<Point> {
+  box = tab.bounding_box(map)
+  places.map(at => Point {
+    x: box.width * at.x / 26_000.0,
+    y: box.height * 0.96 * (1.0 - at.y / 15_000.0),
+  })
+}

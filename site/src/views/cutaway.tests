@@ -1,5 +1,8 @@
 import test_tabs { BrowserTab, TestColor, css, wait }
-import ../helpers { first_stones_places, followed, is_hail_yellow, open_storm }
+import ../helpers {
+  borrowed_note, first_stones_places, followed, is_hail_yellow, line_through, map_pixels,
+  meet_nursery_stone, nursery_stones_places, open_storm,
+}
 
 with test_tabs
 
@@ -194,4 +197,18 @@ test "the panel and the cut stone both give the width of a landed stone's ice" {
   expect tab.is_visible(
     "It's 23 mm wide, the size of a cherry, with 8 layers. Another 1 melted away."
   )
+}
+
+test "a cut stone's borrowed past is dashed on its map, and its words say so" {
+  set_time_limit(2m)
+  tab = open_storm()
+  tab.resize(1280, 800, pixel_ratio: 2.0)
+  meet_nursery_stone(tab)
+  tab.click("Skip to the end")
+  tab.click("Cut it open")
+  wait(2s)
+  (before, after) = nursery_stones_places()
+  expect line_through(tab, route, map_pixels(tab, route, before)) == :dashed
+  expect line_through(tab, route, map_pixels(tab, route, after)) == :solid
+  expect tab.has_text(css("dialog"), borrowed_note)
 }
