@@ -14,6 +14,8 @@ pub type Journey {
   pub readonly ticks: Int where it >= 0,
   pub readonly speck: Speck,
   pub readonly path: List<Waypoint>,
+  // If its past is another speck's, this is the second of its life at which it was met.
+  pub readonly borrowed_until: Int? = none,
 }
   // All that becomes of it follows from how it started and how many ticks have passed. So nothing
   // that the visitor does can reach it, and nor can the length of a frame.
@@ -24,6 +26,7 @@ pub type Journey {
   claim @path.size == @speck.ticks + 1
   claim every tick, step in @path { step.second == tick * tick_seconds }
   claim every tick in 0..=@ticks { shows(@path[@start.ticks + tick], after_ticks(@start, tick)) }
+  claim if @borrowed_until is some(second) { second == @start.ticks * tick_seconds }
   // Each stage began and ended on that path, at the time, height and temperature that it gives.
   claim every stage in @speck.body.ice.stages {
     is_on(@path, stage.from)
@@ -85,6 +88,7 @@ pub proof fn ends_the_same_way(one: Journey, other: Journey) {
 // Meets a speck that has no past to show.
 pub fn Journey.new(speck: Speck) -> Journey {
   require speck.ticks == 0 and speck.body.ice.stages.is_empty()
+  claim result.borrowed_until is none
 
   Journey { start: speck, ticks: 0, speck, path: [waypoint(speck)] }
 }
@@ -100,7 +104,7 @@ pub fn Journey.of_crystal(seed: Int, at: Point) -> Journey {
 
 // Meets a speck partway through its life, which is lived again to find its path.
 pub fn Journey.retraced(seed: Int, ticks: Int) -> Journey {
-  claim identical(result.speck, droplet_after(seed, ticks))
+  claim identical(result.speck, droplet_after(seed, ticks)) and result.borrowed_until is none
 
   var journey = Journey(Speck.born(seed))
   journey.travel(ticks)
@@ -118,7 +122,7 @@ pub fn Journey.twin_at(self, at: Point, seed: Int) -> Journey {
 
 // Has the speck spend another tick in the air where it is, before it's met.
 pub fn Journey.linger(edit self) {
-  require @ticks == 0 and not @is_over()
+  require @ticks == 0 and not @is_over() and @borrowed_until is none
   claim identical(@path[..old @path.size], old @path)
 
   @speck.linger()
@@ -147,7 +151,7 @@ pub fn Journey.path_of(self, position: Size) -> List<Point> {
 }
 
 pub fn Journey.travel(edit self, ticks: Int) {
-  claim identical(@start, old @start)
+  claim identical(@start, old @start) and @borrowed_until == old @borrowed_until
   claim @is_over() or @ticks == old @ticks + max(0, ticks)
   claim old @ticks <= @ticks <= old @ticks + max(0, ticks)
   claim identical(@path[..old @path.size], old @path)

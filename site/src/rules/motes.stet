@@ -168,6 +168,9 @@ pub fn Mote.journey(self) -> Journey {
   claim if @twin is some(twin) { identical(Frozen.of(result.speck.body), twin.body) }
   claim if @twin is none { result.speck.body.is_frozen() == (@kind == :crystal) }
 
+  // A past that it takes from another is marked as borrowed, and no other is.
+  claim result.borrowed_until == if @twin is none { none } else { some(result.speck.seconds()) }
+
   if @twin is some(twin) {
     return Journey.retraced(twin.seed, twin.ticks).twin_at(@at, @seed)
   }
@@ -187,6 +190,7 @@ fn grown_crystal(seed: Int, at: Point, radius: Thickness) -> Journey {
   claim terminates
   claim identical(result.speck.at, at) and result.speck.fate is none
   claim result.speck.body.ice.radius >= radius and result.speck.body.water == 0
+  claim result.borrowed_until is none
 
   var journey = Journey.of_crystal(seed, at)
   while journey.speck.body.ice.radius < radius {

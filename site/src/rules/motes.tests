@@ -189,3 +189,23 @@ test "the panel reads some water wherever it lists droplets" (x: Across) {
     }
   }
 }
+
+test "a path has no jump, except at the end of a past that's marked as borrowed" (
+  x: Across,
+  y: Up,
+) {
+  set_time_limit(2m)
+  motes = in_view(World { census: Census(60) }, looking_at(Point { x: F64(x), y: F64(y) }, 2_400.0))
+  for kind in Kind.all {
+    var journey = motes.first_where(it => it.kind == kind)?.journey() else continue
+    journey.travel(3)
+    for tick in 1..journey.path.size {
+      (from, to) = (journey.path[tick - 1], journey.path[tick])
+
+      // Nothing in the storm moves at 60 m/s.
+      if to.second != journey.borrowed_until { expect (to.at - from.at).length() < 120.0 }
+    }
+
+    expect (journey.borrowed_until is none) == (kind is :droplet | :crystal)
+  }
+}
