@@ -10,14 +10,6 @@ It's written in Stet, whose pages are experimental. It has been tried only in Ch
     stet prove          # proves the claims
     stet test           # runs the tests, some of them in Chromium
 
-## Open questions
-
-The spec doesn't settle these. The counts are from droplets 0 to 9,999.
-
-1. **Should the page say which part of a past is borrowed?** Today a close-up's rain, snow, graupel
-   or hail shows another speck's stages as its own, and its path jumps up to 1 km where it was met.
-   That part could be dashed.
-
 ## Using it
 
 - **Look around.** Drag to move, and scroll, pinch or use the slider to zoom. A label on the cloud
@@ -97,8 +89,7 @@ in the tick before. The list of rings to draw has one for each layer, with no ga
 painting those rings, the list of stages beside them, and the sentence about a pause.
 
 **The map shows where it really went.** A stage's ice was growing at every moment of that stage, and
-at every point that the map marks for it. Before it was met, a close-up's speck has the path of the
-one whose past it took. A crystal grew on the spot.
+at every point that the map marks for it.
 
 Proved: the path has one point for each tick of the speck's life, and from when it was met, each is
 just where and what the speck was then. Every stage began and ended on that path, at the time,
@@ -106,6 +97,16 @@ height and temperature on record, and before the next began. Freezing takes one 
 stage was in saturated air at or below 0 °C at each of its points. The stretch that's marked for a
 stage is just those points. The trail is that path, ending where the speck is drawn. Only tested:
 painting it on the main picture and both maps, and that they can show the whole slice.
+
+**A borrowed past is shown as borrowed.** A close-up's rain, snow, graupel or hail has the past of a
+speck like it that passed nearby. That part of its path is dashed, up to the point where it was met,
+on the main picture and both maps. The panel and the cut stone each say so. A stage's mark is dashed
+there too, and leaves out the jump to that point. Any other speck's past is its own, and solid. A
+close-up's crystal grew on the spot.
+
+Proved: a speck that you pick is marked as having a borrowed past just if it took another's, the
+mark is the moment when it was met, and time never changes it. A stage's stretch is parted at that
+moment. Only tested: the dashes and the sentence.
 
 **Zooming never changes its fate.**
 

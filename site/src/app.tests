@@ -409,3 +409,25 @@ test "a borrowed past is dashed on the picture and the small map, and the panel 
     expect line_through(tab, picture, pixels) == line
   }
 }
+
+test "a tour's droplet or a speck of the wide view has no word of a borrowed past" {
+  set_time_limit(2m)
+  tab = open_storm()
+  tab.click("Follow a droplet that becomes hail")
+  expect followed(tab)[0] == "Cloud droplet" and not tab.has_text(css("#panel"), "borrowed")
+  tab.click("Let go")
+  tab.press_in(picture, "0")
+  tab.press_in(picture, "enter")
+  expect followed(tab).size == 2 and not tab.has_text(css("#panel"), "borrowed")
+}
+
+test "a close-up's droplet or crystal has no word of a borrowed past" {
+  set_time_limit(2m)
+  (time, name) = each((6s, "Cloud droplet"), (8s, "Ice crystal"))
+  tab = open_storm()
+  tab.click("Dive in: Hail nursery")
+  wait(time)
+  tab.click("Pause")
+  tab.click("Lock onto the nearest speck")
+  expect followed(tab)[0] == name and not tab.has_text(css("#panel"), "borrowed")
+}

@@ -6,15 +6,26 @@ import ../rules/camera { Camera }
 import ../rules/curves { ramp }
 import ../rules/journey { Waypoint }
 import ../rules/point { Point }
+import ../rules/rates { tick_seconds }
 import ../rules/speck { Speck }
 import ../rules/world { World }
-import ./pen { Pen, stroke_circle }
+import ./pen { Pen, dashed, stroke_circle }
 import ./specks { color_of, paint_speck }
 
 const smallest_radius = 6.0
 
+// A borrowed past is dashed, up to the point where the speck was met.
+pub fn paint_path(pen: Pen, path: [Waypoint], borrowed_until: Int?, to_pixel: fn(Point) -> Point) {
+  met = (borrowed_until else 0) / tick_seconds
+  if met > 0 {
+    dashed(pen, () => paint_stretches(pen, path[..=met], to_pixel))
+  }
+
+  paint_stretches(pen, path[met..], to_pixel)
+}
+
 // Each stretch has the color of what the speck was then.
-pub fn paint_path(pen: Pen, path: [Waypoint], to_pixel: fn(Point) -> Point) {
+fn paint_stretches(pen: Pen, path: [Waypoint], to_pixel: fn(Point) -> Point) {
   var form = path.first()?.form else return
   pen.line_cap = :round
   pen.line_join = :round
@@ -39,7 +50,7 @@ pub fn paint_trail(pen: Pen, camera: Camera, world: World) {
   if strength == 0.0 { return }
   pen.global_alpha = strength
   pen.line_width = 2.2
-  paint_path(pen, world.trail(), at => camera.to_screen(at))
+  paint_path(pen, world.trail(), world.journey?.borrowed_until, at => camera.to_screen(at))
   pen.global_alpha = 1
 }
 

@@ -24,6 +24,13 @@ pub fn trace(pen: Pen, points: [Point]) {
   for point in points { pen.line_to(point.x, point.y) }
 }
 
+// Whatever `paint` strokes is dashed. The gaps are wide enough to show between round ends.
+pub fn dashed(pen: Pen, paint: fn()) {
+  pen.set_line_dash([2.0 * pen.line_width, 3.0 * pen.line_width])
+  paint()
+  pen.set_line_dash(List<F64>())
+}
+
 // Gives the canvas a pixel for each of the screen's, and returns its size in CSS pixels, which are
 // what the pen then draws in.
 pub fn fit(pen: Pen) -> Point {

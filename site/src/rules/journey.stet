@@ -117,7 +117,8 @@ pub fn Journey.twin_at(self, at: Point, seed: Int) -> Journey {
   claim identical(result.path[..@speck.ticks], @path[..@speck.ticks])
 
   twin = @speck.twin_at(at, seed)
-  Journey { start: twin, ticks: 0, speck: twin, path: @path[..@speck.ticks] + [waypoint(twin)] }
+  path = @path[..@speck.ticks] + [waypoint(twin)]
+  Journey { start: twin, ticks: 0, speck: twin, path, borrowed_until: twin.seconds() }
 }
 
 // Has the speck spend another tick in the air where it is, before it's met.
@@ -148,6 +149,21 @@ pub fn Journey.path_of(self, position: Size) -> List<Point> {
 
   stage = @speck.body.ice.stages[position]
   @path[stage.from.second / tick_seconds..=stage.to.second / tick_seconds].map(step => step.at)
+}
+
+// That stretch in two parts, the borrowed one and then its own. Nothing grew on the jump between.
+pub fn Journey.parts_of(self, position: Size) -> (List<Point>, List<Point>) {
+  require position < @speck.body.ice.stages.size
+  spec began = @speck.body.ice.stages[position].from.second
+  claim identical(result.0 + result.1, @path_of(position))
+  claim every tick in 0..result.0.size + result.1.size {
+    (tick < result.0.size) == (began + tick * tick_seconds < (@borrowed_until else 0))
+  }
+
+  places = @path_of(position)
+  seconds = (@borrowed_until else 0) - @speck.body.ice.stages[position].from.second
+  borrowed = (seconds / tick_seconds).clamp(0, places.size)
+  (places[..borrowed], places[borrowed..])
 }
 
 pub fn Journey.travel(edit self, ticks: Int) {

@@ -45,3 +45,16 @@ test "the stages are just the unbroken spells in which one kind of ice grew" (se
 
   expect recorded == watched_spells(seed)
 }
+
+test "a stage that goes on past the meeting is marked on both sides, and not across the jump" {
+  lender = Journey.retraced(2755, 1_000)
+  met = lender.speck.at + Point { x: 100.0 }
+  var journey = lender.twin_at(met, 1)
+  journey.travel(3)
+
+  // That's 33:20, in a stage that began at 28:44.
+  (borrowed, own) = journey.parts_of(7)
+  expect borrowed == lender.path[862..1_000].map(step => step.at)
+  expect own.size == 3 and own[0] == met
+  expect journey.parts_of(6).1.is_empty() and lender.parts_of(7).0.is_empty()
+}

@@ -58,6 +58,11 @@ fn happening(speck: Speck) -> Text {
   }
 }
 
+pub fn borrowed_note(until: Int) -> Text {
+  past = "Its past up to {words.minutes(until)}"
+  "{past} is borrowed from a speck like it that passed nearby, and is drawn dashed."
+}
+
 pub table title_of(texture: Texture) -> Str {
   :frozen_drop => "Frozen drop"
   :frost       => "Frost"

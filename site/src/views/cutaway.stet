@@ -4,7 +4,7 @@ import icons { Icon }
 import widgets/dialog
 import ../paint/followed { paint_path }
 import ../paint/map { on_map, paint_map, paint_marker }
-import ../paint/pen { Pen, fit, trace }
+import ../paint/pen { Pen, dashed, fit, trace }
 import ../paint/section { paint_face, paint_shell, share_of_radius }
 import ../rules/curves { ramp }
 import ../rules/journey { Journey }
@@ -26,6 +26,7 @@ pub view Cutaway(journey: Journey, on.close) {
       <hgroup>
         <h2 id="cutaway-title">"Inside your hailstone"</h2>
         <p>{story.summary_of(journey.speck)}</p>
+        if journey.borrowed_until is some(second) { <p>{story.borrowed_note(second)}</p> }
       </hgroup>
       <button class="icon ghost" aria-label="Close" on.click={on.close()}>
         <Icon name={icons.x}/>
@@ -127,13 +128,15 @@ fn paint_route(pen: Pen, journey: Journey, chosen: Size?) {
   paint_map(pen, size, state.scenery)
   pen.line_width = 1.8
   pen.global_alpha = if chosen is none { 1.0 } else { 0.45 }
-  paint_path(pen, journey.path, at => on_map(at, size))
+  paint_path(pen, journey.path, journey.borrowed_until, at => on_map(at, size))
   pen.global_alpha = 1
 
-  pixels = journey.path_of(chosen else return).map(at => on_map(at, size))
+  (borrowed, own) = journey.parts_of(chosen else return)
   pen.stroke_style = "#ffb870"
   pen.line_width = 4
-  trace(pen, pixels)
+  trace(pen, borrowed.map(at => on_map(at, size)))
+  dashed(pen, () => pen.stroke())
+  trace(pen, own.map(at => on_map(at, size)))
   pen.stroke()
-  if pixels.first() is some(start) { paint_marker(pen, start) }
+  if (borrowed.first() else own.first()) is some(start) { paint_marker(pen, on_map(start, size)) }
 }

@@ -39,6 +39,7 @@ test "the rings are the stages that didn't melt, in order, and each names its st
   ]
   expect tab.texts(css(".record .amount"))[6..]
     == ["2.4 mm thick", "6.8 mm left", "melted away", "melted away"]
+  expect not tab.has_text(css("dialog"), "borrowed")
   expect tab.is_visible(
     "It's 26 mm wide, the size of a cherry, with 8 layers. Another 2 melted away."
   )
@@ -64,15 +65,16 @@ test "the map shows the path that the stone took" {
   }
 }
 
+fn is_amber(color: TestColor) -> Bool { color.r > 245 and 175 < color.g < 195 }
+
 // The heights, in kilometers, of the rows of the route that have a stretch marked in amber.
 fn marked_heights(tab: BrowserTab) -> List<Int> {
   box = tab.bounding_box(route)
   [2, 4, 5, 7, 10].filter(kilometers => {
     y = box.height * 0.96 * (1.0 - F64(kilometers) / 15.0)
-    List.filled_by(50, step => box.width * 0.24 + F64(step) * 2.0).any(x => {
-      color = tab.color_at(route, x, y)
-      color.r > 245 and 175 < color.g < 195
-    })
+    List
+      .filled_by(50, step => box.width * 0.24 + F64(step) * 2.0)
+      .any(x => { is_amber(tab.color_at(route, x, y)) })
   })
 }
 
@@ -141,11 +143,8 @@ test "refrozen meltwater has a ring, a look and a sentence of its own" {
 
 // Whether the map has the chosen stage's amber where the second stone was at this second.
 fn is_marked_at(tab: BrowserTab, second: Int) -> Bool {
-  box = tab.bounding_box(route)
-  at = Journey.retraced(2147, second / 2).speck.at
-  color =
-    tab.color_at(route, box.width * at.x / 26_000.0, box.height * 0.96 * (1.0 - at.y / 15_000.0))
-  color.r > 245 and 175 < color.g < 195
+  at = map_pixels(tab, route, [Journey.retraced(2147, second / 2).speck.at])[0]
+  is_amber(tab.color_at(route, at.x, at.y))
 }
 
 test "frost on either side of a dry spell is two rings, and the map marks neither in between" {
@@ -211,4 +210,13 @@ test "a cut stone's borrowed past is dashed on its map, and its words say so" {
   expect line_through(tab, route, map_pixels(tab, route, before)) == :dashed
   expect line_through(tab, route, map_pixels(tab, route, after)) == :solid
   expect tab.has_text(css("dialog"), borrowed_note)
+
+  // The ninth stage is borrowed, and the eleventh is its own. They're 55:08 to 61:42, and 67:14 to
+  // 70:06.
+  for (stage, places, is_solid) in [(9, before[..20], false), (11, after[2..12], true)] {
+    tab.click(css(".record li:nth-child({stage}) button"))
+    wait(500ms)
+    marks = map_pixels(tab, route, places).map(at => is_amber(tab.color_at(route, at.x, at.y)))
+    expect marks.has(true) and marks.has(false) == not is_solid
+  }
 }

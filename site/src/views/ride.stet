@@ -7,7 +7,7 @@ import ../state
 import ./readings { Readings }
 import ./stages { StageLog }
 
-pub view Ride(speck: Speck) {
+pub view Ride(speck: Speck, borrowed_until: Int?) {
   <section class="speck" aria-labelledby="speck-name">
     <header>
       <h2 id="speck-name">{story.name_of(speck.body)}</h2>
@@ -32,6 +32,7 @@ pub view Ride(speck: Speck) {
         if speck.fate is none { "Let go" } else { "Find another" }
       </button>
     </div>
+    if borrowed_until is some(second) { <p class="footnote">{story.borrowed_note(second)}</p> }
   </section>
   <section aria-labelledby="around">
     <h2 id="around">"Around it, {words.minutes(speck.seconds())} into its life"</h2>

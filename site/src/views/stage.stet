@@ -132,7 +132,8 @@ fn animate_map(canvas: HTMLCanvasElement) {
     size = fit(pen)
     paint_map(pen, size, state.scenery)
     pen.line_width = 1.4
-    paint_path(pen, state.visit.world.trail(), at => on_map(at, size))
+    borrowed_until = state.visit.world.journey?.borrowed_until
+    paint_path(pen, state.visit.world.trail(), borrowed_until, at => on_map(at, size))
     paint_marker(
       pen,
       on_map(state.visit.world.followed_position() else state.visit.camera.center, size),
