@@ -102,7 +102,7 @@ pub fn reason_for(stage: Stage) -> Text {
     :refrozen => "It had begun to melt, and its meltwater froze onto it when it met the cold again."
   }
 
-  pause = if stage.is_resumed { "Growth had paused in dry air, and began again here. " } else { "" }
+  pause = if stage.is_resumed { "Growth had paused in dry air. " } else { "" }
   if stage.melted == 0 { return "{pause}{cause}" }
   lost = if stage.has_melted_away() {
     "All {words.length(F64(stage.grown) / 1e9)}"

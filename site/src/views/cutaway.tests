@@ -156,11 +156,7 @@ test "frost on either side of a dry spell is two rings, and the map marks neithe
   // They're the fourth and fifth of the thin rings. The moments are 11:00, 12:16 and 13:20.
   for (share, caption, marks) in [
     (0.094, "4. Frost. {cause} 6:02 to 11:46", [true, false, false]),
-    (
-      0.121,
-      "5. Frost. Growth had paused in dry air, and began again here. {cause} 13:16 to 13:34",
-      [false, false, true],
-    ),
+    (0.121, "5. Frost. Growth had paused in dry air. {cause} 13:16 to 13:34", [false, false, true]),
   ] {
     tab.point_at(face, side * (0.5 + 0.45 * share), side / 2.0)
     wait(500ms)
