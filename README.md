@@ -44,14 +44,15 @@ Proved: each row, which kind of ice grows, how much meltwater there is, and that
 air at the speck's own position. Counting its ice and water together, a speck with ice in it never
 gets narrower at or below 0 °C, and never gets wider above it. Only tested: putting that width in
 the panel, the panel's news, which layers count as frost, how fast these things happen, how specks
-move, and the storm's own winds, temperatures and moisture.
+move, and the storm's own winds, temperatures and moisture. A test pins the paths, ice and water of
+droplets 0 to 199.
 
 **Nothing melts into snow.** Snow is over three fifths frost by depth, with at least four times as
 much frost as refrozen meltwater. A speck turns into snow only in a tick in which it freezes from a
 drop or grows frost, and then just if it meets that measure. It stops being snow when it no longer
 does. Other ice is graupel, or hail from 5 mm wide, however much frost it bares as it melts. Once
 its meltwater is as large as its ice, any of them counts as a drop, and the ice inside is drawn as a
-flake only if it has been one all along.
+flake only if it was snow until then.
 
 Proved: when a speck turns into snow and stops being snow, which of graupel, hail and a drop it is
 otherwise, and that the shape chosen for its ice agrees. Only tested: its name, and the painting.
