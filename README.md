@@ -18,6 +18,8 @@ It's written in Stet, whose pages are experimental. It has been tried only in Ch
   that. Pausing makes a speck easier to catch. While you're locked on you can zoom, change the speed
   or skip to the end, but you have to let go to pan or to pick another.
 - **Cut it open.** Point at a ring or a stage to see why that ice grew, and where.
+- **Change the storm.** Choose its updraft, cloud water and season, and see what falls from it. Once
+  a droplet's journey has ended, you can try the same droplet in another storm.
 - **Keys.** With the picture focused, the arrows move, `+`, `-` and `0` zoom, Space pauses, and
   Enter locks onto the speck nearest the middle, counting faint ones as further off. Escape lets go.
 
@@ -58,13 +60,14 @@ Proved: when a speck turns into snow and stops being snow, which of graupel, hai
 otherwise, and that the shape chosen for its ice agrees. Only tested: its name, and the painting.
 
 **Only hail lands as hail.** That's ice 5 mm wide or more, which is larger than its meltwater and
-isn't snow. Graupel and snow would land as what they are, though in every journey that has been
-tried those melt first. Ice under 5 mm that lands inside a larger drop of its meltwater is rain.
-Only hail can be cut open, even if graupel or snow should ever land.
+isn't snow. Graupel and snow land as what they are, if they don't melt first, and can't be cut open.
+Ice under 5 mm that lands inside a larger drop of its meltwater is rain. Rain that lands in air at
+or below 0 °C is called freezing rain, and tallied as rain.
 
 Once a speck has landed as hail, its width and the thing that it's compared to go by its ice alone.
-In flight, and for anything else that lands, the width counts the water too. The picture always
-shows both.
+By the width that's shown, it's a golf ball from 40 mm, a hen's egg from 50, a tennis ball from 60
+and a baseball from 70. In flight, and for anything else that lands, the width counts the water too.
+The picture always shows both.
 
 Proved: whatever reaches the ground lands as what it is, and whatever has landed as hail has ice
 5 mm wide or more, wherever it was met. A landed hailstone is measured as just what its layers add
@@ -150,6 +153,35 @@ painting.
 The proofs are about calls that return, so they don't rule out a panic. A few `require` lines, such
 as that a chosen stage is in the record, may be checked as the page runs. The claims on the page's
 own functions rely on Stet's model of a page, which is experimental.
+
+**There are 27 storms, and all of these rules hold in each.**
+
+| Choice | | What it changes |
+|-|-|-|
+| Updraft | Weak, Strong, Violent | Every wind is 0.5, 1 or 1.5 times as fast. Gusts stay as they are. |
+| Cloud water | Lean, Moist, Rich | There's 0.5, 1 or 1.5 times as much liquid water. |
+| Season | Winter, Spring, Summer | The air is 24, 12 or 0 °C colder at the ground, fading evenly to nothing at 12.5 km. |
+
+The page opens on Strong, Moist, Summer, which the code calls today's storm. The cloud's outline,
+the humidity, and each droplet's birthplace, first size, freezing point and gusts are the same in
+all 27. The freezing level isn't drawn where the ground is at or below 0 °C.
+
+**A journey has one storm from birth to end, and nothing from one storm is shown as another's.** The
+storm can't be changed while a journey is under way. When you confirm a new one, its name, air and
+look take over at once, and the old one's specks and tally go. The page says that it's building the
+storm until the new ones arrive, all together and fully grown. The last storm that you confirm wins.
+Confirming the one that you already have changes nothing.
+
+**Each tallied droplet ends just as it was tallied.** The panel tallies how droplets 0 to 299 end.
+The widest hailstone is the one with the most ice, and a tie goes to the lowest number. Today's
+storm has tours that were picked by hand. In any other, a tour goes through the tallied droplets
+that end its way, lowest number first. Snow takes those that land as snow or, if none does, those
+blown away as snow. Tours start over when the storm changes.
+
+**Another try is the same droplet, from its birth.** It's offered for any droplet that was born at
+the cloud's base, and not for a speck that a close-up added. It keeps your zoom and speed, and ends
+a pause. From the second try on, the panel lists the finished ones, oldest first and each storm
+once, until you let go.
 
 ## What's simplified
 
