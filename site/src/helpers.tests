@@ -8,6 +8,8 @@ import ./rules/point { Point }
 import ./rules/speck { Speck }
 import ./rules/world { World }
 
+import ./rules/storm { today }
+
 pub const picture = css("#storm")
 
 // The picture is then 920 by 800. A low frame rate keeps long journeys quick to test.
@@ -28,7 +30,7 @@ pub fn followed(tab: BrowserTab) -> List<Text> { tab.texts(css(".speck header > 
 
 // Where the first hail tour's droplet is every two minutes while it's hail, until it's nearly down.
 pub fn first_stones_places() -> List<Point> {
-  var speck = Speck.born(2755), places = List<Point>()
+  var speck = Speck.born(today, 2755), places = List<Point>()
   while speck.fate is none {
     if speck.body.form() == :hail and speck.ticks % 60 == 0 and speck.at.y > 1_000.0 {
       places.push(speck.at)
@@ -62,7 +64,7 @@ pub const borrowed_note =
 pub fn nursery_stones_places() -> (List<Point>, List<Point>) {
   var camera = Camera(Point { x: 920.0, y: 800.0 })
   camera.pin(Place.nursery.at(), camera.middle(), Place.nursery.span)
-  all = motes.in_view(World { census: Census(300), clock: 7.0 }, camera)
+  all = motes.in_view(World { census: Census(today, 300), clock: 7.0 }, camera)
   var journey = all.first_where(it => it.seed == 2_133_079_982)?.journey() else panic("it's there")
   journey.travel(1_000)
   steps = journey.path.filter(

@@ -12,6 +12,7 @@ import ./rules/journey { Journey }
 import ./rules/places { Place }
 import ./rules/point { Point }
 import ./rules/sights { kinds_found, nearest_sight, sight_at, sights }
+import ./rules/storm { Storm }
 import ./rules/swarm { Swarm }
 import ./rules/tours { Tour }
 import ./rules/visit { Visit, world_after }
@@ -21,6 +22,8 @@ const swarm_size = 700
 const census_size = 300
 
 pub var visit = Visit(World {}, Point { x: 1000.0, y: 800.0 })
+
+pub live storm = @visit.world.storm
 
 // This is none for the moment that it takes to paint the cloud.
 pub var scenery: Scenery? = none
@@ -49,16 +52,19 @@ task paint_cloud {
   @scenery = Scenery {
     cloud: to_image(cloud),
     mist: to_image(portrait.mist()),
-    streaks: trace_streaks(),
+    streaks: trace_streaks(@storm),
   }
 }
 
 task fill_with_specks {
-  (swarm, census) = await worker.run(() => first_specks()) else first_specks()
+  wanted = @storm
+  (swarm, census) = await worker.run(() => first_specks(wanted)) else first_specks(wanted)
   @visit.populate(swarm, census)
 }
 
-fn first_specks() -> (Swarm, Census) { (Swarm(swarm_size), Census(census_size)) }
+fn first_specks(wanted: Storm) -> (Swarm, Census) {
+  (Swarm(wanted, swarm_size), Census(wanted, census_size))
+}
 
 pub fn pass(seconds: F64, glides: Bool) {
   claim identical(@visit.world, world_after(old @visit.world, seconds))

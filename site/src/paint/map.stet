@@ -1,7 +1,7 @@
 // A small picture of the whole storm, on which to show a place or a path.
 import browser
 import ../rules/point { Point }
-import ../rules/storm
+import ../rules/storm { Storm, height, width }
 import ./pen { Pen, fill_circle, stroke_circle, trace }
 import ./sky { Scenery }
 
@@ -10,10 +10,10 @@ const sky_share = 0.96
 
 // `size` is the map's, in pixels. It should have about the slice's own proportions.
 pub fn on_map(at: Point, size: Point) -> Point {
-  Point { x: at.x / storm.width * size.x, y: (1.0 - at.y / storm.height) * sky_share * size.y }
+  Point { x: at.x / width * size.x, y: (1.0 - at.y / height) * sky_share * size.y }
 }
 
-pub fn paint_map(pen: Pen, size: Point, scenery: Scenery?) {
+pub fn paint_map(pen: Pen, size: Point, storm: Storm, scenery: Scenery?) {
   ground = on_map(Point {}, size).y
   pen.fill_style = "#14213f"
   pen.fill_rect(0, 0, size.x, size.y)
@@ -24,15 +24,14 @@ pub fn paint_map(pen: Pen, size: Point, scenery: Scenery?) {
   pen.fill_style = "#1d3631"
   pen.fill_rect(0, ground, size.x, size.y)
 
-  trace(pen, List.filled_by(41, step => {
-    x = storm.width * F64(step) / 40.0
-    on_map(Point { x, y: storm.freezing_level(x) }, size)
-  }))
-
   pen.stroke_style = "rgb(205 236 255 / 0.55)"
   pen.line_width = 1
   pen.set_line_dash([3.0, 3.0])
-  pen.stroke()
+  for line in storm.freezing_lines(0.0, width, 40) {
+    trace(pen, line.map(at => on_map(at, size)))
+    pen.stroke()
+  }
+
   pen.set_line_dash(List<F64>())
 }
 

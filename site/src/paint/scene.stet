@@ -15,7 +15,7 @@ pub fn paint_scene(pen: Pen, visit: Visit, scenery: Scenery?, pointer: Point?) {
   if immersion(camera) < 1.0 { paint_sky(pen, camera, scenery) }
   paint_mist(pen, camera, scenery, world.carried)
   if scenery is some(ready) { paint_wind(pen, camera, ready.streaks, world.clock) }
-  paint_freezing_level(pen, camera)
+  paint_freezing_level(pen, camera, world.storm)
 
   specks = sights(world, camera)
   for sight in specks { paint_sight(pen, sight, world.clock) }

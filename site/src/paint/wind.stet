@@ -3,7 +3,7 @@ import browser
 import ../rules/camera { Camera }
 import ../rules/curves { chance, hill, ramp }
 import ../rules/point { Point }
-import ../rules/storm
+import ../rules/storm { Storm, depth_in_cloud }
 import ./color { Color, rgb }
 import ./pen { Pen, label, trace }
 
@@ -18,22 +18,22 @@ const arrow_steps = 8
 // Where the wind would carry a feather. An arrow slides along each of these, over and over.
 pub data Streak { points: List<Point>, color: Color, opacity: F64 }
 
-pub fn trace_streaks() -> List<Streak> {
+pub fn trace_streaks(storm: Storm) -> List<Streak> {
   starts = List.filled_by(24 * 15, cell => Point {
     x: (F64(cell % 24) + chance(cell, 1)) * 1_000.0 + 1_500.0,
     y: (F64(cell / 24) + chance(cell, 2)) * 900.0,
   })
 
-  starts.map(streak_from).filter(streak => streak.opacity > 0.05)
+  starts.map(start => streak_from(storm, start)).filter(streak => streak.opacity > 0.05)
 }
 
-fn streak_from(start: Point) -> Streak {
+fn streak_from(storm: Storm, start: Point) -> Streak {
   var points: List<Point> = [start]
   for step in 0..streak_steps { points.push(points[step] + storm.wind(points[step]) * 6.0) }
   middle = points[streak_steps / 2]
   wind = storm.wind(middle)
   slope = ramp(wind.y.abs(), 1.0, 5.0)
-  in_cloud = ramp(storm.depth_in_cloud(middle), -2_500.0, 0.0)
+  in_cloud = ramp(depth_in_cloud(middle), -2_500.0, 0.0)
   Streak {
     points,
     color: level.mix(if wind.y > 0.0 { rising } else { sinking }, slope),
@@ -72,27 +72,22 @@ fn paint_arrow(pen: Pen, points: [Point]) {
   pen.stroke()
 }
 
-pub fn paint_freezing_level(pen: Pen, camera: Camera) {
+pub fn paint_freezing_level(pen: Pen, camera: Camera, storm: Storm) {
   strength = ramp(camera.span, 100.0, 600.0)
   if strength == 0.0 { return }
-  points = List.filled_by(61, step => {
-    x = camera.to_world(Point { x: camera.size.x * F64(step) / 60.0 }).x
-    camera.to_screen(Point { x, y: storm.freezing_level(x) })
-  })
-
+  (west, east) = (camera.to_world(Point {}).x, camera.to_world(camera.size).x)
+  lines = storm.freezing_lines(west, east, 60).map(line => line.map(at => camera.to_screen(at)))
+  end = lines.last()?.last() else return
   pen.stroke_style = frosty.css(0.8 * strength)
   pen.line_width = 1.3
   pen.set_line_dash([6.0, 6.0])
-  trace(pen, points)
-  pen.stroke()
+  for line in lines {
+    trace(pen, line)
+    pen.stroke()
+  }
+
   pen.set_line_dash(List<F64>())
-  label(
-    pen,
-    "Freezing level, 0 °C",
-    points[60] - Point { x: 12.0, y: 12.0 },
-    frosty.css(strength),
-    :right,
-  )
+  label(pen, "Freezing level, 0 °C", end - Point { x: 12.0, y: 12.0 }, frosty.css(strength), :right)
 }
 
 pub fn paint_heights(pen: Pen, camera: Camera) {

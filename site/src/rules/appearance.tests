@@ -1,7 +1,9 @@
 import ./speck { Speck }
 
+import ./storm { today }
+
 test "ice comes to be drawn as a flake only as it freezes or grows frost" (seed: u16) {
-  var speck = Speck.born(seed)
+  var speck = Speck.born(today, seed)
   while speck.fate is none {
     before = copy speck.body
     speck.tick()

@@ -5,32 +5,37 @@ import ./body { Body, Form }
 import ./curves { ramp }
 import ./point { Point }
 import ./speck { Speck, droplet_after, is_retraceable }
+import ./storm { Storm }
 
 const post_spacing = 500.0
 const ticks_between_counts = 4
 
 // The speck that passed nearest to a counting post, and how many of its form were counted there.
 pub type Sighting {
+  pub readonly storm: Storm,
   pub readonly seed: Int,
   pub readonly ticks: Int,
   pub readonly body: Frozen<Body>,
   distance: F64,
   count: Int = 0,
 }
-  claim identical(@body, Frozen.of(droplet_after(@seed, @ticks).body))
+  claim identical(@body, Frozen.of(droplet_after(@storm, @seed, @ticks).body))
 
 // Melting ice is counted apart from the rest, so that a post by the freezing level has one of each.
 data Tally { column: Int, row: Int, form: Form, is_dry: Bool }
 
-pub type Census { sightings: Map<Tally, Sighting> }
+pub type Census { pub readonly storm: Storm, sightings: Map<Tally, Sighting> }
   claim every tally, sighting in @sightings {
     tally.form == sighting.body.form() and tally.is_dry == (sighting.body.water == 0)
   }
+  claim every _, sighting in @sightings { sighting.storm == @storm }
 
-pub fn Census.new(droplets: Size) -> Census {
-  var census = Census { sightings: Map() }
+pub fn Census.new(storm: Storm, droplets: Size) -> Census {
+  claim result.storm == storm
+
+  var census = Census { storm, sightings: Map() }
   for seed in 0..droplets {
-    var speck = Speck.born(seed)
+    var speck = Speck.born(storm, seed)
     while speck.fate is none {
       invariant is_retraceable(speck)
 
@@ -43,12 +48,19 @@ pub fn Census.new(droplets: Size) -> Census {
 }
 
 fn Census.count(edit self, speck: Speck) {
-  proved require is_retraceable(speck)
+  proved require is_retraceable(speck) and speck.storm == @storm
 
   place = speck.at / post_spacing
   post = Point { x: place.x.round(), y: place.y.round() }
   distance = (place - post).length()
-  seen = Sighting { seed: speck.seed, ticks: speck.ticks, body: Frozen.of(speck.body), distance }
+  seen = Sighting {
+    storm: @storm,
+    seed: speck.seed,
+    ticks: speck.ticks,
+    body: Frozen.of(speck.body),
+    distance,
+  }
+
   (column, row) = (post.x.to_int_clamped(), post.y.to_int_clamped())
   tally = Tally { column, row, form: speck.body.form(), is_dry: speck.body.water == 0 }
   edit kept = @sightings.get_or_insert(tally, seen)
@@ -60,7 +72,7 @@ fn Census.count(edit self, speck: Speck) {
 // odd. The answer's share, from 0 to 1, fades out before another post takes over that corner.
 // `air` is the air at that point, which can be several degrees from what the speck was in.
 pub fn Census.near(self, at: Point, air: Air, form: Form, corner: Int) -> (Sighting, F64)? {
-  claim if result is some((found, _)) { found.body.form() == form }
+  claim if result is some((found, _)) { found.body.form() == form and found.storm == @storm }
 
   // No drop is at or below its freezing point there, and no meltwater is at or below 0 °C.
   claim if result is some((found, _)) and found.body.water > 0 {

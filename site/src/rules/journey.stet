@@ -4,7 +4,7 @@ import ./ice { Mark }
 import ./point { Point }
 import ./rates { tick_seconds }
 import ./speck { Speck, after_a_tick, after_ticks, droplet_after, stays_ended }
-import ./storm
+import ./storm { Storm }
 
 pub data Waypoint { at: Point, second: Int, form: Form }
 
@@ -29,8 +29,8 @@ pub type Journey {
   claim if @borrowed_until is some(second) { second == @start.ticks * tick_seconds }
   // Each stage began and ended on that path, at the time, height and temperature that it gives.
   claim every stage in @speck.body.ice.stages {
-    is_on(@path, stage.from)
-      and is_on(@path, stage.to)
+    is_on(@speck.storm, @path, stage.from)
+      and is_on(@speck.storm, @path, stage.to)
       and stage.from.second <= stage.to.second < @speck.ticks * tick_seconds
   }
   // And each ended before the next began.
@@ -43,21 +43,25 @@ pub type Journey {
       stage.from == stage.to
     } else {
       every tick, step in @path {
-        if stage.from.second <= tick * tick_seconds <= stage.to.second { grows_ice(step.at) }
+        if stage.from.second <= tick * tick_seconds <= stage.to.second {
+          grows_ice(@speck.storm, step.at)
+        }
       }
     }
   }
 
-spec fn grows_ice(at: Point) -> Bool {
+spec fn grows_ice(storm: Storm, at: Point) -> Bool {
   storm.air(at).temperature <= 0 and storm.air(at).humidity == 100
 }
 
-spec fn is_on(path: [Waypoint], mark: Mark) -> Bool {
+spec fn is_on(storm: Storm, path: [Waypoint], mark: Mark) -> Bool {
   tick = mark.second / tick_seconds
-  0 <= tick < path.size and path[tick].second == mark.second and was_made_at(mark, path[tick].at)
+  0 <= tick < path.size
+    and path[tick].second == mark.second
+    and was_made_at(storm, mark, path[tick].at)
 }
 
-spec fn was_made_at(mark: Mark, at: Point) -> Bool {
+spec fn was_made_at(storm: Storm, mark: Mark, at: Point) -> Bool {
   mark.height == at.y.round().to_int_clamped() and mark.temperature == storm.air(at).temperature
 }
 
@@ -94,19 +98,19 @@ pub fn Journey.new(speck: Speck) -> Journey {
 }
 
 // Meets a crystal that has just formed at this point.
-pub fn Journey.of_crystal(seed: Int, at: Point) -> Journey {
-  proved require grows_ice(at)
+pub fn Journey.of_crystal(storm: Storm, seed: Int, at: Point) -> Journey {
+  proved require grows_ice(storm, at)
 
-  speck = Speck.crystal(seed, at)
+  speck = Speck.crystal(storm, seed, at)
   here = waypoint(speck)
   Journey { start: speck, ticks: 0, speck, path: [Waypoint { ..here, second: 0 }, here] }
 }
 
 // Meets a speck partway through its life, which is lived again to find its path.
-pub fn Journey.retraced(seed: Int, ticks: Int) -> Journey {
-  claim identical(result.speck, droplet_after(seed, ticks)) and result.borrowed_until is none
+pub fn Journey.retraced(storm: Storm, seed: Int, ticks: Int) -> Journey {
+  claim identical(result.speck, droplet_after(storm, seed, ticks)) and result.borrowed_until is none
 
-  var journey = Journey(Speck.born(seed))
+  var journey = Journey(Speck.born(storm, seed))
   journey.travel(ticks)
   proof if journey.is_over() and ticks >= 0 { stays_ended(journey.start, journey.ticks, ticks) }
   journey
@@ -144,8 +148,8 @@ pub fn Journey.path_of(self, position: Size) -> List<Point> {
 
   // So the map never lacks a stage, or shows it at another height than the text gives.
   claim result.size > 0
-    and was_made_at(recorded.from, result[0])
-    and was_made_at(recorded.to, result[result.size - 1])
+    and was_made_at(@speck.storm, recorded.from, result[0])
+    and was_made_at(@speck.storm, recorded.to, result[result.size - 1])
 
   stage = @speck.body.ice.stages[position]
   @path[stage.from.second / tick_seconds..=stage.to.second / tick_seconds].map(step => step.at)

@@ -1,12 +1,14 @@
 import ./ice { Texture }
 import ./story
 
+import ./storm { today }
+
 // `is_resumed` is whether only dry air came between this and another spell of the same ice.
 data Spell { texture: Texture, from: Int, to: Int, grown: Int, is_resumed: Bool }
 
 // Finds a droplet's spells of growth by watching its ice at every tick, and not from its record.
 fn watched_spells(seed: Int) -> List<Spell> {
-  var speck = Speck.born(seed), spells = List<Spell>()
+  var speck = Speck.born(today, seed), spells = List<Spell>()
   var has_melted = false, has_waited = false
   while speck.fate is none {
     (second, radius) = (speck.seconds(), speck.body.ice.radius)
@@ -33,7 +35,7 @@ fn watched_spells(seed: Int) -> List<Spell> {
 }
 
 test "the stages are just the unbroken spells in which one kind of ice grew" (seed: u16) {
-  var journey = Journey(Speck.born(seed))
+  var journey = Journey(Speck.born(today, seed))
   journey.travel(15_000)
   recorded = journey.speck.body.ice.stages.map(stage => Spell {
     texture: stage.texture,
@@ -47,7 +49,7 @@ test "the stages are just the unbroken spells in which one kind of ice grew" (se
 }
 
 test "a stage that goes on past the meeting is marked on both sides, and not across the jump" {
-  lender = Journey.retraced(2755, 1_000)
+  lender = Journey.retraced(today, 2755, 1_000)
   met = lender.speck.at + Point { x: 100.0 }
   var journey = lender.twin_at(met, 1)
   journey.travel(3)

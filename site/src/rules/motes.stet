@@ -10,7 +10,7 @@ import ./ice { Thickness }
 import ./journey { Journey }
 import ./point { Point }
 import ./speck { Speck, freezing_point_of, suits_the_air }
-import ./storm
+import ./storm { Storm, is_outside }
 import ./world { World }
 
 // A cell at level n is 2^n meters across. A kind is only put in cells that it fits with room over.
@@ -34,6 +34,7 @@ pub const cells_across = 26.0
 
 // The radius is in millimeters. A mote that has a twin takes its past from that speck.
 pub type Mote {
+  pub readonly storm: Storm,
   pub readonly seed: Int,
   pub readonly kind: Kind,
   pub readonly at: Point,
@@ -42,23 +43,26 @@ pub type Mote {
   pub readonly opacity: F64,
   pub readonly twin: Sighting?,
 }
-  claim could_be_at(@at, @kind, @twin)
+  claim could_be_at(@storm, @at, @kind, @twin)
 
 // Whether this kind of speck, with this past, could exist in the air at that very point.
-spec fn could_be_at(at: Point, kind: Kind, twin: Sighting?) -> Bool {
+spec fn could_be_at(storm: Storm, at: Point, kind: Kind, twin: Sighting?) -> Bool {
   air = storm.air(at)
   match (kind, twin) {
     (:droplet, none) => air.temperature > -380
     (:crystal, none) => air.temperature <= -40 and air.humidity == 100
     (_, none) => false
-    (_, some(past)) => past.body.form() == kind.form
-      and suits_the_air(past.body, at)
+    (_, some(past)) => past.storm == storm
+      and past.body.form() == kind.form
+      and suits_the_air(past.body, air)
       and (past.body.water > 0 or air.temperature <= 0)
   }
 }
 
 // From the smallest cells to the largest, which is also from back to front.
 pub fn in_view(world: World, camera: Camera) -> List<Mote> {
+  claim every mote in result { mote.storm == world.census.storm }
+
   var motes = List<Mote>()
   if not camera.is_close_up() { return motes }
   low = camera.to_world(Point { y: camera.size.y }) - world.carried
@@ -89,7 +93,7 @@ fn mote_in(world: World, level: Int, column: Int, row: Int) -> Mote? {
   cell_size = (1.0).ldexp(level)
   in_cells = Point { x: F64(column) + chance(seed, 11), y: F64(row) + chance(seed, 12) }
   home = world.carried + in_cells * cell_size
-  passing = storm.wind(home) - Point { y: kind.fall_speed } - world.own_velocity
+  passing = world.storm.wind(home) - Point { y: kind.fall_speed } - world.own_velocity
   stir = Point { x: chance(seed, 13) - 0.5, y: chance(seed, 14) - 0.5 } * 0.4
   at = home + (passing * (1.6 / (passing.length() + 3.0)) + stir) * ((age - 0.5) * cell_size)
 
@@ -98,7 +102,7 @@ fn mote_in(world: World, level: Int, column: Int, row: Int) -> Mote? {
   opacity = ramp(share, threshold, threshold + 0.2) * ramp((age - 0.5).abs(), 0.5, 0.35)
   if share <= least_share or opacity == 0.0 { return none }
   radius = twin?.body.radius() else cloud_speck_radius(kind, seed)
-  Mote { seed, kind, at, radius, cell_size, opacity, twin }
+  Mote { storm: world.census.storm, seed, kind, at, radius, cell_size, opacity, twin }
 }
 
 fn kind_for(seed: Int, level: Int) -> Kind {
@@ -123,10 +127,10 @@ fn cloud_speck_radius(kind: Kind, seed: Int) -> F64 {
 // How common this kind is here, from 0 to 1. Droplets and crystals are the cloud itself, so they're
 // known from the air. The rest have come from somewhere else, and are known from the census.
 fn abundance(census: Census, kind: Kind, at: Point, corner: Int) -> (F64, Sighting?) {
-  claim result.0 == 0.0 or could_be_at(at, kind, result.1)
+  claim result.0 == 0.0 or could_be_at(census.storm, at, kind, result.1)
 
-  if storm.is_outside(at) { return (0.0, none) }
-  air = storm.air(at)
+  if is_outside(at) { return (0.0, none) }
+  air = census.storm.air(at)
   if kind == :droplet {
     if air.temperature <= -380 { return (0.0, none) }
     return (min(1.0, air.grams_of_water().sqrt()), none)
@@ -162,9 +166,11 @@ pub fn Mote.appearance(self) -> Appearance {
 pub fn Mote.journey(self) -> Journey {
   // It starts just where it was drawn, with no liquid that would freeze there, and no dry ice in
   // the warm.
-  claim identical(result.speck.at, @at) and result.speck.fate is none
-  claim suits_the_air(result.speck.body, @at)
-  claim result.speck.body.water > 0 or storm.air(@at).temperature <= 0
+  claim identical(result.speck.at, @at)
+    and result.speck.fate is none
+    and result.speck.storm == @storm
+  claim suits_the_air(result.speck.body, @storm.air(@at))
+  claim result.speck.body.water > 0 or @storm.air(@at).temperature <= 0
   claim if @twin is some(twin) { identical(Frozen.of(result.speck.body), twin.body) }
   claim if @twin is none { result.speck.body.is_frozen() == (@kind == :crystal) }
 
@@ -172,27 +178,27 @@ pub fn Mote.journey(self) -> Journey {
   claim result.borrowed_until == if @twin is none { none } else { some(result.speck.seconds()) }
 
   if @twin is some(twin) {
-    return Journey.retraced(twin.seed, twin.ticks).twin_at(@at, @seed)
+    return Journey.retraced(@storm, twin.seed, twin.ticks).twin_at(@at, @seed)
   }
 
   radius = (@radius * 1e6).to_int_clamped(1, largest_drop)
-  if @kind == :crystal { return grown_crystal(@seed, @at, radius) }
+  if @kind == :crystal { return grown_crystal(@storm, @seed, @at, radius) }
 
   // It's still liquid, so its freezing point can't have been reached yet.
-  colder = (storm.air(@at).temperature - 1).clamp(-380, -40)
+  colder = (@storm.air(@at).temperature - 1).clamp(-380, -40)
   body = Body(radius, freezing_point_of(@seed, warmest: colder))
-  Journey(Speck(@seed, @at, body))
+  Journey(Speck(@storm, @seed, @at, body))
 }
 
 // Starts a crystal on the spot, and lets it grow there until it's this large.
-fn grown_crystal(seed: Int, at: Point, radius: Thickness) -> Journey {
+fn grown_crystal(storm: Storm, seed: Int, at: Point, radius: Thickness) -> Journey {
   require storm.air(at).is_saturated() and storm.air(at).temperature <= -40
   claim terminates
-  claim identical(result.speck.at, at) and result.speck.fate is none
+  claim identical(result.speck.at, at) and result.speck.fate is none and result.speck.storm == storm
   claim result.speck.body.ice.radius >= radius and result.speck.body.water == 0
   claim result.borrowed_until is none
 
-  var journey = Journey.of_crystal(seed, at)
+  var journey = Journey.of_crystal(storm, seed, at)
   while journey.speck.body.ice.radius < radius {
     decreases radius - journey.speck.body.ice.radius
     invariant journey.speck.body.water == 0 and journey.speck.body.is_frozen()

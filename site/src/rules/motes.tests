@@ -2,12 +2,14 @@ import ./places { Place }
 import ./story
 import ./words
 
+import ./storm { today }
+
 const warm_cloud = Point { x: 12_000.0, y: 2_200.0 }
 const hail_nursery = Point { x: 8_700.0, y: 7_200.0 }
 const anvil = Point { x: 15_000.0, y: 10_800.0 }
 const open_sky = Point { x: 22_000.0, y: 14_000.0 }
 
-fn counted_storm(clock: F64 = 0.0) -> World { World { census: Census(150), clock } }
+fn counted_storm(clock: F64 = 0.0) -> World { World { census: Census(today, 150), clock } }
 
 fn looking_at(place: Point, span: F64) -> Camera {
   var camera = Camera(Point { x: 900.0, y: 800.0 })
@@ -52,13 +54,13 @@ test "a mote that's locked onto has the form, the size and the place that it sho
     expect speck.body.form() == mote.kind.form and speck.at == mote.at and speck.fate is none
     expect speck.body.radius().is_near(mote.radius, 0.004)
     if mote.kind == :droplet {
-      expect speck.body.change_in(storm.air(speck.at)) == :gathering
+      expect speck.body.change_in(today.air(speck.at)) == :gathering
     }
   }
 }
 
 test "there's no rain at -39 °C, but there's supercooled rain at -22 °C" {
-  census = Census(300)
+  census = Census(today, 300)
   too_cold = Point { x: 8_000.0, y: 9_800.0 }
   for clock in [0.0, 7.0, 41.3] {
     world = World { census, clock }
@@ -97,8 +99,8 @@ test "most of the hail nursery's droplets are still liquid just after they're lo
 }
 
 test "graupel and hail are found without a gap as they fall through the freezing level" {
-  census = Census(300)
-  level = storm.freezing_level(7_200.0)
+  census = Census(today, 300)
+  level = today.freezing_level(7_200.0) else panic("the ground is warm")
   for meters in 0..=1_000 by 10 {
     found = kinds_at(census, Point { x: 7_200.0, y: level - 500.0 + F64(meters) })
     expect found.has(:graupel) and found.has(:hail)
@@ -137,7 +139,7 @@ test "every kind of speck's journey ends, from close-ups all over the slice" {
   set_time_limit(2m)
 
   // The page's census is this large, and it decides which pasts a close-up can borrow.
-  world = World { census: Census(300) }
+  world = World { census: Census(today, 300) }
   var followed = List<Kind>()
   for x in 0..=26_000 by 1_000 {
     for y in 0..=15_000 by 1_000 {
@@ -173,8 +175,8 @@ type InCloud = Int where 2_000 <= it <= 9_100
 test "a close-up's droplets freeze where the storm's own that got this far would" (y: InCloud) {
   place = Point { x: storm.updraft_x(F64(y)), y: F64(y) }
   survivors = List
-    .filled_by(2_000, seed => Speck.born(seed).body.freezing_point)
-    .filter(point => point < storm.air(place).temperature)
+    .filled_by(2_000, seed => Speck.born(today, seed).body.freezing_point)
+    .filter(point => point < today.air(place).temperature)
   median = survivors.sorted()[survivors.size / 2]
   droplets = in_view(World {}, looking_at(place, 0.001)).filter(mote => mote.kind == :droplet)
   sooner = droplets.count(mote => mote.journey().speck.body.freezing_point > median)
@@ -184,8 +186,8 @@ test "a close-up's droplets freeze where the storm's own that got this far would
 test "the panel reads some water wherever it lists droplets" (x: Across) {
   for y in 0..=15_000 by 50 {
     at = Point { x: F64(x), y: F64(y) }
-    if kinds_at(Census(0), at).has(:droplet) {
-      expect words.moisture(storm.air(at)).ends_with("water")
+    if kinds_at(Census(today, 0), at).has(:droplet) {
+      expect words.moisture(today.air(at)).ends_with("water")
     }
   }
 }
@@ -195,7 +197,10 @@ test "a path has no jump, except at the end of a past that's marked as borrowed"
   y: Up,
 ) {
   set_time_limit(2m)
-  motes = in_view(World { census: Census(60) }, looking_at(Point { x: F64(x), y: F64(y) }, 2_400.0))
+  motes = in_view(
+    World { census: Census(today, 60) },
+    looking_at(Point { x: F64(x), y: F64(y) }, 2_400.0),
+  )
   for kind in Kind.all {
     var journey = motes.first_where(it => it.kind == kind)?.journey() else continue
     journey.travel(3)

@@ -8,7 +8,7 @@ import ./journey { Journey }
 import ./motes { Kind, Mote }
 import ./point { Point }
 import ./speck { Speck, droplet_after, suits_the_air }
-import ./storm
+import ./storm { Storm }
 import ./world { World }
 
 // How many pixels a click may miss by.
@@ -18,6 +18,7 @@ pub type Source = swarm(ticks: Int) | mote(Mote)
 
 // `radius` is in pixels.
 pub type Sight {
+  pub readonly storm: Storm,
   pub readonly seed: Int,
   pub readonly appearance: Appearance,
   pub readonly pixel: Point,
@@ -27,9 +28,10 @@ pub type Sight {
 }
   // It's drawn as the speck that its source leads to, whatever the camera is doing.
   claim identical(@appearance, match @source {
-    :swarm(ticks) => appearance_of(droplet_after(@seed, ticks).body)
+    :swarm(ticks) => appearance_of(droplet_after(@storm, @seed, ticks).body)
     :mote(mote) => mote.appearance()
   })
+  claim if @source is :mote(mote) { mote.storm == @storm }
 
 // A speck that's too small to see is drawn as a dot of about this radius.
 table dot_radius(form: Form) -> F64 {
@@ -42,6 +44,10 @@ table dot_radius(form: Form) -> F64 {
 
 // From back to front. The followed speck isn't among them.
 pub fn sights(world: World, camera: Camera) -> List<Sight> {
+  claim if world.is_one_storm() {
+    every sight in result { sight.storm == world.storm }
+  }
+
   // In a close-up, no speck of the swarm has liquid that would freeze when it's locked onto.
   claim if camera.span <= 5_000.0 {
     every sight in result { could_stay_liquid(sight) }
@@ -59,14 +65,20 @@ pub fn sights(world: World, camera: Camera) -> List<Sight> {
 
 spec fn could_stay_liquid(sight: Sight) -> Bool {
   match sight.source {
-    :swarm(ticks) =>
-      suits_the_air(droplet_after(sight.seed, ticks).body, droplet_after(sight.seed, ticks).at)
+    :swarm(ticks) => {
+      speck = droplet_after(sight.storm, sight.seed, ticks)
+      suits_the_air(speck.body, speck.air())
+    }
     // A mote's own claims cover it.
     :mote(_) => true
   }
 }
 
 fn swarm_sights(world: World, camera: Camera) -> List<Sight> {
+  claim if world.is_one_storm() {
+    every sight in result { sight.storm == world.storm }
+  }
+
   claim if camera.is_close_up() {
     every sight in result { could_stay_liquid(sight) }
   }
@@ -77,6 +89,7 @@ fn swarm_sights(world: World, camera: Camera) -> List<Sight> {
     at = speck.position(world.tick_share)
     appearance = appearance_of(speck.body)
     Sight {
+      storm: speck.storm,
       seed: speck.seed,
       appearance,
       pixel: camera.to_screen(at),
@@ -93,7 +106,7 @@ fn swarm_sights(world: World, camera: Camera) -> List<Sight> {
 
 // A speck is still liquid for the tick in which it reaches the air that freezes it.
 fn is_freezing(speck: Speck, tick_share: F64) -> Bool {
-  [speck.position(tick_share), speck.at].any(place => speck.body.freezes_in(storm.air(place)))
+  [speck.position(tick_share), speck.at].any(place => speck.body.freezes_in(speck.storm.air(place)))
 }
 
 // A mote fades in as a dot, swells until its true size takes over, and fades as the camera passes.
@@ -104,6 +117,7 @@ fn sight_of(mote: Mote, camera: Camera) -> Sight {
   radius = max(enlarged, mote.radius / 1000.0 * camera.pixels_per_meter())
   arriving = ramp(cell, 1.0, 2.4) * ramp(camera.span, 5_000.0, 2_500.0)
   Sight {
+    storm: mote.storm,
     seed: mote.seed,
     appearance: mote.appearance(),
     pixel: camera.to_screen(mote.at),
@@ -177,9 +191,10 @@ fn Sight.rank(self, pixel: Point, distance: F64) -> (Int, F64) {
 fn Sight.gap_to(self, pixel: Point) -> F64 { max(0.0, (@pixel - pixel).length() - @radius) }
 
 pub fn Sight.journey(self) -> Journey {
+  claim result.speck.storm == @storm
   claim match @source {
     :swarm(ticks) =>
-      identical(result.speck, droplet_after(@seed, ticks)) and result.borrowed_until is none
+      identical(result.speck, droplet_after(@storm, @seed, ticks)) and result.borrowed_until is none
     :mote(mote) => identical(result, mote.journey())
   }
 
@@ -188,7 +203,7 @@ pub fn Sight.journey(self) -> Journey {
   claim if not is_cloud { identical(appearance_of(result.speck.body), @appearance) }
 
   match @source {
-    :swarm(ticks) => Journey.retraced(@seed, ticks)
+    :swarm(ticks) => Journey.retraced(@storm, @seed, ticks)
     :mote(mote) => mote.journey()
   }
 }

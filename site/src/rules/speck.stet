@@ -5,7 +5,7 @@ import ./curves { blend, chance, scramble, wander }
 import ./ice { Mark }
 import ./point { Point }
 import ./rates { tick_seconds }
-import ./storm
+import ./storm { Storm, cloud_base }
 
 // The first four are what it landed as.
 pub type Fate = hail | graupel | snow | rain | evaporated | blown_away
@@ -17,6 +17,7 @@ const gust_seconds = 110.0
 
 // `seed` picks the gusts that it will meet. `fate` is none until its journey is over.
 pub type Speck {
+  pub readonly storm: Storm,
   pub readonly seed: Int,
   pub readonly at: Point,
   last_move: Point = Point {},
@@ -26,25 +27,27 @@ pub type Speck {
 }
   // However it was met, whatever has landed as hail is on the ground, with ice 5 mm wide or more.
   claim if @fate == :hail { @at.y <= 0.0 and 2 * @body.ice.radius >= 5_000_000 }
+  // It never leaves its storm.
+  claim every method { @storm == old @storm }
 
-pub fn Speck.new(seed: Int, at: Point, body: Body) -> Speck {
+pub fn Speck.new(storm: Storm, seed: Int, at: Point, body: Body) -> Speck {
   // No speck is made up with liquid that couldn't be there, even just to give it a past.
-  proved require suits_the_air(body, at)
+  proved require suits_the_air(body, storm.air(at))
 
-  Speck { seed, at, body }
+  Speck { storm, seed, at, body }
 }
 
-// A droplet that has just condensed, somewhere along the cloud's base.
-pub fn Speck.born(seed: Int) -> Speck {
-  at = Point { x: blend(8_400.0, 15_400.0, chance(seed, 1)), y: storm.cloud_base + 60.0 }
+// A droplet that has just condensed, somewhere along the cloud's base. It's the same in any storm.
+pub fn Speck.born(storm: Storm, seed: Int) -> Speck {
+  at = Point { x: blend(8_400.0, 15_400.0, chance(seed, 1)), y: cloud_base + 60.0 }
   radius = blend(5_000.0, 60_000.0, chance(seed, 5).powi(2)).to_int_clamped(1, largest_drop)
-  Speck { seed, at, body: Body(radius, freezing_point_of(seed)) }
+  Speck { storm, seed, at, body: Body(radius, freezing_point_of(seed)) }
 }
 
 // A crystal that has spent its first tick forming from vapor at this point.
-pub fn Speck.crystal(seed: Int, at: Point) -> Speck {
+pub fn Speck.crystal(storm: Storm, seed: Int, at: Point) -> Speck {
   now = Mark { second: 0, height: height_of(at), temperature: storm.air(at).temperature }
-  Speck { seed, at, body: Body.crystal(now), ticks: 1 }
+  Speck { storm, seed, at, body: Body.crystal(now), ticks: 1 }
 }
 
 // Most droplets hold a speck of dust that starts the ice early, and a few are nearly pure.
@@ -57,15 +60,17 @@ pub fn freezing_point_of(seed: Int, warmest: FreezingPoint = -40) -> FreezingPoi
 
 // One that has had the same life so far, but is at another point and meets its own gusts.
 pub fn Speck.twin_at(self, at: Point, seed: Int) -> Speck {
-  Speck { seed, at, body: @body, ticks: @ticks }
+  Speck { storm: @storm, seed, at, body: @body, ticks: @ticks }
 }
 
 // Spends a tick in the air where it is, without moving. This gives a past to one that has none.
 pub fn Speck.linger(edit self) {
   if @fate is not none { return }
-  @body.weather(storm.air(@at), @seconds(), @height())
+  @body.weather(@air(), @seconds(), @height())
   @ticks += 1
 }
+
+pub fn Speck.air(self) -> Air { @storm.air(@at) }
 
 pub fn Speck.seconds(self) -> Int { @ticks * tick_seconds }
 
@@ -92,14 +97,14 @@ pub fn Speck.velocity(self) -> Point {
   time = F64(@seconds()) / gust_seconds
   gust = Point { x: wander(scramble(@seed, 3), time), y: wander(scramble(@seed, 4), time) }
   fall = @body.fall_speed() * (1.0 + @at.y / 16_000.0)
-  storm.wind(@at) + gust * gust_speed - Point { y: fall }
+  @storm.wind(@at) + gust * gust_speed - Point { y: fall }
 }
 
 // The air where it is changes it, and then the wind moves it.
 pub fn Speck.tick(edit self) {
   spec was = old self
   claim if was.fate is none {
-    identical(@body, weathered(was.body, storm.air(was.at), was.seconds(), was.height()))
+    identical(@body, weathered(was.body, was.storm.air(was.at), was.seconds(), was.height()))
   } else {
     identical(self, was)
   }
@@ -107,7 +112,7 @@ pub fn Speck.tick(edit self) {
   claim if was.fate is none { @ticks == was.ticks + 1 and @fate == fate_of(@body, @at) }
 
   if @fate is not none { return }
-  @body.weather(storm.air(@at), @seconds(), @height())
+  @body.weather(@air(), @seconds(), @height())
   moved = @at + @velocity() * F64(tick_seconds)
   next = Point { x: moved.x.clamp(0.0, storm.width), y: moved.y.clamp(0.0, storm.height) }
   @last_move = next - @at
@@ -117,6 +122,8 @@ pub fn Speck.tick(edit self) {
 }
 
 pub spec fn after_ticks(start: Speck, ticks: Int) -> Speck {
+  claim result.storm == start.storm and result.seed == start.seed
+
   if ticks <= 0 { start } else { after_a_tick(after_ticks(start, ticks - 1)) }
 }
 
@@ -133,17 +140,19 @@ pub proof fn stays_ended(start: Speck, ticks: Int, later: Int) {
 }
 
 // What the droplet with this seed has become, this many ticks after it was born.
-pub spec fn droplet_after(seed: Int, ticks: Int) -> Speck { after_ticks(Speck.born(seed), ticks) }
-
-// Whether its seed and its age are enough to find it again.
-pub spec fn is_retraceable(speck: Speck) -> Bool {
-  speck.ticks >= 0 and identical(speck, droplet_after(speck.seed, speck.ticks))
+pub spec fn droplet_after(storm: Storm, seed: Int, ticks: Int) -> Speck {
+  after_ticks(Speck.born(storm, seed), ticks)
 }
 
-// Whether any liquid that it has could stay liquid at that point.
-pub spec fn suits_the_air(body: Body, at: Point) -> Bool {
+// Whether its storm, its seed and its age are enough to find it again.
+pub spec fn is_retraceable(speck: Speck) -> Bool {
+  speck.ticks >= 0 and identical(speck, droplet_after(speck.storm, speck.seed, speck.ticks))
+}
+
+// Whether any liquid that it has could stay liquid in that air.
+pub spec fn suits_the_air(body: Body, air: Air) -> Bool {
   coldest = if body.ice.radius > 0 { 0 } else { body.freezing_point }
-  body.water == 0 or storm.air(at).temperature > coldest
+  body.water == 0 or air.temperature > coldest
 }
 
 spec fn weathered(body: Body, air: Air, second: Int, height: Int) -> Body {

@@ -2,17 +2,19 @@ import ./ice { Stage, Texture }
 import ./story
 import ./words
 
+import ./storm { today }
+
 // A journey that took longer than this would have a visitor waiting for good.
 const most_ticks = 10_000
 
 fn finished(seed: Int) -> Speck {
-  var speck = Speck.born(seed)
+  var speck = Speck.born(today, seed)
   while speck.fate is none and speck.ticks < most_ticks { speck.tick() }
   speck
 }
 
 test "every droplet starts in cloud, and its journey ends" (seed: u32) {
-  expect storm.air(Speck.born(seed).at).is_saturated()
+  expect today.air(Speck.born(today, seed).at).is_saturated()
   expect finished(seed).fate is not none
 }
 
@@ -36,7 +38,7 @@ test "every stage began and ended in freezing air, after the one before" (seed: 
 }
 
 fn aged(seed: Int, minutes: Int, seconds: Int) -> Speck {
-  var speck = Speck.born(seed)
+  var speck = Speck.born(today, seed)
   for _ in 0..(minutes * 60 + seconds) / tick_seconds { speck.tick() }
   speck
 }
@@ -75,7 +77,7 @@ fn dropped(texture: Texture, radius: Int) -> Speck {
   cold = Air { temperature: -200, humidity: 100, water: if texture == :frost { 0 } else { 1000 } }
   var body = Body(10_000, -100)
   while body.ice.radius < radius { body.weather(cold, 0, 0) }
-  var speck = Speck(1, Point { x: 7_000.0, y: 0.001 }, body)
+  var speck = Speck(today, 1, Point { x: 7_000.0, y: 0.001 }, body)
   while speck.fate is none and speck.ticks < 5 { speck.tick() }
   speck
 }
@@ -107,7 +109,7 @@ test "rain that lands with ice still in it isn't said to have melted" {
 }
 
 test "the news of a journey under way is what the next tick does" (seed: u8) {
-  var speck = Speck.born(seed)
+  var speck = Speck.born(today, seed)
   while speck.fate is none {
     (news, width, ice) = (story.news_of(speck), speck.body.radius(), speck.body.ice.radius)
     speck.tick()
@@ -134,7 +136,7 @@ test "the news of a landing as rain matches the record" (seed: u8) {
 fn fingerprint(droplets: Int) -> Int {
   var mixed = 0
   for seed in 0..droplets {
-    var speck = Speck.born(seed)
+    var speck = Speck.born(today, seed)
     while speck.fate is none {
       speck.tick()
       east = speck.at.x.round().to_int_clamped()
@@ -186,7 +188,7 @@ test "a hailstone on the ground is measured without its meltwater" {
 }
 
 test "a width counts the water, until the speck has landed as hail" (seed: u16) {
-  var speck = Speck.born(seed)
+  var speck = Speck.born(today, seed)
   while speck.fate is none {
     expect story.width_of(speck) == words.length(speck.body.radius() * 0.002)
     speck.tick()
@@ -210,7 +212,7 @@ test "ice under 5 mm that lands in a larger drop is rain, and as wide as that dr
 
 // Each name that this droplet takes, and when.
 fn names_of(seed: Int) -> List<Text> {
-  var speck = Speck.born(seed), names = List<Text>()
+  var speck = Speck.born(today, seed), names = List<Text>()
   while speck.fate is none {
     before = copy speck.body
     speck.tick()

@@ -9,6 +9,33 @@ pub const width = 26_000.0
 pub const height = 15_000.0
 pub const cloud_base = 1_500.0
 
+// `scale` multiplies every wind.
+pub table Updraft | label: Str | scale: F64 {
+  weak            | "Weak"     | 0.5
+  strong          | "Strong"   | 1.0
+  violent         | "Violent"  | 1.5
+}
+
+// `scale` multiplies the liquid water.
+pub table CloudWater | label: Str | scale: F64 {
+  lean               | "Lean"     | 0.5
+  moist              | "Moist"    | 1.0
+  rich               | "Rich"     | 1.5
+}
+
+// `cooling` is how many degrees colder than in summer it is at the ground.
+pub table Season | label: Str | cooling: F64 {
+  winter         | "Winter"   | 24.0
+  spring         | "Spring"   | 12.0
+  summer         | "Summer"   | 0.0
+}
+
+// All storms have the same cloud and the same humidity.
+pub data Storm { updraft: Updraft, water: CloudWater, season: Season }
+
+// The storm that the page opens on.
+pub const today = Storm { updraft: :strong, water: :moist, season: :summer }
+
 const ground_celsius = 28.0
 const cooling_per_meter = 0.007
 const tropopause = 12_500.0
@@ -38,9 +65,9 @@ fn stream(x: F64, y: F64) -> F64 {
 }
 
 // In meters a second.
-pub fn wind(at: Point) -> Point {
+pub fn Storm.wind(self, at: Point) -> Point {
   here = stream(at.x, at.y)
-  Point { x: here - stream(at.x, at.y + 1.0), y: stream(at.x + 1.0, at.y) - here }
+  Point { x: here - stream(at.x, at.y + 1.0), y: stream(at.x + 1.0, at.y) - here } * @updraft.scale
 }
 
 // About how many meters inside the cloud this is. It's negative outside.
@@ -71,28 +98,55 @@ fn depth_in_flank(at: Point) -> F64 {
   4_300.0 - (Point { x: (at.x - 12_800.0) * 0.85, y: (at.y - 1_900.0) * 0.9 }).length()
 }
 
-// The updraft is warmer than the air around it, and the downdraft is colder.
-pub fn celsius(at: Point) -> F64 {
+// The updraft is warmer than the air around it, and the downdraft is colder. The season's cold
+// fades with height.
+fn Storm.celsius(self, at: Point) -> F64 {
+  y = at.y.clamp(0.0, tropopause)
   warmth = 5.0 * in_updraft(at) * hill(at.y, 6_000.0, 7_000.0)
   chill = 5.0 * in_downdraft(at)
-  ground_celsius - cooling_per_meter * at.y.clamp(0.0, tropopause) + warmth - chill
+  ground_celsius - cooling_per_meter * y + warmth - chill - @season.cooling * (1.0 - y / tropopause)
 }
 
-// The height at which the air is 0 °C.
-pub fn freezing_level(x: F64) -> F64 {
-  var y = ground_celsius / cooling_per_meter
-  for _ in 0..8 { y += celsius(Point { x, y }) / cooling_per_meter }
+// The height at which the air is 0 °C. It's none where the air is freezing right down to the
+// ground.
+pub fn Storm.freezing_level(self, x: F64) -> F64? {
+  if @celsius(Point { x }) <= 0.0 { return none }
+  lapse = cooling_per_meter - @season.cooling / tropopause
+  var y = (ground_celsius - @season.cooling) / lapse
+  for _ in 0..8 { y += @celsius(Point { x, y }) / lapse }
   y
 }
 
-pub fn air(at: Point) -> Air {
-  degrees = celsius(at)
+// The freezing level from west to east, in this many steps. It breaks off where it meets the
+// ground.
+pub fn Storm.freezing_lines(self, west: F64, east: F64, steps: Size) -> List<List<Point>> {
+  var lines = List<List<Point>>(), line = List<Point>()
+  var before = Point { x: west }
+  for step in 0..=steps {
+    ground = Point { x: blend(west, east, F64(step) / F64(steps)) }
+    (was, now) = (@celsius(before), @celsius(ground))
+    if (was > 0.0) != (now > 0.0) { line.push(before.toward(ground, was / (was - now))) }
+    if @freezing_level(ground.x) is some(y) {
+      line.push(Point { ..ground, y })
+    } else if not line.is_empty() {
+      lines.push(replace(edit line, []))
+    }
+
+    before = ground
+  }
+
+  if not line.is_empty() { lines.push(line) }
+  lines
+}
+
+pub fn Storm.air(self, at: Point) -> Air {
+  degrees = @celsius(at)
   depth = depth_in_cloud(at)
   water = if depth < 0.0 { 0.0 } else { grams_of_water(at, degrees) * ramp(depth, -200.0, 700.0) }
   Air {
     temperature: (degrees * 10.0).round().to_int_clamped(-1000, 600),
     humidity: if depth < 0.0 { humidity_outside(at, -depth) } else { 100 },
-    water: (water * 1000.0).to_int_clamped(0, 10_000),
+    water: (water * @water.scale * 1000.0).to_int_clamped(0, 10_000),
   }
 }
 

@@ -36,7 +36,7 @@ pub fn news_of(speck: Speck) -> Text {
 }
 
 fn happening(speck: Speck) -> Text {
-  air = storm.air(speck.at)
+  air = speck.air()
   freezing_point = words.temperature(speck.body.freezing_point)
   match speck.body.change_in(air) {
     :gathering if air.temperature < 0 =>
@@ -133,7 +133,7 @@ fn likeness(speck: Speck) -> Str {
 }
 
 test "the story follows a droplet through the storm" {
-  var speck = Speck.born(142), names = List<Text>(), news = List<Text>()
+  var speck = Speck.born(storm.today, 142), names = List<Text>(), news = List<Text>()
   while speck.fate is none {
     if names.last() != name_of(speck.body) { names.push(name_of(speck.body)) }
     opening = news_of(speck).cut('.').0

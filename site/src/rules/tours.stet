@@ -1,6 +1,7 @@
 // Droplets whose journeys are known to be worth following. They get no special treatment.
 import ./journey { Journey }
 import ./speck { Speck }
+import ./storm { today }
 
 pub table Tour | label: Str {
   hail         | "Hail"
@@ -19,7 +20,7 @@ fn Tour.seeds(self) -> List<Int> {
 // Each turn gives another droplet, until they come round again.
 pub fn Tour.journey(self, turn: Size) -> Journey {
   seeds = @seeds()
-  Journey(Speck.born(seeds[turn % seeds.size]))
+  Journey(Speck.born(today, seeds[turn % seeds.size]))
 }
 
 test "each tour's droplet becomes what its button says" {

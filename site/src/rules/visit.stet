@@ -16,6 +16,8 @@ pub type Visit {
   // Where the camera is flying to, if it isn't following a speck.
   destination: Point? = none,
 }
+  // Nothing from another storm is ever in it.
+  claim @world.is_one_storm()
   // No way of looking changes anything in the storm. This covers any method that's added later.
   // If one has to be an exception, it needs a line among the claims of the view Stage too.
   claim every method except [pass, populate, lock_onto, let_go, set_pace, set_paused, skip_to_end] {
@@ -26,7 +28,11 @@ pub type Visit {
     is_further_on(old @world.journey, @world.journey)
   }
 
-pub fn Visit.new(world: World, size: Point) -> Visit { Visit { world, camera: Camera(size) } }
+pub fn Visit.new(world: World, size: Point) -> Visit {
+  require world.is_one_storm()
+
+  Visit { world, camera: Camera(size) }
+}
 
 // Moves the storm on, and then the camera after it. Without `glides`, the camera jumps to its goal.
 pub fn Visit.pass(edit self, seconds: F64, glides: Bool = true) {
@@ -106,11 +112,14 @@ pub fn Visit.fly_to(edit self, place: Point, span: F64) {
 pub fn Visit.resize(edit self, size: Point) { @camera.resize(size) }
 
 pub fn Visit.populate(edit self, take swarm: Swarm, take census: Census) {
+  require swarm.storm == @world.storm and census.storm == @world.storm
+
   @world.swarm = swarm
   @world.census = census
 }
 
 pub fn Visit.lock_onto(edit self, journey: Journey) {
+  require journey.speck.storm == @world.storm
   claim identical(@world.journey, some(journey))
 
   @world.journey = journey

@@ -1,11 +1,13 @@
 import ./motes
 import ./speck { Speck }
 
+import ./storm { today }
+
 const screen = Point { x: 1000.0, y: 800.0 }
 
 fn riding(seed: Int) -> Visit {
   var visit = Visit(World {}, screen)
-  visit.lock_onto(Journey(Speck.born(seed)))
+  visit.lock_onto(Journey(Speck.born(today, seed)))
   visit
 }
 

@@ -4,6 +4,7 @@ import ./curves { blend, ramp }
 import ./journey { Journey, Waypoint }
 import ./point { Point }
 import ./rates { tick_seconds }
+import ./storm { Storm, today }
 import ./swarm { Swarm }
 
 pub table Pace | label: Str {
@@ -16,8 +17,9 @@ pub table Pace | label: Str {
 const ticks_to_any_end = 30_000
 
 pub data World {
-  swarm: Swarm = Swarm(0),
-  census: Census = Census(0),
+  storm: Storm = today,
+  swarm: Swarm = Swarm(today, 0),
+  census: Census = Census(today, 0),
   journey: Journey? = none,
   pace: Pace = :normal,
   is_paused: Bool = false,
@@ -29,6 +31,12 @@ pub data World {
   // going now. The motes around her are carried too, or they'd go by too fast to see.
   carried: Point = Point {},
   own_velocity: Point = Point {},
+}
+
+pub fn World.is_one_storm(self) -> Bool {
+  @swarm.storm == @storm
+    and @census.storm == @storm
+    and (@journey?.speck.storm else @storm) == @storm
 }
 
 // `seconds` is the visitor's time.

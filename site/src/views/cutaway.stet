@@ -125,7 +125,7 @@ view Route(journey: Journey, chosen: Size?) {
 
 fn paint_route(pen: Pen, journey: Journey, chosen: Size?) {
   size = fit(pen)
-  paint_map(pen, size, state.scenery)
+  paint_map(pen, size, journey.speck.storm, state.scenery)
   pen.line_width = 1.8
   pen.global_alpha = if chosen is none { 1.0 } else { 0.45 }
   paint_path(pen, journey.path, journey.borrowed_until, at => on_map(at, size))

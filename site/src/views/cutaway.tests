@@ -3,6 +3,7 @@ import ../helpers {
   borrowed_note, first_stones_places, followed, is_hail_yellow, line_through, map_pixels,
   meet_nursery_stone, nursery_stones_places, open_storm,
 }
+import ../rules/storm { today }
 
 with test_tabs
 
@@ -143,7 +144,7 @@ test "refrozen meltwater has a ring, a look and a sentence of its own" {
 
 // Whether the map has the chosen stage's amber where the second stone was at this second.
 fn is_marked_at(tab: BrowserTab, second: Int) -> Bool {
-  at = map_pixels(tab, route, [Journey.retraced(2147, second / 2).speck.at])[0]
+  at = map_pixels(tab, route, [Journey.retraced(today, 2147, second / 2).speck.at])[0]
   is_amber(tab.color_at(route, at.x, at.y))
 }
 

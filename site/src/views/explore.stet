@@ -47,7 +47,7 @@ pub view Explore() {
     if state.spot.y < 0.0 {
       <p class="muted">"That's solid ground."</p>
     } else {
-      <Readings at={state.spot}/>
+      <Readings storm={state.storm} at={state.spot}/>
       <ul class="found" aria-label="Found here">
         for kind in state.found {
           <li><i class="dot" style.background-color={color_of(kind.form)}></i>{name_of(kind)}</li>

@@ -1,9 +1,9 @@
 // What the air is like at a point.
 import ../rules/point { Point }
-import ../rules/storm
+import ../rules/storm { Storm }
 import ../rules/words
 
-pub view Readings(at: Point) {
+pub view Readings(storm: Storm, at: Point) {
   live air = storm.air(at)
 
   <dl class="readings">

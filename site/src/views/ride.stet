@@ -36,7 +36,7 @@ pub view Ride(speck: Speck, borrowed_until: Int?) {
   </section>
   <section aria-labelledby="around">
     <h2 id="around">"Around it, {words.minutes(speck.seconds())} into its life"</h2>
-    <Readings at={speck.at}/>
+    <Readings storm={speck.storm} at={speck.at}/>
   </section>
   <StageLog stages={speck.body.ice.stages}/>
 }
