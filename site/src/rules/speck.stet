@@ -72,6 +72,8 @@ pub fn Speck.linger(edit self) {
 
 pub fn Speck.air(self) -> Air { @storm.air(@at) }
 
+pub fn Speck.is_freezing_rain(self) -> Bool { @fate == :rain and @air().temperature <= 0 }
+
 pub fn Speck.seconds(self) -> Int { @ticks * tick_seconds }
 
 pub fn Speck.height(self) -> Int { height_of(@at) }

@@ -2,20 +2,30 @@ import ./ice { Stage, Texture }
 import ./story
 import ./words
 
-import ./storm { today }
+import ./storm { Storm, today }
 
 // A journey that took longer than this would have a visitor waiting for good.
 const most_ticks = 10_000
 
-fn finished(seed: Int) -> Speck {
-  var speck = Speck.born(today, seed)
+fn finished(seed: Int, storm: Storm = today) -> Speck {
+  var speck = Speck.born(storm, seed)
   while speck.fate is none and speck.ticks < most_ticks { speck.tick() }
   speck
 }
 
-test "every droplet starts in cloud, and its journey ends" (seed: u32) {
-  expect today.air(Speck.born(today, seed).at).is_saturated()
-  expect finished(seed).fate is not none
+test "every droplet starts in cloud, and its journey ends" (storm: Storm, seed: u32) {
+  expect Speck.born(storm, seed).air().is_saturated()
+  expect finished(seed, storm: storm).fate is not none
+}
+
+test "a droplet is born the same in every storm, and meets the same gusts" (
+  storm: Storm,
+  seed: u32,
+) {
+  (here, usual) = (Speck.born(storm, seed), Speck.born(today, seed))
+  expect here.at == usual.at and here.body == usual.body
+  gusts = [here, usual].map(speck => speck.velocity() - speck.storm.wind(speck.at))
+  expect (gusts[0] - gusts[1]).length() < 1e-9
 }
 
 test "the storm makes hail, rain and anvil snow, and its hail is of a believable size" {
@@ -28,9 +38,9 @@ test "the storm makes hail, rain and anvil snow, and its hail is of a believable
   expect 12_000_000 < largest < 30_000_000
 }
 
-test "every stage began and ended in freezing air, after the one before" (seed: u8) {
+test "every stage began and ended in freezing air, after the one before" (storm: Storm, seed: u8) {
   var latest = -1
-  for stage in finished(seed).body.ice.stages {
+  for stage in finished(seed, storm: storm).body.ice.stages {
     expect stage.from.temperature <= 0 and stage.to.temperature <= 0
     expect latest < stage.from.second <= stage.to.second
     latest = stage.to.second
@@ -108,8 +118,8 @@ test "rain that lands with ice still in it isn't said to have melted" {
   expect story.news_of(speck) == "It landed as rain. The last of its ice is still inside it."
 }
 
-test "the news of a journey under way is what the next tick does" (seed: u8) {
-  var speck = Speck.born(today, seed)
+test "the news of a journey under way is what the next tick does" (storm: Storm, seed: u8) {
+  var speck = Speck.born(storm, seed)
   while speck.fate is none {
     (news, width, ice) = (story.news_of(speck), speck.body.radius(), speck.body.ice.radius)
     speck.tick()
@@ -123,10 +133,13 @@ test "the news of a journey under way is what the next tick does" (seed: u8) {
   }
 }
 
-test "the news of a landing as rain matches the record" (seed: u8) {
-  speck = finished(seed)
+test "the news of a landing as rain matches the record" (storm: Storm, seed: u8) {
+  speck = finished(seed, storm: storm)
   if speck.fate != :rain { return }
   (news, stages) = (story.news_of(speck), speck.body.ice.stages)
+  is_cold = storm.air(speck.at).temperature <= 0
+  expect news.contains("freezing rain") == is_cold
+  if is_cold { return }
   expect news.contains("without ever freezing") == stages.is_empty()
   expect news.contains("melted") == (stages.size > 0 and stages.all(it => it.has_melted_away()))
 }
@@ -187,8 +200,8 @@ test "a hailstone on the ground is measured without its meltwater" {
   expect story.summary_of(speck).starts_with(summary)
 }
 
-test "a width counts the water, until the speck has landed as hail" (seed: u16) {
-  var speck = Speck.born(today, seed)
+test "a width counts the water, until the speck has landed as hail" (storm: Storm, seed: u16) {
+  var speck = Speck.born(storm, seed)
   while speck.fate is none {
     expect story.width_of(speck) == words.length(speck.body.radius() * 0.002)
     speck.tick()
@@ -233,4 +246,32 @@ test "graupel with frost inside it stays graupel as it melts" {
 test "graupel still turns into snow as it grows frost" {
   expect names_of(55)[2..6]
     == ["4:50 Graupel", "10:54 Snowflake", "32:20 Graupel", "34:50 Raindrop"]
+}
+
+test "rain that lands in freezing air is freezing rain" {
+  speck = finished(246, storm: Storm { updraft: :weak, water: :moist, season: :winter })
+  expect speck.fate == :rain and words.minutes(speck.seconds()) == "24:04"
+  expect words.temperature(speck.air().temperature) == "−0.8 °C"
+    and story.width_of(speck) == "5.0 mm"
+  expect story.news_of(speck).starts_with("It landed as freezing rain")
+}
+
+test "snow lands in winter" {
+  speck = finished(21, storm: Storm { ..today, season: :winter })
+  expect story.news_of(speck) == "It landed as snow." and words.minutes(speck.seconds()) == "35:24"
+  expect story.width_of(speck) == "2.6 mm"
+}
+
+test "a violent storm makes hail as large as a baseball" {
+  (seed, landing, summary) = each(
+    (
+      281,
+      "97:12",
+      "It's 70 mm wide, the size of a baseball, with 17 layers. Another 10 melted away.",
+    ),
+    (1, "76:32", "It's 63 mm wide, the size of a tennis ball,"),
+  )
+  speck = finished(seed, storm: Storm { updraft: :violent, water: :rich, season: :summer })
+  expect speck.fate == :hail and words.minutes(speck.seconds()) == landing
+  expect story.summary_of(speck).starts_with(summary)
 }

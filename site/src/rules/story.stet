@@ -17,7 +17,9 @@ pub fn name_of(body: Body) -> Str {
   }
 }
 
-pub fn width_of(speck: Speck) -> Text { words.length(speck.measured_radius() * 0.002) }
+pub fn width_of(speck: Speck) -> Text { words.length(meters_across(speck)) }
+
+fn meters_across(speck: Speck) -> F64 { speck.measured_radius() * 0.002 }
 
 // What's happening to it now, or how its journey ended.
 pub fn news_of(speck: Speck) -> Text {
@@ -26,6 +28,8 @@ pub fn news_of(speck: Speck) -> Text {
     some(:hail) => "It landed as hail. Its journey is written inside it."
     some(:graupel) => "It landed as graupel, which is too small to count as hail."
     some(:snow) => "It landed as snow."
+    some(:rain) if speck.is_freezing_rain() =>
+      "It landed as freezing rain, still liquid in air that's cold enough to glaze the ground."
     some(:rain) if speck.body.ice.stages.is_empty() => "It landed as rain, without ever freezing."
     some(:rain) if speck.body.is_frozen() =>
       "It landed as rain. The last of its ice is still inside it."
@@ -116,20 +120,42 @@ pub fn reason_for(stage: Stage) -> Text {
 pub fn summary_of(speck: Speck) -> Text {
   ice = speck.body.ice
   layers = ice.layers.size.with_noun("layer", "layers")
-  made = "It's {width_of(speck)} wide, the size of {likeness(speck)}, with {layers}"
+  made = "It's {width_of(speck)} wide, the size of {likeness(meters_across(speck))}, with {layers}"
   lost = ice.stages.size - ice.layers.size
   if lost == 0 { "{made}." } else { "{made}. Another {lost} melted away." }
 }
 
-// Storm spotters report hail by comparisons like these.
-fn likeness(speck: Speck) -> Str {
-  match (speck.measured_radius() * 2.0).round().to_int_clamped(0, 1_000) {
+// Storm spotters report hail by comparisons like these. The width is rounded just as words.length
+// rounds it, so that the two agree.
+fn likeness(meters: F64) -> Str {
+  match (meters / 1e-3).round().to_int_clamped(0, 1_000) {
     0..=9 => "a pea"
     10..=17 => "a marble"
     18..=29 => "a cherry"
     30..=39 => "a walnut"
-    else => "a golf ball"
+    40..=49 => "a golf ball"
+    50..=59 => "a hen's egg"
+    60..=69 => "a tennis ball"
+    else => "a baseball"
   }
+}
+
+test "large hail is compared by the width that's shown" {
+  (least, smaller, larger) = each(
+    (40, "a walnut", "a golf ball"),
+    (50, "a golf ball", "a hen's egg"),
+    (60, "a hen's egg", "a tennis ball"),
+    (70, "a tennis ball", "a baseball"),
+  )
+
+  // These radii are a nanometer apart, around the one at which the width is rounded up.
+  said = [-1, 0, 1].map(extra => {
+    meters = F64(least * 500_000 - 250_000 + extra) / 1e6 * 0.002
+    (words.length(meters), likeness(meters))
+  })
+
+  expect said[0] == ("{least - 1} mm", smaller) and said[2] == ("{least} mm", larger)
+  expect said[1] == said[0] or said[1] == said[2]
 }
 
 test "the story follows a droplet through the storm" {
