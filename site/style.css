@@ -180,6 +180,14 @@ main h2 {
   padding: 0;
 }
 
+.tally { display: grid; grid-template-columns: 1fr 1fr; gap: 0.1rem 1.5rem; margin: 0 }
+.tally div { display: flex; justify-content: space-between; border-bottom: 1px solid var(--line) }
+.tally dt { color: var(--quiet); font-weight: 400 }
+.tally dd { margin: 0; font-variant-numeric: tabular-nums }
+.beside { display: flex; align-items: center; justify-content: space-between; gap: 0.5rem }
+.beside p { line-height: 1.15 }
+.beside button { flex: none }
+
 .tours { display: grid; grid-template-columns: repeat(3, 1fr); gap: 0.4rem }
 .tours button { flex-direction: column; gap: 0.2rem; height: auto; padding-block: 0.7rem }
 .tours svg { width: 1.5rem; height: 1.5rem }

@@ -25,6 +25,9 @@ pub fn readings(tab: BrowserTab) -> List<Text> { tab.texts(css(".readings dd")) 
 
 pub fn scale(tab: BrowserTab) -> List<Text> { tab.texts(css(".scale")) }
 
+// The counts of hail, graupel, snow, rain, dried up and blown away.
+pub fn tally(tab: BrowserTab) -> Text { tab.texts(css(".tally dd")).join(" ") }
+
 // The followed speck's name and width.
 pub fn followed(tab: BrowserTab) -> List<Text> { tab.texts(css(".speck header > *")) }
 

@@ -19,11 +19,14 @@ import ./rules/visit { Visit, world_after }
 import ./rules/world { Pace, World }
 
 const swarm_size = 700
-const census_size = 300
+pub const census_size = 300
 
 pub var visit = Visit(World {}, Point { x: 1000.0, y: 800.0 })
 
 pub live storm = @visit.world.storm
+
+// Whether the storm's specks and tally have arrived.
+pub live is_ready = not @visit.world.census.tally.ends.is_empty()
 
 // This is none for the moment that it takes to paint the cloud.
 pub var scenery: Scenery? = none
@@ -143,6 +146,12 @@ pub fn take_tour(tour: Tour) {
   turn = @tours_taken.get(tour) else 0
   @tours_taken[tour] = turn + 1
   follow(tour.journey(turn))
+  @visit.set_paused(false)
+}
+
+pub fn follow_widest() {
+  seed = @visit.world.census.tally.widest() else return
+  follow(Journey.from_birth(@visit.world.storm, seed))
   @visit.set_paused(false)
 }
 

@@ -6,6 +6,7 @@ import ./curves { ramp }
 import ./point { Point }
 import ./speck { Speck, droplet_after, is_retraceable }
 import ./storm { Storm }
+import ./tally { Tally }
 
 const post_spacing = 500.0
 const ticks_between_counts = 4
@@ -22,18 +23,20 @@ pub type Sighting {
   claim identical(@body, Frozen.of(droplet_after(@storm, @seed, @ticks).body))
 
 // Melting ice is counted apart from the rest, so that a post by the freezing level has one of each.
-data Tally { column: Int, row: Int, form: Form, is_dry: Bool }
+data Group { column: Int, row: Int, form: Form, is_dry: Bool }
 
-pub type Census { pub readonly storm: Storm, sightings: Map<Tally, Sighting> }
-  claim every tally, sighting in @sightings {
-    tally.form == sighting.body.form() and tally.is_dry == (sighting.body.water == 0)
+// The same droplets are tallied as they end.
+pub type Census { pub readonly storm: Storm, pub readonly tally: Tally, sightings: Map<Group, Sighting> }
+  claim @tally.storm == @storm
+  claim every group, sighting in @sightings {
+    group.form == sighting.body.form() and group.is_dry == (sighting.body.water == 0)
   }
   claim every _, sighting in @sightings { sighting.storm == @storm }
 
 pub fn Census.new(storm: Storm, droplets: Size) -> Census {
-  claim result.storm == storm
+  claim result.storm == storm and result.tally.ends.size == droplets
 
-  var census = Census { storm, sightings: Map() }
+  var census = Census { storm, tally: Tally(storm), sightings: Map() }
   for seed in 0..droplets {
     var speck = Speck.born(storm, seed)
     while speck.fate is none {
@@ -42,6 +45,8 @@ pub fn Census.new(storm: Storm, droplets: Size) -> Census {
       if speck.ticks % ticks_between_counts == 0 { census.count(speck) }
       speck.tick()
     }
+
+    census.tally.add(speck)
   }
 
   census
@@ -62,8 +67,8 @@ fn Census.count(edit self, speck: Speck) {
   }
 
   (column, row) = (post.x.to_int_clamped(), post.y.to_int_clamped())
-  tally = Tally { column, row, form: speck.body.form(), is_dry: speck.body.water == 0 }
-  edit kept = @sightings.get_or_insert(tally, seen)
+  group = Group { column, row, form: speck.body.form(), is_dry: speck.body.water == 0 }
+  edit kept = @sightings.get_or_insert(group, seen)
   if distance < kept.distance { kept = Sighting { ..seen, count: kept.count } }
   kept.count += 1
 }
@@ -85,7 +90,7 @@ pub fn Census.near(self, at: Point, air: Air, form: Form, corner: Int) -> (Sight
   (column, across) = nearest_post(at.x, corner % 2)
   (row, up) = nearest_post(at.y, corner / 2 % 2)
   is_dry = air.temperature <= 0 and form is :snow | :graupel | :hail
-  sighting = try @sightings.get(Tally { column, row, form, is_dry })
+  sighting = try @sightings.get(Group { column, row, form, is_dry })
   if sighting.body.freezes_in(air) { return none }
   plenty = min(1.0, (F64(sighting.count) / 30.0).sqrt())
   (sighting, plenty * ramp(across, 1.0, 0.45) * ramp(up, 1.0, 0.45))

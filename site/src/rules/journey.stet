@@ -97,6 +97,13 @@ pub fn Journey.new(speck: Speck) -> Journey {
   Journey { start: speck, ticks: 0, speck, path: [waypoint(speck)] }
 }
 
+// Meets a droplet as it's born at the cloud's base.
+pub fn Journey.from_birth(storm: Storm, seed: Int) -> Journey {
+  claim identical(result.start, Speck.born(storm, seed)) and result.ticks == 0
+
+  Journey(Speck.born(storm, seed))
+}
+
 // Meets a crystal that has just formed at this point.
 pub fn Journey.of_crystal(storm: Storm, seed: Int, at: Point) -> Journey {
   proved require grows_ice(storm, at)
@@ -110,7 +117,7 @@ pub fn Journey.of_crystal(storm: Storm, seed: Int, at: Point) -> Journey {
 pub fn Journey.retraced(storm: Storm, seed: Int, ticks: Int) -> Journey {
   claim identical(result.speck, droplet_after(storm, seed, ticks)) and result.borrowed_until is none
 
-  var journey = Journey(Speck.born(storm, seed))
+  var journey = Journey.from_birth(storm, seed)
   journey.travel(ticks)
   proof if journey.is_over() and ticks >= 0 { stays_ended(journey.start, journey.ticks, ticks) }
   journey

@@ -1,7 +1,7 @@
 // What the page says about a speck and its ice.
 import ./body { Body, largest_drop }
 import ./ice { Stage, Texture }
-import ./speck { Speck }
+import ./speck { Fate, Speck }
 import ./storm
 import ./words
 
@@ -20,6 +20,15 @@ pub fn name_of(body: Body) -> Str {
 pub fn width_of(speck: Speck) -> Text { words.length(meters_across(speck)) }
 
 fn meters_across(speck: Speck) -> F64 { speck.measured_radius() * 0.002 }
+
+pub table label_of(fate: Fate) -> Str {
+  :hail       => "Hail"
+  :graupel    => "Graupel"
+  :snow       => "Snow"
+  :rain       => "Rain"
+  :evaporated => "Dried up"
+  :blown_away => "Blown away"
+}
 
 // What's happening to it now, or how its journey ended.
 pub fn news_of(speck: Speck) -> Text {

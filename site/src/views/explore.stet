@@ -4,6 +4,7 @@ import ../paint/specks { color_of }
 import ../rules/motes { Kind }
 import ../rules/tours { Tour }
 import ../state
+import ./falls { Falls }
 import ./readings { Readings }
 
 table name_of(kind: Kind) -> Str {
@@ -59,6 +60,7 @@ pub view Explore() {
       <Icon name={icons.locate_fixed}/>"Lock onto the nearest speck"
     </button>
   </section>
+  <Falls tally={state.visit.world.census.tally}/>
   <p class="footnote">
     "Graupel is a soft pellet of ice, and the seed of most hail. Specks too small to see are drawn "
     "enlarged, and close up they pass in slow motion."

@@ -1,0 +1,28 @@
+import test_tabs { css }
+import ../helpers { followed, open_storm, tally }
+
+with test_tabs
+
+test "the page opens on today's tally, and its widest stone can be followed from birth" {
+  set_time_limit(2m)
+  tab = open_storm()
+  expect tab.texts(css(".tally dt"))
+    == ["Hail", "Graupel", "Snow", "Rain", "Dried up", "Blown away"]
+  expect tally(tab) == "71 0 0 127 1 101" and tab.is_visible("Widest hail: 37 mm")
+  tab.click("Pause")
+  tab.click("Follow the widest")
+  expect tab.is_visible("Around it, 0:00 into its life") and tab.is_visible("Pause")
+  tab.click("Skip to the end")
+  expect tab.is_visible("Around it, 79:12 into its life")
+  tab.click("Cut it open")
+  expect tab.is_visible(
+    "It's 37 mm wide, the size of a walnut, with 16 layers. Another 2 melted away."
+  )
+
+  // That took no turn of the tour, whose first droplet is still 2755.
+  tab.click("Close")
+  tab.click("Find another")
+  tab.click("Follow a droplet that becomes hail")
+  tab.click("Skip to the end")
+  expect followed(tab) == ["Hailstone", "26 mm wide"]
+}
