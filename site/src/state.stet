@@ -144,8 +144,8 @@ pub fn lock_onto_nearest() {
 
 pub fn take_tour(tour: Tour) {
   turn = @tours_taken.get(tour) else 0
+  follow(tour.journey(@visit.world.census.tally, turn) else return)
   @tours_taken[tour] = turn + 1
-  follow(tour.journey(turn))
   @visit.set_paused(false)
 }
 

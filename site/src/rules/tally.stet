@@ -36,6 +36,10 @@ pub proof fn ends_as_tallied(tally: Tally, seed: Size, journey: Journey) {
 
 pub fn Tally.count(self, fate: Fate) -> Int { @ends.count(speck => speck.fate == fate) }
 
+pub fn Tally.seeds_where(self, is_wanted: fn(Speck) -> Bool) -> List<Int> {
+  @ends.filter_map(speck => if is_wanted(speck) { some(speck.seed) } else { none })
+}
+
 // The number of the droplet that becomes the widest hailstone.
 pub fn Tally.widest(self) -> Size? {
   claim (result is none) == every speck in @ends { speck.fate != :hail }

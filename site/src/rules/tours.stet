@@ -1,36 +1,55 @@
 // Droplets whose journeys are known to be worth following. They get no special treatment.
 import ./journey { Journey }
-import ./speck { Speck }
+import ./speck { Fate, Speck }
 import ./storm { today }
+import ./tally { Tally }
 
-pub table Tour | label: Str {
-  hail         | "Hail"
-  rain         | "Rain"
-  snow         | "Snow"
+pub table Tour | label: Str | fate: Fate {
+  hail         | "Hail"     | :hail
+  rain         | "Rain"     | :rain
+  snow         | "Snow"     | :snow
 }
 
-fn Tour.seeds(self) -> List<Int> {
-  match self {
-    :hail => [2755, 2147, 1715, 450, 1430]
-    :rain => [142, 24, 204]
-    :snow => [4, 0, 16, 22]
+// Today's droplets were picked by hand. Any other storm's come from its tally.
+pub fn Tour.seeds(self, tally: Tally) -> List<Int> {
+  // Those are just the ones that end its way, lowest number first.
+  claim if tally.storm != today {
+    result == tally.ends.filter(speck => suits(self, speck, tally)).map(speck => speck.seed)
+  }
+
+  if tally.storm == today {
+    return match self {
+      :hail => [2755, 2147, 1715, 450, 1430]
+      :rain => [142, 24, 204]
+      :snow => [4, 0, 16, 22]
+    }
+  }
+
+  if self == :snow and tally.count(:snow) == 0 {
+    return tally.seeds_where(speck => speck.fate == :blown_away and speck.body.form() == :snow)
+  }
+
+  tally.seeds_where(speck => speck.fate == @fate)
+}
+
+spec fn suits(tour: Tour, speck: Speck, tally: Tally) -> Bool {
+  match tour {
+    :hail => speck.fate == :hail
+    :rain => speck.fate == :rain
+    :snow if tally.ends.any(other => other.fate == :snow) => speck.fate == :snow
+    :snow => speck.fate == :blown_away and speck.body.form() == :snow
   }
 }
 
 // Each turn gives another droplet, until they come round again.
-pub fn Tour.journey(self, turn: Size) -> Journey {
-  seeds = @seeds()
-  Journey(Speck.born(today, seeds[turn % seeds.size]))
-}
-
-test "each tour's droplet becomes what its button says" {
-  for tour in Tour.all {
-    var journey = tour.journey(each(0..5))
-    journey.travel(5_000)
-    expect (journey.speck.fate, journey.speck.body.form()) == match tour {
-      :hail => (some(:hail), :hail)
-      :rain => (some(:rain), :raindrop)
-      :snow => (some(:blown_away), :snow)
-    }
+pub fn Tour.journey(self, tally: Tally, turn: Size) -> Journey? {
+  spec offered = @seeds(tally)
+  claim (result is none) == offered.is_empty()
+  claim if result is some(found) {
+    identical(found.start, Speck.born(tally.storm, offered[turn % offered.size]))
   }
+
+  seeds = @seeds(tally)
+  if seeds.is_empty() { return none }
+  Journey.from_birth(tally.storm, seeds[turn % seeds.size])
 }

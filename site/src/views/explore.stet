@@ -2,6 +2,7 @@
 import icons { Icon }
 import ../paint/specks { color_of }
 import ../rules/motes { Kind }
+import ../rules/tally { Tally }
 import ../rules/tours { Tour }
 import ../state
 import ./falls { Falls }
@@ -27,20 +28,7 @@ pub view Explore() {
     "This is a slice through a storm 13 km tall. Drag to move through it, and scroll or pinch to "
     "zoom down to single droplets. Pick any speck to travel with it."
   </p>
-  <section aria-labelledby="tours">
-    <h2 id="tours">"Or follow a droplet that becomes"</h2>
-    <div class="tours">
-      for tour in Tour.all {
-        <button
-          class.primary={tour == :hail}
-          aria-label="Follow a droplet that becomes {tour.name}"
-          on.click={state.take_tour(tour)}
-        >
-          <Icon name={icon_of(tour)}/>{tour.label}
-        </button>
-      }
-    </div>
-  </section>
+  <Tours tally={state.visit.world.census.tally}/>
   <section aria-labelledby="spot">
     <h2 id="spot">
       if state.pointer is none { "At the crosshair" } else { "Under the pointer" }
@@ -65,4 +53,34 @@ pub view Explore() {
     "Graupel is a soft pellet of ice, and the seed of most hail. Specks too small to see are drawn "
     "enlarged, and close up they pass in slow motion."
   </p>
+}
+
+view Tours(tally: Tally) {
+  live lacking = Tour.all.filter(tour => tour.seeds(tally).is_empty())
+
+  <section aria-labelledby="tours">
+    <h2 id="tours">"Or follow a droplet that becomes"</h2>
+    <div class="tours">
+      for tour in Tour.all {
+        <button
+          class.primary={tour == :hail}
+          aria-label="Follow a droplet that becomes {tour.name}"
+          aria-describedby={if @lacking.has(tour) { "lacking" } else { none }}
+          disabled={@lacking.has(tour)}
+          on.click={state.take_tour(tour)}
+        >
+          <Icon name={icon_of(tour)}/>{tour.label}
+        </button>
+      }
+    </div>
+    if not @lacking.is_empty() {
+      <p id="lacking" class="footnote">
+        if state.is_ready {
+          "No {@lacking.map(tour => tour.name).join(" or ")} comes of these droplets."
+        } else {
+          "These open when the storm is ready."
+        }
+      </p>
+    }
+  </section>
 }
