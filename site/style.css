@@ -44,7 +44,16 @@ main {
 .picture.locked { cursor: default }
 #storm { display: block; width: 100%; height: 100%; outline-offset: -2px }
 
-.loading { top: 40%; width: 100%; color: var(--quiet); text-align: center }
+.loading {
+  top: 30%;
+  left: 50%;
+  padding: 0.4rem 1.1rem;
+  border-radius: 1.2rem;
+  background: var(--glass);
+  white-space: nowrap;
+  translate: -50% 0;
+  pointer-events: none;
+}
 
 .lock {
   right: 1.2rem;
@@ -180,12 +189,14 @@ main h2 {
   padding: 0;
 }
 
-.tally { display: grid; grid-template-columns: 1fr 1fr; gap: 0.1rem 1.5rem; margin: 0 }
-.tally div { display: flex; justify-content: space-between; border-bottom: 1px solid var(--line) }
+.tally { display: grid; grid-template-columns: 1fr 1fr; gap: 0 1.5rem; margin: 0 }
+.tally div { display: flex; align-items: baseline; justify-content: space-between }
 .tally dt { color: var(--quiet); font-weight: 400 }
 .tally dd { margin: 0; font-variant-numeric: tabular-nums }
 .beside { display: flex; align-items: center; justify-content: space-between; gap: 0.5rem }
-.beside p { line-height: 1.15 }
+.beside p { margin: 0; line-height: 1.15 }
+.beside .storm-name { color: var(--amber) }
+.panel h1 + .beside { margin-top: -0.6rem }
 .beside button { flex: none }
 
 .tours { display: grid; grid-template-columns: repeat(3, 1fr); gap: 0.4rem }
@@ -193,12 +204,15 @@ main h2 {
 .tours svg { width: 1.5rem; height: 1.5rem }
 .footnote { margin-top: auto; color: var(--quiet); font-size: 0.8rem }
 
+/* Its line is kept free, so that nothing moves as a storm gets ready. */
+#lacking { min-height: 1lh; margin-block: -0.4rem -0.9rem }
+
 .panel:focus { outline: none }
 .panel.riding h1 { color: var(--quiet); font-size: 1.05rem }
 .speck header { display: flex; align-items: baseline; justify-content: space-between }
 .width { color: var(--amber); font-variant-numeric: tabular-nums }
 
-.speck h2, .cutaway h2 {
+.speck h2, .cutaway h2, .choices h2 {
   color: inherit;
   font: 500 1.8rem var(--font-heading);
   letter-spacing: -0.01em;
@@ -209,6 +223,25 @@ main h2 {
 .news { min-height: 3lh }
 .actions { display: grid; grid-template-columns: 1fr 1fr; gap: 0.4rem }
 .actions button:first-child { grid-column: span 2 }
+
+/* The choices that make a storm. */
+
+.choices { width: min(26rem, 100vw - 2rem); background: var(--night); color: inherit }
+.choices h2 { font-size: 1.45rem }
+.choices fieldset { display: grid; grid-template-columns: repeat(3, 1fr); gap: 0.4rem }
+
+.choices label {
+  display: flex;
+  align-items: center;
+  margin: 0;
+  padding: 0.65rem 0.6rem;
+  border: 1px solid var(--line);
+  border-radius: 0.5rem;
+  background: var(--raised);
+  cursor: pointer;
+}
+
+.choices label:has(:checked) { border-color: var(--amber) }
 
 /* The record of stages, in the panel and beside the cut stone. */
 
@@ -262,6 +295,7 @@ main h2 {
 .cutaway > * { margin: 0 }
 .cutaway header { display: grid; grid-area: auto / 1 / auto / -1; grid-template-columns: 1fr auto }
 .cutaway header button { align-self: start }
+.cutaway hgroup h2, .cutaway .origin { display: inline-block; margin-right: 1rem }
 .cutaway hgroup p { color: var(--quiet) }
 .cutaway figure { display: grid; align-content: center; justify-items: center; gap: 0.5rem }
 .cutaway figcaption { max-width: 32rem; min-height: 3lh; color: inherit; text-align: center }
@@ -287,6 +321,10 @@ main h2 {
   .panel h1 { font-size: 1.45rem }
   .panel.riding h1 { position: absolute; clip-path: inset(50%) }
   .news { min-height: 2lh }
+}
+
+@media (max-width: 27rem) {
+  .choices label { flex-direction: column; gap: 0.2rem; padding: 0.5rem 0 }
 }
 
 @media (max-width: 62rem) and (orientation: landscape) {

@@ -28,6 +28,21 @@ pub fn scale(tab: BrowserTab) -> List<Text> { tab.texts(css(".scale")) }
 // The counts of hail, graupel, snow, rain, dried up and blown away.
 pub fn tally(tab: BrowserTab) -> Text { tab.texts(css(".tally dd")).join(" ") }
 
+pub fn storm_name(tab: BrowserTab) -> List<Text> { tab.texts(css(".storm-name")) }
+
+// `name` is the three choices, as in "Weak, Moist, Summer".
+pub fn confirm_storm(tab: BrowserTab, name: Str) {
+  tab.click("Change the storm")
+  for choice in name.split_text(", ") { tab.click(choice) }
+  tab.click("Make this storm")
+}
+
+// The same, and then waits for it to be built.
+pub fn change_storm(tab: BrowserTab, name: Str) {
+  confirm_storm(tab, name)
+  wait(1s)
+}
+
 // The followed speck's name and width.
 pub fn followed(tab: BrowserTab) -> List<Text> { tab.texts(css(".speck header > *")) }
 

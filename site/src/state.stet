@@ -25,6 +25,8 @@ pub var visit = Visit(World {}, Point { x: 1000.0, y: 800.0 })
 
 pub live storm = @visit.world.storm
 
+pub live streaks = trace_streaks(@storm)
+
 // Whether the storm's specks and tally have arrived.
 pub live is_ready = not @visit.world.census.tally.ends.is_empty()
 
@@ -52,14 +54,13 @@ var tours_taken = Map<Tour, Size>()
 // These two take a moment, so they're done in workers, unless a worker can't be loaded.
 task paint_cloud {
   cloud = await worker.run(() => portrait.storm_cloud()) else portrait.storm_cloud()
-  @scenery = Scenery {
-    cloud: to_image(cloud),
-    mist: to_image(portrait.mist()),
-    streaks: trace_streaks(@storm),
-  }
+  @scenery = Scenery { cloud: to_image(cloud), mist: to_image(portrait.mist()) }
 }
 
 task fill_with_specks {
+  run while not @is_ready
+  restart on @storm
+
   wanted = @storm
   (swarm, census) = await worker.run(() => first_specks(wanted)) else first_specks(wanted)
   @visit.populate(swarm, census)
@@ -140,6 +141,12 @@ pub fn lock_onto_nearest() {
   } else {
     toasts.show("There's no speck in view. Zoom out, or move into the cloud.")
   }
+}
+
+pub fn change_storm(wanted: Storm) {
+  before = @visit.world.storm
+  @visit.change_storm(wanted)
+  if @visit.world.storm != before { @tours_taken.clear() }
 }
 
 pub fn take_tour(tour: Tour) {

@@ -7,14 +7,14 @@ import ./ground { paint_ground }
 import ./pen { Pen }
 import ./sky { Scenery, immersion, paint_mist, paint_sky }
 import ./specks { paint_sight }
-import ./wind { paint_freezing_level, paint_heights, paint_wind }
+import ./wind { Streak, paint_freezing_level, paint_heights, paint_wind }
 
-pub fn paint_scene(pen: Pen, visit: Visit, scenery: Scenery?, pointer: Point?) {
+pub fn paint_scene(pen: Pen, visit: Visit, scenery: Scenery?, streaks: [Streak], pointer: Point?) {
   camera = visit.camera
   world = visit.world
   if immersion(camera) < 1.0 { paint_sky(pen, camera, scenery) }
   paint_mist(pen, camera, scenery, world.carried)
-  if scenery is some(ready) { paint_wind(pen, camera, ready.streaks, world.clock) }
+  if scenery is not none { paint_wind(pen, camera, streaks, world.clock) }
   paint_freezing_level(pen, camera, world.storm)
 
   specks = sights(world, camera)

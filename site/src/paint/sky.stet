@@ -6,10 +6,9 @@ import ../rules/point { Point }
 import ../rules/storm
 import ./color { Color, rgb }
 import ./pen { Pen }
-import ./wind { Streak }
 
 // The parts of the picture that are worked out once.
-pub data Scenery { cloud: OffscreenCanvas, mist: OffscreenCanvas, streaks: List<Streak> }
+pub data Scenery { cloud: OffscreenCanvas, mist: OffscreenCanvas }
 
 // The evening sky's color at each of these heights.
 const sky_colors = [

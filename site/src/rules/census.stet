@@ -26,7 +26,11 @@ pub type Sighting {
 data Group { column: Int, row: Int, form: Form, is_dry: Bool }
 
 // The same droplets are tallied as they end.
-pub type Census { pub readonly storm: Storm, pub readonly tally: Tally, sightings: Map<Group, Sighting> }
+pub type Census {
+  pub readonly storm: Storm,
+  pub readonly tally: Tally,
+  sightings: Map<Group, Sighting>,
+}
   claim @tally.storm == @storm
   claim every group, sighting in @sightings {
     group.form == sighting.body.form() and group.is_dry == (sighting.body.water == 0)

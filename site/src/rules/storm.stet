@@ -36,6 +36,8 @@ pub data Storm { updraft: Updraft, water: CloudWater, season: Season }
 // The storm that the page opens on.
 pub const today = Storm { updraft: :strong, water: :moist, season: :summer }
 
+pub fn Storm.name(self) -> Text { "{@updraft.label}, {@water.label}, {@season.label}" }
+
 const ground_celsius = 28.0
 const cooling_per_meter = 0.007
 const tropopause = 12_500.0

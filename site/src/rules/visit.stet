@@ -3,6 +3,7 @@ import ./camera { Camera }
 import ./census { Census }
 import ./journey { Journey, is_further_on }
 import ./point { Point }
+import ./storm { Storm }
 import ./swarm { Swarm }
 import ./world { Pace, World }
 
@@ -20,9 +21,16 @@ pub type Visit {
   claim @world.is_one_storm()
   // No way of looking changes anything in the storm. This covers any method that's added later.
   // If one has to be an exception, it needs a line among the claims of the view Stage too.
-  claim every method except [pass, populate, lock_onto, let_go, set_pace, set_paused, skip_to_end] {
-    identical(@world, old @world)
-  }
+  claim every method except [
+    pass,
+    populate,
+    change_storm,
+    lock_onto,
+    let_go,
+    set_pace,
+    set_paused,
+    skip_to_end,
+  ] { identical(@world, old @world) }
   // And short of locking on or letting go, all that can happen to a journey is more ticks.
   claim every method except [lock_onto, let_go] {
     is_further_on(old @world.journey, @world.journey)
@@ -111,9 +119,19 @@ pub fn Visit.fly_to(edit self, place: Point, span: F64) {
 
 pub fn Visit.resize(edit self, size: Point) { @camera.resize(size) }
 
-pub fn Visit.populate(edit self, take swarm: Swarm, take census: Census) {
-  require swarm.storm == @world.storm and census.storm == @world.storm
+pub fn Visit.change_storm(edit self, storm: Storm) {
+  claim if old @world.journey is none { @world.storm == storm } else { identical(self, old self) }
 
+  // The camera, the speed and the pause stay as they were.
+  claim identical(@camera, old @camera) and identical(@goal, old @goal)
+  claim @world.pace == old @world.pace and @world.is_paused == old @world.is_paused
+
+  if @world.journey is none { @world.enter(storm) }
+}
+
+// Specks that were made for an earlier storm are turned away.
+pub fn Visit.populate(edit self, take swarm: Swarm, take census: Census) {
+  if swarm.storm != @world.storm or census.storm != @world.storm { return }
   @world.swarm = swarm
   @world.census = census
 }

@@ -73,3 +73,20 @@ test "a crystal that gusts carry up from the cloud's top stays on the screen" {
     expect visit.camera.shows(visit.camera.to_screen(visit.focus()), -100.0)
   }
 }
+
+const winter = Storm { ..today, season: :winter }
+
+test "a new storm drops the old one's specks, and turns away any that come late" {
+  var visit = Visit(World { swarm: Swarm(today, 3), census: Census(today, 3) }, screen)
+  visit.change_storm(winter)
+  visit.populate(Swarm(today, 3), Census(today, 3))
+  expect visit.world.swarm.specks.is_empty() and visit.world.census.tally.ends.is_empty()
+  visit.populate(Swarm(winter, 3), Census(winter, 3))
+  expect visit.world.swarm.specks.map(speck => speck.storm) == [winter, winter, winter]
+}
+
+test "the storm can't be changed during a journey" {
+  var visit = riding(3)
+  visit.change_storm(winter)
+  expect visit.world == riding(3).world
+}

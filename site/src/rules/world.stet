@@ -39,6 +39,15 @@ pub fn World.is_one_storm(self) -> Bool {
     and (@journey?.speck.storm else @storm) == @storm
 }
 
+// Leaves all of the old storm behind. The new one has no specks until it's populated.
+pub fn World.enter(edit self, storm: Storm) {
+  @journey = none
+  if storm == @storm { return }
+  @storm = storm
+  @swarm = Swarm(storm, 0)
+  @census = Census(storm, 0)
+}
+
 // `seconds` is the visitor's time.
 pub fn World.pass(edit self, seconds: F64) {
   claim if old @is_paused { identical(self, old self) }

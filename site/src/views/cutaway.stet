@@ -25,6 +25,7 @@ pub view Cutaway(journey: Journey, on.close) {
     <header>
       <hgroup>
         <h2 id="cutaway-title">"Inside your hailstone"</h2>
+        <p class="origin">"Storm: " <span class="storm-name">{journey.speck.storm.name()}</span></p>
         <p>{story.summary_of(journey.speck)}</p>
         if journey.borrowed_until is some(second) { <p>{story.borrowed_note(second)}</p> }
       </hgroup>

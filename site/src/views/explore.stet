@@ -5,6 +5,7 @@ import ../rules/motes { Kind }
 import ../rules/tally { Tally }
 import ../rules/tours { Tour }
 import ../state
+import ./choices { ChooseStorm }
 import ./falls { Falls }
 import ./readings { Readings }
 
@@ -24,11 +25,16 @@ table icon_of(tour: Tour) -> icons.Drawing {
 }
 
 pub view Explore() {
+  <div class="beside">
+    <p class="storm-name">{state.storm.name()}</p>
+    <ChooseStorm label="Change the storm" accept="Make this storm"/>
+  </div>
   <p class="lede">
     "This is a slice through a storm 13 km tall. Drag to move through it, and scroll or pinch to "
     "zoom down to single droplets. Pick any speck to travel with it."
   </p>
   <Tours tally={state.visit.world.census.tally}/>
+  <Falls tally={state.visit.world.census.tally}/>
   <section aria-labelledby="spot">
     <h2 id="spot">
       if state.pointer is none { "At the crosshair" } else { "Under the pointer" }
@@ -48,7 +54,6 @@ pub view Explore() {
       <Icon name={icons.locate_fixed}/>"Lock onto the nearest speck"
     </button>
   </section>
-  <Falls tally={state.visit.world.census.tally}/>
   <p class="footnote">
     "Graupel is a soft pellet of ice, and the seed of most hail. Specks too small to see are drawn "
     "enlarged, and close up they pass in slow motion."
@@ -73,14 +78,12 @@ view Tours(tally: Tally) {
         </button>
       }
     </div>
-    if not @lacking.is_empty() {
-      <p id="lacking" class="footnote">
-        if state.is_ready {
-          "No {@lacking.map(tour => tour.name).join(" or ")} comes of these droplets."
-        } else {
-          "These open when the storm is ready."
-        }
-      </p>
-    }
+    <p id="lacking" class="footnote">
+      if state.is_ready and not @lacking.is_empty() {
+        "No {@lacking.map(tour => tour.name).join(" or ")} comes of these droplets."
+      } else if not @lacking.is_empty() {
+        "These open when the storm is ready."
+      }
+    </p>
   </section>
 }

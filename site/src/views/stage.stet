@@ -17,6 +17,7 @@ pub view Stage() {
   // zoom slider can reach one, apart from those that are there to lock on or to control time.
   claim never uses Visit.pass except [animate]
   claim never uses Visit.populate
+  claim never uses Visit.change_storm
   claim never uses Visit.let_go
   claim never uses Visit.skip_to_end
   claim never uses Visit.lock_onto except [state.lock_onto_speck_at, state.lock_onto_nearest]
@@ -33,7 +34,9 @@ pub view Stage() {
     }
   >
     <Picture shows_pins={@is_wide and not state.is_following}/>
-    if state.scenery is none { <p class="loading" role="status">"Building the storm…"</p> }
+    if state.scenery is none or not state.is_ready {
+      <p class="loading" role="status">"Building the storm…"</p>
+    }
     if @is_wide {
       <Legend/>
     } else {
@@ -122,7 +125,7 @@ fn animate(canvas: HTMLCanvasElement) {
     seconds = min(now - last_frame, 250.0) / 1000.0
     state.pass(seconds, not Window.matches_media("(prefers-reduced-motion: reduce)"))
     last_frame = now
-    paint_scene(pen, state.visit, state.scenery, state.pointer)
+    paint_scene(pen, state.visit, state.scenery, state.streaks, state.pointer)
   }
 }
 

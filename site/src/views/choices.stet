@@ -1,0 +1,76 @@
+// A button that offers the three choices which make a storm.
+import widgets/dialog
+import ../rules/storm { CloudWater, Season, Updraft }
+import ../state
+
+// `accept` is the label of the button that confirms.
+pub view ChooseStorm(label: Str, accept: Str) {
+  var is_open = false
+
+  <button aria-haspopup="dialog" on.click={@is_open = true}>{label}</button>
+  if @is_open {
+    <Choices title={label} accept={accept} on.close={@is_open = false}/>
+  }
+}
+
+view Choices(title: Str, accept: Str, on.close) {
+  var draft = state.storm
+
+  fn confirm() {
+    state.change_storm(@draft)
+    on.close()
+  }
+
+  <dialog.Dialog class="choices" aria-labelledby="choices-title" on.close={on.close()}>
+    <form on.submit={confirm()}>
+      <h2 id="choices-title">{title}</h2>
+      <fieldset>
+        <legend>"Updraft"</legend>
+        for updraft in Updraft.all {
+          <label>
+            <input
+              type="radio"
+              name="updraft"
+              autofocus={@draft.updraft == updraft}
+              checked={@draft.updraft == updraft}
+              on.change={@draft.updraft = updraft}
+            />
+            {updraft.label}
+          </label>
+        }
+      </fieldset>
+      <fieldset>
+        <legend>"Cloud water"</legend>
+        for water in CloudWater.all {
+          <label>
+            <input
+              type="radio"
+              name="water"
+              checked={@draft.water == water}
+              on.change={@draft.water = water}
+            />
+            {water.label}
+          </label>
+        }
+      </fieldset>
+      <fieldset>
+        <legend>"Season"</legend>
+        for season in Season.all {
+          <label>
+            <input
+              type="radio"
+              name="season"
+              checked={@draft.season == season}
+              on.change={@draft.season = season}
+            />
+            {season.label}
+          </label>
+        }
+      </fieldset>
+      <footer>
+        <button type="button" on.click={on.close()}>"Cancel"</button>
+        <button class="primary">{accept}</button>
+      </footer>
+    </form>
+  </dialog.Dialog>
+}
