@@ -60,7 +60,7 @@ main {
   bottom: 4.7rem;
   color: #c9d4ec;
   font-size: 0.8rem;
-  text-shadow: 0 0 4px var(--night);
+  text-shadow: 0 0 4px var(--night), 0 0 2px var(--night), 0 0 1px var(--night);
   pointer-events: none;
 }
 
@@ -210,6 +210,7 @@ main h2 {
 .panel:focus { outline: none }
 .panel.riding h1 { color: var(--quiet); font-size: 1.05rem }
 .speck header { display: flex; align-items: baseline; justify-content: space-between }
+.speck .origin { margin: -0.7rem 0 0; color: var(--quiet); font-size: 0.85rem }
 .width { color: var(--amber); font-variant-numeric: tabular-nums }
 
 .speck h2, .cutaway h2, .choices h2 {

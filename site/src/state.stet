@@ -54,7 +54,7 @@ var tours_taken = Map<Tour, Size>()
 // These two take a moment, so they're done in workers, unless a worker can't be loaded.
 task paint_cloud {
   cloud = await worker.run(() => portrait.storm_cloud()) else portrait.storm_cloud()
-  @scenery = Scenery { cloud: to_image(cloud), mist: to_image(portrait.mist()) }
+  @scenery = Scenery(to_image(cloud), to_image(portrait.mist()))
 }
 
 task fill_with_specks {

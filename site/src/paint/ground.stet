@@ -3,25 +3,23 @@ import browser
 import ../rules/camera { Camera }
 import ../rules/curves { chance, hill, ramp, wander }
 import ../rules/point { Point }
-import ./color { rgb }
 import ./pen { Pen, trace }
+import ./season { Palette }
 
-const earth = rgb(20.0, 34.0, 34.0)
-
-pub fn paint_ground(pen: Pen, camera: Camera) {
+pub fn paint_ground(pen: Pen, camera: Camera, palette: Palette) {
   horizon = camera.to_screen(Point {}).y
   if horizon > camera.size.y * 2.0 { return }
-  paint_hills(pen, camera, horizon)
-  for height in [40.0, 2.0, 0.03] { paint_plants(pen, camera, horizon, height) }
+  paint_hills(pen, camera, palette, horizon)
+  for height in [40.0, 2.0, 0.03] { paint_plants(pen, camera, palette, horizon, height) }
 
   soil = pen.create_linear_gradient(0, horizon, 0, horizon + 140.0)
-  soil.add_color_stop(0, earth.css())
+  soil.add_color_stop(0, palette.ground.css())
   soil.add_color_stop(1, "#090f18")
   pen.fill_style = soil
   pen.fill_rect(0, horizon, camera.size.x, camera.size.y)
 }
 
-fn paint_hills(pen: Pen, camera: Camera, horizon: F64) {
+fn paint_hills(pen: Pen, camera: Camera, palette: Palette, horizon: F64) {
   skyline = List.filled_by(121, step => {
     x = F64(step) / 120.0 * camera.size.x
     east = camera.to_world(Point { x }).x
@@ -30,12 +28,12 @@ fn paint_hills(pen: Pen, camera: Camera, horizon: F64) {
   })
 
   trace(pen, skyline + [Point { x: camera.size.x, y: horizon }, Point { y: horizon }])
-  pen.fill_style = rgb(44.0, 52.0, 76.0).css(0.8 * ramp(camera.span, 500.0, 4_000.0))
+  pen.fill_style = palette.hills.css(0.8 * ramp(camera.span, 500.0, 4_000.0))
   pen.fill()
 }
 
 // Spruces, corn and grass are all spikes, and each shows only at the zooms that suit its height.
-fn paint_plants(pen: Pen, camera: Camera, horizon: F64, height: F64) {
+fn paint_plants(pen: Pen, camera: Camera, palette: Palette, horizon: F64, height: F64) {
   tall = height * camera.pixels_per_meter()
   opacity = min(1.0, 4.0 * hill(tall.log10(), 1.7, 1.4))
   if opacity == 0.0 { return }
@@ -58,6 +56,11 @@ fn paint_plants(pen: Pen, camera: Camera, horizon: F64, height: F64) {
     )
   }
 
-  pen.fill_style = if height > 10.0 { earth.css(opacity) } else { (earth * 1.8).css(opacity) }
+  pen.fill_style = if height > 10.0 {
+    palette.trees.css(opacity)
+  } else {
+    palette.grass.css(opacity)
+  }
+
   pen.fill()
 }

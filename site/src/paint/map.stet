@@ -1,7 +1,7 @@
 // A small picture of the whole storm, on which to show a place or a path.
 import browser
 import ../rules/point { Point }
-import ../rules/storm { Storm, height, width }
+import ../rules/storm { Season, Storm, height, width }
 import ./pen { Pen, fill_circle, stroke_circle, trace }
 import ./sky { Scenery }
 
@@ -13,15 +13,23 @@ pub fn on_map(at: Point, size: Point) -> Point {
   Point { x: at.x / width * size.x, y: (1.0 - at.y / height) * sky_share * size.y }
 }
 
+table ground_color(season: Season) -> Literal {
+  :winter => "#b0c4e0"
+  :spring => "#2f6034"
+  :summer => "#1d3631"
+}
+
 pub fn paint_map(pen: Pen, size: Point, storm: Storm, scenery: Scenery?) {
   ground = on_map(Point {}, size).y
   pen.fill_style = "#14213f"
   pen.fill_rect(0, 0, size.x, size.y)
   pen.global_alpha = 0.6
-  if scenery is some(ready) { pen.draw_image(ready.cloud, 0, 0, size.x, ground) }
+  if scenery is some(ready) {
+    pen.draw_image(ready.cloud(storm.season), 0, 0, size.x, ground)
+  }
 
   pen.global_alpha = 1
-  pen.fill_style = "#1d3631"
+  pen.fill_style = ground_color(storm.season)
   pen.fill_rect(0, ground, size.x, size.y)
 
   pen.stroke_style = "rgb(205 236 255 / 0.55)"

@@ -3,43 +3,62 @@ import browser
 import ../rules/camera { Camera }
 import ../rules/curves { hill, ramp }
 import ../rules/point { Point }
-import ../rules/storm
+import ../rules/storm { Season }
 import ./color { Color, rgb }
 import ./pen { Pen }
+import ./season { Palette, palette_of }
 
-// The parts of the picture that are worked out once.
-pub data Scenery { cloud: OffscreenCanvas, mist: OffscreenCanvas }
+// The parts of the picture that are worked out once. There's a cloud for each season, in order.
+pub data Scenery { clouds: List<OffscreenCanvas>, mist: OffscreenCanvas }
 
-// The evening sky's color at each of these heights.
-const sky_colors = [
-  (0.0, rgb(240.0, 170.0, 116.0)),
-  (1_300.0, rgb(176.0, 132.0, 128.0)),
-  (3_800.0, rgb(72.0, 92.0, 138.0)),
-  (9_000.0, rgb(28.0, 52.0, 100.0)),
-  (20_000.0, rgb(9.0, 17.0, 42.0)),
-]
+pub fn Scenery.new(cloud: OffscreenCanvas, mist: OffscreenCanvas) -> Scenery {
+  Scenery { clouds: Season.all.map(season => relit(cloud, palette_of(season))), mist }
+}
+
+pub fn Scenery.cloud(self, season: Season) -> OffscreenCanvas { @clouds[Int(season)] }
+
+// The same shape and shading, in another light.
+fn relit(cloud: OffscreenCanvas, palette: Palette) -> OffscreenCanvas {
+  if palette.tint == 0.0 { return cloud }
+  image = OffscreenCanvas(cloud.width, cloud.height)
+  pen = image.get_context("2d") else panic("a new canvas has a 2D context")
+  pen.draw_image(cloud, 0, 0)
+  pen.global_composite_operation = :color
+  pen.fill_style = palette.light.css(palette.tint)
+  pen.fill_rect(0, 0, F64(cloud.width), F64(cloud.height))
+  pen.global_composite_operation = :destination_in
+  pen.draw_image(cloud, 0, 0)
+  image
+}
+
+// The heights at which a palette gives the sky's color.
+const sky_heights = [0.0, 1_300.0, 3_800.0, 9_000.0, 20_000.0]
 
 // How far the view has gone from looking at the cloud, at 0, to being inside it, at 1.
 pub fn immersion(camera: Camera) -> F64 { ramp(camera.span.log10(), 3.95, 2.8) }
 
-pub fn paint_sky(pen: Pen, camera: Camera, scenery: Scenery?) {
+pub fn paint_sky(pen: Pen, camera: Camera, season: Season, scenery: Scenery?) {
   top = camera.to_screen(Point { y: 20_000.0 }).y
   sky = pen.create_linear_gradient(0, camera.to_screen(Point {}).y, 0, top)
-  for (height, color) in sky_colors { sky.add_color_stop(height / 20_000.0, color.css()) }
+  for at, color in palette_of(season).sky {
+    sky.add_color_stop(sky_heights[at] / 20_000.0, color.css())
+  }
+
   pen.fill_style = sky
   pen.fill_rect(0, 0, camera.size.x, camera.size.y)
 
-  cloud = scenery?.cloud else return
+  cloud = scenery?.cloud(season) else return
   corner = camera.to_screen(Point { y: storm.height })
   size = Point { x: storm.width, y: storm.height } * camera.pixels_per_meter()
   pen.draw_image(cloud, corner.x, corner.y, size.x, size.y)
 }
 
 // `origin` is the point to which the mist is fixed.
-pub fn paint_mist(pen: Pen, camera: Camera, scenery: Scenery?, origin: Point) {
+pub fn paint_mist(pen: Pen, camera: Camera, season: Season, scenery: Scenery?, origin: Point) {
   strength = immersion(camera)
   if strength == 0.0 { return }
-  color = haze_color(camera.center)
+  palette = palette_of(season)
+  color = haze_color(camera.center).mix(palette.light * 0.36, palette.tint * 0.6)
   haze = pen.create_linear_gradient(0, 0, camera.size.x * 0.4, camera.size.y)
   haze.add_color_stop(0, (color * 1.25).css(strength))
   haze.add_color_stop(1, (color * 0.55).css(strength))

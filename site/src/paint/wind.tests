@@ -16,3 +16,9 @@ test "arrows point along the wind, and are amber where it rises and teal where i
   expect streaks.count(streak => streak.color.red > 250.0) > 20
   expect streaks.count(streak => streak.color.red < 80.0) > 5
 }
+
+test "each arrow follows its own storm's wind" (storm: Storm) {
+  for streak in trace_streaks(storm) {
+    expect streak.points[1] == streak.points[0] + storm.wind(streak.points[0]) * 6.0
+  }
+}

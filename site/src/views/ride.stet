@@ -13,7 +13,7 @@ pub view Ride(speck: Speck, borrowed_until: Int?) {
       <h2 id="speck-name">{story.name_of(speck.body)}</h2>
       if not speck.body.is_gone() { <p class="width">"{story.width_of(speck)} wide"</p> }
     </header>
-    <p class="muted">"Storm: " <span class="storm-name">{speck.storm.name()}</span></p>
+    <p class="origin">"Storm: " <span class="storm-name">{speck.storm.name()}</span></p>
     <p class="news" role="status">{story.news_of(speck)}</p>
     <div class="actions">
       if speck.fate == :hail {
