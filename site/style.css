@@ -224,6 +224,9 @@ main h2 {
 .news { min-height: 3lh }
 .actions { display: grid; grid-template-columns: 1fr 1fr; gap: 0.4rem }
 .actions button:first-child { grid-column: span 2 }
+.tries { display: grid; gap: 0.4rem; margin: 0; padding: 0; list-style: none }
+.tries li { margin: 0; font-variant-numeric: tabular-nums; line-height: 1.3 }
+.tries small { display: block; color: var(--quiet) }
 
 /* The choices that make a storm. */
 

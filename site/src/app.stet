@@ -15,7 +15,11 @@ view Page() {
     <aside id="panel" class="panel" tabindex="-1" class.riding={state.is_following}>
       <h1>"Inside a Thundercloud"</h1>
       if state.visit.world.journey is some(journey) {
-        <Ride speck={journey.speck} borrowed_until={journey.borrowed_until}/>
+        <Ride
+          speck={journey.speck}
+          borrowed_until={journey.borrowed_until}
+          can_try_again={journey.can_be_tried_again()}
+        />
       } else {
         <Explore/>
       }

@@ -8,7 +8,7 @@ import ./rules/point { Point }
 import ./rules/speck { Speck }
 import ./rules/world { World }
 
-import ./rules/storm { today }
+import ./rules/storm { Storm, today }
 
 pub const picture = css("#storm")
 
@@ -79,18 +79,19 @@ pub const borrowed_note =
   "Its past up to 66:56 is borrowed from a speck like it that passed nearby, and is drawn dashed."
 
 // Some of the places where that stone was hail, before it was met and afterward.
-pub fn nursery_stones_places() -> (List<Point>, List<Point>) {
+pub fn nursery_stones_places(storm: Storm = today) -> (List<Point>, List<Point>) {
   var camera = Camera(Point { x: 920.0, y: 800.0 })
   camera.pin(Place.nursery.at(), camera.middle(), Place.nursery.span)
-  all = motes.in_view(World { census: Census(today, 300), clock: 7.0 }, camera)
+  all = motes.in_view(World { storm, census: Census(storm, 300), clock: 7.0 }, camera)
   var journey = all.first_where(it => it.seed == 2_133_079_982)?.journey() else panic("it's there")
+  met = journey.speck.seconds()
   journey.travel(1_000)
   steps = journey.path.filter(
     step => step.form == :hail and step.second % 14 == 0 and step.at.y > 1_000.0
   )
   (
-    steps.filter(step => step.second < 4_016).map(step => step.at),
-    steps.filter(step => step.second >= 4_016).map(step => step.at),
+    steps.filter(step => step.second < met).map(step => step.at),
+    steps.filter(step => step.second >= met).map(step => step.at),
   )
 }
 

@@ -143,9 +143,16 @@ pub fn lock_onto_nearest() {
   }
 }
 
+// If she's following a droplet, that's tried again in the new storm.
 pub fn change_storm(wanted: Storm) {
   before = @visit.world.storm
-  @visit.change_storm(wanted)
+  if @is_following {
+    @visit.try_again(wanted)
+    Window.scroll("panel", 0, 0)
+  } else {
+    @visit.change_storm(wanted)
+  }
+
   if @visit.world.storm != before { @tours_taken.clear() }
 }
 

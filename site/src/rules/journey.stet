@@ -16,7 +16,10 @@ pub type Journey {
   pub readonly path: List<Waypoint>,
   // If its past is another speck's, this is the second of its life at which it was met.
   pub readonly borrowed_until: Int? = none,
+  // Whether it was born at the cloud's base, so that its number finds it again in any storm.
+  pub readonly is_from_base: Bool = false,
 }
+  claim if @is_from_base { identical(@start, Speck.born(@speck.storm, @speck.seed)) }
   // All that becomes of it follows from how it started and how many ticks have passed. So nothing
   // that the visitor does can reach it, and nor can the length of a frame.
   claim identical(@speck, after_ticks(@start, @ticks))
@@ -100,8 +103,9 @@ pub fn Journey.new(speck: Speck) -> Journey {
 // Meets a droplet as it's born at the cloud's base.
 pub fn Journey.from_birth(storm: Storm, seed: Int) -> Journey {
   claim identical(result.start, Speck.born(storm, seed)) and result.ticks == 0
+  claim result.is_from_base and result.borrowed_until is none
 
-  Journey(Speck.born(storm, seed))
+  Journey { ..Journey(Speck.born(storm, seed)), is_from_base: true }
 }
 
 // Meets a crystal that has just formed at this point.
@@ -116,6 +120,7 @@ pub fn Journey.of_crystal(storm: Storm, seed: Int, at: Point) -> Journey {
 // Meets a speck partway through its life, which is lived again to find its path.
 pub fn Journey.retraced(storm: Storm, seed: Int, ticks: Int) -> Journey {
   claim identical(result.speck, droplet_after(storm, seed, ticks)) and result.borrowed_until is none
+  claim result.is_from_base
 
   var journey = Journey.from_birth(storm, seed)
   journey.travel(ticks)
@@ -134,7 +139,7 @@ pub fn Journey.twin_at(self, at: Point, seed: Int) -> Journey {
 
 // Has the speck spend another tick in the air where it is, before it's met.
 pub fn Journey.linger(edit self) {
-  require @ticks == 0 and not @is_over() and @borrowed_until is none
+  require @ticks == 0 and not @is_over() and @borrowed_until is none and not @is_from_base
   claim identical(@path[..old @path.size], old @path)
 
   @speck.linger()
@@ -143,6 +148,8 @@ pub fn Journey.linger(edit self) {
 }
 
 pub fn Journey.is_over(self) -> Bool { @speck.fate is not none }
+
+pub fn Journey.can_be_tried_again(self) -> Bool { @is_over() and @is_from_base }
 
 // Where it was during the stage at this position in its record.
 pub fn Journey.path_of(self, position: Size) -> List<Point> {
@@ -179,6 +186,7 @@ pub fn Journey.parts_of(self, position: Size) -> (List<Point>, List<Point>) {
 
 pub fn Journey.travel(edit self, ticks: Int) {
   claim identical(@start, old @start) and @borrowed_until == old @borrowed_until
+  claim @is_from_base == old @is_from_base
   claim @is_over() or @ticks == old @ticks + max(0, ticks)
   claim old @ticks <= @ticks <= old @ticks + max(0, ticks)
   claim identical(@path[..old @path.size], old @path)

@@ -176,6 +176,7 @@ pub fn Mote.journey(self) -> Journey {
 
   // A past that it takes from another is marked as borrowed, and no other is.
   claim result.borrowed_until == if @twin is none { none } else { some(result.speck.seconds()) }
+  claim not result.is_from_base
 
   if @twin is some(twin) {
     return Journey.retraced(@storm, twin.seed, twin.ticks).twin_at(@at, @seed)
@@ -196,7 +197,7 @@ fn grown_crystal(storm: Storm, seed: Int, at: Point, radius: Thickness) -> Journ
   claim terminates
   claim identical(result.speck.at, at) and result.speck.fate is none and result.speck.storm == storm
   claim result.speck.body.ice.radius >= radius and result.speck.body.water == 0
-  claim result.borrowed_until is none
+  claim result.borrowed_until is none and not result.is_from_base
 
   var journey = Journey.of_crystal(storm, seed, at)
   while journey.speck.body.ice.radius < radius {

@@ -191,7 +191,7 @@ fn Sight.rank(self, pixel: Point, distance: F64) -> (Int, F64) {
 fn Sight.gap_to(self, pixel: Point) -> F64 { max(0.0, (@pixel - pixel).length() - @radius) }
 
 pub fn Sight.journey(self) -> Journey {
-  claim result.speck.storm == @storm
+  claim result.speck.storm == @storm and result.is_from_base == (@source is :swarm(_))
   claim match @source {
     :swarm(ticks) =>
       identical(result.speck, droplet_after(@storm, @seed, ticks)) and result.borrowed_until is none

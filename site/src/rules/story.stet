@@ -30,6 +30,14 @@ pub table label_of(fate: Fate) -> Str {
   :blown_away => "Blown away"
 }
 
+// How and when its journey ended, in a line.
+pub fn ending_of(speck: Speck) -> Text {
+  fate = speck.fate else panic("only a finished try is listed")
+  how = if speck.is_freezing_rain() { "Freezing rain" } else { label_of(fate) }
+  ending = "{how} at {words.minutes(speck.seconds())}"
+  if fate == :evaporated { ending } else { "{ending}, {width_of(speck)} wide" }
+}
+
 // What's happening to it now, or how its journey ended.
 pub fn news_of(speck: Speck) -> Text {
   match speck.fate {

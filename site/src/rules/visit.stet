@@ -3,8 +3,10 @@ import ./camera { Camera }
 import ./census { Census }
 import ./journey { Journey, is_further_on }
 import ./point { Point }
+import ./speck { Speck }
 import ./storm { Storm }
 import ./swarm { Swarm }
+import ./tries { Tries }
 import ./world { Pace, World }
 
 // What the zoom is easing toward. A close-up goes on adjusting as the followed speck changes size.
@@ -16,9 +18,12 @@ pub type Visit {
   pub readonly goal: Goal = :stay,
   // Where the camera is flying to, if it isn't following a speck.
   destination: Point? = none,
+  // How the followed droplet ended before, if it's being tried again.
+  earlier: Tries = Tries(),
 }
   // Nothing from another storm is ever in it.
   claim @world.is_one_storm()
+  claim every end in @earlier.ends { @world.journey?.speck.seed == end.seed }
   // No way of looking changes anything in the storm. This covers any method that's added later.
   // If one has to be an exception, it needs a line among the claims of the view Stage too.
   claim every method except [
@@ -26,13 +31,15 @@ pub type Visit {
     populate,
     change_storm,
     lock_onto,
+    try_again,
     let_go,
     set_pace,
     set_paused,
     skip_to_end,
   ] { identical(@world, old @world) }
-  // And short of locking on or letting go, all that can happen to a journey is more ticks.
-  claim every method except [lock_onto, let_go] {
+  // And short of locking on, trying again or letting go, all that can happen to a journey is more
+  // ticks.
+  claim every method except [lock_onto, try_again, let_go] {
     is_further_on(old @world.journey, @world.journey)
   }
 
@@ -141,12 +148,50 @@ pub fn Visit.lock_onto(edit self, journey: Journey) {
   claim identical(@world.journey, some(journey))
 
   @world.journey = journey
+  @earlier = Tries()
   @fly_to(@focus(), @camera.span)
   @goal = :close_up
 }
 
+// Starts the same droplet from its birth, in this storm. The zoom and the speed stay as they were.
+pub fn Visit.try_again(edit self, storm: Storm) {
+  claim if old @world.journey is some(last) and last.is_over() and last.is_from_base {
+    identical(@world.journey?.start, some(Speck.born(storm, last.speck.seed)))
+      and @world.journey?.ticks == 0
+      and not @world.is_paused
+  } else {
+    identical(self, old self)
+  }
+
+  ended = copy @world.journey else return
+  if not ended.can_be_tried_again() { return }
+  goal = copy @goal
+  @earlier.add(ended.speck)
+  @world.enter(storm)
+  @world.journey = Journey.from_birth(storm, ended.speck.seed)
+  @world.is_paused = false
+  @fly_to(@focus(), @camera.span)
+  @goal = goal
+}
+
+// The followed droplet's finished tries, from its second try on.
+pub fn Visit.tries(self) -> List<Speck> {
+  claim every end in result {
+    @world.journey?.speck.seed == end.seed and end.fate is not none
+  }
+
+  journey = @world.journey else return []
+  if @earlier.ends.is_empty() { return [] }
+  var all = copy @earlier
+  all.add(journey.speck)
+  all.ends
+}
+
 pub fn Visit.let_go(edit self) {
+  claim @world.storm == old @world.storm
+
   @world.journey = none
+  @earlier = Tries()
   @destination = none
   @goal = :stay
 }

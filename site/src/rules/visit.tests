@@ -1,13 +1,13 @@
 import ./motes
-import ./speck { Speck }
 
 import ./storm { today }
+import ./story
 
 const screen = Point { x: 1000.0, y: 800.0 }
 
 fn riding(seed: Int) -> Visit {
   var visit = Visit(World {}, screen)
-  visit.lock_onto(Journey(Speck.born(today, seed)))
+  visit.lock_onto(Journey.from_birth(today, seed))
   visit
 }
 
@@ -89,4 +89,53 @@ test "the storm can't be changed during a journey" {
   var visit = riding(3)
   visit.change_storm(winter)
   expect visit.world == riding(3).world
+}
+
+fn Visit.listed(self) -> List<Text> {
+  @tries().map(speck => "{speck.storm.name()}: {story.ending_of(speck)}")
+}
+
+test "another try waits for the end, and keeps the zoom and the speed" {
+  var visit = riding(246)
+  visit.try_again(winter)
+  expect visit.world == riding(246).world
+  visit.skip_to_end()
+  visit.set_depth(0.1)
+  visit.set_pace(:slow)
+  visit.set_paused(true)
+  span = visit.camera.span
+  visit.try_again(Storm { ..winter, updraft: :weak })
+  visit.watch(1)
+  expect visit.camera.span == span and visit.world.pace == :slow
+  expect visit.world.journey?.speck.seconds() == 6 and visit.listed().size == 1
+  visit.skip_to_end()
+  expect visit.listed()[1] == "Weak, Moist, Winter: Freezing rain at 24:04, 5.0 mm wide"
+}
+
+test "a try that dried up has no width, and one that was blown away has" {
+  ends = Census(today, 300).tally.ends
+  for (fate, has_width) in [(speck.Fate.evaporated, false), (speck.Fate.blown_away, true)] {
+    ending = story.ending_of(ends.first_where(it => it.fate == fate) else panic("there's one"))
+    expect ending.starts_with(story.label_of(fate)) and ending.ends_with("wide") == has_width
+  }
+}
+
+test "the tries are each storm's own end, in the order that they were first tried" (
+  seed: u8,
+  storms: [Storm; 3],
+) {
+  set_time_limit(2m)
+  var visit = riding(seed), order: List<Storm> = [today]
+  visit.skip_to_end()
+  expect visit.tries().is_empty()
+  for storm in [storms[0], storms[1], storms[0], storms[2]] {
+    visit.try_again(storm)
+    expect visit.tries().map(speck => speck.storm) == order
+    visit.skip_to_end()
+    if not order.has(storm) { order.push(storm) }
+  }
+
+  expect visit.tries() == order.map(storm => Journey.retraced(storm, seed, 30_000).speck)
+  visit.let_go()
+  expect visit.tries().is_empty() and visit.world.storm == storms[2]
 }

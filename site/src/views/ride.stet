@@ -4,10 +4,11 @@ import ../rules/speck { Speck }
 import ../rules/story
 import ../rules/words
 import ../state
+import ./choices { ChooseStorm }
 import ./readings { Readings }
 import ./stages { StageLog }
 
-pub view Ride(speck: Speck, borrowed_until: Int?) {
+pub view Ride(speck: Speck, borrowed_until: Int?, can_try_again: Bool) {
   <section class="speck" aria-labelledby="speck-name">
     <header>
       <h2 id="speck-name">{story.name_of(speck.body)}</h2>
@@ -33,11 +34,30 @@ pub view Ride(speck: Speck, borrowed_until: Int?) {
         if speck.fate is none { "Let go" } else { "Find another" }
       </button>
     </div>
+    if can_try_again {
+      <ChooseStorm label="Try it in another storm" accept="Start it there"/>
+    }
     if borrowed_until is some(second) { <p class="footnote">{story.borrowed_note(second)}</p> }
   </section>
+  <TryList/>
   <section aria-labelledby="around">
     <h2 id="around">"Around it, {words.minutes(speck.seconds())} into its life"</h2>
     <Readings storm={speck.storm} at={speck.at}/>
   </section>
   <StageLog stages={speck.body.ice.stages}/>
+}
+
+view TryList() {
+  live tries = state.visit.tries()
+
+  if not @tries.is_empty() {
+    <section aria-labelledby="tries">
+      <h2 id="tries">"This droplet's tries"</h2>
+      <ol class="tries">
+        for at, speck in @tries key at {
+          <li><small>{speck.storm.name()}</small>{story.ending_of(speck)}</li>
+        }
+      </ol>
+    </section>
+  }
 }

@@ -1,0 +1,157 @@
+import test_tabs { BrowserTab, css, open_blank_tab, wait }
+import ../helpers {
+  change_storm, confirm_storm, followed, line_through, map_pixels, nursery_stones_places,
+  open_storm, picture, storm_name, tally,
+}
+import ../rules/journey { Journey }
+import ../rules/rings { rings }
+import ../rules/storm { Storm, today }
+
+with test_tabs
+
+const hail_tour = "Follow a droplet that becomes hail"
+const try_again = "Try it in another storm"
+
+fn try_in(tab: BrowserTab, name: Str) {
+  tab.click(try_again)
+  for choice in name.split_text(", ") { tab.click(choice) }
+  tab.click("Start it there")
+}
+
+fn tries(tab: BrowserTab) -> List<Text> { tab.texts(css(".tries li")) }
+
+const four_tries: List<Text> = [
+  "Strong, Moist, Summer Hail at 40:24, 26 mm wide",
+  "Weak, Moist, Summer Rain at 18:00, 3.3 mm wide",
+  "Weak, Moist, Winter Graupel at 18:04, 4.4 mm wide",
+  "Violent, Moist, Summer Hail at 100:42, 57 mm wide",
+]
+
+test "one droplet is tried in four storms, and each is listed once" {
+  set_time_limit(3m)
+  tab = open_storm()
+  tab.click(hail_tour)
+  expect not tab.is_visible(try_again) and not tab.is_visible("Change the storm")
+  tab.click("Skip to the end")
+  tab.click("Pause")
+  expect tries(tab).is_empty()
+
+  try_in(tab, "Weak, Moist, Summer")
+  expect tab.is_visible("Around it, 0:00 into its life") and tab.is_visible("Pause")
+  expect storm_name(tab) == ["Weak, Moist, Summer"] and tries(tab) == four_tries[..1]
+  expect not tab.is_visible(try_again)
+  wait(1s)
+  tab.click("Skip to the end")
+  expect tab.is_visible("It landed as rain, without ever freezing.")
+  try_in(tab, "Weak, Moist, Winter")
+  tab.click("Skip to the end")
+  expect followed(tab) == ["Graupel", "4.4 mm wide"] and not tab.is_visible("Cut it open")
+  try_in(tab, "Violent, Moist, Summer")
+  tab.click("Skip to the end")
+  expect tries(tab) == four_tries
+
+  try_in(tab, "Strong, Moist, Summer")
+  tab.click("Skip to the end")
+  expect followed(tab) == ["Hailstone", "26 mm wide"] and tries(tab) == four_tries
+  expect tab.is_visible("Around it, 40:24 into its life")
+
+  // The storm has changed since the first tour, so that starts over, and has no list.
+  tab.click("Find another")
+  tab.click(hail_tour)
+  tab.click("Skip to the end")
+  expect followed(tab) == ["Hailstone", "26 mm wide"] and tries(tab).is_empty()
+}
+
+test "each of a hen's egg's 31 layers can be pointed at" {
+  set_time_limit(2m)
+  tab = open_storm()
+  tab.click(hail_tour)
+  tab.click("Skip to the end")
+  try_in(tab, "Violent")
+  tab.click("Skip to the end")
+  tab.click("Cut it open")
+  wait(2s)
+  expect tab.is_visible(
+    "It's 57 mm wide, the size of a hen's egg, with 31 layers. Another 5 melted away."
+  )
+
+  face = css("#face")
+  side = tab.bounding_box(face).width
+  all = rings(Journey.retraced(Storm { ..today, updraft: :violent }, 2755, 5_000).speck.body.ice)
+  for ring in all {
+    share = F64(ring.inner + ring.outer) / 2.0 / F64(all[30].outer)
+    tab.point_at(face, side * (0.5 + 0.45 * share), side / 2.0)
+    expect tab.texts(css(".record [aria-pressed=true] .swatch")) == ["{ring.stage + 1}"]
+  }
+}
+
+test "a speck of the wide view can be tried again" {
+  set_time_limit(2m)
+  tab = open_storm()
+  change_storm(tab, "Violent, Rich, Summer")
+  tab.press_in(picture, "enter")
+  tab.click("Skip to the end")
+  expect tab.is_visible(try_again)
+}
+
+test "a close-up's hailstone borrows a past from its own storm, and can't be tried again" {
+  set_time_limit(2m)
+  tab = open_storm()
+  tab.resize(1280, 800, pixel_ratio: 2.0)
+  confirm_storm(tab, "Violent, Rich, Summer")
+  tab.click("Dive in: Hail nursery")
+  wait(6s)
+  tab.click("Pause")
+  tab.point_at(picture, 634.0, 304.0)
+  tab.pointer_down()
+  tab.pointer_up()
+  expect followed(tab)[0] == "Hailstone" and tab.has_text(css("#panel"), "up to 63:28 is borrowed")
+  wait(1s)
+
+  violent = Storm { updraft: :violent, water: :rich, season: :summer }
+  map = css(".inset canvas")
+  (before, _) = nursery_stones_places(storm: violent)
+  expect line_through(tab, map, map_pixels(tab, map, before)) == :dashed
+  tab.click("Skip to the end")
+  expect tab.is_visible("Find another") and not tab.is_visible(try_again)
+}
+
+test "another try works from the keyboard, and letting go keeps its storm" {
+  set_time_limit(2m)
+  tab = open_storm()
+  tab.press_in(hail_tour, "enter")
+  tab.press_in("Skip to the end", "enter")
+
+  // Escape only backs out, and keeps the stone.
+  tab.press_in(try_again, "enter")
+  tab.press("escape")
+  expect tab.is_focused(try_again) and followed(tab) == ["Hailstone", "26 mm wide"]
+  for key in ["enter", "left", "enter"] { tab.press(key) }
+  wait(1s)
+  tab.press("tab")
+  expect tab.is_focused("Skip to the end") and tries(tab) == four_tries[..1]
+  tab.press("escape")
+  expect storm_name(tab) == ["Weak, Moist, Summer"] and tally(tab) == "36 0 0 248 16 0"
+}
+
+test "another try works on a phone" {
+  set_time_limit(2m)
+  tab = open_blank_tab()
+  tab.add_touch_screen()
+  tab.resize(390, 780)
+  tab.visit("/")
+  tab.set_frame_rate(4)
+  for target in [
+    hail_tour,
+    "Skip to the end",
+    try_again,
+    "Weak",
+    "Start it there",
+    "Skip to the end",
+  ] {
+    wait(1s)
+    tab.tap(target)
+  }
+
+  expect tries(tab) == four_tries[..2] and not tab.overflows_horizontally(css("html, #panel"))
+}
