@@ -170,6 +170,8 @@ pub fn follow_widest() {
 }
 
 fn follow(journey: Journey) {
+  proved require journey.speck.storm == @visit.world.storm
+
   @visit.lock_onto(journey)
   Window.scroll("panel", 0, 0)
 }

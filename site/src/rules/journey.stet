@@ -23,6 +23,8 @@ pub type Journey {
   // All that becomes of it follows from how it started and how many ticks have passed. So nothing
   // that the visitor does can reach it, and nor can the length of a frame.
   claim identical(@speck, after_ticks(@start, @ticks))
+  // It's the same speck, in the same storm, from start to end.
+  claim @speck.storm == @start.storm and @speck.seed == @start.seed
   // The path has one waypoint for each tick of its life, and since it was met, each is just where
   // and what those ticks had made it.
   claim @start.ticks >= 0 and @speck.ticks == @start.ticks + @ticks

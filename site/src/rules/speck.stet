@@ -124,8 +124,6 @@ pub fn Speck.tick(edit self) {
 }
 
 pub spec fn after_ticks(start: Speck, ticks: Int) -> Speck {
-  claim result.storm == start.storm and result.seed == start.seed
-
   if ticks <= 0 { start } else { after_a_tick(after_ticks(start, ticks - 1)) }
 }
 

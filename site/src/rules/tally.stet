@@ -54,6 +54,15 @@ pub fn Tally.widest(self) -> Size? {
 
   var widest: Size? = none, radius = 0
   for seed, speck in @ends {
+    invariant radius == (widest.map(best => @ends[best].body.ice.radius) else 0)
+    invariant if widest is some(best) { best < seed and @ends[best].fate == :hail }
+    invariant every at in 0..seed {
+      gap = radius - @ends[at].body.ice.radius
+      if @ends[at].fate == :hail {
+        widest is some(best) and (gap > 0 or (gap == 0 and best <= at))
+      }
+    }
+
     if speck.fate == :hail and speck.body.ice.radius > radius {
       widest = seed
       radius = speck.body.ice.radius

@@ -67,6 +67,9 @@ pub fn Visit.pass(edit self, seconds: F64, glides: Bool = true) {
 }
 
 pub fn world_after(take world: World, seconds: F64) -> World {
+  claim is_further_on(old world.journey, result.journey)
+  claim if old world.is_one_storm() { result.is_one_storm() }
+
   world.pass(seconds)
   world
 }
@@ -144,7 +147,7 @@ pub fn Visit.populate(edit self, take swarm: Swarm, take census: Census) {
 }
 
 pub fn Visit.lock_onto(edit self, journey: Journey) {
-  require journey.speck.storm == @world.storm
+  proved require journey.speck.storm == @world.storm
   claim identical(@world.journey, some(journey))
 
   @world.journey = journey
