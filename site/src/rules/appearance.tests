@@ -1,9 +1,12 @@
 import ./speck { Speck }
 
-import ./storm { today }
+import ./storm { Storm }
 
-test "ice comes to be drawn as a flake only as it freezes or grows frost" (seed: u16) {
-  var speck = Speck.born(today, seed)
+test "ice comes to be drawn as a flake only as it freezes or grows frost" (
+  storm: Storm,
+  seed: u16,
+) {
+  var speck = Speck.born(storm, seed)
   while speck.fate is none {
     before = copy speck.body
     speck.tick()

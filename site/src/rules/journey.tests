@@ -7,8 +7,8 @@ import ./storm { today }
 data Spell { texture: Texture, from: Int, to: Int, grown: Int, is_resumed: Bool }
 
 // Finds a droplet's spells of growth by watching its ice at every tick, and not from its record.
-fn watched_spells(seed: Int) -> List<Spell> {
-  var speck = Speck.born(today, seed), spells = List<Spell>()
+fn watched_spells(storm: Storm, seed: Int) -> List<Spell> {
+  var speck = Speck.born(storm, seed), spells = List<Spell>()
   var has_melted = false, has_waited = false
   while speck.fate is none {
     (second, radius) = (speck.seconds(), speck.body.ice.radius)
@@ -34,8 +34,11 @@ fn watched_spells(seed: Int) -> List<Spell> {
   spells
 }
 
-test "the stages are just the unbroken spells in which one kind of ice grew" (seed: u16) {
-  var journey = Journey(Speck.born(today, seed))
+test "the stages are just the unbroken spells in which one kind of ice grew" (
+  storm: Storm,
+  seed: u16,
+) {
+  var journey = Journey(Speck.born(storm, seed))
   journey.travel(15_000)
   recorded = journey.speck.body.ice.stages.map(stage => Spell {
     texture: stage.texture,
@@ -45,7 +48,7 @@ test "the stages are just the unbroken spells in which one kind of ice grew" (se
     is_resumed: story.reason_for(stage).contains("paused in dry air"),
   })
 
-  expect recorded == watched_spells(seed)
+  expect recorded == watched_spells(storm, seed)
 }
 
 test "a stage that goes on past the meeting is marked on both sides, and not across the jump" {

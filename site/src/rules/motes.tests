@@ -2,14 +2,16 @@ import ./places { Place }
 import ./story
 import ./words
 
-import ./storm { today }
+import ./storm { CloudWater, Season, Updraft, today, updraft_x }
 
 const warm_cloud = Point { x: 12_000.0, y: 2_200.0 }
 const hail_nursery = Point { x: 8_700.0, y: 7_200.0 }
 const anvil = Point { x: 15_000.0, y: 10_800.0 }
 const open_sky = Point { x: 22_000.0, y: 14_000.0 }
 
-fn counted_storm(clock: F64 = 0.0) -> World { World { census: Census(today, 150), clock } }
+fn counted_storm(clock: F64 = 0.0, storm: Storm = today) -> World {
+  World { storm, census: Census(storm, 150), clock }
+}
 
 fn looking_at(place: Point, span: F64) -> Camera {
   var camera = Camera(Point { x: 900.0, y: 800.0 })
@@ -161,19 +163,23 @@ type Across = Int where 0 <= it <= 26_000
 type Up = Int where 0 <= it <= 15_000
 
 test "a journey from a close-up ends, wherever and whenever it begins" (
+  storm: Storm,
   x: Across,
   y: Up,
   clock: u16,
 ) {
   set_time_limit(2m)
-  _ = follow_each_kind(counted_storm(clock: F64(clock)), Point { x: F64(x), y: F64(y) })
+  _ = follow_each_kind(counted_storm(clock: F64(clock), storm: storm), Point {
+    x: F64(x),
+    y: F64(y),
+  })
 }
 
 // In the updraft, the air at these heights is from 15 °C down to -33 °C.
 type InCloud = Int where 2_000 <= it <= 9_100
 
 test "a close-up's droplets freeze where the storm's own that got this far would" (y: InCloud) {
-  place = Point { x: storm.updraft_x(F64(y)), y: F64(y) }
+  place = Point { x: updraft_x(F64(y)), y: F64(y) }
   survivors = List
     .filled_by(2_000, seed => Speck.born(today, seed).body.freezing_point)
     .filter(point => point < today.air(place).temperature)
@@ -183,22 +189,23 @@ test "a close-up's droplets freeze where the storm's own that got this far would
   expect (F64(sooner) / F64(droplets.size)).is_near(0.5, 0.2)
 }
 
-test "the panel reads some water wherever it lists droplets" (x: Across) {
+test "the panel reads some water wherever it lists droplets" (storm: Storm, x: Across) {
   for y in 0..=15_000 by 50 {
     at = Point { x: F64(x), y: F64(y) }
-    if kinds_at(Census(today, 0), at).has(:droplet) {
-      expect words.moisture(today.air(at)).ends_with("water")
+    if kinds_at(Census(storm, 0), at).has(:droplet) {
+      expect words.moisture(storm.air(at)).ends_with("water")
     }
   }
 }
 
 test "a path has no jump, except at the end of a past that's marked as borrowed" (
+  storm: Storm,
   x: Across,
   y: Up,
 ) {
   set_time_limit(2m)
   motes = in_view(
-    World { census: Census(today, 60) },
+    World { storm, census: Census(storm, 60) },
     looking_at(Point { x: F64(x), y: F64(y) }, 2_400.0),
   )
   for kind in Kind.all {
@@ -207,10 +214,33 @@ test "a path has no jump, except at the end of a past that's marked as borrowed"
     for tick in 1..journey.path.size {
       (from, to) = (journey.path[tick - 1], journey.path[tick])
 
-      // Nothing in the storm moves at 60 m/s.
-      if to.second != journey.borrowed_until { expect (to.at - from.at).length() < 120.0 }
+      // Nothing moves at 60 m/s, or at 70 in a violent storm.
+      most = if storm.updraft == :violent { 140.0 } else { 120.0 }
+      if to.second != journey.borrowed_until { expect (to.at - from.at).length() < most }
     }
 
     expect (journey.borrowed_until is none) == (kind is :droplet | :crystal)
   }
+}
+
+test "in each of the 27 storms, a close-up's specks and their pasts are that storm's, and end" {
+  set_time_limit(2m)
+  storm = Storm {
+    updraft: each(Updraft.all),
+    water: each(CloudWater.all),
+    season: each(Season.all),
+  }
+
+  world = World { storm, census: Census(storm, 30) }
+  var pasts = 0
+  for place in Place.all {
+    expect not follow_each_kind(world, place.at()).is_empty()
+    mote = in_view(world, looking_at(place.at(), 2_400.0)).first_where(it => it.twin is not none)
+    twin = mote?.twin else continue
+    lender = Journey.retraced(storm, twin.seed, twin.ticks)
+    expect mote?.journey().path[..twin.ticks] == lender.path[..twin.ticks]
+    pasts += 1
+  }
+
+  expect pasts > 0
 }

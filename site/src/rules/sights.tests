@@ -52,17 +52,22 @@ fn looking_at(place: Point, span: F64) -> Camera {
 }
 
 // Whether any liquid in it could stay liquid at that place.
-fn could_be_liquid(body: Body, at: Point) -> Bool {
+fn could_be_liquid(storm: Storm, body: Body, at: Point) -> Bool {
   coldest = if body.ice.radius > 0 { 0 } else { body.freezing_point }
-  body.water == 0 or today.air(at).temperature > coldest
+  body.water == 0 or storm.air(at).temperature > coldest
 }
 
-test "a close-up's specks suit the air, and are what's locked onto" (x: Across, y: Up, clock: u8) {
+test "a close-up's specks suit the air, and are what's locked onto" (
+  storm: Storm,
+  x: Across,
+  y: Up,
+  clock: u8,
+) {
   set_time_limit(2m)
-  world = World { census: Census(today, 150), clock: F64(clock) }
+  world = World { storm, census: Census(storm, 150), clock: F64(clock) }
   for sight in sights(world, looking_at(Point { x: F64(x), y: F64(y) }, 3_000.0)) {
     speck = sight.journey().speck
-    expect could_be_liquid(speck.body, speck.at)
+    expect could_be_liquid(world.storm, speck.body, speck.at)
 
     // A crystal is grown in whole ticks, so it may come out a little larger.
     found = appearance_of(speck.body)
@@ -71,11 +76,11 @@ test "a close-up's specks suit the air, and are what's locked onto" (x: Across, 
   }
 }
 
-test "no ice in a close-up is dry in warm air" (x: Across, y: Up, clock: u8) {
+test "no ice in a close-up is dry in warm air" (storm: Storm, x: Across, y: Up, clock: u8) {
   set_time_limit(2m)
-  world = World { census: Census(today, 150), clock: F64(clock) }
+  world = World { storm, census: Census(storm, 150), clock: F64(clock) }
   for mote in motes.in_view(world, looking_at(Point { x: F64(x), y: F64(y) }, 3_000.0)) {
-    if today.air(mote.at).temperature > 0 { expect mote.journey().speck.body.water > 0 }
+    if storm.air(mote.at).temperature > 0 { expect mote.journey().speck.body.water > 0 }
   }
 }
 
@@ -96,8 +101,8 @@ test "a close-up has no speck of the swarm that's liquid in air that would freez
     shown = swarm_sights(world, camera)
     for speck in world.swarm.specks {
       if not shown.any(sight => sight.seed == speck.seed) { continue }
-      expect could_be_liquid(speck.body, speck.position(world.tick_share))
-      expect could_be_liquid(speck.body, speck.at)
+      expect could_be_liquid(world.storm, speck.body, speck.position(world.tick_share))
+      expect could_be_liquid(world.storm, speck.body, speck.at)
     }
 
     expect shown.size >= 37 and swarm_sights(world, Camera(screen)).size == 40
