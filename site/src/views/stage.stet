@@ -9,6 +9,7 @@ import ../rules/places { Place }
 import ../rules/point { Point }
 import ../rules/visit { Visit }
 import ../state
+import ./choices { is_left_over }
 import ./controls { Controls }
 import ./overlays { Legend, Pins }
 
@@ -75,7 +76,7 @@ view Picture(shows_pins: Bool) {
   <div
     class="picture"
     class.locked={state.is_following}
-    on.pointerdown={if event.button == 0 { @pointers.press(event) }}
+    on.pointerdown={if event.button == 0 and not is_left_over(event) { @pointers.press(event) }}
     on.pointermove={move_pointer(event)}
     on.pointerup={lift_pointer(event)}
     on.pointercancel={@pointers.cancel(event)}
