@@ -2,13 +2,21 @@
 
 A slice through a thunderstorm, which you can zoom from 20 km across down to a single droplet. Lock
 onto any speck and travel with it as it freezes, grows and falls. If it lands as hail, cut it open
-and read its journey in the layers.
+and read its journey in the layers. Then change the storm, and see what else it could have been.
 
 It's written in Stet, whose pages are experimental. It has been tried only in Chromium.
 
     stet run --watch    # serves it at http://127.0.0.1:8080, and needs Node 22.15 or later
     stet prove          # proves the claims
     stet test           # runs the tests, some of them in Chromium
+
+## Open questions
+
+- **Is winter's freezing level at 780 m or 790 m?** The ticket gives 780 m, far from the cloud. Its
+  rule puts exactly 0 °C at 787 m, and the air reads 0 °C from 778 m. The line is drawn at exactly
+  0 °C, as it always has been.
+- **Do two hailstones tie if they show the same width?** Here they tie only if their ice is exactly
+  as wide, so "Follow the widest" gives the one that really is.
 
 ## Using it
 
@@ -47,7 +55,7 @@ air at the speck's own position. Counting its ice and water together, a speck wi
 gets narrower at or below 0 °C, and never gets wider above it. Only tested: putting that width in
 the panel, the panel's news, which layers count as frost, how fast these things happen, how specks
 move, and the storm's own winds, temperatures and moisture. A test pins the paths, ice and water of
-droplets 0 to 199.
+droplets 0 to 199 in today's storm.
 
 **Nothing melts into snow.** Snow is over three fifths frost by depth, with at least four times as
 much frost as refrozen meltwater. A speck turns into snow only in a tick in which it freezes from a
@@ -69,10 +77,10 @@ By the width that's shown, it's a golf ball from 40 mm, a hen's egg from 50, a t
 and a baseball from 70. In flight, and for anything else that lands, the width counts the water too.
 The picture always shows both.
 
-Proved: whatever reaches the ground lands as what it is, and whatever has landed as hail has ice
-5 mm wide or more, wherever it was met. A landed hailstone is measured as just what its layers add
-up to. Only tested: putting that size into words, the panel's other words, and that it offers to cut
-open only hail.
+Proved: whatever reaches the ground lands as what it is, and whatever has landed as hail has ice 5
+mm wide or more, wherever it was met. A landed hailstone is measured as just what its layers add up
+to. Only tested: putting that size into words, freezing rain, the panel's other words, and that it
+offers to cut open only hail.
 
 **A hailstone's layers match its recorded stages one for one and in order, apart from those that
 melted away.** A stage is an unbroken spell of growing one kind of ice. The first is the drop
@@ -115,9 +123,9 @@ moment. Only tested: the dashes and the sentence.
 **Zooming never changes its fate.**
 
 Proved: the followed speck is always just what its starting state and a count of ticks make it, so
-it has only one end, at any speed or frame rate. Short of locking on or letting go, nothing can do
-more to a journey than add ticks. No zoom, pan or resize of the camera changes anything in the
-storm, and time moves the storm on the same way wherever the camera is.
+it has only one end, at any speed or frame rate. Short of locking on, trying again or letting go,
+nothing can do more to a journey than add ticks. No zoom, pan or resize of the camera changes
+anything in the storm, and time moves the storm on the same way wherever the camera is.
 
 That's also proved of the page's own functions for the wheel, dragging, pinching, pointing, the
 slider, the pins, "Whole storm", "Close-up" and resizing. Nothing on the picture or its bar can
@@ -133,7 +141,8 @@ and that a close-up's speck is the same one at each zoom where it shows.
 Proved: it ends just when the speck lands, dries up or leaves the slice by a side or the top. That
 one of those ever happens is only tested, for droplets from the cloud's base and for each kind of
 speck in close-ups all over the slice. In one wider search, 430,859 journeys from close-ups all
-ended, and the longest took 10,239 ticks. "Skip to the end" allows for 30,000.
+ended, and the longest took 10,239 ticks. That was in today's storm. Another, of 310,388 journeys
+across all 27, found none longer. "Skip to the end" allows for 30,000.
 
 **What a close-up shows could exist in the air at that spot, and is what you get when you lock on.**
 A close-up is a view of 5 km across or less. It has no drop in air at or below that drop's freezing
@@ -166,11 +175,20 @@ The page opens on Strong, Moist, Summer, which the code calls today's storm. The
 the humidity, and each droplet's birthplace, first size, freezing point and gusts are the same in
 all 27. The freezing level isn't drawn where the ground is at or below 0 °C.
 
+Proved: each proof above is for any of the 27. Only tested: what each choice does to the wind and
+the air, that a droplet is born the same in each, the freezing level's line, and each season's look.
+
 **A journey has one storm from birth to end, and nothing from one storm is shown as another's.** The
 storm can't be changed while a journey is under way. When you confirm a new one, its name, air and
 look take over at once, and the old one's specks and tally go. The page says that it's building the
 storm until the new ones arrive, all together and fully grown. The last storm that you confirm wins.
 Confirming the one that you already have changes nothing.
+
+Proved: a speck never changes storms. The wide view's specks, a close-up's specks and their borrowed
+pasts, the tally and the followed speck all belong to the storm that's chosen. Choosing a storm does
+nothing while a journey is under way, and while you're looking around it leaves the camera, the
+speed and the pause alone. Only tested: the dialog, that the last storm confirmed gets built, and
+that the name, the readings, the arrows and the colors are that storm's.
 
 **Each tallied droplet ends just as it was tallied.** The panel tallies how droplets 0 to 299 end.
 The widest hailstone is the one with the most ice, and a tie goes to the lowest number. Today's
@@ -178,10 +196,21 @@ storm has tours that were picked by hand. In any other, a tour goes through the 
 that end its way, lowest number first. Snow takes those that land as snow or, if none does, those
 blown away as snow. Tours start over when the storm changes.
 
+Proved: a tallied droplet that's followed from its birth in that storm ends just as it was tallied.
+No tallied hailstone is wider than the widest, and a tour outside today's storm offers just those
+droplets, in that order. Only tested: counting and showing the tally, that each button starts the
+droplet that it should, and that tours start over.
+
 **Another try is the same droplet, from its birth.** It's offered for any droplet that was born at
 the cloud's base, and not for a speck that a close-up added. It keeps your zoom and speed, and ends
 a pause. From the second try on, the panel lists the finished ones, oldest first and each storm
 once, until you let go.
+
+Proved: a speck that you pick can be tried again just if it's one of the wide view's, and only once
+its journey has ended. The new try starts as that droplet is born in the chosen storm, unpaused.
+Every listed try is a finished one, of a droplet with that number, and adding one leaves the earlier
+ones in place and no storm there twice. Only tested: that each try gets added, that the list is
+shown and cleared at the right times, its words, and the zoom and speed.
 
 ## What's simplified
 
@@ -200,12 +229,12 @@ once, until you let go.
 ## The code
 
 - site/src/rules/ has the physics, the camera and their claims, with no vars or views. Start with
-  body.stet, ice.stet and visit.stet.
+  storm.stet, body.stet, ice.stet and visit.stet.
 - site/src/paint/ draws on canvases, site/src/views/ has the markup, and site/src/state.stet has the
   page's state. The claims on handlers are in state.stet and views/stage.stet.
 - proofs/ has the proofs that took a long search. `stet prove` writes it.
 
 It uses Stet's look, icons, dialog, toasts and extra/gestures. It leaves out extra/zoomable, which
 scales markup where this has to repaint over eight powers of ten, and extra/data_table, since the
-stages are a list whose order mustn't change. The few keys belong to the picture, so they go through
-extra/gestures and not widgets/shortcuts.
+stages and the tries are lists whose order mustn't change, and the tally is six fixed figures. The
+few keys belong to the picture, so they go through extra/gestures and not widgets/shortcuts.

@@ -13,7 +13,7 @@ import ./speck { Speck, freezing_point_of, suits_the_air }
 import ./storm { Storm, is_outside }
 import ./world { World }
 
-// A cell at level n is 2^n meters across. A kind is only put in cells that it fits with room over.
+// A cell at level n is 2^n meters across. A kind is only put in cells that fit its usual size.
 pub table Kind | form: Form | lowest_level: Int | fall_speed: F64 | weight: Int {
   droplet      | :droplet   | -14               | 0.0             | 5
   crystal      | :snow      | -11               | 0.3             | 3
