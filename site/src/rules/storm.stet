@@ -115,7 +115,9 @@ pub fn Storm.freezing_level(self, x: F64) -> F64? {
   if @celsius(Point { x }) <= 0.0 { return none }
   lapse = cooling_per_meter - @season.cooling / tropopause
   var y = (ground_celsius - @season.cooling) / lapse
-  for _ in 0..8 { y += @celsius(Point { x, y }) / lapse }
+
+  // A guess can overshoot into the ground, where the temperature would give it no way back.
+  for _ in 0..8 { y = max(0.0, y + @celsius(Point { x, y }) / lapse) }
   y
 }
 

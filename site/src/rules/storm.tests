@@ -102,3 +102,11 @@ test "the freezing level's line is never underground" (storm: Storm, west: Acros
     expect line.all(at => at.y >= 0.0 and storm.celsius(at).abs() < 0.1)
   }
 }
+
+test "the freezing level is found even where it's just above the ground" {
+  expect winter.freezing_level(6_165.5) is some(low) and 0.0 < low < 10.0
+  for x in 5_000..9_000 {
+    y = winter.freezing_level(F64(x)) else continue
+    expect y >= 0.0 and winter.celsius(Point { x: F64(x), y }).abs() < 0.001
+  }
+}
