@@ -10,14 +10,6 @@ It's written in Stet, whose pages are experimental. It has been tried only in Ch
     stet prove          # proves the claims
     stet test           # runs the tests, some of them in Chromium
 
-## Open questions
-
-- **Is winter's freezing level at 780 m or 790 m?** The ticket gives 780 m, far from the cloud. Its
-  rule puts exactly 0 °C at 787 m, and the air reads 0 °C from 778 m. The line is drawn at exactly
-  0 °C, as it always has been.
-- **Do two hailstones tie if they show the same width?** Here they tie only if their ice is exactly
-  as wide, so "Follow the widest" gives the one that really is.
-
 ## Using it
 
 - **Look around.** Drag to move, and scroll, pinch or use the slider to zoom. A label on the cloud
@@ -26,6 +18,7 @@ It's written in Stet, whose pages are experimental. It has been tried only in Ch
   that. Pausing makes a speck easier to catch. While you're locked on you can zoom, change the speed
   or skip to the end, but you have to let go to pan or to pick another.
 - **Cut it open.** Point at a ring or a stage to see why that ice grew, and where.
+- **Watch it grow.** Choose a ring or a stage, and this takes you back to when it began.
 - **Change the storm.** Choose its updraft, cloud water and season, and see what falls from it. Once
   a droplet's journey has ended, you can try the same droplet in another storm.
 - **Keys.** With the picture focused, the arrows move, `+`, `-` and `0` zoom, Space pauses, and
@@ -173,7 +166,8 @@ own functions rely on Stet's model of a page, which is experimental.
 
 The page opens on Strong, Moist, Summer, which the code calls today's storm. The cloud's outline,
 the humidity, and each droplet's birthplace, first size, freezing point and gusts are the same in
-all 27. The freezing level isn't drawn where the ground is at or below 0 °C.
+all 27. The freezing level is at exactly 0 °C, and isn't drawn where the ground is that cold or
+colder.
 
 Proved: each proof above is for any of the 27. Only tested: what each choice does to the wind and
 the air, that a droplet is born the same in each, the freezing level's line, and each season's look.
@@ -191,10 +185,10 @@ speed and the pause alone. Only tested: the dialog, that the last storm confirme
 that the name, the readings, the arrows and the colors are that storm's.
 
 **Each tallied droplet ends just as it was tallied.** The panel tallies how droplets 0 to 299 end.
-The widest hailstone is the one with the most ice, and a tie goes to the lowest number. Today's
-storm has tours that were picked by hand. In any other, a tour goes through the tallied droplets
-that end its way, lowest number first. Snow takes those that land as snow or, if none does, those
-blown away as snow. Tours start over when the storm changes.
+The widest hailstone is the one with the most ice. Two tie only if their ice is exactly as wide, and
+then the lower number wins. Today's storm has tours that were picked by hand. In any other, a tour
+goes through the tallied droplets that end its way, lowest number first. Snow takes those that land
+as snow or, if none does, those blown away as snow. Tours start over when the storm changes.
 
 Proved: a tallied droplet that's followed from its birth in that storm ends just as it was tallied.
 No tallied hailstone is wider than the widest, and a tour outside today's storm offers just those
@@ -211,6 +205,22 @@ its journey has ended. The new try starts as that droplet is born in the chosen 
 Every listed try is a finished one, of a droplet with that number, and adding one leaves the earlier
 ones in place and no storm there twice. Only tested: that each try gets added, that the list is
 shown and cleared at the right times, its words, and the zoom and speed.
+
+**Going back shows that moment, with nothing from later.** "Watch it grow" is for the stage that
+you've chosen in the cut stone, even one that melted away, and does nothing until you've chosen one.
+It closes the stone and goes to the time at which that stage is listed as beginning, just before any
+of its ice has formed. You're still locked on, in close-up, and paused. The speed stays as it was,
+and the rest of the storm doesn't go back.
+
+From there it's a journey under way, so it can't be cut open or tried in another storm until it has
+landed, which it does just as before. It isn't another try, so the list of tries and each tour's
+turn stay as they were.
+
+You can go back into a borrowed past, which is still dashed and still said to be borrowed. The speck
+then jumps to where it was met, as its path does. Before its first frost, a close-up's crystal is
+water vapor.
+
+**Your choice of stage doesn't change on the way to the button,** by mouse, keyboard or touch.
 
 ## What's simplified
 
