@@ -205,7 +205,7 @@ main h2 {
 .footnote { margin-top: auto; color: var(--quiet); font-size: 0.8rem }
 
 /* Its line is kept free, so that nothing moves as a storm gets ready. */
-#lacking { min-height: 1lh; margin-block: -0.4rem -0.9rem }
+#lacking { min-height: 1lh; margin-block: -0.4rem 0 }
 
 .panel:focus { outline: none }
 .panel.riding h1 { color: var(--quiet); font-size: 1.05rem }

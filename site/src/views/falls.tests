@@ -1,5 +1,5 @@
 import test_tabs { css }
-import ../helpers { followed, open_storm, tally }
+import ../helpers { change_storm, followed, open_storm, tally }
 
 with test_tabs
 
@@ -25,4 +25,16 @@ test "the page opens on today's tally, and its widest stone can be followed from
   tab.click("Follow a droplet that becomes hail")
   tab.click("Skip to the end")
   expect followed(tab) == ["Hailstone", "26 mm wide"]
+}
+
+test "the note that no snow comes has room above the tally, which stays where it was" {
+  set_time_limit(2m)
+  tab = open_storm()
+  tab.resize(each(1280, 390), 800)
+  distance = tab.bounding_box(css("#falls")).y - tab.bounding_box(css(".tours")).y
+  change_storm(tab, "Weak, Moist, Summer")
+  expect tab.is_visible("No snow comes of these droplets.")
+  (note, heading) = (tab.bounding_box(css("#lacking")), tab.bounding_box(css("#falls")))
+  expect heading.y - (note.y + note.height) >= 14.0
+  expect heading.y - tab.bounding_box(css(".tours")).y == distance
 }
