@@ -17,7 +17,7 @@ view Page() {
       if state.visit.world.journey is some(journey) {
         <Ride
           speck={journey.speck}
-          borrowed_until={journey.borrowed_until}
+          borrowed_until={journey.borrowed_until()}
           can_try_again={journey.can_be_tried_again()}
         />
       } else {

@@ -50,7 +50,7 @@ pub fn paint_trail(pen: Pen, camera: Camera, world: World) {
   if strength == 0.0 { return }
   pen.global_alpha = strength
   pen.line_width = 2.2
-  paint_path(pen, world.trail(), world.journey?.borrowed_until, at => camera.to_screen(at))
+  paint_path(pen, world.trail(), world.journey?.borrowed_until(), at => camera.to_screen(at))
   pen.global_alpha = 1
 }
 

@@ -1,37 +1,49 @@
 // The speck that the visitor is traveling with, and the path that it has taken.
 import ./body { Form }
 import ./ice { Mark }
+import ./past { Past, lived }
 import ./point { Point }
 import ./rates { tick_seconds }
-import ./speck { Speck, after_a_tick, after_ticks, droplet_after, stays_ended }
+import ./speck { Speck, droplet_after, stays_ended }
 import ./storm { Storm }
 
 pub data Waypoint { at: Point, second: Int, form: Form }
 
-// `start` is the speck as it was when the visitor met it, and `ticks` counts those since.
+// `start` is the speck as its life began, or its lender if its past is borrowed.
 pub type Journey {
   pub readonly start: Speck,
-  pub readonly ticks: Int where it >= 0,
+  pub readonly past: Past = :own,
   pub readonly speck: Speck,
   pub readonly path: List<Waypoint>,
-  // If its past is another speck's, this is the second of its life at which it was met.
-  pub readonly borrowed_until: Int? = none,
   // Whether it was born at the cloud's base, so that its number finds it again in any storm.
   pub readonly is_from_base: Bool = false,
 }
-  claim if @is_from_base { identical(@start, Speck.born(@speck.storm, @speck.seed)) }
+  claim if @is_from_base {
+    identical(@start, Speck.born(@speck.storm, @speck.seed)) and @past is :own
+  }
+  claim @start.ticks == 0 and @start.body.ice.stages.is_empty()
+  claim match @past {
+    :own => true
+    :grown(until) => until >= 0
+      and grows_ice(@start.storm, @start.at)
+      and (@speck.ticks > until or identical(@speck.at, @start.at))
+    :borrowed(until, _, _) => until >= 0
+  }
   // All that becomes of it follows from how it started and how many ticks have passed. So nothing
   // that the visitor does can reach it, and nor can the length of a frame.
-  claim identical(@speck, after_ticks(@start, @ticks))
-  // It's the same speck, in the same storm, from start to end.
-  claim @speck.storm == @start.storm and @speck.seed == @start.seed
-  // The path has one waypoint for each tick of its life, and since it was met, each is just where
-  // and what those ticks had made it.
-  claim @start.ticks >= 0 and @speck.ticks == @start.ticks + @ticks
+  claim @speck.ticks >= 0 and identical(@speck, lived(@start, @past, @speck.ticks))
+  claim every tick in 0..@speck.ticks { lived(@start, @past, tick).fate is none }
+  // It's the same speck, in the same storm, from start to end, apart from a past that it borrows.
+  claim @speck.storm == @start.storm
+  claim @speck.seed == match @past {
+    :borrowed(until, _, seed) if @speck.ticks >= until => seed
+    else => @start.seed
+  }
+  // The path has one waypoint for each tick of its life, and each is just where and what those
+  // ticks had made it.
   claim @path.size == @speck.ticks + 1
   claim every tick, step in @path { step.second == tick * tick_seconds }
-  claim every tick in 0..=@ticks { shows(@path[@start.ticks + tick], after_ticks(@start, tick)) }
-  claim if @borrowed_until is some(second) { second == @start.ticks * tick_seconds }
+  claim every tick, step in @path { shows(step, lived(@start, @past, tick)) }
   // Each stage began and ended on that path, at the time, height and temperature that it gives.
   claim every stage in @speck.body.ice.stages {
     is_on(@speck.storm, @path, stage.from)
@@ -71,82 +83,87 @@ spec fn was_made_at(storm: Storm, mark: Mark, at: Point) -> Bool {
 }
 
 spec fn shows(step: Waypoint, speck: Speck) -> Bool {
-  identical(step.at, speck.at) and step.form == speck.body.form()
+  identical(step.at, speck.at)
+    and step.form == if speck.is_unformed() { :snow } else { speck.body.form() }
+}
+
+pub spec fn is_same_life(one: Journey, other: Journey) -> Bool {
+  identical(one.start, other.start) and identical(one.past, other.past)
 }
 
 // Whether these are the same journey, or both none, and the second has gone at least as far.
 pub spec fn is_further_on(earlier: Journey?, later: Journey?) -> Bool {
   match (earlier, later) {
-    (some(was), some(now)) => identical(now.start, was.start) and now.ticks >= was.ticks
+    (some(was), some(now)) => is_same_life(was, now) and now.speck.ticks >= was.speck.ticks
     else => earlier is none and later is none
   }
 }
 
 // A speck has only one end, however its ticks were shared out among frames, paces and skips.
 pub proof fn ends_the_same_way(one: Journey, other: Journey) {
-  require identical(one.start, other.start), one.is_over(), other.is_over()
+  require is_same_life(one, other), one.is_over(), other.is_over()
   claim identical(one.speck, other.speck)
-
-  if one.ticks <= other.ticks {
-    stays_ended(one.start, one.ticks, other.ticks)
-  } else {
-    stays_ended(one.start, other.ticks, one.ticks)
-  }
 }
 
 // Meets a speck that has no past to show.
 pub fn Journey.new(speck: Speck) -> Journey {
   require speck.ticks == 0 and speck.body.ice.stages.is_empty()
-  claim result.borrowed_until is none
+  claim result.past is :own
 
-  Journey { start: speck, ticks: 0, speck, path: [waypoint(speck)] }
+  Journey { start: speck, speck, path: [waypoint(speck)] }
 }
 
 // Meets a droplet as it's born at the cloud's base.
 pub fn Journey.from_birth(storm: Storm, seed: Int) -> Journey {
-  claim identical(result.start, Speck.born(storm, seed)) and result.ticks == 0
-  claim result.is_from_base and result.borrowed_until is none
+  claim identical(result.start, Speck.born(storm, seed)) and result.speck.ticks == 0
+  claim result.is_from_base and result.borrowed_until() is none
 
   Journey { ..Journey(Speck.born(storm, seed)), is_from_base: true }
 }
 
-// Meets a crystal that has just formed at this point.
+// Meets a crystal that's about to form at this point.
 pub fn Journey.of_crystal(storm: Storm, seed: Int, at: Point) -> Journey {
   proved require grows_ice(storm, at)
 
-  speck = Speck.crystal(storm, seed, at)
-  here = waypoint(speck)
-  Journey { start: speck, ticks: 0, speck, path: [Waypoint { ..here, second: 0 }, here] }
+  Journey { ..Journey(Speck.vapor(storm, seed, at)), past: :grown(0) }
 }
 
 // Meets a speck partway through its life, which is lived again to find its path.
 pub fn Journey.retraced(storm: Storm, seed: Int, ticks: Int) -> Journey {
-  claim identical(result.speck, droplet_after(storm, seed, ticks)) and result.borrowed_until is none
-  claim result.is_from_base
+  claim identical(result.speck, droplet_after(storm, seed, ticks))
+  claim result.is_from_base and result.borrowed_until() is none
 
   var journey = Journey.from_birth(storm, seed)
   journey.travel(ticks)
-  proof if journey.is_over() and ticks >= 0 { stays_ended(journey.start, journey.ticks, ticks) }
+  proof if journey.is_over() and ticks >= 0 {
+    stays_ended(journey.start, journey.speck.ticks, ticks)
+  }
+
   journey
 }
 
 // The journey of a twin, which has had the same life so far but is at another point nearby.
 pub fn Journey.twin_at(self, at: Point, seed: Int) -> Journey {
+  require @past is :own
   claim identical(result.path[..@speck.ticks], @path[..@speck.ticks])
 
   twin = @speck.twin_at(at, seed)
   path = @path[..@speck.ticks] + [waypoint(twin)]
-  Journey { start: twin, ticks: 0, speck: twin, path, borrowed_until: twin.seconds() }
+  Journey { start: @start, past: :borrowed(twin.ticks, at, seed), speck: twin, path }
 }
 
 // Has the speck spend another tick in the air where it is, before it's met.
 pub fn Journey.linger(edit self) {
-  require @ticks == 0 and not @is_over() and @borrowed_until is none and not @is_from_base
+  require @past == :grown(@speck.ticks) and not @is_over()
   claim identical(@path[..old @path.size], old @path)
 
-  @speck.linger()
-  @start = @speck
-  @path.push(waypoint(@speck))
+  @past = :grown(@speck.ticks + 1)
+  @tick()
+}
+
+// If its past is another speck's, this is the second of its life at which it was met.
+pub fn Journey.borrowed_until(self) -> Int? {
+  if @past is :borrowed(until, _, _) { until * tick_seconds } else { none }
 }
 
 pub fn Journey.is_over(self) -> Bool { @speck.fate is not none }
@@ -177,45 +194,51 @@ pub fn Journey.parts_of(self, position: Size) -> (List<Point>, List<Point>) {
   spec began = @speck.body.ice.stages[position].from.second
   claim identical(result.0 + result.1, @path_of(position))
   claim every tick in 0..result.0.size + result.1.size {
-    (tick < result.0.size) == (began + tick * tick_seconds < (@borrowed_until else 0))
+    (tick < result.0.size) == (began + tick * tick_seconds < (@borrowed_until() else 0))
   }
 
   places = @path_of(position)
-  seconds = (@borrowed_until else 0) - @speck.body.ice.stages[position].from.second
+  seconds = (@borrowed_until() else 0) - @speck.body.ice.stages[position].from.second
   borrowed = (seconds / tick_seconds).clamp(0, places.size)
   (places[..borrowed], places[borrowed..])
 }
 
 pub fn Journey.travel(edit self, ticks: Int) {
-  claim identical(@start, old @start) and @borrowed_until == old @borrowed_until
-  claim @is_from_base == old @is_from_base
-  claim @is_over() or @ticks == old @ticks + max(0, ticks)
-  claim old @ticks <= @ticks <= old @ticks + max(0, ticks)
+  claim is_same_life(self, old self) and @is_from_base == old @is_from_base
+  claim @is_over() or @speck.ticks == old @speck.ticks + max(0, ticks)
+  claim old @speck.ticks <= @speck.ticks <= old @speck.ticks + max(0, ticks)
   claim identical(@path[..old @path.size], old @path)
 
   for _ in 0..ticks {
     if @is_over() { return }
-    spec was = @speck
-    @speck = after_a_tick(@speck)
-
-    // A stage that's new or longer gained only this tick, at the end of the path so far.
-    prove identical(@path[was.ticks].at, was.at)
-    prove every at, stage in @speck.body.ice.stages {
-      if was.body.ice.stages.get(at) is some(earlier) {
-        is_longer = stage.to.second == was.seconds() <= earlier.to.second + tick_seconds
-        stage.from == earlier.from
-          and stage.texture == earlier.texture
-          and (stage.to == earlier.to or is_longer)
-      } else {
-        stage.from.second == was.seconds() and stage.to == stage.from
-      }
-    }
-
-    @ticks += 1
-    @path.push(waypoint(@speck))
+    @tick()
   }
 }
 
+fn Journey.tick(edit self) {
+  proved require not @is_over()
+
+  spec was = @speck
+  @speck = @past.next(@speck)
+
+  // A stage that's new or longer gained only this tick, at the end of the path so far.
+  prove identical(@path[was.ticks].at, was.at)
+  prove every at, stage in @speck.body.ice.stages {
+    if was.body.ice.stages.get(at) is some(earlier) {
+      is_longer = stage.to.second == was.seconds() <= earlier.to.second + tick_seconds
+      stage.from == earlier.from
+        and stage.texture == earlier.texture
+        and (stage.to == earlier.to or is_longer)
+    } else {
+      stage.from.second == was.seconds() and stage.to == stage.from
+    }
+  }
+
+  @path.push(waypoint(@speck))
+}
+
+// A crystal's path is a crystal's from its first point.
 fn waypoint(speck: Speck) -> Waypoint {
-  Waypoint { at: speck.at, second: speck.seconds(), form: speck.body.form() }
+  form: Form = if speck.is_unformed() { :snow } else { speck.body.form() }
+  Waypoint { at: speck.at, second: speck.seconds(), form }
 }

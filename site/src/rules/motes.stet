@@ -175,7 +175,7 @@ pub fn Mote.journey(self) -> Journey {
   claim if @twin is none { result.speck.body.is_frozen() == (@kind == :crystal) }
 
   // A past that it takes from another is marked as borrowed, and no other is.
-  claim result.borrowed_until == if @twin is none { none } else { some(result.speck.seconds()) }
+  claim result.borrowed_until() == if @twin is none { none } else { some(result.speck.seconds()) }
   claim not result.is_from_base
 
   if @twin is some(twin) {
@@ -197,12 +197,13 @@ fn grown_crystal(storm: Storm, seed: Int, at: Point, radius: Thickness) -> Journ
   claim terminates
   claim identical(result.speck.at, at) and result.speck.fate is none and result.speck.storm == storm
   claim result.speck.body.ice.radius >= radius and result.speck.body.water == 0
-  claim result.borrowed_until is none and not result.is_from_base
+  claim result.borrowed_until() is none and not result.is_from_base
 
   var journey = Journey.of_crystal(storm, seed, at)
   while journey.speck.body.ice.radius < radius {
     decreases radius - journey.speck.body.ice.radius
-    invariant journey.speck.body.water == 0 and journey.speck.body.is_frozen()
+    invariant journey.speck.body.water == 0
+    invariant journey.speck.body.is_frozen() or journey.speck.is_unformed()
 
     spec smaller = journey.speck.body.ice.radius
     journey.linger()

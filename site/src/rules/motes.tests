@@ -127,12 +127,13 @@ fn follow_each_kind(world: World, place: Point) -> List<Kind> {
   motes = in_view(world, looking_at(place, 2_400.0))
   Kind.all.filter(kind => {
     mote = motes.first_where(it => it.kind == kind) else return false
-    var riding = World { journey: mote.journey() }
+    met = mote.journey()
+    var riding = World { journey: met }
     riding.skip_to_end()
     journey = riding.journey else panic("it hasn't been let go")
 
     // That's half of what "Skip to the end" allows for.
-    expect journey.is_over() and journey.ticks < 15_000
+    expect journey.is_over() and journey.speck.ticks - met.speck.ticks < 15_000
     true
   })
 }
@@ -154,9 +155,11 @@ test "every kind of speck's journey ends, from close-ups all over the slice" {
 
 test "one skip ends the longest journey that has been found" {
   motes = in_view(World { clock: 77.0 }, looking_at(Point { x: 12_900.0, y: 7_500.0 }, 240.0))
-  var riding = World { journey: motes.first_where(mote => mote.seed == 1_620_148_207)?.journey() }
+  met = motes.first_where(mote => mote.seed == 1_620_148_207)?.journey() else panic("it's there")
+  var riding = World { journey: met }
   riding.skip_to_end()
-  expect riding.journey?.speck.fate == :hail and riding.journey?.ticks == 10_239
+  expect riding.journey?.speck.fate == :hail
+    and riding.journey?.speck.ticks == met.speck.ticks + 10_239
 }
 
 type Across = Int where 0 <= it <= 26_000
@@ -216,10 +219,10 @@ test "a path has no jump, except at the end of a past that's marked as borrowed"
 
       // Nothing moves at 60 m/s, or at 70 in a violent storm.
       most = if storm.updraft == :violent { 140.0 } else { 120.0 }
-      if to.second != journey.borrowed_until { expect (to.at - from.at).length() < most }
+      if to.second != journey.borrowed_until() { expect (to.at - from.at).length() < most }
     }
 
-    expect (journey.borrowed_until is none) == (kind is :droplet | :crystal)
+    expect (journey.borrowed_until() is none) == (kind is :droplet | :crystal)
   }
 }
 

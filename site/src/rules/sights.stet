@@ -193,8 +193,8 @@ fn Sight.gap_to(self, pixel: Point) -> F64 { max(0.0, (@pixel - pixel).length() 
 pub fn Sight.journey(self) -> Journey {
   claim result.speck.storm == @storm and result.is_from_base == (@source is :swarm(_))
   claim match @source {
-    :swarm(ticks) =>
-      identical(result.speck, droplet_after(@storm, @seed, ticks)) and result.borrowed_until is none
+    :swarm(ticks) => identical(result.speck, droplet_after(@storm, @seed, ticks))
+      and result.borrowed_until() is none
     :mote(mote) => identical(result, mote.journey())
   }
 

@@ -44,11 +44,12 @@ pub fn Speck.born(storm: Storm, seed: Int) -> Speck {
   Speck { storm, seed, at, body: Body(radius, freezing_point_of(seed)) }
 }
 
-// A crystal that has spent its first tick forming from vapor at this point.
-pub fn Speck.crystal(storm: Storm, seed: Int, at: Point) -> Speck {
-  now = Mark { second: 0, height: height_of(at), temperature: storm.air(at).temperature }
-  Speck { storm, seed, at, body: Body.crystal(now), ticks: 1 }
+// The vapor from which a crystal is about to form at this point.
+pub fn Speck.vapor(storm: Storm, seed: Int, at: Point) -> Speck {
+  Speck { storm, seed, at, body: Body(0, -40) }
 }
+
+pub fn Speck.is_unformed(self) -> Bool { @ticks == 0 and @body.is_gone() }
 
 // Most droplets hold a speck of dust that starts the ice early, and a few are nearly pure.
 // This draws from those that freeze at `warmest` or below.
@@ -66,7 +67,12 @@ pub fn Speck.twin_at(self, at: Point, seed: Int) -> Speck {
 // Spends a tick in the air where it is, without moving. This gives a past to one that has none.
 pub fn Speck.linger(edit self) {
   if @fate is not none { return }
-  @body.weather(@air(), @seconds(), @height())
+  if @is_unformed() {
+    @body = Body.crystal(Mark { second: 0, height: @height(), temperature: @air().temperature })
+  } else {
+    @body.weather(@air(), @seconds(), @height())
+  }
+
   @ticks += 1
 }
 

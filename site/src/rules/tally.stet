@@ -24,13 +24,13 @@ pub fn Tally.add(edit self, take speck: Speck) {
 // A tallied droplet that's followed from its birth ends just as it was tallied.
 pub proof fn ends_as_tallied(tally: Tally, seed: Size, journey: Journey) {
   require seed < tally.ends.size, journey.is_over()
-  require identical(journey.start, Speck.born(tally.storm, seed))
+  require identical(journey.start, Speck.born(tally.storm, seed)), journey.is_from_base
   claim identical(journey.speck, tally.ends[seed])
 
-  if journey.ticks <= tally.ends[seed].ticks {
-    stays_ended(journey.start, journey.ticks, tally.ends[seed].ticks)
+  if journey.speck.ticks <= tally.ends[seed].ticks {
+    stays_ended(journey.start, journey.speck.ticks, tally.ends[seed].ticks)
   } else {
-    stays_ended(journey.start, tally.ends[seed].ticks, journey.ticks)
+    stays_ended(journey.start, tally.ends[seed].ticks, journey.speck.ticks)
   }
 }
 

@@ -47,6 +47,7 @@ pub fn Tour.journey(self, tally: Tally, turn: Size) -> Journey? {
   claim (result is none) == offered.is_empty()
   claim if result is some(found) {
     identical(found.start, Speck.born(tally.storm, offered[turn % offered.size]))
+      and found.is_from_base
   }
 
   seeds = @seeds(tally)

@@ -160,7 +160,8 @@ pub fn Visit.lock_onto(edit self, journey: Journey) {
 pub fn Visit.try_again(edit self, storm: Storm) {
   claim if old @world.journey is some(last) and last.is_over() and last.is_from_base {
     identical(@world.journey?.start, some(Speck.born(storm, last.speck.seed)))
-      and @world.journey?.ticks == 0
+      and @world.journey?.is_from_base == true
+      and @world.journey?.speck.ticks == 0
       and not @world.is_paused
   } else {
     identical(self, old self)

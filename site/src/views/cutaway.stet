@@ -27,7 +27,7 @@ pub view Cutaway(journey: Journey, on.close) {
         <h2 id="cutaway-title">"Inside your hailstone"</h2>
         <p class="origin">"Storm: " <span class="storm-name">{journey.speck.storm.name()}</span></p>
         <p>{story.summary_of(journey.speck)}</p>
-        if journey.borrowed_until is some(second) { <p>{story.borrowed_note(second)}</p> }
+        if journey.borrowed_until() is some(second) { <p>{story.borrowed_note(second)}</p> }
       </hgroup>
       <button class="icon ghost" aria-label="Close" on.click={on.close()}>
         <Icon name={icons.x}/>
@@ -129,7 +129,7 @@ fn paint_route(pen: Pen, journey: Journey, chosen: Size?) {
   paint_map(pen, size, journey.speck.storm, state.scenery)
   pen.line_width = 1.8
   pen.global_alpha = if chosen is none { 1.0 } else { 0.45 }
-  paint_path(pen, journey.path, journey.borrowed_until, at => on_map(at, size))
+  paint_path(pen, journey.path, journey.borrowed_until(), at => on_map(at, size))
   pen.global_alpha = 1
 
   (borrowed, own) = journey.parts_of(chosen else return)

@@ -137,7 +137,7 @@ fn animate_map(canvas: HTMLCanvasElement) {
     size = fit(pen)
     paint_map(pen, size, state.storm, state.scenery)
     pen.line_width = 1.4
-    borrowed_until = state.visit.world.journey?.borrowed_until
+    borrowed_until = state.visit.world.journey?.borrowed_until()
     paint_path(pen, state.visit.world.trail(), borrowed_until, at => on_map(at, size))
     paint_marker(
       pen,
