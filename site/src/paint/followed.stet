@@ -14,9 +14,11 @@ import ./specks { color_of, paint_speck }
 
 const smallest_radius = 6.0
 
-// A borrowed past is dashed, up to the point where the speck was met.
+// A borrowed past is dashed, up to the point where the speck was met. After going back, the
+// path may not have got that far.
 pub fn paint_path(pen: Pen, path: [Waypoint], borrowed_until: Int?, to_pixel: fn(Point) -> Point) {
-  met = (borrowed_until else 0) / tick_seconds
+  if path.is_empty() { return }
+  met = min((borrowed_until else 0) / tick_seconds, path.size - 1)
   if met > 0 {
     dashed(pen, () => paint_stretches(pen, path[..=met], to_pixel))
   }
@@ -55,7 +57,8 @@ pub fn paint_trail(pen: Pen, camera: Camera, world: World) {
 }
 
 pub fn paint_followed(pen: Pen, camera: Camera, world: World) {
-  speck = world.journey?.speck else return
+  journey = world.journey else return
+  speck = journey.speck
   radius = max(smallest_radius, speck.body.radius() / 1000.0 * camera.pixels_per_meter())
   var pixel = camera.to_screen(speck.position(world.tick_share))
 
@@ -63,7 +66,7 @@ pub fn paint_followed(pen: Pen, camera: Camera, world: World) {
   pixel.y = min(pixel.y, camera.to_screen(Point {}).y - radius * 0.85)
   clock = if speck.fate?.is_landing() == true { 0.0 } else { world.clock }
   if not speck.body.is_gone() {
-    paint_speck(pen, appearance_of(speck.body), speck.seed, pixel, radius, clock)
+    paint_speck(pen, appearance_of(speck.body), journey.seed(), pixel, radius, clock)
   }
 
   paint_freezing_flash(pen, speck, pixel, radius)

@@ -54,6 +54,10 @@ pub type Journey {
   claim every at in 1..@speck.body.ice.stages.size {
     @speck.body.ice.stages[at - 1].to.second < @speck.body.ice.stages[at].from.second
   }
+  // When each began, the speck had just the stages before it.
+  claim every at, stage in @speck.body.ice.stages {
+    lived(@start, @past, stage.from.second / tick_seconds).body.ice.stages.size == at
+  }
   // Freezing takes a moment. Any other stage was in air that makes ice grow, from start to end.
   claim every stage in @speck.body.ice.stages {
     if stage.texture is :frozen_drop | :refrozen {
@@ -166,6 +170,11 @@ pub fn Journey.borrowed_until(self) -> Int? {
   if @past is :borrowed(until, _, _) { until * tick_seconds } else { none }
 }
 
+// The followed speck's own seed, which it's drawn from even while it's living a borrowed past.
+pub fn Journey.seed(self) -> Int {
+  if @past is :borrowed(_, _, seed) { seed } else { @start.seed }
+}
+
 pub fn Journey.is_over(self) -> Bool { @speck.fate is not none }
 
 pub fn Journey.can_be_tried_again(self) -> Bool { @is_over() and @is_from_base }
@@ -201,6 +210,31 @@ pub fn Journey.parts_of(self, position: Size) -> (List<Point>, List<Point>) {
   seconds = (@borrowed_until() else 0) - @speck.body.ice.stages[position].from.second
   borrowed = (seconds / tick_seconds).clamp(0, places.size)
   (places[..borrowed], places[borrowed..])
+}
+
+// The journey as it was when the stage at this position began, just before any of its ice formed.
+// Melting can't be undone, so the speck's life is lived again.
+pub fn Journey.before_stage(self, position: Size) -> Journey {
+  require position < @speck.body.ice.stages.size
+  claim is_same_life(result, self) and result.is_from_base == @is_from_base and not result.is_over()
+  claim result.speck.seconds() == @speck.body.ice.stages[position].from.second
+  claim result.speck.body.ice.stages.size == position
+
+  // Nothing from later is left in its path or its record.
+  claim identical(result.path, @path[..=result.speck.ticks])
+  claim every stage in result.speck.body.ice.stages { stage.to.second < result.speck.seconds() }
+
+  speck = @past.handed_over(@start)
+  var earlier = Journey {
+    start: @start,
+    past: @past,
+    speck,
+    path: [waypoint(speck)],
+    is_from_base: @is_from_base,
+  }
+
+  earlier.travel(@speck.body.ice.stages[position].from.second / tick_seconds)
+  earlier
 }
 
 pub fn Journey.travel(edit self, ticks: Int) {

@@ -63,3 +63,67 @@ test "a stage that goes on past the meeting is marked on both sides, and not acr
   expect own.size == 3 and own[0] == met
   expect journey.parts_of(6).1.is_empty() and lender.parts_of(7).0.is_empty()
 }
+
+// Goes back to each of a journey's stages, and then on to its end. `was` gives the speck at any
+// age.
+fn check_going_back(ended: Journey, was: fn(Int) -> Speck) {
+  for position, stage in ended.speck.body.ice.stages {
+    var again = ended.before_stage(position)
+    tick = stage.from.second / 2
+    expect again.speck == was(tick) and again.path == ended.path[..=tick]
+    expect again.speck.body.ice.stages.size == position and again.seed() == ended.speck.seed
+    again.travel(1)
+    expect again.speck.body.ice.stages.get(position)?.from == stage.from
+    again.travel(15_000)
+    expect again == ended
+  }
+}
+
+// The speck at each tick from now to its end, found with no journey.
+fn life_of(take speck: Speck) -> List<Speck> {
+  var life: List<Speck> = [speck]
+  while speck.fate is none {
+    speck.tick()
+    life.push(speck)
+  }
+
+  life
+}
+
+test "going back finds the droplet just as it was, and it ends as before" (
+  storm: Storm,
+  seed: u16,
+) {
+  set_time_limit(2m)
+  life = life_of(Speck.born(storm, seed))
+  check_going_back(Journey.retraced(storm, seed, 15_000), tick => life[tick])
+}
+
+test "going back into a borrowed past finds its lender, and meets the same speck again" {
+  // The seventh stage begins at tick 680, so it's met just before that, then, and just after.
+  met = each(0, 1, 679, 680, 681, 1_000)
+  lent = life_of(Speck.born(today, 2755))
+  at = lent[met].at + Point { x: 100.0, y: -50.0 }
+  life = lent[..met] + life_of(lent[met].twin_at(at, 1))
+  var journey = Journey.retraced(today, 2755, met).twin_at(at, 1)
+  journey.travel(15_000)
+  expect not journey.speck.body.ice.stages.is_empty()
+  check_going_back(journey, tick => life[tick])
+}
+
+test "before its first frost a close-up's crystal is vapor, and it grows on the spot again" {
+  at = Point { x: 12_900.0, y: 7_500.0 }
+  var journey = Journey.of_crystal(today, 7, at), life: List<Speck> = []
+  for _ in 0..20 {
+    life.push(journey.speck)
+    journey.linger()
+  }
+
+  life.append(life_of(journey.speck))
+  journey.travel(15_000)
+  check_going_back(journey, tick => life[tick])
+
+  vapor = journey.before_stage(0).speck
+  expect story.name_of(vapor.body) == "Water vapor" and vapor.at == at and life[20].at == at
+  expect story.news_of(vapor) == "Forming. Vapor is about to freeze onto a grain of dust."
+}

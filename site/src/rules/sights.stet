@@ -53,7 +53,7 @@ pub fn sights(world: World, camera: Camera) -> List<Sight> {
     every sight in result { could_stay_liquid(sight) }
   }
 
-  followed = world.journey?.speck.seed
+  followed = world.journey?.seed()
   var all = motes.in_view(world, camera).map(mote => sight_of(mote, camera))
   all.append(swarm_sights(world, camera))
   all.retain(sight => {

@@ -1,7 +1,7 @@
 // A visitor in the storm: the world, and the camera through which she sees it.
 import ./camera { Camera }
 import ./census { Census }
-import ./journey { Journey, is_further_on }
+import ./journey { Journey, is_further_on, is_same_life }
 import ./point { Point }
 import ./speck { Speck }
 import ./storm { Storm }
@@ -23,7 +23,9 @@ pub type Visit {
 }
   // Nothing from another storm is ever in it.
   claim @world.is_one_storm()
-  claim every end in @earlier.ends { @world.journey?.speck.seed == end.seed }
+  claim every end in @earlier.ends {
+    @world.journey?.is_from_base == true and @world.journey?.speck.seed == end.seed
+  }
   // No way of looking changes anything in the storm. This covers any method that's added later.
   // If one has to be an exception, it needs a line among the claims of the view Stage too.
   claim every method except [
@@ -32,14 +34,15 @@ pub type Visit {
     change_storm,
     lock_onto,
     try_again,
+    go_back,
     let_go,
     set_pace,
     set_paused,
     skip_to_end,
   ] { identical(@world, old @world) }
-  // And short of locking on, trying again or letting go, all that can happen to a journey is more
-  // ticks.
-  claim every method except [lock_onto, try_again, let_go] {
+  // And short of locking on, trying again, going back or letting go, all that can happen to a
+  // journey is more ticks.
+  claim every method except [lock_onto, try_again, go_back, let_go] {
     is_further_on(old @world.journey, @world.journey)
   }
 
@@ -176,6 +179,42 @@ pub fn Visit.try_again(edit self, storm: Storm) {
   @world.is_paused = false
   @fly_to(@focus(), @camera.span)
   @goal = goal
+}
+
+// Takes a landed hailstone back to when the stage at this position began, paused and in close-up.
+pub fn Visit.go_back(edit self, position: Size) {
+  claim if old @world.journey is some(stone) and has_stage_to_watch(stone, position) {
+    @world.journey is some(now)
+      and is_same_life(now, stone)
+      and identical(now, stone.before_stage(position))
+      and @world.is_paused
+      and @goal is :close_up
+  } else {
+    identical(self, old self)
+  }
+
+  // The speed and the rest of the storm stay as they were, and it isn't another try.
+  claim identical(@world, World {
+    ..old @world,
+    journey: @world.journey,
+    is_paused: @world.is_paused,
+  })
+
+  claim identical(@tries(), old @tries())
+
+  landed = copy @world.journey else return
+  if landed.speck.fate != :hail or position >= landed.speck.body.ice.stages.size { return }
+
+  // This try stays on the list, if there is one, while it's under way again.
+  if not @earlier.ends.is_empty() { @earlier.add(landed.speck) }
+  @world.journey = landed.before_stage(position)
+  @world.is_paused = true
+  @goal = :close_up
+  @camera.pin(@focus(), @camera.middle(), @goal_span())
+}
+
+spec fn has_stage_to_watch(stone: Journey, position: Size) -> Bool {
+  stone.speck.fate == :hail and position < stone.speck.body.ice.stages.size
 }
 
 // The followed droplet's finished tries, from its second try on.

@@ -139,3 +139,52 @@ test "the tries are each storm's own end, in the order that they were first trie
   visit.let_go()
   expect visit.tries().is_empty() and visit.world.storm == storms[2]
 }
+
+test "going back is only for a stage of a landed hailstone" {
+  // Droplet 2755 lands as hail with ten stages, and 142 freezes but lands as rain.
+  (seed, has_ended, position) = each((2755, false, 0), (2755, true, 10), (142, true, 0))
+  var visit = riding(seed)
+  if has_ended { visit.skip_to_end() } else { visit.pass(100.0) }
+  expect visit.world.journey?.speck.body.ice.stages.is_empty() == false
+  before = copy visit
+  visit.go_back(position)
+  expect visit == before
+}
+
+test "going back pauses in close-up, and leaves the speed and the rest of the storm alone" {
+  var visit = riding(2755)
+  visit.populate(Swarm(today, 5), Census(today, 5))
+  visit.set_pace(:fast)
+  visit.pass(3.31)
+  visit.skip_to_end()
+  visit.zoom_to(:whole_storm)
+  visit.watch(6)
+  before = copy visit.world
+  visit.go_back(3)
+  for _ in 0..2 {
+    expect visit.world.journey?.speck.seconds() == 382 and visit.world.is_paused
+    expect World { ..visit.world, journey: before.journey, is_paused: false } == before
+    expect visit.camera.span < 0.01
+    expect (visit.camera.to_screen(visit.focus()) - visit.camera.middle()).length() < 1.0
+    visit.watch(2)
+  }
+}
+
+test "going back leaves the list of tries alone, and another try has to wait for the landing" {
+  violent = Storm { ..today, updraft: :violent }
+  var visit = riding(2755)
+  visit.skip_to_end()
+  for storm in each(List<Storm>(), [today], [violent], [violent, today]) {
+    visit.try_again(storm)
+    visit.skip_to_end()
+  }
+
+  (listed, landed) = (visit.listed(), copy visit.world.journey)
+  for position in [6, 0, 9] {
+    visit.go_back(position)
+    visit.try_again(winter)
+    expect visit.listed() == listed and visit.world.journey?.is_over() == false
+    visit.skip_to_end()
+    expect visit.listed() == listed and visit.world.journey == landed
+  }
+}

@@ -20,6 +20,7 @@ pub view Stage() {
   claim never uses Visit.populate
   claim never uses Visit.change_storm
   claim never uses Visit.try_again
+  claim never uses Visit.go_back
   claim never uses Visit.let_go
   claim never uses Visit.skip_to_end
   claim never uses Visit.lock_onto except [state.lock_onto_speck_at, state.lock_onto_nearest]
