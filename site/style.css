@@ -286,7 +286,7 @@ main h2 {
 
 .cutaway {
   display: grid;
-  grid-template: auto minmax(0, 1fr) / minmax(0, 1fr) 22.5rem;
+  grid-template: auto minmax(0, 1fr) auto / minmax(0, 1fr) 22.5rem;
   gap: 0.75rem 2rem;
   width: min(66rem, 100vw - 2rem);
   max-width: none;
@@ -301,7 +301,15 @@ main h2 {
 .cutaway header button { align-self: start }
 .cutaway hgroup h2, .cutaway .origin { display: inline-block; margin-right: 1rem }
 .cutaway hgroup p { color: var(--quiet) }
-.cutaway figure { display: grid; align-content: center; justify-items: center; gap: 0.5rem }
+
+.cutaway figure {
+  display: grid;
+  grid-row: span 2;
+  align-content: center;
+  justify-items: center;
+  gap: 0.5rem;
+}
+
 .cutaway figcaption { max-width: 32rem; min-height: 3lh; color: inherit; text-align: center }
 .cutaway figcaption small { display: block; color: var(--quiet) }
 #face { width: min(100%, 33rem, 100dvh - 16rem); height: auto; aspect-ratio: 1; cursor: crosshair }
@@ -310,9 +318,30 @@ main h2 {
 .record .stages { overflow-y: auto }
 .record .stage-row { padding-inline: 0.5rem; border-radius: 0.5rem; outline-offset: -2px }
 .record .stage-row[aria-pressed="true"] { background: rgb(255 184 112 / 0.17) }
+.cutaway footer { display: flex; align-items: center; justify-content: space-between; gap: 0.5rem }
+.cutaway footer p { margin: 0; color: var(--quiet); font-size: 0.85rem; line-height: 1.2 }
+.cutaway footer button { flex: none }
 
 @media (max-width: 50rem), (max-height: 34rem) {
-  .cutaway { grid-template: none / minmax(0, 1fr); padding: 1rem; overflow-y: auto }
+  .cutaway {
+    grid-template: none / minmax(0, 1fr);
+    padding: 1rem 1rem 0;
+    overflow-y: auto;
+    scroll-padding-bottom: 4.5rem;
+  }
+
+  .cutaway figure { grid-row: auto }
+
+  /* The button stays in view, however long the list is. */
+  .cutaway footer {
+    position: sticky;
+    bottom: 0;
+    margin-inline: -1rem;
+    padding: 0.6rem 1rem;
+    border-top: 1px solid var(--line);
+    background: var(--night);
+  }
+
   .cutaway hgroup h2 { font-size: 1.45rem }
   .record .stages { overflow-y: visible }
   #face { width: min(100%, 20rem, 60dvh) }

@@ -43,6 +43,25 @@ pub fn change_storm(tab: BrowserTab, name: Str) {
   wait(1s)
 }
 
+pub const try_again = "Try it in another storm"
+
+pub fn try_in(tab: BrowserTab, name: Str) {
+  tab.click(try_again)
+  for choice in name.split_text(", ") { tab.click(choice) }
+  tab.click("Start it there")
+}
+
+pub fn tries(tab: BrowserTab) -> List<Text> { tab.texts(css(".tries li")) }
+
+pub fn cut_first_stone() -> BrowserTab {
+  tab = open_storm()
+  tab.click("Follow a droplet that becomes hail")
+  tab.click("Skip to the end")
+  tab.click("Cut it open")
+  wait(2s)
+  tab
+}
+
 // The followed speck's name and width.
 pub fn followed(tab: BrowserTab) -> List<Text> { tab.texts(css(".speck header > *")) }
 

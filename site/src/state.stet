@@ -190,4 +190,16 @@ pub fn cut_open() {
   if journey.speck.fate == :hail { @cut_stone = journey }
 }
 
+// `position` is the stage's, in the cut stone's record.
+pub fn watch_grow(position: Size) {
+  claim identical(@tours_taken, old @tours_taken)
+
+  put_stone_down()
+  @visit.go_back(position)
+  Window.scroll("panel", 0, 0)
+
+  // "Cut it open" has gone, so the focus goes to the picture, where Space plays.
+  Window.focus("storm")
+}
+
 pub fn put_stone_down() { @cut_stone = none }

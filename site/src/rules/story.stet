@@ -57,7 +57,10 @@ pub fn news_of(speck: Speck) -> Text {
 }
 
 fn happening(speck: Speck) -> Text {
-  if speck.is_unformed() { return "Forming. Vapor is about to freeze onto a grain of dust." }
+  if speck.is_unformed() {
+    return "Forming. Vapor is about to freeze onto a grain of dust."
+  }
+
   air = speck.air()
   freezing_point = words.temperature(speck.body.freezing_point)
   match speck.body.change_in(air) {

@@ -11,6 +11,7 @@ import ../rules/journey { Journey }
 import ../rules/point { Point }
 import ../rules/rings { ring_at, rings }
 import ../rules/story
+import ../rules/words
 import ../state
 import ./stages { StageSummary }
 
@@ -64,6 +65,23 @@ pub view Cutaway(journey: Journey, on.close) {
         }
       </ol>
     </div>
+    <footer>
+      <p id="choice">
+        if @chosen is some(at) and @ice.stages.get(at) is some(stage) {
+          "Stage {at + 1}, from {words.minutes(stage.from.second)}"
+        } else {
+          "Choose a ring or a stage."
+        }
+      </p>
+      <button
+        class="primary"
+        disabled={@chosen is none}
+        aria-describedby="choice"
+        on.click={state.watch_grow(@chosen else return)}
+      >
+        <Icon name={icons.rewind}/>"Watch it grow"
+      </button>
+    </footer>
   </dialog.Dialog>
 }
 

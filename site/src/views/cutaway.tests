@@ -1,7 +1,7 @@
 import test_tabs { BrowserTab, TestColor, css, wait }
 import ../helpers {
-  borrowed_note, first_stones_places, followed, is_hail_yellow, line_through, map_pixels,
-  meet_nursery_stone, nursery_stones_places, open_storm,
+  borrowed_note, cut_first_stone, first_stones_places, followed, is_hail_yellow, line_through,
+  map_pixels, meet_nursery_stone, nursery_stones_places, open_storm,
 }
 import ../rules/storm { today }
 
@@ -13,15 +13,6 @@ const route = css("#route")
 // The first hail tour's stone is 13.0 mm in radius, so its four thinnest layers are widened to
 // 0.41 mm each. The rest are 0.67, 2.24, 2.37 and 6.82 mm, which puts the rings' middles here.
 const ring_middles = [0.012, 0.044, 0.074, 0.103, 0.143, 0.249, 0.417, 0.75]
-
-fn cut_first_stone() -> BrowserTab {
-  tab = open_storm()
-  tab.click("Follow a droplet that becomes hail")
-  tab.click("Skip to the end")
-  tab.click("Cut it open")
-  wait(2s)
-  tab
-}
 
 fn ice_of(color: TestColor) -> Text {
   if color.r < 100 and color.g < 150 { return "Clear ice" }

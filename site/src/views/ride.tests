@@ -1,7 +1,7 @@
 import test_tabs { BrowserTab, css, open_blank_tab, wait }
 import ../helpers {
   change_storm, confirm_storm, followed, line_through, map_pixels, nursery_stones_places,
-  open_storm, picture, storm_name, tally,
+  open_storm, picture, storm_name, tally, tries, try_again, try_in,
 }
 import ../rules/journey { Journey }
 import ../rules/rings { rings }
@@ -10,15 +10,6 @@ import ../rules/storm { Storm, today }
 with test_tabs
 
 const hail_tour = "Follow a droplet that becomes hail"
-const try_again = "Try it in another storm"
-
-fn try_in(tab: BrowserTab, name: Str) {
-  tab.click(try_again)
-  for choice in name.split_text(", ") { tab.click(choice) }
-  tab.click("Start it there")
-}
-
-fn tries(tab: BrowserTab) -> List<Text> { tab.texts(css(".tries li")) }
 
 const four_tries: List<Text> = [
   "Strong, Moist, Summer Hail at 40:24, 26 mm wide",

@@ -1,0 +1,156 @@
+// "Watch it grow", from the cut stone back into the journey.
+import test_tabs { BrowserTab, css, wait }
+import ../helpers {
+  borrowed_note, cut_first_stone, followed, is_hail_yellow, line_through, map_pixels,
+  meet_nursery_stone, nursery_stones_places, open_storm, picture, readings, tries, try_again,
+  try_in,
+}
+import ../rules/journey { Journey }
+import ../rules/storm { today }
+
+with test_tabs
+
+const hail_tour = "Follow a droplet that becomes hail"
+const watch = "Watch it grow"
+const map = css(".inset canvas")
+
+fn row(number: Int) -> Text { css(".record li:nth-child({number}) button") }
+
+fn watch_stage(tab: BrowserTab, number: Int) {
+  tab.click(row(number))
+  tab.click(watch)
+  wait(1s)
+  expect tab.count(css("dialog")) == 0 and tab.is_visible("Play")
+}
+
+fn land_and_cut(tab: BrowserTab) {
+  tab.click("Skip to the end")
+  tab.click("Cut it open")
+}
+
+// The followed speck's name, width and age.
+fn moment(tab: BrowserTab) -> Text {
+  age = tab.texts(css("#around"))[0].split_text(" ").list()[2]
+  "{followed(tab).join(", ")}, {age}"
+}
+
+// How much ice each stage in the panel has, from the first on.
+fn amounts(tab: BrowserTab) -> List<Text> { tab.texts(css("#panel .amount")).reversed() }
+
+// Whether the small map has a hailstone's trail where the first stone is at this second.
+fn has_trail_at(tab: BrowserTab, second: Int) -> Bool {
+  at = map_pixels(tab, map, [Journey.retraced(today, 2755, second / 2).speck.at])[0]
+  is_hail_yellow(tab.color_at(map, at.x, at.y))
+}
+
+test "stage 7 is watched from just before it begins, and the stone lands as before" {
+  set_time_limit(2m)
+  tab = cut_first_stone()
+  tab.resize(1280, 800, pixel_ratio: 2.0)
+  expect tab.is_disabled(watch) and tab.is_visible("Choose a ring or a stage.")
+  watch_stage(tab, 7)
+  expect moment(tab) == "Hailstone, 7.5 mm wide, 22:40"
+    and readings(tab)[..2] == ["8.2 km", "−26 °C"]
+  expect tab.texts(css("#panel .swatch")) == ["6", "5", "4", "3", "2", "1"]
+  expect not tab.is_visible("Cut it open") and not tab.is_visible(try_again)
+  expect tab.is_disabled("Close-up") and tab.is_visible("Locked on. Let go to move around.")
+  expect [1_500, 2_300].map(second => has_trail_at(tab, second)) == [false, false]
+
+  tab.click("Play")
+  var thickness = 0
+  for _ in 0..2 {
+    wait(1s)
+    (number, unit) = amounts(tab)[6].cut(' ')
+    thicker = number.to_int() else panic("it's in whole micrometers")
+    expect thicker > thickness and unit == "µm thick" and amounts(tab).size == 7
+    thickness = thicker
+  }
+
+  tab.click("Skip to the end")
+  wait(1s)
+  expect moment(tab) == "Hailstone, 26 mm wide, 40:24" and tries(tab).is_empty()
+  expect [1_500, 2_300].map(second => has_trail_at(tab, second)) == [true, true]
+  expect tab.is_visible(try_again)
+  tab.click("Cut it open")
+  expect tab.is_visible(
+    "It's 26 mm wide, the size of a cherry, with 8 layers. Another 2 melted away."
+  )
+}
+
+test "the first stage goes back to a droplet, and one that melted away to before any had melted" {
+  set_time_limit(2m)
+  tab = cut_first_stone()
+  watch_stage(tab, 1)
+  expect moment(tab) == "Cloud droplet, 397 µm wide, 3:36"
+    and readings(tab)[..2] == ["5.8 km", "−8 °C"]
+  expect tab.is_visible("Freezing solid.") and amounts(tab).is_empty()
+
+  land_and_cut(tab)
+  expect tab.texts(css(".record .amount"))[7..] == ["6.8 mm left", "melted away", "melted away"]
+  watch_stage(tab, 10)
+  expect moment(tab) == "Hailstone, 28 mm wide, 37:18"
+  expect amounts(tab)[7..] == ["6.9 mm thick", "846 µm thick"]
+  expect amounts(tab).all(amount => amount.ends_with("thick"))
+}
+
+test "the widest stone goes back to wet graupel and then to a snowflake, and lands the same" {
+  set_time_limit(2m)
+  tab = open_storm()
+  tab.click("Follow the widest")
+  land_and_cut(tab)
+  watch_stage(tab, 9)
+  expect moment(tab) == "Graupel, 1.6 mm wide, 46:40" and readings(tab)[..2] == ["4.3 km", "0 °C"]
+  expect amounts(tab)[7..] == ["8.4 µm left"] and tab.has_text(css(".news"), "its meltwater")
+  tab.click("Skip to the end")
+  expect moment(tab) == "Hailstone, 37 mm wide, 79:12"
+
+  tab.click("Cut it open")
+  watch_stage(tab, 6)
+  expect moment(tab) == "Snowflake, 1.2 mm wide, 39:56" and amounts(tab).size == 5
+  tab.click("Skip to the end")
+  expect moment(tab) == "Hailstone, 37 mm wide, 79:12"
+}
+
+test "going back isn't another try" {
+  set_time_limit(2m)
+  tab = open_storm()
+  tab.click(hail_tour)
+  tab.click("Skip to the end")
+  try_in(tab, "Violent, Moist, Summer")
+  land_and_cut(tab)
+  both: List<Text> = [
+    "Strong, Moist, Summer Hail at 40:24, 26 mm wide",
+    "Violent, Moist, Summer Hail at 100:42, 57 mm wide",
+  ]
+
+  watch_stage(tab, 34)
+  expect moment(tab) == "Hailstone, 42 mm wide, 93:36"
+    and readings(tab)[..2] == ["7.9 km", "−24 °C"]
+  expect tries(tab) == both
+  tab.click("Skip to the end")
+  expect tries(tab) == both
+}
+
+test "a borrowed past that's gone back into is still dashed, and still said to be borrowed" {
+  set_time_limit(2m)
+  tab = open_storm()
+  tab.resize(1280, 800, pixel_ratio: 2.0)
+  meet_nursery_stone(tab)
+  tab.click("Skip to the end")
+  landed = (moment(tab), amounts(tab))
+  tab.click("Cut it open")
+
+  // The tenth stage begins at 61:44, and it was met at 66:56.
+  watch_stage(tab, 10)
+  (before, after) = nursery_stones_places()
+  expect moment(tab).ends_with("61:44") and amounts(tab).size == 9 and tab.is_visible(borrowed_note)
+  expect line_through(tab, map, map_pixels(tab, map, before[..20])) == :dashed
+  expect line_through(tab, map, map_pixels(tab, map, after)) == :missing
+
+  // That's long enough to play through the meeting.
+  tab.press_in(picture, "space")
+  wait(10s)
+  expect amounts(tab).size == 11
+  tab.click("Skip to the end")
+  expect (moment(tab), amounts(tab)) == landed and not tab.is_visible(try_again)
+}
