@@ -319,7 +319,9 @@ main h2 {
 .record .stage-row { padding-inline: 0.5rem; border-radius: 0.5rem; outline-offset: -2px }
 .record .stage-row[aria-pressed="true"] { background: rgb(255 184 112 / 0.17) }
 .cutaway footer { display: flex; align-items: center; justify-content: space-between; gap: 0.5rem }
-.cutaway footer p { margin: 0; color: var(--quiet); font-size: 0.85rem; line-height: 1.2 }
+.cutaway footer p { margin: 0; font-size: 0.85rem; line-height: 1.2 }
+.cutaway footer small { display: block; color: var(--quiet) }
+.cutaway:not(:has(.stage-row:focus-visible)) .keys { display: none }
 .cutaway footer button { flex: none }
 
 @media (max-width: 50rem), (max-height: 34rem) {

@@ -2,11 +2,14 @@
 import browser
 import icons { Icon }
 import widgets/dialog
+import widgets/list_keys
 import ../paint/followed { paint_path }
 import ../paint/map { on_map, paint_map, paint_marker }
 import ../paint/pen { Pen, dashed, fit, trace }
 import ../paint/section { paint_face, paint_shell, share_of_radius }
+import ../rules/choice { Choice }
 import ../rules/curves { ramp }
+import ../rules/ice { Stage }
 import ../rules/journey { Journey }
 import ../rules/point { Point }
 import ../rules/rings { ring_at, rings }
@@ -18,9 +21,29 @@ import ./stages { StageSummary }
 // The share of its canvas's width that the stone's radius takes.
 const stone_radius = 0.45
 
+// A mouse that's still for this long has come to rest.
+const resting_time = 300ms
+
 pub view Cutaway(journey: Journey, on.close) {
-  var chosen: Size? = none
+  var choice = Choice()
   live ice = journey.speck.body.ice
+
+  action point_at(stage: Size?) {
+    restart if running
+
+    @choice.point_at(stage)
+    await sleep(resting_time)
+    @choice.rest()
+  }
+
+  // The arrows move through the list, so that Tab can leave it without passing other stages.
+  fn press_key(event: KeyEvent) {
+    move = list_keys.move_for(event.key, :column) else return
+    event.prevent_default()
+    at = list_keys.item_after(move, @choice.stage, @ice.stages.size, :stop, _ => true) else return
+    @choice.hold(at)
+    Window.focus("stage-{at}")
+  }
 
   <dialog.Dialog class="cutaway" aria-labelledby="cutaway-title" on.close={on.close()}>
     <header>
@@ -35,9 +58,14 @@ pub view Cutaway(journey: Journey, on.close) {
       </button>
     </header>
     <figure>
-      <Face journey={journey} chosen={edit @chosen}/>
+      <Face
+        journey={journey}
+        shown={@choice.shown()}
+        on.point={point_at(value)}
+        on.pick={@choice.hold(value)}
+      />
       <figcaption role="status">
-        if @chosen is some(at) and @ice.stages.get(at) is some(stage) {
+        if @choice.shown() is some(at) and @ice.stages.get(at) is some(stage) {
           <b>"{at + 1}. {story.title_of(stage.texture)}. "</b>
           {story.reason_for(stage)}
           <small>{story.setting_of(stage)}</small>
@@ -48,16 +76,24 @@ pub view Cutaway(journey: Journey, on.close) {
       </figcaption>
     </figure>
     <div class="record">
-      <Route journey={journey} chosen={@chosen}/>
-      <ol class="stages" aria-label="Its stages, from the center outward">
+      <Route journey={journey} shown={@choice.shown()}/>
+      <ol
+        class="stages"
+        aria-label="Its stages, from the center outward"
+        on.keydown={press_key(event)}
+      >
         for at, stage in @ice.stages key at {
           <li>
             <button
+              id="stage-{at}"
               class="stage-row plain"
-              aria-pressed={@chosen == at}
-              on.click={@chosen = at}
-              on.focus={@chosen = at}
-              on.pointerenter={if not event.touch { @chosen = at }}
+              tabindex={if at == (@choice.stage else 0) { 0 } else { -1 }}
+              aria-pressed={@choice.stage == at}
+              on.click={@choice.hold(at)}
+              on.focus={@choice.hold(at)}
+              on.pointerenter={if not event.touch { point_at(at) }}
+              on.pointermove={if not event.touch { point_at(at) }}
+              on.pointerleave={point_at(none)}
             >
               <StageSummary number={at + 1} stage={stage}/>
             </button>
@@ -65,27 +101,38 @@ pub view Cutaway(journey: Journey, on.close) {
         }
       </ol>
     </div>
-    <footer>
-      <p id="choice">
-        if @chosen is some(at) and @ice.stages.get(at) is some(stage) {
+    <WatchBar choice={@choice} stages={@ice.stages}/>
+  </dialog.Dialog>
+}
+
+view WatchBar(choice: Choice, stages: [Stage]) {
+  <footer>
+    <p>
+      <span id="choice">
+        if choice.stage is some(at) and stages.get(at) is some(stage) {
           "Stage {at + 1}, from {words.minutes(stage.from.second)}"
         } else {
           "Choose a ring or a stage."
         }
-      </p>
-      <button
-        class="primary"
-        disabled={@chosen is none}
-        aria-describedby="choice"
-        on.click={state.watch_grow(@chosen else return)}
-      >
-        <Icon name={icons.rewind}/>"Watch it grow"
-      </button>
-    </footer>
-  </dialog.Dialog>
+      </span>
+      if choice.pointed is some(at) and not (choice.is_held() and choice.stage == at) {
+        <small>"Click to hold stage {at + 1}."</small>
+      } else {
+        <small class="keys">"↑ and ↓ choose another."</small>
+      }
+    </p>
+    <button
+      class="primary"
+      disabled={choice.stage is none}
+      aria-describedby="choice"
+      on.click={state.watch_grow(choice.stage else return)}
+    >
+      <Icon name={icons.rewind}/>"Watch it grow"
+    </button>
+  </footer>
 }
 
-view Face(journey: Journey, edit chosen: Size?) {
+view Face(journey: Journey, shown: Size?, on.point: Size?, on.pick: Size) {
   var pen: Pen? = none
   var opened = 0.0
   live all = rings(journey.speck.body.ice)
@@ -99,39 +146,41 @@ view Face(journey: Journey, edit chosen: Size?) {
   }
 
   task paint {
-    restart on @pen, @opened, @chosen, state.window_size
+    restart on @pen, @opened, shown, state.window_size
 
     ready = @pen else return
     size = fit(ready)
     ready.clear_rect(0, 0, size.x, size.y)
     ready.translate(size.x / 2.0, size.y / 2.0)
     ready.scale(size.x * stone_radius, size.x * stone_radius)
-    paint_face(ready, journey.speck.seed, @all, @chosen)
+    paint_face(ready, journey.speck.seed, @all, shown)
     paint_shell(ready, journey.speck.seed, @all.last()?.texture.is_glaze() == true, @opened)
   }
 
-  fn point(event: PointerEvent) {
+  fn stage_under(event: PointerEvent) -> Size? {
     at = Point { x: event.x / event.width - 0.5, y: event.y / event.height - 0.5 } / stone_radius
-    if ring_at(@all, share_of_radius(journey.speck.seed, at)) is some(ring) { @chosen = ring.stage }
+    ring_at(@all, share_of_radius(journey.speck.seed, at))?.stage
   }
 
+  // A finger picks a ring only as it lifts, so a swipe that scrolls the dialog picks none.
   <canvas
     id="face"
     role="img"
     aria-label="The cut face, with {@all.size.with_noun("ring", "rings")}"
     on.mount={@pen = element.get_context("2d")}
-    on.pointerdown={point(event)}
-    on.pointermove={point(event)}
+    on.pointermove={if not event.touch { on.point(stage_under(event)) }}
+    on.pointerleave={on.point(none)}
+    on.pointerup={if event.button == 0 { on.pick(stage_under(event) else return) }}
   ></canvas>
 }
 
-view Route(journey: Journey, chosen: Size?) {
+view Route(journey: Journey, shown: Size?) {
   var pen: Pen? = none
 
   task paint {
-    restart on @pen, chosen, state.window_size
+    restart on @pen, shown, state.window_size
 
-    if @pen is some(ready) { paint_route(ready, journey, chosen) }
+    if @pen is some(ready) { paint_route(ready, journey, shown) }
   }
 
   <canvas
@@ -142,15 +191,15 @@ view Route(journey: Journey, chosen: Size?) {
   ></canvas>
 }
 
-fn paint_route(pen: Pen, journey: Journey, chosen: Size?) {
+fn paint_route(pen: Pen, journey: Journey, shown: Size?) {
   size = fit(pen)
   paint_map(pen, size, journey.speck.storm, state.scenery)
   pen.line_width = 1.8
-  pen.global_alpha = if chosen is none { 1.0 } else { 0.45 }
+  pen.global_alpha = if shown is none { 1.0 } else { 0.45 }
   paint_path(pen, journey.path, journey.borrowed_until(), at => on_map(at, size))
   pen.global_alpha = 1
 
-  (borrowed, own) = journey.parts_of(chosen else return)
+  (borrowed, own) = journey.parts_of(shown else return)
   pen.stroke_style = "#ffb870"
   pen.line_width = 4
   trace(pen, borrowed.map(at => on_map(at, size)))

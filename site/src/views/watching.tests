@@ -1,11 +1,12 @@
 // "Watch it grow", from the cut stone back into the journey.
-import test_tabs { BrowserTab, css, wait }
+import test_tabs { BrowserTab, css, open_blank_tab, wait }
 import ../helpers {
   borrowed_note, cut_first_stone, followed, is_hail_yellow, line_through, map_pixels,
   meet_nursery_stone, nursery_stones_places, open_storm, picture, readings, tries, try_again,
   try_in,
 }
 import ../rules/journey { Journey }
+import ../rules/point { Point }
 import ../rules/storm { today }
 
 with test_tabs
@@ -153,4 +154,114 @@ test "a borrowed past that's gone back into is still dashed, and still said to b
   expect amounts(tab).size == 11
   tab.click("Skip to the end")
   expect (moment(tab), amounts(tab)) == landed and not tab.is_visible(try_again)
+}
+
+const face = css("#face")
+
+fn chosen(tab: BrowserTab) -> List<Text> { tab.texts(css(".record [aria-pressed=true] .swatch")) }
+
+// This is the middle of the first stone's fourth ring, on the face.
+fn fourth_ring(tab: BrowserTab) -> Point {
+  side = tab.bounding_box(face).width
+  Point { x: side * (0.5 + 0.45 * 0.103), y: side / 2.0 }
+}
+
+// Cuts the first stone open at the fast speed, pressing each button in this way.
+fn cut_fast(tab: BrowserTab, press: fn(Str)) {
+  for target in [hail_tour, "Skip to the end", "Fast", "Cut it open"] { press(target) }
+  wait(2s)
+}
+
+fn expect_fourth_stage(tab: BrowserTab) {
+  wait(1s)
+  expect moment(tab) == "Graupel, 1.1 mm wide, 6:22" and tab.is_visible("Play")
+  expect tab.texts(css(".controls [aria-pressed=true]")) == ["Fast"]
+}
+
+test "a stage is chosen and watched by the keyboard alone, and that takes no turn of the tour" {
+  set_time_limit(2m)
+  tab = open_storm()
+  cut_fast(tab, target => tab.press_in(target, "enter"))
+  expect chosen(tab).is_empty()
+  for key in ["tab", "end", "home", "up", "down", "down", "down"] { tab.press(key) }
+  expect chosen(tab) == ["4"] and tab.is_visible("↑ and ↓ choose another.")
+  for key in ["tab", "shift+tab", "tab"] { tab.press(key) }
+  expect tab.is_focused(watch) and tab.is_visible("Stage 4, from 6:22")
+  tab.press("enter")
+  expect_fourth_stage(tab)
+  tab.press("space")
+  expect tab.is_visible("Pause")
+
+  // This is how droplet 2147 lands.
+  tab.click("Let go")
+  tab.click(hail_tour)
+  land_and_cut(tab)
+  expect tab.is_visible("It's 35 mm wide, the size of a walnut, with 11 layers.")
+}
+
+test "a mouse keeps its ring as it crosses others, and after a click it can stop on the way" {
+  set_time_limit(2m)
+  clicks = each(false, true)
+  tab = open_storm()
+  cut_fast(tab, target => tab.click(target))
+  ring = fourth_ring(tab)
+  tab.point_at(face, ring.x, ring.y)
+  if clicks {
+    tab.pointer_down()
+    tab.pointer_up()
+  } else {
+    wait(500ms)
+  }
+
+  // What it crosses is still shown.
+  delay = if clicks { 500ms } else { 100ms }
+  for (further, number) in [(10.0, 5), (35.0, 6), (75.0, 7), (150.0, 8), (160.0, 8), (170.0, 8)] {
+    tab.point_at(face, ring.x + further, ring.y)
+    wait(delay)
+    expect chosen(tab) == ["4"] and tab.texts(css("figcaption b"))[0].starts_with("{number}.")
+  }
+
+  for number in 5..=8 {
+    tab.hover(row(number))
+    wait(delay)
+    expect chosen(tab) == ["4"] and tab.is_visible("Click to hold stage {number}.")
+  }
+
+  tab.hover(watch)
+  wait(1s)
+  expect tab.texts(css("figcaption b"))[0].starts_with("4.")
+  tab.click(watch)
+  expect_fourth_stage(tab)
+}
+
+fn cut_on_a_phone() -> BrowserTab {
+  tab = open_blank_tab()
+  tab.add_touch_screen()
+  tab.resize(390, 780)
+  tab.visit("/")
+  tab.set_frame_rate(4)
+  wait(1s)
+  cut_fast(tab, target => tab.tap(target))
+  tab
+}
+
+test "on a phone the button is always in view, and a swipe across the rings chooses none" {
+  set_time_limit(2m)
+  tab = cut_on_a_phone()
+  button = tab.bounding_box(watch)
+  expect button.y + button.height < 780.0 and not tab.overflows_horizontally(css("dialog"))
+  ring = fourth_ring(tab)
+  tab.finger_down(face, ring.x + 20.0, ring.y)
+  tab.finger_up()
+  expect chosen(tab) == ["6"]
+
+  tab.finger_down(face, ring.x, ring.y + 100.0)
+  tab.finger_move(face, ring.x, ring.y)
+  tab.cancel_touch()
+  wait(1s)
+  expect chosen(tab) == ["6"]
+
+  tab.tap(row(4))
+  tab.tap(watch)
+  expect_fourth_stage(tab)
 }
