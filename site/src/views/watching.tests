@@ -265,3 +265,19 @@ test "on a phone the button is always in view, and a swipe across the rings choo
   tab.tap(watch)
   expect_fourth_stage(tab)
 }
+
+test "a double click on the button doesn't reach what's behind it" {
+  set_time_limit(2m)
+  tab = cut_first_stone()
+
+  // On a small phone, that's "Let go".
+  tab.resize(360, 640)
+  tab.click(row(4))
+  button = tab.bounding_box(watch)
+  tab.double_click(watch)
+  wait(1s)
+  expect tab.count(css("#around")) == 1 and moment(tab) == "Graupel, 1.1 mm wide, 6:22"
+  expect tab.bounding_box("Let go").overlaps(button) and tab.is_visible("Play")
+  tab.click("Let go")
+  expect followed(tab).is_empty()
+}
