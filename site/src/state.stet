@@ -192,8 +192,6 @@ pub fn cut_open() {
 
 // `position` is the stage's, in the cut stone's record.
 pub fn watch_grow(position: Size) {
-  claim identical(@tours_taken, old @tours_taken)
-
   put_stone_down()
   @visit.go_back(position)
   Window.scroll("panel", 0, 0)

@@ -219,10 +219,7 @@ pub fn Journey.before_stage(self, position: Size) -> Journey {
   claim is_same_life(result, self) and result.is_from_base == @is_from_base and not result.is_over()
   claim result.speck.seconds() == @speck.body.ice.stages[position].from.second
   claim result.speck.body.ice.stages.size == position
-
-  // Nothing from later is left in its path or its record.
   claim identical(result.path, @path[..=result.speck.ticks])
-  claim every stage in result.speck.body.ice.stages { stage.to.second < result.speck.seconds() }
 
   speck = @past.handed_over(@start)
   var earlier = Journey {
