@@ -29,8 +29,6 @@ pub proof fn ends_as_tallied(tally: Tally, seed: Size, journey: Journey) {
 
   if journey.speck.ticks <= tally.ends[seed].ticks {
     stays_ended(journey.start, journey.speck.ticks, tally.ends[seed].ticks)
-  } else {
-    stays_ended(journey.start, tally.ends[seed].ticks, journey.speck.ticks)
   }
 }
 
