@@ -320,7 +320,7 @@ main h2 {
 .record .stage-row[aria-pressed="true"] { background: rgb(255 184 112 / 0.17) }
 .cutaway footer { display: flex; align-items: center; justify-content: space-between; gap: 0.5rem }
 .cutaway footer p { margin: 0; font-size: 0.85rem; line-height: 1.2 }
-.cutaway footer small { display: block; color: var(--quiet) }
+.cutaway footer small { display: block; color: var(--quiet); font-size: 0.8rem }
 .cutaway:not(:has(.stage-row:focus-visible)) .keys { display: none }
 .cutaway footer button { flex: none }
 

@@ -91,7 +91,6 @@ pub view Cutaway(journey: Journey, on.close) {
               aria-pressed={@choice.stage == at}
               on.click={@choice.hold(at)}
               on.focus={@choice.hold(at)}
-              on.pointerenter={if not event.touch { point_at(at) }}
               on.pointermove={if not event.touch { point_at(at) }}
               on.pointerleave={point_at(none)}
             >

@@ -281,3 +281,13 @@ test "a double click on the button doesn't reach what's behind it" {
   tab.click("Let go")
   expect followed(tab).is_empty()
 }
+
+test "a list that scrolls under a still mouse goes on showing the keyboard's choice" {
+  set_time_limit(2m)
+  tab = cut_first_stone()
+  tab.resize(1280, 600)
+  tab.click(row(2))
+  tab.press("end")
+  wait(1s)
+  expect chosen(tab) == ["10"] and tab.texts(css("figcaption b"))[0].starts_with("10.")
+}
