@@ -2,7 +2,8 @@
 
 A slice through a thunderstorm, which you can zoom from 20 km across down to a single droplet. Lock
 onto any speck and travel with it as it freezes, grows and falls. If it lands as hail, cut it open
-and read its journey in the layers. Then change the storm, and see what else it could have been.
+and read its journey in the layers, or go back and watch one grow. Then change the storm, and see
+what else it could have been.
 
 It's written in Stet, whose pages are experimental. It has been tried only in Chromium.
 
@@ -23,6 +24,8 @@ It's written in Stet, whose pages are experimental. It has been tried only in Ch
   a droplet's journey has ended, you can try the same droplet in another storm.
 - **Keys.** With the picture focused, the arrows move, `+`, `-` and `0` zoom, Space pauses, and
   Enter locks onto the speck nearest the middle, counting faint ones as further off. Escape lets go.
+  In the cut stone, Tab goes to the list of stages, ↑, ↓, Home and End choose one, and Tab goes on
+  to "Watch it grow". That leaves the focus on the picture, so Space plays.
 
 ## The rules that it keeps
 
@@ -96,12 +99,12 @@ painting those rings, the list of stages beside them, and the sentence about a p
 **The map shows where it really went.** A stage's ice was growing at every moment of that stage, and
 at every point that the map marks for it.
 
-Proved: the path has one point for each tick of the speck's life, and from when it was met, each is
-just where and what the speck was then. Every stage began and ended on that path, at the time,
-height and temperature on record, and before the next began. Freezing takes one tick, and any other
-stage was in saturated air at or below 0 °C at each of its points. The stretch that's marked for a
-stage is just those points. The trail is that path, ending where the speck is drawn. Only tested:
-painting it on the main picture and both maps, and that they can show the whole slice.
+Proved: the path has one point for each tick of the speck's life, and each is just where and what
+the speck was then, or its lender in a borrowed past. Every stage began and ended on that path, at
+the time, height and temperature on record, and before the next began. Freezing takes one tick, and
+any other stage was in saturated air at or below 0 °C at each of its points. The stretch that's
+marked for a stage is just those points. The trail is that path, ending where the speck is drawn.
+Only tested: painting it on the main picture and both maps, and that they can show the whole slice.
 
 **A borrowed past is shown as borrowed.** A close-up's rain, snow, graupel or hail has the past of a
 speck like it that passed nearby. That part of its path is dashed, up to the point where it was met,
@@ -115,10 +118,11 @@ moment. Only tested: the dashes and the sentence.
 
 **Zooming never changes its fate.**
 
-Proved: the followed speck is always just what its starting state and a count of ticks make it, so
-it has only one end, at any speed or frame rate. Short of locking on, trying again or letting go,
-nothing can do more to a journey than add ticks. No zoom, pan or resize of the camera changes
-anything in the storm, and time moves the storm on the same way wherever the camera is.
+Proved: the followed speck is always just what its starting state, the way that it was met and a
+count of ticks make it, so it has only one end, at any speed or frame rate. Short of locking on,
+trying again, going back or letting go, nothing can do more to a journey than add ticks. No zoom,
+pan or resize of the camera changes anything in the storm, and time moves the storm on the same way
+wherever the camera is.
 
 That's also proved of the page's own functions for the wheel, dragging, pinching, pointing, the
 slider, the pins, "Whole storm", "Close-up" and resizing. Nothing on the picture or its bar can
@@ -220,7 +224,20 @@ You can go back into a borrowed past, which is still dashed and still said to be
 then jumps to where it was met, as its path does. Before its first frost, a close-up's crystal is
 water vapor.
 
-**Your choice of stage doesn't change on the way to the button,** by mouse, keyboard or touch.
+Proved: only a landed hailstone goes back, and it's then just the speck that it was at the chosen
+stage's listed time. It has as many stages as came before that one, and its path stops there. It's
+under way and paused, and if it ends again, it ends the same way. The speed, the rest of the storm
+and the list of tries are as they were. Only tested: that the button is for the chosen stage and
+closes the stone, the close-up, the tours' turns, and the panel's words and the painting afterward.
+
+**Your choice of stage doesn't change on the way to the button.** The stone, its caption and its map
+show whatever the mouse points at. The choice is the row that's marked, and is named beside the
+button. It follows the mouse until that first rests on a stage for 0.3 seconds, and after that it
+moves only where the mouse rests. A click, a tap or a key holds it, and then only another of those
+changes it. A swipe chooses nothing.
+
+Proved: pointing doesn't change a choice once the mouse has rested, and neither pointing nor resting
+changes one that's held. Only tested: which of those the mouse, the keys and a finger do.
 
 ## What's simplified
 
@@ -244,7 +261,8 @@ water vapor.
   page's state. The claims on handlers are in state.stet and views/stage.stet.
 - proofs/ has the proofs that took a long search. `stet prove` writes it.
 
-It uses Stet's look, icons, dialog, toasts and extra/gestures. It leaves out extra/zoomable, which
-scales markup where this has to repaint over eight powers of ten, and extra/data_table, since the
-stages and the tries are lists whose order mustn't change, and the tally is six fixed figures. The
-few keys belong to the picture, so they go through extra/gestures and not widgets/shortcuts.
+It uses Stet's look, icons, dialog, toasts, list_keys and extra/gestures. It leaves out
+extra/zoomable, which scales markup where this has to repaint over eight powers of ten, and
+extra/data_table, since the stages and the tries are lists whose order mustn't change, and the tally
+is six fixed figures. The few other keys belong to the picture, so they go through extra/gestures
+and not widgets/shortcuts.
