@@ -29,6 +29,15 @@ It's written in Stet, whose pages are experimental. It has been tried only in Ch
 
 ## The rules that it keeps
 
+Time moves in ticks, each of 2 seconds in the storm. The wide view's specks are the 700 that you see
+from far off, and a close-up adds more. Today's storm is the one that the page opens on.
+
+**The proofs cover the simulation, and stop short of the screen and the controls.** For every rule
+below, these are only tested: the painting, the words and figures on the page, which speck, ring or
+stage you're pointing at, and that each button or key does its job and nothing else. The one
+exception is under "Zooming never changes its fate". Nor do the proofs rule out an action stopping
+with an error, or never finishing.
+
 **A speck freezes, grows or melts according to the temperature and moisture where it is.**
 
 | It is | The air is | So it |
@@ -48,10 +57,9 @@ the rest.
 
 Proved: each row, which kind of ice grows, how much meltwater there is, and that each tick uses the
 air at the speck's own position. Counting its ice and water together, a speck with ice in it never
-gets narrower at or below 0 °C, and never gets wider above it. Only tested: putting that width in
-the panel, the panel's news, which layers count as frost, how fast these things happen, how specks
-move, and the storm's own winds, temperatures and moisture. A test pins the paths, ice and water of
-droplets 0 to 199 in today's storm.
+gets narrower at or below 0 °C, and never gets wider above it. Only tested: which layers count as
+frost, how fast these things happen, how specks move, and the storm's own winds, temperatures and
+moisture. A test pins the paths, ice and water of droplets 0 to 199 in today's storm.
 
 **Nothing melts into snow.** Snow is over three fifths frost by depth, with at least four times as
 much frost as refrozen meltwater. A speck turns into snow only in a tick in which it freezes from a
@@ -61,7 +69,7 @@ its meltwater is as large as its ice, any of them counts as a drop, and the ice 
 flake only if it was snow until then.
 
 Proved: when a speck turns into snow and stops being snow, which of graupel, hail and a drop it is
-otherwise, and that the shape chosen for its ice agrees. Only tested: its name, and the painting.
+otherwise, and that the shape chosen for its ice agrees.
 
 **Only hail lands as hail.** That's ice 5 mm wide or more, which is larger than its meltwater and
 isn't snow. Graupel and snow land as what they are, if they don't melt first, and can't be cut open.
@@ -75,8 +83,7 @@ The picture always shows both.
 
 Proved: whatever reaches the ground lands as what it is, and whatever has landed as hail has ice 5
 mm wide or more, wherever it was met. A landed hailstone is measured as just what its layers add up
-to. Only tested: putting that size into words, freezing rain, the panel's other words, and that it
-offers to cut open only hail.
+to. Only tested: freezing rain, and that only hail can be cut open.
 
 **A hailstone's layers match its recorded stages one for one and in order, apart from those that
 melted away.** A stage is an unbroken spell of growing one kind of ice. The first is the drop
@@ -91,20 +98,19 @@ at.
 
 Proved: every layer is what's left of one stage, in the stages' order, and only a stage that has
 wholly melted has none. The first stage is a frozen drop or frost, and any later core is a frozen
-drop. Melting takes only the outside, and each refreezing adds exactly one stage. No tick removes a
-stage or rewrites one, except to note its melting or to carry on the latest, which has to have grown
-in the tick before. The list of rings to draw has one for each layer, with no gaps. Only tested:
-painting those rings, the list of stages beside them, and the sentence about a pause.
+drop. Melting takes only the outside, and each refreezing adds exactly one stage. No stage is ever
+removed. One changes only as its ice melts or, if it's the latest, as it goes on growing without a
+break. There's one ring to draw for each layer, with no gaps.
 
 **The map shows where it really went.** A stage's ice was growing at every moment of that stage, and
 at every point that the map marks for it.
 
 Proved: the path has one point for each tick of the speck's life, and each is just where and what
-the speck was then, or its lender in a borrowed past. Every stage began and ended on that path, at
-the time, height and temperature on record, and before the next began. Freezing takes one tick, and
-any other stage was in saturated air at or below 0 °C at each of its points. The stretch that's
-marked for a stage is just those points. The trail is that path, ending where the speck is drawn.
-Only tested: painting it on the main picture and both maps, and that they can show the whole slice.
+the speck was then. In a borrowed past, that's the speck that it's borrowed from. Every stage began
+and ended on that path, at the time, height and temperature on record, and before the next began.
+Freezing takes one tick, and any other stage was in saturated air at or below 0 °C at each of its
+points. The stretch that's marked for a stage is just those points. The trail is that path, ending
+where the speck is drawn. Only tested: that the main picture and both maps can show the whole slice.
 
 **A borrowed past is shown as borrowed.** A close-up's rain, snow, graupel or hail has the past of a
 speck like it that passed nearby. That part of its path is dashed, up to the point where it was met,
@@ -112,34 +118,35 @@ on the main picture and both maps. The panel and the cut stone each say so. A st
 there too, and leaves out the jump to that point. Any other speck's past is its own, and solid. A
 close-up's crystal grew on the spot.
 
-Proved: a speck that you pick is marked as having a borrowed past just if it took another's, the
-mark is the moment when it was met, and time never changes it. A stage's stretch is parted at that
-moment. Only tested: the dashes and the sentence.
+Proved: a speck that you pick is marked as having a borrowed past if it took another's, and not
+otherwise. The mark is the moment when it was met, and time never changes it. A stage's stretch of
+the path is split at that moment.
 
 **Zooming never changes its fate.**
 
-Proved: the followed speck is always just what its starting state, the way that it was met and a
-count of ticks make it, so it has only one end, at any speed or frame rate. Short of locking on,
-trying again, going back or letting go, nothing can do more to a journey than add ticks. No zoom,
-pan or resize of the camera changes anything in the storm, and time moves the storm on the same way
+Proved: what becomes of the followed speck depends only on how it began, where it was met and how
+many ticks have passed. So it has only one end, at any speed or frame rate. Unless you lock on, try
+again, go back or let go, all that can happen to a journey is that time passes. No zoom, pan or
+resize of the camera changes anything in the storm, and time moves the storm on the same way
 wherever the camera is.
 
 That's also proved of the page's own functions for the wheel, dragging, pinching, pointing, the
 slider, the pins, "Whole storm", "Close-up" and resizing. Nothing on the picture or its bar can
 reach code that changes the storm, apart from the passing of time, the pause and speed buttons,
-Space, and locking on, which does nothing while you're following a speck.
+Space, and locking on, which does nothing while you're following a speck. These proofs rely on
+Stet's model of a page, which is experimental.
 
-Only tested: that the panel's buttons and Escape call the right functions, that a drag isn't taken
-for a click, that the camera goes where it's sent, that time passes at the chosen speed or at all,
-and that a close-up's speck is the same one at each zoom where it shows.
+Only tested: that a drag isn't taken for a click, that the camera goes where it's sent, that time
+passes at the chosen speed or at all, and that a close-up's speck is the same one at each zoom where
+it shows.
 
 **Every journey ends.**
 
-Proved: it ends just when the speck lands, dries up or leaves the slice by a side or the top. That
-one of those ever happens is only tested, for droplets from the cloud's base and for each kind of
-speck in close-ups all over the slice. In one wider search, 430,859 journeys from close-ups all
-ended, and the longest took 10,239 ticks. That was in today's storm. Another, of 310,388 journeys
-across all 27, found none longer. "Skip to the end" allows for 30,000.
+Proved: it ends just when the speck lands, dries up or leaves the slice by a side or the top. It
+isn't proved that one of those ever happens. That's tested for droplets from the cloud's base and
+for each kind of speck in close-ups all over the slice. In one wider search, 430,859 journeys from
+close-ups all ended, and the longest took 10,239 ticks. That was in today's storm. Another, of
+310,388 journeys across all 27, found none longer. "Skip to the end" allows for 30,000.
 
 **What a close-up shows could exist in the air at that spot, and is what you get when you lock on.**
 A close-up is a view of 5 km across or less. It has no drop in air at or below that drop's freezing
@@ -153,12 +160,7 @@ the wide view that would freeze as you lock on. The kind, size, surface and melt
 is drawn from are those of the speck that you get, except for a close-up's droplets and crystals,
 whose sizes are rounded. Only tested: the look of those two, that a close-up finds any specks at
 all, that its droplets' freezing points are spread like the storm's own, the air that a speck of the
-wide view glides through between ticks, the panel's list, which speck a click means, and the
-painting.
-
-The proofs are about calls that return, so they don't rule out a panic. A few `require` lines, such
-as that a chosen stage is in the record, may be checked as the page runs. The claims on the page's
-own functions rely on Stet's model of a page, which is experimental.
+wide view glides through between ticks, and which kinds the panel lists.
 
 **There are 27 storms, and all of these rules hold in each.**
 
@@ -168,13 +170,12 @@ own functions rely on Stet's model of a page, which is experimental.
 | Cloud water | Lean, Moist, Rich | There's 0.5, 1 or 1.5 times as much liquid water. |
 | Season | Winter, Spring, Summer | The air is 24, 12 or 0 °C colder at the ground, fading evenly to nothing at 12.5 km. |
 
-The page opens on Strong, Moist, Summer, which the code calls today's storm. The cloud's outline,
-the humidity, and each droplet's birthplace, first size, freezing point and gusts are the same in
-all 27. The freezing level is at exactly 0 °C, and isn't drawn where the ground is that cold or
-colder.
+Today's storm is Strong, Moist, Summer. The cloud's outline, the humidity, and each droplet's
+birthplace, first size, freezing point and gusts are the same in all 27. The freezing level is at
+exactly 0 °C, and isn't drawn where the ground is that cold or colder.
 
-Proved: each proof above is for any of the 27. Only tested: what each choice does to the wind and
-the air, that a droplet is born the same in each, the freezing level's line, and each season's look.
+Proved: all that's called proved here holds in any of the 27. Only tested: what each choice does to
+the wind and the air, that a droplet is born the same in each, and where the freezing level is.
 
 **A journey has one storm from birth to end, and nothing from one storm is shown as another's.** The
 storm can't be changed while a journey is under way. When you confirm a new one, its name, air and
@@ -185,8 +186,8 @@ Confirming the one that you already have changes nothing.
 Proved: a speck never changes storms. The wide view's specks, a close-up's specks and their borrowed
 pasts, the tally and the followed speck all belong to the storm that's chosen. Choosing a storm does
 nothing while a journey is under way, and while you're looking around it leaves the camera, the
-speed and the pause alone. Only tested: the dialog, that the last storm confirmed gets built, and
-that the name, the readings, the arrows and the colors are that storm's.
+speed and the pause alone. Only tested: that the last storm confirmed gets built, and that the name,
+the readings, the arrows and the colors are that storm's.
 
 **Each tallied droplet ends just as it was tallied.** The panel tallies how droplets 0 to 299 end.
 The widest hailstone is the one with the most ice. Two tie only if their ice is exactly as wide, and
@@ -196,19 +197,18 @@ as snow or, if none does, those blown away as snow. Tours start over when the st
 
 Proved: a tallied droplet that's followed from its birth in that storm ends just as it was tallied.
 No tallied hailstone is wider than the widest, and a tour outside today's storm offers just those
-droplets, in that order. Only tested: counting and showing the tally, that each button starts the
-droplet that it should, and that tours start over.
+droplets, in that order. Only tested: the tally's counts, and that tours take turns and start over.
 
 **Another try is the same droplet, from its birth.** It's offered for any droplet that was born at
 the cloud's base, and not for a speck that a close-up added. It keeps your zoom and speed, and ends
 a pause. From the second try on, the panel lists the finished ones, oldest first and each storm
 once, until you let go.
 
-Proved: a speck that you pick can be tried again just if it's one of the wide view's, and only once
-its journey has ended. The new try starts as that droplet is born in the chosen storm, unpaused.
+Proved: a speck that you pick can be tried again if it's one of the wide view's and its journey has
+ended, and not otherwise. The new try starts as that droplet is born in the chosen storm, unpaused.
 Every listed try is a finished one, of a droplet with that number, and adding one leaves the earlier
 ones in place and no storm there twice. Only tested: that each try gets added, that the list is
-shown and cleared at the right times, its words, and the zoom and speed.
+shown and cleared at the right times, and the zoom and speed.
 
 **Going back shows that moment, with nothing from later.** "Watch it grow" is for the stage that
 you've chosen in the cut stone, even one that melted away, and does nothing until you've chosen one.
@@ -226,18 +226,21 @@ water vapor.
 
 Proved: only a landed hailstone goes back, and it's then just the speck that it was at the chosen
 stage's listed time. It has as many stages as came before that one, and its path stops there. It's
-under way and paused, and if it ends again, it ends the same way. The speed, the rest of the storm
-and the list of tries are as they were. Only tested: that the button is for the chosen stage and
-closes the stone, the close-up, the tours' turns, and the panel's words and the painting afterward.
+under way and paused, and if it ends again, it ends the same way. At that moment the speed, the rest
+of the storm and the list of tries are as they were. Only tested: that "Watch it grow" does just
+this, for the stage that you chose, that the list of tries is still the same when the stone lands
+again, the close-up, and the tours' turns.
 
-**Your choice of stage doesn't change on the way to the button.** The stone, its caption and its map
-show whatever the mouse points at. The choice is the row that's marked, and is named beside the
-button. It follows the mouse until that first rests on a stage for 0.3 seconds, and after that it
-moves only where the mouse rests. A click, a tap or a key holds it, and then only another of those
-changes it. A swipe chooses nothing.
+**Your choice of stage doesn't change on the way to the button.** To be sure of that with a mouse,
+click the ring or the stage. A click, a tap or a key holds your choice, and then only another of
+those changes it. Until then, the choice is the last stage on which the mouse rested for 0.3 seconds
+or, if it hasn't rested yet, the last that it crossed. A swipe chooses nothing. The chosen stage's
+row is marked, and it's named beside the button. The stone, its caption and its map show whatever
+the mouse points at, chosen or not.
 
-Proved: pointing doesn't change a choice once the mouse has rested, and neither pointing nor resting
-changes one that's held. Only tested: which of those the mouse, the keys and a finger do.
+Proved: once the mouse has rested, crossing other stages doesn't change the choice. Once it's held,
+resting on them doesn't either. Only tested: what counts as crossing, resting and holding, and that
+a click holds the stage that's shown. In some narrow windows it doesn't, as REVIEWS.md describes.
 
 ## What's simplified
 
