@@ -1,0 +1,119 @@
+// Zooming in on a spot, with fingers, the wheel, the slider and the keys.
+import test_tabs { BrowserTab, css, open_blank_tab, wait }
+import ../helpers { open_storm, picture, readings, scale }
+import ../rules/point { Point }
+
+with test_tabs
+
+// This is the picture with its pins. Its corner is the window's.
+const area = css(".picture")
+
+fn open_at(width: Int, height: Int, has_touch: Bool = false) -> BrowserTab {
+  tab = open_blank_tab()
+  if has_touch { tab.add_touch_screen() }
+  tab.resize(width, height)
+  tab.visit("/")
+  tab.set_frame_rate(4)
+  wait(1s)
+  tab
+}
+
+fn pin_of(tab: BrowserTab, place: Str) -> Point {
+  box = tab.bounding_box("Dive in: {place}")
+  Point { x: box.x + box.width / 2.0, y: box.y + box.height / 2.0 }
+}
+
+// The height and temperature at this pixel.
+fn air_at(tab: BrowserTab, pixel: Point) -> Text {
+  tab.point_at(area, pixel.x, pixel.y)
+  readings(tab)[..2].join(", ")
+}
+
+// The fingers go from 20 pixels on each side of this point to 80.
+fn spread(tab: BrowserTab, middle: Point, steps: Int) {
+  fingers = [(1, -1.0), (2, 1.0)]
+  for (finger, side) in fingers {
+    tab.finger_down(area, middle.x + side * 20.0, middle.y, finger: finger)
+  }
+
+  for step in 1..=steps {
+    apart = 20.0 + 60.0 * F64(step) / F64(steps)
+    for (finger, side) in fingers {
+      tab.finger_move(area, middle.x + side * apart, middle.y, finger: finger)
+    }
+  }
+
+  for (finger, _) in fingers { tab.finger_up(finger: finger) }
+}
+
+fn expect_whole_storm(tab: BrowserTab) {
+  expect tab.value("Zoom") == "0" and tab.count(css(".pin")) == 5
+}
+
+test "a pinch on the anvil ends among its ice crystals" {
+  set_time_limit(3m)
+  tab = open_at(390, 800, has_touch: true)
+  anvil = pin_of(tab, "Anvil")
+  spread(tab, anvil, 10)
+  expect scale(tab) == ["1 km"] and air_at(tab, anvil) == "10.7 km, −47 °C"
+  expect tab.texts(css(".found li")).has("Ice crystals")
+}
+
+test "two pinches stay on their label" {
+  set_time_limit(3m)
+  (width, height, place, air) = each(
+    (390, 800, "Rising air", "5.6 km, −7 °C"),
+    (390, 800, "Hail nursery", "7.7 km, −22 °C"),
+    (820, 1180, "Anvil", "10.7 km, −47 °C"),
+  )
+  tab = open_at(width, height, has_touch: true)
+  pin = pin_of(tab, place)
+  for _ in 0..2 { spread(tab, pin, 2) }
+  expect scale(tab) == ["200 m"] and air_at(tab, pin) == air
+}
+
+test "the wheel stays on the anvil, a drag then doesn't jump, and it zooms back out" {
+  set_time_limit(2m)
+  (width, height, turns, pixels) = each((1024, 768, 1, 100.0), (1280, 800, 10, 4.0))
+  tab = open_at(width, height)
+  anvil = pin_of(tab, "Anvil")
+  for _ in 0..turns { tab.scroll_by("Dive in: Anvil", 0.0, -pixels) }
+  expect tab.value("Zoom") != "0" and air_at(tab, anvil) == "10.7 km, −47 °C"
+
+  // The first move is long enough to count as a drag. A pin is placed to the nearest pixel.
+  tab.pointer_down()
+  for down in [20.0, 25.0] {
+    tab.point_at(area, anvil.x, anvil.y + down)
+    expect (pin_of(tab, "Anvil") - anvil - Point { y: down }).length() <= 1.0
+  }
+
+  tab.pointer_up()
+  tab.scroll_by("Dive in: Anvil", 0.0, 300.0)
+  expect_whole_storm(tab)
+}
+
+test "the page opens with the crosshair on the cloud, and the slider stays there" {
+  set_time_limit(3m)
+  (width, height) = each((390, 800), (820, 1180), (1280, 800))
+  tab = open_at(width, height)
+  expect_whole_storm(tab)
+  first = readings(tab)
+  expect tab.is_visible("At the crosshair") and not first[3].ends_with("humidity")
+  for _ in 0..40 {
+    tab.press_in("Zoom", "right")
+    expect readings(tab) == first
+  }
+
+  expect tab.value("Zoom") == "40"
+}
+
+test "the keys zoom in on the crosshair" {
+  set_time_limit(2m)
+  tab = open_storm()
+  for _ in 0..10 {
+    tab.press_in(picture, "+")
+    expect readings(tab)[..2] == ["7.8 km", "−26 °C"]
+  }
+
+  expect scale(tab) != ["2 km"]
+}
