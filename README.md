@@ -140,6 +140,14 @@ Only tested: that a drag isn't taken for a click, that the camera goes where it'
 passes at the chosen speed or at all, and that a close-up's speck is the same one at each zoom where
 it shows.
 
+**Zooming in never leaves the spot of the slice that you chose.** While you're looking around, it
+stays under the pointer, between your fingers or, for the slider and the keys, at the crosshair. A
+drag afterward doesn't jump. The view may slide as you zoom out, or zoom in on a spot outside the
+slice, and you can't drag the storm out of sight. The whole storm opens with the crosshair on the
+cloud, at most 11 km up, so a tall window shows more ground.
+
+Only tested: all of this, after random gestures in windows from 150 to 4,000 pixels each way.
+
 **Every journey ends.**
 
 Proved: it ends just when the speck lands, dries up or leaves the slice by a side or the top. It

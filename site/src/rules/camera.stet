@@ -12,8 +12,14 @@ pub type Camera { pub readonly center: Point, pub readonly span: F64, pub readon
 // Shows the whole storm.
 pub fn Camera.new(size: Point) -> Camera {
   var camera = Camera { center: Point {}, span: 1.0, size }
-  camera.pin(Point { x: 13_000.0 }, camera.middle(), camera.widest_span())
+  camera.pin(camera.whole_storm_center(), camera.middle(), camera.widest_span())
   camera
+}
+
+// The ground is near the bottom of the screen, unless that would lift the middle off the cloud.
+fn Camera.whole_storm_center(self) -> Point {
+  half_height = @middle().y * @widest_span() / @short_side()
+  Point { x: storm.width / 2.0, y: min(half_height * 0.76, 11_000.0) }
 }
 
 pub fn Camera.short_side(self) -> F64 { min(@size.x, @size.y) }
@@ -59,12 +65,41 @@ pub fn Camera.pin(edit self, at: Point, pixel: Point, span: F64) {
 
   // Close up it may look further past the edges, so that a speck that ends there is in plain view.
   closeness = ramp(@depth(), 0.0, 0.4)
-  side = min(half.x * blend(0.9, 0.0, closeness), storm.width / 2.0)
-  lowest = half.y * blend(0.76, 0.25, closeness)
-  highest = storm.height - half.y * blend(1.0, 0.25, closeness)
-  @center = Point {
-    x: wanted.x.clamp(side, storm.width - side),
-    y: wanted.y.clamp(lowest, max(lowest, highest)),
+
+  // Each edge may always be as few pixels from the middle as it is in the whole storm. Zooming in
+  // on the slice only pushes its edges outward, so these limits never get in the way of that.
+  whole = @whole_storm_center()
+  shrink = @span / @widest_span()
+  side = min(half.x * blend(0.9, 0.0, closeness), whole.x * shrink)
+  below = min(half.y * blend(0.76, 0.25, closeness), whole.y * shrink)
+  above = min(half.y * blend(1.0, 0.25, closeness), (storm.height - whole.y) * shrink)
+  @center = between(
+    Point { x: side, y: below },
+    Point { x: storm.width - side, y: storm.height - above },
+    wanted,
+  )
+}
+
+// A gesture: what was at `from` is now at `to`, and `scale` times as large.
+pub fn Camera.steer(edit self, from: Point, to: Point, scale: F64) {
+  (spot, before) = (@to_world(from), @center)
+  @pin(spot, to, @span / scale)
+  wanted = @center + (spot - @to_world(to))
+  is_in_slice = 0.0 <= spot.x <= storm.width and 0.0 <= spot.y <= storm.height
+  if scale > 1.0 and is_in_slice and @shows(to, 0.0) {
+    // Fingers move one at a time, so a pinch drags a little too, and that may cross a limit.
+    @center = wanted
+  } else if scale == 1.0 {
+    // If it did, a drag goes no further that way, and doesn't jump back.
+    @center = between(before, @center, wanted)
+  }
+}
+
+// The point nearest to `wanted`, in the rectangle that has these opposite corners.
+fn between(a: Point, b: Point, wanted: Point) -> Point {
+  Point {
+    x: wanted.x.clamp(min(a.x, b.x), max(a.x, b.x)),
+    y: wanted.y.clamp(min(a.y, b.y), max(a.y, b.y)),
   }
 }
 

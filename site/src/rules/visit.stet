@@ -103,7 +103,7 @@ pub fn Visit.gesture(edit self, from: Point, to: Point, scale: F64) {
   if @world.journey is none {
     @destination = none
     @goal = :stay
-    @camera.pin(@camera.to_world(from), to, @camera.span / scale)
+    @camera.steer(from, to, scale)
   } else if scale != 1.0 {
     @goal = :stay
     @camera.pin(@focus(), @camera.to_screen(@focus()), @camera.span / scale)

@@ -54,7 +54,7 @@ test "a pinch on the anvil ends among its ice crystals" {
   set_time_limit(3m)
   tab = open_at(390, 800, has_touch: true)
   anvil = pin_of(tab, "Anvil")
-  spread(tab, anvil, 10)
+  spread(tab, anvil, each(10, 30))
   expect scale(tab) == ["1 km"] and air_at(tab, anvil) == "10.7 km, −47 °C"
   expect tab.texts(css(".found li")).has("Ice crystals")
 }
@@ -88,7 +88,7 @@ test "the wheel stays on the anvil, a drag then doesn't jump, and it zooms back 
   }
 
   tab.pointer_up()
-  tab.scroll_by("Dive in: Anvil", 0.0, 300.0)
+  for _ in 0..2 { tab.scroll_by("Dive in: Anvil", 0.0, 100.0) }
   expect_whole_storm(tab)
 }
 
