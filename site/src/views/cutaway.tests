@@ -1,7 +1,7 @@
 import test_tabs { BrowserTab, TestColor, css, wait }
 import ../helpers {
   borrowed_note, cut_first_stone, first_stones_places, followed, is_hail_yellow, line_through,
-  map_pixels, meet_nursery_stone, nursery_stones_places, open_storm,
+  map_pixels, meet_nursery_stone, nursery_stones_places, open_storm, readings,
 }
 import ../rules/storm { today }
 
@@ -207,4 +207,37 @@ test "a cut stone's borrowed past is dashed on its map, and its words say so" {
     marks = map_pixels(tab, route, places).map(at => is_amber(tab.color_at(route, at.x, at.y)))
     expect marks.has(true) and marks.has(false) == not is_solid
   }
+}
+
+test "a click takes the ring that's shown, though its caption is a long one" {
+  set_time_limit(2m)
+  tab = cut_second_stone()
+  tab.resize(820, 900)
+  box = tab.bounding_box(face)
+  tab.point_at(face, box.width / 2.0, box.height / 2.0 - 19.0)
+  wait(500ms)
+  expect tab.texts(css("figcaption b")) == ["5. Frost."]
+  tab.pointer_down()
+  tab.pointer_up()
+  expect tab.texts(css("#choice")) == ["Stage 5, from 13:16"]
+  tab.click("Watch it grow")
+  wait(1s)
+  expect followed(tab) == ["Graupel", "1.9 mm wide"] and readings(tab)[..2] == ["7.5 km", "−24 °C"]
+  expect tab.is_visible("Around it, 13:16 into its life")
+}
+
+test "a click takes the ring that's shown, after the stone has scrolled under a still mouse" {
+  set_time_limit(2m)
+  tab = cut_second_stone()
+  tab.resize(390, 800)
+  tab.hover(face)
+  expect tab.texts(css("figcaption b")) == ["1. Frozen drop."]
+  tab.scroll_by(face, 0.0, 120.0)
+  wait(1s)
+  expect not tab.has_text(css("dialog footer"), "stage 1.")
+  tab.pointer_down()
+  shown = tab.texts(css("figcaption b"))
+  tab.pointer_up()
+  expect shown == ["11. Clear ice."] and tab.texts(css("figcaption b")) == shown
+  expect tab.has_text(css("#choice"), "Stage 11,")
 }
