@@ -1,4 +1,4 @@
-import test_tabs { BrowserTab, TestColor, css, wait }
+import test_tabs { BoundingBox, BrowserTab, TestColor, css, wait }
 import ../helpers {
   borrowed_note, cut_first_stone, first_stones_places, followed, is_hail_yellow, line_through,
   map_pixels, meet_nursery_stone, nursery_stones_places, open_storm, readings,
@@ -240,4 +240,65 @@ test "a click takes the ring that's shown, after the stone has scrolled under a 
   tab.pointer_up()
   expect shown == ["11. Clear ice."] and tab.texts(css("figcaption b")) == shown
   expect tab.has_text(css("#choice"), "Stage 11,")
+}
+
+// Where everything in the dialog is, leaving out how far the dialog or its list has scrolled.
+fn layout(tab: BrowserTab) -> List<BoundingBox> {
+  parts = tab.bounding_boxes(css(".cutaway header, #face, #route, .record .stages"))
+  rows = tab.bounding_boxes(css(".record .stage-row"))
+  parts.map(box => BoundingBox { ..box, y: box.y - parts[0].y })
+    + rows.map(box => BoundingBox { ..box, y: box.y - rows[0].y })
+    + [BoundingBox { ..tab.bounding_box(css(".cutaway footer")), y: 0.0 }]
+}
+
+fn holds(outer: BoundingBox, inner: BoundingBox) -> Bool {
+  outer.x <= inner.x <= outer.x + outer.width - inner.width
+    and outer.y <= inner.y <= outer.y + outer.height - inner.height
+}
+
+// Points at each stage and then chooses it, in each of these windows.
+fn expect_steady(tab: BrowserTab, windows: [(Int, Int)]) {
+  for (width, height) in windows {
+    tab.resize(width, height)
+    before = layout(tab)
+    for number in 1..=tab.count(css(".record li")) {
+      row = css(".record li:nth-child({number}) button")
+      tab.hover(row)
+      expect layout(tab) == before
+      expect holds(tab.bounding_box(css(".cutaway footer")), tab.bounding_box(css("footer p")))
+
+      caption = tab.bounding_box(css("figcaption"))
+      expect tab.texts(css("figcaption b"))[0].starts_with("{number}.")
+      expect holds(tab.bounding_box(css("figure")), caption)
+        and holds(caption, tab.bounding_box(css("figcaption small")))
+        and not caption.overlaps(tab.bounding_box(face))
+      tab.press_in(row, "enter")
+      expect layout(tab) == before
+    }
+
+    stone = tab.bounding_box(face)
+    expect stone.width == stone.height and stone.width >= 150.0
+    expect holds(tab.bounding_box(css("figure")), stone)
+  }
+}
+
+test "showing or choosing a stage moves nothing, and its caption is whole" {
+  set_time_limit(3m)
+  windows = each(
+    [(360, 800), (390, 800), (420, 800), (320, 568)],
+    [(801, 900), (820, 900), (834, 900), (801, 545)],
+    [(844, 390), (600, 900), (1280, 600), (1920, 1080)],
+  )
+  expect_steady(cut_second_stone(), windows)
+}
+
+test "that also holds under a borrowed past's note, and for stages that have melted away" {
+  set_time_limit(3m)
+  tab = open_storm()
+  meet_nursery_stone(tab)
+  tab.click("Skip to the end")
+  tab.click("Cut it open")
+  wait(2s)
+  expect tab.has_text(css(".record"), "melted away")
+  expect_steady(tab, [(320, 568), (801, 545), (1280, 800)])
 }
