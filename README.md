@@ -247,8 +247,14 @@ row is marked, and it's named beside the button. The stone, its caption and its 
 the mouse points at, chosen or not.
 
 Proved: once the mouse has rested, crossing other stages doesn't change the choice. Once it's held,
-resting on them doesn't either. Only tested: what counts as crossing, resting and holding, and that
-a click holds the stage that's shown. In some narrow windows it doesn't, as REVIEWS.md describes.
+resting on them doesn't either. Only tested: what counts as crossing, resting and holding.
+
+**A click chooses the stage that's shown.** Showing or choosing a stage moves neither the stone nor
+the rows, though a key may scroll its row into view. There's always room for the stone's longest
+caption, and in a short window the stone is smaller to make it. Scrolling the stone under a still
+mouse stops showing the ring that it was on.
+
+Only tested: all of this, for each stage of one stone in twelve windows, and of another in three.
 
 ## What's simplified
 

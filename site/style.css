@@ -302,34 +302,56 @@ main h2 {
 .cutaway hgroup h2, .cutaway .origin { display: inline-block; margin-right: 1rem }
 .cutaway hgroup p { color: var(--quiet) }
 
+/* The stone gives way if the caption wouldn't fit under it. */
 .cutaway figure {
   display: grid;
   grid-row: span 2;
+  grid-template: minmax(0, max-content) auto / 100%;
   align-content: center;
   justify-items: center;
   gap: 0.5rem;
 }
 
-.cutaway figcaption { max-width: 32rem; min-height: 3lh; color: inherit; text-align: center }
-.cutaway figcaption small { display: block; color: var(--quiet) }
-#face { width: min(100%, 33rem, 100dvh - 16rem); height: auto; aspect-ratio: 1; cursor: crosshair }
+.cloth {
+  width: min(100%, 33rem, 100dvh - 16rem);
+  max-height: 100%;
+  aspect-ratio: 1;
+  container-type: size;
+}
+
+#face { display: block; width: 100cqmin; height: 100cqmin; margin: auto; cursor: crosshair }
+
+/* These unseen words keep room for the ones that show. */
+.room { visibility: hidden }
+
+.cutaway .caption {
+  grid-area: 2 / 1;
+  max-width: 32rem;
+  min-height: 3lh;
+  margin: 0;
+  color: inherit;
+  text-align: center;
+}
+
+.caption small { display: block; color: var(--quiet) }
 #route { flex: none; width: 100%; height: auto; aspect-ratio: 26 / 15; border-radius: 0.6rem }
 .record { display: flex; flex-direction: column; gap: 0.6rem }
 .record .stages { overflow-y: auto }
 .record .stage-row { padding-inline: 0.5rem; border-radius: 0.5rem; outline-offset: -2px }
 .record .stage-row[aria-pressed="true"] { background: rgb(255 184 112 / 0.17) }
-.cutaway footer { display: flex; align-items: center; justify-content: space-between; gap: 0.5rem }
-.cutaway footer p { margin: 0; font-size: 0.85rem; line-height: 1.2 }
+.cutaway footer { display: grid; grid-template-columns: 1fr auto; gap: 0.5rem }
+.prompt { grid-area: 1 / 1; align-content: center; margin: 0; font-size: 0.85rem; line-height: 1.2 }
+.prompt:not(.room) { contain: size }
 .cutaway footer small { display: block; color: var(--quiet); font-size: 0.8rem }
 .cutaway:not(:has(.stage-row:focus-visible)) .keys { display: none }
-.cutaway footer button { flex: none }
+.cutaway footer button { align-self: center }
 
 @media (max-width: 50rem), (max-height: 34rem) {
   .cutaway {
     grid-template: none / minmax(0, 1fr);
     padding: 1rem 1rem 0;
     overflow-y: auto;
-    scroll-padding-bottom: 4.5rem;
+    scroll-padding-bottom: 5.5rem;
   }
 
   .cutaway figure { grid-row: auto }
@@ -346,7 +368,7 @@ main h2 {
 
   .cutaway hgroup h2 { font-size: 1.45rem }
   .record .stages { overflow-y: visible }
-  #face { width: min(100%, 20rem, 60dvh) }
+  .cloth { width: min(100%, 20rem, 60dvh) }
   #route { max-width: 26rem; margin-inline: auto }
 }
 

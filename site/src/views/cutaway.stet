@@ -45,7 +45,13 @@ pub view Cutaway(journey: Journey, on.close) {
     Window.focus("stage-{at}")
   }
 
-  <dialog.Dialog class="cutaway" aria-labelledby="cutaway-title" on.close={on.close()}>
+  // Scrolling takes a ring from under a still mouse, without the mouse leaving the stone.
+  <dialog.Dialog
+    class="cutaway"
+    aria-labelledby="cutaway-title"
+    on.close={on.close()}
+    on.scroll={point_at(none)}
+  >
     <header>
       <hgroup>
         <h2 id="cutaway-title">"Inside your hailstone"</h2>
@@ -58,21 +64,21 @@ pub view Cutaway(journey: Journey, on.close) {
       </button>
     </header>
     <figure>
-      <Face
-        journey={journey}
-        shown={@choice.shown()}
-        on.point={point_at(value)}
-        on.pick={@choice.hold(value)}
-      />
-      <figcaption role="status">
-        if @choice.shown() is some(at) and @ice.stages.get(at) is some(stage) {
-          <b>"{at + 1}. {story.title_of(stage.texture)}. "</b>
-          {story.reason_for(stage)}
-          <small>{story.setting_of(stage)}</small>
-        } else {
-          "Point at a layer to see where it grew. The oldest is in the middle, and the thinnest are "
-          "drawn wider so that each one shows."
-        }
+      <div class="cloth">
+        <Face
+          journey={journey}
+          shown={@choice.shown()}
+          on.point={point_at(value)}
+          on.pick={@choice.hold(value)}
+        />
+      </div>
+      // Every caption lies unseen in the same place, so the longest has room and nothing moves.
+      <div class="caption room"><Caption stages={@ice.stages} shown={none}/></div>
+      for at in 0..@ice.stages.size {
+        <div class="caption room"><Caption stages={@ice.stages} shown={at}/></div>
+      }
+      <figcaption class="caption" role="status">
+        <Caption stages={@ice.stages} shown={@choice.shown()}/>
       </figcaption>
     </figure>
     <div class="record">
@@ -104,18 +110,35 @@ pub view Cutaway(journey: Journey, on.close) {
   </dialog.Dialog>
 }
 
+view Caption(stages: [Stage], shown: Size?) {
+  if shown is some(at) and stages.get(at) is some(stage) {
+    <b>"{at + 1}. {story.title_of(stage.texture)}. "</b>
+    {story.reason_for(stage)}
+    <small>{story.setting_of(stage)}</small>
+  } else {
+    "Point at a layer to see where it grew. The oldest is in the middle, and the thinnest are "
+    "drawn wider so that each one shows."
+  }
+}
+
+const no_choice = "Choose a ring or a stage."
+
+fn hint_for(number: Int) -> Text { "Click to hold stage {number}." }
+
 view WatchBar(choice: Choice, stages: [Stage]) {
   <footer>
-    <p>
+    // These are its longest words, which set its height.
+    <div class="prompt room">{no_choice}<small>{hint_for(stages.size)}</small></div>
+    <p class="prompt">
       <span id="choice">
         if choice.stage is some(at) and stages.get(at) is some(stage) {
           "Stage {at + 1}, from {words.minutes(stage.from.second)}"
         } else {
-          "Choose a ring or a stage."
+          {no_choice}
         }
       </span>
       if choice.pointed is some(at) and not (choice.is_held() and choice.stage == at) {
-        <small>"Click to hold stage {at + 1}."</small>
+        <small>{hint_for(at + 1)}</small>
       } else {
         <small class="keys">"↑ and ↓ choose another."</small>
       }
@@ -161,13 +184,18 @@ view Face(journey: Journey, shown: Size?, on.point: Size?, on.pick: Size) {
     ring_at(@all, share_of_radius(journey.speck.seed, at))?.stage
   }
 
+  fn point(event: PointerEvent) {
+    if not event.touch { on.point(stage_under(event)) }
+  }
+
   // A finger picks a ring only as it lifts, so a swipe that scrolls the dialog picks none.
   <canvas
     id="face"
     role="img"
     aria-label="The cut face, with {@all.size.with_noun("ring", "rings")}"
     on.mount={@pen = element.get_context("2d")}
-    on.pointermove={if not event.touch { on.point(stage_under(event)) }}
+    on.pointermove={point(event)}
+    on.pointerdown={point(event)}
     on.pointerleave={on.point(none)}
     on.pointerup={if event.button == 0 { on.pick(stage_under(event) else return) }}
   ></canvas>

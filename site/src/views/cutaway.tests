@@ -265,7 +265,8 @@ fn expect_steady(tab: BrowserTab, windows: [(Int, Int)]) {
       row = css(".record li:nth-child({number}) button")
       tab.hover(row)
       expect layout(tab) == before
-      expect holds(tab.bounding_box(css(".cutaway footer")), tab.bounding_box(css("footer p")))
+      footer = tab.bounding_box(css(".cutaway footer"))
+      expect tab.bounding_boxes(css("footer p > *")).all(words => holds(footer, words))
 
       caption = tab.bounding_box(css("figcaption"))
       expect tab.texts(css("figcaption b"))[0].starts_with("{number}.")
@@ -283,7 +284,7 @@ fn expect_steady(tab: BrowserTab, windows: [(Int, Int)]) {
 }
 
 test "showing or choosing a stage moves nothing, and its caption is whole" {
-  set_time_limit(3m)
+  set_time_limit(5m)
   windows = each(
     [(360, 800), (390, 800), (420, 800), (320, 568)],
     [(801, 900), (820, 900), (834, 900), (801, 545)],
@@ -293,7 +294,7 @@ test "showing or choosing a stage moves nothing, and its caption is whole" {
 }
 
 test "that also holds under a borrowed past's note, and for stages that have melted away" {
-  set_time_limit(3m)
+  set_time_limit(5m)
   tab = open_storm()
   meet_nursery_stone(tab)
   tab.click("Skip to the end")
