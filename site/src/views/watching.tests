@@ -234,6 +234,53 @@ test "a mouse keeps its ring as it crosses others, and after a click it can stop
   expect_fourth_stage(tab)
 }
 
+fn expect_no_choice(tab: BrowserTab) {
+  expect chosen(tab).is_empty() and tab.is_disabled(watch)
+  expect tab.texts(css("#choice")) == ["Choose a ring or a stage."]
+}
+
+fn expect_shown(tab: BrowserTab, number: Int) {
+  expect tab.texts(css("figcaption b"))[0].starts_with("{number}.")
+  expect tab.texts(css("footer small")) == ["Click to choose stage {number}."]
+}
+
+test "crossing the list or resting on it shows a stage, and only a click chooses it" {
+  set_time_limit(2m)
+  tab = open_storm()
+  cut_fast(tab, target => tab.click(target))
+  for number in 1..=10 { tab.hover(row(number)) }
+  expect_no_choice(tab)
+  tab.hover(row(4))
+  wait(2s)
+  expect_shown(tab, 4)
+  expect_no_choice(tab)
+
+  tab.click(row(4))
+  tab.hover(row(8))
+  wait(2s)
+  expect_shown(tab, 8)
+  tab.hover(row(4))
+  expect chosen(tab) == ["4"] and tab.texts(css("footer small")).is_empty()
+  tab.hover(row(8))
+  tab.click(watch)
+  expect_fourth_stage(tab)
+}
+
+test "a press that slides off a row or onto the stone isn't a click, and nor is a right click" {
+  set_time_limit(2m)
+  tab = cut_first_stone()
+  tab.click(row(4))
+  for (from, to) in [(row(6), row(8)), (css("#route"), face)] {
+    tab.drag(from, to)
+    expect chosen(tab) == ["4"]
+  }
+
+  for target in [row(6), face] {
+    tab.right_click(target)
+    expect chosen(tab) == ["4"]
+  }
+}
+
 fn cut_on_a_phone() -> BrowserTab {
   tab = open_blank_tab()
   tab.add_touch_screen()
