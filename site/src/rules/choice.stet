@@ -10,6 +10,8 @@ pub type Choice {
   pub readonly pointed: Size? = none,
   firmness: Firmness = :passing,
 }
+  // Only a click, a tap or a key changes the choice. This covers any method that's added later.
+  claim every method except [hold] { @stage == old @stage }
   // Whatever the mouse does short of a click, a choice that's held stays.
   claim every method except [hold] {
     if old @is_held() { @stage == old @stage and @is_held() }
