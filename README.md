@@ -19,7 +19,7 @@ It's written in Stet, whose pages are experimental. It has been tried only in Ch
   that. Pausing makes a speck easier to catch. While you're locked on you can zoom, change the speed
   or skip to the end, but you have to let go to pan or to pick another.
 - **Cut it open.** Point at a ring or a stage to see why that ice grew, and where.
-- **Watch it grow.** Choose a ring or a stage, and this takes you back to when it began.
+- **Watch it grow.** Click a ring or a stage, and this takes you back to when it began.
 - **Change the storm.** Choose its updraft, cloud water and season, and see what falls from it. Once
   a droplet's journey has ended, you can try the same droplet in another storm.
 - **Keys.** With the picture focused, the arrows move, `+`, `-` and `0` zoom, Space pauses, and
@@ -239,15 +239,14 @@ of the storm and the list of tries are as they were. Only tested: that "Watch it
 this, for the stage that you chose, that the list of tries is still the same when the stone lands
 again, the close-up, and the tours' turns.
 
-**Your choice of stage doesn't change on the way to the button.** To be sure of that with a mouse,
-click the ring or the stage. A click, a tap or a key holds your choice, and then only another of
-those changes it. Until then, the choice is the last stage on which the mouse rested for 0.3 seconds
-or, if it hasn't rested yet, the last that it crossed. A swipe chooses nothing. The chosen stage's
-row is marked, and it's named beside the button. The stone, its caption and its map show whatever
-the mouse points at, chosen or not.
+**Only a click, a tap or a key chooses a stage,** and "Watch it grow" goes to the one that you chose
+last. Its row is marked, and it's named beside the button. Pointing at a ring or a row shows that
+stage in the stone, its caption and its map, and never chooses it, however long the mouse stays. For
+any stage but the chosen one, the hint then says "Click to choose stage 4." A swipe chooses nothing,
+and nor does a right click, or a press that slides off its row or onto the stone.
 
-Proved: once the mouse has rested, crossing other stages doesn't change the choice. Once it's held,
-resting on them doesn't either. Only tested: what counts as crossing, resting and holding.
+Proved: no stage is chosen at first, and pointing shows a stage without changing the choice. Only
+tested: which of the browser's events count as pointing, and which as choosing.
 
 **A click chooses the stage that's shown.** Showing or choosing a stage moves neither the stone nor
 the rows, though a key may scroll its row into view. There's always room for the stone's longest

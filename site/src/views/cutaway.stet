@@ -21,27 +21,17 @@ import ./stages { StageSummary }
 // The share of its canvas's width that the stone's radius takes.
 const stone_radius = 0.45
 
-// A mouse that's still for this long has come to rest.
-const resting_time = 300ms
-
 pub view Cutaway(journey: Journey, on.close) {
   var choice = Choice()
   live ice = journey.speck.body.ice
-
-  action point_at(stage: Size?) {
-    restart if running
-
-    @choice.point_at(stage)
-    await sleep(resting_time)
-    @choice.rest()
-  }
+  live tab_stop = @choice.stage else 0
 
   // The arrows move through the list, so that Tab can leave it without passing other stages.
   fn press_key(event: KeyEvent) {
     move = list_keys.move_for(event.key, :column) else return
     event.prevent_default()
     at = list_keys.item_after(move, @choice.stage, @ice.stages.size, :stop, _ => true) else return
-    @choice.hold(at)
+    @choice.choose(at)
     Window.focus("stage-{at}")
   }
 
@@ -50,7 +40,7 @@ pub view Cutaway(journey: Journey, on.close) {
     class="cutaway"
     aria-labelledby="cutaway-title"
     on.close={on.close()}
-    on.scroll={point_at(none)}
+    on.scroll={if is_mouse_on_stone() { @choice.point_at(none) }}
   >
     <header>
       <hgroup>
@@ -68,8 +58,8 @@ pub view Cutaway(journey: Journey, on.close) {
         <Face
           journey={journey}
           shown={@choice.shown()}
-          on.point={point_at(value)}
-          on.pick={@choice.hold(value)}
+          on.point={@choice.point_at(value)}
+          on.pick={@choice.choose(value)}
         />
       </div>
       // Every caption lies unseen in the same place, so the longest has room and nothing moves.
@@ -93,12 +83,12 @@ pub view Cutaway(journey: Journey, on.close) {
             <button
               id="stage-{at}"
               class="stage-row plain"
-              tabindex={if at == (@choice.stage else 0) { 0 } else { -1 }}
+              tabindex={if at == @tab_stop { 0 } else { -1 }}
               aria-pressed={@choice.stage == at}
-              on.click={@choice.hold(at)}
-              on.focus={@choice.hold(at)}
-              on.pointermove={if not event.touch { point_at(at) }}
-              on.pointerleave={point_at(none)}
+              on.click={@choice.choose(at)}
+              on.focus={if at == @tab_stop and is_focused_by_key() { @choice.choose(at) }}
+              on.pointermove={if not event.touch { @choice.point_at(at) }}
+              on.pointerleave={@choice.point_at(none)}
             >
               <StageSummary number={at + 1} stage={stage}/>
             </button>
@@ -108,6 +98,13 @@ pub view Cutaway(journey: Journey, on.close) {
     </div>
     <WatchBar choice={@choice} stages={@ice.stages}/>
   </dialog.Dialog>
+}
+
+fn is_mouse_on_stone() -> Bool { document.query_selector("#face:hover") is not none }
+
+// Tab chooses the row that it reaches. A press focuses a row too, but may not end as a click.
+fn is_focused_by_key() -> Bool {
+  document.query_selector(".stage-row:focus-visible") is not none
 }
 
 view Caption(stages: [Stage], shown: Size?) {
@@ -123,7 +120,7 @@ view Caption(stages: [Stage], shown: Size?) {
 
 const no_choice = "Choose a ring or a stage."
 
-fn hint_for(number: Int) -> Text { "Click to hold stage {number}." }
+fn hint_for(number: Int) -> Text { "Click to choose stage {number}." }
 
 view WatchBar(choice: Choice, stages: [Stage]) {
   <footer>
@@ -137,7 +134,7 @@ view WatchBar(choice: Choice, stages: [Stage]) {
           {no_choice}
         }
       </span>
-      if choice.pointed is some(at) and not (choice.is_held() and choice.stage == at) {
+      if choice.pointed is some(at) and choice.stage != at {
         <small>{hint_for(at + 1)}</small>
       } else {
         <small class="keys">"↑ and ↓ choose another."</small>
@@ -157,6 +154,7 @@ view WatchBar(choice: Choice, stages: [Stage]) {
 view Face(journey: Journey, shown: Size?, on.point: Size?, on.pick: Size) {
   var pen: Pen? = none
   var opened = 0.0
+  var is_pressed = false
   live all = rings(journey.speck.body.ice)
 
   task open {
@@ -188,16 +186,22 @@ view Face(journey: Journey, shown: Size?, on.point: Size?, on.pick: Size) {
     if not event.touch { on.point(stage_under(event)) }
   }
 
-  // A finger picks a ring only as it lifts, so a swipe that scrolls the dialog picks none.
+  // A ring is picked only as a press that began here lifts, so a swipe picks none.
   <canvas
     id="face"
     role="img"
     aria-label="The cut face, with {@all.size.with_noun("ring", "rings")}"
     on.mount={@pen = element.get_context("2d")}
     on.pointermove={point(event)}
-    on.pointerdown={point(event)}
-    on.pointerleave={on.point(none)}
-    on.pointerup={if event.button == 0 { on.pick(stage_under(event) else return) }}
+    on.pointerdown={
+      @is_pressed = event.button == 0
+      point(event)
+    }
+    on.pointerleave={
+      @is_pressed = false
+      on.point(none)
+    }
+    on.pointerup={if @is_pressed { on.pick(stage_under(event) else return) }}
   ></canvas>
 }
 

@@ -42,6 +42,8 @@ test "the rings are the stages that didn't melt, in order, and each names its st
   for at, x in columns {
     tab.point_at(face, x, side / 2.0)
     expect tab.texts(css("figcaption b"))[0].starts_with("{at + 1}. {stages[at]}.")
+    tab.pointer_down()
+    tab.pointer_up()
     expect tab.texts(css(".record [aria-pressed=true] .swatch")) == ["{at + 1}"]
   }
 }
@@ -128,6 +130,8 @@ test "refrozen meltwater has a ring, a look and a sentence of its own" {
   x = side * (0.5 + 0.45 * 0.2)
   expect ice_of(tab.color_at(face, x, side / 2.0)) == "Refrozen meltwater"
   tab.point_at(face, x, side / 2.0)
+  tab.pointer_down()
+  tab.pointer_up()
   expect tab.texts(css(".record [aria-pressed=true]"))
     == ["8 Refrozen meltwater 2.3 µm thick 20:12 · 4.3 km · 0 °C"]
   expect tab.has_text(css("figcaption"), "its meltwater froze onto it")

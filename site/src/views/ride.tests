@@ -72,6 +72,9 @@ test "each of a hen's egg's 31 layers can be pointed at" {
   for ring in all {
     share = F64(ring.inner + ring.outer) / 2.0 / F64(all[30].outer)
     tab.point_at(face, side * (0.5 + 0.45 * share), side / 2.0)
+    expect tab.texts(css("footer small")) == ["Click to choose stage {ring.stage + 1}."]
+    tab.pointer_down()
+    tab.pointer_up()
     expect tab.texts(css(".record [aria-pressed=true] .swatch")) == ["{ring.stage + 1}"]
   }
 }

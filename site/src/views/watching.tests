@@ -199,22 +199,19 @@ test "a stage is chosen and watched by the keyboard alone, and that takes no tur
   expect tab.is_visible("It's 35 mm wide, the size of a walnut, with 11 layers.")
 }
 
-test "a mouse keeps its ring as it crosses others, and after a click it can stop on the way" {
+test "a mouse keeps the ring that it clicked, whether it crosses others or stops on them" {
   set_time_limit(2m)
-  clicks = each(false, true)
+  delay = each(100ms, 500ms)
   tab = open_storm()
   cut_fast(tab, target => tab.click(target))
   ring = fourth_ring(tab)
   tab.point_at(face, ring.x, ring.y)
-  if clicks {
-    tab.pointer_down()
-    tab.pointer_up()
-  } else {
-    wait(500ms)
-  }
+  wait(delay)
+  expect_no_choice(tab)
+  tab.pointer_down()
+  tab.pointer_up()
 
   // What it crosses is still shown.
-  delay = if clicks { 500ms } else { 100ms }
   for (further, number) in [(10.0, 5), (35.0, 6), (75.0, 7), (150.0, 8), (160.0, 8), (170.0, 8)] {
     tab.point_at(face, ring.x + further, ring.y)
     wait(delay)
@@ -224,7 +221,7 @@ test "a mouse keeps its ring as it crosses others, and after a click it can stop
   for number in 5..=8 {
     tab.hover(row(number))
     wait(delay)
-    expect chosen(tab) == ["4"] and tab.is_visible("Click to hold stage {number}.")
+    expect chosen(tab) == ["4"] and tab.is_visible("Click to choose stage {number}.")
   }
 
   tab.hover(watch)
