@@ -200,6 +200,26 @@ test "a hailstone on the ground is measured without its meltwater" {
   expect story.summary_of(speck).starts_with(summary)
 }
 
+const meager_winter = Storm { updraft: :weak, water: :lean, season: :winter }
+
+test "graupel on the ground is measured without its meltwater too, and snow with it" {
+  (seed, fate, width) = each(
+    (32, Fate.graupel, "4.9 mm"),
+    (46, Fate.graupel, "4.8 mm"),
+    (95, Fate.graupel, "5.0 mm"),
+    (61, Fate.hail, "5.0 mm"),
+    (2, Fate.snow, "2.0 mm"),
+  )
+  speck = finished(seed, storm: meager_winter)
+  expect speck.fate == fate and story.width_of(speck) == width
+}
+
+test "graupel counts its water right up to the tick before it lands" {
+  var speck = Speck.born(meager_winter, 32)
+  for _ in 1..finished(32, storm: meager_winter).ticks { speck.tick() }
+  expect speck.fate is none and story.width_of(speck) == "5.1 mm"
+}
+
 test "a width counts the water, until the speck has landed as hail" (storm: Storm, seed: u16) {
   var speck = Speck.born(storm, seed)
   while speck.fate is none {

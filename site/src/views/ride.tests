@@ -53,6 +53,31 @@ test "one droplet is tried in four storms, and each is listed once" {
   expect followed(tab) == ["Hailstone", "26 mm wide"] and tries(tab).is_empty()
 }
 
+test "graupel that's too small to count as hail is shown as under 5 mm, in the panel and the list" {
+  set_time_limit(2m)
+  tab = open_storm()
+  change_storm(tab, "Violent, Rich, Spring")
+  for _ in 0..5 {
+    tab.click(hail_tour)
+    tab.click("Let go")
+  }
+
+  tab.click(hail_tour)
+  tab.click("Skip to the end")
+  try_in(tab, "Weak, Lean, Winter")
+  tab.click("Skip to the end")
+  expect tab.is_visible("It landed as graupel, which is too small to count as hail.")
+  expect followed(tab) == ["Graupel", "4.9 mm wide"]
+  expect tries(tab) == [
+    "Violent, Rich, Spring Hail at 78:06, 50 mm wide",
+    "Weak, Lean, Winter Graupel at 25:50, 4.9 mm wide",
+  ]
+
+  tab.click("Find another")
+  wait(1s)
+  expect tally(tab).starts_with("129 99 20 ")
+}
+
 test "each of a hen's egg's 31 layers can be pointed at" {
   set_time_limit(2m)
   tab = open_storm()
