@@ -27,6 +27,8 @@ pub type Speck {
 }
   // However it was met, whatever has landed as hail is on the ground, with ice 5 mm wide or more.
   claim if @fate == :hail { @at.y <= 0.0 and 2 * @body.ice.radius >= 5_000_000 }
+  // Whatever has landed as graupel has less.
+  claim if @fate == :graupel { 2 * @body.ice.radius < 5_000_000 }
   // It never leaves its storm.
   claim every method { @storm == old @storm }
 
@@ -89,6 +91,10 @@ pub fn Speck.measured_radius(self) -> F64 {
   // A hailstone on the ground is just as wide as its layers add up to. All else counts its water.
   spec layers = @body.ice.layers.sum(layer => layer.thickness)
   claim identical(result, if @fate == :hail { F64(layers) / 1e6 } else { @body.radius() })
+
+  // However it's measured, what's too small to count as hail is never wider than what counts.
+  claim if @fate == :graupel { 2.0 * result <= 5.0 }
+  claim if @fate == :hail { 2.0 * result >= 5.0 }
 
   if @fate == :hail { F64(@body.ice.radius) / 1e6 } else { @body.radius() }
 }
