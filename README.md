@@ -76,14 +76,15 @@ isn't snow. Graupel and snow land as what they are, if they don't melt first, an
 Ice under 5 mm that lands inside a larger drop of its meltwater is rain. Rain that lands in air at
 or below 0 °C is called freezing rain, and tallied as rain.
 
-Once a speck has landed as hail, its width and the thing that it's compared to go by its ice alone.
-By the width that's shown, it's a golf ball from 40 mm, a hen's egg from 50, a tennis ball from 60
-and a baseball from 70. In flight, and for anything else that lands, the width counts the water too.
-The picture always shows both.
+Once a speck has landed as hail or graupel, its width goes by its ice alone. It's rounded, so either
+may read 5.0 mm. By the width that's shown, hail is a golf ball from 40 mm, a hen's egg from 50, a
+tennis ball from 60 and a baseball from 70. In flight, and for landed snow and rain, the width
+counts the water too. The picture always shows both.
 
 Proved: whatever reaches the ground lands as what it is, and whatever has landed as hail has ice 5
-mm wide or more, wherever it was met. A landed hailstone is measured as just what its layers add up
-to. Only tested: freezing rain, and that only hail can be cut open.
+mm wide or more, wherever it was met. Landed hail or graupel is measured as just what its layers add
+up to, and the graupel is never wider than the hail. Only tested: freezing rain, and that only hail
+can be cut open.
 
 **A hailstone's layers match its recorded stages one for one and in order, apart from those that
 melted away.** A stage is an unbroken spell of growing one kind of ice. The first is the drop

@@ -88,15 +88,19 @@ pub fn Speck.height(self) -> Int { height_of(@at) }
 
 // The radius from which its width is given, in millimeters.
 pub fn Speck.measured_radius(self) -> F64 {
-  // A hailstone on the ground is just as wide as its layers add up to. All else counts its water.
+  // Hail or graupel on the ground is just as wide as its layers add up to. All else counts its
+  // water.
   spec layers = @body.ice.layers.sum(layer => layer.thickness)
-  claim identical(result, if @fate == :hail { F64(layers) / 1e6 } else { @body.radius() })
+  claim identical(
+    result,
+    if @fate == :hail or @fate == :graupel { F64(layers) / 1e6 } else { @body.radius() },
+  )
 
   // However it's measured, what's too small to count as hail is never wider than what counts.
   claim if @fate == :graupel { 2.0 * result <= 5.0 }
   claim if @fate == :hail { 2.0 * result >= 5.0 }
 
-  if @fate == :hail { F64(@body.ice.radius) / 1e6 } else { @body.radius() }
+  if @fate is some(:hail | :graupel) { F64(@body.ice.radius) / 1e6 } else { @body.radius() }
 }
 
 fn height_of(at: Point) -> Int { at.y.round().to_int_clamped() }

@@ -220,7 +220,10 @@ test "graupel counts its water right up to the tick before it lands" {
   expect speck.fate is none and story.width_of(speck) == "5.1 mm"
 }
 
-test "a width counts the water, until the speck has landed as hail" (storm: Storm, seed: u16) {
+test "a width counts the water, until the speck has landed as hail or graupel" (
+  storm: Storm,
+  seed: u16,
+) {
   var speck = Speck.born(storm, seed)
   while speck.fate is none {
     expect story.width_of(speck) == words.length(speck.body.radius() * 0.002)
@@ -228,7 +231,8 @@ test "a width counts the water, until the speck has landed as hail" (storm: Stor
   }
 
   ice = F64(speck.body.ice.layers.sum(layer => layer.thickness)) / 1e6
-  width = words.length(0.002 * if speck.fate == :hail { ice } else { speck.body.radius() })
+  is_solid = speck.fate == :hail or speck.fate == :graupel
+  width = words.length(0.002 * if is_solid { ice } else { speck.body.radius() })
   expect story.width_of(speck) == width
   if speck.fate == :hail {
     expect story.summary_of(speck).starts_with("It's {width} wide,")
