@@ -64,9 +64,10 @@ moisture. A test pins the paths, ice and water of droplets 0 to 199 in today's s
 **Nothing melts into snow.** Snow is over three fifths frost by depth, with at least four times as
 much frost as refrozen meltwater. A speck turns into snow only in a tick in which it freezes from a
 drop or grows frost, and then just if it meets that measure. It stops being snow when it no longer
-does. Other ice is graupel, or hail from 5 mm wide, however much frost it bares as it melts. Once
-its meltwater is as large as its ice, any of them counts as a drop, and the ice inside is drawn as a
-flake only if it was snow until then.
+does. Other ice is graupel, or hail from 5 mm wide, however much frost it bares as it melts. So
+melting snow that no longer meets the measure is graupel, or hail. Once its meltwater is as large as
+its ice, any of them counts as a drop, and the ice inside is drawn as a flake only if it was snow
+until then.
 
 Proved: when a speck turns into snow and stops being snow, which of graupel, hail and a drop it is
 otherwise, and that the shape chosen for its ice agrees.

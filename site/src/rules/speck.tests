@@ -248,8 +248,8 @@ test "ice under 5 mm that lands in a larger drop is rain, and as wide as that dr
 }
 
 // Each name that this droplet takes, and when.
-fn names_of(seed: Int) -> List<Text> {
-  var speck = Speck.born(today, seed), names = List<Text>()
+fn names_of(seed: Int, storm: Storm = today) -> List<Text> {
+  var speck = Speck.born(storm, seed), names = List<Text>()
   while speck.fate is none {
     before = copy speck.body
     speck.tick()
@@ -270,6 +270,12 @@ test "graupel with frost inside it stays graupel as it melts" {
 test "graupel still turns into snow as it grows frost" {
   expect names_of(55)[2..6]
     == ["4:50 Graupel", "10:54 Snowflake", "32:20 Graupel", "34:50 Raindrop"]
+}
+
+test "a large snowflake that melts until it's no longer snow is a hailstone" {
+  names = names_of(852, storm: meager_winter)
+  at = names.find("61:10 Hailstone") else panic("it has that name then")
+  expect names[at - 1].ends_with("Snowflake")
 }
 
 test "rain that lands in freezing air is freezing rain" {
