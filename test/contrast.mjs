@@ -1,0 +1,70 @@
+#!/usr/bin/env node
+// The page in light and dark contrast themes. It's a script, since a page test can't force colors.
+import { withPage } from "./support/chromium.mjs";
+
+function expect(isTrue, message) {
+  if (isTrue) return;
+  console.error(message);
+  process.exitCode = 1;
+}
+
+// In the page: one property of the style of each element that matches.
+function styles(selector, property) {
+  return [...document.querySelectorAll(selector)].map(it => getComputedStyle(it)[property]);
+}
+
+// In the page: each piece of text that shows inside this element, and its contrast with what's
+// behind it, from 1 to 21.
+function contrasts(selector) {
+  const parts = color => color.match(/[\d.]+/g).map(Number);
+  const over = ([red, green, blue, opacity = 1], under) =>
+    [red, green, blue].map((part, at) => part * opacity + under[at] * (1 - opacity));
+  const behind = element => element
+    ? over(parts(getComputedStyle(element).backgroundColor), behind(element.parentElement))
+    : [128, 128, 128];
+  const linear = part => (part <= 10 ? part / 3295 : ((part / 255 + 0.055) / 1.055) ** 2.4);
+  const light = ([red, green, blue]) =>
+    0.2126 * linear(red) + 0.7152 * linear(green) + 0.0722 * linear(blue) + 0.05;
+  const hasText = it => [...it.childNodes].some(node => node.nodeType === 3 && node.data.trim());
+
+  return [...document.querySelectorAll(`${selector} *`)]
+    .filter(it => hasText(it) && it.checkVisibility({ visibilityProperty: true }))
+    .filter(it => !it.closest(":disabled"))
+    .map(it => {
+      const paper = behind(it);
+      const ratio = light(over(parts(getComputedStyle(it).color), paper)) / light(paper);
+      return { text: it.textContent, ratio: Math.max(ratio, 1 / ratio) };
+    });
+}
+
+const isOpaque = color => color.startsWith("rgb(");
+const themed = theme => ({ "forced-colors": "active", "prefers-color-scheme": theme });
+const toTheStone = ["Follow a droplet that becomes hail", "Skip to the end", "Cut it open"];
+
+// These are droplets, rain, snow, graupel and hail.
+const speckColors = [
+  "rgb(159, 220, 255)",
+  "rgb(91, 155, 255)",
+  "rgb(255, 255, 255)",
+  "rgb(220, 180, 255)",
+  "rgb(255, 230, 128)",
+];
+
+async function checkFourthStage(page, theme) {
+  await page.open(1280, 800, themed(theme));
+  const dots = await page.run(styles, ".legend .dot", "backgroundColor");
+  expect(`${dots}` === `${speckColors}`, `${theme}: the legend's dots are ${dots}`);
+
+  for (const name of [...toTheStone, "stage-3"]) await page.press(name);
+  const [paper] = await page.run(styles, "dialog", "backgroundColor");
+  expect(isOpaque(paper), `${theme}: the panel shows through the cut stone`);
+  const row = await page.run(contrasts, "#stage-3");
+  for (const words of ["Frost", "282 µm thick"]) {
+    const { ratio } = row.find(it => it.text === words);
+    expect(ratio >= 7, `${theme}: "${words}" has a contrast of ${ratio.toFixed(1)}`);
+  }
+}
+
+await withPage(async page => {
+  for (const theme of ["light", "dark"]) await checkFourthStage(page, theme);
+});
