@@ -13,8 +13,8 @@ function styles(selector, property) {
   return [...document.querySelectorAll(selector)].map(it => getComputedStyle(it)[property]);
 }
 
-// In the page: each piece of text that shows inside this element, and its contrast with what's
-// behind it, from 1 to 21.
+// In the page: each piece of text that shows inside this element, its contrast from 1 to 21, and
+// how light the paper behind it is.
 function contrasts(selector) {
   const parts = color => color.match(/[\d.]+/g).map(Number);
   const over = ([red, green, blue, opacity = 1], under) =>
@@ -33,8 +33,19 @@ function contrasts(selector) {
     .map(it => {
       const paper = behind(it);
       const ratio = light(over(parts(getComputedStyle(it).color), paper)) / light(paper);
-      return { text: it.textContent, ratio: Math.max(ratio, 1 / ratio) };
+      return { text: it.textContent, ratio: Math.max(ratio, 1 / ratio), paper: light(paper) };
     });
+}
+
+// In the page: a color that's set from the program stands for a kind of speck or ice. These are the
+// ones that aren't shown. A stage that has melted away never has one.
+function lostColors() {
+  const pen = new OffscreenCanvas(1, 1).getContext("2d");
+  const inHex = color => Object.assign(pen, { fillStyle: color }).fillStyle;
+  return [...document.querySelectorAll("[style]:not(.gone)")].flatMap(it => {
+    const meant = it.style.backgroundColor || it.style.getPropertyValue("--ice");
+    return meant && inHex(meant) !== inHex(getComputedStyle(it).backgroundColor) ? [meant] : [];
+  });
 }
 
 const isOpaque = color => color.startsWith("rgb(");
@@ -65,6 +76,41 @@ async function checkFourthStage(page, theme) {
   }
 }
 
+async function checkScreen(page, where) {
+  const lost = await page.run(lostColors);
+  expect(lost.length === 0, `${where}: these colors have been lost: ${lost}`);
+  const crosshair = await page.run(styles, ".crosshair", "backgroundImage");
+  expect(!crosshair.includes("none"), `${where}: the crosshair has gone`);
+
+  const papers = await page.run(styles, "dialog[open]", "backgroundColor");
+  expect(papers.every(isOpaque), `${where}: a dialog is see-through`);
+  for (const { text, ratio } of await page.run(contrasts, papers.length ? "dialog" : "main")) {
+    expect(ratio >= 4.5, `${where}: "${text}" has a contrast of ${ratio.toFixed(1)}`);
+  }
+
+  // The chosen row's background stands out from the others'.
+  const chosen = (await page.run(contrasts, ".record [aria-pressed=true]")).at(-1);
+  const other = (await page.run(contrasts, ".record [aria-pressed=false]")).at(-1);
+  if (chosen) {
+    const ratio = Math.max(chosen.paper / other.paper, other.paper / chosen.paper);
+    expect(ratio >= 3, `${where}: the chosen row has a contrast of ${ratio.toFixed(1)}`);
+  }
+}
+
+// Goes through each screen and dialog, and chooses every stage.
+async function checkEveryScreen(page, theme, width) {
+  await page.open(width, 800, themed(theme));
+  await checkScreen(page, `${theme}, ${width} wide, at first`);
+  const stages = Array.from({ length: 10 }, (_, at) => `stage-${at}`);
+  for (const name of ["Change the storm", "Cancel", ...toTheStone, ...stages]) {
+    await page.press(name);
+    await checkScreen(page, `${theme}, ${width} wide, after "${name}"`);
+  }
+}
+
 await withPage(async page => {
-  for (const theme of ["light", "dark"]) await checkFourthStage(page, theme);
+  for (const theme of ["light", "dark"]) {
+    await checkFourthStage(page, theme);
+    for (const width of [1280, 390]) await checkEveryScreen(page, theme, width);
+  }
 });
