@@ -7,9 +7,9 @@ what else it could have been.
 
 It's written in Stet, whose pages are experimental. It has been tried only in Chromium.
 
-    stet run --watch    # serves it at http://127.0.0.1:8080, and needs Node 22.15 or later
-    stet prove          # proves the claims
-    stet test           # runs the tests, some of them in Chromium
+    stet run --watch     # serves it at http://127.0.0.1:8080, and needs Node 22.15 or later
+    stet prove           # proves the claims
+    stet test --scripts  # runs the tests, some of them in Chromium
 
 ## Using it
 
@@ -257,6 +257,12 @@ mouse stops showing the ring that it was on.
 
 Only tested: all of this, for each stage of one stone in twelve windows, and of another in three.
 
+**It can be read in a light or dark contrast theme.** Nothing shows through a dialog, and the chosen
+row has the theme's highlight. The dots and the stages' numbered disks keep the colors that they
+stand for, with a rim in the theme's own, and the crosshair still shows.
+
+Only tested: all of this, on each screen, with forced colors as Chromium emulates them.
+
 ## What's simplified
 
 - The storm is steady and flat, and the rates are rough fits. Ice never evaporates, and specks don't
@@ -277,6 +283,7 @@ Only tested: all of this, for each stage of one stone in twelve windows, and of 
   storm.stet, body.stet, ice.stet and visit.stet.
 - site/src/paint/ draws on canvases, site/src/views/ has the markup, and site/src/state.stet has the
   page's state. The claims on handlers are in state.stet and views/stage.stet.
+- test/ has the check of contrast themes. It's a Node script, since a page test can't force colors.
 - proofs/ has the proofs that took a long search. `stet prove` writes it.
 
 It uses Stet's look, icons, dialog, toasts, list_keys and extra/gestures. It leaves out

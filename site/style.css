@@ -292,7 +292,7 @@ main h2 {
   max-width: none;
   height: min(48rem, 100dvh - 2rem);
   max-height: none;
-  background: radial-gradient(circle at 30% 50%, #17233f, var(--night) 60%);
+  background: radial-gradient(circle at 30% 50%, #17233f, var(--night) 60%) var(--night);
   color: inherit;
 }
 
@@ -401,4 +401,20 @@ main h2 {
   .legend { top: 0.5rem; gap: 0 0.7rem; font-size: 0.75rem }
   .pin { padding: 0 0.45rem; font-size: 0.72rem }
   .inset { top: 0.5rem; right: 0.5rem }
+}
+
+/* A contrast theme replaces every color and drops every gradient, unless it's told not to. */
+@media (forced-colors: active) {
+  .crosshair, .dot, .swatch:not(.gone) { forced-color-adjust: none }
+
+  /* The rim shows a white dot on a white page. */
+  .dot, .swatch:not(.gone) { outline: 1px solid CanvasText }
+
+  .record .stage-row[aria-pressed="true"] {
+    --quiet: HighlightText;
+    background: Highlight;
+    color: HighlightText;
+    outline-color: HighlightText;
+    outline-offset: -4px;
+  }
 }
