@@ -160,3 +160,21 @@ test "the slice stays in sight, and zooming all the way out shows the whole stor
     expect visit.camera.shows(visit.camera.to_screen(corner), 0.0)
   }
 }
+
+test "after zooming in anywhere, zooming all the way out gives the view that it opened on" (
+  width: Side,
+  height: Side,
+  shares: Shares,
+  way_out: Shares,
+) {
+  (scale_in, scale_out) = (each(1.1, 3.3, 1e6), each(0.98, 0.3, 0.0))
+  var visit = after(width, height, [])
+  first = copy visit.camera
+  pixel = pixel_in_slice(first, shares)
+  visit.gesture(pixel, pixel, scale_in)
+  while visit.camera.span < first.span {
+    visit.gesture(way_out.of(first.size), way_out.of(first.size), scale_out)
+  }
+
+  expect is_under(visit.camera, first.center, first.middle())
+}

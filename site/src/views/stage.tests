@@ -88,8 +88,9 @@ test "the wheel stays on the anvil, a drag then doesn't jump, and it zooms back 
   }
 
   tab.pointer_up()
-  for _ in 0..2 { tab.scroll_by("Dive in: Anvil", 0.0, 100.0) }
+  tab.press_in(picture, "0")
   expect_whole_storm(tab)
+  expect pin_of(tab, "Anvil") == anvil
 }
 
 test "the page opens with the crosshair on the cloud, and the slider stays there" {
