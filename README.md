@@ -146,7 +146,8 @@ it shows.
 stays under the pointer, between your fingers or, for the slider and the keys, at the crosshair. A
 drag afterward doesn't jump. The view may slide as you zoom out, or zoom in on a spot outside the
 slice, and you can't drag the storm out of sight. The whole storm opens with the crosshair on the
-cloud, at most 11 km up, so a tall window shows more ground.
+cloud, at most 11 km up, so a tall window shows more ground. Zooming all the way out goes back to
+that view, apart from how far you've dragged it sideways.
 
 Only tested: all of this, after random gestures in windows from 150 to 4,000 pixels each way.
 

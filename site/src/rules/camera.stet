@@ -82,7 +82,7 @@ pub fn Camera.pin(edit self, at: Point, pixel: Point, span: F64) {
 
 // A gesture: what was at `from` is now at `to`, and `scale` times as large.
 pub fn Camera.steer(edit self, from: Point, to: Point, scale: F64) {
-  (spot, before) = (@to_world(from), @center)
+  (spot, before, room_before) = (@to_world(from), @center, @room_aside())
   @pin(spot, to, @span / scale)
   wanted = @center + (spot - @to_world(to))
   is_in_slice = 0.0 <= spot.x <= storm.width and 0.0 <= spot.y <= storm.height
@@ -92,8 +92,16 @@ pub fn Camera.steer(edit self, from: Point, to: Point, scale: F64) {
   } else if scale == 1.0 {
     // If it did, a drag goes no further that way, and doesn't jump back.
     @center = between(before, @center, wanted)
+  } else if scale < 1.0 {
+    // Zooming out ends on the whole storm, apart from how far she has dragged that aside.
+    home = @whole_storm_center().x
+    room = @room_aside() + max(0.0, (before.x - home).abs() - room_before)
+    @center.x = @center.x.clamp(home - room, home + room)
   }
 }
+
+// How far east or west of the whole storm's center a zoom to this span can go, with no dragging.
+fn Camera.room_aside(self) -> F64 { storm.width / 2.0 * (1.0 - @span / @widest_span()) }
 
 // The point nearest to `wanted`, in the rectangle that has these opposite corners.
 fn between(a: Point, b: Point, wanted: Point) -> Point {
