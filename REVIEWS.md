@@ -1,5 +1,7 @@
 # Reviews
 
+The bugs in both of these have been fixed, and their questions settled. README.md has the rules.
+
 ## 2027-01-09, of 761c84c
 
 I drove the built page in Chromium by mouse, keys and emulated touch, in windows from 320 to 1920
