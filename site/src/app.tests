@@ -1,8 +1,9 @@
 import math { tau }
-import test_tabs { BrowserTab, becomes_true, css, open_blank_tab, wait }
+import test_tabs { BrowserTab, becomes_true, css, wait }
 import ./helpers {
-  borrowed_note, first_stones_places, followed, is_hail_yellow, line_through, map_pixels,
-  meet_nursery_stone, nursery_stones_places, open_storm, picture, readings, scale,
+  borrowed_note, first_stones_places, followed, hail_tour, is_hail_yellow, line_through, map_pixels,
+  meet_nursery_stone, nursery_stones_places, open_at, open_storm, picture, rain_tour, readings,
+  scale, snow_tour,
 }
 import ./rules/point { Point }
 
@@ -79,7 +80,7 @@ test "the slider and the keys zoom, and a drag moves what's under the pointer" {
 test "a droplet is followed up through the cloud, and lands as rain" {
   set_time_limit(2m)
   tab = open_storm()
-  tab.double_click("Follow a droplet that becomes rain")
+  tab.double_click(rain_tour)
   wait(5s)
   expect followed(tab)[0] == "Cloud droplet"
   expect tab.has_text(css(".news"), "Growing")
@@ -96,7 +97,7 @@ test "a droplet is followed up through the cloud, and lands as rain" {
 test "zooming, dragging, keys and resizing during a journey don't change how it ends" {
   set_time_limit(2m)
   tab = open_storm()
-  tab.click("Follow a droplet that becomes hail")
+  tab.click(hail_tour)
   if each(false, true) {
     tab.click("Fast")
     for depth in ["200", "0", "90", "170", "10"] {
@@ -117,7 +118,7 @@ test "zooming, dragging, keys and resizing during a journey don't change how it 
 test "a pause holds the journey still, but not the zoom" {
   set_time_limit(2m)
   tab = open_storm()
-  tab.click("Follow a droplet that becomes snow")
+  tab.click(snow_tour)
   tab.click("Pause")
   wait(5s)
   expect tab.is_visible("Around it, 0:00 into its life") and scale(tab)[0].ends_with("µm")
@@ -164,7 +165,7 @@ test "the nearest speck can be locked onto from the keyboard, and empty air says
 test "a key's repeats move the view, and do nothing else" {
   set_time_limit(2m)
   tab = open_storm()
-  tab.click("Follow a droplet that becomes hail")
+  tab.click(hail_tour)
   tab.click("Pause")
 
   // Each key is held while a button undoes what its press did.
@@ -193,12 +194,7 @@ test "a key's repeats move the view, and do nothing else" {
 
 test "on a phone everything fits, a pinch zooms, and an interrupted touch picks nothing" {
   set_time_limit(2m)
-  tab = open_blank_tab()
-  tab.add_touch_screen()
-  tab.resize(390, 780)
-  tab.visit("/")
-  tab.set_frame_rate(4)
-  wait(1s)
+  tab = open_at(390, 780, has_touch: true)
   expect not tab.overflows_horizontally(css("html")) and scale(tab) == ["5 km"]
 
   // The first finger lands on a pin, and the two end up four times as far apart.
@@ -209,7 +205,7 @@ test "on a phone everything fits, a pinch zooms, and an interrupted touch picks 
   tab.cancel_touch()
   expect scale(tab) == ["1 km"] and followed(tab).is_empty()
 
-  tab.tap("Follow a droplet that becomes hail")
+  tab.tap(hail_tour)
   wait(1s)
   tab.tap("Skip to the end")
   wait(1s)
@@ -242,7 +238,7 @@ test "with reduced motion, a dive is a cut" {
 test "the followed speck is drawn in the middle, at the size that the panel gives" {
   set_time_limit(2m)
   tab = open_storm()
-  tab.click("Follow a droplet that becomes hail")
+  tab.click(hail_tour)
   tab.click("Skip to the end")
   wait(6s)
 
@@ -257,7 +253,7 @@ test "the followed speck is drawn in the middle, at the size that the panel give
 test "the trail shows where it has been, and Close-up goes back to the same speck" {
   set_time_limit(2m)
   tab = open_storm()
-  tab.click("Follow a droplet that becomes hail")
+  tab.click(hail_tour)
   tab.click("Skip to the end")
   wait(6s)
   tab.type("Zoom", "0")
@@ -277,7 +273,7 @@ test "the trail shows where it has been, and Close-up goes back to the same spec
 test "the trail stops at the speck" {
   set_time_limit(2m)
   tab = open_storm()
-  tab.click("Follow a droplet that becomes hail")
+  tab.click(hail_tour)
   wait(24s)
   tab.click("Pause")
   tab.type("Zoom", "27")
@@ -294,7 +290,7 @@ test "the small map shows the path that the speck took" {
 
   // Its line is so thin that only a sharp screen has a pixel wholly inside it.
   tab.resize(1280, 800, pixel_ratio: 2.0)
-  tab.click("Follow a droplet that becomes hail")
+  tab.click(hail_tour)
   tab.click("Skip to the end")
   wait(2s)
   map = css(".inset canvas")
@@ -314,7 +310,7 @@ test "random clicks and keys break nothing" {
 test "the panel logs the stages as they happen, with the latest first" {
   set_time_limit(2m)
   tab = open_storm()
-  tab.click("Follow a droplet that becomes hail")
+  tab.click(hail_tour)
   expect tab.is_visible("It has never frozen.")
 
   // At 1,560 m it's 17.1 °C, and the edge of the updraft adds 0.7.
@@ -413,7 +409,7 @@ test "a borrowed past is dashed on the picture and the small map, and the panel 
 test "a tour's droplet or a speck of the wide view has no word of a borrowed past" {
   set_time_limit(2m)
   tab = open_storm()
-  tab.click("Follow a droplet that becomes hail")
+  tab.click(hail_tour)
   expect followed(tab)[0] == "Cloud droplet" and not tab.has_text(css("#panel"), "borrowed")
   tab.click("Let go")
   tab.press_in(picture, "0")

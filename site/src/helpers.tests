@@ -1,5 +1,5 @@
 // What the page tests share.
-import test_tabs { BrowserTab, TestColor, css, open_tab, wait }
+import test_tabs { BrowserTab, TestColor, css, open_blank_tab, wait }
 import ./rules/camera { Camera }
 import ./rules/census { Census }
 import ./rules/motes
@@ -11,13 +11,58 @@ import ./rules/world { World }
 import ./rules/storm { Storm, today }
 
 pub const picture = css("#storm")
+pub const hail_tour = "Follow a droplet that becomes hail"
+pub const rain_tour = "Follow a droplet that becomes rain"
+pub const snow_tour = "Follow a droplet that becomes snow"
 
-// The picture is then 920 by 800. A low frame rate keeps long journeys quick to test.
-pub fn open_storm() -> BrowserTab {
-  tab = open_tab("/")
-  tab.resize(1280, 800)
+// A low frame rate keeps long journeys quick to test.
+pub fn open_at(width: Int, height: Int, has_touch: Bool = false) -> BrowserTab {
+  tab = open_blank_tab()
+  if has_touch { tab.add_touch_screen() }
+  tab.resize(width, height)
+  tab.visit("/")
   tab.set_frame_rate(4)
   wait(1s)
+  tab
+}
+
+// The picture is then 920 by 800.
+pub fn open_storm() -> BrowserTab { open_at(1280, 800) }
+
+pub type Input = mouse | keyboard | finger
+
+pub fn press(tab: BrowserTab, button: Str, input: Input) {
+  match input {
+    :mouse => tab.click(button)
+    :keyboard => tab.press_in(button, "enter")
+    :finger => tab.tap(button)
+  }
+}
+
+// Lets go of the Hail tour's droplets until it comes to this turn, which counts from 1.
+pub fn take_hail_tour(tab: BrowserTab, turn: Int) {
+  tab.click(hail_tour)
+  for _ in 1..turn {
+    tab.click("Let go")
+    tab.click(hail_tour)
+  }
+}
+
+// Skips to the end of the followed hailstone's journey, and waits for the stone to swing open.
+pub fn land_and_cut(tab: BrowserTab, input: Input = :mouse) {
+  press(tab, "Skip to the end", input)
+
+  // One button takes the other's place, so a quick second tap would count as a double tap.
+  if input == :finger { wait(1s) }
+  press(tab, "Cut it open", input)
+  wait(2s)
+}
+
+// Opens the page, and cuts the stone that the Hail tour gives at this turn.
+pub fn cut_stone(turn: Int) -> BrowserTab {
+  tab = open_storm()
+  take_hail_tour(tab, turn)
+  land_and_cut(tab)
   tab
 }
 
@@ -53,17 +98,21 @@ pub fn try_in(tab: BrowserTab, name: Str) {
 
 pub fn tries(tab: BrowserTab) -> List<Text> { tab.texts(css(".tries li")) }
 
-pub fn cut_first_stone() -> BrowserTab {
-  tab = open_storm()
-  tab.click("Follow a droplet that becomes hail")
-  tab.click("Skip to the end")
-  tab.click("Cut it open")
-  wait(2s)
-  tab
-}
-
 // The followed speck's name and width.
 pub fn followed(tab: BrowserTab) -> List<Text> { tab.texts(css(".speck header > *")) }
+
+// The followed speck's name, width and age.
+pub fn moment(tab: BrowserTab) -> Text {
+  age = tab.texts(css("#around"))[0].split_text(" ").list()[2]
+  "{followed(tab).join(", ")}, {age}"
+}
+
+// Presses a button that follows a droplet, skips to the end, and gives that moment.
+pub fn follow_to_end(tab: BrowserTab, button: Str) -> Text {
+  tab.click(button)
+  tab.click("Skip to the end")
+  moment(tab)
+}
 
 // Where the first hail tour's droplet is every two minutes while it's hail, until it's nearly down.
 pub fn first_stones_places() -> List<Point> {

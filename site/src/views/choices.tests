@@ -1,20 +1,10 @@
-import test_tabs { BrowserTab, css, open_blank_tab, wait }
+import test_tabs { css, wait }
 import ../helpers {
-  change_storm, confirm_storm, followed, open_storm, picture, readings, scale, storm_name, tally,
+  change_storm, confirm_storm, follow_to_end, followed, hail_tour, open_at, open_storm, picture,
+  readings, scale, snow_tour, storm_name, tally,
 }
 
 with test_tabs
-
-const hail_tour = "Follow a droplet that becomes hail"
-const snow_tour = "Follow a droplet that becomes snow"
-
-// Follows a droplet to its end, and gives its name, its width and when it ended.
-fn ride(tab: BrowserTab, button: Str) -> Text {
-  tab.click(button)
-  tab.click("Skip to the end")
-  age = tab.texts(css("#around"))[0].split_text(" ").list()[2]
-  "{followed(tab).join(", ")}, {age}"
-}
 
 test "the readings follow the choice, and the camera, the speed and the pause stay" {
   set_time_limit(2m)
@@ -53,11 +43,11 @@ test "backing out changes nothing, and forgets what was chosen" {
 test "a violent storm has its own tally and tours, and its stones name it" {
   set_time_limit(2m)
   tab = open_storm()
-  expect ride(tab, hail_tour) == "Hailstone, 26 mm wide, 40:24"
+  expect follow_to_end(tab, hail_tour) == "Hailstone, 26 mm wide, 40:24"
   tab.click("Find another")
   change_storm(tab, "Violent, Rich, Summer")
   expect tally(tab) == "35 0 0 69 0 196" and tab.is_visible("Widest hail: 70 mm")
-  expect ride(tab, "Follow the widest") == "Hailstone, 70 mm wide, 97:12"
+  expect follow_to_end(tab, "Follow the widest") == "Hailstone, 70 mm wide, 97:12"
   tab.click("Cut it open")
   expect storm_name(tab) == ["Violent, Rich, Summer", "Violent, Rich, Summer"]
   expect tab.is_visible(
@@ -65,12 +55,12 @@ test "a violent storm has its own tally and tours, and its stones name it" {
   )
   tab.click("Close")
   tab.click("Find another")
-  expect ride(tab, hail_tour) == "Hailstone, 63 mm wide, 76:32"
+  expect follow_to_end(tab, hail_tour) == "Hailstone, 63 mm wide, 76:32"
   tab.click("Find another")
 
   // The same storm again is no change, so the tour goes on to droplet 8.
   change_storm(tab, "Violent, Rich, Summer")
-  expect ride(tab, hail_tour) == "Hailstone, 32 mm wide, 58:50"
+  expect follow_to_end(tab, hail_tour) == "Hailstone, 32 mm wide, 58:50"
 }
 
 test "snow lands in winter and can't be cut open, and a weak summer storm has none to offer" {
@@ -78,7 +68,7 @@ test "snow lands in winter and can't be cut open, and a weak summer storm has no
   tab = open_storm()
   change_storm(tab, "Strong, Moist, Winter")
   expect tally(tab) == "133 42 28 13 1 83" and not tab.has_text(css("#panel"), "No snow")
-  expect ride(tab, snow_tour) == "Snowflake, 2.6 mm wide, 35:24"
+  expect follow_to_end(tab, snow_tour) == "Snowflake, 2.6 mm wide, 35:24"
   expect tab.is_visible("It landed as snow.") and not tab.is_visible("Cut it open")
   tab.click("Find another")
   change_storm(tab, "Weak, Moist, Summer")
@@ -89,7 +79,7 @@ test "snow lands in winter and can't be cut open, and a weak summer storm has no
 test "the page responds while a storm is built, and the last one confirmed wins" {
   set_time_limit(2m)
   tab = open_storm()
-  expect ride(tab, hail_tour) == "Hailstone, 26 mm wide, 40:24"
+  expect follow_to_end(tab, hail_tour) == "Hailstone, 26 mm wide, 40:24"
   tab.click("Find another")
 
   // In a test, a storm takes 10 ms to build, and only a wait moves the clock.
@@ -112,7 +102,8 @@ test "the page responds while a storm is built, and the last one confirmed wins"
   tab.click("Let go")
 
   change_storm(tab, "Strong, Moist, Summer")
-  expect tally(tab) == "71 0 0 127 1 101" and ride(tab, hail_tour) == "Hailstone, 26 mm wide, 40:24"
+  expect tally(tab) == "71 0 0 127 1 101"
+    and follow_to_end(tab, hail_tour) == "Hailstone, 26 mm wide, 40:24"
 }
 
 test "the storm can be changed from the keyboard" {
@@ -126,12 +117,7 @@ test "the storm can be changed from the keyboard" {
 
 test "the storm can be changed on a small phone" {
   set_time_limit(2m)
-  tab = open_blank_tab()
-  tab.add_touch_screen()
-  tab.resize(320, 640)
-  tab.visit("/")
-  tab.set_frame_rate(4)
-  wait(1s)
+  tab = open_at(320, 640, has_touch: true)
   tab.tap("Change the storm")
   wait(1s)
   expect not tab.overflows_horizontally(css("dialog, dialog label"))

@@ -1,7 +1,8 @@
 import test_tabs { BoundingBox, BrowserTab, TestColor, css, wait }
 import ../helpers {
-  borrowed_note, cut_first_stone, first_stones_places, followed, is_hail_yellow, line_through,
-  map_pixels, meet_nursery_stone, nursery_stones_places, open_storm, readings,
+  borrowed_note, cut_stone, first_stones_places, followed, hail_tour, is_hail_yellow, land_and_cut,
+  line_through, map_pixels, meet_nursery_stone, nursery_stones_places, open_storm, readings,
+  take_hail_tour,
 }
 import ../rules/storm { today }
 
@@ -23,7 +24,7 @@ fn ice_of(color: TestColor) -> Text {
 
 test "the rings are the stages that didn't melt, in order, and each names its stage" {
   set_time_limit(2m)
-  tab = cut_first_stone()
+  tab = cut_stone(1)
   stages = tab.texts(css(".record .what"))
   expect stages == [
     "Frozen drop", "Clear ice", "Cloudy ice", "Frost", "Cloudy ice", "Clear ice", "Cloudy ice",
@@ -50,7 +51,7 @@ test "the rings are the stages that didn't melt, in order, and each names its st
 
 test "the map shows the path that the stone took" {
   set_time_limit(2m)
-  tab = cut_first_stone()
+  tab = cut_stone(1)
   box = tab.bounding_box(route)
   for at in first_stones_places() {
     (x, y) = (box.width * at.x / 26_000.0, box.height * 0.96 * (1.0 - at.y / 15_000.0))
@@ -74,7 +75,7 @@ fn marked_heights(tab: BrowserTab) -> List<Int> {
 
 test "choosing a stage marks where it happened, even if it melted away" {
   set_time_limit(2m)
-  tab = cut_first_stone()
+  tab = cut_stone(1)
   tab.click(css(".record li:nth-child(10) button"))
   wait(500ms)
   expect tab.texts(css("figcaption small")) == ["37:18 to 38:28 · 5.6 to 3.7 km · −10 to −0.1 °C"]
@@ -84,14 +85,14 @@ test "choosing a stage marks where it happened, even if it melted away" {
 
 test "Escape closes the cut but keeps the stone, and the next stone is cut afresh" {
   set_time_limit(2m)
-  tab = cut_first_stone()
+  tab = cut_stone(1)
   tab.click(css(".record li:nth-child(10) button"))
   tab.press("escape")
   expect not tab.is_visible("Inside your hailstone")
     and followed(tab) == ["Hailstone", "26 mm wide"]
 
   tab.click("Find another")
-  tab.click("Follow a droplet that becomes hail")
+  tab.click(hail_tour)
   expect not tab.is_visible("Cut it open")
   tab.click("Skip to the end")
   tab.resize(1900, 800)
@@ -102,7 +103,7 @@ test "Escape closes the cut but keeps the stone, and the next stone is cut afres
 
 test "Escape that's held a little too long still keeps the stone" {
   set_time_limit(2m)
-  tab = cut_first_stone()
+  tab = cut_stone(1)
   tab.key_down("escape")
   wait(500ms)
   tab.key_repeat("escape")
@@ -110,20 +111,9 @@ test "Escape that's held a little too long still keeps the stone" {
   expect followed(tab) == ["Hailstone", "26 mm wide"]
 }
 
-fn cut_second_stone() -> BrowserTab {
-  tab = open_storm()
-  tab.click("Follow a droplet that becomes hail")
-  tab.click("Let go")
-  tab.click("Follow a droplet that becomes hail")
-  tab.click("Skip to the end")
-  tab.click("Cut it open")
-  wait(2s)
-  tab
-}
-
 test "refrozen meltwater has a ring, a look and a sentence of its own" {
   set_time_limit(2m)
-  tab = cut_second_stone()
+  tab = cut_stone(2)
 
   // It's the last of eight thin layers that are widened to 0.55 mm each, in a face of 20.5 mm.
   side = tab.bounding_box(face).width
@@ -145,7 +135,7 @@ fn is_marked_at(tab: BrowserTab, second: Int) -> Bool {
 
 test "frost on either side of a dry spell is two rings, and the map marks neither in between" {
   set_time_limit(2m)
-  tab = cut_second_stone()
+  tab = cut_stone(2)
   side = tab.bounding_box(face).width
   cause = "It was catching almost no droplets, so it grew slowly from vapor."
 
@@ -163,7 +153,7 @@ test "frost on either side of a dry spell is two rings, and the map marks neithe
 
 test "a dark seam tells two rings of frost apart" {
   set_time_limit(2m)
-  tab = cut_second_stone()
+  tab = cut_stone(2)
   side = tab.bounding_box(face).width
 
   // From the middle of the one ring to the middle of the other is 6 pixels.
@@ -176,12 +166,7 @@ test "a dark seam tells two rings of frost apart" {
 test "the panel and the cut stone both give the width of a landed stone's ice" {
   set_time_limit(2m)
   tab = open_storm()
-  for _ in 0..3 {
-    tab.click("Follow a droplet that becomes hail")
-    tab.click("Let go")
-  }
-
-  tab.click("Follow a droplet that becomes hail")
+  take_hail_tour(tab, 4)
   tab.click("Skip to the end")
   expect followed(tab) == ["Hailstone", "23 mm wide"]
   tab.click("Cut it open")
@@ -195,9 +180,7 @@ test "a cut stone's borrowed past is dashed on its map, and its words say so" {
   tab = open_storm()
   tab.resize(1280, 800, pixel_ratio: 2.0)
   meet_nursery_stone(tab)
-  tab.click("Skip to the end")
-  tab.click("Cut it open")
-  wait(2s)
+  land_and_cut(tab)
   (before, after) = nursery_stones_places()
   expect line_through(tab, route, map_pixels(tab, route, before)) == :dashed
   expect line_through(tab, route, map_pixels(tab, route, after)) == :solid
@@ -215,7 +198,7 @@ test "a cut stone's borrowed past is dashed on its map, and its words say so" {
 
 test "a click takes the ring that's shown, though its caption is a long one" {
   set_time_limit(2m)
-  tab = cut_second_stone()
+  tab = cut_stone(2)
   tab.resize(820, 900)
   box = tab.bounding_box(face)
   tab.point_at(face, box.width / 2.0, box.height / 2.0 - 19.0)
@@ -232,7 +215,7 @@ test "a click takes the ring that's shown, though its caption is a long one" {
 
 test "a click takes the ring that's shown, after the stone has scrolled under a still mouse" {
   set_time_limit(2m)
-  tab = cut_second_stone()
+  tab = cut_stone(2)
   tab.resize(390, 800)
   tab.hover(face)
   expect tab.texts(css("figcaption b")) == ["1. Frozen drop."]
@@ -294,16 +277,14 @@ test "showing or choosing a stage moves nothing, and its caption is whole" {
     [(801, 900), (820, 900), (834, 900), (801, 545)],
     [(844, 390), (600, 900), (1280, 600), (1920, 1080)],
   )
-  expect_steady(cut_second_stone(), windows)
+  expect_steady(cut_stone(2), windows)
 }
 
 test "that also holds under a borrowed past's note, and for stages that have melted away" {
   set_time_limit(5m)
   tab = open_storm()
   meet_nursery_stone(tab)
-  tab.click("Skip to the end")
-  tab.click("Cut it open")
-  wait(2s)
+  land_and_cut(tab)
   expect tab.has_text(css(".record"), "melted away")
   expect_steady(tab, [(320, 568), (801, 545), (1280, 800)])
 }

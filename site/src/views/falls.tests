@@ -1,5 +1,5 @@
 import test_tabs { css }
-import ../helpers { change_storm, followed, open_storm, tally }
+import ../helpers { change_storm, followed, hail_tour, open_storm, tally }
 
 with test_tabs
 
@@ -22,7 +22,7 @@ test "the page opens on today's tally, and its widest stone can be followed from
   // That took no turn of the tour, whose first droplet is still 2755.
   tab.click("Close")
   tab.click("Find another")
-  tab.click("Follow a droplet that becomes hail")
+  tab.click(hail_tour)
   tab.click("Skip to the end")
   expect followed(tab) == ["Hailstone", "26 mm wide"]
 }

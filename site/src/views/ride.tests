@@ -1,15 +1,14 @@
-import test_tabs { BrowserTab, css, open_blank_tab, wait }
+import test_tabs { css, wait }
 import ../helpers {
-  change_storm, confirm_storm, followed, line_through, map_pixels, nursery_stones_places,
-  open_storm, picture, storm_name, tally, tries, try_again, try_in,
+  change_storm, confirm_storm, followed, hail_tour, land_and_cut, line_through, map_pixels,
+  nursery_stones_places, open_at, open_storm, picture, storm_name, take_hail_tour, tally, tries,
+  try_again, try_in,
 }
 import ../rules/journey { Journey }
 import ../rules/rings { rings }
 import ../rules/storm { Storm, today }
 
 with test_tabs
-
-const hail_tour = "Follow a droplet that becomes hail"
 
 const four_tries: List<Text> = [
   "Strong, Moist, Summer Hail at 40:24, 26 mm wide",
@@ -57,12 +56,7 @@ test "graupel that's too small to count as hail is shown as under 5 mm, in the p
   set_time_limit(2m)
   tab = open_storm()
   change_storm(tab, "Violent, Rich, Spring")
-  for _ in 0..5 {
-    tab.click(hail_tour)
-    tab.click("Let go")
-  }
-
-  tab.click(hail_tour)
+  take_hail_tour(tab, 6)
   tab.click("Skip to the end")
   try_in(tab, "Weak, Lean, Winter")
   tab.click("Skip to the end")
@@ -84,9 +78,7 @@ test "each of a hen's egg's 31 layers can be pointed at" {
   tab.click(hail_tour)
   tab.click("Skip to the end")
   try_in(tab, "Violent")
-  tab.click("Skip to the end")
-  tab.click("Cut it open")
-  wait(2s)
+  land_and_cut(tab)
   expect tab.is_visible(
     "It's 57 mm wide, the size of a hen's egg, with 31 layers. Another 5 melted away."
   )
@@ -155,11 +147,7 @@ test "another try works from the keyboard, and letting go keeps its storm" {
 
 test "another try works on a phone" {
   set_time_limit(2m)
-  tab = open_blank_tab()
-  tab.add_touch_screen()
-  tab.resize(390, 780)
-  tab.visit("/")
-  tab.set_frame_rate(4)
+  tab = open_at(390, 780, has_touch: true)
   for target in [
     hail_tour,
     "Skip to the end",
@@ -168,8 +156,8 @@ test "another try works on a phone" {
     "Start it there",
     "Skip to the end",
   ] {
-    wait(1s)
     tab.tap(target)
+    wait(1s)
   }
 
   expect tries(tab) == four_tries[..2] and not tab.overflows_horizontally(css("html, #panel"))

@@ -1,22 +1,12 @@
 // Zooming in on a spot, with fingers, the wheel, the slider and the keys.
-import test_tabs { BrowserTab, css, open_blank_tab, wait }
-import ../helpers { open_storm, picture, readings, scale }
+import test_tabs { BrowserTab, css }
+import ../helpers { open_at, open_storm, picture, readings, scale }
 import ../rules/point { Point }
 
 with test_tabs
 
 // This is the picture with its pins. Its corner is the window's.
 const area = css(".picture")
-
-fn open_at(width: Int, height: Int, has_touch: Bool = false) -> BrowserTab {
-  tab = open_blank_tab()
-  if has_touch { tab.add_touch_screen() }
-  tab.resize(width, height)
-  tab.visit("/")
-  tab.set_frame_rate(4)
-  wait(1s)
-  tab
-}
 
 fn pin_of(tab: BrowserTab, place: Str) -> Point {
   box = tab.bounding_box("Dive in: {place}")

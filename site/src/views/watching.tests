@@ -1,9 +1,9 @@
 // "Watch it grow", from the cut stone back into the journey.
-import test_tabs { BrowserTab, css, open_blank_tab, wait }
+import test_tabs { BrowserTab, css, wait }
 import ../helpers {
-  borrowed_note, cut_first_stone, followed, is_hail_yellow, line_through, map_pixels,
-  meet_nursery_stone, nursery_stones_places, open_storm, picture, readings, tries, try_again,
-  try_in,
+  borrowed_note, cut_stone, followed, hail_tour, is_hail_yellow, land_and_cut, line_through,
+  map_pixels, meet_nursery_stone, moment, nursery_stones_places, open_at, open_storm, picture,
+  press, readings, tries, try_again, try_in,
 }
 import ../rules/journey { Journey }
 import ../rules/point { Point }
@@ -11,7 +11,6 @@ import ../rules/storm { today }
 
 with test_tabs
 
-const hail_tour = "Follow a droplet that becomes hail"
 const watch = "Watch it grow"
 const map = css(".inset canvas")
 
@@ -22,17 +21,6 @@ fn watch_stage(tab: BrowserTab, number: Int) {
   tab.click(watch)
   wait(1s)
   expect tab.count(css("dialog")) == 0 and tab.is_visible("Play")
-}
-
-fn land_and_cut(tab: BrowserTab) {
-  tab.click("Skip to the end")
-  tab.click("Cut it open")
-}
-
-// The followed speck's name, width and age.
-fn moment(tab: BrowserTab) -> Text {
-  age = tab.texts(css("#around"))[0].split_text(" ").list()[2]
-  "{followed(tab).join(", ")}, {age}"
 }
 
 // How much ice each stage in the panel has, from the first on.
@@ -46,7 +34,7 @@ fn has_trail_at(tab: BrowserTab, second: Int) -> Bool {
 
 test "stage 7 is watched from just before it begins, and the stone lands as before" {
   set_time_limit(2m)
-  tab = cut_first_stone()
+  tab = cut_stone(1)
   tab.resize(1280, 800, pixel_ratio: 2.0)
   expect tab.is_disabled(watch) and tab.is_visible("Choose a ring or a stage.")
   watch_stage(tab, 7)
@@ -80,7 +68,7 @@ test "stage 7 is watched from just before it begins, and the stone lands as befo
 
 test "the first stage goes back to a droplet, and one that melted away to before any had melted" {
   set_time_limit(2m)
-  tab = cut_first_stone()
+  tab = cut_stone(1)
   watch_stage(tab, 1)
   expect moment(tab) == "Cloud droplet, 397 µm wide, 3:36"
     and readings(tab)[..2] == ["5.8 km", "−8 °C"]
@@ -166,12 +154,6 @@ fn fourth_ring(tab: BrowserTab) -> Point {
   Point { x: side * (0.5 + 0.45 * 0.103), y: side / 2.0 }
 }
 
-// Cuts the first stone open at the fast speed, pressing each button in this way.
-fn cut_fast(tab: BrowserTab, press: fn(Str)) {
-  for target in [hail_tour, "Skip to the end", "Fast", "Cut it open"] { press(target) }
-  wait(2s)
-}
-
 fn expect_fourth_stage(tab: BrowserTab) {
   wait(1s)
   expect moment(tab) == "Graupel, 1.1 mm wide, 6:22" and tab.is_visible("Play")
@@ -181,7 +163,8 @@ fn expect_fourth_stage(tab: BrowserTab) {
 test "a stage is chosen and watched by the keyboard alone, and that takes no turn of the tour" {
   set_time_limit(2m)
   tab = open_storm()
-  cut_fast(tab, target => tab.press_in(target, "enter"))
+  for button in [hail_tour, "Fast"] { press(tab, button, :keyboard) }
+  land_and_cut(tab, input: :keyboard)
   expect chosen(tab).is_empty()
   for key in ["tab", "end", "home", "up", "down", "down", "down"] { tab.press(key) }
   expect chosen(tab) == ["4"] and tab.is_visible("↑ and ↓ choose another.")
@@ -203,7 +186,8 @@ test "a mouse keeps the ring that it clicked, whether it crosses others or stops
   set_time_limit(2m)
   delay = each(100ms, 500ms)
   tab = open_storm()
-  cut_fast(tab, target => tab.click(target))
+  for button in [hail_tour, "Fast"] { tab.click(button) }
+  land_and_cut(tab)
   ring = fourth_ring(tab)
   tab.point_at(face, ring.x, ring.y)
   wait(delay)
@@ -244,7 +228,8 @@ fn expect_shown(tab: BrowserTab, number: Int) {
 test "crossing the list or resting on it shows a stage, and only a click chooses it" {
   set_time_limit(2m)
   tab = open_storm()
-  cut_fast(tab, target => tab.click(target))
+  for button in [hail_tour, "Fast"] { tab.click(button) }
+  land_and_cut(tab)
   for number in 1..=10 { tab.hover(row(number)) }
   expect_no_choice(tab)
   tab.hover(row(4))
@@ -265,7 +250,7 @@ test "crossing the list or resting on it shows a stage, and only a click chooses
 
 test "a press that slides off a row or onto the stone isn't a click, and nor is a right click" {
   set_time_limit(2m)
-  tab = cut_first_stone()
+  tab = cut_stone(1)
   tab.click(row(4))
   for (from, to) in [(row(6), row(8)), (css("#route"), face)] {
     tab.drag(from, to)
@@ -278,20 +263,11 @@ test "a press that slides off a row or onto the stone isn't a click, and nor is 
   }
 }
 
-fn cut_on_a_phone() -> BrowserTab {
-  tab = open_blank_tab()
-  tab.add_touch_screen()
-  tab.resize(390, 780)
-  tab.visit("/")
-  tab.set_frame_rate(4)
-  wait(1s)
-  cut_fast(tab, target => tab.tap(target))
-  tab
-}
-
 test "on a phone the button is always in view, and a swipe across the rings chooses none" {
   set_time_limit(2m)
-  tab = cut_on_a_phone()
+  tab = open_at(390, 780, has_touch: true)
+  for target in [hail_tour, "Fast"] { tab.tap(target) }
+  land_and_cut(tab, input: :finger)
   button = tab.bounding_box(watch)
   expect button.y + button.height < 780.0 and not tab.overflows_horizontally(css("dialog"))
   ring = fourth_ring(tab)
@@ -312,7 +288,7 @@ test "on a phone the button is always in view, and a swipe across the rings choo
 
 test "a double click on the button doesn't reach what's behind it" {
   set_time_limit(2m)
-  tab = cut_first_stone()
+  tab = cut_stone(1)
 
   // On a small phone, that's "Let go".
   tab.resize(360, 640)
@@ -328,7 +304,7 @@ test "a double click on the button doesn't reach what's behind it" {
 
 test "a list that scrolls under a still mouse goes on showing the keyboard's choice" {
   set_time_limit(2m)
-  tab = cut_first_stone()
+  tab = cut_stone(1)
   tab.resize(1280, 600)
   tab.click(row(2))
   tab.press("end")
