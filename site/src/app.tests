@@ -1,9 +1,9 @@
 import math { tau }
 import test_tabs { BrowserTab, becomes_true, css, wait }
 import ./helpers {
-  borrowed_note, first_stones_places, followed, hail_tour, is_hail_yellow, line_through, map_pixels,
-  meet_nursery_stone, nursery_stones_places, open_at, open_storm, picture, rain_tour, readings,
-  scale, snow_tour,
+  borrowed_note, click_at, first_stones_places, followed, hail_tour, is_hail_yellow, line_through,
+  map_colors, map_pixels, meet_nursery_stone, nursery_stones_places, open_at, open_storm, picture,
+  rain_tour, readings, scale, small_map, snow_tour,
 }
 import ./rules/point { Point }
 
@@ -139,9 +139,10 @@ test "a click locks onto a speck, but a drag doesn't, and Escape lets go" {
   // About a fifth of the picture is within reach of a droplet.
   for step in 0..40 {
     if followed(tab).is_empty() {
-      tab.point_at(picture, 100.0 + 70.0 * F64(step % 10), 250.0 + 90.0 * F64(step / 10))
-      tab.pointer_down()
-      tab.pointer_up()
+      click_at(tab, picture, Point {
+        x: 100.0 + 70.0 * F64(step % 10),
+        y: 250.0 + 90.0 * F64(step / 10),
+      })
     }
   }
 
@@ -250,6 +251,12 @@ test "the followed speck is drawn in the middle, at the size that the panel give
   expect [-1.15, 1.15].all(share => tab.color_at(picture, 460.0 + share * radius, y).b < 140)
 }
 
+// Where these places are on the picture, once she has zoomed out from a landed hailstone. The view
+// is then as far west as it goes, with 10,575 m in the middle. A kilometer is 39.15 pixels.
+fn wide_view_pixels(places: [Point]) -> List<Point> {
+  places.map(at => Point { x: 460.0 + (at.x - 10_575.0) * 0.03915, y: 704.0 - at.y * 0.03915 })
+}
+
 test "the trail shows where it has been, and Close-up goes back to the same speck" {
   set_time_limit(2m)
   tab = open_storm()
@@ -259,10 +266,8 @@ test "the trail shows where it has been, and Close-up goes back to the same spec
   tab.type("Zoom", "0")
   wait(1s)
 
-  // The view is as far west as it goes, with 10,575 m in the middle. A kilometer is 39.15 pixels.
-  for at in first_stones_places() {
-    (x, y) = (460.0 + (at.x - 10_575.0) * 0.03915, 704.0 - at.y * 0.03915)
-    expect is_hail_yellow(tab.color_at(picture, x, y))
+  for at in wide_view_pixels(first_stones_places()) {
+    expect is_hail_yellow(tab.color_at(picture, at.x, at.y))
   }
 
   tab.click("Close-up")
@@ -293,13 +298,10 @@ test "the small map shows the path that the speck took" {
   tab.click(hail_tour)
   tab.click("Skip to the end")
   wait(2s)
-  map = css(".inset canvas")
-  box = tab.bounding_box(map)
-  for at in first_stones_places() {
-    (x, y) = (box.width * at.x / 26_000.0, box.height * 0.96 * (1.0 - at.y / 15_000.0))
-    expect is_hail_yellow(tab.color_at(map, x, y))
-    expect not is_hail_yellow(tab.color_at(map, x + box.width / 2.0, y))
-  }
+  places = first_stones_places()
+  expect map_colors(tab, small_map, places).all(is_hail_yellow)
+  further_east = places.map(at => at + Point { x: 13_000.0 })
+  expect not map_colors(tab, small_map, further_east).any(is_hail_yellow)
 }
 
 test "random clicks and keys break nothing" {
@@ -392,17 +394,13 @@ test "a borrowed past is dashed on the picture and the small map, and the panel 
   expect tab.is_visible(borrowed_note)
 
   (before, after) = nursery_stones_places()
-  map = css(".inset canvas")
-  expect line_through(tab, map, map_pixels(tab, map, before)) == :dashed
-  expect line_through(tab, map, map_pixels(tab, map, after)) == :solid
+  expect line_through(tab, small_map, map_pixels(tab, small_map, before)) == :dashed
+  expect line_through(tab, small_map, map_pixels(tab, small_map, after)) == :solid
 
-  // The view is as far west as it goes, with 10,575 m in the middle. A kilometer is 39.15 pixels.
   tab.type("Zoom", "0")
   wait(1s)
   for (places, line) in [(before, helpers.Line.dashed), (after, helpers.Line.solid)] {
-    pixels =
-      places.map(at => Point { x: 460.0 + (at.x - 10_575.0) * 0.03915, y: 704.0 - at.y * 0.03915 })
-    expect line_through(tab, picture, pixels) == line
+    expect line_through(tab, picture, wide_view_pixels(places)) == line
   }
 }
 

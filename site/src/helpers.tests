@@ -1,6 +1,6 @@
 // What the page tests share.
 import test_tabs { BrowserTab, TestColor, css, open_blank_tab, wait }
-import ./rules/camera { Camera }
+import ./rules/camera { looking_at }
 import ./rules/census { Census }
 import ./rules/motes
 import ./rules/places { Place }
@@ -11,6 +11,9 @@ import ./rules/world { World }
 import ./rules/storm { Storm, today }
 
 pub const picture = css("#storm")
+pub const small_map = css(".inset canvas")
+pub const route = css("#route")
+pub const face = css("#face")
 pub const hail_tour = "Follow a droplet that becomes hail"
 pub const rain_tour = "Follow a droplet that becomes rain"
 pub const snow_tour = "Follow a droplet that becomes snow"
@@ -39,6 +42,13 @@ pub fn press(tab: BrowserTab, button: Str, input: Input) {
   }
 }
 
+// Clicks this pixel of an element.
+pub fn click_at(tab: BrowserTab, target: Str, pixel: Point) {
+  tab.point_at(target, pixel.x, pixel.y)
+  tab.pointer_down()
+  tab.pointer_up()
+}
+
 // Lets go of the Hail tour's droplets until it comes to this turn, which counts from 1.
 pub fn take_hail_tour(tab: BrowserTab, turn: Int) {
   tab.click(hail_tour)
@@ -64,6 +74,20 @@ pub fn cut_stone(turn: Int) -> BrowserTab {
   take_hail_tour(tab, turn)
   land_and_cut(tab)
   tab
+}
+
+// The cut stone's row for a stage. `number` counts from 1.
+pub fn row(number: Int) -> Text { css(".record li:nth-child({number}) button") }
+
+// The number on the chosen row, if there is one.
+pub fn chosen(tab: BrowserTab) -> List<Text> {
+  tab.texts(css(".record [aria-pressed=true] .swatch"))
+}
+
+// The pixel of the cut face that's this share of the way from its center to its right edge.
+pub fn face_pixel(tab: BrowserTab, share: F64) -> Point {
+  side = tab.bounding_box(face).width
+  Point { x: side * (0.5 + 0.45 * share), y: side / 2.0 }
 }
 
 pub fn readings(tab: BrowserTab) -> List<Text> { tab.texts(css(".readings dd")) }
@@ -132,14 +156,15 @@ pub fn first_stones_places() -> List<Point> {
 // A path is yellow where its speck was hail. It's thin, so some of what's behind shows through.
 pub fn is_hail_yellow(color: TestColor) -> Bool { color.r > 150 and color.r > color.b + 30 }
 
+// A map marks the stage that's shown in this color.
+pub fn is_amber(color: TestColor) -> Bool { color.r > 245 and 175 < color.g < 195 }
+
 // Locks onto a hailstone that the close-up adds, and leaves the storm paused.
 pub fn meet_nursery_stone(tab: BrowserTab) {
   tab.click("Dive in: Hail nursery")
   wait(6s)
   tab.click("Pause")
-  tab.point_at(picture, 619.0, 328.0)
-  tab.pointer_down()
-  tab.pointer_up()
+  click_at(tab, picture, Point { x: 619.0, y: 328.0 })
   expect followed(tab)[0] == "Hailstone" and tab.is_visible("Around it, 66:56 into its life")
 }
 
@@ -148,8 +173,7 @@ pub const borrowed_note =
 
 // Some of the places where that stone was hail, before it was met and afterward.
 pub fn nursery_stones_places(storm: Storm = today) -> (List<Point>, List<Point>) {
-  var camera = Camera(Point { x: 920.0, y: 800.0 })
-  camera.pin(Place.nursery.at(), camera.middle(), Place.nursery.span)
+  camera = looking_at(Place.nursery.at(), Place.nursery.span, size: Point { x: 920.0, y: 800.0 })
   all = motes.in_view(World { storm, census: Census(storm, 300), clock: 7.0 }, camera)
   var journey = all.first_where(it => it.seed == 2_133_079_982)?.journey() else panic("it's there")
   met = journey.speck.seconds()
@@ -180,4 +204,9 @@ pub fn map_pixels(tab: BrowserTab, map: Str, places: [Point]) -> List<Point> {
     x: box.width * at.x / 26_000.0,
     y: box.height * 0.96 * (1.0 - at.y / 15_000.0),
   })
+}
+
+// The colors that one of the two maps has at these places.
+pub fn map_colors(tab: BrowserTab, map: Str, places: [Point]) -> List<TestColor> {
+  map_pixels(tab, map, places).map(at => tab.color_at(map, at.x, at.y))
 }

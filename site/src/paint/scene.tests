@@ -1,5 +1,5 @@
-import test_tabs { BrowserTab, css, wait }
-import ../helpers { change_storm, map_pixels, open_storm, picture }
+import test_tabs { BrowserTab, wait }
+import ../helpers { change_storm, map_pixels, open_storm, picture, route, small_map }
 
 with test_tabs
 
@@ -44,7 +44,7 @@ test "winter's freezing level is low on the picture and both maps, and never und
   wait(2s)
   tab.click("Cut it open")
   wait(1s)
-  for map in [css(".inset canvas"), css("#route")] {
+  for map in [small_map, route] {
     places = [Point { x: 22_000.0, y: 787.0 }, Point { x: 22_000.0, y: 4_000.0 }]
     expect map_pixels(tab, map, places).map(at => has_dashes(tab, map, at)) == [true, false]
 

@@ -1,3 +1,4 @@
+import ./camera { looking_at }
 import ./places { Place }
 import ./story
 import ./words
@@ -11,12 +12,6 @@ const open_sky = Point { x: 22_000.0, y: 14_000.0 }
 
 fn counted_storm(clock: F64 = 0.0, storm: Storm = today) -> World {
   World { storm, census: Census(storm, 150), clock }
-}
-
-fn looking_at(place: Point, span: F64) -> Camera {
-  var camera = Camera(Point { x: 900.0, y: 800.0 })
-  camera.pin(place, camera.middle(), span)
-  camera
 }
 
 fn kinds_seen(world: World, place: Point) -> List<Kind> {

@@ -1,11 +1,10 @@
 import ./body { Body }
+import ./camera { looking_at, screen }
 import ./census { Census }
 import ./places { Place }
 import ./swarm { Swarm }
 
 import ./storm { today }
-
-const screen = Point { x: 900.0, y: 800.0 }
 
 test "a click on a speck in the wide view locks onto that speck" {
   world = World { swarm: Swarm(today, 8) }
@@ -22,9 +21,7 @@ test "a click on empty sky picks nothing" {
 }
 
 test "close enough, a droplet is drawn at its true size" {
-  var camera = Camera(screen)
-  camera.pin(Point { x: 11_000.0, y: 3_000.0 }, camera.middle(), 0.0002)
-  all = sights(World {}, camera)
+  all = sights(World {}, looking_at(Point { x: 11_000.0, y: 3_000.0 }, 0.0002))
   expect not all.is_empty()
 
   // 800 pixels show a fifth of a millimeter.
@@ -34,8 +31,7 @@ test "close enough, a droplet is drawn at its true size" {
 test "a speck of the swarm is still there, and the same, after zooming right in on it" {
   world = World { swarm: Swarm(today, 8) }
   for far in sights(world, Camera(screen)) {
-    var camera = Camera(screen)
-    camera.pin(far.journey().speck.position(0.0), camera.middle(), 0.05)
+    camera = looking_at(far.journey().speck.position(0.0), 0.05)
     near = sights(world, camera).first_where(sight => sight.seed == far.seed)
     expect near?.journey() == far.journey()
   }
@@ -44,12 +40,6 @@ test "a speck of the swarm is still there, and the same, after zooming right in 
 // The tower, where there's rain, snow and hail on both sides of the freezing level.
 type Across = Int where 5_000 <= it <= 15_000
 type Up = Int where 0 <= it <= 11_000
-
-fn looking_at(place: Point, span: F64) -> Camera {
-  var camera = Camera(screen)
-  camera.pin(place, camera.middle(), span)
-  camera
-}
 
 // Whether any liquid in it could stay liquid at that place.
 fn could_be_liquid(storm: Storm, body: Body, at: Point) -> Bool {

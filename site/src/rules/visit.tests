@@ -1,5 +1,5 @@
+import ./camera { looking_at }
 import ./motes
-
 import ./storm { today }
 import ./story
 
@@ -63,8 +63,7 @@ test "a gesture interrupts a flight" {
 }
 
 test "a crystal that gusts carry up from the cloud's top stays on the screen" {
-  var camera = Camera(screen)
-  camera.pin(Point { x: 11_500.0, y: 13_250.0 }, camera.middle(), 500.0)
+  camera = looking_at(Point { x: 11_500.0, y: 13_250.0 }, 500.0, size: screen)
   crystal = motes.in_view(World {}, camera).first_where(mote => mote.seed == 1_458_784_454)
   var visit = Visit(World {}, screen)
   visit.lock_onto(crystal?.journey() else panic("it's in this close-up"))

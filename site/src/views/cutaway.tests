@@ -1,15 +1,12 @@
 import test_tabs { BoundingBox, BrowserTab, TestColor, css, wait }
 import ../helpers {
-  borrowed_note, cut_stone, first_stones_places, followed, hail_tour, is_hail_yellow, land_and_cut,
-  line_through, map_pixels, meet_nursery_stone, nursery_stones_places, open_storm, readings,
-  take_hail_tour,
+  borrowed_note, chosen, click_at, cut_stone, face, face_pixel, first_stones_places, followed,
+  hail_tour, is_amber, is_hail_yellow, land_and_cut, line_through, map_colors, map_pixels,
+  meet_nursery_stone, nursery_stones_places, open_storm, readings, route, row, take_hail_tour,
 }
 import ../rules/storm { today }
 
 with test_tabs
-
-const face = css("#face")
-const route = css("#route")
 
 // The first hail tour's stone is 13.0 mm in radius, so its four thinnest layers are widened to
 // 0.41 mm each. The rest are 0.67, 2.24, 2.37 and 6.82 mm, which puts the rings' middles here.
@@ -37,46 +34,39 @@ test "the rings are the stages that didn't melt, in order, and each names its st
     "It's 26 mm wide, the size of a cherry, with 8 layers. Another 2 melted away."
   )
 
-  side = tab.bounding_box(face).width
-  columns = ring_middles.map(share => side * (0.5 + 0.45 * share))
-  expect columns.map(x => ice_of(tab.color_at(face, x, side / 2.0))) == stages[..8]
-  for at, x in columns {
-    tab.point_at(face, x, side / 2.0)
+  middles = ring_middles.map(share => face_pixel(tab, share))
+  expect middles.map(ring => ice_of(tab.color_at(face, ring.x, ring.y))) == stages[..8]
+  for at, ring in middles {
+    tab.point_at(face, ring.x, ring.y)
     expect tab.texts(css("figcaption b"))[0].starts_with("{at + 1}. {stages[at]}.")
     tab.pointer_down()
     tab.pointer_up()
-    expect tab.texts(css(".record [aria-pressed=true] .swatch")) == ["{at + 1}"]
+    expect chosen(tab) == ["{at + 1}"]
   }
 }
 
 test "the map shows the path that the stone took" {
   set_time_limit(2m)
   tab = cut_stone(1)
-  box = tab.bounding_box(route)
-  for at in first_stones_places() {
-    (x, y) = (box.width * at.x / 26_000.0, box.height * 0.96 * (1.0 - at.y / 15_000.0))
-    expect is_hail_yellow(tab.color_at(route, x, y))
-    expect not is_hail_yellow(tab.color_at(route, x + box.width / 2.0, y))
-  }
+  places = first_stones_places()
+  expect map_colors(tab, route, places).all(is_hail_yellow)
+  further_east = places.map(at => at + Point { x: 13_000.0 })
+  expect not map_colors(tab, route, further_east).any(is_hail_yellow)
 }
-
-fn is_amber(color: TestColor) -> Bool { color.r > 245 and 175 < color.g < 195 }
 
 // The heights, in kilometers, of the rows of the route that have a stretch marked in amber.
 fn marked_heights(tab: BrowserTab) -> List<Int> {
-  box = tab.bounding_box(route)
   [2, 4, 5, 7, 10].filter(kilometers => {
-    y = box.height * 0.96 * (1.0 - F64(kilometers) / 15.0)
-    List
-      .filled_by(50, step => box.width * 0.24 + F64(step) * 2.0)
-      .any(x => { is_amber(tab.color_at(route, x, y)) })
+    west = map_pixels(tab, route, [Point { x: 6_240.0, y: F64(kilometers) * 1_000.0 }])[0]
+    columns = List.filled_by(50, step => west.x + F64(step) * 2.0)
+    columns.any(x => is_amber(tab.color_at(route, x, west.y)))
   })
 }
 
 test "choosing a stage marks where it happened, even if it melted away" {
   set_time_limit(2m)
   tab = cut_stone(1)
-  tab.click(css(".record li:nth-child(10) button"))
+  tab.click(row(10))
   wait(500ms)
   expect tab.texts(css("figcaption small")) == ["37:18 to 38:28 · 5.6 to 3.7 km · −10 to −0.1 °C"]
   expect tab.has_text(css("figcaption"), "All 438 µm of it melted later.")
@@ -86,7 +76,7 @@ test "choosing a stage marks where it happened, even if it melted away" {
 test "Escape closes the cut but keeps the stone, and the next stone is cut afresh" {
   set_time_limit(2m)
   tab = cut_stone(1)
-  tab.click(css(".record li:nth-child(10) button"))
+  tab.click(row(10))
   tab.press("escape")
   expect not tab.is_visible("Inside your hailstone")
     and followed(tab) == ["Hailstone", "26 mm wide"]
@@ -116,12 +106,9 @@ test "refrozen meltwater has a ring, a look and a sentence of its own" {
   tab = cut_stone(2)
 
   // It's the last of eight thin layers that are widened to 0.55 mm each, in a face of 20.5 mm.
-  side = tab.bounding_box(face).width
-  x = side * (0.5 + 0.45 * 0.2)
-  expect ice_of(tab.color_at(face, x, side / 2.0)) == "Refrozen meltwater"
-  tab.point_at(face, x, side / 2.0)
-  tab.pointer_down()
-  tab.pointer_up()
+  ring = face_pixel(tab, 0.2)
+  expect ice_of(tab.color_at(face, ring.x, ring.y)) == "Refrozen meltwater"
+  click_at(tab, face, ring)
   expect tab.texts(css(".record [aria-pressed=true]"))
     == ["8 Refrozen meltwater 2.3 µm thick 20:12 · 4.3 km · 0 °C"]
   expect tab.has_text(css("figcaption"), "its meltwater froze onto it")
@@ -129,14 +116,12 @@ test "refrozen meltwater has a ring, a look and a sentence of its own" {
 
 // Whether the map has the chosen stage's amber where the second stone was at this second.
 fn is_marked_at(tab: BrowserTab, second: Int) -> Bool {
-  at = map_pixels(tab, route, [Journey.retraced(today, 2147, second / 2).speck.at])[0]
-  is_amber(tab.color_at(route, at.x, at.y))
+  is_amber(map_colors(tab, route, [Journey.retraced(today, 2147, second / 2).speck.at])[0])
 }
 
 test "frost on either side of a dry spell is two rings, and the map marks neither in between" {
   set_time_limit(2m)
   tab = cut_stone(2)
-  side = tab.bounding_box(face).width
   cause = "It was catching almost no droplets, so it grew slowly from vapor."
 
   // They're the fourth and fifth of the thin rings. The moments are 11:00, 12:16 and 13:20.
@@ -144,7 +129,8 @@ test "frost on either side of a dry spell is two rings, and the map marks neithe
     (0.094, "4. Frost. {cause} 6:02 to 11:46", [true, false, false]),
     (0.121, "5. Frost. Growth had paused in dry air. {cause} 13:16 to 13:34", [false, false, true]),
   ] {
-    tab.point_at(face, side * (0.5 + 0.45 * share), side / 2.0)
+    ring = face_pixel(tab, share)
+    tab.point_at(face, ring.x, ring.y)
     wait(500ms)
     expect tab.texts(css("figcaption"))[0].cut_text(" · ").0 == caption
     expect [660, 736, 800].map(second => is_marked_at(tab, second)) == marks
@@ -154,11 +140,10 @@ test "frost on either side of a dry spell is two rings, and the map marks neithe
 test "a dark seam tells two rings of frost apart" {
   set_time_limit(2m)
   tab = cut_stone(2)
-  side = tab.bounding_box(face).width
 
   // From the middle of the one ring to the middle of the other is 6 pixels.
-  across =
-    List.filled_by(7, x => tab.color_at(face, side * (0.5 + 0.45 * 0.094) + F64(x), side / 2.0))
+  inner = face_pixel(tab, 0.094)
+  across = List.filled_by(7, step => tab.color_at(face, inner.x + F64(step), inner.y))
   expect ice_of(across[0]) == "Frost" and ice_of(across[6]) == "Frost"
   expect across.any(color => color.g < 120)
 }
@@ -189,9 +174,9 @@ test "a cut stone's borrowed past is dashed on its map, and its words say so" {
   // The ninth stage is borrowed, and the eleventh is its own. They're 55:08 to 61:42, and 67:14 to
   // 70:06.
   for (stage, places, is_solid) in [(9, before[..20], false), (11, after[2..12], true)] {
-    tab.click(css(".record li:nth-child({stage}) button"))
+    tab.click(row(stage))
     wait(500ms)
-    marks = map_pixels(tab, route, places).map(at => is_amber(tab.color_at(route, at.x, at.y)))
+    marks = map_colors(tab, route, places).map(is_amber)
     expect marks.has(true) and marks.has(false) == not is_solid
   }
 }
@@ -249,8 +234,7 @@ fn expect_steady(tab: BrowserTab, windows: [(Int, Int)]) {
     tab.resize(width, height)
     before = layout(tab)
     for number in 1..=tab.count(css(".record li")) {
-      row = css(".record li:nth-child({number}) button")
-      tab.hover(row)
+      tab.hover(row(number))
       expect layout(tab) == before
       footer = tab.bounding_box(css(".cutaway footer"))
       expect tab.bounding_boxes(css("footer p > *")).all(words => holds(footer, words))
@@ -260,7 +244,7 @@ fn expect_steady(tab: BrowserTab, windows: [(Int, Int)]) {
       expect holds(tab.bounding_box(css("figure")), caption)
         and holds(caption, tab.bounding_box(css("figcaption small")))
         and not caption.overlaps(tab.bounding_box(face))
-      tab.press_in(row, "enter")
+      tab.press_in(row(number), "enter")
       expect layout(tab) == before
     }
 

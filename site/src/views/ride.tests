@@ -1,10 +1,11 @@
 import test_tabs { css, wait }
 import ../helpers {
-  change_storm, confirm_storm, followed, hail_tour, land_and_cut, line_through, map_pixels,
-  nursery_stones_places, open_at, open_storm, picture, storm_name, take_hail_tour, tally, tries,
-  try_again, try_in,
+  change_storm, chosen, click_at, confirm_storm, face, face_pixel, followed, hail_tour,
+  land_and_cut, line_through, map_pixels, nursery_stones_places, open_at, open_storm, picture,
+  small_map, storm_name, take_hail_tour, tally, tries, try_again, try_in,
 }
 import ../rules/journey { Journey }
+import ../rules/point { Point }
 import ../rules/rings { rings }
 import ../rules/storm { Storm, today }
 
@@ -83,16 +84,14 @@ test "each of a hen's egg's 31 layers can be pointed at" {
     "It's 57 mm wide, the size of a hen's egg, with 31 layers. Another 5 melted away."
   )
 
-  face = css("#face")
-  side = tab.bounding_box(face).width
   all = rings(Journey.retraced(Storm { ..today, updraft: :violent }, 2755, 5_000).speck.body.ice)
   for ring in all {
-    share = F64(ring.inner + ring.outer) / 2.0 / F64(all[30].outer)
-    tab.point_at(face, side * (0.5 + 0.45 * share), side / 2.0)
+    middle = face_pixel(tab, F64(ring.inner + ring.outer) / 2.0 / F64(all[30].outer))
+    tab.point_at(face, middle.x, middle.y)
     expect tab.texts(css("footer small")) == ["Click to choose stage {ring.stage + 1}."]
     tab.pointer_down()
     tab.pointer_up()
-    expect tab.texts(css(".record [aria-pressed=true] .swatch")) == ["{ring.stage + 1}"]
+    expect chosen(tab) == ["{ring.stage + 1}"]
   }
 }
 
@@ -113,16 +112,13 @@ test "a close-up's hailstone borrows a past from its own storm, and can't be tri
   tab.click("Dive in: Hail nursery")
   wait(6s)
   tab.click("Pause")
-  tab.point_at(picture, 634.0, 304.0)
-  tab.pointer_down()
-  tab.pointer_up()
+  click_at(tab, picture, Point { x: 634.0, y: 304.0 })
   expect followed(tab)[0] == "Hailstone" and tab.has_text(css("#panel"), "up to 63:28 is borrowed")
   wait(1s)
 
   violent = Storm { updraft: :violent, water: :rich, season: :summer }
-  map = css(".inset canvas")
   (before, _) = nursery_stones_places(storm: violent)
-  expect line_through(tab, map, map_pixels(tab, map, before)) == :dashed
+  expect line_through(tab, small_map, map_pixels(tab, small_map, before)) == :dashed
   tab.click("Skip to the end")
   expect tab.is_visible("Find another") and not tab.is_visible(try_again)
 }

@@ -1,9 +1,10 @@
 // "Watch it grow", from the cut stone back into the journey.
 import test_tabs { BrowserTab, css, wait }
 import ../helpers {
-  borrowed_note, cut_stone, followed, hail_tour, is_hail_yellow, land_and_cut, line_through,
-  map_pixels, meet_nursery_stone, moment, nursery_stones_places, open_at, open_storm, picture,
-  press, readings, tries, try_again, try_in,
+  borrowed_note, chosen, cut_stone, face, face_pixel, followed, hail_tour, is_hail_yellow,
+  land_and_cut, line_through, map_colors, map_pixels, meet_nursery_stone, moment,
+  nursery_stones_places, open_at, open_storm, picture, press, readings, route, row, small_map,
+  tries, try_again, try_in,
 }
 import ../rules/journey { Journey }
 import ../rules/point { Point }
@@ -12,9 +13,6 @@ import ../rules/storm { today }
 with test_tabs
 
 const watch = "Watch it grow"
-const map = css(".inset canvas")
-
-fn row(number: Int) -> Text { css(".record li:nth-child({number}) button") }
 
 fn watch_stage(tab: BrowserTab, number: Int) {
   tab.click(row(number))
@@ -28,8 +26,8 @@ fn amounts(tab: BrowserTab) -> List<Text> { tab.texts(css("#panel .amount")).rev
 
 // Whether the small map has a hailstone's trail where the first stone is at this second.
 fn has_trail_at(tab: BrowserTab, second: Int) -> Bool {
-  at = map_pixels(tab, map, [Journey.retraced(today, 2755, second / 2).speck.at])[0]
-  is_hail_yellow(tab.color_at(map, at.x, at.y))
+  at = Journey.retraced(today, 2755, second / 2).speck.at
+  is_hail_yellow(map_colors(tab, small_map, [at])[0])
 }
 
 test "stage 7 is watched from just before it begins, and the stone lands as before" {
@@ -133,8 +131,8 @@ test "a borrowed past that's gone back into is still dashed, and still said to b
   watch_stage(tab, 10)
   (before, after) = nursery_stones_places()
   expect moment(tab).ends_with("61:44") and amounts(tab).size == 9 and tab.is_visible(borrowed_note)
-  expect line_through(tab, map, map_pixels(tab, map, before[..20])) == :dashed
-  expect line_through(tab, map, map_pixels(tab, map, after)) == :missing
+  expect line_through(tab, small_map, map_pixels(tab, small_map, before[..20])) == :dashed
+  expect line_through(tab, small_map, map_pixels(tab, small_map, after)) == :missing
 
   // That's long enough to play through the meeting.
   tab.press_in(picture, "space")
@@ -144,15 +142,8 @@ test "a borrowed past that's gone back into is still dashed, and still said to b
   expect (moment(tab), amounts(tab)) == landed and not tab.is_visible(try_again)
 }
 
-const face = css("#face")
-
-fn chosen(tab: BrowserTab) -> List<Text> { tab.texts(css(".record [aria-pressed=true] .swatch")) }
-
-// This is the middle of the first stone's fourth ring, on the face.
-fn fourth_ring(tab: BrowserTab) -> Point {
-  side = tab.bounding_box(face).width
-  Point { x: side * (0.5 + 0.45 * 0.103), y: side / 2.0 }
-}
+// How far out the middle of the first stone's fourth ring is.
+const fourth_ring = 0.103
 
 fn expect_fourth_stage(tab: BrowserTab) {
   wait(1s)
@@ -188,7 +179,7 @@ test "a mouse keeps the ring that it clicked, whether it crosses others or stops
   tab = open_storm()
   for button in [hail_tour, "Fast"] { tab.click(button) }
   land_and_cut(tab)
-  ring = fourth_ring(tab)
+  ring = face_pixel(tab, fourth_ring)
   tab.point_at(face, ring.x, ring.y)
   wait(delay)
   expect_no_choice(tab)
@@ -252,7 +243,7 @@ test "a press that slides off a row or onto the stone isn't a click, and nor is 
   set_time_limit(2m)
   tab = cut_stone(1)
   tab.click(row(4))
-  for (from, to) in [(row(6), row(8)), (css("#route"), face)] {
+  for (from, to) in [(row(6), row(8)), (route, face)] {
     tab.drag(from, to)
     expect chosen(tab) == ["4"]
   }
@@ -270,7 +261,7 @@ test "on a phone the button is always in view, and a swipe across the rings choo
   land_and_cut(tab, input: :finger)
   button = tab.bounding_box(watch)
   expect button.y + button.height < 780.0 and not tab.overflows_horizontally(css("dialog"))
-  ring = fourth_ring(tab)
+  ring = face_pixel(tab, fourth_ring)
   tab.finger_down(face, ring.x + 20.0, ring.y)
   tab.finger_up()
   expect chosen(tab) == ["6"]
