@@ -1,10 +1,6 @@
 import math { tau }
 import test_tabs { BrowserTab, becomes_true, css, wait }
-import ./helpers {
-  borrowed_note, click_at, first_stones_places, followed, hail_tour, is_hail_yellow, line_through,
-  map_colors, map_pixels, meet_nursery_stone, nursery_stones_places, open_at, open_storm, picture,
-  rain_tour, readings, scale, small_map, snow_tour,
-}
+import ./helpers { borrowed_note, click_at, first_stones_places, followed, hail_tour, is_hail_yellow, line_through, map_colors, map_pixels, meet_nursery_stone, nursery_stones_places, open_at, open_storm, picture, rain_tour, readings, scale, small_map, snow_tour }
 import ./rules/point { Point }
 
 with test_tabs

@@ -131,6 +131,9 @@ pub fn moment(tab: BrowserTab) -> Text {
   "{followed(tab).join(", ")}, {age}"
 }
 
+// What the panel says is happening to the followed speck, or how it ended.
+pub fn news(tab: BrowserTab) -> Text { tab.texts(css(".news"))[0] }
+
 // Presses a button that follows a droplet, skips to the end, and gives that moment.
 pub fn follow_to_end(tab: BrowserTab, button: Str) -> Text {
   tab.click(button)

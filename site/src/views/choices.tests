@@ -1,8 +1,5 @@
 import test_tabs { css, wait }
-import ../helpers {
-  change_storm, confirm_storm, follow_to_end, followed, hail_tour, open_at, open_storm, picture,
-  readings, scale, snow_tour, storm_name, tally,
-}
+import ../helpers { change_storm, confirm_storm, follow_to_end, followed, hail_tour, open_at, open_storm, picture, readings, scale, snow_tour, storm_name, tally }
 
 with test_tabs
 

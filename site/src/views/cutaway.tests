@@ -1,9 +1,5 @@
 import test_tabs { BoundingBox, BrowserTab, TestColor, css, wait }
-import ../helpers {
-  borrowed_note, chosen, click_at, cut_stone, face, face_pixel, first_stones_places, followed,
-  hail_tour, is_amber, is_hail_yellow, land_and_cut, line_through, map_colors, map_pixels,
-  meet_nursery_stone, nursery_stones_places, open_storm, readings, route, row, take_hail_tour,
-}
+import ../helpers { borrowed_note, chosen, click_at, cut_stone, face, face_pixel, first_stones_places, followed, hail_tour, is_amber, is_hail_yellow, land_and_cut, line_through, map_colors, map_pixels, meet_nursery_stone, nursery_stones_places, open_storm, readings, route, row, take_hail_tour }
 import ../rules/storm { today }
 
 with test_tabs

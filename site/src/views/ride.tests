@@ -1,8 +1,8 @@
 import test_tabs { css, wait }
 import ../helpers {
   change_storm, chosen, click_at, confirm_storm, face, face_pixel, followed, hail_tour,
-  land_and_cut, line_through, map_pixels, nursery_stones_places, open_at, open_storm, picture,
-  small_map, storm_name, take_hail_tour, tally, tries, try_again, try_in,
+  land_and_cut, line_through, map_pixels, moment, news, nursery_stones_places, open_at, open_storm,
+  picture, small_map, storm_name, take_hail_tour, tally, tries, try_again, try_in,
 }
 import ../rules/journey { Journey }
 import ../rules/point { Point }
@@ -157,4 +157,55 @@ test "another try works on a phone" {
   }
 
   expect tries(tab) == four_tries[..2] and not tab.overflows_horizontally(css("html, #panel"))
+}
+
+test "a try that dries up is vapor with no width, and can be tried again but not cut open" {
+  set_time_limit(2m)
+  tab = open_storm()
+  change_storm(tab, "Strong, Rich, Winter")
+  take_hail_tour(tab, 4)
+  tab.click("Skip to the end")
+  try_in(tab, "Weak, Moist, Summer")
+  tab.click("Skip to the end")
+  expect followed(tab) == ["Water vapor"]
+  expect news(tab) == "It dried up in the open air, and is vapor again."
+  expect tries(tab)
+    == ["Strong, Rich, Winter Hail at 59:12, 13 mm wide", "Weak, Moist, Summer Dried up at 2:30"]
+  expect tab.is_enabled(try_again) and not tab.is_visible("Cut it open")
+}
+
+test "the news follows a raindrop to its full size, out into dry air and down to the ground" {
+  set_time_limit(2m)
+  tab = open_storm()
+  tab.click(hail_tour)
+  tab.click("Skip to the end")
+  try_in(tab, "Weak, Rich, Summer")
+  tab.click("Fast")
+  wait(5s)
+  expect moment(tab) == "Raindrop, 5.0 mm wide, 10:00" and news(tab).starts_with("Full size.")
+  wait(2s)
+  expect moment(tab).ends_with(" 14:00") and news(tab).starts_with("Evaporating.")
+  wait(1s)
+  expect moment(tab).ends_with(" 15:52")
+    and news(tab) == "It landed as rain, without ever freezing."
+}
+
+test "graupel drifts unchanged in dry air, and letting go of it there leaves the zoom alone" {
+  set_time_limit(2m)
+  tab = open_storm()
+  tab.click("Fast")
+  take_hail_tour(tab, 2)
+  for (time, age) in [(6s, "12:00"), (500ms, "13:00")] {
+    wait(time)
+    expect moment(tab) == "Graupel, 1.9 mm wide, {age}"
+    expect news(tab) == "Drifting. The air is too cold to melt it and too dry to feed it."
+  }
+
+  tab.click("Pause")
+  wait(6s)
+  zoom = (tab.value("Zoom"), tab.attribute("Zoom", "aria-valuetext"))
+  tab.click("Let go")
+  wait(6s)
+  expect (tab.value("Zoom"), tab.attribute("Zoom", "aria-valuetext")) == zoom
+  expect tab.is_visible("At the crosshair")
 }

@@ -1,6 +1,6 @@
 // Zooming in on a spot, with fingers, the wheel, the slider and the keys.
-import test_tabs { BrowserTab, css }
-import ../helpers { open_at, open_storm, picture, readings, scale }
+import test_tabs { BrowserTab, css, wait }
+import ../helpers { open_at, open_storm, picture, readings, scale, small_map }
 import ../rules/point { Point }
 
 with test_tabs
@@ -107,4 +107,50 @@ test "the keys zoom in on the crosshair" {
   }
 
   expect scale(tab) != ["2 km"]
+}
+
+test "resizing keeps the whole storm whole, and a close-up on its spot" {
+  set_time_limit(2m)
+  tab = open_storm()
+  for (width, crosshair) in [(390, "10.6 km"), (1280, "7.8 km")] {
+    tab.resize(width, 800)
+    wait(1s)
+    expect_whole_storm(tab)
+    expect tab.is_visible("At the crosshair") and readings(tab)[0] == crosshair
+  }
+
+  tab.press_in("Dive in: Anvil", "enter")
+  wait(6s)
+  for (width, height) in [(390, 800), (844, 390)] {
+    tab.resize(width, height)
+    wait(1s)
+    expect tab.is_visible("At the crosshair") and readings(tab)[..2] == ["10.7 km", "−47 °C"]
+  }
+}
+
+test "the small map takes the place of the legend and the labels at the slider's twelfth step" {
+  set_time_limit(2m)
+  tab = open_storm()
+  tab.type("Zoom", "11")
+  expect tab.is_visible(css(".legend")) and not tab.is_visible(small_map)
+  expect tab.count(css(".pin")) > 0
+  tab.type("Zoom", "12")
+  expect tab.is_visible(small_map) and not tab.is_visible(css(".legend"))
+  expect tab.count(css(".pin")) == 0
+}
+
+test "the arrows move the crosshair, and minus and plus undo each other" {
+  set_time_limit(2m)
+  tab = open_storm()
+  tab.type("Zoom", "20")
+  tab.focus(picture)
+  expect readings(tab)[0] == "7.8 km"
+  tab.press("up")
+  expect readings(tab)[0] == "8.1 km"
+  for _ in 0..2 { tab.press("down") }
+  expect readings(tab)[0] == "7.5 km"
+  tab.press("-")
+  expect tab.value("Zoom") == "13"
+  tab.press("+")
+  expect tab.value("Zoom") == "20"
 }
