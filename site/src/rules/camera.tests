@@ -1,3 +1,5 @@
+import ./storm
+
 const desk = Point { x: 1000.0, y: 800.0 }
 const in_the_tower = Point { x: 10_000.0, y: 6_000.0 }
 

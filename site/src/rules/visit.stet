@@ -1,4 +1,5 @@
 // A visitor in the storm: the world, and the camera through which she sees it.
+import ./bounds
 import ./camera { Camera }
 import ./census { Census }
 import ./journey { Journey, is_further_on, is_same_life }
@@ -57,8 +58,7 @@ pub fn Visit.pass(edit self, seconds: F64, glides: Bool = true) {
   // The storm moves on just as it would if there were no camera.
   claim identical(@world, world_after(old @world, seconds))
 
-  // On the way out, the camera recenters once it's far enough back for that to be gentle.
-  if @goal is :whole_storm and @camera.depth() < 0.04 { @destination = Camera(@camera.size).center }
+  if @goal is :whole_storm and bounds.turn_for_home(@camera) is some(home) { @destination = home }
   pixel = @camera.to_screen(@focus())
   @world = world_after(@world, seconds)
   if @world.journey is none and @destination is none { return }
