@@ -175,7 +175,7 @@ wide view glides through between ticks, and which kinds the panel lists.
 
 **There are 27 storms, and all of these rules hold in each.**
 
-| Choice | | What it changes |
+| Setting | | What it changes |
 |-|-|-|
 | Updraft | Weak, Strong, Violent | Every wind is 0.5, 1 or 1.5 times as fast. Gusts stay as they are. |
 | Cloud water | Lean, Moist, Rich | There's 0.5, 1 or 1.5 times as much liquid water. |
@@ -185,7 +185,7 @@ Today's storm is Strong, Moist, Summer. The cloud's outline, the humidity, and e
 birthplace, first size, freezing point and gusts are the same in all 27. The freezing level is at
 exactly 0 °C, and isn't drawn where the ground is that cold or colder.
 
-Proved: all that's called proved here holds in any of the 27. Only tested: what each choice does to
+Proved: all that's called proved here holds in any of the 27. Only tested: what each setting does to
 the wind and the air, that a droplet is born the same in each, and where the freezing level is.
 
 **A journey has one storm from birth to end, and nothing from one storm is shown as another's.** The
@@ -283,7 +283,7 @@ Only tested: all of this, on each screen, with forced colors as Chromium emulate
 - site/src/rules/ has the physics, the camera and their claims, with no vars or views. Start with
   storm.stet, body.stet, ice.stet and visit.stet.
 - site/src/paint/ draws on canvases, site/src/views/ has the markup, and site/src/state.stet has the
-  page's state. The claims on handlers are in state.stet and views/stage.stet.
+  page's state. The claims on handlers are in state.stet and views/picture.stet.
 - test/ has the check of contrast themes. It's a Node script, since a page test can't force colors.
 - proofs/ has the proofs that took a long search. `stet prove` writes it.
 

@@ -37,11 +37,11 @@ main {
 
 /* The picture, and what lies over it. */
 
-.stage { position: relative; overflow: hidden; user-select: none }
-.stage > * { position: absolute }
+.picture { position: relative; overflow: hidden; user-select: none }
+.picture > * { position: absolute }
 
-.picture { inset: 0; cursor: grab; touch-action: none }
-.picture.locked { cursor: default }
+.gesture-area { inset: 0; cursor: grab; touch-action: none }
+.gesture-area.locked { cursor: default }
 #storm { display: block; width: 100%; height: 100%; outline-offset: -2px }
 
 .loading {
@@ -213,7 +213,7 @@ main h2 {
 .speck .origin { margin: -0.7rem 0 0; color: var(--quiet); font-size: 0.85rem }
 .width { color: var(--amber); font-variant-numeric: tabular-nums }
 
-.speck h2, .cutaway h2, .choices h2 {
+.speck h2, .cutaway h2, .storm-settings h2 {
   color: inherit;
   font: 500 1.8rem var(--font-heading);
   letter-spacing: -0.01em;
@@ -228,13 +228,13 @@ main h2 {
 .tries li { margin: 0; font-variant-numeric: tabular-nums; line-height: 1.3 }
 .tries small { display: block; color: var(--quiet) }
 
-/* The choices that make a storm. */
+/* The settings that make a storm. */
 
-.choices { width: min(26rem, 100vw - 2rem); background: var(--night); color: inherit }
-.choices h2 { font-size: 1.45rem }
-.choices fieldset { display: grid; grid-template-columns: repeat(3, 1fr); gap: 0.4rem }
+.storm-settings { width: min(26rem, 100vw - 2rem); background: var(--night); color: inherit }
+.storm-settings h2 { font-size: 1.45rem }
+.storm-settings fieldset { display: grid; grid-template-columns: repeat(3, 1fr); gap: 0.4rem }
 
-.choices label {
+.storm-settings label {
   display: flex;
   align-items: center;
   margin: 0;
@@ -245,7 +245,7 @@ main h2 {
   cursor: pointer;
 }
 
-.choices label:has(:checked) { border-color: var(--amber) }
+.storm-settings label:has(:checked) { border-color: var(--amber) }
 
 /* The record of stages, in the panel and beside the cut stone. */
 
@@ -381,7 +381,7 @@ main h2 {
 }
 
 @media (max-width: 27rem) {
-  .choices label { flex-direction: column; gap: 0.2rem; padding: 0.5rem 0 }
+  .storm-settings label { flex-direction: column; gap: 0.2rem; padding: 0.5rem 0 }
 }
 
 @media (max-width: 62rem) and (orientation: landscape) {
@@ -396,7 +396,7 @@ main h2 {
   .zoom span { display: none }
   .scale { position: absolute; right: 0.5rem; bottom: calc(100% + 0.2rem) }
   .scale span { text-shadow: 0 0 4px #000, 0 0 2px #000 }
-  .stage .lock { inset: auto auto 3.3rem 0.6rem }
+  .picture .lock { inset: auto auto 3.3rem 0.6rem }
   .legend .air { display: none }
   .legend { top: 0.5rem; gap: 0 0.7rem; font-size: 0.75rem }
   .pin { padding: 0 0.45rem; font-size: 0.72rem }

@@ -3,15 +3,15 @@ import ./rules/visit { Visit }
 import ./state
 import ./views/cutaway { Cutaway }
 import ./views/explore { Explore }
+import ./views/picture { Picture }
 import ./views/ride { Ride }
-import ./views/stage { Stage }
 
 view Page() {
   // No handler anywhere can get around a Visit's claims by starting a new one.
   claim never uses Visit.new except [state.visit]
 
   <main class="dark" on.keydown.escape={if not event.repeat { state.let_go() }}>
-    <Stage/>
+    <Picture/>
     <aside id="panel" class="panel" tabindex="-1" class.riding={state.is_following}>
       <h1>"Inside a Thundercloud"</h1>
       if state.visit.world.journey is some(journey) {

@@ -1,6 +1,10 @@
 import math { tau }
 import test_tabs { BrowserTab, becomes_true, css, wait }
-import ./helpers { borrowed_note, click_at, first_stones_places, followed, hail_tour, is_hail_yellow, line_through, map_colors, map_pixels, meet_nursery_stone, nursery_stones_places, open_at, open_storm, picture, rain_tour, readings, scale, small_map, snow_tour }
+import ./helpers {
+  borrowed_note, click_at, first_stones_places, followed, hail_tour, is_hail_yellow, line_through,
+  map_colors, map_pixels, meet_nursery_stone, nursery_stones_places, open_at, open_storm, picture,
+  rain_tour, readings, scale, small_map, snow_tour,
+}
 import ./rules/point { Point }
 
 with test_tabs
@@ -195,7 +199,7 @@ test "on a phone everything fits, a pinch zooms, and an interrupted touch picks 
   expect not tab.overflows_horizontally(css("html")) and scale(tab) == ["5 km"]
 
   // The first finger lands on a pin, and the two end up four times as far apart.
-  area = css(".picture")
+  area = css(".gesture-area")
   tab.finger_down(area, 160.0, 310.0)
   tab.finger_down(area, 200.0, 310.0, finger: 2)
   tab.finger_move(area, 320.0, 310.0, finger: 2)

@@ -99,10 +99,10 @@ pub fn tally(tab: BrowserTab) -> Text { tab.texts(css(".tally dd")).join(" ") }
 
 pub fn storm_name(tab: BrowserTab) -> List<Text> { tab.texts(css(".storm-name")) }
 
-// `name` is the three choices, as in "Weak, Moist, Summer".
+// `name` is the three settings, as in "Weak, Moist, Summer".
 pub fn confirm_storm(tab: BrowserTab, name: Str) {
   tab.click("Change the storm")
-  for choice in name.split_text(", ") { tab.click(choice) }
+  for setting in name.split_text(", ") { tab.click(setting) }
   tab.click("Make this storm")
 }
 
@@ -116,7 +116,7 @@ pub const try_again = "Try it in another storm"
 
 pub fn try_in(tab: BrowserTab, name: Str) {
   tab.click(try_again)
-  for choice in name.split_text(", ") { tab.click(choice) }
+  for setting in name.split_text(", ") { tab.click(setting) }
   tab.click("Start it there")
 }
 

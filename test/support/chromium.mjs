@@ -66,7 +66,7 @@ function pageOf(send, address) {
       await send("Emulation.setDeviceMetricsOverride", screen);
       await run(() => document.body.replaceChildren());
       await send("Page.navigate", { url: address });
-      await until(() => document.querySelector(".stage") && !document.querySelector(".loading"));
+      await until(() => document.querySelector(".picture") && !document.querySelector(".loading"));
       await settle();
     },
     // `name` is a button's label or its id.

@@ -2,7 +2,7 @@
 import browser
 import math { tau }
 import ../rules/point { Point }
-import ./portrait { Picture }
+import ./portrait { Bitmap }
 
 pub type Pen = CanvasRenderingContext2D
 
@@ -48,14 +48,10 @@ pub fn fit(pen: Pen) -> Point {
   size
 }
 
-pub fn to_image(picture: Picture) -> OffscreenCanvas {
-  image = OffscreenCanvas(picture.width, picture.height)
+pub fn to_image(bitmap: Bitmap) -> OffscreenCanvas {
+  image = OffscreenCanvas(bitmap.width, bitmap.height)
   pen = image.get_context("2d") else panic("a new canvas has a 2D context")
-  pen.put_image_data(
-    ImageData(Uint8ClampedArray(picture.bytes), picture.width, picture.height),
-    0,
-    0,
-  )
+  pen.put_image_data(ImageData(Uint8ClampedArray(bitmap.bytes), bitmap.width, bitmap.height), 0, 0)
   image
 }
 

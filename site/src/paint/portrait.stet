@@ -6,9 +6,9 @@ import ./color { Color, byte, rgb }
 import ./grid { Grid }
 
 // There are four bytes for each pixel, from the top left.
-pub data Picture { width: Int, height: Int, bytes: List<u8> = [] }
+pub data Bitmap { width: Int, height: Int, bytes: List<u8> = [] }
 
-fn Picture.add(edit self, color: Color, opacity: F64) {
+fn Bitmap.add(edit self, color: Color, opacity: F64) {
   @bytes.push(byte(color.red))
   @bytes.push(byte(color.green))
   @bytes.push(byte(color.blue))
@@ -25,19 +25,19 @@ const gloom = rgb(27.0, 33.0, 55.0)
 data Sculptor { outline: Grid, billows: Grid, swells: Grid }
 
 // The whole slice, lit by a low sun in the west. Its inside is dim, so that the specks show up.
-pub fn storm_cloud() -> Picture {
+pub fn storm_cloud() -> Bitmap {
   outline = Grid(136, 80, (x, y) => rounded_depth(Point { x, y } * outline_step))
   sculptor = Sculptor { outline, billows: grid.billows(), swells: grid.swells() }
-  var picture = Picture { width: 1300, height: 750 }
-  for row in 0..picture.height {
-    for column in 0..picture.width {
-      at = Point { x: F64(column), y: F64(picture.height - row) } * meters_per_pixel
+  var bitmap = Bitmap { width: 1300, height: 750 }
+  for row in 0..bitmap.height {
+    for column in 0..bitmap.width {
+      at = Point { x: F64(column), y: F64(bitmap.height - row) } * meters_per_pixel
       (color, opacity) = sculptor.pixel(at)
-      picture.add(color, opacity)
+      bitmap.add(color, opacity)
     }
   }
 
-  picture
+  bitmap
 }
 
 // The storm's own outline has corners, which this averages away.
@@ -95,16 +95,16 @@ fn Sculptor.rain(self, at: Point) -> F64 {
 }
 
 // A tile of thin mist, which repeats without a seam.
-pub fn mist() -> Picture {
+pub fn mist() -> Bitmap {
   swells = grid.swells()
-  var picture = Picture { width: grid.noise_size, height: grid.noise_size }
-  for at in 0..picture.width * picture.height {
-    (x, y) = (F64(at % picture.width), F64(at / picture.width))
+  var bitmap = Bitmap { width: grid.noise_size, height: grid.noise_size }
+  for at in 0..bitmap.width * bitmap.height {
+    (x, y) = (F64(at % bitmap.width), F64(at / bitmap.width))
     thickness = 0.55 * swells.at(x, y)
       + 0.3 * swells.at(y * 2.0 + 11.0, x * 2.0 + 50.0)
       + 0.15 * swells.at(x * 5.0 + 7.0, y * 5.0 + 99.0)
-    picture.add(rgb(170.0, 195.0, 235.0), ramp(thickness, 0.25, 0.95))
+    bitmap.add(rgb(170.0, 195.0, 235.0), ramp(thickness, 0.25, 0.95))
   }
 
-  picture
+  bitmap
 }

@@ -1,4 +1,4 @@
-// Paints one frame of the main view, from back to front.
+// Paints one frame of the picture, from back to front.
 import ../rules/point { Point }
 import ../rules/sights { sight_at, sights }
 import ../rules/visit { Visit }

@@ -19,7 +19,7 @@ pub table color_of(texture: Texture) -> Literal {
   :refrozen    => "#4fc79f"
 }
 
-pub fn paint_face(pen: Pen, seed: Int, rings: [Ring], chosen: Size?) {
+pub fn paint_face(pen: Pen, seed: Int, rings: [Ring], shown: Size?) {
   whole = F64(rings.last()?.outer else return)
   pen.line_join = :round
   for at, ring in reverse rings {
@@ -41,7 +41,7 @@ pub fn paint_face(pen: Pen, seed: Int, rings: [Ring], chosen: Size?) {
   }
 
   paint_sheen(pen, seed)
-  if rings.first_where(ring => ring.stage == chosen) is some(ring) {
+  if rings.first_where(ring => ring.stage == shown) is some(ring) {
     paint_highlight(pen, seed, F64(ring.inner) / whole, F64(ring.outer) / whole)
   }
 }

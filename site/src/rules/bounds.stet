@@ -61,7 +61,12 @@ pub fn usual(camera: Camera) -> Bounds {
 
   // In the whole storm there's no room to go up or down, and rounding may put the top under the
   // bottom.
-  Bounds { west: side, east: storm.width - side, bottom: below, top: max(below, storm.height - above) }
+  Bounds {
+    west: side,
+    east: storm.width - side,
+    bottom: below,
+    top: max(below, storm.height - above),
+  }
 }
 
 // A zoom in never leaves its spot, so long as that's in the slice and its pixel is on the screen.

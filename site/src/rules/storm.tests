@@ -50,7 +50,7 @@ test "liquid water is found only in cloud, and never below -38 °C" (
   if here.water > 0 { expect here.is_saturated() and here.temperature > -380 }
 }
 
-test "each choice scales what it names, and leaves the rest alone" (
+test "each setting scales what it names, and leaves the rest alone" (
   storm: Storm,
   x: Across,
   y: Up,

@@ -28,7 +28,7 @@ pub type Visit {
     @world.journey?.is_from_base == true and @world.journey?.speck.seed == end.seed
   }
   // No way of looking changes anything in the storm. This covers any method that's added later.
-  // If one has to be an exception, it needs a line among the claims of the view Stage too.
+  // If one has to be an exception, it needs a line among the claims of the view Picture too.
   claim every method except [
     pass,
     populate,

@@ -7,12 +7,12 @@ import ../paint/followed { paint_path }
 import ../paint/map { on_map, paint_map, paint_marker }
 import ../paint/pen { Pen, dashed, fit, trace }
 import ../paint/section { paint_face, paint_shell, share_of_radius }
-import ../rules/choice { Choice }
 import ../rules/curves { ramp }
 import ../rules/ice { Stage }
 import ../rules/journey { Journey }
 import ../rules/point { Point }
 import ../rules/rings { ring_at, rings }
+import ../rules/stage_choice { StageChoice }
 import ../rules/story
 import ../rules/words
 import ../state
@@ -22,7 +22,7 @@ import ./stages { StageSummary }
 const stone_radius = 0.45
 
 pub view Cutaway(journey: Journey, on.close) {
-  var choice = Choice()
+  var choice = StageChoice()
   live ice = journey.speck.body.ice
   live tab_stop = @choice.stage else 0
 
@@ -59,7 +59,7 @@ pub view Cutaway(journey: Journey, on.close) {
           journey={journey}
           shown={@choice.shown()}
           on.point={@choice.point_at(value)}
-          on.pick={@choice.choose(value)}
+          on.choose={@choice.choose(value)}
         />
       </div>
       // Every caption lies unseen in the same place, so the longest has room and nothing moves.
@@ -122,7 +122,7 @@ const no_choice = "Choose a ring or a stage."
 
 fn hint_for(number: Int) -> Text { "Click to choose stage {number}." }
 
-view WatchBar(choice: Choice, stages: [Stage]) {
+view WatchBar(choice: StageChoice, stages: [Stage]) {
   <footer>
     // These are its longest words, which set its height.
     <div class="prompt room">{no_choice}<small>{hint_for(stages.size)}</small></div>
@@ -151,7 +151,7 @@ view WatchBar(choice: Choice, stages: [Stage]) {
   </footer>
 }
 
-view Face(journey: Journey, shown: Size?, on.point: Size?, on.pick: Size) {
+view Face(journey: Journey, shown: Size?, on.point: Size?, on.choose: Size) {
   var pen: Pen? = none
   var opened = 0.0
   var is_pressed = false
@@ -186,7 +186,7 @@ view Face(journey: Journey, shown: Size?, on.point: Size?, on.pick: Size) {
     if not event.touch { on.point(stage_under(event)) }
   }
 
-  // A ring is picked only as a press that began here lifts, so a swipe picks none.
+  // A ring is chosen only as a press that began here lifts, so a swipe chooses none.
   <canvas
     id="face"
     role="img"
@@ -201,7 +201,7 @@ view Face(journey: Journey, shown: Size?, on.point: Size?, on.pick: Size) {
       @is_pressed = false
       on.point(none)
     }
-    on.pointerup={if @is_pressed { on.pick(stage_under(event) else return) }}
+    on.pointerup={if @is_pressed { on.choose(stage_under(event) else return) }}
   ></canvas>
 }
 

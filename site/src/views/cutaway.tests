@@ -1,5 +1,9 @@
 import test_tabs { BoundingBox, BrowserTab, TestColor, css, wait }
-import ../helpers { borrowed_note, chosen, click_at, cut_stone, face, face_pixel, first_stones_places, followed, hail_tour, is_amber, is_hail_yellow, land_and_cut, line_through, map_colors, map_pixels, meet_nursery_stone, nursery_stones_places, open_storm, readings, route, row, take_hail_tour }
+import ../helpers {
+  borrowed_note, chosen, click_at, cut_stone, face, face_pixel, first_stones_places, followed,
+  hail_tour, is_amber, is_hail_yellow, land_and_cut, line_through, map_colors, map_pixels,
+  meet_nursery_stone, nursery_stones_places, open_storm, readings, route, row, take_hail_tour,
+}
 import ../rules/storm { today }
 
 with test_tabs
@@ -110,7 +114,7 @@ test "refrozen meltwater has a ring, a look and a sentence of its own" {
   expect tab.has_text(css("figcaption"), "its meltwater froze onto it")
 }
 
-// Whether the map has the chosen stage's amber where the second stone was at this second.
+// Whether the map has the shown stage's amber where the second stone was at this second.
 fn is_marked_at(tab: BrowserTab, second: Int) -> Bool {
   is_amber(map_colors(tab, route, [Journey.retraced(today, 2147, second / 2).speck.at])[0])
 }

@@ -5,9 +5,9 @@ import ../rules/motes { Kind }
 import ../rules/tally { Tally }
 import ../rules/tours { Tour }
 import ../state
-import ./choices { ChooseStorm }
 import ./falls { Falls }
 import ./readings { Readings }
+import ./storm_settings { StormButton }
 
 table name_of(kind: Kind) -> Str {
   :droplet  => "Droplets"
@@ -27,7 +27,7 @@ table icon_of(tour: Tour) -> icons.Drawing {
 pub view Explore() {
   <div class="beside">
     <p class="storm-name">{state.storm.name()}</p>
-    <ChooseStorm label="Change the storm" accept="Make this storm"/>
+    <StormButton label="Change the storm" accept="Make this storm"/>
   </div>
   <p class="lede">
     "This is a slice through a storm 13 km tall. Drag to move through it, and scroll or pinch to "

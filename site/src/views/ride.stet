@@ -4,9 +4,9 @@ import ../rules/speck { Speck }
 import ../rules/story
 import ../rules/words
 import ../state
-import ./choices { ChooseStorm }
 import ./readings { Readings }
 import ./stages { StageLog }
+import ./storm_settings { StormButton }
 
 pub view Ride(speck: Speck, borrowed_until: Int?, can_try_again: Bool) {
   <section class="speck" aria-labelledby="speck-name">
@@ -35,7 +35,7 @@ pub view Ride(speck: Speck, borrowed_until: Int?, can_try_again: Bool) {
       </button>
     </div>
     if can_try_again {
-      <ChooseStorm label="Try it in another storm" accept="Start it there"/>
+      <StormButton label="Try it in another storm" accept="Start it there"/>
     }
     if borrowed_until is some(second) { <p class="footnote">{story.borrowed_note(second)}</p> }
   </section>

@@ -1,6 +1,11 @@
 // "Watch it grow", from the cut stone back into the journey.
 import test_tabs { BrowserTab, css, wait }
-import ../helpers { borrowed_note, chosen, cut_stone, face, face_pixel, followed, hail_tour, is_hail_yellow, land_and_cut, line_through, map_colors, map_pixels, meet_nursery_stone, moment, nursery_stones_places, open_at, open_storm, picture, press, readings, route, row, small_map, tries, try_again, try_in }
+import ../helpers {
+  borrowed_note, chosen, cut_stone, face, face_pixel, followed, hail_tour, is_hail_yellow,
+  land_and_cut, line_through, map_colors, map_pixels, meet_nursery_stone, moment,
+  nursery_stones_places, open_at, open_storm, picture, press, readings, route, row, small_map,
+  tries, try_again, try_in,
+}
 import ../rules/journey { Journey }
 import ../rules/point { Point }
 import ../rules/storm { today }

@@ -6,7 +6,7 @@ import ../rules/point { Point }
 with test_tabs
 
 // This is the picture with its pins. Its corner is the window's.
-const area = css(".picture")
+const area = css(".gesture-area")
 
 fn pin_of(tab: BrowserTab, place: Str) -> Point {
   box = tab.bounding_box("Dive in: {place}")

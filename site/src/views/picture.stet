@@ -1,4 +1,5 @@
-// The main canvas, with the gestures that move through it and the controls that lie over it.
+// The picture of the storm, with the gestures that move through it and the controls that lie over
+// it.
 import browser
 import extra/gestures
 import ../paint/followed { paint_path }
@@ -9,11 +10,11 @@ import ../rules/places { Place }
 import ../rules/point { Point }
 import ../rules/visit { Visit }
 import ../state
-import ./choices { is_left_over }
 import ./controls { Controls }
 import ./overlays { Legend, Pins }
+import ./storm_settings { is_left_over }
 
-pub view Stage() {
+pub view Picture() {
   // These are all the methods that change the storm. No handler on the picture, its pins or its
   // zoom slider can reach one, apart from those that are there to lock on or to control time.
   claim never uses Visit.pass except [animate]
@@ -30,13 +31,13 @@ pub view Stage() {
   live is_wide = state.visit.camera.span > 7_000.0
 
   <div
-    class="stage"
+    class="picture"
     on.wheel={
       event.prevent_default()
       turn_wheel(event)
     }
   >
-    <Picture shows_pins={@is_wide and not state.is_following}/>
+    <GestureArea shows_pins={@is_wide and not state.is_following}/>
     if state.scenery is none or not state.is_ready {
       <p class="loading" role="status">"Building the storm…"</p>
     }
@@ -55,7 +56,7 @@ pub view Stage() {
 }
 
 // The pins are inside the element that hears gestures, so that a drag or a pinch can begin on one.
-view Picture(shows_pins: Bool) {
+view GestureArea(shows_pins: Bool) {
   var pointers = gestures.Pointers.new()
   var pressed_pin: Place? = none
 
@@ -75,7 +76,7 @@ view Picture(shows_pins: Bool) {
   }
 
   <div
-    class="picture"
+    class="gesture-area"
     class.locked={state.is_following}
     on.pointerdown={if event.button == 0 and not is_left_over(event) { @pointers.press(event) }}
     on.pointermove={move_pointer(event)}

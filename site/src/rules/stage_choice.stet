@@ -2,26 +2,26 @@
 // cross other rings and rows, so those are shown without being chosen.
 
 // The stages are positions in the stone's record. `pointed` is the one that's under the mouse.
-pub type Choice { pub readonly stage: Size? = none, pub readonly pointed: Size? = none }
+pub type StageChoice { pub readonly stage: Size? = none, pub readonly pointed: Size? = none }
   // Only a click, a tap or a key changes the choice. This covers any method that's added later.
   claim every method except [choose] { @stage == old @stage }
 
-pub fn Choice.new() -> Choice {
+pub fn StageChoice.new() -> StageChoice {
   claim result.stage is none
 
-  Choice {}
+  StageChoice {}
 }
 
-pub fn Choice.shown(self) -> Size? { @pointed else @stage }
+pub fn StageChoice.shown(self) -> Size? { @pointed else @stage }
 
-pub fn Choice.point_at(edit self, stage: Size?) {
+pub fn StageChoice.point_at(edit self, stage: Size?) {
   claim @shown() == if stage is none { @stage } else { stage }
 
   @pointed = stage
 }
 
-pub fn Choice.choose(edit self, stage: Size) {
+pub fn StageChoice.choose(edit self, stage: Size) {
   claim @stage == stage and @shown() == stage
 
-  self = Choice { stage }
+  self = StageChoice { stage }
 }

@@ -1,4 +1,4 @@
-// A button that offers the three choices which make a storm.
+// A button that offers the three settings which make a storm.
 import widgets/dialog
 import ../rules/point { Point }
 import ../rules/storm { CloudWater, Season, Updraft }
@@ -16,16 +16,16 @@ pub fn is_left_over(event: PointerEvent) -> Bool {
 fn in_window(event: PointerEvent) -> Point { Point { x: event.client_x, y: event.client_y } }
 
 // `accept` is the label of the button that confirms.
-pub view ChooseStorm(label: Str, accept: Str) {
+pub view StormButton(label: Str, accept: Str) {
   var is_open = false
 
   <button aria-haspopup="dialog" on.click={@is_open = true}>{label}</button>
   if @is_open {
-    <Choices title={label} accept={accept} on.close={@is_open = false}/>
+    <StormSettings title={label} accept={accept} on.close={@is_open = false}/>
   }
 }
 
-view Choices(title: Str, accept: Str, on.close) {
+view StormSettings(title: Str, accept: Str, on.close) {
   var draft = state.storm
 
   fn confirm() {
@@ -33,9 +33,13 @@ view Choices(title: Str, accept: Str, on.close) {
     on.close()
   }
 
-  <dialog.Dialog class="choices" aria-labelledby="choices-title" on.close={on.close()}>
+  <dialog.Dialog
+    class="storm-settings"
+    aria-labelledby="storm-settings-title"
+    on.close={on.close()}
+  >
     <form on.submit={confirm()} on.pointerup={@last_press = (event.time_stamp, in_window(event))}>
-      <h2 id="choices-title">{title}</h2>
+      <h2 id="storm-settings-title">{title}</h2>
       <fieldset>
         <legend>"Updraft"</legend>
         for updraft in Updraft.all {

@@ -1,9 +1,12 @@
 import test_tabs { css, wait }
-import ../helpers { change_storm, confirm_storm, follow_to_end, followed, hail_tour, open_at, open_storm, picture, readings, scale, snow_tour, storm_name, tally }
+import ../helpers {
+  change_storm, confirm_storm, follow_to_end, followed, hail_tour, open_at, open_storm, picture,
+  readings, scale, snow_tour, storm_name, tally,
+}
 
 with test_tabs
 
-test "the readings follow the choice, and the camera, the speed and the pause stay" {
+test "the readings follow the settings, and the camera, the speed and the pause stay" {
   set_time_limit(2m)
   tab = open_storm()
   tab.click("Dive in: Rising air")
@@ -27,7 +30,7 @@ test "backing out changes nothing, and forgets what was chosen" {
   before = (storm_name(tab), tally(tab), readings(tab))
   for by_key in [false, true] {
     tab.click("Change the storm")
-    expect ["Strong", "Moist", "Summer"].all(choice => tab.is_checked(choice))
+    expect ["Strong", "Moist", "Summer"].all(setting => tab.is_checked(setting))
     tab.click("Weak")
     tab.click("Winter")
     expect (storm_name(tab), tally(tab), readings(tab)) == before
