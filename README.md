@@ -30,7 +30,7 @@ It's written in Stet, whose pages are experimental. It has been tried only in Ch
 ## The rules that it keeps
 
 Time moves in ticks, each of 2 seconds in the storm. The wide view's specks are the 700 that you see
-from far off, and a close-up adds more. Today's storm is the one that the page opens on.
+from far off, and a close-up adds more. The opening storm is the one that the page opens on.
 
 **The proofs cover the simulation, and stop short of the screen and the controls.** For every rule
 below, these are only tested: the painting, the words and figures on the page, which speck, ring or
@@ -59,7 +59,7 @@ Proved: each row, which kind of ice grows, how much meltwater there is, and that
 air at the speck's own position. Counting its ice and water together, a speck with ice in it never
 gets narrower at or below 0 °C, and never gets wider above it. Only tested: which layers count as
 frost, how fast these things happen, how specks move, and the storm's own winds, temperatures and
-moisture. A test pins the paths, ice and water of droplets 0 to 199 in today's storm.
+moisture. A test pins the paths, ice and water of droplets 0 to 199 in the opening storm.
 
 **Nothing melts into snow.** Snow is over three fifths frost by depth, with at least four times as
 much frost as refrozen meltwater. A speck turns into snow only in a tick in which it freezes from a
@@ -108,14 +108,14 @@ break. There's one ring to draw for each layer, with no gaps.
 at every point that the map marks for it.
 
 Proved: the path has one point for each tick of the speck's life, and each is just where and what
-the speck was then. In a borrowed past, that's the speck that it's borrowed from. Every stage began
+the speck was then. In a borrowed past, that's its lender. Every stage began
 and ended on that path, at the time, height and temperature on record, and before the next began.
 Freezing takes one tick, and any other stage was in saturated air at or below 0 °C at each of its
 points. The stretch that's marked for a stage is just those points. The trail is that path, ending
 where the speck is drawn. Only tested: that the main picture and both maps can show the whole slice.
 
 **A borrowed past is shown as borrowed.** A close-up's rain, snow, graupel or hail has the past of a
-speck like it that passed nearby. That part of its path is dashed, up to the point where it was met,
+speck like it that passed nearby, its lender. That part of its path is dashed, up to the point where it was met,
 on the main picture and both maps. The panel and the cut stone each say so. A stage's mark is dashed
 there too, and leaves out the jump to that point. Any other speck's past is its own, and solid. A
 close-up's crystal grew on the spot.
@@ -156,7 +156,7 @@ Only tested: all of this, after random gestures in windows from 150 to 4,000 pix
 Proved: it ends just when the speck lands, dries up or leaves the slice by a side or the top. It
 isn't proved that one of those ever happens. That's tested for droplets from the cloud's base and
 for each kind of speck in close-ups all over the slice. In one wider search, 430,859 journeys from
-close-ups all ended, and the longest took 10,239 ticks. That was in today's storm. Another, of
+close-ups all ended, and the longest took 10,239 ticks. That was in the opening storm. Another, of
 310,388 journeys across all 27, found none longer. "Skip to the end" allows for 30,000.
 
 **What a close-up shows could exist in the air at that spot, and is what you get when you lock on.**
@@ -181,7 +181,7 @@ wide view glides through between ticks, and which kinds the panel lists.
 | Cloud water | Lean, Moist, Rich | There's 0.5, 1 or 1.5 times as much liquid water. |
 | Season | Winter, Spring, Summer | The air is 24, 12 or 0 °C colder at the ground, fading evenly to nothing at 12.5 km. |
 
-Today's storm is Strong, Moist, Summer. The cloud's outline, the humidity, and each droplet's
+The opening storm is Strong, Moist, Summer. The cloud's outline, the humidity, and each droplet's
 birthplace, first size, freezing point and gusts are the same in all 27. The freezing level is at
 exactly 0 °C, and isn't drawn where the ground is that cold or colder.
 
@@ -202,12 +202,12 @@ the readings, the arrows and the colors are that storm's.
 
 **Each tallied droplet ends just as it was tallied.** The panel tallies how droplets 0 to 299 end.
 The widest hailstone is the one with the most ice. Two tie only if their ice is exactly as wide, and
-then the lower number wins. Today's storm has tours that were picked by hand. In any other, a tour
+then the lower number wins. The opening storm has tours that were picked by hand. In any other, a tour
 goes through the tallied droplets that end its way, lowest number first. Snow takes those that land
 as snow or, if none does, those blown away as snow. Tours start over when the storm changes.
 
 Proved: a tallied droplet that's followed from its birth in that storm ends just as it was tallied.
-No tallied hailstone is wider than the widest, and a tour outside today's storm offers just those
+No tallied hailstone is wider than the widest, and a tour outside the opening storm offers just those
 droplets, in that order. Only tested: the tally's counts, and that tours take turns and start over.
 
 **Another try is the same droplet, from its birth.** It's offered for any droplet that was born at

@@ -8,7 +8,7 @@ import ./rules/point { Point }
 import ./rules/speck { Speck }
 import ./rules/world { World }
 
-import ./rules/storm { Storm, today }
+import ./rules/storm { Storm, opening_storm }
 
 pub const picture = css("#storm")
 pub const small_map = css(".inset canvas")
@@ -143,7 +143,7 @@ pub fn follow_to_end(tab: BrowserTab, button: Str) -> Text {
 
 // Where the first hail tour's droplet is every two minutes while it's hail, until it's nearly down.
 pub fn first_stones_places() -> List<Point> {
-  var speck = Speck.born(today, 2755), places = List<Point>()
+  var speck = Speck.born(opening_storm, 2755), places = List<Point>()
   while speck.fate is none {
     if speck.body.form() == :hail and speck.ticks % 60 == 0 and speck.at.y > 1_000.0 {
       places.push(speck.at)
@@ -175,7 +175,7 @@ pub const borrowed_note =
   "Its past up to 66:56 is borrowed from a speck like it that passed nearby, and is drawn dashed."
 
 // Some of the places where that stone was hail, before it was met and afterward.
-pub fn nursery_stones_places(storm: Storm = today) -> (List<Point>, List<Point>) {
+pub fn nursery_stones_places(storm: Storm = opening_storm) -> (List<Point>, List<Point>) {
   camera = looking_at(Place.nursery.at(), Place.nursery.span, size: Point { x: 920.0, y: 800.0 })
   all = motes.in_view(World { storm, census: Census(storm, 300), clock: 7.0 }, camera)
   var journey = all.first_where(it => it.seed == 2_133_079_982)?.journey() else panic("it's there")

@@ -1,7 +1,7 @@
-import ../rules/storm { today }
+import ../rules/storm { opening_storm }
 
 test "arrows point along the wind, and are amber where it rises and teal where it sinks" {
-  streaks = trace_streaks(today)
+  streaks = trace_streaks(opening_storm)
   for streak in streaks {
     climb = streak.points[13].y - streak.points[12].y
     if climb > 40.0 {

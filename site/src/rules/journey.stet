@@ -146,14 +146,14 @@ pub fn Journey.retraced(storm: Storm, seed: Int, ticks: Int) -> Journey {
   journey
 }
 
-// The journey of a twin, which has had the same life so far but is at another point nearby.
-pub fn Journey.twin_at(self, at: Point, seed: Int) -> Journey {
+// Lends this past to a borrower, which is met at another point nearby, and gives its journey.
+pub fn Journey.borrower_at(self, at: Point, seed: Int) -> Journey {
   require @past is :own
   claim identical(result.path[..@speck.ticks], @path[..@speck.ticks])
 
-  twin = @speck.twin_at(at, seed)
-  path = @path[..@speck.ticks] + [waypoint(twin)]
-  Journey { start: @start, past: :borrowed(twin.ticks, at, seed), speck: twin, path }
+  borrower = @speck.borrower_at(at, seed)
+  path = @path[..@speck.ticks] + [waypoint(borrower)]
+  Journey { start: @start, past: :borrowed(borrower.ticks, at, seed), speck: borrower, path }
 }
 
 // Has the speck spend another tick in the air where it is, before it's met.

@@ -1,7 +1,7 @@
 import ./ice { Texture }
 import ./story
 
-import ./storm { today }
+import ./storm { opening_storm }
 
 // `is_resumed` is whether only dry air came between this and another spell of the same ice.
 data Spell { texture: Texture, from: Int, to: Int, grown: Int, is_resumed: Bool }
@@ -52,9 +52,9 @@ test "the stages are just the unbroken spells in which one kind of ice grew" (
 }
 
 test "a stage that goes on past the meeting is marked on both sides, and not across the jump" {
-  lender = Journey.retraced(today, 2755, 1_000)
+  lender = Journey.retraced(opening_storm, 2755, 1_000)
   met = lender.speck.at + Point { x: 100.0 }
-  var journey = lender.twin_at(met, 1)
+  var journey = lender.borrower_at(met, 1)
   journey.travel(3)
 
   // That's 33:20, in a stage that began at 28:44.
@@ -102,10 +102,10 @@ test "going back finds the droplet just as it was, and it ends as before" (
 test "going back into a borrowed past finds its lender, and meets the same speck again" {
   // The seventh stage begins at tick 680, so it's met just before that, then, and just after.
   met = each(0, 1, 679, 680, 681, 1_000)
-  lent = life_of(Speck.born(today, 2755))
+  lent = life_of(Speck.born(opening_storm, 2755))
   at = lent[met].at + Point { x: 100.0, y: -50.0 }
-  life = lent[..met] + life_of(lent[met].twin_at(at, 1))
-  var journey = Journey.retraced(today, 2755, met).twin_at(at, 1)
+  life = lent[..met] + life_of(lent[met].borrower_at(at, 1))
+  var journey = Journey.retraced(opening_storm, 2755, met).borrower_at(at, 1)
   journey.travel(15_000)
   expect not journey.speck.body.ice.stages.is_empty()
   check_going_back(journey, tick => life[tick])
@@ -113,7 +113,7 @@ test "going back into a borrowed past finds its lender, and meets the same speck
 
 test "before its first frost a close-up's crystal is vapor, and it grows on the spot again" {
   at = Point { x: 12_900.0, y: 7_500.0 }
-  var journey = Journey.of_crystal(today, 7, at), life: List<Speck> = []
+  var journey = Journey.of_crystal(opening_storm, 7, at), life: List<Speck> = []
   for _ in 0..20 {
     life.push(journey.speck)
     journey.linger()

@@ -32,7 +32,7 @@ const least_share = 0.15
 // How many of the smallest cells that are shown fit across the screen.
 pub const cells_across = 26.0
 
-// The radius is in millimeters. A mote that has a twin takes its past from that speck.
+// The radius is in millimeters. A mote that has a lender borrows that speck's past.
 pub type Mote {
   pub readonly storm: Storm,
   pub readonly seed: Int,
@@ -41,21 +41,21 @@ pub type Mote {
   pub readonly radius: F64,
   pub readonly cell_size: F64,
   pub readonly opacity: F64,
-  pub readonly twin: Sighting?,
+  pub readonly lender: Sighting?,
 }
-  claim could_be_at(@storm, @at, @kind, @twin)
+  claim could_be_at(@storm, @at, @kind, @lender)
 
 // Whether this kind of speck, with this past, could exist in the air at that very point.
-spec fn could_be_at(storm: Storm, at: Point, kind: Kind, twin: Sighting?) -> Bool {
+spec fn could_be_at(storm: Storm, at: Point, kind: Kind, lender: Sighting?) -> Bool {
   air = storm.air(at)
-  match (kind, twin) {
+  match (kind, lender) {
     (:droplet, none) => air.temperature > -380
     (:crystal, none) => air.temperature <= -40 and air.humidity == 100
     (_, none) => false
-    (_, some(past)) => past.storm == storm
-      and past.body.form() == kind.form
-      and suits_the_air(past.body, air)
-      and (past.body.water > 0 or air.temperature <= 0)
+    (_, some(seen)) => seen.storm == storm
+      and seen.body.form() == kind.form
+      and suits_the_air(seen.body, air)
+      and (seen.body.water > 0 or air.temperature <= 0)
   }
 }
 
@@ -97,12 +97,12 @@ fn mote_in(world: World, level: Int, column: Int, row: Int) -> Mote? {
   stir = Point { x: chance(seed, 13) - 0.5, y: chance(seed, 14) - 0.5 } * 0.4
   at = home + (passing * (1.6 / (passing.length() + 3.0)) + stir) * ((age - 0.5) * cell_size)
 
-  (share, twin) = abundance(world.census, kind, at, scramble(seed, 15))
+  (share, lender) = abundance(world.census, kind, at, scramble(seed, 15))
   threshold = chance(seed, 16) * 0.8
   opacity = ramp(share, threshold, threshold + 0.2) * ramp((age - 0.5).abs(), 0.5, 0.35)
   if share <= least_share or opacity == 0.0 { return none }
-  radius = twin?.body.radius() else cloud_speck_radius(kind, seed)
-  Mote { storm: world.census.storm, seed, kind, at, radius, cell_size, opacity, twin }
+  radius = lender?.body.radius() else cloud_speck_radius(kind, seed)
+  Mote { storm: world.census.storm, seed, kind, at, radius, cell_size, opacity, lender }
 }
 
 fn kind_for(seed: Int, level: Int) -> Kind {
@@ -153,7 +153,7 @@ pub fn kinds_at(census: Census, at: Point) -> List<Kind> {
 }
 
 pub fn Mote.appearance(self) -> Appearance {
-  if @twin is some(twin) { return appearance_of(twin.body) }
+  if @lender is some(lender) { return appearance_of(lender.body) }
   frost = VisibleIce { form: :snow, surface: :frost, share: 1.0 }
   Appearance {
     form: @kind.form,
@@ -171,15 +171,15 @@ pub fn Mote.journey(self) -> Journey {
     and result.speck.storm == @storm
   claim suits_the_air(result.speck.body, @storm.air(@at))
   claim result.speck.body.water > 0 or @storm.air(@at).temperature <= 0
-  claim if @twin is some(twin) { identical(Frozen.of(result.speck.body), twin.body) }
-  claim if @twin is none { result.speck.body.is_frozen() == (@kind == :crystal) }
+  claim if @lender is some(lender) { identical(Frozen.of(result.speck.body), lender.body) }
+  claim if @lender is none { result.speck.body.is_frozen() == (@kind == :crystal) }
 
   // A past that it takes from another is marked as borrowed, and no other is.
-  claim result.borrowed_until() == if @twin is none { none } else { some(result.speck.seconds()) }
+  claim result.borrowed_until() == if @lender is none { none } else { some(result.speck.seconds()) }
   claim not result.is_from_base
 
-  if @twin is some(twin) {
-    return Journey.retraced(@storm, twin.seed, twin.ticks).twin_at(@at, @seed)
+  if @lender is some(lender) {
+    return Journey.retraced(@storm, lender.seed, lender.ticks).borrower_at(@at, @seed)
   }
 
   radius = (@radius * 1e6).to_int_clamped(1, largest_drop)

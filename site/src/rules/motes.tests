@@ -3,14 +3,14 @@ import ./places { Place }
 import ./story
 import ./words
 
-import ./storm { CloudWater, Season, Updraft, today, updraft_x }
+import ./storm { CloudWater, Season, Updraft, opening_storm, updraft_x }
 
 const warm_cloud = Point { x: 12_000.0, y: 2_200.0 }
 const hail_nursery = Point { x: 8_700.0, y: 7_200.0 }
 const anvil = Point { x: 15_000.0, y: 10_800.0 }
 const open_sky = Point { x: 22_000.0, y: 14_000.0 }
 
-fn counted_storm(clock: F64 = 0.0, storm: Storm = today) -> World {
+fn counted_storm(clock: F64 = 0.0, storm: Storm = opening_storm) -> World {
   World { storm, census: Census(storm, 150), clock }
 }
 
@@ -51,13 +51,13 @@ test "a mote that's locked onto has the form, the size and the place that it sho
     expect speck.body.form() == mote.kind.form and speck.at == mote.at and speck.fate is none
     expect speck.body.radius().is_near(mote.radius, 0.004)
     if mote.kind == :droplet {
-      expect speck.body.change_in(today.air(speck.at)) == :gathering
+      expect speck.body.change_in(opening_storm.air(speck.at)) == :gathering
     }
   }
 }
 
 test "there's no rain at -39 °C, but there's supercooled rain at -22 °C" {
-  census = Census(today, 300)
+  census = Census(opening_storm, 300)
   too_cold = Point { x: 8_000.0, y: 9_800.0 }
   for clock in [0.0, 7.0, 41.3] {
     world = World { census, clock }
@@ -96,8 +96,8 @@ test "most of the hail nursery's droplets are still liquid just after they're lo
 }
 
 test "graupel and hail are found without a gap as they fall through the freezing level" {
-  census = Census(today, 300)
-  level = today.freezing_level(7_200.0) else panic("the ground is warm")
+  census = Census(opening_storm, 300)
+  level = opening_storm.freezing_level(7_200.0) else panic("the ground is warm")
   for meters in 0..=1_000 by 10 {
     found = kinds_at(census, Point { x: 7_200.0, y: level - 500.0 + F64(meters) })
     expect found.has(:graupel) and found.has(:hail)
@@ -137,7 +137,7 @@ test "every kind of speck's journey ends, from close-ups all over the slice" {
   set_time_limit(2m)
 
   // The page's census is this large, and it decides which pasts a close-up can borrow.
-  world = World { census: Census(today, 300) }
+  world = World { census: Census(opening_storm, 300) }
   var followed = List<Kind>()
   for x in 0..=26_000 by 1_000 {
     for y in 0..=15_000 by 1_000 {
@@ -179,8 +179,8 @@ type InCloud = Int where 2_000 <= it <= 9_100
 test "a close-up's droplets freeze where the storm's own that got this far would" (y: InCloud) {
   place = Point { x: updraft_x(F64(y)), y: F64(y) }
   survivors = List
-    .filled_by(2_000, seed => Speck.born(today, seed).body.freezing_point)
-    .filter(point => point < today.air(place).temperature)
+    .filled_by(2_000, seed => Speck.born(opening_storm, seed).body.freezing_point)
+    .filter(point => point < opening_storm.air(place).temperature)
   median = survivors.sorted()[survivors.size / 2]
   droplets = in_view(World {}, looking_at(place, 0.001)).filter(mote => mote.kind == :droplet)
   sooner = droplets.count(mote => mote.journey().speck.body.freezing_point > median)
@@ -233,10 +233,10 @@ test "in each of the 27 storms, a close-up's specks and their pasts are that sto
   var pasts = 0
   for place in Place.all {
     expect not follow_each_kind(world, place.at()).is_empty()
-    mote = in_view(world, looking_at(place.at(), 2_400.0)).first_where(it => it.twin is not none)
-    twin = mote?.twin else continue
-    lender = Journey.retraced(storm, twin.seed, twin.ticks)
-    expect mote?.journey().path[..twin.ticks] == lender.path[..twin.ticks]
+    mote = in_view(world, looking_at(place.at(), 2_400.0)).first_where(it => it.lender is not none)
+    lender = mote?.lender else continue
+    lent = Journey.retraced(storm, lender.seed, lender.ticks)
+    expect mote?.journey().path[..lender.ticks] == lent.path[..lender.ticks]
     pasts += 1
   }
 

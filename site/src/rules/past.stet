@@ -3,8 +3,8 @@ import ./point { Point }
 import ./speck { Speck, after_a_tick, after_ticks }
 
 // `until` is its age in ticks when it was met. A close-up's crystal has grown on the spot. A
-// borrowed past is another speck's life, after which this one is at its own point and meets its own
-// gusts.
+// borrowed past is the life of another speck, the lender. After it, the borrower is at its own
+// point and meets its own gusts.
 pub type Past = own | grown(until: Int) | borrowed(until: Int, at: Point, seed: Int)
 
 // What a speck that starts life like this, and has this past, is at this age.
@@ -13,7 +13,7 @@ pub spec fn lived(start: Speck, past: Past, ticks: Int) -> Speck {
     :grown(until) if ticks <= until => lingered(start, ticks)
     :grown(until) => after_ticks(lingered(start, until), ticks - until)
     :borrowed(until, at, seed) if ticks >= until =>
-      after_ticks(after_ticks(start, until).twin_at(at, seed), ticks - until)
+      after_ticks(after_ticks(start, until).borrower_at(at, seed), ticks - until)
     else => after_ticks(start, ticks)
   }
 }
@@ -33,10 +33,10 @@ pub fn Past.next(self, take speck: Speck) -> Speck {
   @handed_over(after_a_tick(speck))
 }
 
-// Puts the speck that was met in its lender's place, if this is the moment.
+// Puts the borrower in its lender's place, if this is the moment.
 pub fn Past.handed_over(self, take speck: Speck) -> Speck {
   if self is :borrowed(until, at, seed) and speck.ticks == until {
-    speck.twin_at(at, seed)
+    speck.borrower_at(at, seed)
   } else {
     speck
   }

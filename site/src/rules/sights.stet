@@ -199,7 +199,7 @@ pub fn Sight.journey(self) -> Journey {
   }
 
   // Only a close-up's droplets and crystals are left out, since their size is rounded.
-  spec is_cloud = @source is :mote(mote) and mote.twin is none
+  spec is_cloud = @source is :mote(mote) and mote.lender is none
   claim if not is_cloud { identical(appearance_of(result.speck.body), @appearance) }
 
   match @source {

@@ -4,10 +4,10 @@ import ./census { Census }
 import ./places { Place }
 import ./swarm { Swarm }
 
-import ./storm { today }
+import ./storm { opening_storm }
 
 test "a click on a speck in the wide view locks onto that speck" {
-  world = World { swarm: Swarm(today, 8) }
+  world = World { swarm: Swarm(opening_storm, 8) }
   all = sights(world, Camera(screen))
   expect all.size >= 6
   for sight in all {
@@ -17,7 +17,8 @@ test "a click on a speck in the wide view locks onto that speck" {
 }
 
 test "a click on empty sky picks nothing" {
-  expect sight_at(sights(World { swarm: Swarm(today, 8) }, Camera(screen)), Point {}) is none
+  expect sight_at(sights(World { swarm: Swarm(opening_storm, 8) }, Camera(screen)), Point {})
+    is none
 }
 
 test "close enough, a droplet is drawn at its true size" {
@@ -29,7 +30,7 @@ test "close enough, a droplet is drawn at its true size" {
 }
 
 test "a speck of the swarm is still there, and the same, after zooming right in on it" {
-  world = World { swarm: Swarm(today, 8) }
+  world = World { swarm: Swarm(opening_storm, 8) }
   for far in sights(world, Camera(screen)) {
     camera = looking_at(far.journey().speck.position(0.0), 0.05)
     near = sights(world, camera).first_where(sight => sight.seed == far.seed)
@@ -75,7 +76,7 @@ test "no ice in a close-up is dry in warm air" (storm: Storm, x: Across, y: Up, 
 }
 
 test "a speck of the swarm looks as it does when it's locked onto" {
-  all = sights(World { swarm: Swarm(today, 100) }, Camera(screen))
+  all = sights(World { swarm: Swarm(opening_storm, 100) }, Camera(screen))
   for sight in all {
     expect sight.appearance == appearance_of(sight.journey().speck.body)
   }
@@ -84,7 +85,7 @@ test "a speck of the swarm looks as it does when it's locked onto" {
 }
 
 test "a close-up has no speck of the swarm that's liquid in air that would freeze it" {
-  var world = World { swarm: Swarm(today, 40), tick_share: each(0.0, 0.6) }
+  var world = World { swarm: Swarm(opening_storm, 40), tick_share: each(0.0, 0.6) }
   camera = looking_at(Point { x: 10_000.0, y: 5_000.0 }, 4_000.0)
   for _ in 0..600 {
     world.swarm.tick()
@@ -101,7 +102,7 @@ test "a close-up has no speck of the swarm that's liquid in air that would freez
 
 test "the panel lists just the kinds that a close-up shows" (x: Across, y: Up) {
   set_time_limit(2m)
-  var world = World { census: Census(today, 60) }, seen = Set<Kind>()
+  var world = World { census: Census(opening_storm, 60) }, seen = Set<Kind>()
   camera = looking_at(Point { x: F64(x), y: F64(y) }, 1.0)
   for turn in 0..16 {
     world.clock = F64(turn) * 7.0
@@ -118,7 +119,7 @@ test "the panel lists just the kinds that a close-up shows" (x: Across, y: Up) {
 }
 
 test "a click on graupel picks it, and not the droplet that's hidden behind it" {
-  world = World { census: Census(today, 300), clock: 14.0 }
+  world = World { census: Census(opening_storm, 300), clock: 14.0 }
   all = sights(world, looking_at(Place.updraft.at(), Place.updraft.span))
   pixel = Point { x: 690.0, y: 380.0 }
   under = all.filter(sight => sight.gap_to(pixel) == 0.0)
@@ -132,7 +133,7 @@ test "a plain speck is picked at its middle, unless solid ice covers that" (
 ) {
   set_time_limit(2m)
   all = sights(
-    World { census: Census(today, 60), clock: F64(clock) },
+    World { census: Census(opening_storm, 60), clock: F64(clock) },
     looking_at(place.at(), place.span),
   )
   for at, sight in all {
@@ -148,7 +149,7 @@ test "a plain speck is picked at its middle, unless solid ice covers that" (
 }
 
 test "the panel lists a stray droplet of the swarm that's under the crosshair" {
-  world = World { swarm: Swarm(today, 200), census: Census(today, 300) }
+  world = World { swarm: Swarm(opening_storm, 200), census: Census(opening_storm, 300) }
   stray = world.swarm.specks.first_where(speck => speck.seed == 210) else panic("it's in the air")
   camera = looking_at(stray.position(0.0), 1.0)
   expect sight_at(sights(world, camera), camera.middle())?.appearance.form == :droplet
@@ -159,7 +160,7 @@ test "the panel lists a speck of the swarm just when a close-up shows it" (ticks
   set_time_limit(2m)
 
   // With no census, rain, graupel and hail can only be listed for the swarm's sake.
-  var world = World { swarm: Swarm(today, 40), tick_share: 0.5 }
+  var world = World { swarm: Swarm(opening_storm, 40), tick_share: 0.5 }
   for _ in 0..ticks { world.swarm.tick() }
   for speck in world.swarm.specks {
     at = speck.position(0.5)

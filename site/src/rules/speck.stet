@@ -61,8 +61,8 @@ pub fn freezing_point_of(seed: Int, warmest: FreezingPoint = -40) -> FreezingPoi
   blend(-60.0, -380.0, purity.powi(2)).to_int_clamped(-380, warmest)
 }
 
-// One that has had the same life so far, but is at another point and meets its own gusts.
-pub fn Speck.twin_at(self, at: Point, seed: Int) -> Speck {
+// A borrower has had its lender's life so far, but is at another point and meets its own gusts.
+pub fn Speck.borrower_at(self, at: Point, seed: Int) -> Speck {
   Speck { storm: @storm, seed, at, body: @body, ticks: @ticks }
 }
 

@@ -2,12 +2,12 @@ import ./ice { Stage, Texture }
 import ./story
 import ./words
 
-import ./storm { Storm, today }
+import ./storm { Storm, opening_storm }
 
 // A journey that took longer than this would have a visitor waiting for good.
 const most_ticks = 10_000
 
-fn finished(seed: Int, storm: Storm = today) -> Speck {
+fn finished(seed: Int, storm: Storm = opening_storm) -> Speck {
   var speck = Speck.born(storm, seed)
   while speck.fate is none and speck.ticks < most_ticks { speck.tick() }
   speck
@@ -22,7 +22,7 @@ test "a droplet is born the same in every storm, and meets the same gusts" (
   storm: Storm,
   seed: u32,
 ) {
-  (here, usual) = (Speck.born(storm, seed), Speck.born(today, seed))
+  (here, usual) = (Speck.born(storm, seed), Speck.born(opening_storm, seed))
   expect here.at == usual.at and here.body == usual.body
   gusts = [here, usual].map(speck => speck.velocity() - speck.storm.wind(speck.at))
   expect (gusts[0] - gusts[1]).length() < 1e-9
@@ -48,7 +48,7 @@ test "every stage began and ended in freezing air, after the one before" (storm:
 }
 
 fn aged(seed: Int, minutes: Int, seconds: Int) -> Speck {
-  var speck = Speck.born(today, seed)
+  var speck = Speck.born(opening_storm, seed)
   for _ in 0..(minutes * 60 + seconds) / tick_seconds { speck.tick() }
   speck
 }
@@ -87,7 +87,7 @@ fn dropped(texture: Texture, radius: Int) -> Speck {
   cold = Air { temperature: -200, humidity: 100, water: if texture == :frost { 0 } else { 1000 } }
   var body = Body(10_000, -100)
   while body.ice.radius < radius { body.weather(cold, 0, 0) }
-  var speck = Speck(today, 1, Point { x: 7_000.0, y: 0.001 }, body)
+  var speck = Speck(opening_storm, 1, Point { x: 7_000.0, y: 0.001 }, body)
   while speck.fate is none and speck.ticks < 5 { speck.tick() }
   speck
 }
@@ -149,7 +149,7 @@ test "the news of a landing as rain matches the record" (storm: Storm, seed: u8)
 fn fingerprint(droplets: Int) -> Int {
   var mixed = 0
   for seed in 0..droplets {
-    var speck = Speck.born(today, seed)
+    var speck = Speck.born(opening_storm, seed)
     while speck.fate is none {
       speck.tick()
       east = speck.at.x.round().to_int_clamped()
@@ -248,7 +248,7 @@ test "ice under 5 mm that lands in a larger drop is rain, and as wide as that dr
 }
 
 // Each name that this droplet takes, and when.
-fn names_of(seed: Int, storm: Storm = today) -> List<Text> {
+fn names_of(seed: Int, storm: Storm = opening_storm) -> List<Text> {
   var speck = Speck.born(storm, seed), names = List<Text>()
   while speck.fate is none {
     before = copy speck.body
@@ -287,7 +287,7 @@ test "rain that lands in freezing air is freezing rain" {
 }
 
 test "snow lands in winter" {
-  speck = finished(21, storm: Storm { ..today, season: :winter })
+  speck = finished(21, storm: Storm { ..opening_storm, season: :winter })
   expect story.news_of(speck) == "It landed as snow." and words.minutes(speck.seconds()) == "35:24"
   expect story.width_of(speck) == "2.6 mm"
 }

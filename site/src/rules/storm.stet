@@ -34,7 +34,7 @@ pub table Season | label: Str | cooling: F64 {
 pub data Storm { updraft: Updraft, water: CloudWater, season: Season }
 
 // The storm that the page opens on.
-pub const today = Storm { updraft: :strong, water: :moist, season: :summer }
+pub const opening_storm = Storm { updraft: :strong, water: :moist, season: :summer }
 
 pub fn Storm.name(self) -> Text { "{@updraft.label}, {@water.label}, {@season.label}" }
 

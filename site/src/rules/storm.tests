@@ -6,13 +6,13 @@ type Across = Int where 0 <= it <= 26_000
 type Up = Int where 0 <= it <= 15_000
 
 test "air rises in the tower and sinks behind it" {
-  expect today.wind(Point { x: 9_500.0, y: 7_000.0 }).y > 25.0
-  expect today.wind(Point { x: 6_400.0, y: 2_500.0 }).y < -8.0
+  expect opening_storm.wind(Point { x: 9_500.0, y: 7_000.0 }).y > 25.0
+  expect opening_storm.wind(Point { x: 6_400.0, y: 2_500.0 }).y < -8.0
 }
 
 test "air comes in low from the east, and leaves along the anvil" {
-  expect today.wind(Point { x: 18_000.0, y: 1_200.0 }).x < -10.0
-  expect today.wind(Point { x: 18_000.0, y: 11_000.0 }).x > 10.0
+  expect opening_storm.wind(Point { x: 18_000.0, y: 1_200.0 }).x < -10.0
+  expect opening_storm.wind(Point { x: 18_000.0, y: 11_000.0 }).x > 10.0
 }
 
 test "no wind blows through the ground" (storm: Storm, x: Across) {
@@ -20,9 +20,9 @@ test "no wind blows through the ground" (storm: Storm, x: Across) {
 }
 
 test "the freezing level is at 4 km, higher in the updraft and lower in the downdraft" {
-  expect today.freezing_level(22_000.0) is some(far) and far.is_near(4_000.0, 1.0)
-  expect today.freezing_level(10_000.0) is some(high) and high > 4_400.0
-  expect today.freezing_level(6_200.0) is some(low) and low < 3_600.0
+  expect opening_storm.freezing_level(22_000.0) is some(far) and far.is_near(4_000.0, 1.0)
+  expect opening_storm.freezing_level(10_000.0) is some(high) and high > 4_400.0
+  expect opening_storm.freezing_level(6_200.0) is some(low) and low < 3_600.0
 }
 
 test "it's warm everywhere under the freezing level, and freezing over it" (
@@ -56,19 +56,19 @@ test "each setting scales what it names, and leaves the rest alone" (
   y: Up,
 ) {
   at = Point { x: F64(x), y: F64(y) }
-  expect storm.wind(at) == today.wind(at) * [0.5, 1.0, 1.5][Int(storm.updraft)]
+  expect storm.wind(at) == opening_storm.wind(at) * [0.5, 1.0, 1.5][Int(storm.updraft)]
   colder = [24.0, 12.0, 0.0][Int(storm.season)] * max(0.0, 12_500.0 - at.y) / 12_500.0
-  expect storm.celsius(at).is_near(today.celsius(at) - colder, 1e-9)
-  expect storm.air(at).humidity == today.air(at).humidity
+  expect storm.celsius(at).is_near(opening_storm.celsius(at) - colder, 1e-9)
+  expect storm.air(at).humidity == opening_storm.air(at).humidity
 
   // Both amounts are rounded down, to a milligram.
-  moist = F64(Storm { ..today, season: storm.season }.air(at).water)
+  moist = F64(Storm { ..opening_storm, season: storm.season }.air(at).water)
   expect F64(storm.air(at).water).is_near(moist * [0.5, 1.0, 1.5][Int(storm.water)], 1.5)
 }
 
 test "the rising air reads differently in each storm" {
   (storm, readings) = each(
-    (today, "−7 °C, Rising 28 m/s, 4.3 g/m³ water"),
+    (opening_storm, "−7 °C, Rising 28 m/s, 4.3 g/m³ water"),
     (
       Storm { updraft: :weak, water: :lean, season: :spring },
       "−13 °C, Rising 14 m/s, 2.1 g/m³ water",
@@ -83,7 +83,7 @@ test "the rising air reads differently in each storm" {
     == readings
 }
 
-const winter = Storm { ..today, season: :winter }
+const winter = Storm { ..opening_storm, season: :winter }
 
 test "in winter the freezing level is low, and meets the ground beside the sinking air" {
   // The air is 0 °C, to the nearest tenth, from 780 m. It's exactly that at 4 / 0.00508 meters.

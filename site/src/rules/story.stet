@@ -180,7 +180,7 @@ test "large hail is compared by the width that's shown" {
 }
 
 test "the story follows a droplet through the storm" {
-  var speck = Speck.born(storm.today, 142), names = List<Text>(), news = List<Text>()
+  var speck = Speck.born(storm.opening_storm, 142), names = List<Text>(), news = List<Text>()
   while speck.fate is none {
     if names.last() != name_of(speck.body) { names.push(name_of(speck.body)) }
     opening = news_of(speck).cut('.').0

@@ -1,7 +1,7 @@
 // Droplets whose journeys are known to be worth following. They get no special treatment.
 import ./journey { Journey }
 import ./speck { Fate, Speck }
-import ./storm { today }
+import ./storm { opening_storm }
 import ./tally { Tally }
 
 pub table Tour | label: Str | fate: Fate {
@@ -10,14 +10,14 @@ pub table Tour | label: Str | fate: Fate {
   snow         | "Snow"     | :snow
 }
 
-// Today's droplets were picked by hand. Any other storm's come from its tally.
+// The opening storm's droplets were picked by hand. Any other storm's come from its tally.
 pub fn Tour.seeds(self, tally: Tally) -> List<Int> {
   // Those are just the ones that end its way, lowest number first.
-  claim if tally.storm != today {
+  claim if tally.storm != opening_storm {
     result == tally.ends.filter(speck => suits(self, speck, tally)).map(speck => speck.seed)
   }
 
-  if tally.storm == today {
+  if tally.storm == opening_storm {
     return match self {
       :hail => [2755, 2147, 1715, 450, 1430]
       :rain => [142, 24, 204]

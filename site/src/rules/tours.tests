@@ -7,9 +7,9 @@ fn end_of(tour: Tour, tally: Tally, turn: Size) -> Speck {
   journey.speck
 }
 
-test "each of today's tours has droplets that become what its button says" {
+test "each of the opening storm's tours has droplets that become what its button says" {
   for tour in Tour.all {
-    speck = end_of(tour, Tally(today), each(0..5))
+    speck = end_of(tour, Tally(opening_storm), each(0..5))
     expect (speck.fate, speck.body.form()) == match tour {
       :hail => (some(:hail), :hail)
       :rain => (some(:rain), :raindrop)
@@ -18,8 +18,8 @@ test "each of today's tours has droplets that become what its button says" {
   }
 }
 
-test "today's tours take no notice of the tally" {
-  expect Tour.hail.seeds(Census(today, 20).tally)[0] == 2755
+test "the opening storm's tours take no notice of the tally" {
+  expect Tour.hail.seeds(Census(opening_storm, 20).tally)[0] == 2755
 }
 
 test "another storm's tour goes through its tally in order, and comes round again" {
@@ -33,15 +33,15 @@ test "another storm's tour goes through its tally in order, and comes round agai
 
 test "snow that lands is offered before any that's blown away, and there may be neither" {
   set_time_limit(2m)
-  seeds = Tour.snow.seeds(Census(Storm { ..today, season: :winter }, 300).tally)
+  seeds = Tour.snow.seeds(Census(Storm { ..opening_storm, season: :winter }, 300).tally)
   expect seeds[0] == 21 and seeds.size == 28
-  expect Tour.snow.journey(Census(Storm { ..today, updraft: :weak }, 300).tally, 0) is none
+  expect Tour.snow.journey(Census(Storm { ..opening_storm, updraft: :weak }, 300).tally, 0) is none
 }
 
 test "a tour's droplet ends just as it was tallied" (storm: Storm, tour: Tour, turn: u8) {
   set_time_limit(2m)
   tally = Census(storm, 12).tally
-  if storm == today or tour.seeds(tally).is_empty() { return }
+  if storm == opening_storm or tour.seeds(tally).is_empty() { return }
   speck = end_of(tour, tally, turn)
   expect speck == tally.ends[speck.seed]
   expect speck.fate == tour.fate or (tour == :snow and speck.body.form() == :snow)

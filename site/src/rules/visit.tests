@@ -1,13 +1,13 @@
 import ./camera { looking_at }
 import ./motes
-import ./storm { today }
+import ./storm { opening_storm }
 import ./story
 
 const screen = Point { x: 1000.0, y: 800.0 }
 
 fn riding(seed: Int) -> Visit {
   var visit = Visit(World {}, screen)
-  visit.lock_onto(Journey.from_birth(today, seed))
+  visit.lock_onto(Journey.from_birth(opening_storm, seed))
   visit
 }
 
@@ -73,12 +73,13 @@ test "a crystal that gusts carry up from the cloud's top stays on the screen" {
   }
 }
 
-const winter = Storm { ..today, season: :winter }
+const winter = Storm { ..opening_storm, season: :winter }
 
 test "a new storm drops the old one's specks, and turns away any that come late" {
-  var visit = Visit(World { swarm: Swarm(today, 3), census: Census(today, 3) }, screen)
+  var visit =
+    Visit(World { swarm: Swarm(opening_storm, 3), census: Census(opening_storm, 3) }, screen)
   visit.change_storm(winter)
-  visit.populate(Swarm(today, 3), Census(today, 3))
+  visit.populate(Swarm(opening_storm, 3), Census(opening_storm, 3))
   expect visit.world.swarm.specks.is_empty() and visit.world.census.tally.ends.is_empty()
   visit.populate(Swarm(winter, 3), Census(winter, 3))
   expect visit.world.swarm.specks.map(speck => speck.storm) == [winter, winter, winter]
@@ -112,7 +113,7 @@ test "another try waits for the end, and keeps the zoom and the speed" {
 }
 
 test "a try that dried up has no width, and one that was blown away has" {
-  ends = Census(today, 300).tally.ends
+  ends = Census(opening_storm, 300).tally.ends
   for (fate, has_width) in [(speck.Fate.evaporated, false), (speck.Fate.blown_away, true)] {
     ending = story.ending_of(ends.first_where(it => it.fate == fate) else panic("there's one"))
     expect ending.starts_with(story.label_of(fate)) and ending.ends_with("wide") == has_width
@@ -124,7 +125,7 @@ test "the tries are each storm's own end, in the order that they were first trie
   storms: [Storm; 3],
 ) {
   set_time_limit(2m)
-  var visit = riding(seed), order: List<Storm> = [today]
+  var visit = riding(seed), order: List<Storm> = [opening_storm]
   visit.skip_to_end()
   expect visit.tries().is_empty()
   for storm in [storms[0], storms[1], storms[0], storms[2]] {
@@ -152,7 +153,7 @@ test "going back is only for a stage of a landed hailstone" {
 
 test "going back pauses in close-up, and leaves the speed and the rest of the storm alone" {
   var visit = riding(2755)
-  visit.populate(Swarm(today, 5), Census(today, 5))
+  visit.populate(Swarm(opening_storm, 5), Census(opening_storm, 5))
   visit.set_pace(:fast)
   visit.pass(3.31)
   visit.skip_to_end()
@@ -170,10 +171,10 @@ test "going back pauses in close-up, and leaves the speed and the rest of the st
 }
 
 test "going back leaves the list of tries alone, and another try has to wait for the landing" {
-  violent = Storm { ..today, updraft: :violent }
+  violent = Storm { ..opening_storm, updraft: :violent }
   var visit = riding(2755)
   visit.skip_to_end()
-  for storm in each(List<Storm>(), [today], [violent], [violent, today]) {
+  for storm in each(List<Storm>(), [opening_storm], [violent], [violent, opening_storm]) {
     visit.try_again(storm)
     visit.skip_to_end()
   }

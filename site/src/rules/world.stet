@@ -4,7 +4,7 @@ import ./curves { blend, ramp }
 import ./journey { Journey, Waypoint }
 import ./point { Point }
 import ./rates { tick_seconds }
-import ./storm { Storm, today }
+import ./storm { Storm, opening_storm }
 import ./swarm { Swarm }
 
 pub table Pace | label: Str {
@@ -17,9 +17,9 @@ pub table Pace | label: Str {
 const ticks_to_any_end = 30_000
 
 pub data World {
-  storm: Storm = today,
-  swarm: Swarm = Swarm(today, 0),
-  census: Census = Census(today, 0),
+  storm: Storm = opening_storm,
+  swarm: Swarm = Swarm(opening_storm, 0),
+  census: Census = Census(opening_storm, 0),
   journey: Journey? = none,
   pace: Pace = :normal,
   is_paused: Bool = false,

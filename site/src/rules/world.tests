@@ -1,8 +1,8 @@
 import ./speck { Speck }
 
-import ./storm { today }
+import ./storm { opening_storm }
 
-fn following(seed: Int) -> World { World { journey: Journey(Speck.born(today, seed)) } }
+fn following(seed: Int) -> World { World { journey: Journey(Speck.born(opening_storm, seed)) } }
 
 test "at the normal pace, a second is ten in the storm at first, and later thirty-six" {
   var world = following(3)
@@ -33,15 +33,15 @@ test "a journey ends the same way at any pace and frame rate" (seed: u8, frames:
 }
 
 test "locking onto one of the swarm finds that very speck, and doesn't change its course" {
-  var world = World { swarm: Swarm(today, 12) }
+  var world = World { swarm: Swarm(opening_storm, 12) }
   world.pass(30.0)
   for speck in world.swarm.specks {
-    expect Journey.retraced(today, speck.seed, speck.ticks).speck == speck
+    expect Journey.retraced(opening_storm, speck.seed, speck.ticks).speck == speck
   }
 }
 
 test "the swarm is replenished as its specks land" {
-  var world = World { swarm: Swarm(today, 5), pace: :fast }
+  var world = World { swarm: Swarm(opening_storm, 5), pace: :fast }
   world.pass(100.0)
   expect world.swarm.specks.size == 5 and world.swarm.specks.all(speck => speck.fate is none)
 }

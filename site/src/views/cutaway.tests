@@ -4,7 +4,7 @@ import ../helpers {
   hail_tour, is_amber, is_hail_yellow, land_and_cut, line_through, map_colors, map_pixels,
   meet_nursery_stone, nursery_stones_places, open_storm, readings, route, row, take_hail_tour,
 }
-import ../rules/storm { today }
+import ../rules/storm { opening_storm }
 
 with test_tabs
 
@@ -116,7 +116,7 @@ test "refrozen meltwater has a ring, a look and a sentence of its own" {
 
 // Whether the map has the shown stage's amber where the second stone was at this second.
 fn is_marked_at(tab: BrowserTab, second: Int) -> Bool {
-  is_amber(map_colors(tab, route, [Journey.retraced(today, 2147, second / 2).speck.at])[0])
+  is_amber(map_colors(tab, route, [Journey.retraced(opening_storm, 2147, second / 2).speck.at])[0])
 }
 
 test "frost on either side of a dry spell is two rings, and the map marks neither in between" {

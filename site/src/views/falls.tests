@@ -3,7 +3,7 @@ import ../helpers { change_storm, followed, hail_tour, open_storm, tally }
 
 with test_tabs
 
-test "the page opens on today's tally, and its widest stone can be followed from birth" {
+test "the page opens with its storm's tally, and its widest stone can be followed from birth" {
   set_time_limit(2m)
   tab = open_storm()
   expect tab.texts(css(".tally dt"))

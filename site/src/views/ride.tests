@@ -7,7 +7,7 @@ import ../helpers {
 import ../rules/journey { Journey }
 import ../rules/point { Point }
 import ../rules/rings { rings }
-import ../rules/storm { Storm, today }
+import ../rules/storm { Storm, opening_storm }
 
 with test_tabs
 
@@ -84,7 +84,9 @@ test "each of a hen's egg's 31 layers can be pointed at" {
     "It's 57 mm wide, the size of a hen's egg, with 31 layers. Another 5 melted away."
   )
 
-  all = rings(Journey.retraced(Storm { ..today, updraft: :violent }, 2755, 5_000).speck.body.ice)
+  all = rings(
+    Journey.retraced(Storm { ..opening_storm, updraft: :violent }, 2755, 5_000).speck.body.ice
+  )
   for ring in all {
     middle = face_pixel(tab, F64(ring.inner + ring.outer) / 2.0 / F64(all[30].outer))
     tab.point_at(face, middle.x, middle.y)

@@ -8,7 +8,7 @@ import ../helpers {
 }
 import ../rules/journey { Journey }
 import ../rules/point { Point }
-import ../rules/storm { today }
+import ../rules/storm { opening_storm }
 
 with test_tabs
 
@@ -26,7 +26,7 @@ fn amounts(tab: BrowserTab) -> List<Text> { tab.texts(css("#panel .amount")).rev
 
 // Whether the small map has a hailstone's trail where the first stone is at this second.
 fn has_trail_at(tab: BrowserTab, second: Int) -> Bool {
-  at = Journey.retraced(today, 2755, second / 2).speck.at
+  at = Journey.retraced(opening_storm, 2755, second / 2).speck.at
   is_hail_yellow(map_colors(tab, small_map, [at])[0])
 }
 
