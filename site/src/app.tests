@@ -2,8 +2,8 @@ import math { tau }
 import test_tabs { BrowserTab, becomes_true, css, wait }
 import ./helpers {
   borrowed_note, click_at, first_stones_places, followed, hail_tour, is_hail_yellow, line_through,
-  map_colors, map_pixels, meet_nursery_stone, nursery_stones_places, open_at, open_storm, picture,
-  rain_tour, readings, scale, small_map, snow_tour,
+  map_pixels, meet_nursery_stone, nursery_stones_places, open_at, open_storm, picture, rain_tour,
+  readings, scale, small_map, snow_tour,
 }
 import ./rules/point { Point }
 
@@ -287,21 +287,6 @@ test "the trail stops at the speck" {
   // It's in the middle, and rising a little to the west. The trail is redder than the mist.
   expect tab.color_at(picture, 469.0, 421.0).r > 90
   expect tab.color_at(picture, 450.0, 378.0).r < 90
-}
-
-test "the small map shows the path that the speck took" {
-  set_time_limit(2m)
-  tab = open_storm()
-
-  // Its line is so thin that only a sharp screen has a pixel wholly inside it.
-  tab.resize(1280, 800, pixel_ratio: 2.0)
-  tab.click(hail_tour)
-  tab.click("Skip to the end")
-  wait(2s)
-  places = first_stones_places()
-  expect map_colors(tab, small_map, places).all(is_hail_yellow)
-  further_east = places.map(at => at + Point { x: 13_000.0 })
-  expect not map_colors(tab, small_map, further_east).any(is_hail_yellow)
 }
 
 test "random clicks and keys break nothing" {

@@ -9,10 +9,12 @@ import ../rules/point { Point }
 import ../rules/rates { tick_seconds }
 import ../rules/speck { Speck }
 import ../rules/world { World }
+import ./color { amber }
 import ./pen { Pen, dashed, stroke_circle }
 import ./specks { color_of, paint_speck }
 
 const smallest_radius = 6.0
+const bracket_ink = amber.css(0.9)
 
 // A borrowed past is dashed, up to the point where the speck was met. After going back, the
 // path may not have got that far.
@@ -86,7 +88,7 @@ fn paint_freezing_flash(pen: Pen, speck: Speck, pixel: Point, radius: F64) {
 
 // Four arcs round a speck, like a lens's focus marks.
 pub fn paint_brackets(pen: Pen, pixel: Point, radius: F64) {
-  pen.stroke_style = "rgb(255 184 112 / 0.9)"
+  pen.stroke_style = bracket_ink
   pen.line_width = 1.6
   half_arc = min(0.5, 14.0 / radius)
   for corner in 0..4 {

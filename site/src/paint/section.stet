@@ -5,6 +5,7 @@ import ../rules/curves { blend, chance }
 import ../rules/ice { Texture }
 import ../rules/point { Point }
 import ../rules/rings { Ring }
+import ./color { amber }
 import ./pen { Pen, trace }
 import ./shapes { outline, paint_stone, polar }
 
@@ -92,9 +93,9 @@ fn paint_sheen(pen: Pen, seed: Int) {
 fn paint_highlight(pen: Pen, seed: Int, inner: F64, outer: F64) {
   edges = [outline(seed, outer, lumpiness), outline(seed, inner, lumpiness)]
   trace(pen, edges[0] + edges[1].reversed())
-  pen.fill_style = "rgb(255 184 112 / 0.45)"
+  pen.fill_style = amber.css(0.45)
   pen.fill()
-  pen.stroke_style = "#ffb870"
+  pen.stroke_style = amber.css()
   pen.line_width = 0.012
   for edge in edges {
     trace(pen, edge)

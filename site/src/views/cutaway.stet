@@ -3,9 +3,7 @@ import browser
 import icons { Icon }
 import widgets/dialog
 import widgets/list_keys
-import ../paint/followed { paint_path }
-import ../paint/map { on_map, paint_map, paint_marker }
-import ../paint/pen { Pen, dashed, fit, trace }
+import ../paint/pen { Pen, fit }
 import ../paint/section { paint_face, paint_shell, share_of_radius }
 import ../rules/curves { ramp }
 import ../rules/ice { Stage }
@@ -16,6 +14,7 @@ import ../rules/stage_choice { StageChoice }
 import ../rules/story
 import ../rules/words
 import ../state
+import ./maps { Route }
 import ./stages { StageSummary }
 
 // The share of its canvas's width that the stone's radius takes.
@@ -203,39 +202,4 @@ view Face(journey: Journey, shown: Size?, on.point: Size?, on.choose: Size) {
     }
     on.pointerup={if @is_pressed { on.choose(stage_under(event) else return) }}
   ></canvas>
-}
-
-view Route(journey: Journey, shown: Size?) {
-  var pen: Pen? = none
-
-  task paint {
-    restart on @pen, shown, state.window_size
-
-    if @pen is some(ready) { paint_route(ready, journey, shown) }
-  }
-
-  <canvas
-    id="route"
-    role="img"
-    aria-label="Its path through the storm"
-    on.mount={@pen = element.get_context("2d")}
-  ></canvas>
-}
-
-fn paint_route(pen: Pen, journey: Journey, shown: Size?) {
-  size = fit(pen)
-  paint_map(pen, size, journey.speck.storm, state.scenery)
-  pen.line_width = 1.8
-  pen.global_alpha = if shown is none { 1.0 } else { 0.45 }
-  paint_path(pen, journey.path, journey.borrowed_until(), at => on_map(at, size))
-  pen.global_alpha = 1
-
-  (borrowed, own) = journey.parts_of(shown else return)
-  pen.stroke_style = "#ffb870"
-  pen.line_width = 4
-  trace(pen, borrowed.map(at => on_map(at, size)))
-  dashed(pen, () => pen.stroke())
-  trace(pen, own.map(at => on_map(at, size)))
-  pen.stroke()
-  if (borrowed.first() else own.first()) is some(start) { paint_marker(pen, on_map(start, size)) }
 }

@@ -2,8 +2,6 @@
 // it.
 import browser
 import extra/gestures
-import ../paint/followed { paint_path }
-import ../paint/map { on_map, paint_map, paint_marker }
 import ../paint/pen { fit }
 import ../paint/scene { paint_scene }
 import ../rules/places { Place }
@@ -11,6 +9,7 @@ import ../rules/point { Point }
 import ../rules/visit { Visit }
 import ../state
 import ./controls { Controls }
+import ./maps { SmallMap }
 import ./overlays { Legend, Pins }
 import ./storm_settings { is_left_over }
 
@@ -41,14 +40,7 @@ pub view Picture() {
     if state.scenery is none or not state.is_ready {
       <p class="loading" role="status">"Building the storm…"</p>
     }
-    if @is_wide {
-      <Legend/>
-    } else {
-      <button class="inset plain" on.click={state.show_whole_storm()}>
-        <canvas aria-hidden="true" on.mount={await animate_map(element)}></canvas>
-        <span>"Whole storm"</span>
-      </button>
-    }
+    if @is_wide { <Legend/> } else { <SmallMap/> }
     if state.pointer is none and not state.is_following { <div class="crosshair"></div> }
     if state.is_following { <p class="lock">"Locked on. Let go to move around."</p> }
     <Controls/>
@@ -130,21 +122,5 @@ fn animate(canvas: HTMLCanvasElement) {
     state.pass(seconds, not Window.matches_media("(prefers-reduced-motion: reduce)"))
     last_frame = now
     paint_scene(pen, state.visit, state.scenery, state.streaks, state.pointer)
-  }
-}
-
-fn animate_map(canvas: HTMLCanvasElement) {
-  pen = canvas.get_context("2d") else return
-  loop {
-    size = fit(pen)
-    paint_map(pen, size, state.storm, state.scenery)
-    pen.line_width = 1.4
-    borrowed_until = state.visit.world.journey?.borrowed_until()
-    paint_path(pen, state.visit.world.trail(), borrowed_until, at => on_map(at, size))
-    paint_marker(
-      pen,
-      on_map(state.visit.world.followed_position() else state.visit.camera.center, size),
-    )
-    _ = await Window.next_frame()
   }
 }
