@@ -9,9 +9,9 @@ import ../rules/point { Point }
 import ../rules/visit { Visit }
 import ../state
 import ./controls { Controls }
+import ./double_click
 import ./maps { SmallMap }
 import ./overlays { Legend, Pins }
-import ./storm_settings { is_left_over }
 
 pub view Picture() {
   // These are all the methods that change the storm. No handler on the picture, its pins or its
@@ -52,6 +52,11 @@ view GestureArea(shows_pins: Bool) {
   var pointers = gestures.Pointers.new()
   var pressed_pin: Place? = none
 
+  // A double click that closes the storm's settings mustn't go on to lock onto a speck behind them.
+  fn press_pointer(event: PointerEvent) {
+    if event.button == 0 and not double_click.is_second_half(event) { @pointers.press(event) }
+  }
+
   fn move_pointer(event: PointerEvent) {
     claim identical(state.visit.world, old state.visit.world)
 
@@ -70,7 +75,7 @@ view GestureArea(shows_pins: Bool) {
   <div
     class="gesture-area"
     class.locked={state.is_following}
-    on.pointerdown={if event.button == 0 and not is_left_over(event) { @pointers.press(event) }}
+    on.pointerdown={press_pointer(event)}
     on.pointermove={move_pointer(event)}
     on.pointerup={lift_pointer(event)}
     on.pointercancel={@pointers.cancel(event)}

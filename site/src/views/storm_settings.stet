@@ -1,19 +1,8 @@
 // A button that offers the three settings which make a storm.
 import widgets/dialog
-import ../rules/point { Point }
 import ../rules/storm { CloudWater, Season, Updraft }
 import ../state
-
-// When and where the dialog was last pressed.
-var last_press: (F64, Point)? = none
-
-// Whether this is the second half of a double click or tap, whose first half closed the dialog.
-pub fn is_left_over(event: PointerEvent) -> Bool {
-  (time, at) = @last_press else return false
-  event.time_stamp - time < 500.0 and (in_window(event) - at).length() < 24.0
-}
-
-fn in_window(event: PointerEvent) -> Point { Point { x: event.client_x, y: event.client_y } }
+import ./double_click
 
 // `accept` is the label of the button that confirms.
 pub view StormButton(label: Str, accept: Str) {
@@ -38,7 +27,7 @@ view StormSettings(title: Str, accept: Str, on.close) {
     aria-labelledby="storm-settings-title"
     on.close={on.close()}
   >
-    <form on.submit={confirm()} on.pointerup={@last_press = (event.time_stamp, in_window(event))}>
+    <form on.submit={confirm()} on.pointerup={double_click.note_dialog_press(event)}>
       <h2 id="storm-settings-title">{title}</h2>
       <fieldset>
         <legend>"Updraft"</legend>

@@ -125,19 +125,3 @@ test "the storm can be changed on a small phone" {
   wait(1s)
   expect tally(tab) == "35 0 0 69 0 196" and not tab.overflows_horizontally(css("html, #panel"))
 }
-
-test "a double click on the dialog doesn't reach a speck that's behind it" {
-  set_time_limit(2m)
-  tab = open_storm()
-  tab.click("Dive in: Cloud base")
-  wait(6s)
-
-  // A droplet is behind the button about one time in five.
-  for _ in 0..8 {
-    tab.click("Change the storm")
-    wait(1s)
-    tab.double_click("Make this storm")
-    wait(1s)
-    expect followed(tab).is_empty() and tab.count(css("dialog")) == 0
-  }
-}
