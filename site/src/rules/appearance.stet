@@ -13,18 +13,8 @@ pub fn appearance_of(body: Body) -> Appearance {
   radius = body.radius()
   ice = body.ice.layers.last().map(outer => {
     share = F64(body.ice.radius) / 1e6 / radius
-    VisibleIce { form: ice_form(body), surface: outer.texture, share }
+    VisibleIce { form: body.ice_form(), surface: outer.texture, share }
   })
 
   Appearance { form: body.form(), radius, ice }
-}
-
-// The last of the ice inside a raindrop is still drawn as ice.
-fn ice_form(body: Body) -> Form {
-  claim (result == :snow) == body.is_flake
-  claim if body.ice.radius > body.water { result == body.form() }
-
-  form = body.form()
-  if form is not :droplet | :raindrop { return form }
-  if body.is_flake { :snow } else { :graupel }
 }

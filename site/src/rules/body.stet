@@ -3,6 +3,8 @@ import ./air { Air }
 import ./ice { Ice, Mark, Nanometers, Stage, Texture, Thickness }
 import ./rates
 
+part form
+
 // A drop with a larger radius than this would be torn apart as it fell.
 pub const largest_drop = 2_500_000
 claim 2 * largest_drop == 5_000_000
@@ -28,14 +30,12 @@ pub type Change =
   | drifting
   | melting
 
-pub type Form = droplet | raindrop | snow | graupel | hail
-
 // `water` is the radius of the drop that its liquid makes. On ice, that's a coat of meltwater.
 pub type Body {
   pub readonly freezing_point: FreezingPoint,
   pub readonly water: DropRadius,
   pub readonly ice: Ice,
-  // Whether its ice is snow. The layers can't tell, since melting graupel may bare old frost.
+  // Whether its ice is a snowflake, or what's left of one. form.stet has the rule.
   pub readonly is_flake: Bool = false,
 }
   // Water on ice has come from melting, which ended the latest stage.
@@ -180,12 +180,7 @@ pub fn Body.weather(edit self, air: Air, second: Int, height: Int) {
   now = Mark { second, height, temperature: air.temperature }
   radius = @radius()
   change = @change_in(air)
-  may_be_flake = match change {
-    :freezing | :icing(:frost) => true
-    :refreezing => @form() == :snow
-    else => @is_flake
-  }
-
+  form_before = @form()
   match change {
     :gathering => @water = min(largest_drop, @water + rates.drop_growth(radius, air))
     :evaporating => @water = max(0, @water - rates.evaporation(radius, air))
@@ -200,7 +195,7 @@ pub fn Body.weather(edit self, air: Air, second: Int, height: Int) {
     :melting => @melt(rates.melting(radius, air))
   }
 
-  @is_flake = may_be_flake and @is_frosty()
+  @is_flake = @is_flake_after(change, form_before)
 }
 
 // In the warm, stages can only melt. In the cold, one more may begin, or the latest may grow if it
@@ -301,33 +296,6 @@ pub fn Body.radius(self) -> F64 {
   (cubed(@water) + cubed(@ice.radius)).cbrt() / 1e6
 }
 
-// How much of its radius is a crystal: the frost, and any tiny droplet that the frost began on.
-fn Body.frost_depth(self) -> Int {
-  claim 0 <= result <= @ice.radius
-
-  @ice.layers.sum(layer => {
-    is_seed = layer.texture == :frozen_drop and layer.thickness < smallest_collector
-    if layer.texture == :frost or is_seed { layer.thickness } else { 0 }
-  })
-}
-
-fn Body.refrozen_depth(self) -> Int {
-  claim result >= 0
-
-  @ice.layers.sum(layer => if layer.texture == :refrozen { layer.thickness } else { 0 })
-}
-
-// Whether its ice could pass for snow, which is over three fifths frost. But a drop that has
-// refrozen around its frost is solid. Its coat is over a quarter as deep.
-fn Body.is_frosty(self) -> Bool {
-  claim if @ice.radius > @water { result == measures_as_snow(self) }
-
-  // What's left of a flake inside a drop still looks like one while its frost shows.
-  if @water >= @ice.radius { return @ice.layers.last()?.texture == :frost }
-  frost = @frost_depth()
-  5 * frost > 3 * @ice.radius and frost >= 4 * @refrozen_depth()
-}
-
 fn Body.frost_share(self) -> F64 { F64(@frost_depth()) / F64(max(1, @ice.radius)) }
 
 // How fast it falls through still air at ground level, in meters a second.
@@ -335,22 +303,4 @@ pub fn Body.fall_speed(self) -> F64 {
   as_drop = rates.drop_fall_speed(F64(@water) / 1e6)
   if not @is_frozen() { return as_drop }
   max(as_drop, rates.ice_fall_speed(F64(@ice.radius) / 1e6, @frost_share()))
-}
-
-// These follow the weather services: rain is half a millimeter across or more, and hail is 5 mm.
-// Ice that's smaller than its own meltwater counts as a drop.
-pub fn Body.form(self) -> Form {
-  spec is_ice = @ice.radius > @water
-  spec is_solid = is_ice and not @is_flake
-  claim (result == :hail) == (is_solid and 2 * @ice.radius >= 5_000_000)
-  claim (result == :graupel) == (is_solid and 2 * @ice.radius < 5_000_000)
-  claim (result == :snow) == (is_ice and not is_solid)
-  claim (result == :raindrop) == (not is_ice and 2 * @water >= 500_000)
-
-  if @water >= @ice.radius {
-    return if @water < 250_000 { :droplet } else { :raindrop }
-  }
-
-  if @is_flake { return :snow }
-  if @ice.radius < 2_500_000 { :graupel } else { :hail }
 }

@@ -63,15 +63,6 @@ test "things fall at about their measured speeds" {
   expect rates.ice_fall_speed(10.0, 0.0).is_near(20.0, 2.0)
 }
 
-test "melting graupel turns to rain, and never passes for snow on the way" {
-  var body = Body(1_000_000, -100)
-  body.spend(10, cold_flank)
-  while body.is_frozen() {
-    body.spend(1, warm_cloud)
-    expect body.form() is :graupel | :raindrop
-  }
-}
-
 // Ice of this radius, inside the meltwater of a drop of that one.
 fn half_melted(core: Thickness, water: DropRadius) -> Body {
   var ice = Ice()
@@ -183,23 +174,4 @@ test "one tick of dry air ends a stage, and makes none of its own" {
   for second in [8, 10] { body.weather(cold_flank, second, 0) }
   expect body.textures() == [:frozen_drop, :cloudy, :cloudy]
   expect body.ice.stages.map(it => (it.from.second, it.to.second)) == [(0, 0), (2, 4), (8, 10)]
-}
-
-test "hail that has melted down to its frost isn't snow until it grows more" {
-  var body = Body(20_000, -380)
-  while body.ice.radius < 4_000_000 { body.spend(1, anvil) }
-  while body.form() == :snow { body.spend(1, wet_core) }
-  while body.textures().last() != :frost {
-    body.spend(1, warm_cloud)
-    expect body.form() == :hail
-  }
-
-  // It refreezes, drifts and grows cloudy ice, and is mostly frost all the while.
-  for air in [anvil, Air { ..anvil, humidity: 60 }, cold_flank] {
-    body.spend(1, air)
-    expect body.form() == :hail and body.is_frosty()
-  }
-
-  body.spend(1, anvil)
-  expect body.form() == :snow
 }

@@ -7,7 +7,9 @@ import ./storm { Storm, opening_storm }
 // A journey that took longer than this would have a visitor waiting for good.
 const most_ticks = 10_000
 
-fn finished(seed: Int, storm: Storm = opening_storm) -> Speck {
+pub const meager_winter = Storm { updraft: :weak, water: :lean, season: :winter }
+
+pub fn finished(seed: Int, storm: Storm = opening_storm) -> Speck {
   var speck = Speck.born(storm, seed)
   while speck.fate is none and speck.ticks < most_ticks { speck.tick() }
   speck
@@ -200,8 +202,6 @@ test "a hailstone on the ground is measured without its meltwater" {
   expect story.summary_of(speck).starts_with(summary)
 }
 
-const meager_winter = Storm { updraft: :weak, water: :lean, season: :winter }
-
 test "graupel on the ground is measured without its meltwater too, and snow with it" {
   (seed, fate, width) = each(
     (32, Fate.graupel, "4.9 mm"),
@@ -245,37 +245,6 @@ test "ice under 5 mm that lands in a larger drop is rain, and as wide as that dr
     and speck.body.is_frozen()
     and words.minutes(speck.seconds()) == "41:24"
   expect story.name_of(speck.body) == "Raindrop" and story.width_of(speck) == "6.3 mm"
-}
-
-// Each name that this droplet takes, and when.
-fn names_of(seed: Int, storm: Storm = opening_storm) -> List<Text> {
-  var speck = Speck.born(storm, seed), names = List<Text>()
-  while speck.fate is none {
-    before = copy speck.body
-    speck.tick()
-    name = story.name_of(speck.body)
-    if name != story.name_of(before) { names.push("{words.minutes(speck.seconds())} {name}") }
-  }
-
-  names
-}
-
-test "graupel with frost inside it stays graupel as it melts" {
-  expect names_of(62)[3..] == ["27:16 Graupel", "31:10 Raindrop"]
-  speck = finished(62)
-  expect speck.fate == :rain and words.minutes(speck.seconds()) == "33:36"
-  expect story.width_of(speck) == "1.4 mm"
-}
-
-test "graupel still turns into snow as it grows frost" {
-  expect names_of(55)[2..6]
-    == ["4:50 Graupel", "10:54 Snowflake", "32:20 Graupel", "34:50 Raindrop"]
-}
-
-test "a large snowflake that melts until it's no longer snow is a hailstone" {
-  names = names_of(852, storm: meager_winter)
-  at = names.find("61:10 Hailstone") else panic("it has that name then")
-  expect names[at - 1].ends_with("Snowflake")
 }
 
 test "rain that lands in freezing air is freezing rain" {
