@@ -148,7 +148,7 @@ test "every kind of speck's journey ends, from close-ups all over the slice" {
   for kind in Kind.all { expect followed.count(it => it == kind) >= 50 }
 }
 
-test "one skip ends the longest journey that has been found" {
+test "one skip ends the longest known journey" {
   motes = in_view(World { clock: 77.0 }, looking_at(Point { x: 12_900.0, y: 7_500.0 }, 240.0))
   met = motes.first_where(mote => mote.seed == 1_620_148_207)?.journey() else panic("it's there")
   var riding = World { journey: met }

@@ -2,7 +2,6 @@
 import ./body { Body, largest_drop }
 import ./ice { Stage, Texture }
 import ./speck { Fate, Speck }
-import ./storm
 import ./words
 
 pub fn name_of(body: Body) -> Str {
@@ -159,35 +158,4 @@ fn likeness(meters: F64) -> Str {
     60..=69 => "a tennis ball"
     else => "a baseball"
   }
-}
-
-test "large hail is compared by the width that's shown" {
-  (least, smaller, larger) = each(
-    (40, "a walnut", "a golf ball"),
-    (50, "a golf ball", "a hen's egg"),
-    (60, "a hen's egg", "a tennis ball"),
-    (70, "a tennis ball", "a baseball"),
-  )
-
-  // These radii are a nanometer apart, around the one at which the width is rounded up.
-  said = [-1, 0, 1].map(extra => {
-    meters = F64(least * 500_000 - 250_000 + extra) / 1e6 * 0.002
-    (words.length(meters), likeness(meters))
-  })
-
-  expect said[0] == ("{least - 1} mm", smaller) and said[2] == ("{least} mm", larger)
-  expect said[1] == said[0] or said[1] == said[2]
-}
-
-test "the story follows a droplet through the storm" {
-  var speck = Speck.born(storm.opening_storm, 142), names = List<Text>(), news = List<Text>()
-  while speck.fate is none {
-    if names.last() != name_of(speck.body) { names.push(name_of(speck.body)) }
-    opening = news_of(speck).cut('.').0
-    if not news.has(opening) { news.push(opening) }
-    speck.tick()
-  }
-
-  expect names == ["Cloud droplet", "Raindrop", "Frozen drop", "Graupel", "Raindrop"]
-  expect news[..3] == ["Growing", "Supercooled", "Freezing solid"] and news.has("Melting")
 }

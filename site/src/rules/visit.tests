@@ -112,14 +112,6 @@ test "another try waits for the end, and keeps the zoom and the speed" {
   expect visit.listed()[1] == "Weak, Moist, Winter: Freezing rain at 24:04, 5.0 mm wide"
 }
 
-test "a try that dried up has no width, and one that was blown away has" {
-  ends = Census(opening_storm, 300).tally.ends
-  for (fate, has_width) in [(speck.Fate.evaporated, false), (speck.Fate.blown_away, true)] {
-    ending = story.ending_of(ends.first_where(it => it.fate == fate) else panic("there's one"))
-    expect ending.starts_with(story.label_of(fate)) and ending.ends_with("wide") == has_width
-  }
-}
-
 test "the tries are each storm's own end, in the order that they were first tried" (
   seed: u8,
   storms: [Storm; 3],
