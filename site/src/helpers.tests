@@ -17,6 +17,7 @@ pub const face = css("#face")
 pub const hail_tour = "Follow a droplet that becomes hail"
 pub const rain_tour = "Follow a droplet that becomes rain"
 pub const snow_tour = "Follow a droplet that becomes snow"
+pub const watch = "Watch it grow"
 
 // A low frame rate keeps long journeys quick to test.
 pub fn open_at(width: Int, height: Int, has_touch: Bool = false) -> BrowserTab {

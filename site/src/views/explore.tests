@@ -1,6 +1,7 @@
 import test_tabs
 import test_tabs
 import test_tabs
+import test_tabs
 import ../helpers { follow_to_end, hail_tour, news, open_storm, rain_tour, snow_tour }
 
 with test_tabs

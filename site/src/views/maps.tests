@@ -41,7 +41,7 @@ fn marked_heights(tab: BrowserTab) -> List<Int> {
   })
 }
 
-test "choosing a stage marks where it happened, even if it melted away" {
+test "a cut stone's map marks where the chosen stage grew, even if it melted away" {
   set_time_limit(2m)
   tab = cut_stone(1)
   tab.click(row(10))

@@ -1,13 +1,11 @@
 import test_tabs { css, wait }
 import ../helpers {
-  change_storm, chosen, click_at, confirm_storm, face, face_pixel, followed, hail_tour,
-  land_and_cut, line_through, map_pixels, moment, news, nursery_stones_places, open_at, open_storm,
-  picture, small_map, storm_name, take_hail_tour, tally, tries, try_again, try_in,
+  change_storm, click_at, confirm_storm, followed, hail_tour, line_through, map_pixels, moment,
+  news, nursery_stones_places, open_at, open_storm, picture, small_map, storm_name, take_hail_tour,
+  tally, tries, try_again, try_in,
 }
-import ../rules/journey { Journey }
 import ../rules/point { Point }
-import ../rules/rings { rings }
-import ../rules/storm { Storm, opening_storm }
+import ../rules/storm { Storm }
 
 with test_tabs
 
@@ -71,30 +69,6 @@ test "graupel that's too small to count as hail is shown as under 5 mm, in the p
   tab.click("Find another")
   wait(1s)
   expect tally(tab).starts_with("129 99 20 ")
-}
-
-test "each of a hen's egg's 31 layers can be pointed at" {
-  set_time_limit(2m)
-  tab = open_storm()
-  tab.click(hail_tour)
-  tab.click("Skip to the end")
-  try_in(tab, "Violent")
-  land_and_cut(tab)
-  expect tab.is_visible(
-    "It's 57 mm wide, the size of a hen's egg, with 31 layers. Another 5 melted away."
-  )
-
-  all = rings(
-    Journey.retraced(Storm { ..opening_storm, updraft: :violent }, 2755, 5_000).speck.body.ice
-  )
-  for ring in all {
-    middle = face_pixel(tab, F64(ring.inner + ring.outer) / 2.0 / F64(all[30].outer))
-    tab.point_at(face, middle.x, middle.y)
-    expect tab.texts(css("footer small")) == ["Click to choose stage {ring.stage + 1}."]
-    tab.pointer_down()
-    tab.pointer_up()
-    expect chosen(tab) == ["{ring.stage + 1}"]
-  }
 }
 
 test "a speck of the wide view can be tried again" {

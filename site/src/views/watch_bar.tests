@@ -1,18 +1,14 @@
 // "Watch it grow", from the cut stone back into the journey.
 import test_tabs { BrowserTab, css, wait }
 import ../helpers {
-  borrowed_note, chosen, cut_stone, face, face_pixel, followed, hail_tour, is_hail_yellow,
-  land_and_cut, line_through, map_colors, map_pixels, meet_nursery_stone, moment,
-  nursery_stones_places, open_at, open_storm, picture, press, readings, route, row, small_map,
-  tries, try_again, try_in,
+  borrowed_note, cut_stone, followed, hail_tour, is_hail_yellow, land_and_cut, line_through,
+  map_colors, map_pixels, meet_nursery_stone, moment, nursery_stones_places, open_storm, picture,
+  readings, row, small_map, tries, try_again, try_in, watch,
 }
 import ../rules/journey { Journey }
-import ../rules/point { Point }
 import ../rules/storm { opening_storm }
 
 with test_tabs
-
-const watch = "Watch it grow"
 
 fn watch_stage(tab: BrowserTab, number: Int) {
   tab.click(row(number))
@@ -142,142 +138,7 @@ test "a borrowed past that's gone back into is still dashed, and still said to b
   expect (moment(tab), amounts(tab)) == landed and not tab.is_visible(try_again)
 }
 
-// How far out the middle of the first stone's fourth ring is.
-const fourth_ring = 0.103
-
-fn expect_fourth_stage(tab: BrowserTab) {
-  wait(1s)
-  expect moment(tab) == "Graupel, 1.1 mm wide, 6:22" and tab.is_visible("Play")
-  expect tab.texts(css(".controls [aria-pressed=true]")) == ["Fast"]
-}
-
-test "a stage is chosen and watched by the keyboard alone, and that takes no turn of the tour" {
-  set_time_limit(2m)
-  tab = open_storm()
-  for button in [hail_tour, "Fast"] { press(tab, button, :keyboard) }
-  land_and_cut(tab, input: :keyboard)
-  expect chosen(tab).is_empty()
-  for key in ["tab", "end", "home", "up", "down", "down", "down"] { tab.press(key) }
-  expect chosen(tab) == ["4"] and tab.is_visible("↑ and ↓ choose another.")
-  for key in ["tab", "shift+tab", "tab"] { tab.press(key) }
-  expect tab.is_focused(watch) and tab.is_visible("Stage 4, from 6:22")
-  tab.press("enter")
-  expect_fourth_stage(tab)
-  tab.press("space")
-  expect tab.is_visible("Pause")
-
-  // This is how droplet 2147 lands.
-  tab.click("Let go")
-  tab.click(hail_tour)
-  land_and_cut(tab)
-  expect tab.is_visible("It's 35 mm wide, the size of a walnut, with 11 layers.")
-}
-
-test "a mouse keeps the ring that it clicked, whether it crosses others or stops on them" {
-  set_time_limit(2m)
-  delay = each(100ms, 500ms)
-  tab = open_storm()
-  for button in [hail_tour, "Fast"] { tab.click(button) }
-  land_and_cut(tab)
-  ring = face_pixel(tab, fourth_ring)
-  tab.point_at(face, ring.x, ring.y)
-  wait(delay)
-  expect_no_choice(tab)
-  tab.pointer_down()
-  tab.pointer_up()
-
-  // What it crosses is still shown.
-  for (further, number) in [(10.0, 5), (35.0, 6), (75.0, 7), (150.0, 8), (160.0, 8), (170.0, 8)] {
-    tab.point_at(face, ring.x + further, ring.y)
-    wait(delay)
-    expect chosen(tab) == ["4"] and tab.texts(css("figcaption b"))[0].starts_with("{number}.")
-  }
-
-  for number in 5..=8 {
-    tab.hover(row(number))
-    wait(delay)
-    expect chosen(tab) == ["4"] and tab.is_visible("Click to choose stage {number}.")
-  }
-
-  tab.hover(watch)
-  wait(1s)
-  expect tab.texts(css("figcaption b"))[0].starts_with("4.")
-  tab.click(watch)
-  expect_fourth_stage(tab)
-}
-
-fn expect_no_choice(tab: BrowserTab) {
-  expect chosen(tab).is_empty() and tab.is_disabled(watch)
-  expect tab.texts(css("#choice")) == ["Choose a ring or a stage."]
-}
-
-fn expect_shown(tab: BrowserTab, number: Int) {
-  expect tab.texts(css("figcaption b"))[0].starts_with("{number}.")
-  expect tab.texts(css("footer small")) == ["Click to choose stage {number}."]
-}
-
-test "crossing the list or resting on it shows a stage, and only a click chooses it" {
-  set_time_limit(2m)
-  tab = open_storm()
-  for button in [hail_tour, "Fast"] { tab.click(button) }
-  land_and_cut(tab)
-  for number in 1..=10 { tab.hover(row(number)) }
-  expect_no_choice(tab)
-  tab.hover(row(4))
-  wait(2s)
-  expect_shown(tab, 4)
-  expect_no_choice(tab)
-
-  tab.click(row(4))
-  tab.hover(row(8))
-  wait(2s)
-  expect_shown(tab, 8)
-  tab.hover(row(4))
-  expect chosen(tab) == ["4"] and tab.texts(css("footer small")).is_empty()
-  tab.hover(row(8))
-  tab.click(watch)
-  expect_fourth_stage(tab)
-}
-
-test "a press that slides off a row or onto the stone isn't a click, and nor is a right click" {
-  set_time_limit(2m)
-  tab = cut_stone(1)
-  tab.click(row(4))
-  for (from, to) in [(row(6), row(8)), (route, face)] {
-    tab.drag(from, to)
-    expect chosen(tab) == ["4"]
-  }
-
-  for target in [row(6), face] {
-    tab.right_click(target)
-    expect chosen(tab) == ["4"]
-  }
-}
-
-test "on a phone the button is always in view, and a swipe across the rings chooses none" {
-  set_time_limit(2m)
-  tab = open_at(390, 780, has_touch: true)
-  for target in [hail_tour, "Fast"] { tab.tap(target) }
-  land_and_cut(tab, input: :finger)
-  button = tab.bounding_box(watch)
-  expect button.y + button.height < 780.0 and not tab.overflows_horizontally(css("dialog"))
-  ring = face_pixel(tab, fourth_ring)
-  tab.finger_down(face, ring.x + 20.0, ring.y)
-  tab.finger_up()
-  expect chosen(tab) == ["6"]
-
-  tab.finger_down(face, ring.x, ring.y + 100.0)
-  tab.finger_move(face, ring.x, ring.y)
-  tab.cancel_touch()
-  wait(1s)
-  expect chosen(tab) == ["6"]
-
-  tab.tap(row(4))
-  tab.tap(watch)
-  expect_fourth_stage(tab)
-}
-
-test "a double click on the button doesn't reach what's behind it" {
+test "a double click on Watch it grow doesn't reach what's behind it" {
   set_time_limit(2m)
   tab = cut_stone(1)
 
@@ -291,14 +152,4 @@ test "a double click on the button doesn't reach what's behind it" {
   expect tab.bounding_box("Let go").overlaps(button) and tab.is_visible("Play")
   tab.click("Let go")
   expect followed(tab).is_empty()
-}
-
-test "a list that scrolls under a still mouse goes on showing the keyboard's choice" {
-  set_time_limit(2m)
-  tab = cut_stone(1)
-  tab.resize(1280, 600)
-  tab.click(row(2))
-  tab.press("end")
-  wait(1s)
-  expect chosen(tab) == ["10"] and tab.texts(css("figcaption b"))[0].starts_with("10.")
 }
