@@ -3,6 +3,26 @@ import ../helpers { change_storm, map_pixels, open_storm, picture, route, small_
 
 with test_tabs
 
+test "the cloud is painted, and zooming goes inside it" {
+  set_time_limit(2m)
+  tab = open_storm()
+  sunlit_top = tab.color_at(picture, 330.0, 175.0)
+  expect sunlit_top.r > 150
+  for _ in 0..10 { tab.scroll_by(picture, 0.0, -300.0) }
+  wait(1s)
+  expect tab.color_at(picture, 330.0, 175.0).r < 110
+}
+
+test "the freezing level is drawn at 4 km, far from the storm" {
+  set_time_limit(2m)
+  tab = open_storm()
+
+  // The ground is at 704 pixels, and a kilometer is 39.15 of them. The line is dashed.
+  columns = List.filled_by(12, i => 840 + i)
+  expect columns.any(x => tab.color_at(picture, F64(x), 547.0).g > 170)
+  expect columns.all(x => tab.color_at(picture, F64(x), 551.0).g < 170)
+}
+
 test "each season has its own sky, cloud and ground, and winter's are cold" {
   set_time_limit(2m)
   tab = open_storm()

@@ -2,7 +2,10 @@ import test_tabs
 import test_tabs
 import test_tabs
 import test_tabs
-import ../helpers { follow_to_end, hail_tour, news, open_storm, rain_tour, snow_tour }
+import test_tabs { css, wait }
+import ../helpers {
+  follow_to_end, hail_tour, news, open_storm, picture, rain_tour, readings, snow_tour,
+}
 
 with test_tabs
 
@@ -46,4 +49,40 @@ test "the Snow tour gives four flakes that are blown away, and then starts over"
     expect news(tab) == "The wind carried it out of the storm, to come down far away."
     tab.click("Find another")
   }
+}
+
+test "the panel reads the air under the pointer" {
+  set_time_limit(2m)
+  tab = open_storm()
+
+  // This is 6 km up in clear air, where it's 28 − 6 × 7 degrees.
+  tab.point_at(picture, 880.0, 469.0)
+  expect readings(tab) == ["6.0 km", "−14 °C", "Level", "37% humidity"]
+  tab.point_at(picture, 880.0, 100.0)
+  expect tab.texts(css(".found li")) == ["Clear air"]
+  tab.point_at(picture, 880.0, 720.0)
+  expect tab.is_visible("That's solid ground.")
+}
+
+test "the panel lists rain only where it can be liquid" {
+  set_time_limit(2m)
+  tab = open_storm()
+
+  // This is 8.0 km from the west edge.
+  tab.point_at(picture, 264.0, 320.0)
+  expect readings(tab)[..2] == ["9.8 km", "−39 °C"]
+  expect tab.texts(css(".found li")) == ["Ice crystals", "Snow", "Graupel", "Hail"]
+  tab.click("Dive in: Hail nursery")
+  wait(6s)
+  expect readings(tab)[1] == "−22 °C" and tab.texts(css(".found li")).has("Rain")
+}
+
+test "the panel doesn't say that there's only vapor where it lists droplets" {
+  set_time_limit(2m)
+  tab = open_storm()
+
+  // This is the cloud's west edge, 2.5 km up, where there's 0.04 g/m³.
+  tab.point_at(picture, 139.0, 606.0)
+  expect tab.texts(css(".found li")).has("Droplets")
+  expect readings(tab)[3] == "Trace of water"
 }

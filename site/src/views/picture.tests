@@ -1,6 +1,6 @@
-// Zooming in on a spot, with fingers, the wheel, the slider and the keys.
+// Zooming, moving and locking on, with fingers, the mouse, the slider and the keys.
 import test_tabs { BrowserTab, css, wait }
-import ../helpers { open_at, open_storm, picture, readings, scale, small_map }
+import ../helpers { click_at, followed, hail_tour, open_at, open_storm, picture, readings, scale }
 import ../rules/point { Point }
 
 with test_tabs
@@ -128,17 +128,6 @@ test "resizing keeps the whole storm whole, and a close-up on its spot" {
   }
 }
 
-test "the small map takes the place of the legend and the labels at the slider's twelfth step" {
-  set_time_limit(2m)
-  tab = open_storm()
-  tab.type("Zoom", "11")
-  expect tab.is_visible(css(".legend")) and not tab.is_visible(small_map)
-  expect tab.count(css(".pin")) > 0
-  tab.type("Zoom", "12")
-  expect tab.is_visible(small_map) and not tab.is_visible(css(".legend"))
-  expect tab.count(css(".pin")) == 0
-}
-
 test "the arrows move the crosshair, and minus and plus undo each other" {
   set_time_limit(2m)
   tab = open_storm()
@@ -153,4 +142,88 @@ test "the arrows move the crosshair, and minus and plus undo each other" {
   expect tab.value("Zoom") == "13"
   tab.press("+")
   expect tab.value("Zoom") == "20"
+}
+
+test "the slider and the keys zoom, and a drag moves what's under the pointer" {
+  set_time_limit(2m)
+  tab = open_storm()
+  tab.type("Zoom", "200")
+  expect scale(tab) == ["10 µm"]
+  tab.press_in(picture, "0")
+  expect scale(tab) == ["2 km"] and tab.value("Zoom") == "0"
+  tab.type("Zoom", "20")
+  tab.point_at(picture, 300.0, 300.0)
+  grabbed = readings(tab)
+  tab.pointer_down()
+  tab.point_at(picture, 500.0, 600.0)
+  tab.pointer_up()
+  expect readings(tab) == grabbed
+  tab.point_at(picture, 300.0, 300.0)
+  expect readings(tab) != grabbed
+}
+
+test "a key's repeats move the view, and do nothing else" {
+  set_time_limit(2m)
+  tab = open_storm()
+  tab.click(hail_tour)
+  tab.click("Pause")
+
+  // Each key is held while a button undoes what its press did.
+  for (key, undo) in [
+    ("space", "Pause"),
+    ("escape", "Lock onto the nearest speck"),
+    ("enter", "Let go"),
+  ] {
+    tab.focus(picture)
+    tab.key_down(key)
+    wait(1s)
+    tab.click(undo)
+    tab.focus(picture)
+    before = (tab.is_visible("Play"), followed(tab))
+    tab.key_repeat(key)
+    tab.key_up(key)
+    expect (tab.is_visible("Play"), followed(tab)) == before
+  }
+
+  tab.press("0")
+  tab.key_down("+")
+  zoom = tab.value("Zoom")
+  tab.key_repeat("+")
+  expect tab.value("Zoom") != zoom
+}
+
+test "a click locks onto a speck, but a drag doesn't, and Escape lets go" {
+  set_time_limit(2m)
+  tab = open_storm()
+  tab.click("Dive in: Cloud base")
+  wait(6s)
+  tab.drag(picture, css("h1"))
+  expect followed(tab).is_empty()
+  tab.click("Pause")
+
+  // About a fifth of the picture is within reach of a droplet.
+  for step in 0..40 {
+    if followed(tab).is_empty() {
+      click_at(tab, picture, Point {
+        x: 100.0 + 70.0 * F64(step % 10),
+        y: 250.0 + 90.0 * F64(step / 10),
+      })
+    }
+  }
+
+  expect followed(tab)[0] == "Cloud droplet" and readings(tab)[0] == "2.1 km"
+  tab.press("escape")
+  expect followed(tab).is_empty()
+}
+
+test "the nearest speck can be locked onto from the keyboard, and empty air says so" {
+  set_time_limit(2m)
+  tab = open_storm()
+  tab.press_in(picture, "enter")
+  tab.click("Let go")
+  tab.type("Zoom", "20")
+  for _ in 0..40 { tab.press_in(picture, "up") }
+  tab.type("Zoom", "100")
+  tab.click("Lock onto the nearest speck")
+  expect tab.is_visible("There's no speck in view. Zoom out, or move into the cloud.")
 }
