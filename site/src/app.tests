@@ -1,8 +1,42 @@
 // The page as a whole. Each part has its own tests beside it.
 import test_tabs { becomes_true, css, wait }
-import ./helpers { followed, hail_tour, open_at, open_storm, picture, rain_tour, readings, scale }
+import ./helpers {
+  followed, hail_tour, moment, news, open_at, open_storm, picture, rain_tour, readings, row, scale,
+  watch,
+}
 
 with test_tabs
+
+test "README.md's example goes from following a droplet to watching a layer grow" {
+  set_time_limit(2m)
+  tab = open_storm()
+  tab.click(hail_tour)
+  expect followed(tab)[0] == "Cloud droplet" and readings(tab)[0] == "1.6 km"
+  wait(2s)
+  tab.click("Skip to the end")
+  expect moment(tab) == "Hailstone, 26 mm wide, 40:24"
+  expect news(tab) == "It landed as hail. Its journey is written inside it."
+
+  tab.click("Cut it open")
+  expect tab.count(css(".record li")) == 10
+  expect tab.has_text(css("dialog"), "with 8 layers. Another 2 melted away.")
+  tab.click(row(7))
+  caption = "7. Cloudy ice. Droplets froze the moment that they hit, and trapped bubbles of air."
+  expect tab.texts(css("figcaption"))[0].starts_with(caption)
+
+  tab.click(watch)
+  wait(1s)
+  expect moment(tab) == "Hailstone, 7.5 mm wide, 22:40" and readings(tab)[0] == "8.2 km"
+  expect tab.is_visible("Play") and tab.count(css("#panel .stage-row")) == 6
+
+  // The stage lasts 362 seconds in the storm, which is just over ten of hers.
+  tab.press("space")
+  wait(10s)
+  expect news(tab).starts_with("Growing cloudy ice.")
+  expect tab.texts(css("#panel .stage-row"))[0].starts_with("7 Cloudy ice 2.3 mm thick")
+  wait(1s)
+  expect tab.texts(css("#panel .stage-row"))[1].starts_with("7 Cloudy ice 2.4 mm thick")
+}
 
 test "a droplet is followed up through the cloud, and lands as rain" {
   set_time_limit(2m)
