@@ -180,7 +180,7 @@ pub fn Body.weather(edit self, air: Air, second: Int, height: Int) {
   now = Mark { second, height, temperature: air.temperature }
   radius = @radius()
   change = @change_in(air)
-  form_before = @form()
+  was_snow = @is_snow()
   match change {
     :gathering => @water = min(largest_drop, @water + rates.drop_growth(radius, air))
     :evaporating => @water = max(0, @water - rates.evaporation(radius, air))
@@ -195,7 +195,7 @@ pub fn Body.weather(edit self, air: Air, second: Int, height: Int) {
     :melting => @melt(rates.melting(radius, air))
   }
 
-  @is_flake = @is_flake_after(change, form_before)
+  @is_flake = @is_flake_after(change, was_snow)
 }
 
 // In the warm, stages can only melt. In the cold, one more may begin, or the latest may grow if it

@@ -39,15 +39,15 @@ pub fn Body.ice_form(self) -> Form {
 
 fn Body.counts_as_drop(self) -> Bool { @water >= @ice.radius }
 
-// Whether its ice is a flake, now that this change has been made to it.
-fn Body.is_flake_after(self, change: Change, form_before: Form) -> Bool {
-  if @counts_as_drop() { return @still_looks_like_a_flake() }
-  may_be_snow(change, form_before) and @is_frosty()
-}
+fn Body.is_snow(self) -> Bool { @is_flake and not @counts_as_drop() }
 
-// Only freezing or growing frost can turn a speck into snow, so nothing melts into it.
-fn may_be_snow(change: Change, form_before: Form) -> Bool {
-  form_before == :snow or change is :freezing | :icing(:frost)
+// Whether its ice is a flake, now that this change has been made to it.
+fn Body.is_flake_after(self, change: Change, was_snow: Bool) -> Bool {
+  if @counts_as_drop() { return @is_flake and @shows_frost() }
+
+  // Only freezing or growing frost can turn a speck into snow, so nothing melts into it.
+  may_be_snow = was_snow or change is :freezing | :icing(:frost)
+  may_be_snow and @is_frosty()
 }
 
 // Snow is over three fifths frost. But a drop that has refrozen around its frost is solid, and its
@@ -60,9 +60,7 @@ fn Body.is_frosty(self) -> Bool {
 }
 
 // What's left of a flake inside a drop isn't snow, but is drawn as a flake while its frost shows.
-fn Body.still_looks_like_a_flake(self) -> Bool {
-  @is_flake and @ice.layers.last()?.texture == :frost
-}
+fn Body.shows_frost(self) -> Bool { @ice.layers.last()?.texture == :frost }
 
 // How much of its radius is a crystal: the frost, and any tiny droplet that the frost began on.
 fn Body.frost_depth(self) -> Int {
